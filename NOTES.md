@@ -1,0 +1,47 @@
+# Notes
+
+## Open questions
+- **Are two matches at the same place one trip?** The brief counts trips, and doesn't say. Here each match is a trip, since two home matches can start hours apart. A clash says so when all of its matches are at one place.
+- **Should rides survive when a match is moved?** Here they do if it stays on the same day. A promise for Saturday isn't one for Sunday, so a move to another day ends them, and the families are told.
+- **Who checks that a child really is in a team?** Nobody does. The club lets each person in, and then trusts them to list their own children's teams.
+
+## Rules that must always hold
+
+### Who may see and do what
+| Who | May see | May do |
+|-|-|-|
+| A visitor | Nothing | Sign in, or create an account |
+| Someone who is waiting | Their own name | Change their password |
+| A member | Teams, coaches and matches | Start a household, or accept an invitation to one |
+| A parent, who is a member with a household | Their household and its week, and the seats offered to its children's matches | Change their household, offer seats, and take seats for their own children |
+| A team's coach | How many seats are offered and taken for its matches | Post, change and cancel its matches |
+| Staff | Everyone's name and email address | Let people in, invite and disable them, manage teams and coaches, and act as any team's coach |
+| An admin | The same as staff | The same as staff, and give roles |
+
+- Nobody sees anything of the club until staff have let them in.
+- Only a household's parents see its week, or change it or its children. Being staff makes no difference.
+- Another family learns my child's name only if it's driving my child.
+- Another family sees my phone number only if one of us is driving the other's child.
+- Nobody gets into a household without an invitation from one of its parents.
+
+### Clashes
+- A clash is shown exactly when my household's overlapping trips outnumber its drivers.
+- A trip lasts from the match's start minus the travel time until its end plus the travel time.
+- A match is one trip, however many of my children play in it. It's no trip if it's canceled, or if all of them have a ride.
+- A match that I've offered seats to is always a trip, since others count on it.
+
+### Rides
+- A suggested ride always goes to the same match, in another family's car that has a seat left.
+- A car never has more passengers than seats. When two families take the last seat at once, only one gets it.
+- A child has at most one seat to a match, and only to a match of their own team.
+- Only a child's own parents take a seat for them.
+- Nobody offers or takes a seat to a match that's canceled, or once it's time to leave for it.
+- My child never loses a seat through someone else without my household being told.
+
+### Matches
+- Only a team's coaches and the club's staff change its matches.
+- A match that's over isn't changed.
+
+## Other rules
+- All dates and times are Dutch ones, wherever the reader is. A week runs from Monday to Sunday.
+- A driver who gets home at 11:00 can leave again at 11:00.
