@@ -1,7 +1,24 @@
 // Who may see and do what. Queries and mutations get their rows from these functions, and don't
 // test the user themselves.
+import calls
 import server/backend { User }
+import ./roles { Role }
 import ./state { State, Team }
 
+// Someone whom staff have let in. Only this module can make one, so an export can't skip the check.
+pub check Member { pub readonly id: Text, is_staff: Bool }
+
+pub fn member(user: User) -> Member {
+  claim succeeds == (user.role >= Role.member.rank())
+
+  if user.role < Role.member.rank() {
+    fail calls.forbidden("The club hasn't let you in yet.").with_code("waiting")
+  }
+
+  Member { id: user.id, is_staff: user.role >= Role.staff.rank() }
+}
+
+// ## Teams
+
 // Every team, by id.
-pub fn teams(db: State, _user: User) -> List<(Text, Team)> { db.teams.all().to_list() }
+pub fn teams(db: State, _: Member) -> List<(Text, Team)> { db.teams.all().to_list() }

@@ -10,7 +10,8 @@ pub type Name = state.Name
 pub data ListedTeam { key id: Text, name: Text }
 
 export query list(user: User, db: State) -> List<ListedTeam> {
-  teams = access.teams(db, user).map(((id, team)) => ListedTeam { id, name: team.name })
+  teams =
+    access.teams(db, access.member(user)).map(((id, team)) => ListedTeam { id, name: team.name })
   teams.sorted_by(team => unicode.name_key(team.name))
 }
 

@@ -2,7 +2,7 @@
 import calls { CallError }
 import site
 import ./account_screen
-import ./layout { Layout }
+import ./layout { Layout, Logo }
 import ./people_screen
 import ./reset_screens
 import ./sign_in { Welcome }
@@ -16,10 +16,26 @@ view ErrorPage(error: CallError) at else in Layout {
   // If a session has just ended, the layout is already offering a sign-in.
   if error.kind is :signed_out and not Server.session_ended {
     <Welcome/>
+  } else if error.code == "waiting" {
+    <WaitingRoom/>
   } else {
     <main class="flow narrow">
       <h1>{error.message}</h1>
       <a href="/">"Go to your week"</a>
     </main>
   }
+}
+
+view WaitingRoom() {
+  // This brings the screen that was asked for, as soon as they're let in.
+  task live { await Server.follow_changes() }
+
+  <main class="flow narrow">
+    <p class="wordmark"><Logo/>"Hockey Week"</p>
+    <h1>"Nearly there"</h1>
+    <p>
+      "Children's matches and rides are only for the club's own families, so someone at the club has to let you in. This page opens by itself once they have."
+    </p>
+    <div class="row"><button on.click={Server.sign_out("/")}>"Sign out"</button></div>
+  </main>
 }

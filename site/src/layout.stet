@@ -6,6 +6,7 @@ import widgets/dialog
 import widgets/menus
 import widgets/toasts
 import ../../src/account
+import ../../src/people
 import ./sign_in { SignInAgain }
 
 // Goes around every screen.
@@ -29,6 +30,7 @@ pub view Plain(children: view()) in Layout { <main class="flow narrow">children(
 pub view Shell(children: view()) in Layout {
   live name = await Server.account.my_name()
   live is_staff = await Server.account.is_staff()
+  live waiting = await Server.people.waiting_count()
 
   // Shows what coaches and other families have done meanwhile.
   task live { await Server.follow_changes() }
@@ -43,6 +45,7 @@ pub view Shell(children: view()) in Layout {
         if @is_staff {
           <a href="/people" aria-current={if is_under("people") { "page" }}>
             <Icon name={icons.users}/>"People"
+            if @waiting > 0 { <span class="badge warning">"{@waiting} waiting"</span> }
           </a>
         }
       </nav>

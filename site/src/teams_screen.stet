@@ -35,4 +35,8 @@ view NewTeamForm() {
   </form>
 }
 
-view Home() at "/" in Shell { <a href="/teams">"See the club's teams"</a> }
+view Home() at "/" in Shell {
+  live all_teams = await Server.teams.list()
+
+  <a href="/teams">"See the club's {@all_teams.size} teams"</a>
+}
