@@ -26,6 +26,24 @@
 
 .tiles > li { margin: 0 }
 .short-form { max-width: 26rem }
+.picker { display: grid; gap: 0.375rem }
+.picker > span { font-weight: 500 }
+footer > .start { margin-inline-end: auto }
+
+/* Teams */
+
+.team-card {
+  display: grid;
+  grid-template-columns: 1fr auto;
+  align-content: start;
+  gap: 0.25rem;
+  height: 100%;
+  color: inherit;
+  text-decoration: none;
+}
+
+.team-card:hover { border-color: var(--ring) }
+.team-card p { grid-column: 1 / -1 }
 
 /* Signing in */
 

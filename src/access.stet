@@ -22,3 +22,10 @@ pub fn member(user: User) -> Member {
 
 // Every team, by id.
 pub fn teams(db: State, _: Member) -> List<(Text, Team)> { db.teams.all().to_list() }
+
+pub fn team(db: State, _: Member, id: Str) -> Team {
+  db.teams.get(id) else fail calls.not_found("There's no such team.")
+}
+
+// Staff stand in for any team's coach.
+pub fn Member.may_coach(self, of_team: Team) -> Bool { @is_staff or of_team.coach_ids.has(@id) }

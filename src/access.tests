@@ -14,6 +14,7 @@ test "each route keeps users apart" with scenarios {
     :shared("/_calls/account/join"),
     :shared("/_calls/reset/*"),
     :shared("/_calls/teams/list"),
+    :shared("/_calls/teams/one"),
   ])
 }
 
@@ -54,7 +55,10 @@ fn set_up_users(name: Str) -> Customer {
   Customer {
     people: [user],
     staff: [copy admin, copy clerk],  // They may see every user's data.
-    staff_only: ["/_calls/people/* except /_calls/people/waiting_count", "/_calls/teams/add"],
+    staff_only: [
+      "/_calls/people/* except /_calls/people/waiting_count",
+      "/_calls/teams/* except /_calls/teams/list /_calls/teams/one",
+    ],
     refused: [
       (signed_out, "/_calls/account/my_name"),
       (clerk, only_for_admins),

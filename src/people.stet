@@ -89,6 +89,9 @@ Invitation is backend.Change {
 export mutation withdraw(staff: Staff, edit db: State, edit tx: Tx, id: Text) {
   members.withdraw_invitation(edit tx, id, members.as_staff(staff), database)
   db.names.remove(id)
+  for team_id in db.teams.all().keys() {
+    _ = db.teams.update(team_id, team => { team.coach_ids = team.coach_ids.filter(it => it != id) })
+  }
 }
 
 export mutation set_role(staff: Staff, edit _db: State, edit tx: Tx, id: Text, role: Role) {

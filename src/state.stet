@@ -16,7 +16,9 @@ pub type Name = Text
 
 // ## Teams
 
-pub data Team { name: Name }
+pub type CoachIds = List<Text> where it.size <= 10, "A team can have up to 10 coaches."
+
+pub data Team { name: Name, coach_ids: CoachIds = [] }
 
 pub data TeamIndexes { name: store.Index<Text> }
 

@@ -1,8 +1,8 @@
 import test_tabs { css }
 import server/scenarios { anonymous }
-import ./account { signed_in }
+import ./account { joined, signed_in }
 import ./main { play }
-import ./people { invited }
+import ./people { id_of, invited }
 
 with scenarios
 
@@ -27,4 +27,43 @@ test "a member can't add a team, and a visitor can't see them" with test_tabs {
     expect ann.send(Server.teams.add("Ours")) fails e and e.kind is :forbidden
     expect anonymous().send(Server.teams.list()) fails e and e.kind is :signed_out
   })
+}
+
+test "staff rename a team and choose its coach, and then remove it" with test_tabs {
+  play(() => {
+    (admin, (kim, _)) = (signed_in("admin"), invited("Kim"))
+    office = admin.open_tab("/teams/{admin.send(Server.teams.add("MO12"))}")
+    expect office.is_visible("No coach yet")
+    office.click("Team settings")
+    office.type("Name", "MO12-1")
+    office.type("Coaches", "ki")
+    office.click(css("[role=option]"))
+    office.click("Save")
+    expect office.texts(css("h1")) == ["MO12-1"] and office.is_visible("Coached by Kim")
+    expect kim.open_tab("/teams").is_visible("You coach")
+
+    office.click("Team settings")
+    office.click("Remove team")
+    office.click("Remove")
+    expect office.is_visible("The club has no teams yet.")
+  })
+}
+
+test "only staff choose coaches, and only from those who have been let in" {
+  play(() => {
+    (admin, (kim, kim_id), _) = (signed_in("admin"), invited("kim"), joined("mal"))
+    id = admin.send(Server.teams.add("MO12-1"))
+    expect kim.send(appoint(id, "MO12-1", kim_id)) fails e and e.kind is :forbidden
+    expect kim.send(Server.teams.remove(id)) fails e and e.kind is :forbidden
+    expect admin.send(appoint(id, "MO12-1", id_of(admin, "mal"))) fails e
+      and e.message == "A coach has to be someone whom the club has let in."
+  })
+}
+
+// The call that gives a team its first coach.
+pub fn appoint(id: Str, name: Name, coach_id: Str) -> calls.ExportCall<Settings> {
+  Server.teams.change(
+    id,
+    Edit.of(Settings { name, coach_ids: [] }, Settings { name, coach_ids: [coach_id] }),
+  )
 }

@@ -6,6 +6,7 @@ import ./layout { Layout, Logo }
 import ./people_screen
 import ./reset_screens
 import ./sign_in { Welcome }
+import ./team_screen
 import ./teams_screen
 
 const config = site.Config {}

@@ -1,6 +1,7 @@
 // The list of the club's teams.
+import ../../share/wording
 import ../../src/account
-import ../../src/teams { ListedTeam }
+import ../../src/teams { ShownTeam }
 import ./layout { Shell }
 
 view TeamsScreen() at "/teams" in Shell {
@@ -14,12 +15,23 @@ view TeamsScreen() at "/teams" in Shell {
   </header>
   if @all_teams.is_empty() { <p class="empty">"The club has no teams yet."</p> }
   <ul class="tiles">
-    for team in @all_teams { <TeamCard team={team}/> }
+    for team in @all_teams.sorted_by(it => not it.is_my_team) { <TeamCard team={team}/> }
   </ul>
 }
 
-view TeamCard(team: ListedTeam) {
-  <li class="card team-card"><h2>{team.name}</h2></li>
+view TeamCard(team: ShownTeam) {
+  <li>
+    <a class="card team-card" href="/teams/{team.id}" aria-label={team.settings.name}>
+      <h2>{team.settings.name}</h2>
+      if team.is_my_team { <span class="badge primary">"You coach"</span> }
+      <p class="muted">{coaches_text(team)}</p>
+    </a>
+  </li>
+}
+
+pub fn coaches_text(team: ShownTeam) -> Text {
+  if team.coach_names.is_empty() { return "No coach yet" }
+  "Coached by {wording.listed(team.coach_names)}"
 }
 
 view NewTeamForm() {

@@ -1,0 +1,22 @@
+// A field for choosing several teams or people, by typing part of a name.
+import text_search
+import widgets/combobox { MultiSelect, Option }
+
+const max_suggestions = 50
+
+// `chosen` and `on.change` have the options' values.
+pub view Picker(label: Str, options: [Option], chosen: [Text], on.change: List<Text>) {
+  var search = ""
+  live matching = options.filter(option => text_search.contains(option.label, @search))
+
+  <div class="picker">
+    <span aria-hidden="true">{label}</span>
+    <MultiSelect
+      aria-label={label}
+      options={@matching[..min(@matching.size, max_suggestions)]}
+      chosen={chosen.filter_map(id => options.first_where(option => option.value == id))}
+      on.search={@search = value}
+      on.change={on.change(value.map(option => option.value))}
+    />
+  </div>
+}
