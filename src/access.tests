@@ -15,6 +15,7 @@ test "each route keeps users apart" with scenarios {
     :shared("/_calls/reset/*"),
     :shared("/_calls/teams/list"),
     :shared("/_calls/teams/one"),
+    :shared("/_calls/matches/schedule"),
   ])
 }
 

@@ -1,18 +1,37 @@
 // These tests break each rule on purpose. The mutations never do, so nothing else would notice if a
 // rule were weakened or removed.
 import server/saved_state
-import ./state { Team }
+import ./state { Match, Team }
 
+const now = Moment.epoch()
+
+// Kim coaches the girls, who have played one match and have another coming.
 fn sample_state() -> State {
   var sample = State {}
-  sample.teams.insert("girls", Team { name: "MO12-1" })
+  sample.teams.insert("girls", Team { name: "MO12-1", coach_ids: ["kim"] })
+  sample.teams.insert("boys", Team { name: "JO10-2" })
+  sample.matches.insert("played", match_at("girls", now - 1h))
+  sample.matches.insert("coming", match_at("girls", now + 5h))
   sample
+}
+
+fn match_at(team_id: Str, starts: Moment) -> Match {
+  Match {
+    team_id,
+    opponent: "Laren",
+    side: :away,
+    place: "Laren",
+    starts,
+    ends: starts + 1h,
+    travel_minutes: 30,
+    note: "",
+  }
 }
 
 // Returns the rule that this edit breaks, or "" if it's allowed.
 fn broken_by(user_id: Str, role: Role = :member, make_edit: fn(edit State)) -> Text {
   before = sample_state()
-  var after = copy before, tx = saved_state.fake_tx(user_id, Moment.epoch(), role.rank())
+  var after = copy before, tx = saved_state.fake_tx(user_id, now, role.rank())
   make_edit(edit after)
   saved_state.run_rules(before, after, edit tx)
   if tx.broken_rule is some(rule) { "{rule.text()}" } else { "" }
@@ -27,7 +46,28 @@ test "only staff can set someone else's name" {
 
 test "only staff can change a team" {
   rule = "only staff can change a team"
-  expect broken_by("bo", :staff, db => db.teams.remove("girls")) == ""
-  expect broken_by("bo", db => db.teams.remove("girls")) == rule
+  expect broken_by("bo", :staff, db => db.teams.remove("boys")) == ""
+  expect broken_by("bo", db => db.teams.remove("boys")) == rule
   expect broken_by("bo", db => db.teams.put(each("girls", "new"), Team { name: "Ours" })) == rule
+}
+
+test "only a team's coaches and staff change its matches" {
+  rule = "only a team's coaches and staff change its matches"
+  (for_girls, for_boys) = (match_at("girls", now + 9h), match_at("boys", now + 9h))
+  id = each("coming", "new")
+  expect broken_by("kim", db => db.matches.put(id, for_girls)) == ""
+  expect broken_by("bo", :staff, db => db.matches.put(id, for_girls)) == ""
+  expect broken_by("bo", db => db.matches.put(id, for_girls)) == rule
+  expect broken_by("kim", db => db.matches.put(id, for_boys)) == rule
+  expect broken_by("bo", db => db.matches.remove("coming")) == rule
+}
+
+test "a match that's over isn't changed" {
+  expect broken_by("kim", db => db.matches.remove("played")) == "a match that's over isn't changed"
+}
+
+test "a match's team exists" {
+  rule = "a match's team exists"
+  expect broken_by("bo", :staff, db => db.teams.remove("girls")) == rule
+  expect broken_by("bo", :staff, db => db.matches.put("new", match_at("gone", now + 9h))) == rule
 }

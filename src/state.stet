@@ -14,6 +14,8 @@ pub type UserName = Text
 pub type Name = Text
   where not it.is_blank() and it.char_count() <= 60, "Enter a name of up to 60 characters."
 
+pub type Note = Text where it.char_count() <= 300, "Keep the note to 300 characters."
+
 // ## Teams
 
 pub type CoachIds = List<Text> where it.size <= 10, "A team can have up to 10 coaches."
@@ -26,15 +28,67 @@ pub TeamIndexes is store.Indexes<Text, Team> {
   fn add_keys(edit self, _id: Text, team: Team) { @name.add_unique(unicode.name_key(team.name)) }
 }
 
+// ## Matches
+
+pub type Side = home | away
+
+pub type Place = Text
+  where not it.is_blank() and it.char_count() <= 150, "Enter a place of up to 150 characters."
+
+pub type TravelMinutes = Int where 0 <= it <= 300, "Enter from 0 to 300 minutes."
+
+// `match` is one of Stet's own words, so a variable that holds one of these is called `game`.
+pub data Match {
+  team_id: Text,
+  opponent: Name,
+  side: Side,
+  place: Place,
+  starts: Moment,
+  ends: Moment,
+  travel_minutes: TravelMinutes,  // each way
+  note: Note,
+  is_canceled: Bool = false,
+} where starts < ends
+
+pub fn Match.leaves_at(self) -> Moment { @starts - 1m * @travel_minutes }
+pub fn Match.is_back_at(self) -> Moment { @ends + 1m * @travel_minutes }
+
+// A match is under way from when it's time to leave for it.
+pub type Phase = upcoming | under_way | over
+
+pub fn Match.phase(self, now: Moment) -> Phase {
+  if now >= @ends { :over } else if now >= @leaves_at() { :under_way } else { :upcoming }
+}
+
+pub data MatchIndexes { team: store.Index<Text>, start: store.Index<(Text, Moment)> }
+
+pub MatchIndexes is store.Indexes<Text, Match> {
+  fn add_keys(edit self, _id: Text, game: Match) {
+    @team.add(game.team_id)
+    @start.add((game.team_id, game.starts))
+  }
+}
+
 // ## The tables
 
 pub type State {
   // By user id. Show these to others, and not email addresses.
   pub names: store.Table<Text, UserName> = store.Table(),
   pub teams: store.Table<Text, Team, store.InMemory, TeamIndexes> = store.Table(),
+  pub matches: store.Table<Text, Match, store.InMemory, MatchIndexes> = store.Table(),
 }
 
 pub State is store.Tables
+
+// A team's matches that start from `from` up to `until`, by id, earliest first.
+pub fn State.matches_between(
+  self,
+  team_id: Str,
+  from: Moment,
+  until: Moment,
+) -> List<(Text, Match)> {
+  @matches.all_by(it => it.start).from((team_id, from)).before((team_id, until)).to_list()
+}
 
 pub const database = saved_state.Database<State>.new()
 
@@ -56,8 +110,14 @@ pub State is saved_state.Stored {
   // nothing is saved.
   fn rules(before: State, after: State, edit tx: saved_state.Tx) {
     // A new table won't compile until it's listed here, as a reminder to give it a rule.
-    State { names: _, teams: _ } = after
+    State { names: _, teams: _, matches: _ } = after
 
     rules.keep_club_rules(before, after, edit tx)
+    rules.keep_match_rules(before, after, edit tx)
+  }
+
+  // These are also tested on all the saved rows, when a new release starts.
+  fn invariants(before: State, after: State, edit checks: saved_state.Checks) {
+    rules.check_references(before, after, edit checks)
   }
 }

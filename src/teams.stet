@@ -67,7 +67,13 @@ export mutation change(
   Settings { name, coach_ids }
 }
 
-export mutation remove(_: Staff, edit db: State, id: Text) { db.teams.remove(id) }
+export mutation remove(_: Staff, edit db: State, id: Text) {
+  if db.matches.count_by(it => it.team, id) > 0 {
+    fail calls.invalid("A team that has matches can't be removed.")
+  }
+
+  db.teams.remove(id)
+}
 
 fn is_let_in(tx: Tx, user_id: Str) -> Bool {
   tx.members.get(user_id) is some(person)

@@ -1,0 +1,156 @@
+// A team's matches, which its coaches post, change and cancel.
+import calls { Edit, Seen }
+import time { Date, TimeOfDay }
+import zone { LocalTime }
+import server/backend { Now, Tx, User }
+import ./access
+import ./club_time
+import ./state { Match, Name, Note, Phase, Place, Side, State, TravelMinutes }
+
+// What a coach fills in.
+pub data Details {
+  opponent: Name,
+  side: Side = :away,
+  place: Place,
+  date: Date,
+  starts: TimeOfDay,
+  ends: TimeOfDay,
+  travel_minutes: TravelMinutes,
+  note: Note = "",
+}
+
+// A match as the page shows it. Someone who acts on one passes this back, so that they're stopped
+// if it has changed since they saw it.
+pub data Fixture {
+  key id: Text,
+  team_id: Text,
+  team_name: Text,
+  details: Details,
+  leaves: LocalTime,
+  is_back: LocalTime,
+  is_canceled: Bool,
+}
+
+pub data ScheduleRow { fixture: Fixture, phase: Phase }
+
+// Further ahead than this, a date is likely to be a slip of the year.
+const max_notice = 24h * 366
+
+fn Details.new(game: Match) -> Details {
+  start = club_time.local(game.starts)
+  Details {
+    opponent: game.opponent,
+    side: game.side,
+    place: game.place,
+    date: start.date,
+    starts: start.time,
+    ends: club_time.local(game.ends).time,
+    travel_minutes: game.travel_minutes,
+    note: game.note,
+  }
+}
+
+pub fn fixture_of(db: State, id: Str, game: Match) -> Fixture {
+  claim result.id == id
+
+  Fixture {
+    id,
+    team_id: game.team_id,
+    team_name: db.teams.get(game.team_id)?.name else panic("a team with matches isn't removed"),
+    details: Details(game),
+    leaves: club_time.local(game.leaves_at()),
+    is_back: club_time.local(game.is_back_at()),
+    is_canceled: game.is_canceled,
+  }
+}
+
+// All of a team's matches, earliest first.
+export query schedule(user: User, now: Now, db: State, team_id: Text) -> List<ScheduleRow> {
+  access.matches_of(db, access.member(user), team_id)
+    .map(((id, game)) => ScheduleRow { fixture: fixture_of(db, id, game), phase: game.phase(now) })
+}
+
+export mutation post(
+  user: User,
+  edit db: State,
+  edit tx: Tx,
+  team_id: Text,
+  details: Details,
+) -> Text {
+  access.check_coaches(db, access.member(user), team_id)
+  (id, game) = (tx.new_id(), planned(team_id, details, tx.now))
+  check_team_is_free(db, id, game)
+  db.matches.insert(id, game)
+  id
+}
+
+export mutation change(
+  user: User,
+  edit db: State,
+  edit tx: Tx,
+  id: Text,
+  details: Edit<Details>,
+) -> Details {
+  saved = access.match_to_change(db, access.member(user), id, tx.now)
+  if saved.is_canceled {
+    fail calls.invalid("That match is canceled. Put it back on first.")
+  }
+
+  game = planned(saved.team_id, details.over(Details(saved)), tx.now)
+  check_team_is_free(db, id, game)
+  db.matches.put(id, game)
+  Details(game)
+}
+
+export mutation set_canceled(
+  user: User,
+  edit db: State,
+  edit tx: Tx,
+  seen: Seen<Fixture>,
+  is_canceled: Bool,
+) {
+  id = seen.value.id
+  saved = access.match_to_change(db, access.member(user), id, tx.now)
+  seen.check_unchanged(fixture_of(db, id, saved))
+  if not is_canceled { check_team_is_free(db, id, saved) }
+  db.matches.put(id, Match { ..saved, is_canceled })
+}
+
+// For a match that was posted by mistake. It has to be canceled first, so that families are told.
+export mutation delete(user: User, edit db: State, edit tx: Tx, id: Text) {
+  saved = access.match_to_change(db, access.member(user), id, tx.now)
+  if not saved.is_canceled { fail calls.invalid("Only a canceled match can be deleted.") }
+  db.matches.remove(id)
+}
+
+fn planned(team_id: Str, details: Details, now: Moment) -> Match {
+  Details { opponent, side, place, date, travel_minutes, note, .. } = details
+  starts = club_time.moment(date, details.starts) else fail skipped_time("starts")
+  ends = club_time.moment(date, details.ends) else fail skipped_time("ends")
+  if ends <= starts {
+    fail calls.invalid("A match has to end after it starts.", field: "ends")
+  }
+
+  if ends <= now {
+    fail calls.invalid("That time has already passed.", field: "date")
+  }
+
+  if starts > now + max_notice {
+    fail calls.invalid("That's more than a year from now.", field: "date")
+  }
+
+  Match { team_id, opponent, side, place, starts, ends, travel_minutes, note }
+}
+
+fn skipped_time(field: Str) -> calls.CallError {
+  calls.invalid("The clocks skip that time, as summer time begins.", field: field)
+}
+
+// If two coaches both posted a match, every family in the team would get a false clash.
+fn check_team_is_free(db: State, id: Str, game: Match) {
+  for (other_id, other) in db.matches_between(game.team_id, game.starts - 25h, game.ends) {
+    if other_id != id and not other.is_canceled and game.starts < other.ends {
+      fail calls.invalid("The team already plays {other.opponent} at that time.")
+    }
+  }
+}
