@@ -45,6 +45,10 @@ footer > .start { margin-inline-end: auto }
 .team-card:hover { border-color: var(--ring) }
 .team-card p { grid-column: 1 / -1 }
 
+.struck { color: var(--muted-foreground); text-decoration: line-through }
+.match-dialog { width: 36rem }
+.fields { display: grid; grid-template-columns: repeat(auto-fit, minmax(9rem, 1fr)); gap: 1rem }
+
 /* Signing in */
 
 .welcome {

@@ -1,3 +1,4 @@
+import test_tabs { BrowserTab, css }
 import server/scenarios { wait }
 import ./club { Club, away, refusal, saturday, sunday }
 import ./main { play }
@@ -94,5 +95,71 @@ test "a match that's over can't be changed" {
     expect club.set_canceled(game, true) fails e and e.message == "That match is over."
     expect club.change(game, away("Laren", sunday, "11:00-12:00")) fails e
       and e.message == "That match is over."
+  })
+}
+
+// ## Through the page
+
+fn fill_in_match(tab: BrowserTab) {
+  tab.click("Post a match")
+  tab.type("Opponent", "Laren")
+  tab.type("Place", "Schapendrift 66, Laren")
+  tab.type("Date", saturday)
+  tab.type("Starts", "10:00")
+  tab.type("Ends", "11:15")
+  tab.type("Minutes of travel, each way", "25")
+}
+
+test "a coach posts a match, moves it, cancels it and deletes it" with test_tabs {
+  play(() => {
+    club = Club()
+    tab = club.coach.open_tab("/teams/{club.girls}")
+    fill_in_match(tab)
+    tab.type("Ends", "09:15")
+    tab.click("Post match")
+    expect tab.is_visible("A match has to end after it starts.")
+    tab.type("Ends", "11:15")
+    tab.click("Post match")
+    expect tab.texts(css("tbody td"))[..5]
+      == ["Sat 6 Mar", "10:00–11:15", "Laren Away", "Schapendrift 66, Laren", "25 min"]
+
+    tab.click("Change the match on Sat 6 Mar at 10:00")
+    tab.click("Edit")
+    tab.type("Date", sunday)
+    tab.click("Save")
+    tab.click("Change the match on Sun 7 Mar at 10:00")
+    tab.click("Cancel match")
+    tab.click("Call it off")
+    expect tab.is_visible("Canceled")
+    tab.click("Change the match on Sun 7 Mar at 10:00")
+    tab.click("Delete")
+    expect tab.is_visible("No matches are coming up.")
+  })
+}
+
+test "a match is posted once, whatever the network does" with test_tabs {
+  play(() => {
+    club = Club()
+    tab = club.coach.open_tab("/teams/{club.girls}")
+    fill_in_match(tab)
+    tab.set_network(each(:lost_request(1), :lost_reply(1), :repeat(5s)))
+    tab.click("Post match")
+    wait(45s)
+    expect tab.count(css("tbody tr")) == 1 and tab.count(css("dialog")) == 0
+  })
+}
+
+test "a parent sees the schedule, with no buttons, and played matches apart" with test_tabs {
+  play(() => {
+    club = Club()
+    _ = club.post(club.girls, away("Kampong", "2027-03-01", "10:30-11:00"))
+    _ = club.post(club.girls, away("Laren", "2027-04-03", "10:00-11:15"))
+    wait(1h)
+    tab = invited("ann").0.open_tab("/teams/{club.girls}")
+    expect tab.texts(css("tbody td"))[..2] == ["Sat 3 Apr", "10:00–11:15"]
+    expect tab.count(css("tbody tr")) == 1
+    expect not tab.is_visible("Post a match") and tab.count(css("tbody button")) == 0
+    tab.click("Played")
+    expect tab.texts(css("tbody td"))[0] == "Mon 1 Mar" and tab.count(css("tbody tr")) == 1
   })
 }
