@@ -1,5 +1,5 @@
 // What the server saves. Rows are held in memory, and each change is synced to a log on disk before
-// the reply is sent. rules.stet has the rules that every change has to follow.
+// the reply is sent. The rules that every change has to follow are listed at the end.
 import unicode
 import server/members
 import server/saved_state
@@ -107,17 +107,32 @@ pub State is saved_state.Stored {
   staff_role = Role.staff.rank()  // The lowest rank for an export that takes `Staff`.
 
   // This runs after every change, whichever mutation, job or sign-up made it. If a rule is broken,
-  // nothing is saved.
+  // nothing is saved. `proved require` has `stet prove` show that no mutation can break one.
   fn rules(before: State, after: State, edit tx: saved_state.Tx) {
     // A new table won't compile until it's listed here, as a reminder to give it a rule.
     State { names: _, teams: _, matches: _ } = after
 
-    rules.keep_club_rules(before, after, edit tx)
-    rules.keep_match_rules(before, after, edit tx)
+    tx.guard_rule("only staff can set someone else's name", rules.names_are_own(before, after, tx))
+
+    kept_teams =
+      tx.keeps_rule("only staff can change a team", rules.teams_are_by_staff(before, after, tx))
+    proved require kept_teams
+
+    kept_coaches = tx.keeps_rule(
+      "only a team's coaches and staff change its matches",
+      rules.matches_are_by_coaches(before, after, tx),
+    )
+    proved require kept_coaches
+
+    kept_played = tx.keeps_rule(
+      "a match that's over isn't changed",
+      rules.played_matches_stay(before, after, tx),
+    )
+    proved require kept_played
   }
 
   // These are also tested on all the saved rows, when a new release starts.
   fn invariants(before: State, after: State, edit checks: saved_state.Checks) {
-    rules.check_references(before, after, edit checks)
+    checks.guard_rule("a match's team exists", rules.matches_have_teams(before, after))
   }
 }
