@@ -2,8 +2,9 @@
 // test the user themselves.
 import calls
 import server/backend { User }
+import server/private_rows { Private, Reader }
 import ./roles { Role }
-import ./state { Match, State, Team }
+import ./state { Child, Household, Match, State, Team }
 
 // Someone whom staff have let in. Only this module can make one, so an export can't skip the check.
 pub check Member { pub readonly id: Text, is_staff: Bool }
@@ -52,4 +53,38 @@ pub fn match_to_change(db: State, caller: Member, id: Str, now: Moment) -> Match
   check_coaches(db, caller, game.team_id)
   if game.phase(now) is :over { fail calls.invalid("That match is over.") }
   game
+}
+
+// ## Households
+
+// A member who has a household. Their Reader opens what's private to that one, and no other.
+pub check Parent { pub readonly id: Text, pub readonly household_id: Text, reader: Reader }
+
+pub fn as_parent(db: State, caller: Member) -> Parent? {
+  claim if result is some(found) { db.parents.row(caller.id) == found.reader.owner }
+
+  household_id = try db.parents.get(caller.id)
+  Parent { id: caller.id, household_id, reader: private_rows.read_as(household_id) }
+}
+
+pub fn parent(db: State, user: User) -> Parent {
+  as_parent(db, member(user)) else fail calls.invalid("Set up your household first.")
+}
+
+pub fn Parent.open<T: Copy + Owned>(self, own: Private<T>) -> T {
+  own.read(@reader) else panic("that belongs to another household")
+}
+
+pub fn Parent.household(self, db: State) -> Household {
+  db.households.get(@household_id) else panic("a household that has a parent isn't removed")
+}
+
+// By id, in the order that they were added.
+pub fn Parent.children(self, db: State) -> List<(Text, Child)> {
+  db.children.all_with_key(it => it.household, @household_id).to_list()
+}
+
+pub fn Parent.child(self, db: State, id: Str) -> Child {
+  if db.children.get(id) is some(found) and found.household_id == @household_id { return found }
+  fail calls.not_found("That child isn't in your household.")
 }

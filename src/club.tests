@@ -5,9 +5,11 @@ import json
 import time { Date, TimeOfDay }
 import server/scenarios { TestClient }
 import ./account { signed_in }
+import ./children
+import ./households
 import ./matches { Details, Fixture }
 import ./people { invited }
-import ./state { Name, TravelMinutes }
+import ./state { DriverCount, Name, Phone, TeamIds, TravelMinutes }
 import ./teams { appoint }
 
 pub const saturday = "2027-03-06"
@@ -61,6 +63,19 @@ pub fn Club.set_canceled(self, game: Fixture, is_canceled: Bool) -> Fixture {
 fn Club.fixture(self, team_id: Str, id: Str) -> Fixture {
   schedule = @coach.send(Server.matches.schedule(team_id))
   copy (schedule.first_where(row => row.fixture.id == id) else panic("not listed")).fixture
+}
+
+// A household with one parent, who has its name.
+pub data Family { parent: TestClient, parent_id: Text }
+
+pub fn Family.new(name: Name, drivers: DriverCount = 1, phone: Phone = "") -> Family {
+  (parent, parent_id) = invited(name)
+  parent.send(Server.households.start(households.Details { name, drivers, phone }))
+  Family { parent, parent_id }
+}
+
+pub fn Family.add_child(self, name: Name, team_ids: TeamIds) -> Text {
+  @parent.send(Server.children.add(children.Details { name, team_ids }))
 }
 
 // The message that a call is refused with, or "" if it works.

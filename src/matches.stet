@@ -56,7 +56,7 @@ pub fn fixture_of(db: State, id: Str, game: Match) -> Fixture {
   Fixture {
     id,
     team_id: game.team_id,
-    team_name: db.teams.get(game.team_id)?.name else panic("a team with matches isn't removed"),
+    team_name: db.team_name(game.team_id),
     details: Details(game),
     leaves: club_time.local(game.leaves_at()),
     is_back: club_time.local(game.is_back_at()),

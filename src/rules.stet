@@ -42,3 +42,43 @@ pub fn matches_have_teams(before: State, after: State) -> Bool {
       (id, _, _) => teams.has(id) or matches.count_by(it => it.team, id) == 0,
     )
 }
+
+// ## Households
+
+fn is_by_parent(db: State, tx: Tx, household_id: Str) -> Bool {
+  db.parents.get(tx.user_id) == household_id
+}
+
+pub fn households_are_by_parents(before: State, after: State, tx: Tx) -> Bool {
+  own_households = after.households.all_changes(before.households, (id, was, _) => {
+    if was is none { is_by_parent(after, tx, id) } else { is_by_parent(before, tx, id) }
+  })
+
+  own_children = after.children.all_changes(before.children, (_, old_child, new_child) => {
+    (old_child is not some(was) or is_by_parent(before, tx, was.household_id))
+      and (new_child is not some(child) or is_by_parent(before, tx, child.household_id))
+  })
+
+  own_households and own_children
+}
+
+pub fn parents_are_invited(before: State, after: State, tx: Tx) -> Bool {
+  after.parents.all_changes(before.parents, (user_id, left, joined) => {
+    (left is not some(old_id) or is_by_parent(before, tx, old_id))
+      and (joined is not some(new_id)
+        or (user_id == tx.user_id and not before.households.has(new_id)))
+  })
+}
+
+pub fn children_have_teams(before: State, after: State) -> Bool {
+  State { teams, children, .. } = after
+  children.all_new_values(
+    before.children,
+    child => child.team_ids,
+    ids => ids.all(id => teams.has(id)),
+  )
+    and teams.all_changes(
+      before.teams,
+      (id, _, _) => teams.has(id) or children.count_by(it => it.team, id) == 0,
+    )
+}

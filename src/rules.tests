@@ -1,18 +1,34 @@
 // These tests break each rule on purpose. The mutations never do, so nothing else would notice if a
 // rule were weakened or removed.
+import server/private_rows { Private }
 import server/saved_state
-import ./state { Match, Team }
+import ./state { Child, Household, Match, Team }
 
 const now = Moment.epoch()
 
-// Kim coaches the girls, who have played one match and have another coming.
+// Kim coaches the girls, who have played one match and have another coming. Ann, Bo and Cy
+// each have a household, with a child in that team.
 fn sample_state() -> State {
   var sample = State {}
   sample.teams.insert("girls", Team { name: "MO12-1", coach_ids: ["kim"] })
   sample.teams.insert("boys", Team { name: "JO10-2" })
   sample.matches.insert("played", match_at("girls", now - 1h))
   sample.matches.insert("coming", match_at("girls", now + 5h))
+  for parent in ["ann", "bo", "cy"] {
+    sample.households.insert("{parent}'s", household_of("{parent}'s"))
+    sample.parents.insert(parent, "{parent}'s")
+    sample.children.insert("{parent}'s child", child_of("{parent}'s", "girls"))
+  }
+
   sample
+}
+
+fn household_of(id: Str) -> Household {
+  Household { name: "Name", drivers: 1, phone: Private(id, "") }
+}
+
+fn child_of(household_id: Str, team_id: Str) -> Child {
+  Child { household_id, team_ids: [team_id], name: Private(household_id, "Name") }
 }
 
 fn match_at(team_id: Str, starts: Moment) -> Match {
@@ -70,4 +86,27 @@ test "a match's team exists" {
   rule = "a match's team exists"
   expect broken_by("bo", :staff, db => db.teams.remove("girls")) == rule
   expect broken_by("bo", :staff, db => db.matches.put("new", match_at("gone", now + 9h))) == rule
+}
+
+test "only its parents change a household or its children" {
+  rule = "only its parents change a household or its children"
+  (edited, child) = (Household { ..household_of("ann's"), drivers: 2 }, child_of("ann's", "boys"))
+  id = each("ann's child", "new")
+  expect broken_by("ann", db => db.households.put("ann's", edited)) == ""
+  expect broken_by("bo", :admin, db => db.households.put("ann's", edited)) == rule
+  expect broken_by("ann", db => db.children.put(id, child)) == ""
+  expect broken_by("bo", :admin, db => db.children.put(id, child)) == rule
+  expect broken_by("ann", db => db.children.put("bo's child", child)) == rule
+}
+
+test "nobody gets into a household uninvited" {
+  rule = "nobody gets into a household uninvited"
+  expect broken_by(each("di", "ann"), :admin, db => db.parents.put("di", "ann's")) == rule
+  expect broken_by("bo", db => db.parents.put("bo", "ann's")) == rule
+  expect broken_by("bo", db => db.parents.remove("ann")) == rule
+}
+
+test "a child's teams exist" {
+  expect broken_by("ann", db => db.children.put("new", child_of("ann's", "gone")))
+    == "a child's teams exist"
 }

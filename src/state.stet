@@ -2,6 +2,7 @@
 // the reply is sent. The rules that every change has to follow are listed at the end.
 import unicode
 import server/members
+import server/private_rows { Private }
 import server/saved_state
 import server/store
 import ./roles { Role }
@@ -69,6 +70,36 @@ pub MatchIndexes is store.Indexes<Text, Match> {
   }
 }
 
+// ## Households
+// Whatever is Private is owned by its household, and only access.stet can look inside it.
+
+pub type DriverCount = Int where 0 <= it <= 9, "Enter from 0 to 9 drivers."
+
+pub type Phone = Text
+  where it.size <= 25 and it.bytes.all(c => c is '0'..='9' | ' ' | '+' | '-' | '(' | ')'),
+    "Enter a phone number, such as 06 1234 5678."
+
+pub data Household { name: Name, drivers: DriverCount, phone: Private<Phone> }
+
+pub data ParentIndexes { household: store.Index<Text> }
+
+pub ParentIndexes is store.Indexes<Text, Text> {
+  fn add_keys(edit self, _user_id: Text, household_id: Text) { @household.add(household_id) }
+}
+
+pub type TeamIds = List<Text> where it.size <= 4, "A child can be in up to 4 teams."
+
+pub data Child { household_id: Text, team_ids: TeamIds, name: Private<Name> }
+
+pub data ChildIndexes { household: store.Index<Text>, team: store.Index<Text> }
+
+pub ChildIndexes is store.Indexes<Text, Child> {
+  fn add_keys(edit self, _id: Text, child: Child) {
+    @household.add(child.household_id)
+    for team_id in child.team_ids { @team.add(team_id) }
+  }
+}
+
 // ## The tables
 
 pub type State {
@@ -76,9 +107,23 @@ pub type State {
   pub names: store.Table<Text, UserName> = store.Table(),
   pub teams: store.Table<Text, Team, store.InMemory, TeamIndexes> = store.Table(),
   pub matches: store.Table<Text, Match, store.InMemory, MatchIndexes> = store.Table(),
+  pub households: store.Table<Text, Household> = store.Table(),
+
+  // Each parent's household, by their user id.
+  pub parents: store.Table<Text, Text, store.InMemory, ParentIndexes> = store.Table(),
+  pub children: store.Table<Text, Child, store.InMemory, ChildIndexes> = store.Table(),
 }
 
 pub State is store.Tables
+
+pub fn State.team_name(self, id: Str) -> Text {
+  @teams.get(id)?.name else panic("a team that's in use isn't removed")
+}
+
+// The user ids of a household's parents.
+pub fn State.parents_of(self, household_id: Str) -> List<Text> {
+  @parents.all_with_key(it => it.household, household_id).keys()
+}
 
 // A team's matches that start from `from` up to `until`, by id, earliest first.
 pub fn State.matches_between(
@@ -110,7 +155,7 @@ pub State is saved_state.Stored {
   // nothing is saved. `proved require` has `stet prove` show that no mutation can break one.
   fn rules(before: State, after: State, edit tx: saved_state.Tx) {
     // A new table won't compile until it's listed here, as a reminder to give it a rule.
-    State { names: _, teams: _, matches: _ } = after
+    State { names: _, teams: _, matches: _, households: _, parents: _, children: _ } = after
 
     tx.guard_rule("only staff can set someone else's name", rules.names_are_own(before, after, tx))
 
@@ -129,10 +174,23 @@ pub State is saved_state.Stored {
       rules.played_matches_stay(before, after, tx),
     )
     proved require kept_played
+
+    kept_households = tx.keeps_rule(
+      "only its parents change a household or its children",
+      rules.households_are_by_parents(before, after, tx),
+    )
+    proved require kept_households
+
+    kept_parents = tx.keeps_rule(
+      "nobody gets into a household uninvited",
+      rules.parents_are_invited(before, after, tx),
+    )
+    proved require kept_parents
   }
 
   // These are also tested on all the saved rows, when a new release starts.
   fn invariants(before: State, after: State, edit checks: saved_state.Checks) {
     checks.guard_rule("a match's team exists", rules.matches_have_teams(before, after))
+    checks.guard_rule("a child's teams exist", rules.children_have_teams(before, after))
   }
 }

@@ -72,6 +72,10 @@ export mutation remove(_: Staff, edit db: State, id: Text) {
     fail calls.invalid("A team that has matches can't be removed.")
   }
 
+  if db.children.count_by(it => it.team, id) > 0 {
+    fail calls.invalid("A team that has players can't be removed.")
+  }
+
   db.teams.remove(id)
 }
 

@@ -1,0 +1,56 @@
+// A household's children, and the teams that they play in.
+import calls { Edit }
+import server/backend { Tx, User }
+import server/private_rows { Private }
+import ./access { Parent }
+import ./state { Child, Name, State, TeamIds }
+
+// What a parent fills in.
+pub data Details { name: Name, team_ids: TeamIds = [] }
+
+pub data ShownChild { key id: Text, details: Details, team_names: List<Text> }
+
+const max_children = 12
+
+fn details_of(parent: Parent, child: Child) -> Details {
+  Details { name: parent.open(child.name), team_ids: child.team_ids }
+}
+
+pub fn shown(db: State, parent: Parent) -> List<ShownChild> {
+  parent.children(db).map(((id, child)) => ShownChild {
+    id,
+    details: details_of(parent, child),
+    team_names: child.team_ids.map(team_id => db.team_name(team_id)),
+  })
+}
+
+export mutation add(user: User, edit db: State, edit tx: Tx, details: Details) -> Text {
+  parent = access.parent(db, user)
+  if parent.children(db).size >= max_children {
+    fail calls.invalid("A household can list up to {max_children} children.")
+  }
+
+  id = tx.new_id()
+  db.children.insert(id, to_save(db, parent, details))
+  id
+}
+
+export mutation change(user: User, edit db: State, id: Text, details: Edit<Details>) -> Details {
+  parent = access.parent(db, user)
+  typed = details.over(details_of(parent, parent.child(db, id)))
+  db.children.put(id, to_save(db, parent, typed))
+  typed
+}
+
+export mutation remove(user: User, edit db: State, id: Text) {
+  _ = access.parent(db, user).child(db, id)
+  db.children.remove(id)
+}
+
+fn to_save(db: State, parent: Parent, details: Details) -> Child {
+  Details { name, team_ids } = details
+  if not team_ids.all(id => db.teams.has(id)) { fail calls.invalid("That team has been removed.") }
+  if Set.of(team_ids).size < team_ids.size { fail calls.invalid("A team is listed twice.") }
+
+  Child { household_id: parent.household_id, team_ids, name: Private(parent.household_id, name) }
+}

@@ -1,0 +1,48 @@
+// A household: its parents, how many of them drive, and its children.
+import calls { Edit }
+import server/backend { Tx, User }
+import server/private_rows { Private }
+import ./access { Parent }
+import ./account
+import ./children { ShownChild }
+import ./state { DriverCount, Household, Name, Phone, State }
+
+// What a parent fills in.
+pub data Details { name: Name, drivers: DriverCount = 1, phone: Phone = "" }
+
+pub data ShownParent { key id: Text, name: Text, is_me: Bool }
+
+pub data ShownHousehold { details: Details, parents: List<ShownParent>, children: List<ShownChild> }
+
+fn details_of(db: State, parent: Parent) -> Details {
+  household = parent.household(db)
+  Details { name: household.name, drivers: household.drivers, phone: parent.open(household.phone) }
+}
+
+fn to_save(id: Str, details: Details) -> Household {
+  Household { name: details.name, drivers: details.drivers, phone: Private(id, details.phone) }
+}
+
+// It's none for a member who has no household yet.
+export query mine(user: User, db: State) -> ShownHousehold? {
+  parent = try access.as_parent(db, access.member(user))
+  parents = db.parents_of(parent.household_id)
+    .map(id => ShownParent { id, name: account.name_of(db, id), is_me: id == parent.id })
+
+  ShownHousehold { details: details_of(db, parent), parents, children: children.shown(db, parent) }
+}
+
+export mutation start(user: User, edit db: State, edit tx: Tx, details: Details) {
+  member = access.member(user)
+  if db.parents.has(member.id) { fail calls.invalid("You already have a household.") }
+  id = tx.new_id()
+  db.households.insert(id, to_save(id, details))
+  db.parents.insert(member.id, id)
+}
+
+export mutation change(user: User, edit db: State, details: Edit<Details>) -> Details {
+  parent = access.parent(db, user)
+  typed = details.over(details_of(db, parent))
+  db.households.put(parent.household_id, to_save(parent.household_id, typed))
+  typed
+}

@@ -1,0 +1,61 @@
+import server/scenarios
+import ./children
+import ./club { Club, Family, refusal }
+import ./main { play }
+import ./people { invited }
+import ./teams
+
+with scenarios
+
+test "a member starts one household, and sees only that" {
+  play(() => {
+    (club, (ann, _)) = (Club(), invited("Ann"))
+    _ = Family("Bakker", drivers: 2).add_child("Sem", [club.boys])
+    expect ann.send(Server.households.mine()) is none
+    expect refusal(ann, Server.children.add(children.Details { name: "Noor" }))
+      == "Set up your household first."
+
+    details = Details { name: "De Vries", drivers: 0, phone: "06 1234 5678" }
+    ann.send(Server.households.start(details))
+    expect refusal(ann, Server.households.start(details)) == "You already have a household."
+    mine = ann.send(Server.households.mine()) else panic("it was just started")
+    expect mine.details == details and mine.children.is_empty()
+    expect mine.parents.map(parent => parent.name) == ["Ann"]
+  })
+}
+
+test "nobody else can change or remove a child, not even an admin" {
+  play(() => {
+    (club, bakker, visser) = (Club(), Family("Bakker"), Family("Visser"))
+    club.admin.send(Server.households.start(Details { name: "Admin" }))
+    sem = bakker.add_child("Sem", [club.boys])
+    listed = children.Details { name: "Sem", team_ids: [club.boys] }
+    for stranger in [visser.parent, club.admin] {
+      expect stranger.send(Server.children.change(sem, Edit.of(listed, listed))) fails e
+        and e.kind is :not_found
+      expect stranger.send(Server.children.remove(sem)) fails e and e.kind is :not_found
+    }
+  })
+}
+
+test "a child's teams have to exist, and stay while the child is in them" {
+  play(() => {
+    (club, bakker) = (Club(), Family("Bakker"))
+    expect bakker.add_child("Sem", ["gone"]) fails e and e.message == "That team has been removed."
+    expect bakker.add_child("Sem", [club.boys, club.boys]) fails e
+      and e.message == "A team is listed twice."
+    sem = bakker.add_child("Sem", [club.boys])
+    expect refusal(club.admin, Server.teams.remove(club.boys))
+      == "A team that has players can't be removed."
+    bakker.parent.send(Server.children.remove(sem))
+    club.admin.send(Server.teams.remove(club.boys))
+  })
+}
+
+test "a household lists at most twelve children" {
+  play(() => {
+    bakker = Family("Bakker")
+    for number in 1..=12 { _ = bakker.add_child("Child {number}", []) }
+    expect bakker.add_child("One more", []) fails e and e.message.contains("up to 12")
+  })
+}
