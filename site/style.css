@@ -25,6 +25,11 @@
 }
 
 .tiles > li { margin: 0 }
+.panels { align-items: start }
+.with-icon { display: flex; align-items: center; gap: 0.5rem }
+.with-icon > svg { flex: none; width: 1.125rem; height: 1.125rem }
+.hint { display: block; margin-top: 0.25rem; color: var(--muted-foreground) }
+.badge.child { font-size: 0.875rem; font-weight: 600 }
 .short-form { max-width: 26rem }
 .picker { display: grid; gap: 0.375rem }
 .picker > span { font-weight: 500 }

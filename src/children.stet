@@ -8,7 +8,8 @@ import ./state { Child, Name, State, TeamIds }
 // What a parent fills in.
 pub data Details { name: Name, team_ids: TeamIds = [] }
 
-pub data ShownChild { key id: Text, details: Details, team_names: List<Text> }
+// `position` is the child's place in the household's list, which gives them a color.
+pub data ShownChild { key id: Text, position: Int, details: Details, team_names: List<Text> }
 
 const max_children = 12
 
@@ -17,11 +18,13 @@ fn details_of(parent: Parent, child: Child) -> Details {
 }
 
 pub fn shown(db: State, parent: Parent) -> List<ShownChild> {
-  parent.children(db).map(((id, child)) => ShownChild {
-    id,
-    details: details_of(parent, child),
-    team_names: child.team_ids.map(team_id => db.team_name(team_id)),
-  })
+  var listed = List<ShownChild>()
+  for position, (id, child) in parent.children(db) {
+    team_names = child.team_ids.map(team_id => db.team_name(team_id))
+    listed.push(ShownChild { id, position, details: details_of(parent, child), team_names })
+  }
+
+  listed
 }
 
 export mutation add(user: User, edit db: State, edit tx: Tx, details: Details) -> Text {

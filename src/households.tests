@@ -1,3 +1,4 @@
+import test_tabs { css }
 import server/scenarios
 import ./children
 import ./club { Club, Family, refusal }
@@ -57,5 +58,36 @@ test "a household lists at most twelve children" {
     bakker = Family("Bakker")
     for number in 1..=12 { _ = bakker.add_child("Child {number}", []) }
     expect bakker.add_child("One more", []) fails e and e.message.contains("up to 12")
+  })
+}
+
+test "a parent sets up a household, and lists a child who plays in two teams" with test_tabs {
+  play(() => {
+    (_, tab) = (Club(), invited("Ann").0.open_tab("/household"))
+    tab.type("Family name", "De Vries")
+    tab.type("Drivers", "12")
+    tab.type("Phone", "call me")
+    tab.click("Continue")
+    expect tab.is_visible("Enter from 0 to 9 drivers.")
+    expect tab.is_visible("Enter a phone number, such as 06 1234 5678.")
+    tab.type("Drivers", "2")
+    tab.type("Phone", "")
+    tab.click("Continue")
+    expect tab.is_visible("The De Vries family") and tab.value("Drivers") == "2"
+
+    tab.click("Add a child")
+    tab.type("First name", "Noor")
+    tab.type("Plays in", "mo12")
+    tab.click(css("[role=option]"))
+    tab.click("Save")
+    tab.click("Edit Noor")
+    tab.type("Plays in", "mo16")
+    tab.click(css("[role=option]"))
+    tab.click("Save")
+    expect tab.texts(css(".children li > :not(button)")) == ["Noor", "MO12-1 and MO16-3"]
+
+    tab.click("Remove Noor")
+    tab.click(css("dialog button", text: "Remove"))
+    expect tab.count(css(".children li")) == 0
   })
 }

@@ -2,6 +2,7 @@
 import calls { CallError }
 import site
 import ./account_screen
+import ./household_screen
 import ./layout { Layout, Logo }
 import ./people_screen
 import ./reset_screens

@@ -39,6 +39,9 @@ pub view Shell(children: view()) in Layout {
     <header>
       <a class="brand" href="/"><Logo/>"Hockey Week"</a>
       <nav aria-label="Main">
+        <a href="/household" aria-current={if is_under("household") { "page" }}>
+          <Icon name={icons.house}/>"Household"
+        </a>
         <a href="/teams" aria-current={if is_under("teams") { "page" }}>
           <Icon name={icons.shirt}/>"Teams"
         </a>
@@ -78,4 +81,9 @@ pub view Logo() {
 
 // An input and its label. If what's typed is refused, Stet puts the reason after the label, inside
 // the div.
-pub view Field(label: Str, ...input) {<div><label>{label} <input .../></label></div>}
+pub view Field(label: Str, hint: Str = "", ...input) {
+  <div>
+    <label>{label} <input .../></label>
+    if not hint.is_empty() { <small class="hint">{hint}</small> }
+  </div>
+}

@@ -14,9 +14,14 @@ pub view Picker(label: Str, options: [Option], chosen: [Text], on.change: List<T
     <MultiSelect
       aria-label={label}
       options={@matching[..min(@matching.size, max_suggestions)]}
-      chosen={chosen.filter_map(id => options.first_where(option => option.value == id))}
+      chosen={chosen.map(id => option_for(id, options))}
       on.search={@search = value}
       on.change={on.change(value.map(option => option.value))}
     />
   </div>
+}
+
+// A choice is kept even if its option hasn't loaded, or has gone.
+fn option_for(id: Str, options: [Option]) -> Option {
+  options.first_where(option => option.value == id) else Option { value: id, label: "…" }
 }
