@@ -45,3 +45,8 @@
 ## Other rules
 - All dates and times are Dutch ones, wherever the reader is. A week runs from Monday to Sunday.
 - A driver who gets home at 11:00 can leave again at 11:00.
+- A match starts and ends on one day, at most a year ahead, and a team can't play two at once. A match has to be canceled before it can be deleted.
+- A team can't be removed while it has matches or players.
+- A person is in one household. Its invitation link works once, for a week, and ends when any of its parents is removed or disabled.
+- Any parent can remove another. The last one can't leave, but can delete the household with its children and rides.
+- A household lists up to 12 children, each in up to 4 teams, and from 0 to 9 drivers.

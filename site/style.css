@@ -30,6 +30,7 @@
 .with-icon > svg { flex: none; width: 1.125rem; height: 1.125rem }
 .hint { display: block; margin-top: 0.25rem; color: var(--muted-foreground) }
 .badge.child { font-size: 0.875rem; font-weight: 600 }
+.secret-link > input { flex: 1 1 12rem; width: auto }
 .short-form { max-width: 26rem }
 .picker { display: grid; gap: 0.375rem }
 .picker > span { font-weight: 500 }

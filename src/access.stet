@@ -4,7 +4,7 @@ import calls
 import server/backend { User }
 import server/private_rows { Private, Reader }
 import ./roles { Role }
-import ./state { Child, Household, Match, State, Team }
+import ./state { Child, Household, Invitation, Match, State, Team }
 
 // Someone whom staff have let in. Only this module can make one, so an export can't skip the check.
 pub check Member { pub readonly id: Text, is_staff: Bool }
@@ -81,10 +81,15 @@ pub fn Parent.household(self, db: State) -> Household {
 
 // By id, in the order that they were added.
 pub fn Parent.children(self, db: State) -> List<(Text, Child)> {
-  db.children.all_with_key(it => it.household, @household_id).to_list()
+  db.children.all().under(@household_id).map(row => (row.key().1, row.value()))
 }
 
 pub fn Parent.child(self, db: State, id: Str) -> Child {
-  if db.children.get(id) is some(found) and found.household_id == @household_id { return found }
-  fail calls.not_found("That child isn't in your household.")
+  db.children.get((@household_id, id)) else fail calls.not_found("That child isn't in your household.")
+}
+
+// The invitation that has this code, and its household's id, for as long as it can be used.
+pub fn invitation(db: State, _: Member, code: Str, now: Moment) -> (Text, Invitation)? {
+  (household_id, found) = try db.invitations.find(it => it.code, code)
+  if now < found.expires { (household_id, found) } else { none }
 }

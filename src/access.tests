@@ -24,6 +24,8 @@ test "each route keeps users apart" with scenarios {
     :shared("/_calls/matches/schedule"),
     :shared_input("POST /_calls/children/add", "team_ids"),  // A child may be in any team.
     :shared_input("POST /_calls/children/change", "team_ids"),
+    :shared_input("POST /_calls/parents/preview", "code"),  // It works for whoever was sent it.
+    :shared_input("POST /_calls/parents/accept", "code"),
   ])
 }
 

@@ -34,20 +34,21 @@ export mutation add(user: User, edit db: State, edit tx: Tx, details: Details) -
   }
 
   id = tx.new_id()
-  db.children.insert(id, to_save(db, parent, details))
+  db.children.insert((parent.household_id, id), to_save(db, parent, details))
   id
 }
 
 export mutation change(user: User, edit db: State, id: Text, details: Edit<Details>) -> Details {
   parent = access.parent(db, user)
   typed = details.over(details_of(parent, parent.child(db, id)))
-  db.children.put(id, to_save(db, parent, typed))
+  db.children.put((parent.household_id, id), to_save(db, parent, typed))
   typed
 }
 
 export mutation remove(user: User, edit db: State, id: Text) {
-  _ = access.parent(db, user).child(db, id)
-  db.children.remove(id)
+  parent = access.parent(db, user)
+  _ = parent.child(db, id)
+  db.children.remove((parent.household_id, id))
 }
 
 fn to_save(db: State, parent: Parent, details: Details) -> Child {
@@ -55,5 +56,5 @@ fn to_save(db: State, parent: Parent, details: Details) -> Child {
   if not team_ids.all(id => db.teams.has(id)) { fail calls.invalid("That team has been removed.") }
   if Set.of(team_ids).size < team_ids.size { fail calls.invalid("A team is listed twice.") }
 
-  Child { household_id: parent.household_id, team_ids, name: Private(parent.household_id, name) }
+  Child { team_ids, name: Private(parent.household_id, name) }
 }

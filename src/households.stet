@@ -46,3 +46,16 @@ export mutation change(user: User, edit db: State, details: Edit<Details>) -> De
   db.households.put(parent.household_id, to_save(parent.household_id, typed))
   typed
 }
+
+export mutation delete(user: User, edit db: State) {
+  parent = access.parent(db, user)
+  id = parent.household_id
+  if db.parents_of(id).size > 1 {
+    fail calls.invalid("Another parent is still in this household.")
+  }
+
+  _ = db.children.remove_range(:under(id))
+  db.invitations.remove(id)
+  db.parents.remove(parent.id)
+  db.households.remove(id)
+}

@@ -106,14 +106,21 @@ export mutation set_role(staff: Staff, edit _db: State, edit tx: Tx, id: Text, r
 // For someone who has left. They're signed out and can't sign in, and their rows stay.
 export mutation set_disabled(
   staff: Staff,
-  edit _db: State,
+  edit db: State,
   edit tx: Tx,
   id: Text,
   is_disabled: Bool,
 ) {
   if is_disabled {
     members.disable(edit tx, id, members.as_staff(staff), database)
+    tie_up_after(edit db, id)
   } else {
     members.enable(edit tx, id, members.as_staff(staff), database)
   }
+}
+
+// Ends whatever would go on working for someone who has been disabled.
+fn tie_up_after(edit db: State, user_id: Str) {
+  household_id = db.parents.get(user_id) else return
+  db.invitations.remove(household_id)
 }

@@ -51,23 +51,33 @@ fn is_by_parent(db: State, tx: Tx, household_id: Str) -> Bool {
 
 pub fn households_are_by_parents(before: State, after: State, tx: Tx) -> Bool {
   own_households = after.households.all_changes(before.households, (id, was, _) => {
-    if was is none { is_by_parent(after, tx, id) } else { is_by_parent(before, tx, id) }
+    is_by_parent(before, tx, id) or (was is none and is_by_parent(after, tx, id))
   })
 
-  own_children = after.children.all_changes(before.children, (_, old_child, new_child) => {
-    (old_child is not some(was) or is_by_parent(before, tx, was.household_id))
-      and (new_child is not some(child) or is_by_parent(before, tx, child.household_id))
-  })
-
+  own_children =
+    after.children.all_changes(before.children, (key, _, _) => is_by_parent(before, tx, key.0))
   own_households and own_children
 }
 
 pub fn parents_are_invited(before: State, after: State, tx: Tx) -> Bool {
-  after.parents.all_changes(before.parents, (user_id, left, joined) => {
+  own_invitations = after.invitations.all_changes(before.invitations, (id, _, invitation) => {
+    is_by_parent(before, tx, id)
+      or (invitation is none and (is_by_parent(after, tx, id) or is_by_staff(tx)))
+  })
+
+  own_invitations and after.parents.all_changes(before.parents, (user_id, left, joined) => {
     (left is not some(old_id) or is_by_parent(before, tx, old_id))
       and (joined is not some(new_id)
-        or (user_id == tx.user_id and not before.households.has(new_id)))
+        or (user_id == tx.user_id and is_open(before, after, tx, new_id)))
   })
+}
+
+// A household is open to the one who starts it, and to someone who uses up its invitation.
+fn is_open(before: State, after: State, tx: Tx, household_id: Str) -> Bool {
+  if not before.households.has(household_id) { return true }
+  before.invitations.get(household_id) is some(invitation)
+    and tx.now < invitation.expires
+    and not after.invitations.has(household_id)
 }
 
 pub fn children_have_teams(before: State, after: State) -> Bool {

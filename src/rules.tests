@@ -2,7 +2,7 @@
 // rule were weakened or removed.
 import server/private_rows { Private }
 import server/saved_state
-import ./state { Child, Household, Match, Team }
+import ./state { Child, Household, Invitation, Match, Team }
 
 const now = Moment.epoch()
 
@@ -17,10 +17,15 @@ fn sample_state() -> State {
   for parent in ["ann", "bo", "cy"] {
     sample.households.insert("{parent}'s", household_of("{parent}'s"))
     sample.parents.insert(parent, "{parent}'s")
-    sample.children.insert("{parent}'s child", child_of("{parent}'s", "girls"))
+    sample.children.insert(("{parent}'s", "child"), child_of("{parent}'s", "girls"))
   }
 
+  sample.invitations.insert("cy's", invitation_by("cy"))
   sample
+}
+
+fn invitation_by(inviter_id: Str) -> Invitation {
+  Invitation { code: "{inviter_id}'s code", inviter_id, expires: now + 1h }
 }
 
 fn household_of(id: Str) -> Household {
@@ -28,7 +33,7 @@ fn household_of(id: Str) -> Household {
 }
 
 fn child_of(household_id: Str, team_id: Str) -> Child {
-  Child { household_id, team_ids: [team_id], name: Private(household_id, "Name") }
+  Child { team_ids: [team_id], name: Private(household_id, "Name") }
 }
 
 fn match_at(team_id: Str, starts: Moment) -> Match {
@@ -91,12 +96,12 @@ test "a match's team exists" {
 test "only its parents change a household or its children" {
   rule = "only its parents change a household or its children"
   (edited, child) = (Household { ..household_of("ann's"), drivers: 2 }, child_of("ann's", "boys"))
-  id = each("ann's child", "new")
+  id = ("ann's", each("child", "new"))
   expect broken_by("ann", db => db.households.put("ann's", edited)) == ""
   expect broken_by("bo", :admin, db => db.households.put("ann's", edited)) == rule
   expect broken_by("ann", db => db.children.put(id, child)) == ""
   expect broken_by("bo", :admin, db => db.children.put(id, child)) == rule
-  expect broken_by("ann", db => db.children.put("bo's child", child)) == rule
+  expect broken_by("ann", db => db.children.put(("bo's", "child"), child)) == rule
 }
 
 test "nobody gets into a household uninvited" {
@@ -104,9 +109,17 @@ test "nobody gets into a household uninvited" {
   expect broken_by(each("di", "ann"), :admin, db => db.parents.put("di", "ann's")) == rule
   expect broken_by("bo", db => db.parents.put("bo", "ann's")) == rule
   expect broken_by("bo", db => db.parents.remove("ann")) == rule
+  expect broken_by("bo", db => db.invitations.put("ann's", invitation_by("ann"))) == rule
+
+  // Cy's household has an invitation, which has to be used up.
+  expect broken_by("di", db => db.parents.put("di", "cy's")) == rule
+  expect broken_by("di", db => {
+    db.parents.put("di", "cy's")
+    db.invitations.remove("cy's")
+  }) == ""
 }
 
 test "a child's teams exist" {
-  expect broken_by("ann", db => db.children.put("new", child_of("ann's", "gone")))
+  expect broken_by("ann", db => db.children.put(("ann's", "new"), child_of("ann's", "gone")))
     == "a child's teams exist"
 }

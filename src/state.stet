@@ -87,15 +87,25 @@ pub ParentIndexes is store.Indexes<Text, Text> {
   fn add_keys(edit self, _user_id: Text, household_id: Text) { @household.add(household_id) }
 }
 
+// Whoever has the code may join the household, once.
+pub data Invitation { code: Text, inviter_id: Text, expires: Moment }
+
+pub data InvitationIndexes { code: store.Index<Text> }
+
+pub InvitationIndexes is store.Indexes<Text, Invitation> {
+  fn add_keys(edit self, _household_id: Text, invitation: Invitation) {
+    @code.add_unique(invitation.code)
+  }
+}
+
 pub type TeamIds = List<Text> where it.size <= 4, "A child can be in up to 4 teams."
 
-pub data Child { household_id: Text, team_ids: TeamIds, name: Private<Name> }
+pub data Child { name: Private<Name>, team_ids: TeamIds }
 
-pub data ChildIndexes { household: store.Index<Text>, team: store.Index<Text> }
+pub data ChildIndexes { team: store.Index<Text> }
 
-pub ChildIndexes is store.Indexes<Text, Child> {
-  fn add_keys(edit self, _id: Text, child: Child) {
-    @household.add(child.household_id)
+pub ChildIndexes is store.Indexes<(Text, Text), Child> {
+  fn add_keys(edit self, _key: (Text, Text), child: Child) {
     for team_id in child.team_ids { @team.add(team_id) }
   }
 }
@@ -111,13 +121,22 @@ pub type State {
 
   // Each parent's household, by their user id.
   pub parents: store.Table<Text, Text, store.InMemory, ParentIndexes> = store.Table(),
-  pub children: store.Table<Text, Child, store.InMemory, ChildIndexes> = store.Table(),
+
+  // By household and id.
+  pub children: store.Table<(Text, Text), Child, store.InMemory, ChildIndexes> = store.Table(),
+
+  // By household, so each has at most one.
+  pub invitations: store.Table<Text, Invitation, store.InMemory, InvitationIndexes> = store.Table(),
 }
 
 pub State is store.Tables
 
 pub fn State.team_name(self, id: Str) -> Text {
   @teams.get(id)?.name else panic("a team that's in use isn't removed")
+}
+
+pub fn State.household_name(self, id: Str) -> Text {
+  @households.get(id)?.name else panic("a household's rows are removed with it")
 }
 
 // The user ids of a household's parents.
@@ -155,7 +174,15 @@ pub State is saved_state.Stored {
   // nothing is saved. `proved require` has `stet prove` show that no mutation can break one.
   fn rules(before: State, after: State, edit tx: saved_state.Tx) {
     // A new table won't compile until it's listed here, as a reminder to give it a rule.
-    State { names: _, teams: _, matches: _, households: _, parents: _, children: _ } = after
+    State {
+      names: _,
+      teams: _,
+      matches: _,
+      households: _,
+      parents: _,
+      children: _,
+      invitations: _,
+    } = after
 
     tx.guard_rule("only staff can set someone else's name", rules.names_are_own(before, after, tx))
 

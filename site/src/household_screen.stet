@@ -3,17 +3,23 @@ import editing { Draft }
 import icons { Icon }
 import widgets/toasts
 import ../../src/households { Details }
+import ../../src/parents
 import ./children_list { ChildrenList }
 import ./layout { Field, Shell }
+import ./parents_list { ParentsList }
 
 view HouseholdScreen() at "/household" in Shell {
   live mine = await Server.households.mine()
+  live invitation_code = await Server.parents.invitation_code()
 
   <title>"Your household"</title>
   if @mine is some(household) {
     <h1>"The {household.details.name} family"</h1>
     <div class="columns panels">
-      <div class="wide stack"><ChildrenList listed={household.children}/></div>
+      <div class="wide stack">
+        <ChildrenList listed={household.children}/>
+        <ParentsList listed={household.parents} invitation_code={@invitation_code}/>
+      </div>
       <DetailsForm details={household.details}/>
     </div>
   } else {
