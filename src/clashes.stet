@@ -1,0 +1,92 @@
+// When a household is short of drivers. This is plain arithmetic, and knows nothing of the store.
+import ./state { DriverCount, Match }
+
+pub data Player { child_id: Text, has_ride: Bool }
+
+// A match, and what it asks of one household. `players` are the household's children in that team.
+pub data Outing { match_id: Text, game: Match, players: List<Player>, offers_seats: Bool }
+
+// An unbroken stretch of time with too few drivers. `needed` is how many its busiest moment takes.
+pub data Clash { from: Moment, until: Moment, needed: Int }
+
+// The brief's rule, which the code below is proved against. It shares no helper with that code.
+spec fn trips_under_way(outings: [Outing], at: Moment) -> Int {
+  outings.count(outing => {
+    game = outing.game
+    not game.is_canceled
+      and (outing.offers_seats or not outing.players.all(player => player.has_ride))
+      and game.starts - 1m * game.travel_minutes <= at < game.ends + 1m * game.travel_minutes
+  })
+}
+
+pub fn Outing.needs_driver(self) -> Bool {
+  not @game.is_canceled and (@offers_seats or @players.any(player => not player.has_ride))
+}
+
+pub fn Outing.is_part_of(self, clash: Clash) -> Bool {
+  @needs_driver() and @game.leaves_at() < clash.until and clash.from < @game.is_back_at()
+}
+
+pub fn find(outings: [Outing], drivers: DriverCount) -> List<Clash> {
+  // A moment is in a clash exactly when the trips that are under way outnumber the drivers.
+  claim every at: Moment {
+    result.any(clash => clash.from <= at < clash.until) == (trips_under_way(outings, at) > drivers)
+  }
+
+  // Clashes are in order, and none is empty or split in two.
+  claim every clash in result { clash.from < clash.until }
+  claim every i in 1..result.size { result[i - 1].until < result[i].from }
+
+  var found = List<Clash>()
+  var from = outings.map(outing => outing.game.leaves_at()).min() else return found
+  while next_change(outings, from) is some(until) {
+    invariant every at: Moment {
+      found.any(clash => clash.from <= at < clash.until)
+        == (at < from and trips_under_way(outings, at) > drivers)
+    }
+
+    invariant every clash in found { clash.from < clash.until <= from }
+    invariant every i in 1..found.size { found[i - 1].until < found[i].from }
+
+    needed = drivers_needed(outings, from)
+    if needed > drivers { add(edit found, Clash { from, until, needed }) }
+    from = until
+  }
+
+  found
+}
+
+fn drivers_needed(outings: [Outing], at: Moment) -> Int {
+  claim result == trips_under_way(outings, at)
+
+  outings.count(it => it.needs_driver() and it.game.leaves_at() <= at < it.game.is_back_at())
+}
+
+// The first time after `from` at which anyone leaves or gets back.
+fn next_change(outings: [Outing], from: Moment) -> Moment? {
+  claim if result is some(until) { from < until }
+  claim every at: Moment {
+    if from <= at and (result is not some(until) or at < until) {
+      trips_under_way(outings, at) == trips_under_way(outings, from)
+    }
+  }
+
+  claim if result is none { trips_under_way(outings, from) == 0 }
+
+  departures = outings.map(outing => outing.game.leaves_at())
+  returns = outings.map(outing => outing.game.is_back_at())
+  (departures + returns).filter(at => at > from).min()
+}
+
+// Adds a stretch at the end, as part of the last clash if it follows straight on from that.
+fn add(edit found: List<Clash>, stretch: Clash) {
+  if found.last() is some(last) and last.until == stretch.from {
+    found[found.size - 1] = Clash {
+      from: last.from,
+      until: stretch.until,
+      needed: max(last.needed, stretch.needed),
+    }
+  } else {
+    found.push(stretch)
+  }
+}
