@@ -50,3 +50,4 @@
 - A person is in one household. Its invitation link works once, for a week, and ends when any of its parents is removed or disabled.
 - Any parent can remove another. The last one can't leave, but can delete the household with its children and rides.
 - A household lists up to 12 children, each in up to 4 teams, and from 0 to 9 drivers.
+- A clash is shown in the week of each of its matches, so one that spans Sunday night is in both weeks.

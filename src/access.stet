@@ -85,7 +85,8 @@ pub fn Parent.children(self, db: State) -> List<(Text, Child)> {
 }
 
 pub fn Parent.child(self, db: State, id: Str) -> Child {
-  db.children.get((@household_id, id)) else fail calls.not_found("That child isn't in your household.")
+  db.children.get((@household_id, id))
+    else fail calls.not_found("That child isn't in your household.")
 }
 
 // The invitation that has this code, and its household's id, for as long as it can be used.

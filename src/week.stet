@@ -1,0 +1,98 @@
+// A household's week: its clashes, and all of its children's matches.
+import calls
+import time { Date }
+import zone { LocalTime }
+import server/backend { Now, User }
+import ./access { Parent }
+import ./clashes { Clash, Outing, Player }
+import ./club_time
+import ./matches { Fixture }
+import ./outings
+import ./state { Phase, State }
+
+// `position` gives the child's color.
+pub data WeekPlayer { key id: Text, name: Text, position: Int }
+
+pub data WeekMatch { fixture: Fixture, phase: Phase, players: List<WeekPlayer>, needs_driver: Bool }
+
+// `trips` are the matches that compete for a driver.
+pub data WeekClash { from: LocalTime, until: LocalTime, needed: Int, trips: List<WeekMatch> }
+
+pub data Week {
+  monday: Date,
+  today: Date,
+  drivers: Int,
+  has_players: Bool,  // whether any child is in a team
+  clashes: List<WeekClash>,
+  matches: List<WeekMatch>,
+  clashes_next_week: Int,
+}
+
+// A trip can run past midnight, and so overlap one from the week before or after.
+const margin = 48h
+
+// The week that has `day` in it, or else today. It's none for a member who has no household.
+export query of(user: User, now: Now, db: State, day: Date?) -> Week? {
+  parent = try access.as_parent(db, access.member(user))
+  today = club_time.date_of(now)
+  monday = (day else today).monday()
+  (start, end, next_end) =
+    (start_of_week(monday, 0), start_of_week(monday, 1), start_of_week(monday, 2))
+
+  drivers = parent.household(db).drivers
+  nearby = outings.between(db, parent, start - margin, next_end + margin)
+  all_clashes = clashes.find(nearby, drivers)
+  this_week = nearby.filter(outing => start <= outing.game.starts < end)
+  next_week = nearby.filter(outing => end <= outing.game.starts < next_end)
+
+  Week {
+    monday,
+    today,
+    drivers,
+    has_players: parent.children(db).any(((_, child)) => not child.team_ids.is_empty()),
+    clashes: involving(this_week, all_clashes)
+      .map(clash => shown_clash(db, parent, now, clash, nearby)),
+    matches: this_week.map(outing => shown_match(db, parent, now, outing)),
+    clashes_next_week: involving(next_week, all_clashes).size,
+  }
+}
+
+fn start_of_week(monday: Date, weeks_later: Int) -> Moment {
+  date = monday.plus_days(7 * weeks_later) else fail calls.not_found("There's no such week.")
+  club_time.start_of(date)
+}
+
+fn involving(some_outings: [Outing], all_clashes: [Clash]) -> List<Clash> {
+  all_clashes.filter(clash => some_outings.any(outing => outing.is_part_of(clash)))
+}
+
+fn shown_clash(
+  db: State,
+  parent: Parent,
+  now: Moment,
+  clash: Clash,
+  nearby: [Outing],
+) -> WeekClash {
+  WeekClash {
+    from: club_time.local(clash.from),
+    until: club_time.local(clash.until),
+    needed: clash.needed,
+    trips: nearby.filter(it => it.is_part_of(clash)).map(it => shown_match(db, parent, now, it)),
+  }
+}
+
+fn shown_match(db: State, parent: Parent, now: Moment, outing: Outing) -> WeekMatch {
+  WeekMatch {
+    fixture: matches.fixture_of(db, outing.match_id, outing.game),
+    phase: outing.game.phase(now),
+    players: outing.players.map(player => shown_player(db, parent, player)),
+    needs_driver: outing.needs_driver(),
+  }
+}
+
+fn shown_player(db: State, parent: Parent, player: Player) -> WeekPlayer {
+  children = parent.children(db)
+  position =
+    children.find_where(((id, _)) => id == player.child_id) else panic("a player is a child")
+  WeekPlayer { id: player.child_id, name: parent.open(children[position].1.name), position }
+}
