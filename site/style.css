@@ -36,6 +36,72 @@
 .picker > span { font-weight: 500 }
 footer > .start { margin-inline-end: auto }
 
+/* The week */
+
+.verdict { --gap: 0.375rem; margin-top: -0.75rem }
+.verdict .badge { font-size: 0.8125rem }
+.empty > .button { margin-top: 0.75rem }
+
+.card.clash, .card.day { display: block; overflow: hidden; padding: 0 }
+.clash > header, .day > header { display: flex; flex-wrap: nowrap; justify-content: start; gap: 0.75rem; margin: 0; padding: 0.875rem 1.25rem }
+.day > header { background: var(--muted) }
+.card.clash { border-color: color-mix(in srgb, var(--destructive) 45%, transparent) }
+.clash > header { color: var(--destructive); background: var(--destructive-soft) }
+.clash > header > svg { flex: none; width: 1.5rem; height: 1.5rem }
+.clash > header p { color: var(--foreground) }
+
+.week-strip {
+  display: grid;
+  grid-template-columns: repeat(7, minmax(0, 1fr));
+  gap: clamp(0.125rem, 0.6vw, 0.5rem);
+  padding: 0;
+  list-style: none;
+}
+
+.week-strip > li {
+  display: grid;
+  grid-template-columns: minmax(0, 1fr);
+  align-content: start;
+  gap: 0.25rem;
+  margin: 0;
+  padding: clamp(0.125rem, 0.8vw, 0.5rem);
+  border: 1px solid var(--border);
+  border-radius: var(--radius);
+}
+
+.week-strip p { color: var(--muted-foreground); font-size: 0.8125rem }
+.week-strip b { color: var(--foreground) }
+.week-strip .badge { display: block; overflow: hidden; text-overflow: ellipsis; white-space: nowrap }
+.week-strip > [aria-current] { border-color: var(--ring); background: var(--selected) }
+.week-strip > .short { border-color: var(--destructive) }
+
+.match {
+  display: grid;
+  grid-template-columns: 4rem minmax(0, 1fr) minmax(0, 24rem);
+  align-items: start;
+  gap: 0.75rem 1rem;
+  padding: 1rem 1.25rem;
+  border-top: 1px solid var(--border);
+}
+
+.kick-off { color: var(--muted-foreground); font-size: 0.8125rem; font-variant-numeric: tabular-nums }
+.kick-off b { display: block; color: var(--foreground); font-size: 1.25rem; line-height: 1.2 }
+.about { display: grid; gap: 0.25rem; overflow-wrap: anywhere }
+.about > .row { --gap: 0.5rem }
+.about > p { color: var(--muted-foreground) }
+.about h3 { font-size: 1rem }
+.about h3 a { color: inherit; text-decoration: none }
+.about h3 a:hover { text-decoration: underline }
+.called-off :is(h3, .kick-off b) { color: var(--muted-foreground); text-decoration: line-through }
+
+@media (width < 52rem) {
+  .match { grid-template-columns: 3.5rem minmax(0, 1fr); padding-inline: 1rem }
+  .transport { grid-column: 1 / -1 }
+  .week-strip { text-align: center }
+  .week-strip b { display: block }
+  .week-strip .badge { padding-inline: 0; font-size: 0.6875rem }
+}
+
 /* Teams */
 
 .team-card {

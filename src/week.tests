@@ -1,7 +1,9 @@
-import server/scenarios { wait }
+import test_tabs { css }
+import server/scenarios { becomes_true, wait }
 import ../share/wording
 import ./club { Club, Family, away, on, saturday, sunday }
 import ./main { play }
+import ./people { invited }
 
 with scenarios
 
@@ -82,5 +84,72 @@ test "a new week starts at midnight in the Netherlands, and any date can be aske
     expect week_of(family).monday == on("2027-03-08")
     expect week_of(family, "0000-01-01").matches.is_empty()
     expect week_of(family, "9999-12-31") fails e and e.message == "There's no such week."
+  })
+}
+
+// ## Through the page
+
+test "the week shows its clash first, draws it, and then lists each day" with test_tabs {
+  play(() => {
+    club = Club()
+    family = two_children(club)
+    _ = club.post(club.girls, away("Laren", saturday, "09:30-10:30"))
+    _ = club.post(club.boys, away("Kampong", saturday, "11:30-12:00", travel: 60))
+    _ = club.set_canceled(club.post(club.boys, away("SCHC", sunday, "10:00-11:00")), true)
+    tab = family.parent.open_tab("/")
+    expect tab.texts(css("hgroup > *")) == ["This week", "1 March to 7 March 2027"]
+    expect tab.texts(css(".verdict > *")) == ["1 clash", "2 matches", "1 driver"]
+    expect tab.texts(css("main h2"))
+      == ["Saturday 6 March, 10:30–11:00", "Saturday 6 March", "Sunday 7 March"]
+    expect tab.is_visible("You need 2 drivers and have 1.")
+    expect tab.texts(css(".clash h3")) == ["MO12-1 against Laren", "JO10-2 against Kampong"]
+    expect tab.texts(css(".day .travel"))
+      == ["Leave 09:00, back 11:00 (30 min each way)", "Leave 10:30, back 13:00 (60 min each way)"]
+    expect tab.texts(css(".week-strip .short > *")) == ["Sat 6", "09:30 Noor", "11:30 Sem"]
+    expect tab.count(css(".week-strip .badge")) == 2 and tab.count(css(".called-off")) == 1
+
+    // The drawing spans four hours, so each is a quarter of it.
+    expect tab.texts(css(".hour")) == ["09:00", "10:00", "11:00", "12:00", "13:00"]
+    for (bar, style) in [
+      (css(".lane-1 .trip"), "left: 0%; width: 50%;"),
+      (css(".lane-1 .play"), "left: 12.5%; width: 25%;"),
+      (css(".lane-2 .trip"), "left: 37.5%; width: 62.5%;"),
+      (css(".shortage"), "left: 37.5%; width: 12.5%;"),
+    ] {
+      expect tab.attribute(bar, "style") == style
+    }
+  })
+}
+
+test "an open week follows the coach, and a second driver ends the clash" with test_tabs {
+  play(() => {
+    club = Club()
+    tab = two_children(club).parent.open_tab("/")
+    expect tab.is_visible("Your children have no matches this week.")
+    for team_id in [club.girls, club.boys] {
+      _ = club.post(team_id, away("Laren", "2027-03-13", "10:00-11:00"))
+    }
+
+    expect becomes_true(5s, () => tab.is_visible("1 clash the week after"))
+    tab.click("The week after")
+    expect tab.is_visible("Next week")
+    expect tab.is_visible(
+      "You need 2 drivers and have 1. These are at the same place, so one car may do."
+    )
+
+    tab.click("Household")
+    tab.type("Drivers", "2")
+    tab.click("Save household")
+    tab.back()
+    expect tab.texts(css(".verdict > *")) == ["No clashes", "2 matches", "2 drivers"]
+    tab.click("Today")
+    expect tab.is_visible("This week")
+  })
+}
+
+test "an empty week says what to do next" with test_tabs {
+  play(() => {
+    expect invited("ann").0.open_tab("/").is_visible("Set up your household")
+    expect Family("Bakker").parent.open_tab("/").is_visible("Add your children")
   })
 }

@@ -9,6 +9,7 @@ import ./reset_screens
 import ./sign_in { Welcome }
 import ./team_screen
 import ./teams_screen
+import ./week_screen
 
 const config = site.Config {}
 

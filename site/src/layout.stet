@@ -39,6 +39,9 @@ pub view Shell(children: view()) in Layout {
     <header>
       <a class="brand" href="/"><Logo/>"Hockey Week"</a>
       <nav aria-label="Main">
+        <a href="/" aria-current={if is_under("") { "page" }}>
+          <Icon name={icons.calendar_days}/>"Week"
+        </a>
         <a href="/household" aria-current={if is_under("household") { "page" }}>
           <Icon name={icons.house}/>"Household"
         </a>

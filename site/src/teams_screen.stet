@@ -46,9 +46,3 @@ view NewTeamForm() {
     <button class="primary">"Add team"</button>
   </form>
 }
-
-view Home() at "/" in Shell {
-  live all_teams = await Server.teams.list()
-
-  <a href="/teams">"See the club's {@all_teams.size} teams"</a>
-}

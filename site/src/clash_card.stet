@@ -1,0 +1,34 @@
+// One clash: when drivers are short, and the trips that compete for them.
+import icons { Icon }
+import ../../share/wording
+import ../../src/week { WeekClash }
+import ./match_row { MatchRow }
+import ./timeline { Timeline }
+
+pub view ClashCard(clash: WeekClash, drivers: Int) {
+  live places = Set.of(clash.trips.map(trip => trip.fixture.details.place.trim().lower_ascii()))
+
+  <article class="card clash">
+    <header>
+      <Icon name={icons.triangle_alert}/>
+      <div>
+        <h2>{when(clash)}</h2>
+        <p>
+          "You need {clash.needed.with_noun("driver", "drivers")} and have {drivers}."
+          if clash.trips.size > 1 and @places.size == 1 {
+            " These are at the same place, so one car may do."
+          }
+        </p>
+      </div>
+    </header>
+    <Timeline games={clash.trips} day={clash.from.date} clash={clash}/>
+    for trip in clash.trips key trip.fixture.id { <MatchRow game={trip}/> }
+  </article>
+}
+
+fn when(clash: WeekClash) -> Text {
+  (from, until) = (clash.from, clash.until)
+  day = wording.long_date(from.date)
+  if from.date == until.date { return "{day}, {wording.hours(from.time, until.time)}" }
+  "{day}, {wording.clock(from.time)} to {wording.weekday(until.date)} {wording.clock(until.time)}"
+}

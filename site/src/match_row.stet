@@ -1,0 +1,60 @@
+// One of a family's matches: who plays where, and when to leave.
+import icons { Icon }
+import time { Date }
+import zone { LocalTime }
+import ../../share/wording
+import ../../src/week { WeekMatch }
+import ./children_list { ChildBadge }
+import ./schedule { SideBadge }
+
+// A match takes the color of its first child.
+pub fn hue(game: WeekMatch) -> Int { (game.players.first()?.position else 5) % 6 + 1 }
+
+pub fn who(game: WeekMatch) -> Text {
+  if game.players.is_empty() { return game.fixture.team_name }
+  wording.listed(game.players.map(player => player.name))
+}
+
+pub view MatchRow(game: WeekMatch, is_in_clash_above: Bool = false) {
+  live fixture = game.fixture
+  live details = game.fixture.details
+
+  <div class="match" class.called-off={@fixture.is_canceled}>
+    <p class="kick-off">
+      <b>{wording.clock(@details.starts)}</b>" to {wording.clock(@details.ends)}"
+    </p>
+    <div class="about">
+      <div class="row">
+        for player in game.players {
+          <ChildBadge name={player.name} position={player.position}/>
+        }
+        <h3>
+          <a href="/teams/{@fixture.team_id}">{@fixture.team_name}</a>" against {@details.opponent}"
+        </h3>
+        <SideBadge fixture={@fixture}/>
+      </div>
+      <p class="with-icon place"><Icon name={icons.map_pin}/>{@details.place}</p>
+      if not @fixture.is_canceled {
+        <p class="with-icon travel">
+          <Icon name={icons.route}/>
+          "Leave {time_from(@details.date, @fixture.leaves)}, back {time_from(@details.date, @fixture.is_back)} ({@details.travel_minutes} min each way)"
+        </p>
+      }
+      if not @details.note.is_blank() {
+        <p class="with-icon"><Icon name={icons.message_square}/>{@details.note}</p>
+      }
+    </div>
+    if is_in_clash_above {
+      <p class="transport status danger">"Short of a driver. See the clash above."</p>
+    }
+  </div>
+}
+
+// A time on any day but the match's says which.
+fn time_from(day: Date, at: LocalTime) -> Text {
+  if at.date == day {
+    wording.clock(at.time)
+  } else {
+    "{wording.weekday(at.date)} {wording.clock(at.time)}"
+  }
+}

@@ -1,0 +1,60 @@
+.timeline {
+  --lane: 2rem;
+  display: grid;
+  grid-template-columns: fit-content(6rem) 1fr;
+  gap: 0.75rem;
+  padding: 2.25rem 2rem 1rem 1.25rem;
+  font-size: 0.8125rem;
+}
+
+.names span {
+  display: block;
+  overflow: hidden;
+  font-weight: 600;
+  line-height: var(--lane);
+  text-overflow: ellipsis;
+  white-space: nowrap;
+}
+
+.lanes, .lane { position: relative }
+.lane { height: var(--lane) }
+.hour { position: absolute; inset-block: 0; border-left: 1px solid var(--border) }
+
+.hour span {
+  position: absolute;
+  bottom: 100%;
+  translate: -50% -0.25rem;
+  color: var(--muted-foreground);
+  font-size: 0.6875rem;
+}
+
+.lane-1 { --tint: var(--tint-1); --ink: var(--ink-1) }
+.lane-2 { --tint: var(--tint-2); --ink: var(--ink-2) }
+.lane-3 { --tint: var(--tint-3); --ink: var(--ink-3) }
+.lane-4 { --tint: var(--tint-4); --ink: var(--ink-4) }
+.lane-5 { --tint: var(--tint-5); --ink: var(--ink-5) }
+.lane-6 { --tint: var(--tint-6); --ink: var(--ink-6) }
+
+.trip, .play { position: absolute; inset-block: 0.25rem; border-radius: 0.375rem }
+.trip { border: 1px solid var(--ink); background: var(--tint) }
+
+.play {
+  overflow: hidden;
+  padding-inline: 0.375rem;
+  color: var(--card);
+  background: var(--ink);
+  line-height: 1.5rem;
+  text-overflow: ellipsis;
+  white-space: nowrap;
+}
+
+.driven-by-others .trip { border-style: dashed; background: none }
+.driven-by-others .play { color: var(--ink); background: var(--tint); border: 1px dashed var(--ink) }
+
+.shortage {
+  position: absolute;
+  inset-block: -0.125rem;
+  border: 2px solid var(--destructive);
+  border-radius: 0.375rem;
+  background: color-mix(in srgb, var(--destructive) 14%, transparent);
+}

@@ -1,0 +1,77 @@
+// Draws trips as bars along the hours of a day, so that an overlap can be seen at a glance. The
+// rows beside it say the same in words, so screen readers skip it.
+import time { Date }
+import zone { LocalTime }
+import ../../src/week { WeekClash, WeekMatch }
+import ./match_row
+
+const max_hour_labels = 7
+
+// The hours that are drawn, counted from the start of `day`.
+data Scale { day: Date, first_hour: Int, last_hour: Int }
+
+fn minutes_into(day: Date, at: LocalTime) -> Int {
+  (time.days_between(day, at.date) * 24 + at.time.hour) * 60 + at.time.minute
+}
+
+fn Scale.new(day: Date, games: [WeekMatch]) -> Scale {
+  first = games.map(game => minutes_into(day, game.fixture.leaves)).min() else 0
+  last = games.map(game => minutes_into(day, game.fixture.is_back)).max() else 0
+  first_hour = first.floor_div(60)
+  Scale { day, first_hour, last_hour: max(last.ceil_div(60), first_hour + 1) }
+}
+
+// How far along the scale a time is, in percent.
+fn Scale.place(self, at: LocalTime) -> F64 { @place_minute(minutes_into(@day, at)) }
+
+fn Scale.place_minute(self, minute: Int) -> F64 {
+  F64(minute - @first_hour * 60) * 100.0 / F64((@last_hour - @first_hour) * 60)
+}
+
+pub view Timeline(games: [WeekMatch], day: Date, clash: read WeekClash? = none) {
+  live scale = Scale(day, games)
+  live step = (@scale.last_hour - @scale.first_hour + 1).ceil_div(max_hour_labels)
+
+  <div class="timeline" aria-hidden="true">
+    <div class="names">
+      for game in games key game.fixture.id { <span>{match_row.who(game)}</span> }
+    </div>
+    <div class="lanes">
+      for hour in @scale.first_hour..=@scale.last_hour if (hour - @scale.first_hour) % @step == 0 {
+        <div class="hour" style.left="{@scale.place_minute(hour * 60)}%">
+          <span>"{hour.floor_mod(24).zero_pad(2)}:00"</span>
+        </div>
+      }
+      for game in games key game.fixture.id { <Lane scale={@scale} game={game}/> }
+      if clash is some(short) {
+        <Bar class="shortage" scale={@scale} from={short.from} until={short.until}/>
+      }
+    </div>
+  </div>
+}
+
+view Lane(scale: Scale, game: WeekMatch) {
+  live details = game.fixture.details
+
+  <div class="lane lane-{match_row.hue(game)}" class.driven-by-others={not game.needs_driver}>
+    <Bar class="trip" scale={scale} from={game.fixture.leaves} until={game.fixture.is_back}/>
+    <Bar
+      class="play"
+      scale={scale}
+      from={LocalTime { date: @details.date, time: @details.starts }}
+      until={LocalTime { date: @details.date, time: @details.ends }}
+    >
+      {@details.opponent}
+    </Bar>
+  </div>
+}
+
+view Bar(scale: Scale, from: LocalTime, until: LocalTime, children: view(), ...div) {
+  <div
+    style.left="{scale.place(from)}%"
+    style.width="{scale.place(until) - scale.place(from)}%"
+    ...
+  >
+    children()
+  </div>
+}
