@@ -51,3 +51,8 @@
 - Any parent can remove another. The last one can't leave, but can delete the household with its children and rides.
 - A household lists up to 12 children, each in up to 4 teams, and from 0 to 9 drivers.
 - A clash is shown in the week of each of its matches, so one that spans Sunday night is in both weeks.
+- A household can offer 1 to 8 seats to a match of one of its children's teams, if it has a driver. It can't both offer seats and take one to the same match.
+- A driver can't offer fewer seats than are taken, but can withdraw the whole offer until the match is over. A seat can be given back until then too.
+- Canceling a match ends its rides, and putting it back on doesn't bring them back.
+- A child who leaves a team loses their seats to its matches. Their household's own offers stand until it withdraws them.
+- When a household's last parent is disabled, its offers are withdrawn.

@@ -3,6 +3,7 @@
 import calls
 import server/backend { User }
 import server/private_rows { Private, Reader }
+import ./car { Car }
 import ./roles { Role }
 import ./state { Child, Household, Invitation, Match, State, Team }
 
@@ -93,4 +94,14 @@ pub fn Parent.child(self, db: State, id: Str) -> Child {
 pub fn invitation(db: State, _: Member, code: Str, now: Moment) -> (Text, Invitation)? {
   (household_id, found) = try db.invitations.find(it => it.code, code)
   if now < found.expires { (household_id, found) } else { none }
+}
+
+pub fn Parent.has_player_in(self, db: State, team_id: Str) -> Bool {
+  @children(db).any(((_, child)) => child.team_ids.has(team_id))
+}
+
+// ## Rides
+
+pub fn Parent.own_car(self, db: State, match_id: Str) -> Car? {
+  db.cars.get((match_id, @household_id))
 }

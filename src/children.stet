@@ -3,6 +3,8 @@ import calls { Edit }
 import server/backend { Tx, User }
 import server/private_rows { Private }
 import ./access { Parent }
+import ./car { Passenger }
+import ./rides
 import ./state { Child, Name, State, TeamIds }
 
 // What a parent fills in.
@@ -42,12 +44,18 @@ export mutation change(user: User, edit db: State, id: Text, details: Edit<Detai
   parent = access.parent(db, user)
   typed = details.over(details_of(parent, parent.child(db, id)))
   db.children.put((parent.household_id, id), to_save(db, parent, typed))
+  rides.free_seats(
+    edit db,
+    Passenger { household_id: parent.household_id, child_id: id },
+    typed.team_ids,
+  )
   typed
 }
 
 export mutation remove(user: User, edit db: State, id: Text) {
   parent = access.parent(db, user)
   _ = parent.child(db, id)
+  rides.free_seats(edit db, Passenger { household_id: parent.household_id, child_id: id }, [])
   db.children.remove((parent.household_id, id))
 }
 

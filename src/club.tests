@@ -66,12 +66,13 @@ fn Club.fixture(self, team_id: Str, id: Str) -> Fixture {
 }
 
 // A household with one parent, who has its name.
-pub data Family { parent: TestClient, parent_id: Text }
+pub data Family { id: Text, parent: TestClient, parent_id: Text }
 
 pub fn Family.new(name: Name, drivers: DriverCount = 1, phone: Phone = "") -> Family {
   (parent, parent_id) = invited(name)
   parent.send(Server.households.start(households.Details { name, drivers, phone }))
-  Family { parent, parent_id }
+  id = (parent.send(Server.households.mine()) else panic("it was just started")).id
+  Family { id, parent, parent_id }
 }
 
 pub fn Family.add_child(self, name: Name, team_ids: TeamIds) -> Text {

@@ -4,7 +4,9 @@ import server/backend { Tx, User }
 import server/private_rows { Private }
 import ./access { Parent }
 import ./account
+import ./car { Passenger }
 import ./children { ShownChild }
+import ./rides
 import ./state { DriverCount, Household, Name, Phone, State }
 
 // What a parent fills in.
@@ -12,7 +14,12 @@ pub data Details { name: Name, drivers: DriverCount = 1, phone: Phone = "" }
 
 pub data ShownParent { key id: Text, name: Text, is_me: Bool }
 
-pub data ShownHousehold { details: Details, parents: List<ShownParent>, children: List<ShownChild> }
+pub data ShownHousehold {
+  id: Text,
+  details: Details,
+  parents: List<ShownParent>,
+  children: List<ShownChild>,
+}
 
 fn details_of(db: State, parent: Parent) -> Details {
   household = parent.household(db)
@@ -29,7 +36,12 @@ export query mine(user: User, db: State) -> ShownHousehold? {
   parents = db.parents_of(parent.household_id)
     .map(id => ShownParent { id, name: account.name_of(db, id), is_me: id == parent.id })
 
-  ShownHousehold { details: details_of(db, parent), parents, children: children.shown(db, parent) }
+  ShownHousehold {
+    id: parent.household_id,
+    details: details_of(db, parent),
+    parents,
+    children: children.shown(db, parent),
+  }
 }
 
 export mutation start(user: User, edit db: State, edit tx: Tx, details: Details) {
@@ -52,6 +64,11 @@ export mutation delete(user: User, edit db: State) {
   id = parent.household_id
   if db.parents_of(id).size > 1 {
     fail calls.invalid("Another parent is still in this household.")
+  }
+
+  for match_id in db.matches_driven_by(id) { rides.remove_car(edit db, match_id, id) }
+  for (child_id, _) in parent.children(db) {
+    rides.free_seats(edit db, Passenger { household_id: id, child_id }, [])
   }
 
   _ = db.children.remove_range(:under(id))

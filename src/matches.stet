@@ -5,6 +5,7 @@ import zone { LocalTime }
 import server/backend { Now, Tx, User }
 import ./access
 import ./club_time
+import ./rides
 import ./state { Match, Name, Note, Phase, Place, Side, State, TravelMinutes }
 
 // What a coach fills in.
@@ -98,6 +99,10 @@ export mutation change(
 
   game = planned(saved.team_id, details.over(Details(saved)), tx.now)
   check_team_is_free(db, id, game)
+  if club_time.date_of(game.starts) != club_time.date_of(saved.starts) {
+    rides.end_all(edit db, id)
+  }
+
   db.matches.put(id, game)
   Details(game)
 }
@@ -112,7 +117,7 @@ export mutation set_canceled(
   id = seen.value.id
   saved = access.match_to_change(db, access.member(user), id, tx.now)
   seen.check_unchanged(fixture_of(db, id, saved))
-  if not is_canceled { check_team_is_free(db, id, saved) }
+  if is_canceled { rides.end_all(edit db, id) } else { check_team_is_free(db, id, saved) }
   db.matches.put(id, Match { ..saved, is_canceled })
 }
 

@@ -12,6 +12,7 @@ import server/password_reset
 import ./account
 import ./account { UserName }
 import ./account_mail
+import ./rides
 import ./roles
 import ./roles { Role }
 import ./state { database, State }
@@ -113,14 +114,26 @@ export mutation set_disabled(
 ) {
   if is_disabled {
     members.disable(edit tx, id, members.as_staff(staff), database)
-    tie_up_after(edit db, id)
+    tie_up_after(edit db, tx, id)
   } else {
     members.enable(edit tx, id, members.as_staff(staff), database)
   }
 }
 
 // Ends whatever would go on working for someone who has been disabled.
-fn tie_up_after(edit db: State, user_id: Str) {
+fn tie_up_after(edit db: State, tx: Tx, user_id: Str) {
   household_id = db.parents.get(user_id) else return
   db.invitations.remove(household_id)
+
+  // No child should count on a ride from a family that can't see it.
+  if db.parents_of(household_id)
+      .any(id => id != user_id and tx.members.get(id)?.disabled == false) {
+    return
+  }
+
+  for match_id in db.matches_driven_by(household_id) {
+    if db.saved_match(match_id).phase(tx.now) is not :over {
+      rides.remove_car(edit db, match_id, household_id)
+    }
+  }
 }

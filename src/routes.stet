@@ -9,6 +9,7 @@ import ./matches
 import ./parents
 import ./people
 import ./reset
+import ./rides
 import ./state { database }
 import ./teams
 import ./week
@@ -29,6 +30,7 @@ pub fn add(edit router: backend.Router) {
   parents.add_routes(edit router)
   people.add_routes(edit router)
   reset.add_routes(edit router)
+  rides.add_routes(edit router)
   teams.add_routes(edit router)
   week.add_routes(edit router)
   backend.add_sign_out(edit router, database)

@@ -5,6 +5,7 @@ import server/members
 import server/private_rows { Private }
 import server/saved_state
 import server/store
+import ./car { Car }
 import ./roles { Role }
 import ./rules
 
@@ -110,6 +111,27 @@ pub ChildIndexes is store.Indexes<(Text, Text), Child> {
   }
 }
 
+// ## Rides
+
+pub data CarIndexes {
+  driver: store.Index<Text>,
+  passenger: store.Index<Text>,
+  seat: store.Index<(Text, Text)>,
+}
+
+pub CarIndexes is store.Indexes<(Text, Text), Car> {
+  fn add_keys(edit self, key: (Text, Text), offered: Car) {
+    (match_id, driver_id) = key
+    @driver.add(driver_id)
+    for passenger in offered.passengers {
+      @passenger.add(passenger.child_id)
+
+      // The store refuses any change that would give a child two seats to one match.
+      @seat.add_unique((match_id, passenger.child_id))
+    }
+  }
+}
+
 // ## The tables
 
 pub type State {
@@ -127,6 +149,9 @@ pub type State {
 
   // By household, so each has at most one.
   pub invitations: store.Table<Text, Invitation, store.InMemory, InvitationIndexes> = store.Table(),
+
+  // By match and the household that drives, so a car can only ever go to one match.
+  pub cars: store.Table<(Text, Text), Car, store.InMemory, CarIndexes> = store.Table(),
 }
 
 pub State is store.Tables
@@ -137,6 +162,20 @@ pub fn State.team_name(self, id: Str) -> Text {
 
 pub fn State.household_name(self, id: Str) -> Text {
   @households.get(id)?.name else panic("a household's rows are removed with it")
+}
+
+pub fn State.saved_match(self, id: Str) -> Match {
+  @matches.get(id) else panic("a match's cars are removed when it's canceled")
+}
+
+// The household that drives a child to a match, if they have a ride.
+pub fn State.driver_of(self, match_id: Str, child_id: Str) -> Text? {
+  ((_, driver_id), _) = try @cars.find(it => it.seat, (match_id, child_id))
+  driver_id
+}
+
+pub fn State.matches_driven_by(self, household_id: Str) -> List<Text> {
+  @cars.all_with_key(it => it.driver, household_id).keys().map(key => key.0)
 }
 
 // The user ids of a household's parents.
@@ -182,6 +221,7 @@ pub State is saved_state.Stored {
       parents: _,
       children: _,
       invitations: _,
+      cars: _,
     } = after
 
     tx.guard_rule("only staff can set someone else's name", rules.names_are_own(before, after, tx))

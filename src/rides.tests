@@ -1,0 +1,235 @@
+import tasks
+import server/scenarios { kill, start, wait }
+import ./children
+import ./club { Club, Family, away, refusal, saturday, sunday }
+import ./households
+import ./main { play }
+import ./week { clashes_in, two_children, week_of }
+import ./people
+
+with scenarios
+
+// The Vries family has a clash on Saturday, between Noor's match at Laren and Sem's at Kampong. The
+// Bakkers' daughter Lot plays at Laren too, and they offer seats to that.
+pub data Saturday {
+  club: Club,
+  vries: Family,
+  bakker: Family,
+  noor: Text,
+  sem: Text,
+  laren: Fixture,
+  kampong: Fixture,
+}
+
+pub fn Saturday.new(seats: SeatCount = 1) -> Saturday {
+  club = Club()
+  (vries, bakker) = (two_children(club), Family("Bakker", phone: "06 2222"))
+  _ = bakker.add_child("Lot", [club.girls])
+  laren = club.post(club.girls, away("Laren", saturday, "10:00-11:15"))
+  kampong = club.post(club.boys, away("Kampong", saturday, "11:00-12:00"))
+  bakker.parent.send(offering(laren, seats, "From the clubhouse"))
+  listed = (vries.parent.send(Server.households.mine()) else panic("they have one")).children
+  Saturday { club, vries, bakker, noor: listed[0].id, sem: listed[1].id, laren, kampong }
+}
+
+pub fn offering(game: Fixture, seats: SeatCount, note: PickupNote = "") -> calls.ExportCall<()> {
+  Server.rides.offer(Seen.of(game), Offer { seats, note })
+}
+
+pub fn taking(game: Fixture, driver: Family, child_id: Str) -> calls.ExportCall<()> {
+  Server.rides.take_seat(Seen.of(game), driver.id, child_id)
+}
+
+pub fn Saturday.seat_noor(self) { @vries.parent.send(taking(@laren, @bakker, @noor)) }
+
+fn Saturday.has_clash(self) -> Bool { not clashes_in(week_of(@vries)).is_empty() }
+
+// Another family with a child in Noor's team, and that child's id.
+pub fn Saturday.teammate(self, name: state.Name) -> (Family, Text) {
+  family = Family(name)
+  child_id = family.add_child("Little {name}", [@club.girls])
+  (family, child_id)
+}
+
+test "a seat ends a clash, until it's given back or the offer is withdrawn" {
+  play(() => {
+    day = Saturday()
+    expect clashes_in(week_of(day.vries)) == ["10:30–11:45 Laren Kampong"]
+    day.seat_noor()
+    expect not day.has_clash()
+    day.vries.parent.send(Server.rides.give_back(day.laren.id, day.bakker.id, day.noor))
+    expect day.has_clash()
+
+    day.seat_noor()
+    expect refusal(day.bakker.parent, Server.rides.withdraw(day.laren.id, Seen.of(List<Text>())))
+      == "Your passengers have changed. Have a look before you withdraw."
+    day.bakker.parent.send(Server.rides.withdraw(day.laren.id, Seen.of<List<Text>>([day.noor])))
+    expect day.has_clash()
+  })
+}
+
+test "when four families go for the last seats at once, each seat goes to just one" {
+  play(() => {
+    seats = each(1, 2)
+    day = Saturday(seats: seats)
+    rivals = ["Aal", "Bos", "Cox", "Dam"].map(name => day.teammate(name))
+    simulate(only: [], () => {
+      replies = tasks.map_index(
+        4,
+        i => rivals[i].0.parent.post_call(taking(day.laren, day.bakker, rivals[i].1)),
+      )
+      expect replies.count(reply => reply.status() == 200) == seats
+      expect replies.count(reply => reply.contains("Someone has just taken the last seat."))
+        == 4 - seats
+      for i, (family, _) in rivals {
+        expect week_of(family).matches[0].needs_driver == (replies[i].status() != 200)
+      }
+    })
+  })
+}
+
+test "a seat is taken once, even if the server crashes or its disk fails" {
+  play(() => {
+    day = Saturday(seats: 2)
+    (visser, child_id) = day.teammate("Visser")
+    same_call = day.vries.parent.with_header("idempotency-key", "first-seat")
+    _ = simulate(() => same_call.post_call(taking(day.laren, day.bakker, day.noor)))
+    same_call.send(taking(day.laren, day.bakker, day.noor))
+    kill()
+    start([])
+    expect not day.has_clash()
+    visser.parent.send(taking(day.laren, day.bakker, child_id))
+  })
+}
+
+test "a seat is only for one's own child, in that team, who has no other way there" {
+  play(() => {
+    day = Saturday(seats: 3)
+    (parent, (visser, child_id)) = (day.vries.parent, day.teammate("Visser"))
+    expect refusal(parent, taking(day.laren, day.bakker, child_id))
+      == "That child isn't in your household."
+    expect refusal(parent, taking(day.laren, day.bakker, day.sem))
+      == "Sem doesn't play in that team."
+    expect refusal(parent, taking(day.kampong, day.bakker, day.sem))
+      == "That offer has been withdrawn."
+
+    visser.parent.send(offering(day.laren, 1))
+    expect refusal(visser.parent, taking(day.laren, day.bakker, child_id))
+      .contains("driving to this match yourself")
+    day.seat_noor()
+    expect refusal(parent, taking(day.laren, visser, day.noor)) == "Noor already has a seat."
+    expect refusal(visser.parent, Server.rides.give_back(day.laren.id, day.bakker.id, day.noor))
+      == "Your child no longer has that seat."
+  })
+}
+
+test "seats are offered once, by a family that's going and can drive" {
+  play(() => {
+    day = Saturday(seats: 3)
+    (driver, walkers) = (day.bakker.parent, Family("Loper", drivers: 0))
+    child_id = walkers.add_child("Pim", [day.club.girls])
+    day.seat_noor()
+    expect refusal(driver, offering(day.laren, 2)) == "You've already offered seats to this match."
+    expect refusal(driver, offering(day.kampong, 2)).contains("your own children's matches")
+    expect refusal(walkers.parent, offering(day.laren, 2)) == "Your household has no drivers."
+    expect refusal(day.vries.parent, offering(day.laren, 2)).contains("Give that back first.")
+
+    walkers.parent.send(taking(day.laren, day.bakker, child_id))
+    was = Offer { seats: 3, note: "From the clubhouse" }
+    expect refusal(driver, Server.rides.change_offer(day.laren.id, Edit.of(was, Offer {
+      seats: 1,
+    }))) == "2 seats have been taken already."
+
+    expect refusal(driver, Server.rides.change_offer(day.laren.id, Edit.of(was, Offer {
+      seats: 2,
+    }))) == ""
+  })
+}
+
+test "seats close when it's time to leave, and stay as they were once the match is over" {
+  play(() => {
+    day = Saturday(seats: 2)
+    (visser, child_id) = day.teammate("Visser")
+    wait(24h * 5 - 31m)
+    day.seat_noor()
+    wait(1m)
+    for late in [taking(day.laren, day.bakker, child_id), offering(day.laren, 1)] {
+      expect refusal(visser.parent, late) == "It's past the time to leave for that match."
+    }
+
+    wait(2h)
+    expect refusal(day.vries.parent, Server.rides.give_back(day.laren.id, day.bakker.id, day.noor))
+      == "That match is over."
+    expect refusal(day.bakker.parent, Server.rides.withdraw(day.laren.id, Seen.of<List<Text>>([
+      day.noor,
+    ]))) == "That match is over."
+  })
+}
+
+test "rides survive a new time, but not a new day or a cancellation" {
+  play(() => {
+    day = Saturday(seats: 2)
+    (visser, child_id) = day.teammate("Visser")
+    day.seat_noor()
+    later = day.club.change(day.laren, away("Laren", saturday, "10:30-11:45"))
+    expect not day.has_clash()
+    expect refusal(visser.parent, taking(day.laren, day.bakker, child_id))
+      .contains("has just changed")
+
+    if each(true, false) {
+      _ = day.club.change(
+        day.club.change(later, away("Laren", sunday, "10:30-11:45")),
+        later.details,
+      )
+    } else {
+      canceled = day.club.set_canceled(later, true)
+      expect refusal(visser.parent, offering(canceled, 1)) == "That match has been canceled."
+      _ = day.club.set_canceled(canceled, false)
+    }
+
+    expect day.has_clash()
+    expect refusal(visser.parent, taking(later, day.bakker, child_id))
+      == "That offer has been withdrawn."
+  })
+}
+
+test "a child who leaves the team, or the app, frees their seat" {
+  play(() => {
+    day = Saturday()
+    (parent, (visser, child_id)) = (day.vries.parent, day.teammate("Visser"))
+    day.seat_noor()
+    was = children.Details { name: "Noor", team_ids: [day.club.girls] }
+    renamed = children.Details { ..was, name: "Noortje" }
+    _ = parent.send(Server.children.change(day.noor, Edit.of(was, renamed)))
+    expect not day.has_clash()
+
+    match each(0..3) {
+      0 => _ = parent.send(Server.children.change(day.noor, Edit.of(renamed, children.Details {
+        name: "Noor",
+      })))
+      1 => parent.send(Server.children.remove(day.noor))
+      else => parent.send(Server.households.delete())
+    }
+
+    visser.parent.send(taking(day.laren, day.bakker, child_id))
+  })
+}
+
+test "an offer stays a trip without the driver's own child, and ends if they leave the club" {
+  play(() => {
+    day = Saturday()
+    day.seat_noor()
+    lot = week_of(day.bakker).matches[0].players[0].id
+    day.bakker.parent.send(Server.children.remove(lot))
+    expect week_of(day.bakker).matches.map(game => game.needs_driver) == [true]
+      and not day.has_clash()
+
+    if each(true, false) {
+      day.bakker.parent.send(Server.households.delete())
+    } else {
+      day.club.admin.send(Server.people.set_disabled(day.bakker.parent_id, true))
+    }
+
+    expect day.has_clash()
+  })
+}
