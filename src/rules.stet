@@ -1,6 +1,7 @@
 // What each of the rules in `State.rules` means. A rule compares the saved data before a change
 // with what it would be after.
 import server/saved_state { Tx }
+import ./car { Passenger }
 import ./roles { Role }
 import ./state { State }
 
@@ -91,4 +92,90 @@ pub fn children_have_teams(before: State, after: State) -> Bool {
       before.teams,
       (id, _, _) => teams.has(id) or children.count_by(it => it.team, id) == 0,
     )
+}
+
+// ## Rides
+
+pub fn offers_are_by_drivers(before: State, after: State, tx: Tx) -> Bool {
+  after.cars.all_changes(before.cars, (key, old_car, new_car) => {
+    (match_id, driver_id) = key
+    if is_by_parent(before, tx, driver_id) { return true }
+
+    // A coach ends an offer by canceling or moving the match, and staff by disabling the driver.
+    now_offered = new_car
+      else return is_by_staff(tx)
+        or (before.matches.get(match_id) is some(game) and is_by_coach(before, tx, game.team_id))
+    old_car is some(was) and was.seats == now_offered.seats and was.note == now_offered.note
+  })
+}
+
+// For as long as a car is on offer, each passenger gets in and out by their own parents.
+pub fn seats_are_by_parents(before: State, after: State, tx: Tx) -> Bool {
+  after.cars.all_changes(before.cars, (_, old_car, new_car) => {
+    now_offered = new_car else return true
+    was = old_car else return now_offered.passengers.is_empty()
+    now_offered.passengers.all(
+      it => was.passengers.has(it) or is_by_parent(before, tx, it.household_id)
+    )
+      and was.passengers.all(
+        it => now_offered.passengers.has(it) or is_by_parent(before, tx, it.household_id)
+      )
+  })
+}
+
+pub fn seats_are_to_own_matches_in_time(before: State, after: State, tx: Tx) -> Bool {
+  after.cars.all_changes(before.cars, (key, old_car, new_car) => {
+    now_offered = new_car else return true
+    was = old_car else return is_open_for_rides(after, tx, key.0)
+    now_offered.passengers.all(
+      it => was.passengers.has(it)
+        or (is_open_for_rides(after, tx, key.0) and plays_in(after, it, key.0))
+    )
+  })
+}
+
+fn is_open_for_rides(db: State, tx: Tx, match_id: Str) -> Bool {
+  db.matches.get(match_id) is some(game)
+    and not game.is_canceled
+    and tx.now < game.starts - 1m * game.travel_minutes
+}
+
+fn plays_in(db: State, passenger: Passenger, match_id: Str) -> Bool {
+  db.children.get((passenger.household_id, passenger.child_id)) is some(child)
+    and db.matches.get(match_id) is some(game)
+    and child.team_ids.has(game.team_id)
+}
+
+// No family counts on a car to a match that's off, or on one from a household that has gone.
+pub fn cars_are_real(before: State, after: State) -> Bool {
+  State { cars, matches, households, .. } = after
+  cars.all_changes(
+    before.cars,
+    (key, _, offered) => offered is none or (is_on(after, key.0) and households.has(key.1)),
+  )
+    and matches.all_changes(
+      before.matches,
+      (id, _, _) => is_on(after, id) or cars.count_under(id) == 0,
+    )
+    and households.all_changes(
+      before.households,
+      (id, _, _) => households.has(id) or cars.count_by(it => it.driver, id) == 0,
+    )
+}
+
+fn is_on(db: State, match_id: Str) -> Bool { db.matches.get(match_id)?.is_canceled == false }
+
+// No seat is held by a child who has been removed, or has left that team.
+pub fn passengers_are_players(before: State, after: State) -> Bool {
+  State { cars, children, .. } = after
+  cars.all_changes(before.cars, (key, _, offered) => {
+    offered is not some(it) or it.passengers.all(passenger => plays_in(after, passenger, key.0))
+  })
+    and children.all_changes(before.children, (key, _, _) => {
+      passenger = Passenger { household_id: key.0, child_id: key.1 }
+      cars
+        .all_with_key(it => it.passenger, key.1)
+        .keys()
+        .all(((match_id, _)) => plays_in(after, passenger, match_id))
+    })
 }

@@ -2,12 +2,13 @@
 // rule were weakened or removed.
 import server/private_rows { Private }
 import server/saved_state
+import ./car { Car }
 import ./state { Child, Household, Invitation, Match, Team }
 
 const now = Moment.epoch()
 
 // Kim coaches the girls, who have played one match and have another coming. Ann, Bo and Cy
-// each have a household, with a child in that team.
+// each have a household, with a child in that team. Ann drives Bo's child to the coming match.
 fn sample_state() -> State {
   var sample = State {}
   sample.teams.insert("girls", Team { name: "MO12-1", coach_ids: ["kim"] })
@@ -17,11 +18,20 @@ fn sample_state() -> State {
   for parent in ["ann", "bo", "cy"] {
     sample.households.insert("{parent}'s", household_of("{parent}'s"))
     sample.parents.insert(parent, "{parent}'s")
-    sample.children.insert(("{parent}'s", "child"), child_of("{parent}'s", "girls"))
+    sample.children.insert(("{parent}'s", "{parent}'s child"), child_of("{parent}'s", "girls"))
   }
 
+  sample.cars.insert(anns_car, car_with(["bo"]))
   sample.invitations.insert("cy's", invitation_by("cy"))
   sample
+}
+
+const anns_car: (Text, Text) = ("coming", "ann's")
+
+// A car with two seats, and these parents' children in it.
+fn car_with(parents: [Str]) -> Car {
+  passengers = parents.map(it => Passenger { household_id: "{it}'s", child_id: "{it}'s child" })
+  Car { seats: 2, note: "", passengers }
 }
 
 fn invitation_by(inviter_id: Str) -> Invitation {
@@ -96,12 +106,12 @@ test "a match's team exists" {
 test "only its parents change a household or its children" {
   rule = "only its parents change a household or its children"
   (edited, child) = (Household { ..household_of("ann's"), drivers: 2 }, child_of("ann's", "boys"))
-  id = ("ann's", each("child", "new"))
+  id = ("ann's", each("ann's child", "new"))
   expect broken_by("ann", db => db.households.put("ann's", edited)) == ""
   expect broken_by("bo", :admin, db => db.households.put("ann's", edited)) == rule
   expect broken_by("ann", db => db.children.put(id, child)) == ""
   expect broken_by("bo", :admin, db => db.children.put(id, child)) == rule
-  expect broken_by("ann", db => db.children.put(("bo's", "child"), child)) == rule
+  expect broken_by("ann", db => db.children.put(("cy's", "cy's child"), child)) == rule
 }
 
 test "nobody gets into a household uninvited" {
@@ -122,4 +132,51 @@ test "nobody gets into a household uninvited" {
 test "a child's teams exist" {
   expect broken_by("ann", db => db.children.put(("ann's", "new"), child_of("ann's", "gone")))
     == "a child's teams exist"
+}
+
+test "only a household offers its own seats" {
+  rule = "only a household offers its own seats"
+  bigger = Car { ..car_with(["bo"]), seats: 3 }
+  expect broken_by("ann", db => db.cars.put(anns_car, bigger)) == ""
+  expect broken_by(each("bo", "kim"), db => db.cars.put(anns_car, bigger)) == rule
+  expect broken_by("bo", :admin, db => db.cars.put(("coming", "cy's"), car_with([]))) == rule
+  expect broken_by("bo", db => db.cars.remove(anns_car)) == rule
+}
+
+test "only a child's parents take or give back their seat" {
+  rule = "only a child's parents take or give back their seat"
+  expect broken_by("cy", db => db.cars.put(anns_car, car_with(["bo", "cy"]))) == ""
+  expect broken_by("bo", db => db.cars.put(anns_car, car_with([]))) == ""
+  expect broken_by(each("ann", "bo"), db => db.cars.put(anns_car, car_with(["bo", "cy"]))) == rule
+  expect broken_by("cy", db => db.cars.put(anns_car, car_with(["cy"]))) == rule
+  expect broken_by("cy", db => db.cars.put(("coming", "cy's"), car_with(["ann"]))) == rule
+}
+
+test "a ride is arranged in time, to a match of the child's team" {
+  rule = "a ride is arranged in time, to a match of the child's team"
+  expect broken_by("cy", db => db.cars.put((each("played", "gone"), "cy's"), car_with([]))) == rule
+  expect broken_by("cy", db => {
+    db.children.put(("cy's", "cy's child"), child_of("cy's", "boys"))
+    db.cars.put(anns_car, car_with(["bo", "cy"]))
+  }) == rule
+}
+
+test "a child has one seat to a match" {
+  cars = sample_state().cars
+  expect cars.has_conflict(("coming", "cy's"), car_with(["bo"]))
+  expect not cars.has_conflict(("played", "cy's"), car_with(["bo"]))
+}
+
+test "a car has a driver, and a match that's on" {
+  rule = "a car has a driver, and a match that's on"
+  canceled = Match { ..match_at("girls", now + 5h), is_canceled: true }
+  expect broken_by("kim", db => db.matches.put("coming", canceled)) == rule
+  expect broken_by("ann", db => db.households.remove("ann's")) == rule
+}
+
+test "a passenger plays in the match" {
+  rule = "a passenger plays in the match"
+  key: (Text, Text) = ("bo's", "bo's child")
+  expect broken_by("bo", db => db.children.remove(key)) == rule
+  expect broken_by("bo", db => db.children.put(key, child_of("bo's", "boys"))) == rule
 }

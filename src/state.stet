@@ -253,11 +253,31 @@ pub State is saved_state.Stored {
       rules.parents_are_invited(before, after, tx),
     )
     proved require kept_parents
+
+    tx.guard_rule(
+      "only a household offers its own seats",
+      rules.offers_are_by_drivers(before, after, tx),
+    )
+
+    tx.guard_rule(
+      "only a child's parents take or give back their seat",
+      rules.seats_are_by_parents(before, after, tx),
+    )
+
+    tx.guard_rule(
+      "a ride is arranged in time, to a match of the child's team",
+      rules.seats_are_to_own_matches_in_time(before, after, tx),
+    )
   }
 
   // These are also tested on all the saved rows, when a new release starts.
   fn invariants(before: State, after: State, edit checks: saved_state.Checks) {
     checks.guard_rule("a match's team exists", rules.matches_have_teams(before, after))
     checks.guard_rule("a child's teams exist", rules.children_have_teams(before, after))
+    checks.guard_rule(
+      "a car has a driver, and a match that's on",
+      rules.cars_are_real(before, after),
+    )
+    checks.guard_rule("a passenger plays in the match", rules.passengers_are_players(before, after))
   }
 }
