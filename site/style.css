@@ -43,6 +43,7 @@ footer > .start { margin-inline-end: auto }
 .empty > .button { margin-top: 0.75rem }
 
 .card.clash, .card.day { display: block; overflow: hidden; padding: 0 }
+:is(.clash, .day) :is(h2, h3, p, .match, .timeline) { margin-block: 0 }
 .clash > header, .day > header { display: flex; flex-wrap: nowrap; justify-content: start; gap: 0.75rem; margin: 0; padding: 0.875rem 1.25rem }
 .day > header { background: var(--muted) }
 .card.clash { border-color: color-mix(in srgb, var(--destructive) 45%, transparent) }
@@ -77,7 +78,7 @@ footer > .start { margin-inline-end: auto }
 
 .match {
   display: grid;
-  grid-template-columns: 4rem minmax(0, 1fr) minmax(0, 24rem);
+  grid-template-columns: 4rem minmax(0, 1fr) minmax(0, 28rem);
   align-items: start;
   gap: 0.75rem 1rem;
   padding: 1rem 1.25rem;
@@ -93,6 +94,29 @@ footer > .start { margin-inline-end: auto }
 .about h3 a { color: inherit; text-decoration: none }
 .about h3 a:hover { text-decoration: underline }
 .called-off :is(h3, .kick-off b) { color: var(--muted-foreground); text-decoration: line-through }
+
+.transport { display: grid; gap: 0.5rem }
+.transport:empty { display: none }
+
+.tile {
+  display: grid;
+  grid-template-columns: auto minmax(0, 1fr) auto;
+  align-items: start;
+  gap: 0.625rem;
+  padding: 0.625rem 0.75rem;
+  border-radius: var(--radius);
+  background: var(--muted);
+  overflow-wrap: anywhere;
+}
+
+.tile > svg { width: 1.25rem; height: 1.25rem }
+.tile b { font-weight: 600 }
+.tile a { white-space: nowrap }
+.tile-buttons { display: grid; gap: 0.25rem; max-width: 10rem }
+.tile.ride { background: var(--success-soft) }
+.tile.ride > svg { color: var(--success) }
+.tile.open-car { background: var(--selected) }
+.tile.open-car > svg { color: var(--primary-text) }
 
 @media (width < 52rem) {
   .match { grid-template-columns: 3.5rem minmax(0, 1fr); padding-inline: 1rem }

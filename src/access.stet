@@ -3,7 +3,7 @@
 import calls
 import server/backend { User }
 import server/private_rows { Private, Reader }
-import ./car { Car }
+import ./car { Car, Passenger }
 import ./roles { Role }
 import ./state { Child, Household, Invitation, Match, State, Team }
 
@@ -104,4 +104,33 @@ pub fn Parent.has_player_in(self, db: State, team_id: Str) -> Bool {
 
 pub fn Parent.own_car(self, db: State, match_id: Str) -> Car? {
   db.cars.get((match_id, @household_id))
+}
+
+// The phone number of a household that drives one of the caller's children to this match.
+pub fn driver_phone(db: State, caller: Parent, match_id: Str, driver_id: Str) -> Text? {
+  claim if result is not none {
+    db.cars.row((match_id, driver_id)) is some(saved)
+      and any passenger in saved.passengers { passenger.household_id == caller.household_id }
+  }
+
+  if not (try db.cars.get((match_id, driver_id))).carries(caller.household_id) { return none }
+  (try db.households.get(driver_id)).phone.read(private_rows.read_as(driver_id))
+}
+
+// The name of a child whom the caller drives to this match, and their household's phone number.
+pub fn passenger_name_and_phone(
+  db: State,
+  caller: Parent,
+  match_id: Str,
+  passenger: Passenger,
+) -> (Text, Text)? {
+  claim if result is not none {
+    db.cars.row((match_id, caller.household_id)) is some(saved) and saved.passengers.has(passenger)
+  }
+
+  if not (try caller.own_car(db, match_id)).passengers.has(passenger) { return none }
+  child = try db.children.get((passenger.household_id, passenger.child_id))
+  household = try db.households.get(passenger.household_id)
+  reader = private_rows.read_as(passenger.household_id)
+  (try child.name.read(reader), try household.phone.read(reader))
 }

@@ -18,7 +18,11 @@ import ./routes
 import ./state { database }
 
 // Only these can look inside a child's name or a phone number. Each claims whom it does that for.
-claim never uses private_rows.read_as except [access.as_parent]
+claim never uses private_rows.read_as except [
+  access.as_parent,
+  access.driver_phone,
+  access.passenger_name_and_phone,
+]
 
 fn main() {
   system.private_file_modes()  // so that this machine's other users can't read what it saves

@@ -9,11 +9,20 @@ import ./club_time
 import ./matches { Fixture }
 import ./outings
 import ./state { Phase, State }
+import ./transport { OpenCar, OwnCar, Ride }
 
 // `position` gives the child's color.
-pub data WeekPlayer { key id: Text, name: Text, position: Int }
+pub data WeekPlayer { key id: Text, name: Text, position: Int, ride: Ride? }
 
-pub data WeekMatch { fixture: Fixture, phase: Phase, players: List<WeekPlayer>, needs_driver: Bool }
+pub data WeekMatch {
+  fixture: Fixture,
+  phase: Phase,
+  players: List<WeekPlayer>,
+  needs_driver: Bool,
+  open_cars: List<OpenCar>,
+  own_car: OwnCar?,
+  may_offer: Bool,
+}
 
 // `trips` are the matches that compete for a driver.
 pub data WeekClash { from: LocalTime, until: LocalTime, needed: Int, trips: List<WeekMatch> }
@@ -33,6 +42,15 @@ const margin = 48h
 
 // The week that has `day` in it, or else today. It's none for a member who has no household.
 export query of(user: User, now: Now, db: State, day: Date?) -> Week? {
+  // A suggested ride always goes to the match that it's shown with, in the list and in a clash.
+  claim if succeeds and result is some(shown) {
+    db.parents.row(user.id) is some(household_id)
+      and shown.matches.all(game => game.suggests_only_its_own_cars(db, household_id))
+      and shown.clashes.all(
+        clash => clash.trips.all(game => game.suggests_only_its_own_cars(db, household_id))
+      )
+  }
+
   parent = try access.as_parent(db, access.member(user))
   today = club_time.date_of(now)
   monday = (day else today).monday()
@@ -82,17 +100,35 @@ fn shown_clash(
 }
 
 fn shown_match(db: State, parent: Parent, now: Moment, outing: Outing) -> WeekMatch {
+  claim result.suggests_only_its_own_cars(db, parent.household_id)
+
+  Outing { match_id, game, players, offers_seats } = outing
+  is_open = game.phase(now) is :upcoming and not game.is_canceled
+  could_use_seat = is_open and players.any(player => not player.has_ride)
+  could_drive = parent.household(db).drivers > 0 and players.all(player => not player.has_ride)
   WeekMatch {
-    fixture: matches.fixture_of(db, outing.match_id, outing.game),
-    phase: outing.game.phase(now),
-    players: outing.players.map(player => shown_player(db, parent, player)),
+    fixture: matches.fixture_of(db, match_id, game),
+    phase: game.phase(now),
+    players: players.map(player => shown_player(db, parent, match_id, player)),
     needs_driver: outing.needs_driver(),
+    open_cars: if could_use_seat { transport.open_cars(db, parent, match_id) } else { [] },
+    own_car: transport.own_car(db, parent, match_id),
+    may_offer: is_open and could_drive and not offers_seats,
   }
 }
 
-fn shown_player(db: State, parent: Parent, player: Player) -> WeekPlayer {
+spec fn WeekMatch.suggests_only_its_own_cars(self, db: State, household_id: Str) -> Bool {
+  every suggested in @open_cars { suggested.goes_to(@fixture.id, db, household_id) }
+}
+
+fn shown_player(db: State, parent: Parent, match_id: Str, player: Player) -> WeekPlayer {
   children = parent.children(db)
   position =
     children.find_where(((id, _)) => id == player.child_id) else panic("a player is a child")
-  WeekPlayer { id: player.child_id, name: parent.open(children[position].1.name), position }
+  WeekPlayer {
+    id: player.child_id,
+    name: parent.open(children[position].1.name),
+    position,
+    ride: transport.ride_of(db, parent, match_id, player.child_id),
+  }
 }

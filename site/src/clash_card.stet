@@ -4,6 +4,7 @@ import ../../share/wording
 import ../../src/week { WeekClash }
 import ./match_row { MatchRow }
 import ./timeline { Timeline }
+import ./transport_panel { TransportPanel }
 
 pub view ClashCard(clash: WeekClash, drivers: Int) {
   live places = Set.of(clash.trips.map(trip => trip.fixture.details.place.trim().lower_ascii()))
@@ -22,7 +23,9 @@ pub view ClashCard(clash: WeekClash, drivers: Int) {
       </div>
     </header>
     <Timeline games={clash.trips} day={clash.from.date} clash={clash}/>
-    for trip in clash.trips key trip.fixture.id { <MatchRow game={trip}/> }
+    for trip in clash.trips key trip.fixture.id {
+      <MatchRow game={trip}><TransportPanel game={trip} is_in_clash={true}/></MatchRow>
+    }
   </article>
 }
 

@@ -15,7 +15,8 @@ pub fn who(game: WeekMatch) -> Text {
   wording.listed(game.players.map(player => player.name))
 }
 
-pub view MatchRow(game: WeekMatch, is_in_clash_above: Bool = false) {
+// `children` say how the family gets there.
+pub view MatchRow(game: WeekMatch, children: view()) {
   live fixture = game.fixture
   live details = game.fixture.details
 
@@ -44,9 +45,7 @@ pub view MatchRow(game: WeekMatch, is_in_clash_above: Bool = false) {
         <p class="with-icon"><Icon name={icons.message_square}/>{@details.note}</p>
       }
     </div>
-    if is_in_clash_above {
-      <p class="transport status danger">"Short of a driver. See the clash above."</p>
-    }
+    children()
   </div>
 }
 

@@ -4,6 +4,7 @@ import ../../share/wording
 import ../../src/week { Week, WeekMatch }
 import ./match_row { MatchRow }
 import ./timeline { Timeline }
+import ./transport_panel { TransportPanel }
 
 pub view Days(shown: Week) {
   live dates = shown.monday.through(shown.monday.plus_days(6) else shown.monday)
@@ -53,7 +54,15 @@ view Day(shown: Week, date: Date) {
       <Timeline games={@played} day={date}/>
     }
     for game in @games key game.fixture.id {
-      <MatchRow game={game} is_in_clash_above={is_clashing(shown, game)}/>
+      <MatchRow game={game}>
+        if is_clashing(shown, game) {
+          <p class="transport">
+            <span class="status danger">"Short of a driver. See the clash above."</span>
+          </p>
+        } else {
+          <TransportPanel game={game} is_in_clash={false}/>
+        }
+      </MatchRow>
     }
   </article>
 }

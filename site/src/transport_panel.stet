@@ -1,0 +1,85 @@
+// How a family's children get to one match: the seats that they have, and those that are open.
+import calls
+import icons { Icon }
+import widgets/dialog
+import ../../src/rides
+import ../../src/transport { OpenCar, Ride }
+import ../../src/week { WeekMatch, WeekPlayer }
+import ./own_car { OfferButton, OwnCarTile, PhoneLink }
+
+// In a clash, having no open seats is worth saying.
+pub view TransportPanel(game: WeekMatch, is_in_clash: Bool) {
+  live needs_seats = game.phase is :upcoming and game.players.any(player => player.ride is none)
+
+  <div class="transport">
+    for player in game.players {
+      if player.ride is some(ride) { <RideTile game={game} player={player} ride={ride}/> }
+    }
+    if game.own_car is some(offered) { <OwnCarTile game={game} offered={offered}/> }
+    for open in game.open_cars { <OpenCarTile game={game} open={open}/> }
+    if is_in_clash and @needs_seats and game.open_cars.is_empty() {
+      <p class="muted">"No teammate has a seat open yet."</p>
+    }
+    if game.may_offer {
+      <div class="row"><OfferButton fixture={game.fixture}/></div>
+    }
+  </div>
+}
+
+view RideTile(game: WeekMatch, player: WeekPlayer, ride: Ride) {
+  action give_back() {
+    skip if running
+
+    question = "Give back {player.name}'s seat?"
+    if await dialog.confirm(
+      question,
+      detail: "Another family may take it.",
+      accept: "Give it back",
+      decline: "Keep it",
+    ) {
+      await Server.rides.give_back(game.fixture.id, ride.driver_id, player.id)
+    }
+  }
+
+  <div class="tile ride">
+    <Icon name={icons.circle_check}/>
+    <div>
+      <p><b>"{player.name} rides with the {ride.family} family"</b></p>
+      if not ride.note.is_blank() { <p class="muted">{ride.note}</p> }
+      <PhoneLink phone={ride.phone}/>
+    </div>
+    if game.phase is not :over {
+      <button
+        class="ghost small"
+        aria-label="Give back {player.name}'s seat"
+        on.click={give_back()}
+      >
+        "Give back"
+      </button>
+    }
+  </div>
+}
+
+view OpenCarTile(game: WeekMatch, open: OpenCar) {
+  live decision = calls.deciding_on(game.fixture)
+
+  <div class="tile open-car">
+    <Icon name={icons.car}/>
+    <div>
+      <p><b>"The {open.family} family has {open.seats_left.with_noun("seat", "seats")}"</b></p>
+      if not open.note.is_blank() { <p class="muted">{open.note}</p> }
+      if game.own_car is not none { <p class="muted">"To take one, withdraw your own offer."</p> }
+    </div>
+    <div class="tile-buttons">
+      for player in game.players if player.ride is none and game.own_car is none {
+        <button
+          class="primary small"
+          aria-label="Take a seat for {player.name} with the {open.family} family"
+          on.click={await Server.rides.take_seat(@decision.seen, open.driver_id, player.id)}
+        >
+          "Take for {player.name}"
+        </button>
+      }
+    </div>
+  </div>
+}

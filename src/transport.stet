@@ -1,0 +1,61 @@
+// What a household is shown of the cars that go to one match.
+import ./access { Parent }
+import ./rides { Offer }
+import ./state { State }
+
+// A teammate's car that has room.
+pub data OpenCar { key driver_id: Text, family: Text, seats_left: Int, note: Text }
+
+// The car that one of the household's children has a seat in.
+pub data Ride { driver_id: Text, family: Text, phone: Text, note: Text }
+
+// The household's own car, and the other families' children in it.
+pub data OwnCar { offer: Offer, riders: List<Rider> }
+pub data Rider { key child_id: Text, name: Text, family: Text, phone: Text }
+
+// Whether this is another household's car to that very match, and has the seats that it says.
+pub spec fn OpenCar.goes_to(self, match_id: Str, db: State, household_id: Str) -> Bool {
+  @driver_id != household_id
+    and db.cars.row((match_id, @driver_id)) is some(saved)
+    and 0 < @seats_left == saved.seats - saved.passengers.size
+}
+
+pub fn open_cars(db: State, parent: Parent, match_id: Str) -> List<OpenCar> {
+  claim every suggested in result { suggested.goes_to(match_id, db, parent.household_id) }
+
+  var open = List<OpenCar>()
+  for (_, driver_id) in db.cars.keys_in(:under(match_id)) {
+    offered = db.cars.get((match_id, driver_id)) else continue
+    if driver_id == parent.household_id or offered.seats_left() == 0 { continue }
+    family = db.household_name(driver_id)
+    open.push(OpenCar { driver_id, family, seats_left: offered.seats_left(), note: offered.note })
+  }
+
+  open
+}
+
+pub fn ride_of(db: State, parent: Parent, match_id: Str, child_id: Str) -> Ride? {
+  driver_id = try db.driver_of(match_id, child_id)
+  Ride {
+    driver_id,
+    family: db.household_name(driver_id),
+    phone: try access.driver_phone(db, parent, match_id, driver_id),
+    note: (try db.cars.get((match_id, driver_id))).note,
+  }
+}
+
+pub fn own_car(db: State, parent: Parent, match_id: Str) -> OwnCar? {
+  saved = try parent.own_car(db, match_id)
+  riders = saved.passengers.map(passenger => {
+    (name, phone) = access.passenger_name_and_phone(db, parent, match_id, passenger)
+      else panic("a driver may see their passengers")
+    Rider {
+      child_id: passenger.child_id,
+      name,
+      family: db.household_name(passenger.household_id),
+      phone,
+    }
+  })
+
+  OwnCar { offer: Offer { seats: saved.seats, note: saved.note }, riders }
+}
