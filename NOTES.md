@@ -56,3 +56,4 @@
 - Canceling a match ends its rides, and putting it back on doesn't bring them back.
 - A child who leaves a team loses their seats to its matches. Their household's own offers stand until it withdraws them.
 - When a household's last parent is disabled, its offers are withdrawn.
+- A household gets a notice when a match's time, place or travel time changes, when it's canceled or put back on, when a child or an offer loses a ride, and when a seat in its car is taken or given back. Notices are in the app only, and go 12 hours after their match.

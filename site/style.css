@@ -51,6 +51,12 @@ footer > .start { margin-inline-end: auto }
 .clash > header > svg { flex: none; width: 1.5rem; height: 1.5rem }
 .clash > header p { color: var(--foreground) }
 
+.news { padding: 0.25rem 0.75rem; border-radius: var(--radius); background: var(--warning-soft); list-style: none }
+.news > li { display: flex; align-items: center; gap: 0.75rem; margin: 0; padding-block: 0.375rem }
+.news svg { flex: none; color: var(--warning) }
+.news a { flex: 1; color: inherit; text-decoration: none; overflow-wrap: anywhere }
+.news a:hover { text-decoration: underline }
+
 .week-strip {
   display: grid;
   grid-template-columns: repeat(7, minmax(0, 1fr));

@@ -5,7 +5,7 @@ import server/backend { User }
 import server/private_rows { Private, Reader }
 import ./car { Car, Passenger }
 import ./roles { Role }
-import ./state { Child, Household, Invitation, Match, State, Team }
+import ./state { Child, Household, Invitation, Match, Notice, State, Team }
 
 // Someone whom staff have let in. Only this module can make one, so an export can't skip the check.
 pub check Member { pub readonly id: Text, is_staff: Bool }
@@ -98,6 +98,11 @@ pub fn invitation(db: State, _: Member, code: Str, now: Moment) -> (Text, Invita
 
 pub fn Parent.has_player_in(self, db: State, team_id: Str) -> Bool {
   @children(db).any(((_, child)) => child.team_ids.has(team_id))
+}
+
+// Each with its match's id and its topic.
+pub fn Parent.notices(self, db: State) -> List<(Text, Text, Notice)> {
+  db.notices.all().under(@household_id).map(row => (row.key().1, row.key().2, @open(row.value())))
 }
 
 // ## Rides

@@ -4,7 +4,7 @@ import server/backend { Tx, User }
 import server/private_rows { Private }
 import ./access { Parent }
 import ./car { Passenger }
-import ./rides
+import ./carpool
 import ./state { Child, Name, State, TeamIds }
 
 // What a parent fills in.
@@ -40,22 +40,34 @@ export mutation add(user: User, edit db: State, edit tx: Tx, details: Details) -
   id
 }
 
-export mutation change(user: User, edit db: State, id: Text, details: Edit<Details>) -> Details {
+export mutation change(
+  user: User,
+  edit db: State,
+  edit tx: Tx,
+  id: Text,
+  details: Edit<Details>,
+) -> Details {
   parent = access.parent(db, user)
   typed = details.over(details_of(parent, parent.child(db, id)))
   db.children.put((parent.household_id, id), to_save(db, parent, typed))
-  rides.free_seats(
+  carpool.free_seats(
     edit db,
     Passenger { household_id: parent.household_id, child_id: id },
     typed.team_ids,
+    tx.now,
   )
   typed
 }
 
-export mutation remove(user: User, edit db: State, id: Text) {
+export mutation remove(user: User, edit db: State, edit tx: Tx, id: Text) {
   parent = access.parent(db, user)
   _ = parent.child(db, id)
-  rides.free_seats(edit db, Passenger { household_id: parent.household_id, child_id: id }, [])
+  carpool.free_seats(
+    edit db,
+    Passenger { household_id: parent.household_id, child_id: id },
+    [],
+    tx.now,
+  )
   db.children.remove((parent.household_id, id))
 }
 

@@ -5,8 +5,8 @@ import server/private_rows { Private }
 import ./access { Parent }
 import ./account
 import ./car { Passenger }
+import ./carpool
 import ./children { ShownChild }
-import ./rides
 import ./state { DriverCount, Household, Name, Phone, State }
 
 // What a parent fills in.
@@ -59,19 +59,23 @@ export mutation change(user: User, edit db: State, details: Edit<Details>) -> De
   typed
 }
 
-export mutation delete(user: User, edit db: State) {
+export mutation delete(user: User, edit db: State, edit tx: Tx) {
   parent = access.parent(db, user)
   id = parent.household_id
   if db.parents_of(id).size > 1 {
     fail calls.invalid("Another parent is still in this household.")
   }
 
-  for match_id in db.matches_driven_by(id) { rides.remove_car(edit db, match_id, id) }
+  for match_id in db.matches_driven_by(id) {
+    carpool.remove_car(edit db, match_id, id, :withdrawn, tx.now)
+  }
+
   for (child_id, _) in parent.children(db) {
-    rides.free_seats(edit db, Passenger { household_id: id, child_id }, [])
+    carpool.free_seats(edit db, Passenger { household_id: id, child_id }, [], tx.now)
   }
 
   _ = db.children.remove_range(:under(id))
+  _ = db.notices.remove_range(:under(id))
   db.invitations.remove(id)
   db.parents.remove(parent.id)
   db.households.remove(id)

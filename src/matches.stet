@@ -3,9 +3,11 @@ import calls { Edit, Seen }
 import time { Date, TimeOfDay }
 import zone { LocalTime }
 import server/backend { Now, Tx, User }
+import ../share/wording
 import ./access
+import ./carpool
 import ./club_time
-import ./rides
+import ./notices
 import ./state { Match, Name, Note, Phase, Place, Side, State, TravelMinutes }
 
 // What a coach fills in.
@@ -99,8 +101,9 @@ export mutation change(
 
   game = planned(saved.team_id, details.over(Details(saved)), tx.now)
   check_team_is_free(db, id, game)
+  announce_change(edit db, id, saved, game, tx.now)
   if club_time.date_of(game.starts) != club_time.date_of(saved.starts) {
-    rides.end_all(edit db, id)
+    carpool.remove_cars_to(edit db, id, :moved, tx.now)
   }
 
   db.matches.put(id, game)
@@ -117,7 +120,13 @@ export mutation set_canceled(
   id = seen.value.id
   saved = access.match_to_change(db, access.member(user), id, tx.now)
   seen.check_unchanged(fixture_of(db, id, saved))
-  if is_canceled { rides.end_all(edit db, id) } else { check_team_is_free(db, id, saved) }
+  if is_canceled == saved.is_canceled { return }
+  if not is_canceled { check_team_is_free(db, id, saved) }
+
+  news = if is_canceled { "has been canceled" } else { "is back on" }
+  notice = notices.about(saved, tx.now, "{notices.title(db, saved)} {news}.")
+  notices.tell_team(edit db, id, saved.team_id, notice)
+  if is_canceled { carpool.remove_cars_to(edit db, id, :canceled, tx.now) }
   db.matches.put(id, Match { ..saved, is_canceled })
 }
 
@@ -126,6 +135,20 @@ export mutation delete(user: User, edit db: State, edit tx: Tx, id: Text) {
   saved = access.match_to_change(db, access.member(user), id, tx.now)
   if not saved.is_canceled { fail calls.invalid("Only a canceled match can be deleted.") }
   db.matches.remove(id)
+}
+
+// Only a change that affects the trip is worth a notice.
+fn announce_change(edit db: State, id: Str, was: Match, game: Match, now: Moment) {
+  if (game.starts, game.ends, game.travel_minutes) == (was.starts, was.ends, was.travel_minutes)
+      and game.place == was.place {
+    return
+  }
+
+  Details { date, starts, ends, place, travel_minutes, .. } = Details(game)
+  when = "{wording.long_date(date)}, {wording.hours(starts, ends)}"
+  where_to = "{place}, {travel_minutes.with_noun("minute", "minutes")} away"
+  text = "{notices.title(db, was)} has changed. It's now on {when}, at {where_to}."
+  notices.tell_team(edit db, id, game.team_id, notices.about(game, now, text))
 }
 
 fn planned(team_id: Str, details: Details, now: Moment) -> Match {

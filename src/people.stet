@@ -12,7 +12,7 @@ import server/password_reset
 import ./account
 import ./account { UserName }
 import ./account_mail
-import ./rides
+import ./carpool
 import ./roles
 import ./roles { Role }
 import ./state { database, State }
@@ -133,7 +133,7 @@ fn tie_up_after(edit db: State, tx: Tx, user_id: Str) {
 
   for match_id in db.matches_driven_by(household_id) {
     if db.saved_match(match_id).phase(tx.now) is not :over {
-      rides.remove_car(edit db, match_id, household_id)
+      carpool.remove_car(edit db, match_id, household_id, :driver_left, tx.now)
     }
   }
 }

@@ -3,7 +3,9 @@ import calls { Edit, Seen }
 import server/backend { Tx, User }
 import ./access { Parent }
 import ./car { Car, Passenger, PickupNote, SeatCount }
+import ./carpool
 import ./matches { Fixture }
+import ./notices
 import ./state { Match, State }
 
 // What a driver fills in.
@@ -34,6 +36,7 @@ export mutation offer(
   }
 
   db.cars.insert((match_id, parent.household_id), Car { seats: offered.seats, note: offered.note })
+  db.notices.remove((parent.household_id, match_id, notices.about_own_offer))
 }
 
 export mutation change_offer(
@@ -68,7 +71,7 @@ export mutation withdraw(
     "Your passengers have changed. Have a look before you withdraw.",
   )
 
-  remove_car(edit db, match_id, parent.household_id)
+  carpool.remove_car(edit db, match_id, parent.household_id, :withdrawn, tx.now)
 }
 
 // ## For a passenger's parent
@@ -101,6 +104,8 @@ export mutation take_seat(
   saved = db.cars.get((match_id, driver_id)) else fail withdrawn()
   passenger = Passenger { household_id: parent.household_id, child_id }
   db.cars.put((match_id, driver_id), saved.with_passenger(passenger))
+  db.notices.remove((parent.household_id, match_id, child_id))
+  carpool.tell_driver(edit db, match_id, driver_id, passenger, "taken", tx.now)
 }
 
 export mutation give_back(
@@ -117,33 +122,7 @@ export mutation give_back(
   }
 
   check_is_not_over(access.one_match(db, access.member(user), match_id), tx.now)
-  unseat(edit db, match_id, driver_id, passenger)
-}
-
-// ## When something else ends a ride
-
-// Frees a child's seats, but for those to the teams that they stay in.
-pub fn free_seats(edit db: State, passenger: Passenger, staying_in: [Text]) {
-  for (match_id, driver_id) in db.cars.all_with_key(it => it.passenger, passenger.child_id).keys() {
-    if staying_in.has(db.saved_match(match_id).team_id) { continue }
-    unseat(edit db, match_id, driver_id, passenger)
-  }
-}
-
-// For a match that's canceled, or moved to another day.
-pub fn end_all(edit db: State, match_id: Str) {
-  for (_, driver_id) in db.cars.keys_in(:under(match_id)) {
-    remove_car(edit db, match_id, driver_id)
-  }
-}
-
-pub fn remove_car(edit db: State, match_id: Str, driver_id: Str) {
-  db.cars.remove((match_id, driver_id))
-}
-
-fn unseat(edit db: State, match_id: Str, driver_id: Str, passenger: Passenger) {
-  saved = db.cars.get((match_id, driver_id)) else return
-  db.cars.put((match_id, driver_id), saved.without(passenger))
+  carpool.unseat(edit db, match_id, driver_id, passenger, tx.now)
 }
 
 // ## Checks

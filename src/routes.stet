@@ -6,6 +6,7 @@ import ./account_mail
 import ./children
 import ./households
 import ./matches
+import ./notices
 import ./parents
 import ./people
 import ./reset
@@ -27,6 +28,7 @@ pub fn add(edit router: backend.Router) {
   children.add_routes(edit router)
   households.add_routes(edit router)
   matches.add_routes(edit router)
+  notices.add_routes(edit router)
   parents.add_routes(edit router)
   people.add_routes(edit router)
   reset.add_routes(edit router)

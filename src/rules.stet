@@ -146,6 +146,23 @@ fn plays_in(db: State, passenger: Passenger, match_id: Str) -> Bool {
     and child.team_ids.has(game.team_id)
 }
 
+// That the notice is there is enough, since taking a seat removes any earlier one.
+pub fn lost_seats_are_told(before: State, after: State, tx: Tx) -> Bool {
+  stay_until_seen = after.notices.all_changes(before.notices, (key, _, notice) => {
+    notice is not none or is_by_parent(before, tx, key.0)
+  })
+
+  stay_until_seen and after.cars.all_changes(before.cars, (key, old_car, new_car) => {
+    was = old_car else return true
+    new_car is not none
+      or (before.matches.get(key.0) is some(game) and game.ends <= tx.now)
+      or was.passengers.all(
+        it => is_by_parent(before, tx, it.household_id)
+          or after.notices.has((it.household_id, key.0, it.child_id))
+      )
+  })
+}
+
 // No family counts on a car to a match that's off, or on one from a household that has gone.
 pub fn cars_are_real(before: State, after: State) -> Bool {
   State { cars, matches, households, .. } = after

@@ -3,6 +3,7 @@
 import server/private_rows { Private }
 import server/saved_state
 import ./car { Car }
+import ./carpool
 import ./state { Child, Household, Invitation, Match, Team }
 
 const now = Moment.epoch()
@@ -159,6 +160,13 @@ test "a ride is arranged in time, to a match of the child's team" {
     db.children.put(("cy's", "cy's child"), child_of("cy's", "boys"))
     db.cars.put(anns_car, car_with(["bo", "cy"]))
   }) == rule
+}
+
+test "a family is told when its child loses a seat" {
+  expect broken_by("ann", db => db.cars.remove(anns_car))
+    == "a family is told when its child loses a seat"
+  expect broken_by("ann", db => carpool.remove_car(edit db, "coming", "ann's", :withdrawn, now))
+    == ""
 }
 
 test "a child has one seat to a match" {

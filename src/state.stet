@@ -1,5 +1,6 @@
 // What the server saves. Rows are held in memory, and each change is synced to a log on disk before
 // the reply is sent. The rules that every change has to follow are listed at the end.
+import time { Date }
 import unicode
 import server/members
 import server/private_rows { Private }
@@ -132,6 +133,12 @@ pub CarIndexes is store.Indexes<(Text, Text), Car> {
   }
 }
 
+// ## Notices
+
+// With `follows_name`, the text is about one of the household's children, and their name is put
+// before it as it's shown. Whoever caused the notice may not be allowed to read that.
+pub data Notice { text: Text, follows_name: Bool, at: Moment, day: Date, expires: Moment }
+
 // ## The tables
 
 pub type State {
@@ -152,6 +159,9 @@ pub type State {
 
   // By match and the household that drives, so a car can only ever go to one match.
   pub cars: store.Table<(Text, Text), Car, store.InMemory, CarIndexes> = store.Table(),
+
+  // By household, match and topic.
+  pub notices: store.Table<(Text, Text, Text), Private<Notice>> = store.Table(),
 }
 
 pub State is store.Tables
@@ -222,6 +232,7 @@ pub State is saved_state.Stored {
       children: _,
       invitations: _,
       cars: _,
+      notices: _,
     } = after
 
     tx.guard_rule("only staff can set someone else's name", rules.names_are_own(before, after, tx))
@@ -267,6 +278,11 @@ pub State is saved_state.Stored {
     tx.guard_rule(
       "a ride is arranged in time, to a match of the child's team",
       rules.seats_are_to_own_matches_in_time(before, after, tx),
+    )
+
+    tx.guard_rule(
+      "a family is told when its child loses a seat",
+      rules.lost_seats_are_told(before, after, tx),
     )
   }
 

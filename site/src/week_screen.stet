@@ -2,18 +2,22 @@
 import icons { Icon }
 import time { Date }
 import ../../share/wording
+import ../../src/notices
 import ../../src/week { Week }
 import ./clash_card { ClashCard }
 import ./layout { Shell }
+import ./notice_list { NoticeList }
 import ./week_days { Days }
 
 view WeekScreen(day: Date? = none) at "/" in Shell {
   live found = await Server.week.of(day)
+  live news = await Server.notices.mine()
 
   <title>"Your week"</title>
   if @found is some(shown) {
     <WeekHeader shown={shown}/>
     for i, clash in shown.clashes key i { <ClashCard clash={clash} drivers={shown.drivers}/> }
+    <NoticeList listed={@news}/>
     if not shown.matches.is_empty() {
       <Days shown={shown}/>
     } else if shown.has_players {

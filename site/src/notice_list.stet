@@ -1,0 +1,28 @@
+// What coaches and other families have changed, until a parent has seen it.
+import calls
+import icons { Icon }
+import ../../src/notices { ShownNotice }
+
+pub view NoticeList(listed: [ShownNotice]) {
+  if not listed.is_empty() {
+    <ul class="news" aria-label="What has changed">
+      for notice in listed key "{notice.match_id} {notice.topic}" { <NoticeRow notice={notice}/> }
+    </ul>
+  }
+}
+
+view NoticeRow(notice: ShownNotice) {
+  live decision = calls.deciding_on(notice)
+
+  <li>
+    <Icon name={icons.bell}/>
+    <a href="/?day={notice.day}">{notice.text}</a>
+    <button
+      class="ghost small"
+      aria-label="Dismiss: {notice.text}"
+      on.click={await Server.notices.dismiss(@decision.seen)}
+    >
+      "Got it"
+    </button>
+  </li>
+}

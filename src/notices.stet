@@ -1,0 +1,79 @@
+// Tells a household what others have done to its plans. A notice replaces any earlier one on the
+// same topic, and shows until it's dismissed or its match has been played.
+import calls { Seen }
+import time { Date }
+import server/backend { Now, User }
+import server/private_rows { Private }
+import ../share/wording
+import ./access { Parent }
+import ./club_time
+import ./state { Match, Notice, State }
+
+// A topic is one of these, the id of the household's own child, or that of another household.
+pub const about_match = "match"
+pub const about_own_offer = "offer"
+
+// `day` is the match's, for a link to its week.
+pub data ShownNotice { match_id: Text, topic: Text, text: Text, day: Date }
+
+// Newest first.
+export query mine(user: User, now: Now, db: State) -> List<ShownNotice> {
+  parent = access.as_parent(db, access.member(user)) else return []
+  current = parent.notices(db).filter(((_, _, notice)) => now < notice.expires)
+  current
+    .sorted_by(((_, _, notice)) => notice.at)
+    .reversed()
+    .filter_map(((match_id, topic, notice)) => shown(db, parent, match_id, topic, notice))
+}
+
+// A notice that has been replaced since it was read stays.
+export mutation dismiss(user: User, edit db: State, seen: Seen<ShownNotice>) {
+  parent = access.parent(db, user)
+  ShownNotice { match_id, topic, .. } = seen.value
+  key = (parent.household_id, match_id, topic)
+  notice = parent.open(db.notices.get(key) else return)
+  seen.check_unchanged(shown(db, parent, match_id, topic, notice) else return)
+  db.notices.remove(key)
+}
+
+// It's none if it's about a child who has since been removed.
+fn shown(db: State, parent: Parent, match_id: Str, topic: Str, notice: Notice) -> ShownNotice? {
+  var text = notice.text
+  if notice.follows_name {
+    child = try db.children.get((parent.household_id, topic))
+    text = "{parent.open(child.name)} {text}"
+  }
+
+  ShownNotice { match_id, topic, text, day: notice.day }
+}
+
+// ## Writing them
+
+pub fn about(game: Match, now: Moment, text: Text, follows_name: Bool = false) -> Notice {
+  Notice {
+    text,
+    follows_name,
+    at: now,
+    day: club_time.date_of(game.starts),
+    expires: game.ends + 12h,
+  }
+}
+
+pub fn tell(edit db: State, household_id: Str, match_id: Str, topic: Str, notice: Notice) {
+  db.notices.put((household_id, match_id, topic), Private(household_id, notice))
+}
+
+// Tells each household that has a child in the match, or drives to it.
+pub fn tell_team(edit db: State, match_id: Str, team_id: Str, notice: Notice) {
+  playing = db.children.all_with_key(it => it.team, team_id).keys().map(key => key.0)
+  driving = db.cars.keys_in(:under(match_id)).map(key => key.1)
+  for household_id in playing + driving {
+    tell(edit db, household_id, match_id, about_match, notice)
+  }
+}
+
+// As in "MO12-1 against Laren on Saturday 6 March".
+pub fn title(db: State, game: Match) -> Text {
+  day = wording.long_date(club_time.date_of(game.starts))
+  "{db.team_name(game.team_id)} against {game.opponent} on {day}"
+}
