@@ -13,8 +13,8 @@
 | A visitor | Nothing | Sign in, or create an account |
 | Someone who is waiting | Their own name | Change their password |
 | A member | Teams, coaches and matches | Start a household, or accept an invitation to one |
-| A parent, who is a member with a household | Their household and its week, and the seats offered to its children's matches | Change their household, offer seats, and take seats for their own children |
-| A team's coach | How many seats are offered and taken for its matches | Post, change and cancel its matches |
+| A parent, who is a member with a household | Their household and its week, and who offers or asks for seats to its matches | Change their household, offer seats, and take or ask for seats for their own children |
+| A team's coach | The same as any member | Post, change and cancel its matches |
 | Staff | Everyone's name and email address | Let people in, invite and disable them, manage teams and coaches, and act as any team's coach |
 | An admin | The same as staff | The same as staff, and give roles |
 
@@ -57,3 +57,4 @@
 - A child who leaves a team loses their seats to its matches. Their household's own offers stand until it withdraws them.
 - When a household's last parent is disabled, its offers are withdrawn.
 - A household gets a notice when a match's time, place or travel time changes, when it's canceled or put back on, when a child or an offer loses a ride, and when a seat in its car is taken or given back. Notices are in the app only, and go 12 hours after their match.
+- A household can ask its team for a seat. Teammates see its name and how many seats it needs, until it has them, drives itself or stops asking. It's told of each new offer.

@@ -102,7 +102,8 @@ footer > .start { margin-inline-end: auto }
 .called-off :is(h3, .kick-off b) { color: var(--muted-foreground); text-decoration: line-through }
 
 .transport { display: grid; gap: 0.5rem }
-.transport:empty { display: none }
+.transport > :empty { display: none }
+.request { color: var(--warning); font-weight: 500 }
 
 .tile {
   display: grid;

@@ -34,7 +34,8 @@ pub fn remove_car(edit db: State, match_id: Str, driver_id: Str, reason: Reason,
   }
 }
 
-pub fn remove_cars_to(edit db: State, match_id: Str, reason: Reason, now: Moment) {
+pub fn end_rides_to(edit db: State, match_id: Str, reason: Reason, now: Moment) {
+  _ = db.requests.remove_range(:under(match_id))
   for (_, driver_id) in db.cars.keys_in(:under(match_id)) {
     remove_car(edit db, match_id, driver_id, reason, now)
   }

@@ -103,7 +103,7 @@ export mutation change(
   check_team_is_free(db, id, game)
   announce_change(edit db, id, saved, game, tx.now)
   if club_time.date_of(game.starts) != club_time.date_of(saved.starts) {
-    carpool.remove_cars_to(edit db, id, :moved, tx.now)
+    carpool.end_rides_to(edit db, id, :moved, tx.now)
   }
 
   db.matches.put(id, game)
@@ -126,7 +126,7 @@ export mutation set_canceled(
   news = if is_canceled { "has been canceled" } else { "is back on" }
   notice = notices.about(saved, tx.now, "{notices.title(db, saved)} {news}.")
   notices.tell_team(edit db, id, saved.team_id, notice)
-  if is_canceled { carpool.remove_cars_to(edit db, id, :canceled, tx.now) }
+  if is_canceled { carpool.end_rides_to(edit db, id, :canceled, tx.now) }
   db.matches.put(id, Match { ..saved, is_canceled })
 }
 

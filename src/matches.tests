@@ -126,6 +126,7 @@ test "a coach posts a match, moves it, cancels it and deletes it" with test_tabs
     tab.click("Change the match on Sat 6 Mar at 10:00")
     tab.click("Edit")
     tab.type("Date", sunday)
+    expect tab.screen().contains("Moving it to another day ends the rides")
     tab.click("Save")
     tab.click("Change the match on Sun 7 Mar at 10:00")
     tab.click("Cancel match")

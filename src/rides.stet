@@ -6,6 +6,7 @@ import ./car { Car, Passenger, PickupNote, SeatCount }
 import ./carpool
 import ./matches { Fixture }
 import ./notices
+import ./requests
 import ./state { Match, State }
 
 // What a driver fills in.
@@ -37,6 +38,8 @@ export mutation offer(
 
   db.cars.insert((match_id, parent.household_id), Car { seats: offered.seats, note: offered.note })
   db.notices.remove((parent.household_id, match_id, notices.about_own_offer))
+  requests.drop_if_met(edit db, parent, match_id, game)
+  requests.announce_offer(edit db, parent.household_id, match_id, game, tx.now)
 }
 
 export mutation change_offer(
@@ -105,6 +108,7 @@ export mutation take_seat(
   passenger = Passenger { household_id: parent.household_id, child_id }
   db.cars.put((match_id, driver_id), saved.with_passenger(passenger))
   db.notices.remove((parent.household_id, match_id, child_id))
+  requests.drop_if_met(edit db, parent, match_id, game)
   carpool.tell_driver(edit db, match_id, driver_id, passenger, "taken", tx.now)
 }
 
@@ -128,7 +132,7 @@ export mutation give_back(
 // ## Checks
 
 // The match that the person saw, if seats to it can still be offered and taken.
-fn open_match(db: State, user: User, seen: Seen<Fixture>, now: Moment) -> Match {
+pub fn open_match(db: State, user: User, seen: Seen<Fixture>, now: Moment) -> Match {
   game = access.one_match(db, access.member(user), seen.value.id)
   check_is_open(game, now)
   seen.check_unchanged(

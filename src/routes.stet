@@ -9,6 +9,7 @@ import ./matches
 import ./notices
 import ./parents
 import ./people
+import ./requests
 import ./reset
 import ./rides
 import ./state { database }
@@ -31,6 +32,7 @@ pub fn add(edit router: backend.Router) {
   notices.add_routes(edit router)
   parents.add_routes(edit router)
   people.add_routes(edit router)
+  requests.add_routes(edit router)
   reset.add_routes(edit router)
   rides.add_routes(edit router)
   teams.add_routes(edit router)

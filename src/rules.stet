@@ -101,10 +101,7 @@ pub fn offers_are_by_drivers(before: State, after: State, tx: Tx) -> Bool {
     (match_id, driver_id) = key
     if is_by_parent(before, tx, driver_id) { return true }
 
-    // A coach ends an offer by canceling or moving the match, and staff by disabling the driver.
-    now_offered = new_car
-      else return is_by_staff(tx)
-        or (before.matches.get(match_id) is some(game) and is_by_coach(before, tx, game.team_id))
+    now_offered = new_car else return may_end_rides(before, tx, match_id)
     old_car is some(was) and was.seats == now_offered.seats and was.note == now_offered.note
   })
 }
@@ -144,6 +141,17 @@ fn plays_in(db: State, passenger: Passenger, match_id: Str) -> Bool {
   db.children.get((passenger.household_id, passenger.child_id)) is some(child)
     and db.matches.get(match_id) is some(game)
     and child.team_ids.has(game.team_id)
+}
+
+pub fn requests_are_own(before: State, after: State, tx: Tx) -> Bool {
+  after.requests.all_changes(before.requests, (key, _, asked) => {
+    is_by_parent(before, tx, key.1) or (asked is none and may_end_rides(before, tx, key.0))
+  })
+}
+
+// A coach ends rides by canceling or moving the match, and staff by disabling the driver.
+fn may_end_rides(db: State, tx: Tx, match_id: Str) -> Bool {
+  is_by_staff(tx) or (db.matches.get(match_id) is some(game) and is_by_coach(db, tx, game.team_id))
 }
 
 // That the notice is there is enough, since taking a seat removes any earlier one.

@@ -169,6 +169,12 @@ test "a family is told when its child loses a seat" {
     == ""
 }
 
+test "a household only asks for itself" {
+  expect broken_by("cy", db => db.requests.put(("coming", "cy's"), now)) == ""
+  expect broken_by("kim", db => db.requests.put(("coming", "cy's"), now))
+    == "a household only asks for itself"
+}
+
 test "a child has one seat to a match" {
   cars = sample_state().cars
   expect cars.has_conflict(("coming", "cy's"), car_with(["bo"]))

@@ -133,6 +133,12 @@ pub CarIndexes is store.Indexes<(Text, Text), Car> {
   }
 }
 
+pub data RequestIndexes { household: store.Index<Text> }
+
+pub RequestIndexes is store.Indexes<(Text, Text), Moment> {
+  fn add_keys(edit self, key: (Text, Text), _asked: Moment) { @household.add(key.1) }
+}
+
 // ## Notices
 
 // With `follows_name`, the text is about one of the household's children, and their name is put
@@ -159,6 +165,9 @@ pub type State {
 
   // By match and the household that drives, so a car can only ever go to one match.
   pub cars: store.Table<(Text, Text), Car, store.InMemory, CarIndexes> = store.Table(),
+
+  // When a household asked for a seat, by match and household.
+  pub requests: store.Table<(Text, Text), Moment, store.InMemory, RequestIndexes> = store.Table(),
 
   // By household, match and topic.
   pub notices: store.Table<(Text, Text, Text), Private<Notice>> = store.Table(),
@@ -232,6 +241,7 @@ pub State is saved_state.Stored {
       children: _,
       invitations: _,
       cars: _,
+      requests: _,
       notices: _,
     } = after
 
@@ -284,6 +294,8 @@ pub State is saved_state.Stored {
       "a family is told when its child loses a seat",
       rules.lost_seats_are_told(before, after, tx),
     )
+
+    tx.guard_rule("a household only asks for itself", rules.requests_are_own(before, after, tx))
   }
 
   // These are also tested on all the saved rows, when a new release starts.

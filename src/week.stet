@@ -8,6 +8,7 @@ import ./clashes { Clash, Outing, Player }
 import ./club_time
 import ./matches { Fixture }
 import ./outings
+import ./requests { Request }
 import ./state { Phase, State }
 import ./transport { OpenCar, OwnCar, Ride }
 
@@ -22,6 +23,8 @@ pub data WeekMatch {
   open_cars: List<OpenCar>,
   own_car: OwnCar?,
   may_offer: Bool,
+  requests: List<Request>,  // other families'
+  has_asked: Bool,
 }
 
 // `trips` are the matches that compete for a driver.
@@ -106,6 +109,7 @@ fn shown_match(db: State, parent: Parent, now: Moment, outing: Outing) -> WeekMa
   is_open = game.phase(now) is :upcoming and not game.is_canceled
   could_use_seat = is_open and players.any(player => not player.has_ride)
   could_drive = parent.household(db).drivers > 0 and players.all(player => not player.has_ride)
+  asking = if is_open { requests.open_for(db, match_id, game) } else { [] }
   WeekMatch {
     fixture: matches.fixture_of(db, match_id, game),
     phase: game.phase(now),
@@ -114,6 +118,8 @@ fn shown_match(db: State, parent: Parent, now: Moment, outing: Outing) -> WeekMa
     open_cars: if could_use_seat { transport.open_cars(db, parent, match_id) } else { [] },
     own_car: transport.own_car(db, parent, match_id),
     may_offer: is_open and could_drive and not offers_seats,
+    requests: asking.filter(request => request.household_id != parent.household_id),
+    has_asked: asking.any(request => request.household_id == parent.household_id),
   }
 }
 

@@ -42,6 +42,11 @@ pub view EditMatchDialog(fixture: Fixture, on.close) {
       }
     >
       <MatchFields details={edit @draft}/>
+      if @draft.date.value() is some(date) and date != fixture.details.date {
+        <p class="alert warning">
+          "Moving it to another day ends the rides that families have arranged."
+        </p>
+      }
       <footer>
         <button type="button" on.click={on.close()}>"Cancel"</button>
         <button class="primary">"Save"</button>

@@ -105,6 +105,7 @@ view MatchMenu(fixture: Fixture, on.change) {
     question = "Cancel the match against {fixture.details.opponent}?"
     if await dialog.confirm(
       question,
+      detail: "The team's families are told, and the rides that they've arranged end.",
       accept: "Call it off",
       decline: "Keep it",
       is_destructive: true,

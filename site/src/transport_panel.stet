@@ -2,6 +2,8 @@
 import calls
 import icons { Icon }
 import widgets/dialog
+import ../../src/matches { Fixture }
+import ../../src/requests
 import ../../src/rides
 import ../../src/transport { OpenCar, Ride }
 import ../../src/week { WeekMatch, WeekPlayer }
@@ -9,7 +11,10 @@ import ./own_car { OfferButton, OwnCarTile, PhoneLink }
 
 // In a clash, having no open seats is worth saying.
 pub view TransportPanel(game: WeekMatch, is_in_clash: Bool) {
-  live needs_seats = game.phase is :upcoming and game.players.any(player => player.ride is none)
+  live lacks_seats = game.phase is :upcoming
+    and not game.fixture.is_canceled
+    and game.open_cars.is_empty()
+    and game.players.any(player => player.ride is none)
 
   <div class="transport">
     for player in game.players {
@@ -17,12 +22,50 @@ pub view TransportPanel(game: WeekMatch, is_in_clash: Bool) {
     }
     if game.own_car is some(offered) { <OwnCarTile game={game} offered={offered}/> }
     for open in game.open_cars { <OpenCarTile game={game} open={open}/> }
-    if is_in_clash and @needs_seats and game.open_cars.is_empty() {
+    for request in game.requests {
+      <p class="with-icon request">
+        <Icon name={icons.hand}/>
+        "The {request.family} family is looking for {request.seats.with_noun("seat", "seats")}"
+      </p>
+    }
+    if game.has_asked {
+      <AskedTile fixture={game.fixture}/>
+    } else if is_in_clash and @lacks_seats {
       <p class="muted">"No teammate has a seat open yet."</p>
     }
-    if game.may_offer {
-      <div class="row"><OfferButton fixture={game.fixture}/></div>
-    }
+    <div class="row">
+      if @lacks_seats and not game.has_asked and game.own_car is none {
+        <AskButton fixture={game.fixture} is_urgent={is_in_clash}/>
+      }
+      if game.may_offer { <OfferButton fixture={game.fixture}/> }
+    </div>
+  </div>
+}
+
+view AskButton(fixture: Fixture, is_urgent: Bool) {
+  live decision = calls.deciding_on(fixture)
+
+  <button
+    class="small"
+    class.primary={is_urgent}
+    aria-label="Ask for a seat to {fixture.details.opponent}"
+    on.click={await Server.requests.ask(@decision.seen)}
+  >
+    <Icon name={icons.hand}/>"Ask for a seat"
+  </button>
+}
+
+view AskedTile(fixture: Fixture) {
+  <div class="tile">
+    <Icon name={icons.hand}/>
+    <p><b>"You've asked the team for a seat"</b></p>
+    <button
+      class="ghost small"
+      aria-label="Stop asking for a seat to {fixture.details.opponent}"
+      on.click={await Server.requests.stop_asking(fixture.id)}
+    >
+      "Stop asking"
+    </button>
   </div>
 }
 

@@ -1,0 +1,57 @@
+// Asking the team for a seat, when nobody has offered one.
+import calls { Seen }
+import server/backend { Tx, User }
+import ./access { Parent }
+import ./matches { Fixture }
+import ./notices
+import ./rides
+import ./state { Match, State }
+
+// A teammate's family that's looking for seats.
+pub data Request { key household_id: Text, family: Text, seats: Int }
+
+export mutation ask(user: User, edit db: State, edit tx: Tx, seen: Seen<Fixture>) {
+  (parent, match_id) = (access.parent(db, user), seen.value.id)
+  game = rides.open_match(db, user, seen, tx.now)
+  if seats_needed(db, parent.household_id, match_id, game) == 0 {
+    fail calls.invalid("None of your children needs a seat to that match.")
+  }
+
+  db.requests.put((match_id, parent.household_id), tx.now)
+}
+
+export mutation stop_asking(user: User, edit db: State, match_id: Text) {
+  db.requests.remove((match_id, access.parent(db, user).household_id))
+}
+
+// Those who have asked and still need a seat, which may include the caller's own household.
+pub fn open_for(db: State, match_id: Str, game: Match) -> List<Request> {
+  asked = db.requests.keys_in(:under(match_id)).map(((_, household_id)) => Request {
+    household_id,
+    family: db.household_name(household_id),
+    seats: seats_needed(db, household_id, match_id, game),
+  })
+
+  asked.filter(request => request.seats > 0)
+}
+
+// A request that has been met is dropped, so that giving a seat back later doesn't revive it.
+pub fn drop_if_met(edit db: State, parent: Parent, match_id: Str, game: Match) {
+  if seats_needed(db, parent.household_id, match_id, game) == 0 {
+    db.requests.remove((match_id, parent.household_id))
+  }
+}
+
+pub fn announce_offer(edit db: State, driver_id: Str, match_id: Str, game: Match, now: Moment) {
+  text = "The {db.household_name(driver_id)} family has offered seats to {notices.title(db, game)}."
+  for request in open_for(db, match_id, game) {
+    notices.tell(edit db, request.household_id, match_id, driver_id, notices.about(game, now, text))
+  }
+}
+
+fn seats_needed(db: State, household_id: Str, match_id: Str, game: Match) -> Int {
+  if db.cars.has((match_id, household_id)) { return 0 }
+  db.children.all().under(household_id).to_list().count(((key, child)) => {
+    child.team_ids.has(game.team_id) and db.driver_of(match_id, key.1) is none
+  })
+}
