@@ -19,7 +19,7 @@
 | An admin | The same as staff | The same as staff, and give roles |
 
 - Nobody sees anything of the club until staff have let them in.
-- Only a household's parents see its week, or change it or its children. Being staff makes no difference.
+- Only a household's parents, and whoever they give a calendar link to, see its week. Only they change it or its children. Being staff makes no difference.
 - Another family learns my child's name only if it's driving my child.
 - Another family sees my phone number only if one of us is driving the other's child.
 - Nobody gets into a household without an invitation from one of its parents.
@@ -58,3 +58,4 @@
 - When a household's last parent is disabled, its offers are withdrawn.
 - A household gets a notice when a match's time, place or travel time changes, when it's canceled or put back on, when a child or an offer loses a ride, and when a seat in its car is taken or given back. Notices are in the app only, and go 12 hours after their match.
 - A household can ask its team for a seat. Teammates see its name and how many seats it needs, until it has them, drives itself or stops asking. It's told of each new offer.
+- Each parent can have a calendar link, which shows the household's matches from four weeks ago on to anyone who has it. It has no phone numbers or other families' children. It ends when it's turned off, or its parent leaves the household or is disabled.

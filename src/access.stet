@@ -96,6 +96,10 @@ pub fn invitation(db: State, _: Member, code: Str, now: Moment) -> (Text, Invita
   if now < found.expires { (household_id, found) } else { none }
 }
 
+pub fn Parent.child_name(self, db: State, id: Str) -> Text {
+  @open(db.children.get((@household_id, id))?.name else panic("that isn't one of their children"))
+}
+
 pub fn Parent.has_player_in(self, db: State, team_id: Str) -> Bool {
   @children(db).any(((_, child)) => child.team_ids.has(team_id))
 }
@@ -103,6 +107,12 @@ pub fn Parent.has_player_in(self, db: State, team_id: Str) -> Bool {
 // Each with its match's id and its topic.
 pub fn Parent.notices(self, db: State) -> List<(Text, Text, Notice)> {
   db.notices.all().under(@household_id).map(row => (row.key().1, row.key().2, @open(row.value())))
+}
+
+// The parent whose calendar link has this code. A link is removed when its parent is disabled.
+pub fn subscriber(db: State, code: Str) -> Parent? {
+  (user_id, _) = try db.feeds.find(it => it.code, code)
+  as_parent(db, Member { id: user_id, is_staff: false })
 }
 
 // ## Rides

@@ -78,6 +78,7 @@ export mutation delete(user: User, edit db: State, edit tx: Tx) {
   for key in db.requests.all_with_key(it => it.household, id).keys() { db.requests.remove(key) }
   _ = db.notices.remove_range(:under(id))
   db.invitations.remove(id)
+  db.feeds.remove(parent.id)
   db.parents.remove(parent.id)
   db.households.remove(id)
 }

@@ -63,6 +63,7 @@ export mutation remove(user: User, edit db: State, parent_id: Text) {
 
   if db.parents_of(household_id).size == 1 { fail calls.invalid("You're the only parent left.") }
   db.parents.remove(parent_id)
+  db.feeds.remove(parent_id)
 
   // They may have seen the link, and mustn't be able to come back by it.
   db.invitations.remove(household_id)

@@ -123,6 +123,7 @@ export mutation set_disabled(
 // Ends whatever would go on working for someone who has been disabled.
 fn tie_up_after(edit db: State, tx: Tx, user_id: Str) {
   household_id = db.parents.get(user_id) else return
+  db.feeds.remove(user_id)
   db.invitations.remove(household_id)
 
   // No child should count on a ride from a family that can't see it.

@@ -1,9 +1,11 @@
 // The server's routes.
 import server/backend
 import server/http
+import server/verbs { Verbs }
 import ./account
 import ./account_mail
 import ./children
+import ./feed
 import ./households
 import ./matches
 import ./notices
@@ -27,6 +29,7 @@ pub fn config() -> http.Config {
 pub fn add(edit router: backend.Router) {
   account.add_routes(edit router)
   children.add_routes(edit router)
+  feed.add_routes(edit router)
   households.add_routes(edit router)
   matches.add_routes(edit router)
   notices.add_routes(edit router)
@@ -37,6 +40,7 @@ pub fn add(edit router: backend.Router) {
   rides.add_routes(edit router)
   teams.add_routes(edit router)
   week.add_routes(edit router)
+  router.read("GET /calendar/:secret", feed.serve)
   backend.add_sign_out(edit router, database)
   router.background(() => account_mail.send_codes(database))
   router.background(() => account_mail.send_links(database))

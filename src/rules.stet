@@ -81,6 +81,10 @@ fn is_open(before: State, after: State, tx: Tx, household_id: Str) -> Bool {
     and not after.invitations.has(household_id)
 }
 
+pub fn feeds_are_own(before: State, after: State, tx: Tx) -> Bool {
+  after.feeds.all_changes(before.feeds, (user_id, _, code) => code is none or user_id == tx.user_id)
+}
+
 pub fn children_have_teams(before: State, after: State) -> Bool {
   State { teams, children, .. } = after
   children.all_new_values(

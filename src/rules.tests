@@ -130,6 +130,12 @@ test "nobody gets into a household uninvited" {
   }) == ""
 }
 
+test "a parent only makes their own calendar link" {
+  expect broken_by("ann", db => db.feeds.put("ann", "code")) == ""
+  expect broken_by("bo", :admin, db => db.feeds.put("ann", "code"))
+    == "a parent only makes their own calendar link"
+}
+
 test "a child's teams exist" {
   expect broken_by("ann", db => db.children.put(("ann's", "new"), child_of("ann's", "gone")))
     == "a child's teams exist"

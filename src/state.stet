@@ -100,6 +100,12 @@ pub InvitationIndexes is store.Indexes<Text, Invitation> {
   }
 }
 
+pub data FeedIndexes { code: store.Index<Text> }
+
+pub FeedIndexes is store.Indexes<Text, Text> {
+  fn add_keys(edit self, _user_id: Text, code: Text) { @code.add_unique(code) }
+}
+
 pub type TeamIds = List<Text> where it.size <= 4, "A child can be in up to 4 teams."
 
 pub data Child { name: Private<Name>, team_ids: TeamIds }
@@ -162,6 +168,9 @@ pub type State {
 
   // By household, so each has at most one.
   pub invitations: store.Table<Text, Invitation, store.InMemory, InvitationIndexes> = store.Table(),
+
+  // The code in each parent's calendar link, by their user id.
+  pub feeds: store.Table<Text, Text, store.InMemory, FeedIndexes> = store.Table(),
 
   // By match and the household that drives, so a car can only ever go to one match.
   pub cars: store.Table<(Text, Text), Car, store.InMemory, CarIndexes> = store.Table(),
@@ -240,6 +249,7 @@ pub State is saved_state.Stored {
       parents: _,
       children: _,
       invitations: _,
+      feeds: _,
       cars: _,
       requests: _,
       notices: _,
@@ -274,6 +284,12 @@ pub State is saved_state.Stored {
       rules.parents_are_invited(before, after, tx),
     )
     proved require kept_parents
+
+    kept_feeds = tx.keeps_rule(
+      "a parent only makes their own calendar link",
+      rules.feeds_are_own(before, after, tx),
+    )
+    proved require kept_feeds
 
     tx.guard_rule(
       "only a household offers its own seats",

@@ -133,7 +133,7 @@ fn shown_player(db: State, parent: Parent, match_id: Str, player: Player) -> Wee
     children.find_where(((id, _)) => id == player.child_id) else panic("a player is a child")
   WeekPlayer {
     id: player.child_id,
-    name: parent.open(children[position].1.name),
+    name: parent.child_name(db, player.child_id),
     position,
     ride: transport.ride_of(db, parent, match_id, player.child_id),
   }

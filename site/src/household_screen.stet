@@ -2,15 +2,18 @@
 import editing { Draft }
 import icons { Icon }
 import widgets/toasts
+import ../../src/feed
 import ../../src/households { Details }
 import ../../src/parents
 import ./children_list { ChildrenList }
+import ./feed_card { FeedCard }
 import ./layout { Field, Shell }
 import ./parents_list { ParentsList }
 
 view HouseholdScreen() at "/household" in Shell {
   live mine = await Server.households.mine()
   live invitation_code = await Server.parents.invitation_code()
+  live feed_code = await Server.feed.code()
 
   <title>"Your household"</title>
   if @mine is some(household) {
@@ -19,6 +22,7 @@ view HouseholdScreen() at "/household" in Shell {
       <div class="wide stack">
         <ChildrenList listed={household.children}/>
         <ParentsList listed={household.parents} invitation_code={@invitation_code}/>
+        <FeedCard code={@feed_code}/>
       </div>
       <DetailsForm details={household.details}/>
     </div>

@@ -1,0 +1,76 @@
+import test_tabs
+import server/scenarios { anonymous }
+import ./club { Family, away, sunday }
+import ./main { play }
+import ./parents { invitation_from }
+import ./people { invited }
+import ./rides { Saturday }
+
+with scenarios
+
+fn link_for(family: Family) -> Text {
+  family.parent.send(Server.feed.start())
+  "/calendar/{family.parent.send(Server.feed.code()) else panic("it was just made")}"
+}
+
+// The values of the feed's lines that have this name.
+fn values(link: Str, name: Str) -> List<Text> {
+  text = anonymous().get(link).body.replace("\r\n ", "")
+  text.lines().filter_map(line => line.strip_prefix("{name}:").map(value => Text(value)))
+}
+
+test "a feed has the family's matches, and follows their clashes and rides" {
+  play(() => {
+    day = Saturday()
+    _ = day.club.post(day.club.juniors, away("Others", sunday, "10:00-11:00"))
+    _ = day.club.set_canceled(
+      day.club.post(day.club.boys, away("SCHC", "2027-06-05", "10:00-11:00")),
+      true,
+    )
+    link = link_for(day.vries)
+    expect anonymous().get(link).header("content-type") == "text/calendar; charset=utf-8"
+    expect values(link, "SUMMARY") == [
+      "Short of a driver! Noor: MO12-1 against Laren",
+      "Short of a driver! Sem: JO10-2 against Kampong",
+      "Canceled: Sem: JO10-2 against SCHC",
+    ]
+    expect values(link, "DTSTART") == ["20270306T090000Z", "20270306T100000Z", "20270605T080000Z"]
+    expect values(link, "DTEND")[0] == "20270306T101500Z"
+    expect values(link, "STATUS") == ["CONFIRMED", "CONFIRMED", "CANCELLED"]
+
+    day.seat_noor()
+    expect values(link, "SUMMARY")[0] == "Noor: MO12-1 against Laren"
+    expect values(link, "DESCRIPTION")[0]
+      == `Leave 09:30\, back 11:45.\nNoor rides with the Bakker family.`
+  })
+}
+
+test "a link stops working when it's turned off, or its parent is removed or disabled" {
+  play(() => {
+    (day, (bo, bo_id)) = (Saturday(), invited("Bo"))
+    bo.send(Server.parents.accept(invitation_from(day.vries.parent)))
+    link = link_for(Family { id: day.vries.id, parent: bo, parent_id: bo_id })
+    expect anonymous().get(link).status() == 200
+    match each(0..3) {
+      0 => bo.send(Server.feed.stop())
+      1 => {
+        day.vries.parent.send(Server.parents.remove(bo_id))
+        bo.send(Server.parents.accept(invitation_from(day.bakker.parent)))
+      }
+      else => day.club.admin.send(Server.people.set_disabled(bo_id, true))
+    }
+
+    expect anonymous().get(link).status() == 404
+  })
+}
+
+test "a parent gets their link from the household's screen" with test_tabs {
+  play(() => {
+    family = Family("Vries")
+    tab = family.parent.open_tab("/household")
+    tab.click("Get a calendar link")
+    expect tab.value("Calendar link") == "https://page.test{link_for(family)}"
+    tab.click("Turn off")
+    expect tab.is_visible("Get a calendar link")
+  })
+}
