@@ -11,6 +11,8 @@
 
 /* The frame */
 
+nav .badge.warning { color: var(--warning); background: var(--warning-soft) }
+
 .logo { width: 2rem; height: 2rem; flex: none }
 .logo rect { fill: var(--pitch) }
 .logo path { fill: none; stroke: white; stroke-width: 3; stroke-linecap: round }
@@ -38,6 +40,9 @@ footer > .start { margin-inline-end: auto }
 
 /* The week */
 
+.week-header { flex-wrap: nowrap }
+.week-header > hgroup { flex: 1 1 0; min-width: 0 }
+.week-header > nav { flex: none }
 .verdict { --gap: 0.375rem; margin-top: -0.75rem }
 .verdict .badge { font-size: 0.8125rem }
 .empty > .button { margin-top: 0.75rem }
@@ -76,11 +81,11 @@ footer > .start { margin-inline-end: auto }
   border-radius: var(--radius);
 }
 
-.week-strip p { color: var(--muted-foreground); font-size: 0.8125rem }
+.week-strip p { margin: 0; color: var(--muted-foreground); font-size: 0.8125rem }
 .week-strip b { color: var(--foreground) }
 .week-strip .badge { display: block; overflow: hidden; text-overflow: ellipsis; white-space: nowrap }
 .week-strip > [aria-current] { border-color: var(--ring); background: var(--selected) }
-.week-strip > .short { border-color: var(--destructive) }
+.week-strip > .short { border-color: var(--destructive); box-shadow: inset 0 0 0 1px var(--destructive) }
 
 .match {
   display: grid;
@@ -126,8 +131,9 @@ footer > .start { margin-inline-end: auto }
 .tile.open-car > svg { color: var(--primary-text) }
 
 @media (width < 52rem) {
-  .match { grid-template-columns: 3.5rem minmax(0, 1fr); padding-inline: 1rem }
-  .transport { grid-column: 1 / -1 }
+  .match { grid-template-columns: minmax(0, 1fr); gap: 0.5rem; padding-inline: 1rem }
+  .kick-off b { display: inline }
+  .about h3 { order: 1; flex-basis: 100% }
   .week-strip { text-align: center }
   .week-strip b { display: block }
   .week-strip .badge { padding-inline: 0; font-size: 0.6875rem }
@@ -151,6 +157,10 @@ footer > .start { margin-inline-end: auto }
 .struck { color: var(--muted-foreground); text-decoration: line-through }
 .match-dialog { width: 36rem }
 .fields { display: grid; grid-template-columns: repeat(auto-fit, minmax(9rem, 1fr)); gap: 1rem }
+
+@media (width < 36rem) {
+  .fields.times > :first-child, .fields.long > * { grid-column: 1 / -1 }
+}
 
 /* Signing in */
 
@@ -181,6 +191,7 @@ footer > .start { margin-inline-end: auto }
 .pitch ul { display: grid; gap: 0.5rem; padding: 0; list-style: none }
 .pitch li, .wordmark { display: flex; align-items: center; gap: 0.75rem }
 .pitch li svg { flex: none; color: var(--orange) }
+.pitch :is(h1, p, ul) { margin: 0 }
 .wordmark { font-size: 1.125rem; font-weight: 600 }
 
 .sign-in { width: 100%; max-width: 24rem; margin-inline: auto }

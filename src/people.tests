@@ -1,4 +1,4 @@
-import test_tabs { open_tab }
+import test_tabs { css, open_tab }
 import server/scenarios { TestClient, anonymous, becomes_true, checkpoint }
 import ./account { joined, mailed_code, signed_in }
 import ./main { play }
@@ -75,9 +75,9 @@ test "a newcomer sees nothing of the club until staff let them in" with scenario
     expect ann.send(Server.people.waiting_count()) == 0
 
     office = clerk.open_tab("/people")
-    expect office.is_visible("1 waiting")
+    expect office.texts(css("nav .badge")) == ["1"]
     office.click("Let in ann@example.com")
-    expect not office.is_visible("1 waiting")
+    expect office.count(css("nav .badge")) == 0
     expect becomes_true(15s, () => tab.screen().contains("MO12-1"))
   })
 }

@@ -51,7 +51,9 @@ pub view Shell(children: view()) in Layout {
         if @is_staff {
           <a href="/people" aria-current={if is_under("people") { "page" }}>
             <Icon name={icons.users}/>"People"
-            if @waiting > 0 { <span class="badge warning">"{@waiting} waiting"</span> }
+            if @waiting > 0 {
+              <span class="badge warning" title="Waiting to be let in">"{@waiting}"</span>
+            }
           </a>
         }
       </nav>

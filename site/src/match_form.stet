@@ -66,12 +66,12 @@ view MatchFields(edit details: Draft<Details>) {
       </select>
     </label>
   </div>
-  <div class="fields">
+  <div class="fields times">
     <Field label="Date" type="date" value={edit @details.date} required/>
     <Field label="Starts" type="time" value={edit @details.starts} required/>
     <Field label="Ends" type="time" value={edit @details.ends} required/>
   </div>
-  <div class="fields">
+  <div class="fields long">
     <Field label="Place" value={edit @details.place} placeholder="Ground or address" required/>
     <Field
       label="Minutes of travel, each way"

@@ -13,6 +13,7 @@ pub view Picker(label: Str, options: [Option], chosen: [Text], on.change: List<T
     <span aria-hidden="true">{label}</span>
     <MultiSelect
       aria-label={label}
+      placeholder="Type to search"
       options={@matching[..min(@matching.size, max_suggestions)]}
       chosen={chosen.map(id => option_for(id, options))}
       on.search={@search = value}

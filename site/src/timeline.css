@@ -2,8 +2,8 @@
   --lane: 2rem;
   display: grid;
   grid-template-columns: fit-content(6rem) 1fr;
-  gap: 0.75rem;
-  padding: 2.25rem 2rem 1rem 1.25rem;
+  gap: 0.5rem 0.75rem;
+  padding: 2.25rem 2rem 0.75rem 1.25rem;
   font-size: 0.8125rem;
 }
 
@@ -16,6 +16,7 @@
   white-space: nowrap;
 }
 
+.legend { grid-column: 2; color: var(--muted-foreground); font-size: 0.75rem }
 .lanes, .lane { position: relative }
 .lane { height: var(--lane) }
 .hour { position: absolute; inset-block: 0; border-left: 1px solid var(--border) }
@@ -36,7 +37,7 @@
 .lane-6 { --tint: var(--tint-6); --ink: var(--ink-6) }
 
 .trip, .play { position: absolute; inset-block: 0.25rem; border-radius: 0.375rem }
-.trip { border: 1px solid var(--ink); background: var(--tint) }
+.trip { border: 1px solid var(--ink); background: color-mix(in srgb, var(--tint) 70%, transparent) }
 
 .play {
   overflow: hidden;
@@ -53,7 +54,7 @@
 
 .shortage {
   position: absolute;
-  inset-block: -0.125rem;
+  inset-block: -0.25rem;
   border: 2px solid var(--destructive);
   border-radius: 0.375rem;
   background: color-mix(in srgb, var(--destructive) 14%, transparent);

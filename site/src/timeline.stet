@@ -42,11 +42,15 @@ pub view Timeline(games: [WeekMatch], day: Date, clash: read WeekClash? = none) 
           <span>"{hour.floor_mod(24).zero_pad(2)}:00"</span>
         </div>
       }
-      for game in games key game.fixture.id { <Lane scale={@scale} game={game}/> }
       if clash is some(short) {
         <Bar class="shortage" scale={@scale} from={short.from} until={short.until}/>
       }
+      for game in games key game.fixture.id { <Lane scale={@scale} game={game}/> }
     </div>
+    <p class="legend">
+      "Solid is the match, and the rest is travel."
+      if games.any(game => not game.needs_driver) { " Dashed is a ride with another family." }
+    </p>
   </div>
 }
 

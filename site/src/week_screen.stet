@@ -37,7 +37,7 @@ view WeekHeader(shown: Week) {
   live weeks_ahead = time.days_between(shown.today.monday(), shown.monday) / 7
   live sunday = shown.monday.plus_days(6) else shown.monday
 
-  <header>
+  <header class="week-header">
     <hgroup>
       <h1>
         match @weeks_ahead {
