@@ -152,7 +152,10 @@ footer > .start { margin-inline-end: auto }
 }
 
 .team-card:hover { border-color: var(--ring) }
+.team-card :is(h2, p) { margin: 0; overflow-wrap: anywhere }
 .team-card p { grid-column: 1 / -1 }
+.team-card .next-match { margin-top: 0.5rem; padding-top: 0.625rem; border-top: 1px solid var(--border) }
+.next-match b { color: var(--primary-text) }
 
 .struck { color: var(--muted-foreground); text-decoration: line-through }
 .match-dialog { width: 36rem }

@@ -67,6 +67,12 @@ pub fn fixture_of(db: State, id: Str, game: Match) -> Fixture {
   }
 }
 
+pub fn next_of(db: State, team_id: Str, now: Moment) -> Fixture? {
+  coming = db.matches_between(team_id, now, now + max_notice)
+  (id, game) = try coming.first_where(((_, it)) => not it.is_canceled)
+  fixture_of(db, id, game)
+}
+
 // All of a team's matches, earliest first.
 export query schedule(user: User, now: Now, db: State, team_id: Text) -> List<ScheduleRow> {
   access.matches_of(db, access.member(user), team_id)

@@ -1,9 +1,10 @@
 // The club's teams, which staff manage.
 import calls { Edit }
 import unicode
-import server/backend { Staff, Tx, User }
+import server/backend { Now, Staff, Tx, User }
 import ./access { Member }
 import ./account
+import ./matches { Fixture }
 import ./roles { Role }
 import ./state { CoachIds, Name, State, Team }
 
@@ -18,6 +19,8 @@ pub data ShownTeam {
   may_coach: Bool,
 }
 
+pub data ListedTeam { team: ShownTeam, next_match: Fixture? }
+
 fn Settings.new(team: Team) -> Settings { Settings { name: team.name, coach_ids: team.coach_ids } }
 
 fn shown(db: State, member: Member, id: Str, team: Team) -> ShownTeam {
@@ -30,10 +33,14 @@ fn shown(db: State, member: Member, id: Str, team: Team) -> ShownTeam {
   }
 }
 
-export query list(user: User, db: State) -> List<ShownTeam> {
+export query list(user: User, now: Now, db: State) -> List<ListedTeam> {
   member = access.member(user)
-  teams = access.teams(db, member).map(((id, team)) => shown(db, member, id, team))
-  teams.sorted_by(team => unicode.name_key(team.settings.name))
+  teams = access.teams(db, member).map(((id, team)) => ListedTeam {
+    team: shown(db, member, id, team),
+    next_match: matches.next_of(db, id, now),
+  })
+
+  teams.sorted_by(listed => unicode.name_key(listed.team.settings.name))
 }
 
 export query one(user: User, db: State, id: Text) -> ShownTeam {

@@ -1,6 +1,7 @@
 import test_tabs { css }
 import server/scenarios { anonymous }
 import ./account { joined, signed_in }
+import ./club { Club, away, saturday, sunday }
 import ./main { play }
 import ./people { id_of, invited }
 
@@ -57,6 +58,19 @@ test "only staff choose coaches, and only from those who have been let in" {
     expect kim.send(Server.teams.remove(id)) fails e and e.kind is :forbidden
     expect admin.send(appoint(id, "MO12-1", id_of(admin, "mal"))) fails e
       and e.message == "A coach has to be someone whom the club has let in."
+  })
+}
+
+test "the list gives each team's next match that's on, and can be searched" with test_tabs {
+  play(() => {
+    club = Club()
+    _ = club.post(club.girls, away("Kampong", "2027-03-13", "09:00-10:00"))
+    _ = club.post(club.girls, away("Laren", sunday, "10:00-11:00"))
+    _ = club.set_canceled(club.post(club.girls, away("SCHC", saturday, "10:00-11:00")), true)
+    tab = club.coach.open_tab("/teams")
+    tab.type("Find a team", "mo")
+    expect tab.texts(css(".next-match"))
+      == ["Sun 7 Mar, 10:00 against Laren", "No matches coming up"]
   })
 }
 

@@ -105,7 +105,10 @@ view ChildFields(edit details: Draft<Details>, on.cancel) {
   <Field label="First name" value={edit @details.name} required autocomplete="off"/>
   <Picker
     label="Plays in"
-    options={(@all_teams else []).map(team => Option { value: team.id, label: team.settings.name })}
+    options={(@all_teams else []).map(it => Option {
+      value: it.team.id,
+      label: it.team.settings.name,
+    })}
     chosen={@details.team_ids.value() else []}
     on.change={@details.team_ids.set(value)}
   />
