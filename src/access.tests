@@ -1,19 +1,23 @@
+// Who can get at what. These find each export by themselves, so they cover any that's added later.
 import calls { Edit, Seen }
 import server/access_test { Customer }
 import server/scenarios { TestClient, anonymous }
 import server/two_worlds
 import ./account { joined, signed_in }
+import ./children
 import ./club { Club, Family, away, saturday, sunday }
-import ./main { play }
-import ./people { invited }
-import ./state
-import ./teams { appoint }
+import ./feed { link_for }
 import ./households
+import ./main { play }
 import ./matches
+import ./parents { invitation_from }
+import ./people { invited }
+import ./requests
+import ./rides { Offer, Saturday, offering, taking }
+import ./state { Name }
+import ./teams { appoint }
 
-// This fails if a user can see or change what's another's, or use what's only for staff. It finds
-// each export by itself, so keep it when you replace the example. If the app is meant to share
-// something, list that here.
+// This fails if a family can see or change what's another's, or use what's only for staff.
 test "each route keeps users apart" with scenarios {
   set_time_limit(5m)
   access_test.run(play, set_up_users, [
@@ -26,36 +30,79 @@ test "each route keeps users apart" with scenarios {
     :shared_input("POST /_calls/children/change", "team_ids"),
     :shared_input("POST /_calls/parents/preview", "code"),  // It works for whoever was sent it.
     :shared_input("POST /_calls/parents/accept", "code"),
+    :shared_input("GET /calendar/:secret", "secret"),
   ])
 }
 
-// The test above lets a `:shared` route send anything. This one plays a scene twice, changing only
-// a secret, and fails if any route then sends an outsider something different. Copy it for each
-// thing that your app hides, such as a private title or a bid.
+// ## Secrets
+// Each of these plays a scene twice, changing only a secret, and fails if any route then sends an
+// outsider something different.
+
 test "only staff can tell what a member's email address is" with scenarios {
   set_time_limit(5m)
   two_worlds.run(play, worlds => {
-    (club, bo) = (Club(), Family("bo"))
-    admin = club.admin
+    day = Saturday()
+    admin = day.club.admin
     _ = worlds.secretly_either(
       owner: admin,
-      outsiders: [bo.parent, anonymous()],
+      outsiders: [day.bakker.parent, anonymous()],
       () => admin.post_call(Server.people.invite("Ann", "ann@example.com", :member)),
       () => admin.post_call(Server.people.invite("Ann", "amy@example.com", :member)),
     )
-    send_forms(club, bo)
+    send_forms(day, day.bakker)
   })
 }
 
-// two_worlds makes up the other calls by itself, but can't find arguments that fit these.
-fn send_forms(club: Club, outsider: Family) {
-  game = club.post(club.juniors, away("Laren", sunday, "15:00-16:00"))
-  details = (outsider.parent.send(Server.households.mine()) else panic("no household")).details
-  _ = outsider.parent.post_call(Server.households.change(Edit.of(details, details)))
-  _ = outsider.parent.post_call(Server.matches.post(club.girls, game.details))
-  _ = outsider.parent.post_call(Server.matches.change(game.id, Edit.of(game.details, game.details)))
-  _ = outsider.parent.post_call(Server.matches.set_canceled(Seen.of(game), true))
+test "a child's name and a phone number are hidden even from a family in the same car"
+    with scenarios {
+  set_time_limit(5m)
+  two_worlds.run(play, worlds => {
+    day = Saturday(seats: 3)
+    (visser, child_id) = day.teammate("Visser")
+    day.seat_noor()
+    visser.parent.send(taking(day.laren, day.bakker, child_id))
+    _ = worlds.secretly_either(
+      owner: day.vries.parent,
+      outsiders: [visser.parent, day.club.admin, anonymous()],
+      () => set_private_details(day, "Noortje", "06 3333"),
+      () => set_private_details(day, "Nora", "06 4444"),
+    )
+    send_forms(day, visser)
+  })
 }
+
+fn set_private_details(day: Saturday, name: Name, phone: state.Phone) -> scenarios.Reply {
+  child = children.Details { name: "Noor", team_ids: [day.club.girls] }
+  household = households.Details { name: "Vries", phone: "06 1111" }
+  _ = day.vries.parent.send(Server.children.change(day.noor, Edit.of(child, children.Details {
+    ..child,
+    name,
+  })))
+
+  day.vries.parent.post_call(Server.households.change(Edit.of(household, households.Details {
+    ..household,
+    phone,
+  })))
+}
+
+// two_worlds makes up the other calls by itself, but can't find arguments that fit these.
+fn send_forms(day: Saturday, outsider: Family) {
+  (caller, game) = (outsider.parent, day.laren)
+  details = (caller.send(Server.households.mine()) else panic("no household")).details
+  _ = caller.post_call(Server.households.change(Edit.of(details, details)))
+  _ = caller.post_call(Server.parents.remove(day.vries.parent_id))
+  _ = caller.post_call(Server.matches.post(day.club.girls, game.details))
+  _ = caller.post_call(Server.matches.change(game.id, Edit.of(game.details, game.details)))
+  _ = caller.post_call(Server.matches.set_canceled(Seen.of(game), true))
+  _ = caller.post_call(Server.requests.ask(Seen.of(game)))
+  _ = caller.post_call(offering(game, 1))
+  _ = caller.post_call(Server.rides.change_offer(game.id, Edit.of(Offer {}, Offer {})))
+  _ = caller.post_call(Server.rides.withdraw(game.id, Seen.of<List<Text>>([day.noor])))
+  _ = caller.post_call(taking(game, day.bakker, day.noor))
+  _ = caller.post_call(Server.rides.give_back(game.id, day.bakker.id, day.noor))
+}
+
+// ## Setting up
 
 // List what a lower role may use after `except`, so that a route that's added later is refused too.
 const only_for_admins = """
@@ -68,16 +115,18 @@ const only_for_members = """
   /_calls/sign_out
   """
 
-// This is called for each of two users, on one server. If the test can't make an export work, it
-// prints a line to add here, and a release waits for that.
+// This is called for each of two families, on one server. It sends whatever the tests couldn't make
+// work by themselves.
 fn set_up_users(name: Str) -> Customer {
-  (family, signed_out, admin) = (Family(name), joined("old-{name}"), signed_in("admin"))
-  set_up_team(name, admin, family)
+  (admin, signed_out, newcomer) = (signed_in("admin"), joined("old-{name}"), joined("new-{name}"))
   expect signed_out.post("/_calls/sign_out", "").status() == 204
   ((clerk, _), (leaver, leaver_id)) =
     (invited("clerk-{name}", :staff), invited("left-{name}", :staff))
+  (family, neighbors) = (started_twice(name), Family("near-{name}"))
+  set_up_links(name, family, leaver)
+  set_up_rides(name, admin, family, neighbors)
   Customer {
-    people: [family.parent],
+    people: [family.parent, neighbors.parent],
     staff: [copy admin, copy clerk],  // They may see every user's data.
     staff_only: [
       "/_calls/people/* except /_calls/people/waiting_count",
@@ -86,20 +135,52 @@ fn set_up_users(name: Str) -> Customer {
     refused: [
       (signed_out, "/_calls/account/my_name"),
       (clerk, only_for_admins),
-      (joined("new-{name}"), only_for_members),
+      (newcomer, only_for_members),
     ],
     leavers: [(leaver, admin.new_call(Server.people.set_disabled(leaver_id, true)))],
   }
 }
 
-// The family's parent coaches a team of their own, which their child plays in.
-fn set_up_team(name: state.Name, admin: TestClient, family: Family) {
+fn started_twice(name: Name) -> Family {
+  first = Family(name)
+  first.parent.send(Server.households.delete())
+  first.parent.send(Server.households.start(households.Details { name }))
+  Family {
+    ..first,
+    id: (first.parent.send(Server.households.mine()) else panic("it was started")).id,
+  }
+}
+
+fn set_up_links(name: Str, family: Family, second_parent: TestClient) {
+  (guest, guest_id) = invited("guest-{name}")
+  guest.send(Server.parents.accept(invitation_from(family.parent)))
+  family.parent.send(Server.parents.remove(guest_id))
+  second_parent.send(Server.parents.accept(invitation_from(family.parent)))
+  _ = family.parent.send(Server.parents.preview(invitation_from(family.parent)))
+  expect anonymous().get(link_for(family)).status() == 200
+}
+
+// The family coaches a team of its own, and shares rides to that with the neighbors.
+fn set_up_rides(name: Name, admin: TestClient, family: Family, neighbors: Family) {
   team_id = admin.send(Server.teams.add(name))
   _ = admin.send(appoint(team_id, name, family.parent_id))
   own_club = Club { admin, coach: family.parent, girls: team_id, boys: team_id, juniors: team_id }
-  _ = family.add_child(name, [team_id])
+  (child_id, next_door) = (family.add_child(name, [team_id]), neighbors.add_child(name, [team_id]))
 
-  game = own_club.post(team_id, away(name, saturday, "10:00-11:00"))
-  _ = own_club.change(game, away(name, saturday, "11:00-12:00"))
+  first = own_club.post(team_id, away(name, saturday, "10:00-11:00"))
+  family.parent.send(Server.requests.ask(Seen.of(first)))
+  family.parent.send(Server.requests.stop_asking(first.id))
+  neighbors.parent.send(offering(first, 1, name))
+  family.parent.send(taking(first, neighbors, child_id))
+  family.parent.send(Server.rides.give_back(first.id, neighbors.id, child_id))
+  neighbors.parent.send(Server.rides.withdraw(first.id, Seen.of(List<Text>())))
+
+  second = own_club.change(first, away(name, saturday, "11:00-12:00"))
+  family.parent.send(offering(second, 2))
+  _ = family.parent.send(
+    Server.rides.change_offer(second.id, Edit.of(Offer {}, Offer { seats: 1, note: name }))
+  )
+  neighbors.parent.send(taking(second, family, next_door))
+  _ = own_club.post(team_id, away(name, saturday, "15:00-16:00"))
   _ = own_club.set_canceled(own_club.post(team_id, away(name, sunday, "10:00-11:00")), true)
 }

@@ -8,7 +8,7 @@ import ./rides { Saturday }
 
 with scenarios
 
-fn link_for(family: Family) -> Text {
+pub fn link_for(family: Family) -> Text {
   family.parent.send(Server.feed.start())
   "/calendar/{family.parent.send(Server.feed.code()) else panic("it was just made")}"
 }
