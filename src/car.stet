@@ -29,6 +29,7 @@ pub fn Car.with_passenger(self, passenger: Passenger) -> Car {
 
 pub fn Car.without(self, passenger: Passenger) -> Car {
   claim never panics
+  claim result.seats == @seats and result.note == @note
   claim every other: Passenger {
     result.passengers.has(other) == (@passengers.has(other) and other != passenger)
   }

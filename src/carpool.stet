@@ -11,6 +11,9 @@ pub table Reason | text: Str {
 }
 
 pub fn remove_car(edit db: State, match_id: Str, driver_id: Str, reason: Reason, now: Moment) {
+  claim db.cars.row((match_id, driver_id)) is none
+  claim db.cars.differs_only_at(old db.cars, (match_id, driver_id))
+
   removed = db.cars.get((match_id, driver_id)) else return
   game = db.saved_match(match_id)
   db.cars.remove((match_id, driver_id))
@@ -37,6 +40,22 @@ pub fn remove_car(edit db: State, match_id: Str, driver_id: Str, reason: Reason,
 pub fn end_rides_to(edit db: State, match_id: Str, reason: Reason, now: Moment) {
   _ = db.requests.remove_range(:under(match_id))
   for (_, driver_id) in db.cars.keys_in(:under(match_id)) {
+    invariant every key: (Text, Text) {
+      is_same_car(db, old db, key) or (key.0 == match_id and db.cars.row(key) is none)
+    }
+
+    remove_car(edit db, match_id, driver_id, reason, now)
+  }
+}
+
+// A household that's deleted takes all of its cars along. One that's only disabled keeps its past.
+pub fn remove_cars_of(edit db: State, driver_id: Str, reason: Reason, now: Moment) {
+  for match_id in db.matches_driven_by(driver_id) {
+    invariant every key: (Text, Text) {
+      is_same_car(db, old db, key) or (key.1 == driver_id and db.cars.row(key) is none)
+    }
+
+    if reason is :driver_left and db.saved_match(match_id).phase(now) is :over { continue }
     remove_car(edit db, match_id, driver_id, reason, now)
   }
 }
@@ -49,9 +68,21 @@ pub fn unseat(edit db: State, match_id: Str, driver_id: Str, passenger: Passenge
 
 // Frees a child's seats, but for those to the teams that they stay in.
 pub fn free_seats(edit db: State, passenger: Passenger, staying_in: [Text], now: Moment) {
+  claim has_only_unseated(db, old db, passenger.household_id)
+
   for (match_id, driver_id) in db.cars.all_with_key(it => it.passenger, passenger.child_id).keys() {
+    invariant has_only_unseated(db, old db, passenger.household_id)
+
     if staying_in.has(db.saved_match(match_id).team_id) { continue }
     unseat(edit db, match_id, driver_id, passenger, now)
+  }
+}
+
+pub fn free_all_seats(edit db: State, household_id: Str, now: Moment) {
+  for (_, child_id) in db.children.keys_in(:under(household_id)) {
+    invariant has_only_unseated(db, old db, household_id)
+
+    free_seats(edit db, Passenger { household_id, child_id }, [], now)
   }
 }
 
@@ -68,4 +99,24 @@ pub fn tell_driver(
   if game.phase(now) is :over { return }
   text = "The {family} family has {verb} a seat in your car to {notices.title(db, game)}."
   notices.tell(edit db, driver_id, match_id, passenger.household_id, notices.about(game, now, text))
+}
+
+// ## For the proofs of `State.rules`
+
+spec fn is_same_car(after: State, before: State, key: (Text, Text)) -> Bool {
+  identical(after.cars.row(key), before.cars.row(key))
+}
+
+// Every car is as it was, except that this household's children may have got out.
+spec fn has_only_unseated(after: State, before: State, household_id: Str) -> Bool {
+  every key: (Text, Text) {
+    match (before.cars.row(key), after.cars.row(key)) {
+      (some(was), some(left)) => (was.seats, was.note) == (left.seats, left.note)
+        and (every it in left.passengers { was.passengers.has(it) })
+        and (every it in was.passengers {
+          left.passengers.has(it) or it.household_id == household_id
+        })
+      (was, left) => was is none and left is none
+    }
+  }
 }

@@ -4,7 +4,6 @@ import server/backend { Tx, User }
 import server/private_rows { Private }
 import ./access { Parent }
 import ./account
-import ./car { Passenger }
 import ./carpool
 import ./children { ShownChild }
 import ./state { DriverCount, Household, Name, Phone, State }
@@ -66,14 +65,8 @@ export mutation delete(user: User, edit db: State, edit tx: Tx) {
     fail calls.invalid("Another parent is still in this household.")
   }
 
-  for match_id in db.matches_driven_by(id) {
-    carpool.remove_car(edit db, match_id, id, :withdrawn, tx.now)
-  }
-
-  for (child_id, _) in parent.children(db) {
-    carpool.free_seats(edit db, Passenger { household_id: id, child_id }, [], tx.now)
-  }
-
+  carpool.remove_cars_of(edit db, id, :withdrawn, tx.now)
+  carpool.free_all_seats(edit db, id, tx.now)
   _ = db.children.remove_range(:under(id))
   for key in db.requests.all_with_key(it => it.household, id).keys() { db.requests.remove(key) }
   _ = db.notices.remove_range(:under(id))

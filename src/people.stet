@@ -127,14 +127,8 @@ fn tie_up_after(edit db: State, tx: Tx, user_id: Str) {
   db.invitations.remove(household_id)
 
   // No child should count on a ride from a family that can't see it.
-  if db.parents_of(household_id)
-      .any(id => id != user_id and tx.members.get(id)?.disabled == false) {
-    return
-  }
-
-  for match_id in db.matches_driven_by(household_id) {
-    if db.saved_match(match_id).phase(tx.now) is not :over {
-      carpool.remove_car(edit db, match_id, household_id, :driver_left, tx.now)
-    }
+  others = db.parents_of(household_id).filter(id => id != user_id)
+  if others.all(id => tx.members.get(id)?.disabled != false) {
+    carpool.remove_cars_of(edit db, household_id, :driver_left, tx.now)
   }
 }

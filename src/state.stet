@@ -291,20 +291,23 @@ pub State is saved_state.Stored {
     )
     proved require kept_feeds
 
-    tx.guard_rule(
+    kept_offers = tx.keeps_rule(
       "only a household offers its own seats",
       rules.offers_are_by_drivers(before, after, tx),
     )
+    proved require kept_offers
 
-    tx.guard_rule(
+    kept_seats = tx.keeps_rule(
       "only a child's parents take or give back their seat",
       rules.seats_are_by_parents(before, after, tx),
     )
+    proved require kept_seats
 
-    tx.guard_rule(
+    kept_in_time = tx.keeps_rule(
       "a ride is arranged in time, to a match of the child's team",
       rules.seats_are_to_own_matches_in_time(before, after, tx),
     )
+    proved require kept_in_time
 
     tx.guard_rule(
       "a family is told when its child loses a seat",
