@@ -55,7 +55,7 @@
 - A driver can't offer fewer seats than are taken, but can withdraw the whole offer until the match is over. A seat can be given back until then too.
 - Canceling a match ends its rides, and putting it back on doesn't bring them back.
 - A child who leaves a team loses their seats to its matches. Their household's own offers stand until it withdraws them.
-- When a household's last parent is disabled, its offers are withdrawn.
+- When none of a household's parents can sign in any more, its offers are withdrawn.
 - A household gets a notice when a match's time, place or travel time changes, when it's canceled or put back on, when a child or an offer loses a ride, and when a seat in its car is taken or given back. Notices are in the app only, and go 12 hours after their match.
 - A household can ask its team for a seat. Teammates see its name and how many seats it needs, until it has them, drives itself or stops asking. It's told of each new offer.
 - Each parent can have a calendar link, which shows the household's matches from four weeks ago on to anyone who has it. It has no phone numbers or other families' children. It ends when it's turned off, or its parent leaves the household or is disabled.

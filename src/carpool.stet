@@ -1,4 +1,5 @@
 // Takes cars off the road and children out of cars, and tells the families that are affected.
+import server/backend { Tx }
 import ./car { Passenger }
 import ./notices
 import ./state { State }
@@ -57,6 +58,13 @@ pub fn remove_cars_of(edit db: State, driver_id: Str, reason: Reason, now: Momen
 
     if reason is :driver_left and db.saved_match(match_id).phase(now) is :over { continue }
     remove_car(edit db, match_id, driver_id, reason, now)
+  }
+}
+
+// No child should count on a ride from a household in which nobody can sign in.
+pub fn withdraw_if_unattended(edit db: State, tx: Tx, household_id: Str) {
+  if db.parents_of(household_id).all(id => tx.members.get(id)?.disabled != false) {
+    remove_cars_of(edit db, household_id, :driver_left, tx.now)
   }
 }
 

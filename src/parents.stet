@@ -4,6 +4,7 @@ import calls
 import server/backend { Now, Tx, User }
 import ./access
 import ./account
+import ./carpool
 import ./state { Invitation, State }
 
 const invitation_lifetime = 24h * 7
@@ -55,7 +56,7 @@ export mutation accept(user: User, edit db: State, edit tx: Tx, code: Text) {
 }
 
 // Removes a parent, who may be the caller. The last one has to delete the household instead.
-export mutation remove(user: User, edit db: State, parent_id: Text) {
+export mutation remove(user: User, edit db: State, edit tx: Tx, parent_id: Text) {
   household_id = access.parent(db, user).household_id
   if db.parents.get(parent_id) != household_id {
     fail calls.not_found("They aren't in your household.")
@@ -64,6 +65,7 @@ export mutation remove(user: User, edit db: State, parent_id: Text) {
   if db.parents_of(household_id).size == 1 { fail calls.invalid("You're the only parent left.") }
   db.parents.remove(parent_id)
   db.feeds.remove(parent_id)
+  carpool.withdraw_if_unattended(edit db, tx, household_id)
 
   // They may have seen the link, and mustn't be able to come back by it.
   db.invitations.remove(household_id)

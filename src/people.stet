@@ -125,10 +125,5 @@ fn tie_up_after(edit db: State, tx: Tx, user_id: Str) {
   household_id = db.parents.get(user_id) else return
   db.feeds.remove(user_id)
   db.invitations.remove(household_id)
-
-  // No child should count on a ride from a family that can't see it.
-  others = db.parents_of(household_id).filter(id => id != user_id)
-  if others.all(id => tx.members.get(id)?.disabled != false) {
-    carpool.remove_cars_of(edit db, household_id, :driver_left, tx.now)
-  }
+  carpool.withdraw_if_unattended(edit db, tx, household_id)
 }

@@ -4,8 +4,9 @@ import ./children
 import ./club { Club, Family, away, refusal, saturday, sunday }
 import ./households
 import ./main { play }
+import ./parents { invitation_from }
+import ./people { invited }
 import ./week { clashes_in, two_children, week_of }
-import ./people
 
 with scenarios
 
@@ -230,6 +231,18 @@ test "an offer stays a trip without the driver's own child, and ends if they lea
       day.club.admin.send(Server.people.set_disabled(day.bakker.parent_id, true))
     }
 
+    expect day.has_clash()
+  })
+}
+
+test "an offer stands for as long as one of its parents can sign in" {
+  play(() => {
+    (day, (bo, bo_id)) = (Saturday(), invited("Bo"))
+    bo.send(Server.parents.accept(invitation_from(day.bakker.parent)))
+    day.seat_noor()
+    day.club.admin.send(Server.people.set_disabled(day.bakker.parent_id, true))
+    expect not day.has_clash()
+    bo.send(Server.parents.remove(bo_id))
     expect day.has_clash()
   })
 }
