@@ -57,7 +57,12 @@ view ChildRow(child: ShownChild) {
 }
 
 fn remove(child: ShownChild) {
-  if await dialog.confirm("Remove {child.details.name}?", accept: "Remove", is_destructive: true) {
+  if await dialog.confirm(
+    "Remove {child.details.name}?",
+    detail: "Any seats that they have are given back.",
+    accept: "Remove",
+    is_destructive: true,
+  ) {
     await Server.children.remove(child.id)
   }
 }
