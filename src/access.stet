@@ -5,7 +5,8 @@ import server/backend { User }
 import server/private_rows { Private, Reader }
 import ./car { Car, Passenger }
 import ./roles { Role }
-import ./state { Child, Household, Invitation, Match, Notice, State, Team }
+import ./rows { Child, Household, Invitation, Match, Notice, Team }
+import ./state { State }
 
 // Someone whom staff have let in. Only this module can make one, so an export can't skip the check.
 pub check Member { pub readonly id: Text, is_staff: Bool }

@@ -14,7 +14,7 @@ import ./parents { invitation_from }
 import ./people { invited }
 import ./requests
 import ./rides { Offer, Saturday, offering, taking }
-import ./state { Name }
+import ./rows { Name }
 import ./teams { appoint }
 
 // This fails if a family can see or change what's another's, or use what's only for staff.
@@ -71,7 +71,7 @@ test "a child's name and a phone number are hidden even from a family in the sam
   })
 }
 
-fn set_private_details(day: Saturday, name: Name, phone: state.Phone) -> scenarios.Reply {
+fn set_private_details(day: Saturday, name: Name, phone: rows.Phone) -> scenarios.Reply {
   child = children.Details { name: "Noor", team_ids: [day.club.girls] }
   household = households.Details { name: "Vries", phone: "06 1111" }
   _ = day.vries.parent.send(Server.children.change(day.noor, Edit.of(child, children.Details {

@@ -5,7 +5,8 @@ import server/private_rows { Private }
 import ./access { Parent }
 import ./car { Passenger }
 import ./carpool
-import ./state { Child, Name, State, TeamIds }
+import ./rows { Child, Name, TeamIds }
+import ./state { State }
 
 // What a parent fills in.
 pub data Details { name: Name, team_ids: TeamIds = [] }

@@ -1,5 +1,5 @@
 // When a household is short of drivers. This is plain arithmetic, and knows nothing of the store.
-import ./state { DriverCount, Match }
+import ./rows { DriverCount, Match }
 
 pub data Player { child_id: Text, has_ride: Bool }
 

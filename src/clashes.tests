@@ -4,7 +4,7 @@ const midnight = Moment.epoch()
 fn outing(
   starts: Int,
   ends: Int,
-  travel: state.TravelMinutes = 0,
+  travel: rows.TravelMinutes = 0,
   rides: [Bool] = [false],
 ) -> Outing {
   game = Match {

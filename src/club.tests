@@ -9,7 +9,7 @@ import ./children
 import ./households
 import ./matches { Details, Fixture }
 import ./people { invited }
-import ./state { DriverCount, Name, Phone, TeamIds, TravelMinutes }
+import ./rows { DriverCount, Name, Phone, TeamIds, TravelMinutes }
 import ./teams { appoint }
 
 pub const saturday = "2027-03-06"

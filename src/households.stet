@@ -6,7 +6,8 @@ import ./access { Parent }
 import ./account
 import ./carpool
 import ./children { ShownChild }
-import ./state { DriverCount, Household, Name, Phone, State }
+import ./rows { DriverCount, Household, Name, Phone }
+import ./state { State }
 
 // What a parent fills in.
 pub data Details { name: Name, drivers: DriverCount = 1, phone: Phone = "" }

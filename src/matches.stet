@@ -8,7 +8,8 @@ import ./access
 import ./carpool
 import ./club_time
 import ./notices
-import ./state { Match, Name, Note, Phase, Place, Side, State, TravelMinutes }
+import ./rows { Match, Name, Note, Phase, Place, Side, TravelMinutes }
+import ./state { State }
 
 // What a coach fills in.
 pub data Details {

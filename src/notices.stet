@@ -7,7 +7,8 @@ import server/private_rows { Private }
 import ../share/wording
 import ./access { Parent }
 import ./club_time
-import ./state { Match, Notice, State }
+import ./rows { Match, Notice }
+import ./state { State }
 
 // A topic is one of these, the id of the household's own child, or that of another household.
 pub const about_match = "match"

@@ -1,11 +1,11 @@
 import test_tabs { css }
 import server/scenarios { becomes_true, wait }
 import ./club { Family, away, saturday, sunday }
+import ./households
 import ./main { play }
 import ./matches { Details }
-import ./rides { Saturday, offering }
-import ./households
 import ./people
+import ./rides { Saturday, offering }
 
 with scenarios
 

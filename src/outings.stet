@@ -1,7 +1,8 @@
 // Gathers a household's matches from all of its children's teams.
 import ./access { Parent }
 import ./clashes { Outing, Player }
-import ./state { Match, State }
+import ./rows { Match }
+import ./state { State }
 
 // One for each match that starts from `from` up to `until`, earliest first.
 pub fn between(db: State, parent: Parent, from: Moment, until: Moment) -> List<Outing> {

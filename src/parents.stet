@@ -5,7 +5,8 @@ import server/backend { Now, Tx, User }
 import ./access
 import ./account
 import ./carpool
-import ./state { Invitation, State }
+import ./rows { Invitation }
+import ./state { State }
 
 const invitation_lifetime = 24h * 7
 

@@ -5,7 +5,8 @@ import ./access { Parent }
 import ./matches { Fixture }
 import ./notices
 import ./rides
-import ./state { Match, State }
+import ./rows { Match }
+import ./state { State }
 
 // A teammate's family that's looking for seats.
 pub data Request { key household_id: Text, family: Text, seats: Int }

@@ -7,7 +7,8 @@ import ./carpool
 import ./matches { Fixture }
 import ./notices
 import ./requests
-import ./state { Match, State }
+import ./rows { Match }
+import ./state { State }
 
 // What a driver fills in.
 pub data Offer { seats: SeatCount = 2, note: PickupNote = "" }

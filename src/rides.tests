@@ -46,7 +46,7 @@ pub fn Saturday.seat_noor(self) { @vries.parent.send(taking(@laren, @bakker, @no
 fn Saturday.has_clash(self) -> Bool { not clashes_in(week_of(@vries)).is_empty() }
 
 // Another family with a child in Noor's team, and that child's id.
-pub fn Saturday.teammate(self, name: state.Name) -> (Family, Text) {
+pub fn Saturday.teammate(self, name: rows.Name) -> (Family, Text) {
   family = Family(name)
   child_id = family.add_child("Little {name}", [@club.girls])
   (family, child_id)

@@ -4,7 +4,7 @@ import server/private_rows { Private }
 import server/saved_state
 import ./car { Car }
 import ./carpool
-import ./state { Child, Household, Invitation, Match, Team }
+import ./rows { Child, Household, Invitation, Match, Team }
 
 const now = Moment.epoch()
 

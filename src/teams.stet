@@ -6,7 +6,8 @@ import ./access { Member }
 import ./account
 import ./matches { Fixture }
 import ./roles { Role }
-import ./state { CoachIds, Name, State, Team }
+import ./rows { CoachIds, Name, Team }
+import ./state { State }
 
 // What staff edit.
 pub data Settings { name: Name, coach_ids: CoachIds }

@@ -9,7 +9,8 @@ import ./club_time
 import ./matches { Fixture }
 import ./outings
 import ./requests { Request }
-import ./state { Phase, State }
+import ./rows { Phase }
+import ./state { State }
 import ./transport { OpenCar, OwnCar, Ride }
 
 // `position` gives the child's color.
