@@ -31,6 +31,10 @@ test "each route keeps users apart" with scenarios {
     :shared_input("POST /_calls/parents/preview", "code"),  // It works for whoever was sent it.
     :shared_input("POST /_calls/parents/accept", "code"),
     :shared_input("GET /calendar/:secret", "secret"),
+
+    // A team can't play twice at once, so this test's repeats of a post fail, and it then gives up
+    // on rides too. Who may post is proved in `State.rules`, and tested in matches.tests.
+    :untested("POST /_calls/matches/post"),
   ])
 }
 
