@@ -49,10 +49,10 @@ export query of(user: User, now: Now, db: State, day: Date?) -> Week? {
   // A suggested ride always goes to the match that it's shown with, in the list and in a clash.
   claim if succeeds and result is some(shown) {
     db.parents.row(user.id) is some(household_id)
-      and shown.matches.all(game => game.suggests_only_its_own_cars(db, household_id))
-      and shown.clashes.all(
-        clash => clash.trips.all(game => game.suggests_only_its_own_cars(db, household_id))
-      )
+      and suggest_only_their_own_cars(shown.matches, db, household_id)
+      and every clash in shown.clashes {
+        suggest_only_their_own_cars(clash.trips, db, household_id)
+      }
   }
 
   parent = try access.as_parent(db, access.member(user))
@@ -72,10 +72,15 @@ export query of(user: User, now: Now, db: State, day: Date?) -> Week? {
     today,
     drivers,
     has_players: parent.children(db).any(((_, child)) => not child.team_ids.is_empty()),
-    clashes: involving(this_week, all_clashes)
-      .map(clash => shown_clash(db, parent, now, clash, nearby)),
-    matches: this_week.map(outing => shown_match(db, parent, now, outing)),
+    clashes: shown_clashes(db, parent, now, involving(this_week, all_clashes), nearby),
+    matches: shown_matches(db, parent, now, this_week),
     clashes_next_week: involving(next_week, all_clashes).size,
+  }
+}
+
+spec fn suggest_only_their_own_cars(games: [WeekMatch], db: State, household_id: Str) -> Bool {
+  every game in games {
+    every open in game.open_cars { open.goes_to(game.fixture.id, db, household_id) }
   }
 }
 
@@ -88,23 +93,40 @@ fn involving(some_outings: [Outing], all_clashes: [Clash]) -> List<Clash> {
   all_clashes.filter(clash => some_outings.any(outing => outing.is_part_of(clash)))
 }
 
-fn shown_clash(
+fn shown_clashes(
   db: State,
   parent: Parent,
   now: Moment,
-  clash: Clash,
+  found: [Clash],
   nearby: [Outing],
-) -> WeekClash {
-  WeekClash {
-    from: club_time.local(clash.from),
-    until: club_time.local(clash.until),
-    needed: clash.needed,
-    trips: nearby.filter(it => it.is_part_of(clash)).map(it => shown_match(db, parent, now, it)),
+) -> List<WeekClash> {
+  claim every clash in result {
+    suggest_only_their_own_cars(clash.trips, db, parent.household_id)
   }
+
+  var shown = List<WeekClash>()
+  for clash in found {
+    shown.push(WeekClash {
+      from: club_time.local(clash.from),
+      until: club_time.local(clash.until),
+      needed: clash.needed,
+      trips: shown_matches(db, parent, now, nearby.filter(outing => outing.is_part_of(clash))),
+    })
+  }
+
+  shown
+}
+
+fn shown_matches(db: State, parent: Parent, now: Moment, found: [Outing]) -> List<WeekMatch> {
+  claim suggest_only_their_own_cars(result, db, parent.household_id)
+
+  var shown = List<WeekMatch>()
+  for outing in found { shown.push(shown_match(db, parent, now, outing)) }
+  shown
 }
 
 fn shown_match(db: State, parent: Parent, now: Moment, outing: Outing) -> WeekMatch {
-  claim result.suggests_only_its_own_cars(db, parent.household_id)
+  claim every open in result.open_cars { open.goes_to(result.fixture.id, db, parent.household_id) }
 
   Outing { match_id, game, players, offers_seats } = outing
   is_open = game.phase(now) is :upcoming and not game.is_canceled
@@ -122,10 +144,6 @@ fn shown_match(db: State, parent: Parent, now: Moment, outing: Outing) -> WeekMa
     requests: asking.filter(request => request.household_id != parent.household_id),
     has_asked: asking.any(request => request.household_id == parent.household_id),
   }
-}
-
-spec fn WeekMatch.suggests_only_its_own_cars(self, db: State, household_id: Str) -> Bool {
-  every suggested in @open_cars { suggested.goes_to(@fixture.id, db, household_id) }
 }
 
 fn shown_player(db: State, parent: Parent, match_id: Str, player: Player) -> WeekPlayer {
