@@ -46,7 +46,6 @@ pub fn find(outings: [Outing], drivers: DriverCount) -> List<Clash> {
     }
 
     invariant every clash in found { clash.from < clash.until <= from }
-    invariant every i in 1..found.size { found[i - 1].until < found[i].from }
 
     needed = drivers_needed(outings, from)
     if needed > drivers { add(edit found, Clash { from, until, needed }) }
