@@ -1,11 +1,13 @@
 import test_tabs { css }
 import server/scenarios { becomes_true, wait }
+import ./children
 import ./club { Family, away, saturday, sunday }
 import ./households
 import ./main { play }
 import ./matches { Details }
 import ./people
 import ./rides { Saturday, offering }
+import ./week { week_of }
 
 with scenarios
 
@@ -35,6 +37,15 @@ test "a team's families are told of a new time or place, and nobody else is" {
     expect told(day.vries) == ["{laren} is back on."]
     wait(24h * 6)
     expect told(day.vries) == []
+  })
+}
+
+test "a driver is told of a change even after their own child has left the team" {
+  play(() => {
+    day = Saturday()
+    day.bakker.parent.send(Server.children.remove(week_of(day.bakker).matches[0].players[0].id))
+    _ = day.club.change(day.laren, away("Laren", saturday, "12:00-13:15"))
+    expect told(day.bakker).size == 1 and told(day.bakker) == told(day.vries)
   })
 }
 

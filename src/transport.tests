@@ -1,6 +1,6 @@
 import test_tabs { css }
 import server/scenarios { becomes_true, wait }
-import ./club { away, sunday }
+import ./club { Family, away, sunday }
 import ./main { play }
 import ./rides { Saturday, offering, taking }
 import ./week { week_of }
@@ -126,5 +126,22 @@ test "once it's time to leave, a clash still shows but no seats do" with test_ta
     tab = day.vries.parent.open_tab("/")
     expect tab.is_visible("1 clash") and tab.count(css(".open-car")) == 0
     expect not tab.is_visible("Offer seats to Laren") and tab.is_visible("Offer seats to Kampong")
+  })
+}
+
+test "twins in a family with no driver each need their own seat" with test_tabs {
+  play(() => {
+    (day, family) = (Saturday(seats: 3), Family("Loper", drivers: 0))
+    for name in ["Pim", "Pam"] { _ = family.add_child(name, [day.club.girls]) }
+    tab = family.parent.open_tab("/")
+    expect tab.is_visible("You need 1 driver and have 0.")
+      and not tab.is_visible("Offer seats to Laren")
+
+    tab.click("Take a seat for Pam with the Bakker family")
+    expect tab.texts(css(".clash .tile b"))
+      == ["Pam rides with the Bakker family", "The Bakker family has 2 seats"]
+    wait(1s)
+    tab.click("Take a seat for Pim with the Bakker family")
+    expect tab.is_visible("No clashes") and tab.count(css(".open-car")) == 0
   })
 }

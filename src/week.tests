@@ -3,6 +3,7 @@ import server/scenarios { becomes_true, wait }
 import ../share/wording
 import ./club { Club, Family, away, on, saturday, sunday }
 import ./main { play }
+import ./matches
 import ./people { invited }
 
 with scenarios
@@ -151,5 +152,38 @@ test "an empty week says what to do next" with test_tabs {
   play(() => {
     expect invited("ann").0.open_tab("/").is_visible("Set up your household")
     expect Family("Bakker").parent.open_tab("/").is_visible("Add your children")
+  })
+}
+
+test "a match's row has its times, place and note, and the strip marks today" with test_tabs {
+  play(() => {
+    club = Club()
+    _ = club.post(club.girls, matches.Details {
+      ..away("Laren", saturday, "22:30-23:45"),
+      note: "White shirts",
+    })
+
+    family = two_children(club)
+    wait(48h)
+    tab = family.parent.open_tab("/?day=2027-03-08")
+    tab.click("The week before")
+    expect tab.texts(css(".week-strip [aria-current] p")) == ["Wed 3"]
+    expect tab.texts(css(".kick-off")) == ["22:30 to 23:45"]
+    expect tab.texts(css(".about > p"))
+      == ["Sportpark Laren", "Leave 22:00, back Sunday 00:15 (30 min each way)", "White shirts"]
+  })
+}
+
+test "a clash of three trips may need just two drivers, and can run past midnight" with test_tabs {
+  play(() => {
+    club = Club()
+    family = two_children(club)
+    _ = family.add_child("Fien", [club.juniors])
+    _ = club.post(club.girls, away("Laren", saturday, "21:00-23:30", travel: 60))
+    _ = club.post(club.boys, away("Kampong", saturday, "21:00-22:00", travel: 0))
+    _ = club.post(club.juniors, away("SCHC", saturday, "22:30-23:45"))
+    tab = family.parent.open_tab("/")
+    expect tab.texts(css(".clash h2")) == ["Saturday 6 March, 21:00 to Sunday 00:15"]
+    expect tab.is_visible("You need 2 drivers and have 1.") and tab.count(css(".clash .match")) == 3
   })
 }
