@@ -33,6 +33,8 @@ nav .badge.warning { color: var(--warning); background: var(--warning-soft) }
 .hint { display: block; margin-top: 0.25rem; color: var(--muted-foreground) }
 .badge.child { font-size: 0.875rem; font-weight: 600 }
 .secret-link > input { flex: 1 1 12rem; width: auto }
+.message { display: grid; gap: 1rem; width: 100%; max-width: 36rem; margin-inline: auto; padding: 3rem 1rem }
+.message > * { margin: 0 }
 .short-form { max-width: 26rem }
 .picker { display: grid; gap: 0.375rem }
 .picker > span { font-weight: 500 }

@@ -3,7 +3,7 @@ import calls { CallError }
 import site
 import ./account_screen
 import ./household_screen
-import ./layout { Layout, Logo }
+import ./layout { Layout }
 import ./people_screen
 import ./reset_screens
 import ./sign_in { Welcome }
@@ -22,10 +22,10 @@ view ErrorPage(error: CallError) at else in Layout {
   } else if error.code == "waiting" {
     <WaitingRoom/>
   } else {
-    <main class="flow narrow">
+    <div class="message">
       <h1>{error.message}</h1>
       <a href="/">"Go to your week"</a>
-    </main>
+    </div>
   }
 }
 
@@ -33,12 +33,11 @@ view WaitingRoom() {
   // This brings the screen that was asked for, as soon as they're let in.
   task live { await Server.follow_changes() }
 
-  <main class="flow narrow">
-    <p class="wordmark"><Logo/>"Hockey Week"</p>
+  <div class="message">
     <h1>"Nearly there"</h1>
     <p>
       "Children's matches and rides are only for the club's own families, so someone at the club has to let you in. This page opens by itself once they have."
     </p>
     <div class="row"><button on.click={Server.sign_out("/")}>"Sign out"</button></div>
-  </main>
+  </div>
 }

@@ -18,13 +18,7 @@ view TeamsScreen(edit search: Text = "") at "/teams" in Shell {
   if @all_teams.is_empty() {
     <p class="empty">"The club has no teams yet."</p>
   } else {
-    <input
-      class="short-form"
-      type="search"
-      aria-label="Find a team"
-      placeholder="Find a team"
-      value={edit @search}
-    />
+    <input type="search" aria-label="Find a team" placeholder="Find a team" value={edit @search}/>
     if @matching.is_empty() { <p class="empty">"No team has that in its name."</p> }
   }
   <ul class="tiles">
