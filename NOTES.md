@@ -11,7 +11,7 @@
 | Who | May see | May do |
 |-|-|-|
 | A visitor | Nothing | Sign in, or create an account |
-| Someone who is waiting | Their own name | Change their password |
+| Someone who is waiting | Their own name | Change their name and password |
 | A member | Teams, coaches and matches | Start a household, or accept an invitation to one |
 | A parent, who is a member with a household | Their household and its week, and who offers or asks for seats to its matches | Change their household, offer seats, and take or ask for seats for their own children |
 | A team's coach | The same as any member | Post, change and cancel its matches |

@@ -23,8 +23,8 @@ Any admin can demote or disable the other admins. Notices appear in the app, and
   - Only staff change teams. Only staff and a team's coaches change its matches, and not once they're over.
   - Only its parents change a household or its children, or offer its seats. Coaches and staff can only end an offer.
   - Only a child's parents take or give back their seat. It's to a match of the child's team that's on, and is taken before it's time to leave.
-  - Nobody joins a household without using up an unexpired invitation from one of its parents. That they need its code is only tested.
-- **Children's names and phone numbers** can only be opened by three functions: for the household itself, for a family whose child it drives (the phone number), and for one that drives its child. That no copy gets further is only tested.
+  - Apart from whoever starts it, nobody joins a household without using up an unexpired invitation from one of its parents. That they need its code is only tested.
+- **Children's names and phone numbers** can only be opened by three functions: for the household itself and its calendar links, for a family whose child it drives (the phone number), and for one that drives its child. That no copy gets further is only tested.
 
 ## What's checked as each change is saved
 No car has more passengers than seats, no child has two seats to one match, no car goes to a canceled match, and a family has a notice whenever its child's car is taken away.

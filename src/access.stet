@@ -63,7 +63,9 @@ pub fn match_to_change(db: State, caller: Member, id: Str, now: Moment) -> Match
 pub check Parent { pub readonly id: Text, pub readonly household_id: Text, reader: Reader }
 
 pub fn as_parent(db: State, caller: Member) -> Parent? {
-  claim if result is some(found) { db.parents.row(caller.id) == found.reader.owner }
+  claim if result is some(found) {
+    db.parents.row(caller.id) == found.household_id and found.reader.owner == found.household_id
+  }
 
   household_id = try db.parents.get(caller.id)
   Parent { id: caller.id, household_id, reader: private_rows.read_as(household_id) }
