@@ -3,9 +3,10 @@
 import calls { Edit, ExportCall, Seen }
 import json
 import time { Date, TimeOfDay }
-import server/scenarios { TestClient }
+import server/scenarios { TestClient, checkpoint, wait }
 import ./account { signed_in }
 import ./children
+import ./club_time
 import ./households
 import ./matches { Details, Fixture }
 import ./people { invited }
@@ -33,6 +34,17 @@ fn add_team(admin: TestClient, name: Name, coach_id: Str) -> Text {
 
 pub fn on(date: Str) -> Date { Date.parse(date) else panic("not a date") }
 pub fn clock(shown: Str) -> TimeOfDay { TimeOfDay.parse(shown) else panic("not a time") }
+
+// The server's time.
+pub fn time_now() -> Moment {
+  Moment.checked_from_ms(checkpoint().at) else panic("not a time")
+}
+
+pub fn moment(date: Str, shown: Str) -> Moment {
+  club_time.moment(on(date), clock(shown)) else panic("the clocks skip that time")
+}
+
+pub fn wait_until(date: Str, shown: Str) { wait(moment(date, shown) - time_now()) }
 
 // `hours` is written as "10:00-11:15".
 pub fn away(opponent: Name, date: Str, hours: Str, travel: TravelMinutes = 30) -> Details {

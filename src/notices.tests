@@ -1,10 +1,10 @@
 import test_tabs { css }
 import server/scenarios { becomes_true, wait }
 import ./children
-import ./club { Family, away, saturday, sunday }
+import ./club { Family, away, saturday, sunday, wait_until }
 import ./households
 import ./main { play }
-import ./matches { Details }
+import ./matches { Details, Fixture }
 import ./people
 import ./rides { Saturday, offering }
 import ./week { week_of }
@@ -15,6 +15,10 @@ const laren = "MO12-1 against Laren on Saturday 6 March"
 
 pub fn told(family: Family) -> List<Text> {
   family.parent.send(Server.notices.mine()).map(notice => notice.text)
+}
+
+fn withdraw(day: Saturday) {
+  day.bakker.parent.send(Server.rides.withdraw(day.laren.id, Seen.of<List<Text>>([day.noor])))
 }
 
 test "a team's families are told of a new time or place, and nobody else is" {
@@ -55,7 +59,7 @@ test "a family is told however its child loses a seat" {
     day.seat_noor()
     reason = match each(0..5) {
       0 => {
-        day.bakker.parent.send(Server.rides.withdraw(day.laren.id, Seen.of<List<Text>>([day.noor])))
+        withdraw(day)
         "the offer was withdrawn"
       }
       1 => {
@@ -113,5 +117,121 @@ test "a driver sees a notice arrive, and dismisses only the one that they've rea
     tab.reload()
     tab.click("Dismiss: The Vries family has given back a seat in your car to {laren}.")
     expect tab.count(css(".news")) == 0 and told(day.bakker) == []
+  })
+}
+
+// ## When a match is moved
+
+const no_ride = "Noor no longer has a ride to {laren}, because the match was moved to another day."
+const no_offer = "Noor no longer has a ride to {laren}, because the offer was withdrawn."
+
+const offer_ended =
+  "Your offer of seats to {laren} has ended, because the match was moved to another day."
+
+const seat_taken = "The Vries family has taken a seat in your car to {laren}."
+
+fn changed(when: Str, title: Str = laren) -> Text {
+  "{title} has changed. It's now on {when}, at Sportpark Laren, 30 minutes away."
+}
+
+fn with_noor_seated() -> Saturday {
+  day = Saturday(seats: 2)
+  day.seat_noor()
+  day
+}
+
+fn postpone(day: Saturday, date: Str) -> Fixture {
+  day.club.change(day.laren, away("Laren", date, "10:00-11:15"))
+}
+
+// The Monday of the week that each notice links to.
+fn linked_weeks(family: Family) -> List<Text> {
+  family.parent.send(Server.notices.mine()).map(notice => "{notice.day.monday()}")
+}
+
+fn notice_saying(family: Family, text: Str) -> ShownNotice {
+  listed = family.parent.send(Server.notices.mine())
+  copy (listed.first_where(notice => notice.text == text) else panic("they weren't told that"))
+}
+
+test "notices outlast the old date of a match that's postponed on the day" {
+  play(() => {
+    day = with_noor_seated()
+    wait_until(saturday, "06:00")
+    _ = postpone(day, "2027-03-20")
+    news = changed("Saturday 20 March, 10:00–11:15")
+    for (date, time) in [(sunday, "06:00"), ("2027-03-20", "23:14")] {
+      wait_until(date, time)
+      expect told(day.vries) == [news, no_ride]
+      expect told(day.bakker) == [offer_ended, news, seat_taken]
+      expect (linked_weeks(day.vries) + linked_weeks(day.bakker)).all(it => it == "2027-03-15")
+    }
+
+    wait_until("2027-03-20", "23:15")
+    expect told(day.vries) == [] and told(day.bakker) == []
+  })
+}
+
+test "a notice from before a move follows the match" with test_tabs {
+  play(() => {
+    day = with_noor_seated()
+    withdraw(day)
+    _ = postpone(day, "2027-03-20")
+    wait_until(sunday, "06:00")
+    tab = day.vries.parent.open_tab("/")
+    expect tab.texts(css(".news a")) == [changed("Saturday 20 March, 10:00–11:15"), no_offer]
+    tab.click(no_offer)
+    expect tab.is_visible("15 March to 21 March 2027")
+  })
+}
+
+test "notices go sooner when their match is brought forward" {
+  play(() => {
+    day = with_noor_seated()
+    _ = day.club.change(day.laren, away("Laren", "2027-03-03", "18:00-19:15"))
+    wait_until("2027-03-04", "07:14")
+    expect told(day.vries).has(no_ride)
+    wait_until("2027-03-04", "07:15")
+    expect told(day.vries) == [] and told(day.bakker) == []
+  })
+}
+
+test "a notice follows a move within one day" {
+  play(() => {
+    day = with_noor_seated()
+    withdraw(day)
+    _ = day.club.change(day.laren, away("Laren", saturday, "16:00-17:15"))
+    wait_until(sunday, "05:14")
+    expect told(day.vries).has(no_offer)
+    wait_until(sunday, "05:15")
+    expect told(day.vries) == []
+  })
+}
+
+test "a second move takes notices along, and brings no dismissed one back" {
+  play(() => {
+    day = with_noor_seated()
+    moved = postpone(day, "2027-03-13")
+    day.vries.parent.send(Server.notices.dismiss(Seen.of(notice_saying(day.vries, no_ride))))
+    _ = day.club.change(moved, away("Laren", "2027-03-20", "10:00-11:15"))
+    wait_until("2027-03-15", "09:00")
+    expect told(day.vries) == [
+      changed("Saturday 20 March, 10:00–11:15", title: "MO12-1 against Laren on Saturday 13 March"),
+    ]
+    expect told(day.bakker).has(offer_ended)
+  })
+}
+
+test "a deleted match counts with the times that it last had" {
+  play(() => {
+    day = with_noor_seated()
+    _ = day.club.set_canceled(postpone(day, "2027-03-20"), true)
+    day.club.coach.send(Server.matches.delete(day.laren.id))
+    wait_until("2027-03-20", "23:14")
+    expect told(day.vries)
+      == ["MO12-1 against Laren on Saturday 20 March has been canceled.", no_ride]
+    expect linked_weeks(day.vries) == ["2027-03-15", "2027-03-15"]
+    wait_until("2027-03-20", "23:15")
+    expect told(day.vries) == []
   })
 }
