@@ -19,6 +19,26 @@ pub data ShownNotice { match_id: Text, topic: Text, text: Text, day: Date }
 
 // Newest first.
 export query mine(user: User, now: Now, db: State) -> List<ShownNotice> {
+  // No notice shows once its match has been over for 12 hours, and each links to its match's day.
+  claim if succeeds {
+    every listed in result {
+      if db.matches.row(listed.match_id) is some(game) {
+        now < game.ends + 12h and listed.day == club_time.date_of(game.starts)
+      }
+    }
+  }
+
+  // Until then, a saved notice about one of the household's children is never hidden from it.
+  claim if succeeds and db.parents.row(user.id) is some(household_id) {
+    every key: (Text, Text, Text) {
+      if key.0 == household_id and db.notices.row(key) is not none
+          and db.children.row((household_id, key.2)) is not none
+          and db.matches.row(key.1) is some(game) and now < game.ends + 12h {
+        any listed in result { listed.match_id == key.1 and listed.topic == key.2 }
+      }
+    }
+  }
+
   parent = access.as_parent(db, access.member(user)) else return []
   current = parent.notices(db).filter(((_, _, notice)) => now < notice.expires)
   current
