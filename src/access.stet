@@ -109,7 +109,14 @@ pub fn Parent.has_player_in(self, db: State, team_id: Str) -> Bool {
 
 // Each with its match's id and its topic.
 pub fn Parent.notices(self, db: State) -> List<(Text, Text, Notice)> {
-  db.notices.all().under(@household_id).map(row => (row.key().1, row.key().2, @open(row.value())))
+  claim every key: (Text, Text, Text) {
+    if key.0 == @household_id and db.notices.row(key) is not none {
+      any listed in result { listed.0 == key.1 and listed.1 == key.2 }
+    }
+  }
+
+  saved = db.notices.all().under(@household_id).to_list()
+  saved.map(((key, notice)) => (key.1, key.2, @open(notice)))
 }
 
 // The parent whose calendar link has this code. A link is removed when its parent is disabled.

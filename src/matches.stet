@@ -142,6 +142,7 @@ export mutation delete(user: User, edit db: State, edit tx: Tx, id: Text) {
   saved = access.match_to_change(db, access.member(user), id, tx.now)
   if not saved.is_canceled { fail calls.invalid("Only a canceled match can be deleted.") }
   db.matches.remove(id)
+  db.deleted_matches.put(id, saved.times())
 }
 
 // Only a change that affects the trip is worth a notice.

@@ -1,5 +1,5 @@
 // Tells a household what others have done to its plans. A notice replaces any earlier one on the
-// same topic, and shows until it's dismissed or its match has been played.
+// same topic, and shows until it's dismissed or its match has been over for 12 hours.
 import calls { Seen }
 import time { Date }
 import server/backend { Now, User }
@@ -7,7 +7,7 @@ import server/private_rows { Private }
 import ../share/wording
 import ./access { Parent }
 import ./club_time
-import ./rows { Match, Notice }
+import ./rows { Match, MatchTimes, Notice }
 import ./state { State }
 
 // A topic is one of these, the id of the household's own child, or that of another household.
@@ -17,13 +17,16 @@ pub const about_own_offer = "offer"
 // `day` is the match's, for a link to its week.
 pub data ShownNotice { match_id: Text, topic: Text, text: Text, day: Date }
 
+// How long a notice still shows after its match has ended.
+const shown_after_match = 12h
+
 // Newest first.
 export query mine(user: User, now: Now, db: State) -> List<ShownNotice> {
   // No notice shows once its match has been over for 12 hours, and each links to its match's day.
   claim if succeeds {
     every listed in result {
-      if db.matches.row(listed.match_id) is some(game) {
-        now < game.ends + 12h and listed.day == club_time.date_of(game.starts)
+      if scheduled(db, listed.match_id) is some(times) {
+        now < times.ends + 12h and listed.day == club_time.date_of(times.starts)
       }
     }
   }
@@ -31,30 +34,47 @@ export query mine(user: User, now: Now, db: State) -> List<ShownNotice> {
   // Until then, a saved notice about one of the household's children is never hidden from it.
   claim if succeeds and db.parents.row(user.id) is some(household_id) {
     every key: (Text, Text, Text) {
-      if key.0 == household_id and db.notices.row(key) is not none
+      if key.0 == household_id
+          and db.notices.row(key) is not none
           and db.children.row((household_id, key.2)) is not none
-          and db.matches.row(key.1) is some(game) and now < game.ends + 12h {
+          and scheduled(db, key.1) is some(times)
+          and now < times.ends + 12h {
         any listed in result { listed.match_id == key.1 and listed.topic == key.2 }
       }
     }
   }
 
   parent = access.as_parent(db, access.member(user)) else return []
-  current = parent.notices(db).filter(((_, _, notice)) => now < notice.expires)
-  current
-    .sorted_by(((_, _, notice)) => notice.at)
-    .reversed()
+  current = parent.notices(db).filter(((match_id, _, notice)) => now < expiry(db, match_id, notice))
+  newest_first(current)
     .filter_map(((match_id, topic, notice)) => shown(db, parent, match_id, topic, notice))
 }
 
-// A notice that has been replaced since it was read stays.
+fn newest_first(listed: [(Text, Text, Notice)]) -> List<(Text, Text, Notice)> {
+  claim is_permutation(result, listed)
+
+  listed.sorted_by(((_, _, notice)) => notice.at).reversed()
+}
+
+spec fn scheduled(db: State, match_id: Str) -> MatchTimes? {
+  game = db.matches.row(match_id) else return db.deleted_matches.row(match_id)
+  MatchTimes { starts: game.starts, ends: game.ends }
+}
+
+// A notice that has been replaced since it was read stays. One whose match has only moved doesn't.
 export mutation dismiss(user: User, edit db: State, seen: Seen<ShownNotice>) {
   parent = access.parent(db, user)
-  ShownNotice { match_id, topic, .. } = seen.value
+  ShownNotice { match_id, topic, day, .. } = seen.value
   key = (parent.household_id, match_id, topic)
   notice = parent.open(db.notices.get(key) else return)
-  seen.check_unchanged(shown(db, parent, match_id, topic, notice) else return)
+  current = shown(db, parent, match_id, topic, notice) else return
+  seen.check_unchanged(ShownNotice { ..current, day })
   db.notices.remove(key)
+}
+
+fn expiry(db: State, match_id: Str, notice: Notice) -> Moment {
+  times = db.times_of(match_id) else return notice.expires
+  times.ends + shown_after_match
 }
 
 // It's none if it's about a child who has since been removed.
@@ -65,7 +85,8 @@ fn shown(db: State, parent: Parent, match_id: Str, topic: Str, notice: Notice) -
     text = "{parent.open(child.name)} {text}"
   }
 
-  ShownNotice { match_id, topic, text, day: notice.day }
+  day = db.times_of(match_id).map(times => club_time.date_of(times.starts)) else notice.day
+  ShownNotice { match_id, topic, text, day }
 }
 
 // ## Writing them
@@ -76,7 +97,7 @@ pub fn about(game: Match, now: Moment, text: Text, follows_name: Bool = false) -
     follows_name,
     at: now,
     day: club_time.date_of(game.starts),
-    expires: game.ends + 12h,
+    expires: game.ends + shown_after_match,
   }
 }
 

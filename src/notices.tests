@@ -235,3 +235,40 @@ test "a deleted match counts with the times that it last had" {
     expect told(day.vries) == []
   })
 }
+
+test "a notice that was read before a move can still be dismissed" {
+  play(() => {
+    day = with_noor_seated()
+    read_earlier = notice_saying(day.bakker, seat_taken)
+    _ = postpone(day, "2027-03-20")
+    day.bakker.parent.send(Server.notices.dismiss(Seen.of(read_earlier)))
+    expect told(day.bakker) == [offer_ended, changed("Saturday 20 March, 10:00–11:15")]
+  })
+}
+
+test "on an open page, a notice's link follows a move, and one press dismisses it" with test_tabs {
+  play(() => {
+    day = with_noor_seated()
+    tab = day.bakker.parent.open_tab("/")
+    _ = postpone(day, "2027-03-20")
+    wait(5s)
+    expect tab.attribute(css(".news a", text: seat_taken), "href") == "/?day=2027-03-20"
+    tab.click("Dismiss: {seat_taken}")
+    expect tab.texts(css(".news a")) == [offer_ended, changed("Saturday 20 March, 10:00–11:15")]
+  })
+}
+
+test "on an open page, a notice that a move has replaced takes a second press" with test_tabs {
+  play(() => {
+    day = Saturday()
+    moved = day.club.change(day.laren, away("Laren", saturday, "16:00-17:15"))
+    tab = day.vries.parent.open_tab("/")
+    _ = day.club.change(moved, away("Laren", "2027-03-20", "10:00-11:15"))
+    wait(5s)
+    news = changed("Saturday 20 March, 10:00–11:15")
+    tab.click("Dismiss: {news}")
+    expect told(day.vries) == [news]
+    tab.click("Dismiss: {news}")
+    expect told(day.vries) == []
+  })
+}

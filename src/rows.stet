@@ -58,6 +58,11 @@ pub fn Match.phase(self, now: Moment) -> Phase {
   if now >= @ends { :over } else if now >= @leaves_at() { :under_way } else { :upcoming }
 }
 
+// All that's kept of a match once it's deleted.
+pub data MatchTimes { starts: Moment, ends: Moment }
+
+pub fn Match.times(self) -> MatchTimes { MatchTimes { starts: @starts, ends: @ends } }
+
 pub data MatchIndexes { team: store.Index<Text>, start: store.Index<(Text, Moment)> }
 
 pub MatchIndexes is store.Indexes<Text, Match> {
@@ -144,4 +149,7 @@ pub RequestIndexes is store.Indexes<(Text, Text), Moment> {
 
 // With `follows_name`, the text is about one of the household's children, and their name is put
 // before it as it's shown. Whoever caused the notice may not be allowed to read that.
+//
+// `day` and `expires` are from the match's times when this was written, and a move leaves them
+// behind. They only count for a match that was deleted before `deleted_matches` existed.
 pub data Notice { text: Text, follows_name: Bool, at: Moment, day: Date, expires: Moment }

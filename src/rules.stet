@@ -34,6 +34,23 @@ pub fn played_matches_stay(before: State, after: State, tx: Tx) -> Bool {
   after.matches.all_old_rows(before.matches, game => tx.now < game.ends)
 }
 
+// Deleting a match saves its times, and nothing else writes or removes those.
+pub fn deleted_matches_keep_times(before: State, after: State) -> Bool {
+  are_saved = after.matches.all_changes(before.matches, (id, old_game, new_game) => {
+    was = old_game else return true
+    new_game is not none
+      or (after.deleted_matches.get(id) is some(kept)
+        and kept.starts == was.starts
+        and kept.ends == was.ends)
+  })
+
+  are_saved
+    and after.deleted_matches.all_changes(
+      before.deleted_matches,
+      (id, _, _) => before.matches.has(id) and not after.matches.has(id),
+    )
+}
+
 // A reference takes two tests, since it can be broken from either end.
 pub fn matches_have_teams(before: State, after: State) -> Bool {
   State { teams, matches, .. } = after

@@ -4,7 +4,7 @@ import server/private_rows { Private }
 import server/saved_state
 import ./car { Car }
 import ./carpool
-import ./rows { Child, Household, Invitation, Match, Team }
+import ./rows { Child, Household, Invitation, Match, MatchTimes, Team }
 
 const now = Moment.epoch()
 
@@ -96,6 +96,21 @@ test "only a team's coaches and staff change its matches" {
 
 test "a match that's over isn't changed" {
   expect broken_by("kim", db => db.matches.remove("played")) == "a match that's over isn't changed"
+}
+
+test "a deleted match keeps the times that it last had" {
+  rule = "a deleted match keeps the times that it last had"
+  (last, other) = (match_at("girls", now + 5h).times(), match_at("girls", now + 9h).times())
+  expect broken_by("kim", db => delete_coming(edit db, last)) == ""
+  expect broken_by("kim", db => delete_coming(edit db, other)) == rule
+  expect broken_by("kim", db => delete_coming(edit db, none)) == rule
+  expect broken_by("kim", db => db.deleted_matches.put(each("coming", "gone"), last)) == rule
+}
+
+fn delete_coming(edit db: State, kept: MatchTimes?) {
+  carpool.end_rides_to(edit db, "coming", :canceled, now)
+  db.matches.remove("coming")
+  if kept is some(times) { db.deleted_matches.put("coming", times) }
 }
 
 test "a match's team exists" {

@@ -8,7 +8,7 @@ import ./car { Car }
 import ./roles { Role }
 import ./rows {
   CarIndexes, Child, ChildIndexes, FeedIndexes, Household, Invitation, InvitationIndexes, Match,
-  MatchIndexes, Notice, ParentIndexes, RequestIndexes, Team, TeamIndexes, UserName,
+  MatchIndexes, MatchTimes, Notice, ParentIndexes, RequestIndexes, Team, TeamIndexes, UserName,
 }
 import ./rules
 
@@ -18,6 +18,9 @@ pub type State {
   pub teams: store.Table<Text, Team, store.InMemory, TeamIndexes> = store.Table(),
   pub matches: store.Table<Text, Match, store.InMemory, MatchIndexes> = store.Table(),
   pub households: store.Table<Text, Household> = store.Table(),
+
+  // The times that each deleted match last had, since the notices about it outlast it.
+  pub deleted_matches: store.Table<Text, MatchTimes> = store.Table(),
 
   // Each parent's household, by their user id.
   pub parents: store.Table<Text, Text, store.InMemory, ParentIndexes> = store.Table(),
@@ -53,6 +56,11 @@ pub fn State.household_name(self, id: Str) -> Text {
 
 pub fn State.saved_match(self, id: Str) -> Match {
   @matches.get(id) else panic("a match's cars are removed when it's canceled")
+}
+
+// A match's times as it's now scheduled, or as it last was if it has been deleted.
+pub fn State.times_of(self, match_id: Str) -> MatchTimes? {
+  if @matches.get(match_id) is some(game) { game.times() } else { @deleted_matches.get(match_id) }
 }
 
 // The household that drives a child to a match, if they have a ride.
@@ -104,6 +112,7 @@ pub State is saved_state.Stored {
       names: _,
       teams: _,
       matches: _,
+      deleted_matches: _,
       households: _,
       parents: _,
       children: _,
@@ -131,6 +140,12 @@ pub State is saved_state.Stored {
       rules.played_matches_stay(before, after, tx),
     )
     proved require kept_played
+
+    kept_times = tx.keeps_rule(
+      "a deleted match keeps the times that it last had",
+      rules.deleted_matches_keep_times(before, after),
+    )
+    proved require kept_times
 
     kept_households = tx.keeps_rule(
       "only its parents change a household or its children",

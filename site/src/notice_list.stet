@@ -12,7 +12,9 @@ pub view NoticeList(listed: [ShownNotice]) {
 }
 
 view NoticeRow(notice: ShownNotice) {
-  live decision = calls.deciding_on(notice)
+  // New words stop the next press. A new day doesn't, since it only changes where the link leads.
+  var first_day = notice.day
+  live decision = calls.deciding_on(ShownNotice { ..notice, day: @first_day })
 
   <li>
     <Icon name={icons.bell}/>
