@@ -17,6 +17,9 @@ pub const about_own_offer = "offer"
 // `day` is the match's, for a link to its week.
 pub data ShownNotice { match_id: Text, topic: Text, text: Text, day: Date }
 
+// The day that a notice links to, and when it goes.
+data Timing { day: Date, expires: Moment }
+
 // How long a notice still shows after its match has ended.
 const shown_after_match = 12h
 
@@ -45,7 +48,8 @@ export query mine(user: User, now: Now, db: State) -> List<ShownNotice> {
   }
 
   parent = access.as_parent(db, access.member(user)) else return []
-  current = parent.notices(db).filter(((match_id, _, notice)) => now < expiry(db, match_id, notice))
+  current = parent.notices(db)
+    .filter(((match_id, _, notice)) => now < timing(db, parent, match_id, notice).expires)
   newest_first(current)
     .filter_map(((match_id, topic, notice)) => shown(db, parent, match_id, topic, notice))
 }
@@ -56,25 +60,39 @@ fn newest_first(listed: [(Text, Text, Notice)]) -> List<(Text, Text, Notice)> {
   listed.sorted_by(((_, _, notice)) => notice.at).reversed()
 }
 
-spec fn scheduled(db: State, match_id: Str) -> MatchTimes? {
-  game = db.matches.row(match_id) else return db.deleted_matches.row(match_id)
-  MatchTimes { starts: game.starts, ends: game.ends }
-}
-
 // A notice that has been replaced since it was read stays. One whose match has only moved doesn't.
 export mutation dismiss(user: User, edit db: State, seen: Seen<ShownNotice>) {
   parent = access.parent(db, user)
   ShownNotice { match_id, topic, day, .. } = seen.value
-  key = (parent.household_id, match_id, topic)
-  notice = parent.open(db.notices.get(key) else return)
+  notice = parent.open(db.notices.get((parent.household_id, match_id, topic)) else return)
   current = shown(db, parent, match_id, topic, notice) else return
   seen.check_unchanged(ShownNotice { ..current, day })
-  db.notices.remove(key)
+  remove(edit db, parent, match_id, topic)
 }
 
-fn expiry(db: State, match_id: Str, notice: Notice) -> Moment {
-  times = db.times_of(match_id) else return notice.expires
-  times.ends + shown_after_match
+fn remove(edit db: State, parent: Parent, match_id: Str, topic: Str) {
+  // If an earlier release deleted the match, the other notices may get their timing from this one.
+  if db.times_of(match_id) is none {
+    for (_, other_topic, other) in parent.notices(db).filter(((id, _, _)) => id == match_id) {
+      Timing { day, expires } = timing(db, parent, match_id, other)
+      tell(edit db, parent.household_id, match_id, other_topic, Notice { ..other, day, expires })
+    }
+  }
+
+  db.notices.remove((parent.household_id, match_id, topic))
+}
+
+fn timing(db: State, parent: Parent, match_id: Str, notice: Notice) -> Timing {
+  if db.times_of(match_id) is some(times) { return Timing(times) }
+
+  // An earlier release deleted the match. The news that it was canceled has its last times.
+  news = db.notices.get((parent.household_id, match_id, about_match)).map(it => parent.open(it))
+  latest = if news is some(it) and it.at >= notice.at { it } else { notice }
+  Timing { day: latest.day, expires: latest.expires }
+}
+
+fn Timing.new(times: MatchTimes) -> Timing {
+  Timing { day: club_time.date_of(times.starts), expires: times.ends + shown_after_match }
 }
 
 // It's none if it's about a child who has since been removed.
@@ -85,20 +103,19 @@ fn shown(db: State, parent: Parent, match_id: Str, topic: Str, notice: Notice) -
     text = "{parent.open(child.name)} {text}"
   }
 
-  day = db.times_of(match_id).map(times => club_time.date_of(times.starts)) else notice.day
-  ShownNotice { match_id, topic, text, day }
+  ShownNotice { match_id, topic, text, day: timing(db, parent, match_id, notice).day }
+}
+
+spec fn scheduled(db: State, match_id: Str) -> MatchTimes? {
+  game = db.matches.row(match_id) else return db.deleted_matches.row(match_id)
+  MatchTimes { starts: game.starts, ends: game.ends }
 }
 
 // ## Writing them
 
 pub fn about(game: Match, now: Moment, text: Text, follows_name: Bool = false) -> Notice {
-  Notice {
-    text,
-    follows_name,
-    at: now,
-    day: club_time.date_of(game.starts),
-    expires: game.ends + shown_after_match,
-  }
+  Timing { day, expires } = Timing(game.times())
+  Notice { text, follows_name, at: now, day, expires }
 }
 
 pub fn tell(edit db: State, household_id: Str, match_id: Str, topic: Str, notice: Notice) {
