@@ -7,6 +7,7 @@ import server/private_rows { Private }
 import ../share/wording
 import ./access { Parent }
 import ./club_time
+import ./roles { Role }
 import ./rows { Match, MatchTimes, Notice }
 import ./state { State }
 
@@ -25,6 +26,8 @@ const shown_after_match = 12h
 
 // Newest first.
 export query mine(user: User, now: Now, db: State) -> List<ShownNotice> {
+  claim succeeds == (user.role >= Role.member.rank())
+
   // No notice shows once its match has been over for 12 hours, and each links to its match's day.
   claim if succeeds {
     every listed in result {
