@@ -1,9 +1,7 @@
 # Notes
 
 ## Open questions
-- **Are two matches at the same place one trip?** The brief counts trips, and doesn't say. Here each match is a trip, since two home matches can start hours apart. A clash says so when all of its matches are at one place.
-- **Should rides survive when a match is moved?** Here they do if it stays on the same day. A promise for Saturday isn't one for Sunday, so a move to another day ends them, and the families are told.
-- **Who checks that a child really is in a team?** Nobody does. The club lets each person in, and then trusts them to list their own children's teams.
+None.
 
 ## Rules that must always hold
 
@@ -38,6 +36,10 @@
 - Nobody offers or takes a seat to a match that's canceled, or once it's time to leave for it.
 - My child never loses a seat through someone else without my household being told.
 
+### Notices
+- When my child loses a seat through someone else, the notice is there until we dismiss it, get another seat, remove the child or the household, or the match has been over for 12 hours.
+- No notice shows once its match has been over for 12 hours.
+
 ### Matches
 - Only a team's coaches and the club's staff change its matches.
 - A match that's over isn't changed.
@@ -45,17 +47,22 @@
 ## Other rules
 - All dates and times are Dutch ones, wherever the reader is. A week runs from Monday to Sunday.
 - A driver who gets home at 11:00 can leave again at 11:00.
+- Two matches at one place are two trips. A clash says so when all of its matches are at one place.
 - A match starts and ends on one day, at most a year ahead, and a team can't play two at once. A match has to be canceled before it can be deleted.
 - A team can't be removed while it has matches or players.
 - A person is in one household. Its invitation link works once, for a week, and ends when any of its parents is removed or disabled.
 - Any parent can remove another. The last one can't leave, but can delete the household with its children and rides.
 - A household lists up to 12 children, each in up to 4 teams, and from 0 to 9 drivers.
+- Parents are trusted to list their own children's teams. Nobody checks that a child really is in one.
 - A clash is shown in the week of each of its matches, so one that spans Sunday night is in both weeks.
 - A household can offer 1 to 8 seats to a match of one of its children's teams, if it has a driver. It can't both offer seats and take one to the same match.
 - A driver can't offer fewer seats than are taken, but can withdraw the whole offer until the match is over. A seat can be given back until then too.
+- Moving a match to another day ends its rides, and the families are told. A move within the day keeps them.
 - Canceling a match ends its rides, and putting it back on doesn't bring them back.
 - A child who leaves a team loses their seats to its matches. Their household's own offers stand until it withdraws them.
 - When none of a household's parents can sign in any more, its offers are withdrawn.
-- A household gets a notice when a match's time, place or travel time changes, when it's canceled or put back on, when a child or an offer loses a ride, and when a seat in its car is taken or given back. Notices are in the app only, and go 12 hours after their match.
+- A household gets a notice when a match's time, place or travel time changes, when it's canceled or put back on, when a child or an offer loses a ride, and when a seat in its car is taken or given back. Notices are in the app only.
+- Every notice goes 12 hours after its match ends as it's now scheduled, and links to the week that the match is now in. A move changes neither its words nor its place in the list, doesn't stop it from being dismissed, and brings no dismissed notice back.
+- For its notices, a deleted match counts with the times that it last had. The first release didn't keep those, so for a match that it deleted, they come from the household's notice of the cancellation. If that was dismissed before the upgrade, each notice keeps the times that it was written with.
 - A household can ask its team for a seat. Teammates see its name and how many seats it needs, until it has them, drives itself or stops asking. It's told of each new offer.
 - Each parent can have a calendar link, which shows the household's matches from four weeks ago on to anyone who has it. It has no phone numbers or other families' children. It ends when it's turned off, or its parent leaves the household or is disabled.

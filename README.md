@@ -19,6 +19,7 @@ Any admin can demote or disable the other admins. Notices appear in the app, and
 - **Clashes.** Given a household's matches and rides, a moment is in a clash exactly when the trips under way, travel included, outnumber its drivers. Gathering those matches and rides, and picking the clashes, trips and count of drivers that a week shows, are only tested.
 - **Suggested rides.** Each car that the week suggests is another household's offer to that very match, and has the free seats that it says. That no open car is left out is only tested.
 - **The last seat.** A car takes one more passenger exactly when it has a seat left, and no mutation lets a family push out another's child to make room. That two calls at once are made one after the other is the store's job, and is tested.
+- **Notices.** The server lists no notice once its match has been over for 12 hours, and gives each the day that its match is now on. Until then, a household's saved notice about one of its children, such as a lost ride, is always listed. No mutation deletes a match without keeping its last times, which then count in the same way. Only tested are that the other notices are listed, that a parent's other actions leave a notice alone, which Dutch day a time falls on, and the notices of a match that the first release deleted.
 - **Who may change what,** for every mutation:
   - Only staff change teams. Only staff and a team's coaches change its matches, and not once they're over.
   - Only its parents change a household or its children, or offer its seats. Coaches and staff can only end an offer.
@@ -27,10 +28,10 @@ Any admin can demote or disable the other admins. Notices appear in the app, and
 - **Children's names and phone numbers** can only be opened by three functions: for the household itself and its calendar links, for a family whose child it drives (the phone number), and for one that drives its child. That no copy gets further is only tested.
 
 ## What's checked as each change is saved
-No car has more passengers than seats, no child has two seats to one match, no car goes to a canceled match, and a family has a notice whenever its child's car is taken away.
+No car has more passengers than seats, no child has two seats to one match, no car goes to a canceled match, a family has a notice whenever its child's car is taken away before the match is over, and only a household's own parents remove its notices.
 
 ## What's only tested
-Everything else, including the page, Dutch time, the calendar feed, and that people who are waiting see nothing. `stet test` runs scenes with several people, races for the last seat, lost replies and crashes, and compares random weekends with a plain model. The feed hasn't been tried in a real calendar app.
+Everything else, including the page, Dutch time, the calendar feed, and that people who are waiting see nothing. `stet test` runs scenes with several people, races for the last seat, lost replies and crashes, and compares random weekends, and the notices about a match that's moved at random, with plain models. The feed hasn't been tried in a real calendar app.
 
 ## Finding your way
 - src/ is the server. Start with rows.stet and state.stet for the data, rules.stet and access.stet for who may do what, and clashes.stet, week.stet and rides.stet for the heart of it.
