@@ -10,13 +10,22 @@ pub data Outing { match_id: Text, game: Match, players: List<Player>, offers_sea
 pub data Clash { from: Moment, until: Moment, needed: Int }
 
 // The brief's rule, which the code below is proved against. It shares no helper with that code.
-spec fn trips_under_way(outings: [Outing], at: Moment) -> Int {
+pub spec fn trips_under_way(outings: [Outing], at: Moment) -> Int {
   outings.count(outing => {
     game = outing.game
     not game.is_canceled
       and (outing.offers_seats or not outing.players.all(player => player.has_ride))
       and game.starts - 1m * game.travel_minutes <= at < game.ends + 1m * game.travel_minutes
   })
+}
+
+pub spec fn Clash.needs_what_it_says(self, outings: [Outing]) -> Bool {
+  (every at: Moment {
+    if @from <= at < @until { trips_under_way(outings, at) <= @needed }
+  })
+    and any at: Moment {
+      @from <= at < @until and trips_under_way(outings, at) == @needed
+    }
 }
 
 pub fn Outing.needs_driver(self) -> Bool {
@@ -33,9 +42,14 @@ pub fn find(outings: [Outing], drivers: DriverCount) -> List<Clash> {
     result.any(clash => clash.from <= at < clash.until) == (trips_under_way(outings, at) > drivers)
   }
 
+  // Each needs as many drivers as there are trips at its busiest moment.
+  claim every clash in result { clash.needs_what_it_says(outings) }
+
   // Clashes are in order, and none is empty or split in two.
   claim every clash in result { clash.from < clash.until }
-  claim every i in 1..result.size { result[i - 1].until < result[i].from }
+  claim every i, clash in result {
+    every earlier in result[..i] { earlier.until < clash.from }
+  }
 
   var found = List<Clash>()
   var from = outings.map(outing => outing.game.leaves_at()).min() else return found
@@ -46,6 +60,7 @@ pub fn find(outings: [Outing], drivers: DriverCount) -> List<Clash> {
     }
 
     invariant every clash in found { clash.from < clash.until <= from }
+    invariant every clash in found { clash.needs_what_it_says(outings) }
 
     needed = drivers_needed(outings, from)
     if needed > drivers { add(edit found, Clash { from, until, needed }) }
