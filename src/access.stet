@@ -85,7 +85,9 @@ pub fn Parent.household(self, db: State) -> Household {
 
 // By id, in the order that they were added.
 pub fn Parent.children(self, db: State) -> List<(Text, Child)> {
-  db.children.all().under(@household_id).map(row => (row.key().1, row.value()))
+  claim db.lists_children(@household_id, result)
+
+  db.children.all().under(@household_id).to_list().map(((key, child)) => (key.1, child))
 }
 
 pub fn Parent.child(self, db: State, id: Str) -> Child {

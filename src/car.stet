@@ -16,6 +16,10 @@ pub fn Car.carries(self, household_id: Str) -> Bool {
   @passengers.any(passenger => passenger.household_id == household_id)
 }
 
+pub spec fn Car.seats_child(self, child_id: Str) -> Bool {
+  any passenger in @passengers { passenger.child_id == child_id }
+}
+
 pub fn Car.with_passenger(self, passenger: Passenger) -> Car {
   claim never panics
   claim succeeds == (@passengers.size < @seats)

@@ -63,14 +63,35 @@ pub fn State.times_of(self, match_id: Str) -> MatchTimes? {
   if @matches.get(match_id) is some(game) { game.times() } else { @deleted_matches.get(match_id) }
 }
 
+pub spec fn State.rides_with(self, match_id: Str, child_id: Str, driver_id: Str) -> Bool {
+  @cars.row((match_id, driver_id)) is some(saved) and saved.seats_child(child_id)
+}
+
+pub spec fn State.has_seat(self, match_id: Str, child_id: Str) -> Bool {
+  any driver_id: Text { @rides_with(match_id, child_id, driver_id) }
+}
+
 // The household that drives a child to a match, if they have a ride.
 pub fn State.driver_of(self, match_id: Str, child_id: Str) -> Text? {
+  claim (result is not none) == @has_seat(match_id, child_id)
+  claim if result is some(driver_id) { @rides_with(match_id, child_id, driver_id) }
+
   ((_, driver_id), _) = try @cars.find(it => it.seat, (match_id, child_id))
   driver_id
 }
 
 pub fn State.matches_driven_by(self, household_id: Str) -> List<Text> {
+  claim every id: Text { result.has(id) == (@cars.row((id, household_id)) is not none) }
+
   @cars.all_with_key(it => it.driver, household_id).keys().map(key => key.0)
+}
+
+// Whether these are all of a household's children, by id.
+pub spec fn State.lists_children(self, household_id: Str, listed: [(Text, Child)]) -> Bool {
+  (every (id, child) in listed { identical(@children.row((household_id, id)), some(child)) })
+    and every id: Text {
+      if @children.row((household_id, id)) is not none { any it in listed { it.0 == id } }
+    }
 }
 
 // The user ids of a household's parents.
@@ -85,7 +106,23 @@ pub fn State.matches_between(
   from: Moment,
   until: Moment,
 ) -> List<(Text, Match)> {
-  @matches.all_by(it => it.start).from((team_id, from)).before((team_id, until)).to_list()
+  claim every (id, game) in result {
+    @matches.row(id) == game and game.team_id == team_id and from <= game.starts < until
+  }
+
+  claim every id: Text {
+    if @matches.row(id) is some(game) and game.team_id == team_id and from <= game.starts < until {
+      any listed in result { listed.0 == id }
+    }
+  }
+
+  found = @matches.all_by(it => it.start).from((team_id, from)).before((team_id, until)).to_list()
+  prove every id: Text {
+    if @matches.row(id) is some(game) and game.team_id == team_id and from <= game.starts < until {
+      found.map(row => row.0).has(id)
+    }
+  }
+  found
 }
 
 pub const database = saved_state.Database<State>.new()
