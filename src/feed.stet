@@ -8,7 +8,7 @@ import ./access { Parent }
 import ./clashes { Clash, Outing }
 import ./club_time
 import ./icalendar { Event }
-import ./outings
+import ./period
 import ./state { database, State }
 
 const kept_for = 24h * 28
@@ -30,11 +30,9 @@ pub fn serve(_: http.Anyone, request: http.Request, secret: Str) -> http.Respons
 }
 
 fn calendar(db: State, parent: Parent, now: Moment) -> Text {
-  household = parent.household(db)
-  season = outings.between(db, parent, now - kept_for, now + ahead)
-  all_clashes = clashes.find(season, household.drivers)
-  events = season.map(outing => event_for(db, parent, outing, all_clashes))
-  icalendar.write("Hockey: {household.name}", events, now)
+  season = period.of(db, parent, now - kept_for, now + ahead)
+  events = season.outings.map(outing => event_for(db, parent, outing, season.clashes))
+  icalendar.write("Hockey: {parent.household(db).name}", events, now)
 }
 
 // Calendars are often shared, so this leaves out phone numbers and other families' children.

@@ -1,6 +1,6 @@
 import test_tabs
 import server/scenarios { anonymous }
-import ./club { Family, away, sunday }
+import ./club { Family, away, sunday, wait_until }
 import ./main { play }
 import ./parents { invitation_from }
 import ./people { invited }
@@ -42,6 +42,14 @@ test "a feed has the family's matches, and follows their clashes and rides" {
     expect values(link, "SUMMARY")[0] == "Noor: MO12-1 against Laren"
     expect values(link, "DESCRIPTION")[0]
       == `Leave 09:30\, back 11:45.\nNoor rides with the Bakker family.`
+  })
+}
+
+test "a feed's oldest match keeps its clash with one that has just dropped out" {
+  play(() => {
+    link = link_for(Saturday().vries)
+    wait_until("2027-04-03", "11:30")
+    expect values(link, "SUMMARY") == ["Short of a driver! Sem: JO10-2 against Kampong"]
   })
 }
 

@@ -48,6 +48,9 @@ pub data Match {
   is_canceled: Bool = false,
 } where starts < ends
 
+// A match starts and ends on one day, which has 25 hours when the clocks go back.
+pub const longest_match = 25h
+
 pub fn Match.leaves_at(self) -> Moment { @starts - 1m * @travel_minutes }
 pub fn Match.is_back_at(self) -> Moment { @ends + 1m * @travel_minutes }
 

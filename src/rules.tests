@@ -119,6 +119,13 @@ test "a match's team exists" {
   expect broken_by("bo", :staff, db => db.matches.put("new", match_at("gone", now + 9h))) == rule
 }
 
+test "a match lasts no more than a day" {
+  game = match_at("girls", now + 9h)
+  expect broken_by("kim", db => db.matches.put("new", Match { ..game, ends: now + 34h })) == ""
+  expect broken_by("kim", db => db.matches.put("new", Match { ..game, ends: now + 34h + 1m }))
+    == "a match lasts no more than a day"
+}
+
 test "only its parents change a household or its children" {
   rule = "only its parents change a household or its children"
   (edited, child) = (Household { ..household_of("ann's"), drivers: 2 }, child_of("ann's", "boys"))

@@ -231,6 +231,7 @@ pub State is saved_state.Stored {
   // These are also tested on all the saved rows, when a new release starts.
   fn invariants(before: State, after: State, edit checks: saved_state.Checks) {
     checks.guard_rule("a match's team exists", rules.matches_have_teams(before, after))
+    checks.guard_rule("a match lasts no more than a day", rules.matches_are_short(before, after))
     checks.guard_rule("a child's teams exist", rules.children_have_teams(before, after))
     checks.guard_rule(
       "a car has a driver, and a match that's on",

@@ -7,7 +7,7 @@ import ./access { Parent }
 import ./clashes { Clash, Outing, Player }
 import ./club_time
 import ./matches { Fixture }
-import ./outings
+import ./period
 import ./requests { Request }
 import ./rows { Phase }
 import ./state { State }
@@ -41,9 +41,6 @@ pub data Week {
   clashes_next_week: Int,
 }
 
-// A trip can run past midnight, and so overlap one from the week before or after.
-const margin = 48h
-
 // The week that has `day` in it, or else today. It's none for a member who has no household.
 export query of(user: User, now: Now, db: State, day: Date?) -> Week? {
   // A suggested ride always goes to the match that it's shown with, in the list and in a clash.
@@ -61,20 +58,15 @@ export query of(user: User, now: Now, db: State, day: Date?) -> Week? {
   (start, end, next_end) =
     (start_of_week(monday, 0), start_of_week(monday, 1), start_of_week(monday, 2))
 
-  drivers = parent.household(db).drivers
-  nearby = outings.between(db, parent, start - margin, next_end + margin)
-  all_clashes = clashes.find(nearby, drivers)
-  this_week = nearby.filter(outing => start <= outing.game.starts < end)
-  next_week = nearby.filter(outing => end <= outing.game.starts < next_end)
-
+  this_week = period.of(db, parent, start, end)
   Week {
     monday,
     today,
-    drivers,
+    drivers: parent.household(db).drivers,
     has_players: parent.children(db).any(((_, child)) => not child.team_ids.is_empty()),
-    clashes: shown_clashes(db, parent, now, involving(this_week, all_clashes), nearby),
-    matches: shown_matches(db, parent, now, this_week),
-    clashes_next_week: involving(next_week, all_clashes).size,
+    clashes: shown_clashes(db, parent, now, this_week.clashes, this_week.nearby),
+    matches: shown_matches(db, parent, now, this_week.outings),
+    clashes_next_week: period.of(db, parent, end, next_end).clashes.size,
   }
 }
 
@@ -87,10 +79,6 @@ spec fn suggest_only_their_own_cars(games: [WeekMatch], db: State, household_id:
 fn start_of_week(monday: Date, weeks_later: Int) -> Moment {
   date = monday.plus_days(7 * weeks_later) else fail calls.not_found("There's no such week.")
   club_time.start_of(date)
-}
-
-fn involving(some_outings: [Outing], all_clashes: [Clash]) -> List<Clash> {
-  all_clashes.filter(clash => some_outings.any(outing => outing.is_part_of(clash)))
 }
 
 fn shown_clashes(

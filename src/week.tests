@@ -52,6 +52,22 @@ test "a week merges the children's teams from Monday to Sunday, Dutch time" {
   })
 }
 
+test "a clash that lasts for days is shown whole in each of its weeks" {
+  play(() => {
+    (club, family) = (Club(), Family("Loper", drivers: 0))
+    _ = family.add_child("Pim", [club.girls])
+    for day in 3..=9 {
+      _ = club.post(club.girls, away("Camp", "2027-03-0{day}", "00:15-23:45"))
+    }
+
+    for monday in ["2027-03-01", "2027-03-08"] {
+      shown = week_of(family, monday).clashes
+      expect shown.map(it => (it.from.date, it.until.date, it.needed, it.trips.size))
+        == [(on("2027-03-02"), on("2027-03-10"), 2, 7)]
+    }
+  })
+}
+
 test "a clash comes and goes as a coach changes a match" {
   play(() => {
     club = Club()
@@ -73,6 +89,18 @@ test "travel is real time, even in the night that the clocks go forward" {
     _ = club.post(club.girls, away("Laren", "2027-03-28", "00:30-01:45", travel: 30))
     _ = club.post(club.boys, away("Kampong", "2027-03-28", "03:10-04:00", travel: 0))
     expect clashes_in(week_of(family, "2027-03-28")) == ["03:10–03:15 Laren Kampong"]
+  })
+}
+
+test "a match can fill the day that the clocks go back, and its longest trip reaches Monday" {
+  play(() => {
+    club = Club()
+    family = two_children(club)
+    _ = club.post(club.girls, away("Camp", "2027-10-31", "00:00-23:59", travel: 300))
+    _ = club.post(club.boys, away("Kampong", "2027-11-01", "09:00-10:00", travel: 300))
+    for day in ["2027-10-25", "2027-11-01"] {
+      expect clashes_in(week_of(family, day)) == ["04:00–04:59 Camp Kampong"]
+    }
   })
 }
 
