@@ -63,6 +63,7 @@ pub fn match_to_change(db: State, caller: Member, id: Str, now: Moment) -> Match
 pub check Parent { pub readonly id: Text, pub readonly household_id: Text, reader: Reader }
 
 pub fn as_parent(db: State, caller: Member) -> Parent? {
+  claim (result is none) == (db.parents.row(caller.id) is none)
   claim if result is some(found) {
     db.parents.row(caller.id) == found.household_id and found.reader.owner == found.household_id
   }

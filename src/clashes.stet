@@ -28,6 +28,12 @@ pub spec fn Clash.needs_what_it_says(self, outings: [Outing]) -> Bool {
     }
 }
 
+pub spec fn are_in_order(found: [Clash]) -> Bool {
+  every i in 0..found.size {
+    every j in 0..i { found[j].until < found[i].from }
+  }
+}
+
 pub fn Outing.needs_driver(self) -> Bool {
   not @game.is_canceled and (@offers_seats or @players.any(player => not player.has_ride))
 }
@@ -47,9 +53,7 @@ pub fn find(outings: [Outing], drivers: DriverCount) -> List<Clash> {
 
   // Clashes are in order, and none is empty or split in two.
   claim every clash in result { clash.from < clash.until }
-  claim every i, clash in result {
-    every earlier in result[..i] { earlier.until < clash.from }
-  }
+  claim are_in_order(result)
 
   var found = List<Clash>()
   var from = outings.map(outing => outing.game.leaves_at()).min() else return found

@@ -58,6 +58,11 @@ pub fn State.saved_match(self, id: Str) -> Match {
   @matches.get(id) else panic("a match's cars are removed when it's canceled")
 }
 
+// `State.invariants` makes sure of this.
+pub spec fn State.has_short_matches(self) -> Bool {
+  every id: Text { if @matches.row(id) is some(game) { game.ends <= game.starts + 25h } }
+}
+
 // A match's times as it's now scheduled, or as it last was if it has been deleted.
 pub fn State.times_of(self, match_id: Str) -> MatchTimes? {
   if @matches.get(match_id) is some(game) { game.times() } else { @deleted_matches.get(match_id) }
@@ -238,5 +243,8 @@ pub State is saved_state.Stored {
       rules.cars_are_real(before, after),
     )
     checks.guard_rule("a passenger plays in the match", rules.passengers_are_players(before, after))
+    proved require if before.has_short_matches() and checks.have_passed() { after.has_short_matches() }
   }
 }
+
+pub proof fn starts_out_valid() { claim State {}.has_short_matches() }

@@ -7,9 +7,12 @@ import ./access { Parent }
 import ./clashes { Clash, Outing, Player }
 import ./club_time
 import ./matches { Fixture }
-import ./period
+import ./outings
+import ./period { Period }
 import ./requests { Request }
+import ./roles { Role }
 import ./rows { Phase }
+import ./shortages
 import ./state { State }
 import ./transport { OpenCar, OwnCar, Ride }
 
@@ -43,6 +46,49 @@ pub data Week {
 
 // The week that has `day` in it, or else today. It's none for a member who has no household.
 export query of(user: User, now: Now, db: State, day: Date?) -> Week? {
+  // Every parent gets the week that they asked for, if the calendar has it and the next.
+  claim succeeds
+    == (user.role >= Role.member.rank()
+      and (db.parents.row(user.id) is none
+        or (day else club_time.date_of(now)).monday().plus_days(14) is not none))
+  claim if succeeds { (result is none) == (db.parents.row(user.id) is none) }
+  claim if succeeds and result is some(shown) and db.parents.row(user.id) is some(household_id) {
+    shown.monday == (day else club_time.date_of(now)).monday()
+      and shown.drivers == db.households.row(household_id)?.drivers
+      and lists_the_matches(
+        shown.matches,
+        db,
+        household_id,
+        week_start(shown.monday, 0),
+        week_start(shown.monday, 7),
+      )
+  }
+
+  // It shows exactly the clashes that its matches are in, and counts those of the week after.
+  claim if succeeds
+      and result is some(shown)
+      and db.parents.row(user.id) is some(household_id)
+      and db.has_short_matches() {
+    (any found: List<Clash> {
+      shortages.are_the_clashes(
+        found,
+        db,
+        household_id,
+        week_start(shown.monday, 0),
+        week_start(shown.monday, 7),
+      ) and show_clashes(shown.clashes, found, db, household_id)
+    })
+      and any found: List<Clash> {
+        shortages.are_the_clashes(
+          found,
+          db,
+          household_id,
+          week_start(shown.monday, 7),
+          week_start(shown.monday, 14),
+        ) and shown.clashes_next_week == found.size
+      }
+  }
+
   // A suggested ride always goes to the match that it's shown with, in the list and in a clash.
   claim if succeeds and result is some(shown) {
     db.parents.row(user.id) is some(household_id)
@@ -64,7 +110,7 @@ export query of(user: User, now: Now, db: State, day: Date?) -> Week? {
     today,
     drivers: parent.household(db).drivers,
     has_players: parent.children(db).any(((_, child)) => not child.team_ids.is_empty()),
-    clashes: shown_clashes(db, parent, now, this_week.clashes, this_week.nearby),
+    clashes: shown_clashes(db, parent, now, this_week),
     matches: shown_matches(db, parent, now, this_week.outings),
     clashes_next_week: period.of(db, parent, end, next_end).clashes.size,
   }
@@ -76,36 +122,99 @@ spec fn suggest_only_their_own_cars(games: [WeekMatch], db: State, household_id:
   }
 }
 
+spec fn week_start(monday: Date, days_later: Int) -> Moment {
+  club_time.start_of(monday.plus_days(days_later) else monday)
+}
+
+// Whether these are the household's matches that start from `from` up to `until`, each once.
+spec fn lists_the_matches(
+  games: [WeekMatch],
+  db: State,
+  household_id: Str,
+  from: Moment,
+  until: Moment,
+) -> Bool {
+  games.all_distinct(game => game.fixture.id) and every id: Text {
+    (any game in games { game.fixture.id == id })
+      == (db.matches.row(id) is some(saved)
+        and from <= saved.starts < until
+        and outings.is_theirs(db, household_id, id, saved))
+  }
+}
+
+spec fn show_clashes(shown: [WeekClash], found: [Clash], db: State, household_id: Str) -> Bool {
+  shown.size == found.size
+    and every i in 0..found.size { shown[i].shows(found[i], db, household_id) }
+}
+
+// Whether this has the clash's times and count of drivers, and each of its trips once.
+spec fn WeekClash.shows(self, clash: Clash, db: State, household_id: Str) -> Bool {
+  @from == club_time.local(clash.from)
+    and @until == club_time.local(clash.until)
+    and @needed == clash.needed
+    and @trips.all_distinct(trip => trip.fixture.id)
+    and every id: Text {
+      (any trip in @trips { trip.fixture.id == id })
+        == shortages.is_in_clash(id, clash, db, household_id)
+    }
+}
+
 fn start_of_week(monday: Date, weeks_later: Int) -> Moment {
   date = monday.plus_days(7 * weeks_later) else fail calls.not_found("There's no such week.")
   club_time.start_of(date)
 }
 
-fn shown_clashes(
-  db: State,
-  parent: Parent,
-  now: Moment,
-  found: [Clash],
-  nearby: [Outing],
-) -> List<WeekClash> {
+fn shown_clashes(db: State, parent: Parent, now: Moment, this_week: Period) -> List<WeekClash> {
+  proved require this_week.has_all_trips(db, parent.household_id)
+  claim if db.has_short_matches() {
+    show_clashes(result, this_week.clashes, db, parent.household_id)
+  }
+
   claim every clash in result {
     suggest_only_their_own_cars(clash.trips, db, parent.household_id)
   }
 
   var shown = List<WeekClash>()
-  for clash in found {
-    shown.push(WeekClash {
-      from: club_time.local(clash.from),
-      until: club_time.local(clash.until),
-      needed: clash.needed,
-      trips: shown_matches(db, parent, now, nearby.filter(outing => outing.is_part_of(clash))),
-    })
+  for clash in this_week.clashes {
+    shown.push(shown_clash(db, parent, now, clash, this_week.nearby))
   }
 
   shown
 }
 
+fn shown_clash(
+  db: State,
+  parent: Parent,
+  now: Moment,
+  clash: Clash,
+  nearby: [Outing],
+) -> WeekClash {
+  proved require nearby.all_distinct(outing => outing.match_id)
+  proved require every outing in nearby { outings.is_as_saved(outing, db, parent.household_id) }
+  claim if period.has_trips_of(nearby, clash, db, parent.household_id) {
+    result.shows(clash, db, parent.household_id)
+  }
+
+  claim suggest_only_their_own_cars(result.trips, db, parent.household_id)
+
+  prove every outing in nearby {
+    outing.is_part_of(clash)
+      == shortages.is_in_clash(outing.match_id, clash, db, parent.household_id)
+  } by {
+    shortages.needs_driver_for_trip(outing, db, parent.household_id)
+  }
+
+  WeekClash {
+    from: club_time.local(clash.from),
+    until: club_time.local(clash.until),
+    needed: clash.needed,
+    trips: shown_matches(db, parent, now, nearby.filter(outing => outing.is_part_of(clash))),
+  }
+}
+
 fn shown_matches(db: State, parent: Parent, now: Moment, found: [Outing]) -> List<WeekMatch> {
+  claim result.size == found.size
+    and every i in 0..found.size { result[i].fixture.id == found[i].match_id }
   claim suggest_only_their_own_cars(result, db, parent.household_id)
 
   var shown = List<WeekMatch>()
@@ -114,6 +223,7 @@ fn shown_matches(db: State, parent: Parent, now: Moment, found: [Outing]) -> Lis
 }
 
 fn shown_match(db: State, parent: Parent, now: Moment, outing: Outing) -> WeekMatch {
+  claim result.fixture.id == outing.match_id
   claim every open in result.open_cars { open.goes_to(result.fixture.id, db, parent.household_id) }
 
   Outing { match_id, game, players, offers_seats } = outing
