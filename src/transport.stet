@@ -20,8 +20,20 @@ pub spec fn OpenCar.goes_to(self, match_id: Str, db: State, household_id: Str) -
     and 0 < @seats_left == saved.seats - saved.passengers.size
 }
 
+// Whether every other household's car to the match is here, if it has a seat left.
+pub spec fn leave_no_car_out(open: [OpenCar], match_id: Str, db: State, household_id: Str) -> Bool {
+  every driver_id: Text {
+    if driver_id != household_id
+        and db.cars.row((match_id, driver_id)) is some(saved)
+        and saved.passengers.size < saved.seats {
+      any suggested in open { suggested.driver_id == driver_id }
+    }
+  }
+}
+
 pub fn open_cars(db: State, parent: Parent, match_id: Str) -> List<OpenCar> {
   claim every suggested in result { suggested.goes_to(match_id, db, parent.household_id) }
+  claim leave_no_car_out(result, match_id, db, parent.household_id)
 
   var open = List<OpenCar>()
   for (_, driver_id) in db.cars.keys_in(:under(match_id)) {

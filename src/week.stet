@@ -89,12 +89,12 @@ export query of(user: User, now: Now, db: State, day: Date?) -> Week? {
       }
   }
 
-  // A suggested ride always goes to the match that it's shown with, in the list and in a clash.
+  // The rides that are suggested with a match, in the list or in a clash, are its open cars.
   claim if succeeds and result is some(shown) {
     db.parents.row(user.id) is some(household_id)
-      and suggest_only_their_own_cars(shown.matches, db, household_id)
+      and suggest_the_right_cars(shown.matches, db, household_id, now)
       and every clash in shown.clashes {
-        suggest_only_their_own_cars(clash.trips, db, household_id)
+        suggest_the_right_cars(clash.trips, db, household_id, now)
       }
   }
 
@@ -116,10 +116,20 @@ export query of(user: User, now: Now, db: State, day: Date?) -> Week? {
   }
 }
 
-spec fn suggest_only_their_own_cars(games: [WeekMatch], db: State, household_id: Str) -> Bool {
-  every game in games {
-    every open in game.open_cars { open.goes_to(game.fixture.id, db, household_id) }
-  }
+spec fn suggest_the_right_cars(games: [WeekMatch], db: State, household_id: Str, now: Moment) -> Bool {
+  every game in games { game.suggests_the_right_cars(db, household_id, now) }
+}
+
+// It suggests only cars to this match. While a child could still take a seat, it suggests them all.
+spec fn WeekMatch.suggests_the_right_cars(self, db: State, household_id: Str, now: Moment) -> Bool {
+  id = @fixture.id
+  could_take_seat = db.matches.row(id) is some(game)
+    and not game.is_canceled
+    and now < game.starts - 1m * game.travel_minutes
+    and any child_id: Text { outings.plays_in(db, household_id, child_id, game) and not db.has_seat(id, child_id) }
+
+  (every open in @open_cars { open.goes_to(id, db, household_id) })
+    and if could_take_seat { transport.leave_no_car_out(@open_cars, id, db, household_id) } else { @open_cars.is_empty() }
 }
 
 spec fn week_start(monday: Date, days_later: Int) -> Moment {
@@ -171,7 +181,7 @@ fn shown_clashes(db: State, parent: Parent, now: Moment, this_week: Period) -> L
   }
 
   claim every clash in result {
-    suggest_only_their_own_cars(clash.trips, db, parent.household_id)
+    suggest_the_right_cars(clash.trips, db, parent.household_id, now)
   }
 
   var shown = List<WeekClash>()
@@ -195,7 +205,7 @@ fn shown_clash(
     result.shows(clash, db, parent.household_id)
   }
 
-  claim suggest_only_their_own_cars(result.trips, db, parent.household_id)
+  claim suggest_the_right_cars(result.trips, db, parent.household_id, now)
 
   prove every outing in nearby {
     outing.is_part_of(clash)
@@ -213,9 +223,10 @@ fn shown_clash(
 }
 
 fn shown_matches(db: State, parent: Parent, now: Moment, found: [Outing]) -> List<WeekMatch> {
+  proved require every outing in found { outings.is_as_saved(outing, db, parent.household_id) }
   claim result.size == found.size
     and every i in 0..found.size { result[i].fixture.id == found[i].match_id }
-  claim suggest_only_their_own_cars(result, db, parent.household_id)
+  claim suggest_the_right_cars(result, db, parent.household_id, now)
 
   var shown = List<WeekMatch>()
   for outing in found { shown.push(shown_match(db, parent, now, outing)) }
@@ -223,8 +234,9 @@ fn shown_matches(db: State, parent: Parent, now: Moment, found: [Outing]) -> Lis
 }
 
 fn shown_match(db: State, parent: Parent, now: Moment, outing: Outing) -> WeekMatch {
+  proved require outings.is_as_saved(outing, db, parent.household_id)
   claim result.fixture.id == outing.match_id
-  claim every open in result.open_cars { open.goes_to(result.fixture.id, db, parent.household_id) }
+  claim result.suggests_the_right_cars(db, parent.household_id, now)
 
   Outing { match_id, game, players, offers_seats } = outing
   is_open = game.phase(now) is :upcoming and not game.is_canceled
