@@ -3,7 +3,6 @@
 import server/saved_state { Tx }
 import ./car { Passenger }
 import ./roles { Role }
-import ./rows
 import ./state { State }
 
 fn is_by_staff(tx: Tx) -> Bool { tx.role >= Role.staff.rank() }
@@ -60,14 +59,6 @@ pub fn matches_have_teams(before: State, after: State) -> Bool {
       before.teams,
       (id, _, _) => teams.has(id) or matches.count_by(it => it.team, id) == 0,
     )
-}
-
-// The search for clashes counts on this, to know how far back a trip may have begun.
-pub fn matches_are_short(before: State, after: State) -> Bool {
-  after.matches.all_changes(
-    before.matches,
-    (_, _, saved) => saved is not some(game) or game.ends <= game.starts + rows.longest_match,
-  )
 }
 
 // ## Households

@@ -236,13 +236,16 @@ pub State is saved_state.Stored {
   // These are also tested on all the saved rows, when a new release starts.
   fn invariants(before: State, after: State, edit checks: saved_state.Checks) {
     checks.guard_rule("a match's team exists", rules.matches_have_teams(before, after))
-    checks.guard_rule("a match lasts no more than a day", rules.matches_are_short(before, after))
     checks.guard_rule("a child's teams exist", rules.children_have_teams(before, after))
     checks.guard_rule(
       "a car has a driver, and a match that's on",
       rules.cars_are_real(before, after),
     )
     checks.guard_rule("a passenger plays in the match", rules.passengers_are_players(before, after))
+
+    // The search for clashes counts on this, to know how far back a trip may have begun.
+    are_short = after.matches.all_new_values(before.matches, game => (game.starts, game.ends), ((starts, ends)) => ends <= starts + rows.longest_match)
+    checks.guard_rule("a match lasts no more than a day", are_short)
     proved require if before.has_short_matches() and checks.have_passed() { after.has_short_matches() }
   }
 }
