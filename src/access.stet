@@ -107,6 +107,10 @@ pub fn Parent.child_name(self, db: State, id: Str) -> Text {
 }
 
 pub fn Parent.has_player_in(self, db: State, team_id: Str) -> Bool {
+  claim result == any id: Text {
+    db.children.row((@household_id, id)) is some(child) and child.team_ids.has(team_id)
+  }
+
   @children(db).any(((_, child)) => child.team_ids.has(team_id))
 }
 

@@ -6,7 +6,9 @@ import ./car { Car, Passenger, PickupNote, SeatCount }
 import ./carpool
 import ./matches { Fixture }
 import ./notices
+import ./outings
 import ./requests
+import ./roles { Role }
 import ./rows { Match }
 import ./state { State }
 
@@ -22,6 +24,11 @@ export mutation offer(
   seen: Seen<Fixture>,
   offered: Offer,
 ) {
+  claim succeeds == may_offer(old db, user, old tx.now, seen.value)
+  claim if succeeds and (old db).parents.row(user.id) is some(household_id) {
+    db.cars.row((seen.value.id, household_id)) == Car { seats: offered.seats, note: offered.note }
+  }
+
   (parent, match_id) = (access.parent(db, user), seen.value.id)
   game = open_match(db, user, seen, tx.now)
   if not parent.has_player_in(db, game.team_id) {
@@ -33,7 +40,7 @@ export mutation offer(
     fail calls.invalid("You've already offered seats to this match.")
   }
 
-  if db.cars.all().under(match_id).values().any(other => other.carries(parent.household_id)) {
+  if is_riding(db, parent, match_id) {
     fail calls.invalid("Your child has a seat in another car. Give that back first.")
   }
 
@@ -89,6 +96,16 @@ export mutation take_seat(
   driver_id: Text,
   child_id: Text,
 ) {
+  // It's only refused for a reason that the rules give, and otherwise the child has the seat.
+  claim succeeds == may_take_seat(old db, user, old tx.now, seen.value, driver_id, child_id)
+  claim if succeeds and (old db).parents.row(user.id) is some(household_id) {
+    (old db).cars.row((seen.value.id, driver_id)) is some(was)
+      and db.cars.row((seen.value.id, driver_id)) is some(saved)
+      and saved.seats == was.seats
+      and saved.passengers == was.passengers + [Passenger { household_id, child_id }]
+      and db.cars.differs_only_at(old db.cars, (seen.value.id, driver_id))
+  }
+
   (parent, match_id) = (access.parent(db, user), seen.value.id)
   child = parent.child(db, child_id)
   game = open_match(db, user, seen, tx.now)
@@ -121,6 +138,8 @@ export mutation give_back(
   driver_id: Text,
   child_id: Text,
 ) {
+  claim succeeds == may_give_back(old db, user, old tx.now, match_id, driver_id, child_id)
+
   passenger = Passenger { household_id: access.parent(db, user).household_id, child_id }
   if db.cars.get((match_id, driver_id))?.passengers.has(passenger) != true {
     fail calls.not_found("Your child no longer has that seat.")
@@ -159,4 +178,74 @@ fn is_driving(db: State, parent: Parent, match_id: Str) -> Bool {
   parent.own_car(db, match_id) is not none
 }
 
+fn is_riding(db: State, parent: Parent, match_id: Str) -> Bool {
+  claim result == rides_with_others(db, parent.household_id, match_id)
+
+  db.cars.keys_in(:under(match_id)).any(key => {
+    db.cars.get((match_id, key.1)) is some(other) and other.carries(parent.household_id)
+  })
+}
+
 fn withdrawn() -> calls.CallError { calls.not_found("That offer has been withdrawn.") }
+
+// ## What the claims mean
+
+// The user's household, if they're a parent whom the club has let in.
+pub spec fn household_of(db: State, user: User) -> Text? {
+  if user.role >= Role.member.rank() { db.parents.row(user.id) } else { none }
+}
+
+// The match, if it's on, it isn't yet time to leave, and it's still as the person saw it.
+pub spec fn open_as_seen(db: State, now: Moment, seen: Fixture) -> Match? {
+  game = db.matches.row(seen.id) else return none
+  is_open = not game.is_canceled and now < game.starts - 1m * game.travel_minutes
+  if is_open and seen == matches.fixture_of(db, seen.id, game) { game } else { none }
+}
+
+spec fn may_offer(db: State, user: User, now: Moment, seen: Fixture) -> Bool {
+  household_of(db, user) is some(household_id)
+    and open_as_seen(db, now, seen) is some(game)
+    and (any child_id: Text { outings.plays_in(db, household_id, child_id, game) })
+    and db.households.row(household_id)?.drivers != 0
+    and db.cars.row((seen.id, household_id)) is none
+    and not rides_with_others(db, household_id, seen.id)
+}
+
+spec fn rides_with_others(db: State, household_id: Str, match_id: Str) -> Bool {
+  any driver_id: Text {
+    db.cars.row((match_id, driver_id)) is some(other)
+      and any it in other.passengers { it.household_id == household_id }
+  }
+}
+
+spec fn may_take_seat(
+  db: State,
+  user: User,
+  now: Moment,
+  seen: Fixture,
+  driver_id: Str,
+  child_id: Str,
+) -> Bool {
+  household_of(db, user) is some(household_id)
+    and open_as_seen(db, now, seen) is some(game)
+    and outings.plays_in(db, household_id, child_id, game)
+    and not db.has_seat(seen.id, child_id)
+    and db.cars.row((seen.id, household_id)) is none
+    and db.cars.row((seen.id, driver_id)) is some(offered)
+    and offered.passengers.size < offered.seats
+}
+
+spec fn may_give_back(
+  db: State,
+  user: User,
+  now: Moment,
+  match_id: Str,
+  driver_id: Str,
+  child_id: Str,
+) -> Bool {
+  household_of(db, user) is some(household_id)
+    and db.matches.row(match_id) is some(game)
+    and now < game.ends
+    and db.cars.row((match_id, driver_id)) is some(saved)
+    and saved.passengers.has(Passenger { household_id, child_id })
+}
