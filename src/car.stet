@@ -20,6 +20,8 @@ pub spec fn Car.seats_child(self, child_id: Str) -> Bool {
   any passenger in @passengers { passenger.child_id == child_id }
 }
 
+pub spec fn Car.has_no_child_twice(self) -> Bool { @passengers.all_distinct(it => it.child_id) }
+
 pub fn Car.with_passenger(self, passenger: Passenger) -> Car {
   claim never panics
   claim succeeds == (@passengers.size < @seats)
@@ -34,6 +36,7 @@ pub fn Car.with_passenger(self, passenger: Passenger) -> Car {
 pub fn Car.without(self, passenger: Passenger) -> Car {
   claim never panics
   claim result.seats == @seats and result.note == @note
+  claim if @has_no_child_twice() { result.has_no_child_twice() }
   claim every other: Passenger {
     result.passengers.has(other) == (@passengers.has(other) and other != passenger)
   }

@@ -120,6 +120,7 @@ spec fn has_only_unseated(after: State, before: State, household_id: Str) -> Boo
   every key: (Text, Text) {
     match (before.cars.row(key), after.cars.row(key)) {
       (some(was), some(left)) => (was.seats, was.note) == (left.seats, left.note)
+        and (if was.has_no_child_twice() { left.has_no_child_twice() })
         and (every it in left.passengers { was.passengers.has(it) })
         and (every it in was.passengers {
           left.passengers.has(it) or it.household_id == household_id

@@ -225,3 +225,12 @@ pub fn passengers_are_players(before: State, after: State) -> Bool {
         .all(((match_id, _)) => plays_in(after, passenger, match_id))
     })
 }
+
+// The index of seats only compares one car with another.
+pub fn passengers_are_distinct(before: State, after: State) -> Bool {
+  after.cars.all_new_values(
+    before.cars,
+    offered => offered.passengers.map(it => it.child_id),
+    child_ids => Set.of(child_ids).size == child_ids.size,
+  )
+}

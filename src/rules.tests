@@ -207,6 +207,8 @@ test "a child has one seat to a match" {
   cars = sample_state().cars
   expect cars.has_conflict(("coming", "cy's"), car_with(["bo"]))
   expect not cars.has_conflict(("played", "cy's"), car_with(["bo"]))
+  expect broken_by("bo", db => db.cars.put(anns_car, car_with(["bo", "bo"])))
+    == "a child has one seat in a car"
 }
 
 test "a car has a driver, and a match that's on" {

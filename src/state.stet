@@ -76,6 +76,20 @@ pub spec fn State.has_seat(self, match_id: Str, child_id: Str) -> Bool {
   any driver_id: Text { @rides_with(match_id, child_id, driver_id) }
 }
 
+// No child is in two cars to one match, or twice in one car.
+pub spec fn State.has_single_seats(self) -> Bool {
+  (every key: (Text, Text) {
+    if @cars.row(key) is some(saved) { saved.has_no_child_twice() }
+  })
+    and every key: (Text, Text) {
+      every other: (Text, Text) {
+        if key.0 == other.0 and key.1 != other.1 and @cars.row(key) is some(first) and @cars.row(other) is some(second) {
+          every it in first.passengers { not second.seats_child(it.child_id) }
+        }
+      }
+    }
+}
+
 // The household that drives a child to a match, if they have a ride.
 pub fn State.driver_of(self, match_id: Str, child_id: Str) -> Text? {
   claim (result is not none) == @has_seat(match_id, child_id)
@@ -225,6 +239,11 @@ pub State is saved_state.Stored {
     )
     proved require kept_in_time
 
+    // The index of seats checks this too, on each change and at a start.
+    if not tx.skips_proof {
+      proved require if before.has_single_seats() { after.has_single_seats() }
+    }
+
     tx.guard_rule(
       "a family is told when its child loses a seat",
       rules.lost_seats_are_told(before, after, tx),
@@ -235,6 +254,11 @@ pub State is saved_state.Stored {
 
   // These are also tested on all the saved rows, when a new release starts.
   fn invariants(before: State, after: State, edit checks: saved_state.Checks) {
+    // The search for clashes counts on this, to know how far back a trip may have begun.
+    are_short = after.matches.all_changes(before.matches, (_, _, saved) => { saved is not some(game) or game.ends <= game.starts + rows.longest_match })
+    checks.guard_rule("a match lasts no more than a day", are_short)
+    proved require if before.has_short_matches() and are_short and checks.have_passed() { after.has_short_matches() }
+
     checks.guard_rule("a match's team exists", rules.matches_have_teams(before, after))
     checks.guard_rule("a child's teams exist", rules.children_have_teams(before, after))
     checks.guard_rule(
@@ -242,12 +266,8 @@ pub State is saved_state.Stored {
       rules.cars_are_real(before, after),
     )
     checks.guard_rule("a passenger plays in the match", rules.passengers_are_players(before, after))
-
-    // The search for clashes counts on this, to know how far back a trip may have begun.
-    are_short = after.matches.all_new_values(before.matches, game => (game.starts, game.ends), ((starts, ends)) => ends <= starts + rows.longest_match)
-    checks.guard_rule("a match lasts no more than a day", are_short)
-    proved require if before.has_short_matches() and checks.have_passed() { after.has_short_matches() }
+    checks.guard_rule("a child has one seat in a car", rules.passengers_are_distinct(before, after))
   }
 }
 
-pub proof fn starts_out_valid() { claim State {}.has_short_matches() }
+pub proof fn starts_out_valid() { claim State {}.has_short_matches() and State {}.has_single_seats() }
