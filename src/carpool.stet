@@ -14,6 +14,8 @@ pub table Reason | text: Str {
 pub fn remove_car(edit db: State, match_id: Str, driver_id: Str, reason: Reason, now: Moment) {
   claim db.cars.row((match_id, driver_id)) is none
   claim db.cars.differs_only_at(old db.cars, (match_id, driver_id))
+  claim has_told_passengers(db, old db, (match_id, driver_id), now)
+  claim notices.are_kept(db, old db)
 
   removed = db.cars.get((match_id, driver_id)) else return
   game = db.saved_match(match_id)
@@ -27,7 +29,10 @@ pub fn remove_car(edit db: State, match_id: Str, driver_id: Str, reason: Reason,
     "no longer has a ride to {title}, because {reason.text}.",
     follows_name: true,
   )
-  for passenger in removed.passengers {
+  for done, passenger in removed.passengers {
+    invariant notices.are_kept(db, old db)
+    invariant every it in removed.passengers[..done] { db.notices.row((it.household_id, match_id, it.child_id)) is not none }
+
     notices.tell(edit db, passenger.household_id, match_id, passenger.child_id, lost_seat)
   }
 
@@ -39,11 +44,15 @@ pub fn remove_car(edit db: State, match_id: Str, driver_id: Str, reason: Reason,
 }
 
 pub fn end_rides_to(edit db: State, match_id: Str, reason: Reason, now: Moment) {
+  claim notices.are_kept(db, old db)
+
   _ = db.requests.remove_range(:under(match_id))
   for (_, driver_id) in db.cars.keys_in(:under(match_id)) {
     invariant every key: (Text, Text) {
-      is_same_car(db, old db, key) or (key.0 == match_id and db.cars.row(key) is none)
+      is_same_car(db, old db, key) or (key.0 == match_id and db.cars.row(key) is none and has_told_passengers(db, old db, key, now))
     }
+
+    invariant notices.are_kept(db, old db)
 
     remove_car(edit db, match_id, driver_id, reason, now)
   }
@@ -53,8 +62,10 @@ pub fn end_rides_to(edit db: State, match_id: Str, reason: Reason, now: Moment) 
 pub fn remove_cars_of(edit db: State, driver_id: Str, reason: Reason, now: Moment) {
   for match_id in db.matches_driven_by(driver_id) {
     invariant every key: (Text, Text) {
-      is_same_car(db, old db, key) or (key.1 == driver_id and db.cars.row(key) is none)
+      is_same_car(db, old db, key) or (key.1 == driver_id and db.cars.row(key) is none and has_told_passengers(db, old db, key, now))
     }
+
+    invariant notices.are_kept(db, old db)
 
     if reason is :driver_left and db.saved_match(match_id).phase(now) is :over { continue }
     remove_car(edit db, match_id, driver_id, reason, now)
@@ -77,9 +88,11 @@ pub fn unseat(edit db: State, match_id: Str, driver_id: Str, passenger: Passenge
 // Frees a child's seats, but for those to the teams that they stay in.
 pub fn free_seats(edit db: State, passenger: Passenger, staying_in: [Text], now: Moment) {
   claim has_only_unseated(db, old db, passenger.household_id)
+  claim notices.are_kept(db, old db)
 
   for (match_id, driver_id) in db.cars.all_with_key(it => it.passenger, passenger.child_id).keys() {
     invariant has_only_unseated(db, old db, passenger.household_id)
+    invariant notices.are_kept(db, old db)
 
     if staying_in.has(db.saved_match(match_id).team_id) { continue }
     unseat(edit db, match_id, driver_id, passenger, now)
@@ -89,6 +102,7 @@ pub fn free_seats(edit db: State, passenger: Passenger, staying_in: [Text], now:
 pub fn free_all_seats(edit db: State, household_id: Str, now: Moment) {
   for (_, child_id) in db.children.keys_in(:under(household_id)) {
     invariant has_only_unseated(db, old db, household_id)
+    invariant notices.are_kept(db, old db)
 
     free_seats(edit db, Passenger { household_id, child_id }, [], now)
   }
@@ -113,6 +127,14 @@ pub fn tell_driver(
 
 spec fn is_same_car(after: State, before: State, key: (Text, Text)) -> Bool {
   identical(after.cars.row(key), before.cars.row(key))
+}
+
+// Unless the match is over, each child who was in this car has a notice.
+spec fn has_told_passengers(after: State, before: State, key: (Text, Text), now: Moment) -> Bool {
+  if before.cars.row(key) is some(was) {
+    (before.matches.row(key.0) is some(game) and game.ends <= now)
+      or every it in was.passengers { after.notices.row((it.household_id, key.0, it.child_id)) is not none }
+  }
 }
 
 // Every car is as it was, except that this household's children may have got out.

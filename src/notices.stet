@@ -65,6 +65,15 @@ fn newest_first(listed: [(Text, Text, Notice)]) -> List<(Text, Text, Notice)> {
 
 // A notice that has been replaced since it was read stays. One whose match has only moved doesn't.
 export mutation dismiss(user: User, edit db: State, seen: Seen<ShownNotice>) {
+  // It removes no notice but the one that was seen.
+  claim every key: (Text, Text, Text) {
+    if (old db).notices.row(key) is not none and db.notices.row(key) is none {
+      db.parents.row(user.id) == key.0
+        and key.1 == seen.value.match_id
+        and key.2 == seen.value.topic
+    }
+  }
+
   parent = access.parent(db, user)
   ShownNotice { match_id, topic, day, .. } = seen.value
   notice = parent.open(db.notices.get((parent.household_id, match_id, topic)) else return)
@@ -74,9 +83,23 @@ export mutation dismiss(user: User, edit db: State, seen: Seen<ShownNotice>) {
 }
 
 fn remove(edit db: State, parent: Parent, match_id: Str, topic: Str) {
+  claim every key: (Text, Text, Text) {
+    if key == (parent.household_id, match_id, topic) {
+      db.notices.row(key) is none
+    } else {
+      identical(db.notices.row(key), (old db).notices.row(key))
+        or (db.notices.row(key) is not none and scheduled(db, key.1) is none)
+    }
+  }
+
   // If an earlier release deleted the match, the other notices may get their timing from this one.
   if db.times_of(match_id) is none {
     for (_, other_topic, other) in parent.notices(db).filter(((id, _, _)) => id == match_id) {
+      invariant every key: (Text, Text, Text) {
+        identical(db.notices.row(key), (old db).notices.row(key))
+          or (db.notices.row(key) is not none and key.1 == match_id)
+      }
+
       Timing { day, expires } = timing(db, parent, match_id, other)
       tell(edit db, parent.household_id, match_id, other_topic, Notice { ..other, day, expires })
     }
@@ -127,6 +150,8 @@ pub fn tell(edit db: State, household_id: Str, match_id: Str, topic: Str, notice
 
 // Tells each household that has a child in the match, or drives to it.
 pub fn tell_team(edit db: State, match_id: Str, team_id: Str, notice: Notice) {
+  claim are_kept(db, old db)
+
   playing = db.children.all_with_key(it => it.team, team_id).keys().map(key => key.0)
   driving = db.cars.keys_in(:under(match_id)).map(key => key.1)
   for household_id in playing + driving {
@@ -138,4 +163,20 @@ pub fn tell_team(edit db: State, match_id: Str, team_id: Str, notice: Notice) {
 pub fn title(db: State, game: Match) -> Text {
   day = wording.long_date(club_time.date_of(game.starts))
   "{db.team_name(game.team_id)} against {game.opponent} on {day}"
+}
+
+// ## For the proofs of `State.rules`
+
+// No notice has gone, and one about a child is only replaced if they had a seat to lose.
+pub spec fn are_kept(after: State, before: State) -> Bool {
+  every key: (Text, Text, Text) {
+    if before.notices.row(key) is not none {
+      after.notices.row(key) is not none
+        and (identical(after.notices.row(key), before.notices.row(key))
+          or key.2 == about_match
+          or key.2 == about_own_offer
+          or before.households.row(key.2) is not none
+          or before.has_seat(key.1, key.2))
+    }
+  }
 }

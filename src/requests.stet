@@ -44,6 +44,8 @@ pub fn drop_if_met(edit db: State, parent: Parent, match_id: Str, game: Match) {
 }
 
 pub fn announce_offer(edit db: State, driver_id: Str, match_id: Str, game: Match, now: Moment) {
+  claim notices.are_kept(db, old db)
+
   text = "The {db.household_name(driver_id)} family has offered seats to {notices.title(db, game)}."
   for request in open_for(db, match_id, game) {
     notices.tell(edit db, request.household_id, match_id, driver_id, notices.about(game, now, text))

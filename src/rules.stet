@@ -2,6 +2,7 @@
 // with what it would be after.
 import server/saved_state { Tx }
 import ./car { Passenger }
+import ./notices
 import ./roles { Role }
 import ./state { State }
 
@@ -183,13 +184,77 @@ pub fn lost_seats_are_told(before: State, after: State, tx: Tx) -> Bool {
 
   stay_until_seen and after.cars.all_changes(before.cars, (key, old_car, new_car) => {
     was = old_car else return true
-    new_car is not none
-      or (before.matches.get(key.0) is some(game) and game.ends <= tx.now)
+    if new_car is some(now_offered) {
+      return now_offered.passengers.all(
+        it => was.passengers.has(it) or not after.notices.has((it.household_id, key.0, it.child_id))
+      )
+    }
+
+    (before.matches.get(key.0) is some(game) and game.ends <= tx.now)
       or was.passengers.all(
         it => is_by_parent(before, tx, it.household_id)
           or after.notices.has((it.household_id, key.0, it.child_id))
       )
   })
+}
+
+// It goes when the child gets another seat or is removed, or when a parent dismisses it.
+pub fn lost_ride_notices_stay(before: State, after: State) -> Bool {
+  after.notices.all_changes(before.notices, (key, old_notice, new_notice) => {
+    (household_id, match_id, child_id) = key
+    if old_notice is none or not is_child(before, household_id, child_id) { return true }
+
+    // It's only rewritten for a newer loss, or to time a match that the first release deleted.
+    if new_notice is not none {
+      return before.driver_of(match_id, child_id) is not none or before.times_of(match_id) is none
+    }
+
+    after.driver_of(match_id, child_id) is not none
+      or not after.children.has((household_id, child_id))
+      or is_dismissal(before, after, key)
+  })
+}
+
+// A child's id is never one of the other topics, but a proof can't know that of a new id.
+fn is_child(db: State, household_id: Str, topic: Str) -> Bool {
+  db.children.has((household_id, topic))
+    and topic != notices.about_match
+    and topic != notices.about_own_offer
+    and not db.households.has(topic)
+}
+
+// A dismissal removes one notice, and edits no other table.
+fn is_dismissal(before: State, after: State, dismissed: (Text, Text, Text)) -> Bool {
+  State {
+    names,
+    teams,
+    matches,
+    deleted_matches,
+    households,
+    parents,
+    children,
+    invitations,
+    feeds,
+    cars,
+    requests,
+    notices: saved_notices,
+  } = after
+
+  saved_notices.all_changes(
+    before.notices,
+    (key, _, notice) => notice is not none or key == dismissed,
+  )
+    and names.all_changes(before.names, (_, _, _) => false)
+    and teams.all_changes(before.teams, (_, _, _) => false)
+    and matches.all_changes(before.matches, (_, _, _) => false)
+    and deleted_matches.all_changes(before.deleted_matches, (_, _, _) => false)
+    and households.all_changes(before.households, (_, _, _) => false)
+    and parents.all_changes(before.parents, (_, _, _) => false)
+    and children.all_changes(before.children, (_, _, _) => false)
+    and invitations.all_changes(before.invitations, (_, _, _) => false)
+    and feeds.all_changes(before.feeds, (_, _, _) => false)
+    and cars.all_changes(before.cars, (_, _, _) => false)
+    and requests.all_changes(before.requests, (_, _, _) => false)
 }
 
 // No family counts on a car to a match that's off, or on one from a household that has gone.

@@ -4,6 +4,7 @@ import server/private_rows { Private }
 import server/saved_state
 import ./car { Car }
 import ./carpool
+import ./notices
 import ./rows { Child, Household, Invitation, Match, MatchTimes, Team }
 
 const now = Moment.epoch()
@@ -62,7 +63,10 @@ fn match_at(team_id: Str, starts: Moment) -> Match {
 
 // Returns the rule that this edit breaks, or "" if it's allowed.
 fn broken_by(user_id: Str, role: Role = :member, make_edit: fn(edit State)) -> Text {
-  before = sample_state()
+  broken_from(sample_state(), user_id, role, make_edit)
+}
+
+fn broken_from(before: State, user_id: Str, role: Role, make_edit: fn(edit State)) -> Text {
   var after = copy before, tx = saved_state.fake_tx(user_id, now, role.rank())
   make_edit(edit after)
   saved_state.run_rules(before, after, edit tx)
@@ -195,6 +199,58 @@ test "a family is told when its child loses a seat" {
     == "a family is told when its child loses a seat"
   expect broken_by("ann", db => carpool.remove_car(edit db, "coming", "ann's", :withdrawn, now))
     == ""
+}
+
+test "a notice from an earlier ride can't pass for the news of a later one" {
+  expect broken_by("cy", db => {
+    db.cars.put(anns_car, car_with(["bo", "cy"]))
+    db.notices.put(cys_lost_ride, notice_for_cy("Lost"))
+  }) == "a family is told when its child loses a seat"
+}
+
+const cys_lost_ride: (Text, Text, Text) = ("cy's", "coming", "cy's child")
+const cys_news: (Text, Text, Text) = ("cy's", "coming", "match")
+
+fn notice_for_cy(text: Text) -> Private<rows.Notice> {
+  Private("cy's", notices.about(match_at("girls", now + 5h), now, text))
+}
+
+// Like `broken_by`, once Cy has been told of a lost ride and of a change to the match.
+fn broken_after_loss_by(user_id: Str, make_edit: fn(edit State)) -> Text {
+  var before = sample_state()
+  for key in [cys_lost_ride, cys_news] { before.notices.put(key, notice_for_cy("Earlier")) }
+  broken_from(before, user_id, :member, make_edit)
+}
+
+test "only a household's own parents remove its notices" {
+  expect broken_after_loss_by(each("ann", "kim"), db => db.notices.remove(cys_news))
+    == "a family is told when its child loses a seat"
+}
+
+test "the notice of a lost ride goes with a dismissal, another seat or the child" {
+  expect broken_after_loss_by("cy", db => {
+    db.notices.remove(cys_lost_ride)
+    match each(0..3) {
+      0 => {}
+      1 => db.cars.put(anns_car, car_with(["bo", "cy"]))
+      else => db.children.remove(("cy's", "cy's child"))
+    }
+  }) == ""
+}
+
+test "nothing else that a parent does takes the notice of a lost ride along, or replaces it" {
+  rule = "the notice of a lost ride stays until it's dismissed or out of date"
+  expect broken_after_loss_by("cy", db => db.notices.put(cys_lost_ride, notice_for_cy("Other")))
+    == rule
+  expect broken_after_loss_by("cy", db => {
+    db.notices.remove(cys_lost_ride)
+    match each(0..4) {
+      0 => db.notices.remove(cys_news)
+      1 => db.cars.put(("coming", "cy's"), car_with([]))
+      2 => db.requests.put(("coming", "cy's"), now)
+      else => db.children.put(("cy's", "cy's child"), child_of("cy's", "boys"))
+    }
+  }) == rule
 }
 
 test "a household only asks for itself" {

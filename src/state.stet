@@ -244,10 +244,17 @@ pub State is saved_state.Stored {
       proved require if before.has_single_seats() { after.has_single_seats() }
     }
 
-    tx.guard_rule(
+    kept_told = tx.keeps_rule(
       "a family is told when its child loses a seat",
       rules.lost_seats_are_told(before, after, tx),
     )
+    proved require kept_told
+
+    kept_lost_rides = tx.keeps_rule(
+      "the notice of a lost ride stays until it's dismissed or out of date",
+      rules.lost_ride_notices_stay(before, after),
+    )
+    proved require kept_lost_rides
 
     tx.guard_rule("a household only asks for itself", rules.requests_are_own(before, after, tx))
   }
