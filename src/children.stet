@@ -5,6 +5,7 @@ import server/private_rows { Private }
 import ./access { Parent }
 import ./car { Passenger }
 import ./carpool
+import ./requests
 import ./rows { Child, Name, TeamIds }
 import ./state { State }
 
@@ -57,6 +58,7 @@ export mutation change(
     typed.team_ids,
     tx.now,
   )
+  requests.drop_all_met(edit db, parent)
   typed
 }
 
@@ -70,6 +72,7 @@ export mutation remove(user: User, edit db: State, edit tx: Tx, id: Text) {
     tx.now,
   )
   db.children.remove((parent.household_id, id))
+  requests.drop_all_met(edit db, parent)
 }
 
 fn to_save(db: State, parent: Parent, details: Details) -> Child {

@@ -43,6 +43,13 @@ pub fn drop_if_met(edit db: State, parent: Parent, match_id: Str, game: Match) {
   }
 }
 
+// A request is also met when the children who still needed a seat leave the team.
+pub fn drop_all_met(edit db: State, parent: Parent) {
+  for (match_id, _) in db.requests.all_with_key(it => it.household, parent.household_id).keys() {
+    drop_if_met(edit db, parent, match_id, db.saved_match(match_id))
+  }
+}
+
 pub fn announce_offer(edit db: State, driver_id: Str, match_id: Str, game: Match, now: Moment) {
   claim notices.are_kept(db, old db)
 

@@ -1,5 +1,7 @@
+import calls { Edit }
 import test_tabs { css }
 import server/scenarios { becomes_true, wait }
+import ./children
 import ./club { Family, refusal }
 import ./households
 import ./main { play }
@@ -52,6 +54,24 @@ test "a request counts the children who still need a seat, and ends with its rea
     }
 
     expect asking(day.bakker) == []
+  })
+}
+
+test "a request ends for good when the last child who needed a seat leaves" {
+  play(() => {
+    day = Saturday()
+    (parent, fien) = (day.vries.parent, day.vries.add_child("Fien", [day.club.girls]))
+    parent.send(Server.requests.ask(Seen.of(day.laren)))
+    day.seat_noor()
+    if each(true, false) {
+      parent.send(Server.children.remove(fien))
+    } else {
+      was = children.Details { name: "Fien", team_ids: [day.club.girls] }
+      _ = parent.send(Server.children.change(fien, Edit.of(was, children.Details { name: "Fien" })))
+    }
+
+    parent.send(Server.rides.give_back(day.laren.id, day.bakker.id, day.noor))
+    expect asking(day.bakker) == [] and not week_of(day.vries).matches[0].has_asked
   })
 }
 

@@ -55,7 +55,7 @@ pub fn State.household_name(self, id: Str) -> Text {
 }
 
 pub fn State.saved_match(self, id: Str) -> Match {
-  @matches.get(id) else panic("a match's cars are removed when it's canceled")
+  @matches.get(id) else panic("a match's cars and requests go when it's canceled")
 }
 
 // `State.invariants` makes sure of this.
