@@ -1,108 +1,325 @@
-// Three families and a coach do things in any order. After each step, every family's week is
-// compared with a plain model, which knows nothing of the server's code.
+// Three families and a coach do things in any order. After each step, every family's weeks and lost
+// rides are compared with a plain model, which knows nothing of the server's code.
 import calls { Edit, ExportCall, Seen }
+import time
+import zone { LocalTime }
 import server/scenarios
 import ./children
-import ./club { Club, Family, away, saturday }
+import ./club { Club, Family, away }
+import ./households
 import ./main { play }
 import ./matches { Fixture }
+import ./notices { told }
+import ./requests
 import ./rides { offering, taking }
-import ./week { Week, week_of }
+import ./week { WeekClash, WeekMatch, week_of }
+import ./rows
 
-type Three = Int where 0 <= it <= 2
+with scenarios
+
+// ## When the matches are
+
+// Dutch clocks are `ahead` of UTC until they change at `change`, and then `ahead_after`.
+table Occasion   | monday: Str  | ahead: Duration | change: Str            | ahead_after: Duration {
+  ordinary       | "2027-03-01" | 1h              | "2027-03-28T01:00:00Z" | 2h
+  turn_of_week   | "2027-03-01" | 1h              | "2027-03-28T01:00:00Z" | 2h
+  clocks_forward | "2027-03-22" | 1h              | "2027-03-28T01:00:00Z" | 2h
+  clocks_back    | "2027-10-25" | 2h              | "2027-10-31T01:00:00Z" | 1h
+}
+
+// The times that a match can be moved to, earliest first, with the days counted from `monday`.
+table Occasion.slots(self) -> [(Int, Str); 4] {
+  :ordinary       => [(5, "10:00-11:00"), (5, "11:00-12:00"), (5, "12:00-13:00"), (6, "10:00-11:00")]
+  :turn_of_week   => [(6, "22:00-23:00"), (6, "22:45-23:45"), (7, "00:00-01:00"), (7, "00:45-01:45")]
+  :clocks_forward => [(5, "22:45-23:45"), (6, "00:30-01:30"), (6, "01:45-03:15"), (6, "03:30-04:30")]
+  :clocks_back    => [(5, "22:45-23:45"), (6, "00:45-02:15"), (6, "02:30-03:00"), (6, "03:15-04:15")]
+}
+
+const travel_minutes: [rows.TravelMinutes; 4] = [0, 15, 30, 60]
+
+fn utc(text: Str) -> Moment { time.parse(text) else panic("not a time") }
+
+fn Occasion.date(self, day: Int) -> Text { "{time.date(utc("{@monday}T00:00:00Z") + 24h * day)}" }
+
+// A time that the clocks show twice means the earlier.
+fn Occasion.instant(self, day: Int, shown: Str) -> Moment {
+  on_clock = utc("{@date(day)}T{shown}:00Z")
+  if on_clock - @ahead < utc(@change) { on_clock - @ahead } else { on_clock - @ahead_after }
+}
+
+fn Occasion.local(self, at: Moment) -> LocalTime {
+  on_clock = at + if at < utc(@change) { @ahead } else { @ahead_after }
+  LocalTime { date: time.date(on_clock), time: time.time_of_day(on_clock) }
+}
+
+// ## The model
+
 type Two = Int where 0 <= it <= 1
+type Three = Int where 0 <= it <= 2
+type Four = Int where 0 <= it <= 3
 
-// Each team has one match. Each family starts with one child in each team.
+// Each team has one match. Each family has a child for each team, and one more, their sibling, who
+// starts in the first two teams. In a step, child 0 is the team's own and child 1 is the sibling.
 type Step =
   | offer(family: Three, team: Three, extra_seats: Two)
   | withdraw(family: Three, team: Three)
-  | take_seat(family: Three, team: Three, driver: Three)
-  | give_back(family: Three, team: Three, driver: Three)
-  | switch_team(family: Three, team: Three)  // The child leaves their team, or joins it again.
-  | move(team: Three, hours_later: Three, quarters_of_travel: Three)
+  | take_seat(family: Three, team: Three, child: Two, driver: Three)
+  | give_back(family: Three, team: Three, child: Two, driver: Three)
+  | ask(family: Three, team: Three)
+  | stop_asking(family: Three, team: Three)
+  | switch_team(family: Three, team: Three, child: Two)  // The child leaves the team, or joins it.
+  | set_drivers(family: Three, drivers: Three)
+  | move(team: Three, slot: Four, travel: Four)
   | switch_match(team: Three)  // The match is canceled, or put back on.
 
 type Steps = List<Step> where it.size <= 40
 
+data Place { plays: Bool, driver: Int? = none, has_lost_ride: Bool = false }
+
 // What one family does about one team's match. `seats` is 0 if it offers none.
-data Plan { plays: Bool = true, seats: Int = 0, driver: Int? = none }
+data Plan { places: List<Place>, seats: Int = 0, is_asking: Bool = false }
 
-// Times are in quarters of an hour since midnight.
-data Slot { starts: Int, travel: Int = 0, is_on: Bool = true }
+fn Plan.on_foot(self) -> Int { @places.count(it => it.plays and it.driver is none) }
 
-data Model { plans: List<List<Plan>>, slots: List<Slot> }
-
-const drivers: [Int; 3] = [1, 1, 2]
-
-fn Model.seats_left(self, team: Int, driver: Int) -> Int {
-  @plans[team][driver].seats - @plans[team].count(plan => plan.driver == driver)
+fn Plan.seats_needed(self) -> Int {
+  if @seats > 0 { 0 } else { @on_foot() }
 }
 
-fn Model.end_offer(edit self, team: Int, driver: Int) {
-  @plans[team][driver].seats = 0
-  for edit plan in @plans[team] {
-    if plan.driver == driver { plan.driver = none }
+// `plans` are by family.
+data Game { slot: Int, travel: Int = 0, is_on: Bool = true, plans: List<Plan> }
+
+fn Game.seats_left(self, driver: Int) -> Int {
+  @plans[driver].seats - @plans.sum(plan => plan.places.count(it => it.driver == driver))
+}
+
+fn Game.end_offer(edit self, driver: Int) {
+  @plans[driver].seats = 0
+  for edit plan in @plans {
+    for edit place in plan.places {
+      if place.driver == driver { place = Place { plays: true, has_lost_ride: true } }
+    }
   }
+}
+
+fn Game.end_rides(edit self) {
+  for family in 0..3 {
+    @end_offer(family)
+    @plans[family].is_asking = false
+  }
+}
+
+data Model { occasion: Occasion, games: List<Game>, drivers: List<rows.DriverCount> = [1, 1, 2] }
+
+fn Model.new(occasion: Occasion) -> Model {
+  games = List.filled_by(3, team => {
+    plan = Plan { places: [Place { plays: true }, Place { plays: team < 2 }] }
+    Game { slot: if occasion is :ordinary { 0 } else { team + 1 }, plans: List.filled(3, plan) }
+  })
+
+  Model { occasion, games }
 }
 
 // Returns whether the step should be accepted.
 fn Model.apply(edit self, step: Step) -> Bool {
   match step {
     :offer(family, team, extra_seats) => {
-      if not @slots[team].is_on or @plans[team][family] != (Plan {}) { return false }
-      @plans[team][family].seats = 1 + extra_seats
+      plan = copy @games[team].plans[family]
+      if plan.seats > 0 or plan.on_foot() == 0 or plan.places.any(it => it.driver is not none) {
+        return false
+      }
+
+      if not @games[team].is_on or @drivers[family] == 0 { return false }
+      @games[team].plans[family].seats = 1 + extra_seats
     }
     :withdraw(family, team) => {
-      if @plans[team][family].seats == 0 { return false }
-      @end_offer(team, family)
+      if @games[team].plans[family].seats == 0 { return false }
+      @games[team].end_offer(family)
     }
-    :take_seat(family, team, driver) => {
-      if @plans[team][family] != (Plan {}) or @seats_left(team, driver) == 0 { return false }
-      @plans[team][family].driver = driver
+    :take_seat(family, team, child, driver) => {
+      plan = copy @games[team].plans[family]
+      if not plan.places[child].plays or plan.places[child].driver is not none { return false }
+      if plan.seats > 0 or @games[team].seats_left(driver) == 0 { return false }
+      @games[team].plans[family].places[child] = Place { plays: true, driver }
     }
-    :give_back(family, team, driver) => {
-      if @plans[team][family].driver != driver { return false }
-      @plans[team][family].driver = none
+    :give_back(family, team, child, driver) => {
+      edit place = @games[team].plans[family].places[child]
+      if place.driver != driver { return false }
+      place.driver = none
     }
-    :switch_team(family, team) => {
-      @plans[team][family].plays = not @plans[team][family].plays
-      @plans[team][family].driver = none
+    :ask(family, team) => {
+      if not @games[team].is_on or @games[team].plans[family].seats_needed() == 0 { return false }
+      @games[team].plans[family].is_asking = true
     }
-    :move(team, hours_later, travel) => {
-      if not @slots[team].is_on { return false }
-      @slots[team] = Slot { starts: 40 + 4 * hours_later, travel }
+    :stop_asking(family, team) => @games[team].plans[family].is_asking = false
+    :switch_team(family, team, child) => {
+      edit place = @games[team].plans[family].places[child]
+      place = Place { plays: not place.plays, has_lost_ride: place.has_lost_ride }
+    }
+    :set_drivers(family, drivers) => @drivers[family] = drivers
+    :move(team, slot, travel) => {
+      slots = @occasion.slots()
+      edit game = @games[team]
+      if not game.is_on { return false }
+      if slots[slot].0 != slots[game.slot].0 { game.end_rides() }
+      game.slot = slot
+      game.travel = travel_minutes[travel]
     }
     :switch_match(team) => {
-      @slots[team].is_on = not @slots[team].is_on
-      for driver in 0..3 { @end_offer(team, driver) }
+      @games[team].is_on = not @games[team].is_on
+      @games[team].end_rides()
+    }
+  }
+
+  for edit game in @games {
+    for edit plan in game.plans {
+      if plan.seats_needed() == 0 { plan.is_asking = false }
     }
   }
 
   true
 }
 
-fn Model.is_short(self, family: Int, quarter: Int) -> Bool {
-  trips = [0, 1, 2].count(team => {
-    (plan, slot) = (@plans[team][family], @slots[team])
-    drives = plan.seats > 0 or (plan.plays and plan.driver is none)
-    slot.is_on and drives and slot.starts - slot.travel <= quarter < slot.starts + 4 + slot.travel
-  })
+// ## What a family should see
 
-  trips > drivers[family]
+const team_names: [Str; 3] = ["MO12-1", "JO10-2", "MO16-3"]
+
+fn child_name(team: Int, child: Int) -> Text {
+  if child == 0 { "Child{team}" } else { "Sibling" }
+}
+
+data SeenClash { from: LocalTime, until: LocalTime, needed: Int, teams: List<Text> }
+
+data SeenMatch {
+  team: Text,
+  players: List<(Text, Text?)>,  // each with the family that drives them
+  needs_driver: Bool,
+  open_cars: List<(Text, Int)>,
+  own_car: (Int, Int)?,  // its seats and its riders
+  requests: List<(Text, Int)>,
+  has_asked: Bool,
+}
+
+fn Model.week_of(self, team: Int) -> Int { @occasion.slots()[@games[team].slot].0 / 7 }
+
+// The start and end of each trip that the family has to make, with its team.
+fn Model.trips(self, family: Int) -> List<(Int, Moment, Moment)> {
+  [0, 1, 2].filter(team => @needs_driver(family, team)).map(team => {
+    game = @games[team]
+    (day, hours) = @occasion.slots()[game.slot]
+    (starts, ends) = (@occasion.instant(day, hours[..5]), @occasion.instant(day, hours[6..]))
+    (team, starts - 1m * game.travel, ends + 1m * game.travel)
+  })
+}
+
+fn Model.needs_driver(self, family: Int, team: Int) -> Bool {
+  plan = @games[team].plans[family]
+  @games[team].is_on and (plan.seats > 0 or plan.on_foot() > 0)
+}
+
+// This goes through the weekend a quarter of an hour at a time.
+fn Model.clashes(self, family: Int, week: Int) -> List<SeenClash> {
+  (trips, saturday) = (@trips(family), @occasion.instant(5, "00:00"))
+  var found = List<SeenClash>(), from = saturday, needed = 0, teams = List<Int>()
+  for quarter in 0..3 * 96 {
+    at = saturday + 15m * quarter
+    out = trips.filter(trip => trip.1 <= at < trip.2).map(trip => trip.0)
+    if out.size > @drivers[family] {
+      needed = max(needed, out.size)
+      teams.extend(out.filter(team => not teams.has(team)))
+      continue
+    }
+
+    if teams.any(team => @week_of(team) == week) {
+      found.push(SeenClash {
+        from: @occasion.local(from),
+        until: @occasion.local(at),
+        needed,
+        teams: teams.map(team => Text(team_names[team])).sorted(),
+      })
+    }
+
+    from = at + 15m
+    needed = 0
+    teams.clear()
+  }
+
+  found
+}
+
+fn Model.matches(self, family: Int, week: Int) -> List<SeenMatch> {
+  var found = List<SeenMatch>()
+  for team, game in @games {
+    plan = game.plans[family]
+    if @week_of(team) != week or not (plan.seats > 0 or plan.places.any(it => it.plays)) {
+      continue
+    }
+
+    others = [0, 1, 2].filter(other => other != family)
+    found.push(SeenMatch {
+      team: team_names[team],
+      players: [0, 1]
+        .filter(child => plan.places[child].plays)
+        .map(child => (child_name(team, child), plan.places[child].driver.map(it => "F{it}"))),
+      needs_driver: @needs_driver(family, team),
+      open_cars: others
+        .filter(other => plan.on_foot() > 0 and game.seats_left(other) > 0)
+        .map(other => ("F{other}", game.seats_left(other))),
+      own_car: if plan.seats > 0 {
+        (plan.seats, plan.seats - game.seats_left(family))
+      } else {
+        none
+      },
+      requests: others
+        .filter(other => game.plans[other].is_asking)
+        .map(other => ("F{other}", game.plans[other].seats_needed())),
+      has_asked: plan.is_asking,
+    })
+  }
+
+  found.sorted_by(it => it.team[..])
+}
+
+fn Model.lost_rides(self, family: Int) -> List<Text> {
+  var found = List<Text>()
+  for team, game in @games {
+    for child, place in game.plans[family].places {
+      if place.has_lost_ride {
+        found.push("{child_name(team, child)} no longer has a ride to {team_names[team]}")
+      }
+    }
+  }
+
+  found.sorted()
 }
 
 // ## The real club
 
+// `child_ids` are by family, and then by team, with the sibling last.
 data Real { club: Club, families: List<Family>, child_ids: List<List<Text>>, games: List<Fixture> }
 
-fn Real.new() -> Real {
+fn Real.new(model: Model) -> Real {
   club = Club()
   teams = [club.girls, club.boys, club.juniors]
-  families = List.filled_by(3, i => Family("F{i}", drivers: drivers[i]))
-  child_ids = teams.map(team_id => families.map(family => family.add_child("Child", [team_id])))
-  games =
-    teams.map(team_id => club.post(team_id, away("Laren", saturday, "10:00-11:00", travel: 0)))
+  families = List.filled_by(3, i => Family("F{i}", drivers: model.drivers[i]))
+  child_ids = families.map(family => {
+    List.filled_by(3, team => family.add_child(child_name(team, 0), [teams[team]]))
+      + [family.add_child("Sibling", [club.girls, club.boys])]
+  })
+
+  games = List.filled_by(
+    3,
+    team => club.post(teams[team], details(model.occasion, model.games[team].slot, 0)),
+  )
   Real { club, families, child_ids, games }
+}
+
+fn details(occasion: Occasion, slot: Int, travel: Int) -> matches.Details {
+  (day, hours) = occasion.slots()[slot]
+  away("Laren", occasion.date(day), hours, travel: travel_minutes[travel])
+}
+
+fn Real.child_id(self, family: Int, team: Int, child: Int) -> Text {
+  @child_ids[family][if child == 0 { team } else { 3 }]
 }
 
 // Fails if the server refuses. `model` is as it was before the step.
@@ -110,75 +327,84 @@ fn Real.apply(edit self, step: Step, model: Model) {
   match step {
     :offer(family, team, extra_seats) => @send(family, offering(@games[team], 1 + extra_seats))
     :withdraw(family, team) => {
-      shown = week_of(@families[family]).matches.first_where(it => it.fixture.id == @games[team].id)
+      shown = week_of(@families[family], "{@games[team].details.date}").matches
+        .first_where(it => it.fixture.id == @games[team].id)
       riders = (shown?.own_car?.riders else []).map(rider => rider.child_id)
       @send(family, Server.rides.withdraw(@games[team].id, Seen.of(riders)))
     }
-    :take_seat(family, team, driver) =>
-      @send(family, taking(@games[team], @families[driver], @child_ids[team][family]))
-    :give_back(family, team, driver) => @send(
+    :take_seat(family, team, child, driver) =>
+      @send(family, taking(@games[team], @families[driver], @child_id(family, team, child)))
+    :give_back(family, team, child, driver) => @send(
       family,
-      Server.rides.give_back(@games[team].id, @families[driver].id, @child_ids[team][family]),
+      Server.rides.give_back(@games[team].id, @families[driver].id, @child_id(family, team, child)),
     )
-    :switch_team(family, team) => {
-      inside = children.Details { name: "Child", team_ids: [@games[team].team_id] }
-      outside = children.Details { name: "Child" }
-      change = if model.plans[team][family].plays {
-        Edit.of(inside, outside)
-      } else {
-        Edit.of(outside, inside)
-      }
-
-      _ = @families[family].parent.send(Server.children.change(@child_ids[team][family], change))
+    :ask(family, team) => @send(family, Server.requests.ask(Seen.of(@games[team])))
+    :stop_asking(family, team) => @send(family, Server.requests.stop_asking(@games[team].id))
+    :switch_team(family, team, child) => {
+      (id, team_id) = (@child_id(family, team, child), @games[team].team_id)
+      was = @household(family).children.first_where(it => it.id == id)?.details else panic("listed")
+      others = was.team_ids.filter(it => it != team_id)
+      team_ids = if was.team_ids.has(team_id) { others } else { others + [team_id] }
+      change = Edit.of(was, children.Details { ..was, team_ids })
+      _ = @families[family].parent.send(Server.children.change(id, change))
     }
-    :move(team, later, travel) => {
-      details = away("Laren", saturday, "{10 + later}:00-{11 + later}:00", travel: 15 * travel)
-      @games[team] = @club.change(@games[team], details)
+    :set_drivers(family, drivers) => {
+      was = @household(family).details
+      change = Edit.of(was, households.Details { ..was, drivers })
+      _ = @families[family].parent.send(Server.households.change(change))
     }
-    :switch_match(team) => @games[team] = @club.set_canceled(@games[team], model.slots[team].is_on)
+    :move(team, slot, travel) =>
+      @games[team] = @club.change(@games[team], details(model.occasion, slot, travel))
+    :switch_match(team) => @games[team] = @club.set_canceled(@games[team], model.games[team].is_on)
   }
 }
 
 fn Real.send(self, family: Int, call: ExportCall<()>) { @families[family].parent.send(call) }
 
-fn Real.check_week(self, family: Int, model: Model) {
-  shown = week_of(@families[family])
-  for quarter in 36..56 {
-    expect is_in_clash(shown, quarter) == model.is_short(family, quarter)
-  }
+fn Real.household(self, family: Int) -> households.ShownHousehold {
+  @families[family].parent.send(Server.households.mine()) else panic("they have one")
+}
 
-  for team, plans in model.plans {
-    game = shown.matches.first_where(it => it.fixture.id == @games[team].id)
-    plan = plans[family]
-    expect (game is not none) == (plan.plays or plan.seats > 0)
+fn SeenClash.new(shown: WeekClash) -> SeenClash {
+  teams = shown.trips.map(trip => trip.fixture.team_name).sorted()
+  SeenClash { from: shown.from, until: shown.until, needed: shown.needed, teams }
+}
 
-    could_ride = [0, 1, 2].filter(
-      it => it != family and plan.plays and plan.driver is none and model.seats_left(team, it) > 0
-    )
-    suggested = (game?.open_cars else []).map(open => "{open.family} {open.seats_left}")
-    expect suggested == could_ride.map(it => "F{it} {model.seats_left(team, it)}")
+fn SeenMatch.new(shown: WeekMatch) -> SeenMatch {
+  SeenMatch {
+    team: shown.fixture.team_name,
+    players: shown.players.map(it => (it.name, it.ride?.family)),
+    needs_driver: shown.needs_driver,
+    open_cars: shown.open_cars.map(it => (it.family, it.seats_left)),
+    own_car: shown.own_car.map(it => (Int(it.offer.seats), Int(it.riders.size))),
+    requests: shown.requests.map(it => (it.family, it.seats)),
+    has_asked: shown.has_asked,
   }
 }
 
-fn is_in_clash(shown: Week, quarter: Int) -> Bool {
-  at = quarter * 900_000
-  shown.clashes.any(
-    it => it.from.time.ms_since_midnight() <= at < it.until.time.ms_since_midnight()
-  )
+fn Real.check(self, family: Int, model: Model) {
+  for week in 0..(if model.occasion is :turn_of_week { 2 } else { 1 }) {
+    shown = week_of(@families[family], model.occasion.date(7 * week))
+    expect shown.clashes.map(it => SeenClash(it)) == model.clashes(family, week)
+    expect shown.clashes_next_week == model.clashes(family, week + 1).size
+    expect shown.matches.map(it => SeenMatch(it)).sorted_by(it => it.team[..])
+      == model.matches(family, week)
+  }
+
+  lost_rides = told(@families[family]).filter(text => text.contains("no longer has a ride"))
+  expect lost_rides.map(text => Text(text.cut_text(" against").0)).sorted()
+    == model.lost_rides(family)
 }
 
-test "whatever is done, each family's clashes and seats agree with the model" (steps: Steps)
-    with scenarios {
-  set_time_limit(5m)
+// These let a short run reach the interesting cases.
+const opening: List<Step> = [
+  :offer(0, 0, 0), :offer(1, 1, 1), :offer(2, 2, 0), :ask(0, 1), :ask(2, 0), :take_seat(0, 1, 0, 1),
+]
+
+fn play_weekend(occasion: Occasion, steps: [Step]) {
   play(() => {
-    var real = Real()
-    var model = Model {
-      plans: List.filled(3, List.filled(3, Plan {})),
-      slots: List.filled(3, Slot { starts: 40 }),
-    }
-
-    // Some offers to begin with let a short run reach the interesting cases.
-    opening: List<Step> = [:offer(0, 0, 0), :offer(1, 1, 1), :offer(2, 2, 0), :take_seat(0, 1, 1)]
+    var model = Model(occasion)
+    var real = Real(model)
     for step in opening + steps {
       before = copy model
       if model.apply(step) {
@@ -187,7 +413,27 @@ test "whatever is done, each family's clashes and seats agree with the model" (s
         expect real.apply(step, before) fails e and e.kind is :invalid | :not_found | :forbidden
       }
 
-      for family in 0..3 { real.check_week(family, model) }
+      for family in 0..3 { real.check(family, model) }
     }
   })
+}
+
+test "whatever is done, each family's clashes and seats agree with the model" (steps: Steps) {
+  set_time_limit(5m)
+  play_weekend(:ordinary, steps)
+}
+
+test "they agree at the turn of a week" (steps: Steps) {
+  set_time_limit(5m)
+  play_weekend(:turn_of_week, steps)
+}
+
+test "they agree in the night that the clocks go forward" (steps: Steps) {
+  set_time_limit(5m)
+  play_weekend(:clocks_forward, steps)
+}
+
+test "they agree in the night that the clocks go back" (steps: Steps) {
+  set_time_limit(5m)
+  play_weekend(:clocks_back, steps)
 }
