@@ -14,8 +14,8 @@ import ./parents { invitation_from }
 import ./people { invited }
 import ./requests
 import ./rides { Offer, Saturday, offering, taking }
-import ./rows { Name }
-import ./teams { appoint }
+import ./rows { CoachIds, Name }
+import ./teams
 
 // This fails if a family can see or change what's another's, or use what's only for staff.
 test "each route keeps users apart" with scenarios {
@@ -33,8 +33,17 @@ test "each route keeps users apart" with scenarios {
     :shared_input("GET /calendar/:secret", "secret"),
 
     // A team can't play twice at once, so this test's repeats of a post fail, and it then gives up
-    // on rides too. Who may post is proved in `State.rules`, and tested in matches.tests.
+    // on rides too. The next test has it.
     :untested("POST /_calls/matches/post"),
+  ])
+}
+
+test "only a team's own coaches and staff can post its matches" with scenarios {
+  set_time_limit(5m)
+  access_test.run(play, set_up_coach, [
+    :shared("/_calls/teams/list"),
+    :shared("/_calls/matches/schedule"),
+    :untested("/* except /_calls/matches/post /_calls/matches/schedule /_calls/teams/list"),
   ])
 }
 
@@ -126,8 +135,12 @@ fn set_up_users(name: Str) -> Customer {
   expect signed_out.post("/_calls/sign_out", "").status() == 204
   ((clerk, _), (leaver, leaver_id)) =
     (invited("clerk-{name}", :staff), invited("left-{name}", :staff))
-  (family, neighbors) = (started_twice(name), Family("near-{name}"))
-  set_up_links(name, family, leaver)
+
+  // Everyone is invited first, so that they can try the calls that only work once.
+  (parent, neighbor, guest) = (invited(name), invited("near-{name}"), invited("guest-{name}"))
+  family = started_twice(parent, name)
+  neighbors = Family.started_by(neighbor, households.Details { name: "near-{name}" })
+  set_up_links(family, guest, leaver)
   set_up_rides(name, admin, family, neighbors)
   Customer {
     people: [family.parent, neighbors.parent],
@@ -145,18 +158,13 @@ fn set_up_users(name: Str) -> Customer {
   }
 }
 
-fn started_twice(name: Name) -> Family {
-  first = Family(name)
-  first.parent.send(Server.households.delete())
-  first.parent.send(Server.households.start(households.Details { name }))
-  Family {
-    ..first,
-    id: (first.parent.send(Server.households.mine()) else panic("it was started")).id,
-  }
+fn started_twice(invitee: (TestClient, Text), name: Name) -> Family {
+  Family.started_by(invitee, households.Details { name }).parent.send(Server.households.delete())
+  Family.started_by(invitee, households.Details { name })
 }
 
-fn set_up_links(name: Str, family: Family, second_parent: TestClient) {
-  (guest, guest_id) = invited("guest-{name}")
+fn set_up_links(family: Family, invitee: (TestClient, Text), second_parent: TestClient) {
+  (guest, guest_id) = invitee
   guest.send(Server.parents.accept(invitation_from(family.parent)))
   family.parent.send(Server.parents.remove(guest_id))
   second_parent.send(Server.parents.accept(invitation_from(family.parent)))
@@ -166,10 +174,13 @@ fn set_up_links(name: Str, family: Family, second_parent: TestClient) {
 
 // The family coaches a team of its own, and shares rides to that with the neighbors.
 fn set_up_rides(name: Name, admin: TestClient, family: Family, neighbors: Family) {
-  team_id = admin.send(Server.teams.add(name))
-  _ = admin.send(appoint(team_id, name, family.parent_id))
-  own_club = Club { admin, coach: family.parent, girls: team_id, boys: team_id, juniors: team_id }
-  (child_id, next_door) = (family.add_child(name, [team_id]), neighbors.add_child(name, [team_id]))
+  own_club = club_coached_by(name, admin, family.parent, [family.parent_id, neighbors.parent_id])
+  team_id = copy own_club.girls
+  (child_id, next_door) =
+    (family.add_child(name, [team_id, own_club.boys]), neighbors.add_child(name, [team_id]))
+  was = children.Details { name, team_ids: [team_id] }
+  in_both = children.Details { name, team_ids: [team_id, own_club.boys] }
+  _ = neighbors.parent.send(Server.children.change(next_door, Edit.of(was, in_both)))
 
   first = own_club.post(team_id, away(name, saturday, "10:00-11:00"))
   family.parent.send(Server.requests.ask(Seen.of(first)))
@@ -187,4 +198,27 @@ fn set_up_rides(name: Name, admin: TestClient, family: Family, neighbors: Family
   neighbors.parent.send(taking(second, family, next_door))
   _ = own_club.post(team_id, away(name, saturday, "15:00-16:00"))
   _ = own_club.set_canceled(own_club.post(team_id, away(name, sunday, "10:00-11:00")), true)
+}
+
+// The match is canceled, so that the team is free when the test posts it again.
+fn set_up_coach(name: Str) -> Customer {
+  (admin, newcomer) = (signed_in("admin"), joined("new-{name}"))
+  (coach, coach_id) = invited(name)
+  club = club_coached_by(name, admin, coach, [coach_id])
+  _ = club.set_canceled(club.post(club.girls, away("HC {name}", saturday, "10:00-11:00")), true)
+  parent = Family("near-{name}")
+  _ = parent.add_child(name, [club.girls])
+  Customer {
+    people: [coach],
+    staff: [copy admin],
+    refused: [(newcomer, "/_calls/matches/post"), (parent.parent, "/_calls/matches/post")],
+  }
+}
+
+// Its `girls` have these coaches, and its `boys` and `juniors` are one team with none.
+fn club_coached_by(name: Name, admin: TestClient, coach: TestClient, coach_ids: CoachIds) -> Club {
+  (girls, boys) = (admin.send(Server.teams.add(name)), admin.send(Server.teams.add("{name} 2")))
+  was = teams.Settings { name, coach_ids: [] }
+  _ = admin.send(Server.teams.change(girls, Edit.of(was, teams.Settings { name, coach_ids })))
+  Club { admin, coach, girls, boys, juniors: boys }
 }

@@ -81,8 +81,12 @@ fn Club.fixture(self, team_id: Str, id: Str) -> Fixture {
 pub data Family { id: Text, parent: TestClient, parent_id: Text }
 
 pub fn Family.new(name: Name, drivers: DriverCount = 1, phone: Phone = "") -> Family {
-  (parent, parent_id) = invited(name)
-  parent.send(Server.households.start(households.Details { name, drivers, phone }))
+  Family.started_by(invited(name), households.Details { name, drivers, phone })
+}
+
+pub fn Family.started_by(invitee: (TestClient, Text), details: households.Details) -> Family {
+  (parent, parent_id) = invitee
+  parent.send(Server.households.start(details))
   id = (parent.send(Server.households.mine()) else panic("it was just started")).id
   Family { id, parent, parent_id }
 }
