@@ -31,7 +31,9 @@ pub fn remove_car(edit db: State, match_id: Str, driver_id: Str, reason: Reason,
   )
   for done, passenger in removed.passengers {
     invariant notices.are_kept(db, old db)
-    invariant every it in removed.passengers[..done] { db.notices.row((it.household_id, match_id, it.child_id)) is not none }
+    invariant every it in removed.passengers[..done] {
+      db.notices.row((it.household_id, match_id, it.child_id)) is not none
+    }
 
     notices.tell(edit db, passenger.household_id, match_id, passenger.child_id, lost_seat)
   }
@@ -49,7 +51,10 @@ pub fn end_rides_to(edit db: State, match_id: Str, reason: Reason, now: Moment) 
   _ = db.requests.remove_range(:under(match_id))
   for (_, driver_id) in db.cars.keys_in(:under(match_id)) {
     invariant every key: (Text, Text) {
-      is_same_car(db, old db, key) or (key.0 == match_id and db.cars.row(key) is none and has_told_passengers(db, old db, key, now))
+      is_same_car(db, old db, key)
+        or (key.0 == match_id
+          and db.cars.row(key) is none
+          and has_told_passengers(db, old db, key, now))
     }
 
     invariant notices.are_kept(db, old db)
@@ -62,7 +67,10 @@ pub fn end_rides_to(edit db: State, match_id: Str, reason: Reason, now: Moment) 
 pub fn remove_cars_of(edit db: State, driver_id: Str, reason: Reason, now: Moment) {
   for match_id in db.matches_driven_by(driver_id) {
     invariant every key: (Text, Text) {
-      is_same_car(db, old db, key) or (key.1 == driver_id and db.cars.row(key) is none and has_told_passengers(db, old db, key, now))
+      is_same_car(db, old db, key)
+        or (key.1 == driver_id
+          and db.cars.row(key) is none
+          and has_told_passengers(db, old db, key, now))
     }
 
     invariant notices.are_kept(db, old db)
@@ -132,8 +140,9 @@ spec fn is_same_car(after: State, before: State, key: (Text, Text)) -> Bool {
 // Unless the match is over, each child who was in this car has a notice.
 spec fn has_told_passengers(after: State, before: State, key: (Text, Text), now: Moment) -> Bool {
   if before.cars.row(key) is some(was) {
-    (before.matches.row(key.0) is some(game) and game.ends <= now)
-      or every it in was.passengers { after.notices.row((it.household_id, key.0, it.child_id)) is not none }
+    (before.matches.row(key.0) is some(game) and game.ends <= now) or every it in was.passengers {
+      after.notices.row((it.household_id, key.0, it.child_id)) is not none
+    }
   }
 }
 

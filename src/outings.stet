@@ -14,9 +14,14 @@ pub fn between(db: State, parent: Parent, from: Moment, until: Moment) -> List<O
   for match_id, game in games {
     invariant found.all_distinct(outing => outing.match_id)
     invariant every outing in found {
-      is_as_saved(outing, db, parent.household_id) and from <= outing.game.starts < until and not _rest.has(outing.match_id)
+      is_as_saved(outing, db, parent.household_id)
+        and from <= outing.game.starts < until
+        and not _rest.has(outing.match_id)
     }
-    invariant every id, _ in games { _rest.has(id) or any outing in found { outing.match_id == id } }
+
+    invariant every id, _ in games {
+      _rest.has(id) or any outing in found { outing.match_id == id }
+    }
 
     found.push(Outing {
       match_id,
@@ -45,11 +50,15 @@ fn matches_between(
 ) -> Map<Text, Match> {
   proved require db.lists_children(parent.household_id, children)
   claim every id, game in result {
-    db.matches.row(id) == game and from <= game.starts < until and is_theirs(db, parent.household_id, id, game)
+    db.matches.row(id) == game
+      and from <= game.starts < until
+      and is_theirs(db, parent.household_id, id, game)
   }
 
   claim every id: Text {
-    if db.matches.row(id) is some(game) and from <= game.starts < until and is_theirs(db, parent.household_id, id, game) {
+    if db.matches.row(id) is some(game)
+        and from <= game.starts < until
+        and is_theirs(db, parent.household_id, id, game) {
       result.has(id)
     }
   }
@@ -58,7 +67,11 @@ fn matches_between(
   team_ids = children.flat_map(((_, child)) => child.team_ids)
   for done, team_id in team_ids {
     invariant every id: Text {
-      if db.matches.row(id) is some(game) and from <= game.starts < until and team_ids[..done].has(game.team_id) { games.has(id) }
+      if db.matches.row(id) is some(game)
+          and from <= game.starts < until
+          and team_ids[..done].has(game.team_id) {
+        games.has(id)
+      }
     }
 
     for (match_id, game) in db.matches_between(team_id, from, until) { games[match_id] = game }
@@ -68,7 +81,11 @@ fn matches_between(
   driven = db.matches_driven_by(parent.household_id)
   for done, match_id in driven {
     invariant every id: Text {
-      if db.matches.row(id) is some(game) and from <= game.starts < until and (team_ids.has(game.team_id) or driven[..done].has(id)) { games.has(id) }
+      if db.matches.row(id) is some(game)
+          and from <= game.starts < until
+          and (team_ids.has(game.team_id) or driven[..done].has(id)) {
+        games.has(id)
+      }
     }
 
     game = db.saved_match(match_id)
@@ -78,16 +95,20 @@ fn matches_between(
   games
 }
 
-fn players_in(db: State, parent: Parent, children: [(Text, Child)], match_id: Str, game: Match) -> List<Player> {
+fn players_in(
+  db: State,
+  parent: Parent,
+  children: [(Text, Child)],
+  match_id: Str,
+  game: Match,
+) -> List<Player> {
   proved require db.lists_children(parent.household_id, children)
   claim are_the_players(result, db, parent.household_id, match_id, game)
 
-  children
-    .filter(((_, child)) => child.team_ids.has(game.team_id))
-    .map(((child_id, _)) => Player {
-      child_id,
-      has_ride: db.driver_of(match_id, child_id) is not none,
-    })
+  children.filter(((_, child)) => child.team_ids.has(game.team_id)).map(((child_id, _)) => Player {
+    child_id,
+    has_ride: db.driver_of(match_id, child_id) is not none,
+  })
 }
 
 // ## What the claims mean
@@ -102,12 +123,22 @@ pub spec fn is_theirs(db: State, household_id: Str, match_id: Str, game: Match) 
     or any child_id: Text { plays_in(db, household_id, child_id, game) }
 }
 
-spec fn are_the_players(players: [Player], db: State, household_id: Str, match_id: Str, game: Match) -> Bool {
+spec fn are_the_players(
+  players: [Player],
+  db: State,
+  household_id: Str,
+  match_id: Str,
+  game: Match,
+) -> Bool {
   (every player in players {
-    plays_in(db, household_id, player.child_id, game) and player.has_ride == db.has_seat(match_id, player.child_id)
-  }) and every child_id: Text {
-    if plays_in(db, household_id, child_id, game) { any player in players { player.child_id == child_id } }
-  }
+    plays_in(db, household_id, player.child_id, game)
+      and player.has_ride == db.has_seat(match_id, player.child_id)
+  })
+    and every child_id: Text {
+      if plays_in(db, household_id, child_id, game) {
+        any player in players { player.child_id == child_id }
+      }
+    }
 }
 
 // Whether the outing is one of the household's, and agrees with the saved rows.
@@ -118,11 +149,21 @@ pub spec fn is_as_saved(outing: Outing, db: State, household_id: Str) -> Bool {
     and outing.offers_seats == (db.cars.row((outing.match_id, household_id)) is not none)
 }
 
-pub spec fn are_all_between(found: [Outing], db: State, household_id: Str, from: Moment, until: Moment) -> Bool {
+pub spec fn are_all_between(
+  found: [Outing],
+  db: State,
+  household_id: Str,
+  from: Moment,
+  until: Moment,
+) -> Bool {
   found.all_distinct(outing => outing.match_id)
-    and (every outing in found { is_as_saved(outing, db, household_id) and from <= outing.game.starts < until })
+    and (every outing in found {
+      is_as_saved(outing, db, household_id) and from <= outing.game.starts < until
+    })
     and every id: Text {
-      if db.matches.row(id) is some(game) and from <= game.starts < until and is_theirs(db, household_id, id, game) {
+      if db.matches.row(id) is some(game)
+          and from <= game.starts < until
+          and is_theirs(db, household_id, id, game) {
         any outing in found { outing.match_id == id }
       }
     }

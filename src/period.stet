@@ -14,7 +14,10 @@ const longest_travel = 5h
 // The matches that start from `from` up to `until`, and each clash that one of them is in.
 pub fn of(db: State, parent: Parent, from: Moment, until: Moment) -> Period {
   claim outings.are_all_between(result.outings, db, parent.household_id, from, until)
-  claim if db.has_short_matches() { shortages.are_the_clashes(result.clashes, db, parent.household_id, from, until) }
+  claim if db.has_short_matches() {
+    shortages.are_the_clashes(result.clashes, db, parent.household_id, from, until)
+  }
+
   claim result.has_all_trips(db, parent.household_id)
 
   drivers = parent.household(db).drivers
@@ -24,20 +27,44 @@ pub fn of(db: State, parent: Parent, from: Moment, until: Moment) -> Period {
 
     // These are all the trips that can be under way within the margin.
     (earliest, latest) = (from - margin, until + margin)
-    nearby = outings.between(db, parent, earliest - rows.longest_match - longest_travel, latest + longest_travel)
+    nearby = outings.between(
+      db,
+      parent,
+      earliest - rows.longest_match - longest_travel,
+      latest + longest_travel,
+    )
     inside = starting_between(nearby, from, until)
     all_clashes = clashes.find(nearby, drivers)
     found = involving(inside, all_clashes)
     if found.all(clash => earliest < clash.from and clash.until < latest) {
       spec household_id = parent.household_id
       prove outings.are_all_between(inside, db, household_id, from, until)
-      prove every outing in nearby { outing.needs_driver() == shortages.is_trip(db, household_id, outing.match_id, outing.game) } by { shortages.needs_driver_for_trip(outing, db, household_id) }
+      prove every outing in nearby {
+        outing.needs_driver() == shortages.is_trip(db, household_id, outing.match_id, outing.game)
+      } by {
+        shortages.needs_driver_for_trip(outing, db, household_id)
+      }
+
       prove every at: Moment {
-        if db.has_short_matches() and earliest <= at < latest { clashes.trips_under_way(nearby, at) == shortages.trips_at(db, household_id, at) }
-      } by { shortages.counts_every_trip(nearby, db, household_id, earliest, latest, at) }
-      prove every clash in found { if db.has_short_matches() { shortages.is_clash(clash, db, household_id) } }
-      prove if db.has_short_matches() { shortages.are_the_clashes(found, db, household_id, from, until) }
-      prove every clash in found { if db.has_short_matches() { has_trips_of(nearby, clash, db, household_id) } }
+        if db.has_short_matches() and earliest <= at < latest {
+          clashes.trips_under_way(nearby, at) == shortages.trips_at(db, household_id, at)
+        }
+      } by {
+        shortages.counts_every_trip(nearby, db, household_id, earliest, latest, at)
+      }
+
+      prove every clash in found {
+        if db.has_short_matches() { shortages.is_clash(clash, db, household_id) }
+      }
+
+      prove if db.has_short_matches() {
+        shortages.are_the_clashes(found, db, household_id, from, until)
+      }
+
+      prove every clash in found {
+        if db.has_short_matches() { has_trips_of(nearby, clash, db, household_id) }
+      }
+
       return Period { outings: inside, clashes: found, nearby }
     }
 
@@ -52,7 +79,10 @@ fn starting_between(nearby: [Outing], from: Moment, until: Moment) -> List<Outin
 
 fn involving(some_outings: [Outing], all_clashes: [Clash]) -> List<Clash> {
   claim if clashes.are_in_order(all_clashes) { clashes.are_in_order(result) }
-  claim every clash: Clash { result.has(clash) == (all_clashes.has(clash) and any outing in some_outings { outing.is_part_of(clash) }) }
+  claim every clash: Clash {
+    result.has(clash)
+      == (all_clashes.has(clash) and any outing in some_outings { outing.is_part_of(clash) })
+  }
 
   all_clashes.filter(clash => some_outings.any(outing => outing.is_part_of(clash)))
 }
@@ -68,6 +98,8 @@ pub spec fn Period.has_all_trips(self, db: State, household_id: Str) -> Bool {
 
 pub spec fn has_trips_of(nearby: [Outing], clash: Clash, db: State, household_id: Str) -> Bool {
   every id: Text {
-    if shortages.is_in_clash(id, clash, db, household_id) { any outing in nearby { outing.match_id == id } }
+    if shortages.is_in_clash(id, clash, db, household_id) {
+      any outing in nearby { outing.match_id == id }
+    }
   }
 }

@@ -132,9 +132,13 @@ pub data CarIndexes {
 pub CarIndexes is store.Indexes<(Text, Text), Car> {
   fn add_keys(edit self, key: (Text, Text), offered: Car) {
     claim every id: Text { @driver.has(id) == ((old @driver).has(id) or id == key.1) }
-    claim every id: Text { @passenger.has(id) == ((old @passenger).has(id) or offered.seats_child(id)) }
+    claim every id: Text {
+      @passenger.has(id) == ((old @passenger).has(id) or offered.seats_child(id))
+    }
+
     claim every seat: (Text, Text) {
-      @seat.has(seat) == ((old @seat).has(seat) or (seat.0 == key.0 and offered.seats_child(seat.1)))
+      @seat.has(seat)
+        == ((old @seat).has(seat) or (seat.0 == key.0 and offered.seats_child(seat.1)))
     }
 
     (match_id, driver_id) = key

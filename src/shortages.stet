@@ -8,10 +8,9 @@ import ./state { State }
 // Whether the household has to drive to this match.
 pub spec fn is_trip(db: State, household_id: Str, match_id: Str, game: Match) -> Bool {
   not game.is_canceled
-    and (db.cars.row((match_id, household_id)) is not none
-      or any child_id: Text {
-        outings.plays_in(db, household_id, child_id, game) and not db.has_seat(match_id, child_id)
-      })
+    and (db.cars.row((match_id, household_id)) is not none or any child_id: Text {
+      outings.plays_in(db, household_id, child_id, game) and not db.has_seat(match_id, child_id)
+    })
 }
 
 pub spec fn is_under_way(game: Match, at: Moment) -> Bool {
@@ -20,22 +19,30 @@ pub spec fn is_under_way(game: Match, at: Moment) -> Bool {
 
 // This counts over all of the club's matches, so it needs no margin.
 pub spec fn trips_at(db: State, household_id: Str, at: Moment) -> Int {
-  db.matches.entries().count(((id, game)) => is_trip(db, household_id, id, game) and is_under_way(game, at))
+  db.matches.entries()
+    .count(((id, game)) => is_trip(db, household_id, id, game) and is_under_way(game, at))
 }
 
 pub spec fn is_short(db: State, household_id: Str, at: Moment) -> Bool {
-  db.households.row(household_id) is some(household) and trips_at(db, household_id, at) > household.drivers
+  db.households.row(household_id) is some(household)
+    and trips_at(db, household_id, at) > household.drivers
 }
 
 // Drivers are short from its start to its end, and not just before or after. It needs as many as
 // there are trips at its busiest moment.
 pub spec fn is_clash(clash: Clash, db: State, household_id: Str) -> Bool {
   (every at: Moment {
-    if clash.from <= at < clash.until { is_short(db, household_id, at) and trips_at(db, household_id, at) <= clash.needed }
+    if clash.from <= at < clash.until {
+      is_short(db, household_id, at) and trips_at(db, household_id, at) <= clash.needed
+    }
   })
-    and (any at: Moment { clash.from <= at < clash.until and trips_at(db, household_id, at) == clash.needed })
+    and (any at: Moment {
+      clash.from <= at < clash.until and trips_at(db, household_id, at) == clash.needed
+    })
     and (every at: Moment {
-      if at.micros() + 1 == clash.from.micros() or at == clash.until { not is_short(db, household_id, at) }
+      if at.micros() + 1 == clash.from.micros() or at == clash.until {
+        not is_short(db, household_id, at)
+      }
     })
 }
 
@@ -53,10 +60,17 @@ pub spec fn starts_between(db: State, match_id: Str, from: Moment, until: Moment
 
 // Whether these are the clashes of the matches that start from `from` up to `until`: each of them
 // once, in order, and no others.
-pub spec fn are_the_clashes(found: [Clash], db: State, household_id: Str, from: Moment, until: Moment) -> Bool {
+pub spec fn are_the_clashes(
+  found: [Clash],
+  db: State,
+  household_id: Str,
+  from: Moment,
+  until: Moment,
+) -> Bool {
   (every clash in found {
-    is_clash(clash, db, household_id)
-      and any id: Text { starts_between(db, id, from, until) and is_in_clash(id, clash, db, household_id) }
+    is_clash(clash, db, household_id) and any id: Text {
+      starts_between(db, id, from, until) and is_in_clash(id, clash, db, household_id)
+    }
   })
     and clashes.are_in_order(found)
     and every id: Text {
@@ -80,14 +94,27 @@ pub proof fn needs_driver_for_trip(outing: Outing, db: State, household_id: Str)
 }
 
 // No trip lasts from over 30 hours before `earliest`, or starts over 5 hours after `latest`.
-pub proof fn counts_every_trip(nearby: [Outing], db: State, household_id: Str, earliest: Moment, latest: Moment, at: Moment) {
+pub proof fn counts_every_trip(
+  nearby: [Outing],
+  db: State,
+  household_id: Str,
+  earliest: Moment,
+  latest: Moment,
+  at: Moment,
+) {
   require db.has_short_matches() and earliest <= at < latest
   require outings.are_all_between(nearby, db, household_id, earliest - 25h - 5h, latest + 5h)
   claim clashes.trips_under_way(nearby, at) == trips_at(db, household_id, at)
 
-  prove every outing in nearby { outing.needs_driver() == is_trip(db, household_id, outing.match_id, outing.game) } by { needs_driver_for_trip(outing, db, household_id) }
+  prove every outing in nearby {
+    outing.needs_driver() == is_trip(db, household_id, outing.match_id, outing.game)
+  } by {
+    needs_driver_for_trip(outing, db, household_id)
+  }
+
   gathered = nearby.filter(it => it.needs_driver() and is_under_way(it.game, at))
-  saved = db.matches.entries().filter(((id, game)) => is_trip(db, household_id, id, game) and is_under_way(game, at))
+  saved = db.matches.entries()
+    .filter(((id, game)) => is_trip(db, household_id, id, game) and is_under_way(game, at))
   prove gathered.size == clashes.trips_under_way(nearby, at)
   prove saved.size == trips_at(db, household_id, at)
   prove gathered.all_distinct(it => it.match_id)
@@ -95,8 +122,14 @@ pub proof fn counts_every_trip(nearby: [Outing], db: State, household_id: Str, e
   prove saved.all_distinct(it => it.0)
   prove every (_, game) in saved { earliest - 25h - 5h <= game.starts < latest + 5h }
   prove every (id, game) in saved { outings.is_theirs(db, household_id, id, game) }
-  prove every (id, _) in saved { any it in gathered { it.match_id == id } }
-  prove every it in gathered { any row in saved { row.0 == it.match_id } }
+  prove every (id, _) in saved {
+    any it in gathered { it.match_id == id }
+  }
+
+  prove every it in gathered {
+    any row in saved { row.0 == it.match_id }
+  }
+
   pigeonhole(gathered, it => it.match_id, saved.map(it => it.0))
   pigeonhole(saved, it => it.0, gathered.map(it => it.match_id))
 }

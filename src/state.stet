@@ -60,7 +60,9 @@ pub fn State.saved_match(self, id: Str) -> Match {
 
 // `State.invariants` makes sure of this.
 pub spec fn State.has_short_matches(self) -> Bool {
-  every id: Text { if @matches.row(id) is some(game) { game.ends <= game.starts + 25h } }
+  every id: Text {
+    if @matches.row(id) is some(game) { game.ends <= game.starts + 25h }
+  }
 }
 
 // A match's times as it's now scheduled, or as it last was if it has been deleted.
@@ -83,7 +85,10 @@ pub spec fn State.has_single_seats(self) -> Bool {
   })
     and every key: (Text, Text) {
       every other: (Text, Text) {
-        if key.0 == other.0 and key.1 != other.1 and @cars.row(key) is some(first) and @cars.row(other) is some(second) {
+        if key.0 == other.0
+            and key.1 != other.1
+            and @cars.row(key) is some(first)
+            and @cars.row(other) is some(second) {
           every it in first.passengers { not second.seats_child(it.child_id) }
         }
       }
@@ -100,7 +105,9 @@ pub fn State.driver_of(self, match_id: Str, child_id: Str) -> Text? {
 }
 
 pub fn State.matches_driven_by(self, household_id: Str) -> List<Text> {
-  claim every id: Text { result.has(id) == (@cars.row((id, household_id)) is not none) }
+  claim every id: Text {
+    result.has(id) == (@cars.row((id, household_id)) is not none)
+  }
 
   @cars.all_with_key(it => it.driver, household_id).keys().map(key => key.0)
 }
@@ -109,7 +116,9 @@ pub fn State.matches_driven_by(self, household_id: Str) -> List<Text> {
 pub spec fn State.lists_children(self, household_id: Str, listed: [(Text, Child)]) -> Bool {
   (every (id, child) in listed { identical(@children.row((household_id, id)), some(child)) })
     and every id: Text {
-      if @children.row((household_id, id)) is not none { any it in listed { it.0 == id } }
+      if @children.row((household_id, id)) is not none {
+        any it in listed { it.0 == id }
+      }
     }
 }
 
@@ -141,6 +150,7 @@ pub fn State.matches_between(
       found.map(row => row.0).has(id)
     }
   }
+
   found
 }
 
@@ -262,9 +272,14 @@ pub State is saved_state.Stored {
   // These are also tested on all the saved rows, when a new release starts.
   fn invariants(before: State, after: State, edit checks: saved_state.Checks) {
     // The search for clashes counts on this, to know how far back a trip may have begun.
-    are_short = after.matches.all_changes(before.matches, (_, _, saved) => { saved is not some(game) or game.ends <= game.starts + rows.longest_match })
+    are_short = after.matches.all_changes(before.matches, (_, _, saved) => {
+      saved is not some(game) or game.ends <= game.starts + rows.longest_match
+    })
+
     checks.guard_rule("a match lasts no more than a day", are_short)
-    proved require if before.has_short_matches() and are_short and checks.have_passed() { after.has_short_matches() }
+    proved require if before.has_short_matches() and are_short and checks.have_passed() {
+      after.has_short_matches()
+    }
 
     checks.guard_rule("a match's team exists", rules.matches_have_teams(before, after))
     checks.guard_rule("a child's teams exist", rules.children_have_teams(before, after))
@@ -277,4 +292,6 @@ pub State is saved_state.Stored {
   }
 }
 
-pub proof fn starts_out_valid() { claim State {}.has_short_matches() and State {}.has_single_seats() }
+pub proof fn starts_out_valid() {
+  claim State {}.has_short_matches() and State {}.has_single_seats()
+}

@@ -116,7 +116,12 @@ export query of(user: User, now: Now, db: State, day: Date?) -> Week? {
   }
 }
 
-spec fn suggest_the_right_cars(games: [WeekMatch], db: State, household_id: Str, now: Moment) -> Bool {
+spec fn suggest_the_right_cars(
+  games: [WeekMatch],
+  db: State,
+  household_id: Str,
+  now: Moment,
+) -> Bool {
   every game in games { game.suggests_the_right_cars(db, household_id, now) }
 }
 
@@ -126,10 +131,16 @@ spec fn WeekMatch.suggests_the_right_cars(self, db: State, household_id: Str, no
   could_take_seat = db.matches.row(id) is some(game)
     and not game.is_canceled
     and now < game.starts - 1m * game.travel_minutes
-    and any child_id: Text { outings.plays_in(db, household_id, child_id, game) and not db.has_seat(id, child_id) }
+    and any child_id: Text {
+      outings.plays_in(db, household_id, child_id, game) and not db.has_seat(id, child_id)
+    }
 
   (every open in @open_cars { open.goes_to(id, db, household_id) })
-    and if could_take_seat { transport.leave_no_car_out(@open_cars, id, db, household_id) } else { @open_cars.is_empty() }
+    and if could_take_seat {
+      transport.leave_no_car_out(@open_cars, id, db, household_id)
+    } else {
+      @open_cars.is_empty()
+    }
 }
 
 spec fn week_start(monday: Date, days_later: Int) -> Moment {

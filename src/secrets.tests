@@ -1,0 +1,185 @@
+// Like the tests of secrets in access.tests, these play a scene twice and compare what outsiders
+// are sent. Here each of them sends every call about rides with many sets of arguments.
+import calls { Edit, Seen }
+import server/scenarios { Reply, TestClient, anonymous }
+import server/two_worlds
+import ./account
+import ./children
+import ./club { Family, away, saturday }
+import ./feed { link_for }
+import ./households
+import ./main { play }
+import ./matches { Fixture }
+import ./parents
+import ./people
+import ./requests
+import ./rides { Offer, Saturday, offering, taking }
+import ./rows { DriverCount, Name, Phone }
+import ./week
+
+with scenarios
+
+// two_worlds would play the whole scene again for each write that it makes up, which is too slow
+// for scenes this long. access.tests has it do that.
+const writes = """
+  account/rename account/change_password children/add children/change children/remove feed/start
+  feed/stop households/start households/change households/delete matches/post matches/change
+  matches/set_canceled matches/delete notices/dismiss parents/invite parents/withdraw_invitation
+  parents/accept parents/remove people/let_in people/invite people/withdraw people/set_role
+  people/set_disabled requests/ask requests/stop_asking rides/offer rides/change_offer
+  rides/withdraw rides/take_seat rides/give_back teams/add teams/change teams/remove
+  """
+
+fn compare_worlds(scene: concurrent fn(edit two_worlds.Worlds)) {
+  routes = writes.words().list().map(name => "POST /_calls/{name}")
+  two_worlds.run(play, scene, except: routes.map(route => route[..]))
+}
+
+test "no call about rides gives away a member's email address" {
+  set_time_limit(5m)
+  compare_worlds(worlds => {
+    day = Saturday()
+    (admin, outsiders) = (day.club.admin, [day.bakker.parent, anonymous()])
+    _ = worlds.secretly_either(
+      owner: admin,
+      outsiders: outsiders,
+      () => admin.post_call(Server.people.invite("Ann", "ann@example.com", :member)),
+      () => admin.post_call(Server.people.invite("Ann", "amy@example.com", :member)),
+    )
+    for outsider in outsiders {
+      pry(day, outsider, [day.vries, day.bakker], [day.noor, day.sem])
+    }
+  })
+}
+
+test "a family's secrets are kept from an earlier driver, fellow passengers and staff" {
+  set_time_limit(5m)
+  compare_worlds(worlds => {
+    day = Saturday(seats: 3)
+    (vries, visser) = (day.vries.parent, Family("Visser"))
+    child_id = visser.add_child("Eva", [day.club.girls, day.club.boys])
+
+    // The Vissers have driven Noor before, and anyone may have been sent the Bakkers' calendar.
+    visser.parent.send(offering(day.laren, 1))
+    vries.send(taking(day.laren, visser, day.noor))
+    visser.parent.send(Server.rides.withdraw(day.laren.id, Seen.of<List<Text>>([day.noor])))
+    visser.parent.send(taking(day.laren, day.bakker, child_id))
+    visser.parent.send(Server.requests.ask(Seen.of(day.kampong)))
+    calendar = link_for(day.bakker)
+
+    outsiders = [visser.parent, day.club.admin, anonymous()]
+    _ = worlds.secretly_either(
+      owner: vries,
+      outsiders: outsiders,
+      () => set_private_details(day.vries, day.noor, "Noortje", "06 3333", 1),
+      () => set_private_details(day.vries, day.noor, "Nora", "06 4444", 1),
+    )
+
+    // Each of these writes something that others read, and might copy a secret into it.
+    vries.send(Server.requests.ask(Seen.of(day.laren)))
+    _ = visser.parent.post_call(Server.week.of(none))
+    day.seat_noor()
+    vries.send(offering(day.kampong, 1))
+
+    for outsider in outsiders {
+      pry(day, outsider, [day.vries, day.bakker, visser], [day.noor, day.sem, child_id])
+    }
+
+    // Whoever took this seat would rightly see the phone number.
+    vries.send(Server.rides.withdraw(day.kampong.id, Seen.of(List<Text>())))
+    visser.parent.send(taking(day.laren, day.bakker, child_id))
+    worlds.also_get([calendar])
+  })
+}
+
+test "families that share rides learn nothing of each other's other children, or drivers" {
+  set_time_limit(5m)
+  compare_worlds(worlds => {
+    (day, visser) = (Saturday(seats: 3), Family("Visser"))
+    rider = visser.add_child("Eva", [day.club.girls])
+    hidden = visser.add_child("Tijn", [day.club.girls, day.club.boys])
+
+    // The Bakkers drive Tijn's sister, and Tijn's own parents drive Sem.
+    visser.parent.send(taking(day.laren, day.bakker, rider))
+    visser.parent.send(offering(day.kampong, 2))
+    day.vries.parent.send(taking(day.kampong, visser, day.sem))
+
+    outsiders = [day.bakker.parent, day.vries.parent]
+    _ = worlds.secretly_either(
+      owner: visser.parent,
+      outsiders: outsiders,
+      () => set_private_details(visser, hidden, "Thijs", "06 5555", 1),
+      () => set_private_details(visser, hidden, "Teun", "06 5555", 2),
+    )
+
+    visser.parent.send(Server.requests.ask(Seen.of(day.laren)))
+    for outsider in outsiders {
+      _ = outsider.post_call(Server.week.of(none))
+      pry(day, outsider, [day.vries, day.bakker, visser], [day.noor, day.sem, rider, hidden])
+    }
+
+    // That has ended both rides, and two_worlds has its reads still to try.
+    day.bakker.parent.send(offering(day.laren, 3))
+    visser.parent.send(taking(day.laren, day.bakker, rider))
+    day.vries.parent.send(taking(day.kampong, visser, day.sem))
+  })
+}
+
+fn set_private_details(
+  family: Family,
+  child_id: Str,
+  name: Name,
+  phone: Phone,
+  drivers: DriverCount,
+) -> Reply {
+  shown = family.parent.send(Server.households.mine()) else panic("they have one")
+  child = shown.children.first_where(it => it.id == child_id)?.details else panic("it's theirs")
+  renamed = children.Details { ..child, name }
+  _ = family.parent.send(Server.children.change(child_id, Edit.of(child, renamed)))
+  details = households.Details { ..shown.details, phone, drivers }
+  family.parent.post_call(Server.households.change(Edit.of(shown.details, details)))
+}
+
+// A call that works is undone by a later one, so that each refusal gets its turn.
+fn pry(day: Saturday, caller: TestClient, families: [Family], child_ids: [Text]) {
+  out_of_date = Fixture { ..day.laren, details: away("Laren", saturday, "08:00-09:00") }
+  for game in [day.laren, day.kampong, out_of_date] {
+    try_offers(caller, game, child_ids)
+    for driver in families {
+      for child_id in child_ids {
+        _ = caller.post_call(taking(game, driver, child_id))
+        _ = caller.post_call(Server.rides.give_back(game.id, driver.id, child_id))
+      }
+    }
+
+    try_offers(caller, game, child_ids)
+  }
+
+  own = caller.send(Server.households.mine()) catch _ { none }
+  details = own?.details else households.Details { name: "None" }
+  _ = caller.post_call(Server.households.change(Edit.of(details, details)))
+  _ = caller.post_call(Server.account.rename(Edit.of<rows.UserName>(details.name, details.name)))
+  for family in families {
+    _ = caller.post_call(Server.parents.remove(family.parent_id))
+  }
+
+  // Staff could really cancel the match, and so end the rides that the scene is about.
+  (game, is_staff) = (day.laren, caller.send(Server.account.is_staff()) catch _ { false })
+  _ = caller.post_call(Server.matches.post(day.club.girls, game.details))
+  _ = caller.post_call(Server.matches.change(game.id, Edit.of(game.details, game.details)))
+  _ = caller.post_call(Server.matches.set_canceled(Seen.of(game), not is_staff))
+  _ = caller.post_call(Server.matches.set_canceled(Seen.of(out_of_date), true))
+}
+
+fn try_offers(caller: TestClient, game: Fixture, child_ids: [Text]) {
+  _ = caller.post_call(Server.requests.ask(Seen.of(game)))
+  _ = caller.post_call(Server.requests.stop_asking(game.id))
+  for seats in [2, 8] { _ = caller.post_call(offering(game, seats)) }
+  for was in [Offer {}, Offer { seats: 3, note: "From the clubhouse" }] {
+    _ = caller.post_call(Server.rides.change_offer(game.id, Edit.of(was, Offer { seats: 1 })))
+  }
+
+  for riders in child_ids.map(id => [id].list()) + [List<Text>()] {
+    _ = caller.post_call(Server.rides.withdraw(game.id, Seen.of(riders)))
+  }
+}
