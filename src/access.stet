@@ -85,11 +85,7 @@ pub fn Parent.household(self, db: State) -> Household {
 }
 
 // By id, in the order that they were added.
-pub fn Parent.children(self, db: State) -> List<(Text, Child)> {
-  claim db.lists_children(@household_id, result)
-
-  db.children.all().under(@household_id).to_list().map(((key, child)) => (key.1, child))
-}
+pub fn Parent.children(self, db: State) -> List<(Text, Child)> { db.children_of(@household_id) }
 
 pub fn Parent.child(self, db: State, id: Str) -> Child {
   db.children.get((@household_id, id))

@@ -6,6 +6,7 @@ import ./access { Parent }
 import ./account
 import ./carpool
 import ./children { ShownChild }
+import ./requests
 import ./rows { DriverCount, Household, Name, Phone }
 import ./state { State }
 
@@ -69,7 +70,7 @@ export mutation delete(user: User, edit db: State, edit tx: Tx) {
   carpool.remove_cars_of(edit db, id, :withdrawn, tx.now)
   carpool.free_all_seats(edit db, id, tx.now)
   _ = db.children.remove_range(:under(id))
-  for key in db.requests.all_with_key(it => it.household, id).keys() { db.requests.remove(key) }
+  requests.drop_all(edit db, parent)
   _ = db.notices.remove_range(:under(id))
   db.invitations.remove(id)
   db.feeds.remove(parent.id)

@@ -4,6 +4,7 @@ import server/backend { Tx, User }
 import ./access { Parent }
 import ./matches { Fixture }
 import ./notices
+import ./outings
 import ./rides
 import ./rows { Match }
 import ./state { State }
@@ -12,6 +13,15 @@ import ./state { State }
 pub data Request { key household_id: Text, family: Text, seats: Int }
 
 export mutation ask(user: User, edit db: State, edit tx: Tx, seen: Seen<Fixture>) {
+  // It's accepted exactly when the match is open and one of the household's children needs a seat.
+  claim succeeds
+    == (rides.household_of(old db, user) is some(household_id)
+      and rides.open_as_seen(old db, old tx.now, seen.value) is some(game)
+      and needs_seat(old db, household_id, seen.value.id, game))
+  claim if succeeds and db.parents.row(user.id) is some(household_id) {
+    db.requests.row((seen.value.id, household_id)) is not none
+  }
+
   (parent, match_id) = (access.parent(db, user), seen.value.id)
   game = rides.open_match(db, user, seen, tx.now)
   if seats_needed(db, parent.household_id, match_id, game) == 0 {
@@ -46,7 +56,17 @@ pub fn drop_if_met(edit db: State, parent: Parent, match_id: Str, game: Match) {
 // A request is also met when the children who still needed a seat leave the team.
 pub fn drop_all_met(edit db: State, parent: Parent) {
   for (match_id, _) in db.requests.all_with_key(it => it.household, parent.household_id).keys() {
+    invariant are_others_unchanged(db, old db, parent.household_id)
+
     drop_if_met(edit db, parent, match_id, db.saved_match(match_id))
+  }
+}
+
+pub fn drop_all(edit db: State, parent: Parent) {
+  for (match_id, _) in db.requests.all_with_key(it => it.household, parent.household_id).keys() {
+    invariant are_others_unchanged(db, old db, parent.household_id)
+
+    db.requests.remove((match_id, parent.household_id))
   }
 }
 
@@ -60,8 +80,22 @@ pub fn announce_offer(edit db: State, driver_id: Str, match_id: Str, game: Match
 }
 
 fn seats_needed(db: State, household_id: Str, match_id: Str, game: Match) -> Int {
+  claim result >= 0 and (result > 0) == needs_seat(db, household_id, match_id, game)
+
   if db.cars.has((match_id, household_id)) { return 0 }
-  db.children.all().under(household_id).to_list().count(((key, child)) => {
-    child.team_ids.has(game.team_id) and db.driver_of(match_id, key.1) is none
+  db.children_of(household_id).count(((child_id, child)) => {
+    child.team_ids.has(game.team_id) and db.driver_of(match_id, child_id) is none
   })
+}
+
+spec fn needs_seat(db: State, household_id: Str, match_id: Str, game: Match) -> Bool {
+  db.cars.row((match_id, household_id)) is none and any child_id: Text {
+    outings.plays_in(db, household_id, child_id, game) and not db.has_seat(match_id, child_id)
+  }
+}
+
+spec fn are_others_unchanged(after: State, before: State, household_id: Str) -> Bool {
+  every key: (Text, Text) {
+    key.1 == household_id or after.requests.row(key) == before.requests.row(key)
+  }
 }

@@ -112,6 +112,12 @@ pub fn State.matches_driven_by(self, household_id: Str) -> List<Text> {
   @cars.all_with_key(it => it.driver, household_id).keys().map(key => key.0)
 }
 
+pub fn State.children_of(self, household_id: Str) -> List<(Text, Child)> {
+  claim @lists_children(household_id, result)
+
+  @children.all().under(household_id).to_list().map(((key, child)) => (key.1, child))
+}
+
 // Whether these are all of a household's children, by id.
 pub spec fn State.lists_children(self, household_id: Str, listed: [(Text, Child)]) -> Bool {
   (every (id, child) in listed { identical(@children.row((household_id, id)), some(child)) })
@@ -266,7 +272,8 @@ pub State is saved_state.Stored {
     )
     proved require kept_lost_rides
 
-    tx.guard_rule("a household only asks for itself", rules.requests_are_own(before, after, tx))
+    kept_requests = tx.keeps_rule("a household only asks for itself", rules.requests_are_own(before, after, tx))
+    proved require kept_requests
   }
 
   // These are also tested on all the saved rows, when a new release starts.
