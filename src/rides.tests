@@ -89,6 +89,39 @@ test "when four families go for the last seats at once, each seat goes to just o
   })
 }
 
+test "a child who is put in two cars at once gets one seat" {
+  play(() => {
+    day = Saturday()
+    (visser, _) = day.teammate("Visser")
+    visser.parent.send(offering(day.laren, 1))
+    drivers = [day.bakker, visser]
+    simulate(only: [], () => {
+      replies =
+        tasks.map_index(2, i => day.vries.parent.post_call(taking(day.laren, drivers[i], day.noor)))
+      expect replies.count(reply => reply.status() == 200) == 1
+      for i, driver in drivers {
+        expect week_of(driver).matches[0].own_car?.riders.size == Int(replies[i].status() == 200)
+      }
+    })
+  })
+}
+
+test "a seat that's taken as its offer is withdrawn is either refused or kept" {
+  play(() => {
+    day = Saturday()
+    senders = [day.vries.parent, day.bakker.parent]
+    sent = [
+      taking(day.laren, day.bakker, day.noor),
+      Server.rides.withdraw(day.laren.id, Seen.of(List<Text>())),
+    ]
+
+    simulate(only: [], () => {
+      worked = tasks.map_index(2, i => senders[i].post_call(sent[i]).status() == 200)
+      expect worked[0] != worked[1] and day.has_clash() == worked[1]
+    })
+  })
+}
+
 test "a seat is taken once, even if the server crashes or its disk fails" {
   play(() => {
     day = Saturday(seats: 2)
