@@ -45,6 +45,14 @@ export query preview(user: User, now: Now, db: State, code: Text) -> Preview? {
 }
 
 export mutation accept(user: User, edit db: State, edit tx: Tx, code: Text) {
+  // The user joins the household whose open invitation has this very code.
+  claim if succeeds {
+    db.parents.row(user.id) is some(household_id)
+      and (old db).invitations.row(household_id) is some(used)
+      and used.code == code
+      and old tx.now < used.expires
+  }
+
   member = access.member(user)
   (household_id, _) = access.invitation(db, member, code, tx.now)
     else fail calls.not_found("That invitation no longer works. Ask for a new one.")

@@ -272,7 +272,8 @@ pub State is saved_state.Stored {
     )
     proved require kept_lost_rides
 
-    kept_requests = tx.keeps_rule("a household only asks for itself", rules.requests_are_own(before, after, tx))
+    kept_requests =
+      tx.keeps_rule("a household only asks for itself", rules.requests_are_own(before, after, tx))
     proved require kept_requests
   }
 
