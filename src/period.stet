@@ -33,18 +33,17 @@ pub fn of(db: State, parent: Parent, from: Moment, until: Moment) -> Period {
       earliest - rows.longest_match - longest_travel,
       latest + longest_travel,
     )
-    inside = starting_between(nearby, from, until)
-    all_clashes = clashes.find(nearby, drivers)
-    found = involving(inside, all_clashes)
+    inside = nearby.filter(outing => from <= outing.game.starts < until)
+    found = involving(inside, clashes.find(nearby, drivers))
     if found.all(clash => earliest < clash.from and clash.until < latest) {
       spec household_id = parent.household_id
-      prove outings.are_all_between(inside, db, household_id, from, until)
       prove every outing in nearby {
         outing.needs_driver() == shortages.is_trip(db, household_id, outing.match_id, outing.game)
       } by {
         shortages.needs_driver_for_trip(outing, db, household_id)
       }
 
+      // Within the margin, the nearby trips count the same as all of the saved ones.
       prove every at: Moment {
         if db.has_short_matches() and earliest <= at < latest {
           clashes.trips_under_way(nearby, at) == shortages.trips_at(db, household_id, at)
@@ -57,24 +56,12 @@ pub fn of(db: State, parent: Parent, from: Moment, until: Moment) -> Period {
         if db.has_short_matches() { shortages.is_clash(clash, db, household_id) }
       }
 
-      prove if db.has_short_matches() {
-        shortages.are_the_clashes(found, db, household_id, from, until)
-      }
-
-      prove every clash in found {
-        if db.has_short_matches() { has_trips_of(nearby, clash, db, household_id) }
-      }
-
       return Period { outings: inside, clashes: found, nearby }
     }
 
     // A clash may go on past the margin, as at a tournament of several days.
     margin = margin * 2
   }
-}
-
-fn starting_between(nearby: [Outing], from: Moment, until: Moment) -> List<Outing> {
-  nearby.filter(outing => from <= outing.game.starts < until)
 }
 
 fn involving(some_outings: [Outing], all_clashes: [Clash]) -> List<Clash> {

@@ -93,7 +93,7 @@ pub proof fn needs_driver_for_trip(outing: Outing, db: State, household_id: Str)
   claim outing.needs_driver() == is_trip(db, household_id, outing.match_id, outing.game)
 }
 
-// No trip lasts from over 30 hours before `earliest`, or starts over 5 hours after `latest`.
+// A trip begins at most 5 hours before its match starts, and ends at most 30 hours after it starts.
 pub proof fn counts_every_trip(
   nearby: [Outing],
   db: State,
@@ -115,13 +115,10 @@ pub proof fn counts_every_trip(
   gathered = nearby.filter(it => it.needs_driver() and is_under_way(it.game, at))
   saved = db.matches.entries()
     .filter(((id, game)) => is_trip(db, household_id, id, game) and is_under_way(game, at))
-  prove gathered.size == clashes.trips_under_way(nearby, at)
-  prove saved.size == trips_at(db, household_id, at)
-  prove gathered.all_distinct(it => it.match_id)
+
+  // Each list has every match of the other, and none twice, so they're of one size.
   prove db.matches.entries().all_distinct(it => it.0)
-  prove saved.all_distinct(it => it.0)
   prove every (_, game) in saved { earliest - 25h - 5h <= game.starts < latest + 5h }
-  prove every (id, game) in saved { outings.is_theirs(db, household_id, id, game) }
   prove every (id, _) in saved {
     any it in gathered { it.match_id == id }
   }

@@ -55,13 +55,7 @@ export query of(user: User, now: Now, db: State, day: Date?) -> Week? {
   claim if succeeds and result is some(shown) and db.parents.row(user.id) is some(household_id) {
     shown.monday == (day else club_time.date_of(now)).monday()
       and shown.drivers == db.households.row(household_id)?.drivers
-      and lists_the_matches(
-        shown.matches,
-        db,
-        household_id,
-        week_start(shown.monday, 0),
-        week_start(shown.monday, 7),
-      )
+      and lists_the_matches(shown.matches, db, household_id, shown.monday)
   }
 
   // It shows exactly the clashes that its matches are in, and counts those of the week after.
@@ -70,22 +64,12 @@ export query of(user: User, now: Now, db: State, day: Date?) -> Week? {
       and db.parents.row(user.id) is some(household_id)
       and db.has_short_matches() {
     (any found: List<Clash> {
-      shortages.are_the_clashes(
-        found,
-        db,
-        household_id,
-        week_start(shown.monday, 0),
-        week_start(shown.monday, 7),
-      ) and show_clashes(shown.clashes, found, db, household_id)
+      are_clashes_of_week(found, db, household_id, shown.monday, 0)
+        and show_clashes(shown.clashes, found, db, household_id)
     })
       and any found: List<Clash> {
-        shortages.are_the_clashes(
-          found,
-          db,
-          household_id,
-          week_start(shown.monday, 7),
-          week_start(shown.monday, 14),
-        ) and shown.clashes_next_week == found.size
+        are_clashes_of_week(found, db, household_id, shown.monday, 1)
+          and shown.clashes_next_week == found.size
       }
   }
 
@@ -114,70 +98,6 @@ export query of(user: User, now: Now, db: State, day: Date?) -> Week? {
     matches: shown_matches(db, parent, now, this_week.outings),
     clashes_next_week: period.of(db, parent, end, next_end).clashes.size,
   }
-}
-
-spec fn suggest_the_right_cars(
-  games: [WeekMatch],
-  db: State,
-  household_id: Str,
-  now: Moment,
-) -> Bool {
-  every game in games { game.suggests_the_right_cars(db, household_id, now) }
-}
-
-// It suggests only cars to this match. While a child could still take a seat, it suggests them all.
-spec fn WeekMatch.suggests_the_right_cars(self, db: State, household_id: Str, now: Moment) -> Bool {
-  id = @fixture.id
-  could_take_seat = db.matches.row(id) is some(game)
-    and not game.is_canceled
-    and now < game.starts - 1m * game.travel_minutes
-    and any child_id: Text {
-      outings.plays_in(db, household_id, child_id, game) and not db.has_seat(id, child_id)
-    }
-
-  (every open in @open_cars { open.goes_to(id, db, household_id) })
-    and if could_take_seat {
-      transport.leave_no_car_out(@open_cars, id, db, household_id)
-    } else {
-      @open_cars.is_empty()
-    }
-}
-
-spec fn week_start(monday: Date, days_later: Int) -> Moment {
-  club_time.start_of(monday.plus_days(days_later) else monday)
-}
-
-// Whether these are the household's matches that start from `from` up to `until`, each once.
-spec fn lists_the_matches(
-  games: [WeekMatch],
-  db: State,
-  household_id: Str,
-  from: Moment,
-  until: Moment,
-) -> Bool {
-  games.all_distinct(game => game.fixture.id) and every id: Text {
-    (any game in games { game.fixture.id == id })
-      == (db.matches.row(id) is some(saved)
-        and from <= saved.starts < until
-        and outings.is_theirs(db, household_id, id, saved))
-  }
-}
-
-spec fn show_clashes(shown: [WeekClash], found: [Clash], db: State, household_id: Str) -> Bool {
-  shown.size == found.size
-    and every i in 0..found.size { shown[i].shows(found[i], db, household_id) }
-}
-
-// Whether this has the clash's times and count of drivers, and each of its trips once.
-spec fn WeekClash.shows(self, clash: Clash, db: State, household_id: Str) -> Bool {
-  @from == club_time.local(clash.from)
-    and @until == club_time.local(clash.until)
-    and @needed == clash.needed
-    and @trips.all_distinct(trip => trip.fixture.id)
-    and every id: Text {
-      (any trip in @trips { trip.fixture.id == id })
-        == shortages.is_in_clash(id, clash, db, household_id)
-    }
 }
 
 fn start_of_week(monday: Date, weeks_later: Int) -> Moment {
@@ -277,4 +197,76 @@ fn shown_player(db: State, parent: Parent, match_id: Str, player: Player) -> Wee
     position,
     ride: transport.ride_of(db, parent, match_id, player.child_id),
   }
+}
+
+// ## What the claims mean
+
+spec fn suggest_the_right_cars(
+  games: [WeekMatch],
+  db: State,
+  household_id: Str,
+  now: Moment,
+) -> Bool {
+  every game in games { game.suggests_the_right_cars(db, household_id, now) }
+}
+
+// It suggests only cars to this match. While a child could still take a seat, it suggests them all.
+spec fn WeekMatch.suggests_the_right_cars(self, db: State, household_id: Str, now: Moment) -> Bool {
+  id = @fixture.id
+  could_take_seat = db.matches.row(id) is some(game)
+    and not game.is_canceled
+    and now < game.starts - 1m * game.travel_minutes
+    and any child_id: Text {
+      outings.plays_in(db, household_id, child_id, game) and not db.has_seat(id, child_id)
+    }
+
+  (every open in @open_cars { open.goes_to(id, db, household_id) })
+    and if could_take_seat {
+      transport.leave_no_car_out(@open_cars, id, db, household_id)
+    } else {
+      @open_cars.is_empty()
+    }
+}
+
+spec fn week_start(monday: Date, weeks_later: Int) -> Moment {
+  club_time.start_of(monday.plus_days(7 * weeks_later) else monday)
+}
+
+spec fn are_clashes_of_week(
+  found: [Clash],
+  db: State,
+  household_id: Str,
+  monday: Date,
+  weeks_later: Int,
+) -> Bool {
+  (from, until) = (week_start(monday, weeks_later), week_start(monday, weeks_later + 1))
+  shortages.are_the_clashes(found, db, household_id, from, until)
+}
+
+// Whether these are the household's matches that start in that week, each once.
+spec fn lists_the_matches(games: [WeekMatch], db: State, household_id: Str, monday: Date) -> Bool {
+  (from, until) = (week_start(monday, 0), week_start(monday, 1))
+  games.all_distinct(game => game.fixture.id) and every id: Text {
+    (any game in games { game.fixture.id == id })
+      == (db.matches.row(id) is some(saved)
+        and from <= saved.starts < until
+        and outings.is_theirs(db, household_id, id, saved))
+  }
+}
+
+spec fn show_clashes(shown: [WeekClash], found: [Clash], db: State, household_id: Str) -> Bool {
+  shown.size == found.size
+    and every i in 0..found.size { shown[i].shows(found[i], db, household_id) }
+}
+
+// Whether this has the clash's times and count of drivers, and each of its trips once.
+spec fn WeekClash.shows(self, clash: Clash, db: State, household_id: Str) -> Bool {
+  @from == club_time.local(clash.from)
+    and @until == club_time.local(clash.until)
+    and @needed == clash.needed
+    and @trips.all_distinct(trip => trip.fixture.id)
+    and every id: Text {
+      (any trip in @trips { trip.fixture.id == id })
+        == shortages.is_in_clash(id, clash, db, household_id)
+    }
 }
