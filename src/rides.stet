@@ -139,6 +139,10 @@ export mutation give_back(
   child_id: Text,
 ) {
   claim succeeds == may_give_back(old db, user, old tx.now, match_id, driver_id, child_id)
+  claim if succeeds and db.parents.row(user.id) is some(household_id) {
+    db.cars.row((match_id, driver_id)) is some(saved)
+      and not saved.passengers.has(Passenger { household_id, child_id })
+  }
 
   passenger = Passenger { household_id: access.parent(db, user).household_id, child_id }
   if db.cars.get((match_id, driver_id))?.passengers.has(passenger) != true {
