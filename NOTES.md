@@ -54,7 +54,7 @@ None.
 - Any parent can remove another. The last one can't leave, but can delete the household with its children and rides.
 - A household lists up to 12 children, each in up to 4 teams, and from 0 to 9 drivers.
 - Parents are trusted to list their own children's teams. Nobody checks that a child really is in one.
-- A clash is shown in the week of each of its matches, so one that spans Sunday night is in both weeks.
+- A clash is shown in the week of each of its matches, so one that spans Sunday night is in both weeks. Each shows all of it, however many days it lasts.
 - A household can offer 1 to 8 seats to a match of one of its children's teams, if it has a driver. It can't both offer seats and take one to the same match.
 - A driver can't offer fewer seats than are taken, but can withdraw the whole offer until the match is over. A seat can be given back until then too.
 - Moving a match to another day ends its rides, and the families are told. A move within the day keeps them.
@@ -64,5 +64,5 @@ None.
 - A household gets a notice when a match's time, place or travel time changes, when it's canceled or put back on, when a child or an offer loses a ride, and when a seat in its car is taken or given back. Notices are in the app only.
 - Every notice goes 12 hours after its match ends as it's now scheduled, and links to the week that the match is now in. A move changes neither its words nor its place in the list, doesn't stop it from being dismissed, and brings no dismissed notice back.
 - For its notices, a deleted match counts with the times that it last had. The first release didn't keep those, so for a match that it deleted, they come from the household's notice of the cancellation. If that was dismissed before the upgrade, each notice keeps the times that it was written with.
-- A household can ask its team for a seat. Teammates see its name and how many seats it needs, until it has them, drives itself or stops asking. It's told of each new offer.
+- A household can ask its team for a seat. Teammates see its name and how many seats it needs, until it has them, drives itself or stops asking. A request also ends when the last child who needed a seat leaves the team or is removed, and one that has ended never comes back. The household is told of each new offer.
 - Each parent can have a calendar link, which shows the household's matches from four weeks ago on to anyone who has it. It has no phone numbers or other families' children. It ends when it's turned off, or its parent leaves the household or is disabled.

@@ -15,26 +15,32 @@ It needs Stet, and Node 22.15 or later.
 Any admin can demote or disable the other admins. Notices appear in the app, and aren't mailed.
 
 ## What's proved
-`stet prove` shows these for every input, taking the store's library on trust.
-- **Clashes.** Given a household's matches and rides, a moment is in a clash exactly when the trips under way, travel included, outnumber its drivers. Gathering those matches and rides, and picking the clashes, trips and count of drivers that a week shows, are only tested.
-- **Suggested rides.** Each car that the week suggests is another household's offer to that very match, and has the free seats that it says. That no open car is left out is only tested.
-- **The last seat.** A car takes one more passenger exactly when it has a seat left, and no mutation lets a family push out another's child to make room. That two calls at once are made one after the other is the store's job, and is tested.
-- **Notices.** The server lists no notice once its match has been over for 12 hours, and gives each the day that its match is now on. Until then, a household's saved notice about one of its children, such as a lost ride, is always listed. No mutation deletes a match without keeping its last times, which then count in the same way. Only tested are that the other notices are listed, that a parent's other actions leave a notice alone, which Dutch day a time falls on, and the notices of a match that the first release deleted.
+`stet prove` shows these for every input, taking the store's library on trust. They're about the server's calls that return, so that none panics or hangs is only tested.
+- **Clashes.** A parent's week lists exactly the household's matches that start in it, and shows exactly the clashes that those are in. A clash is a whole stretch of time in which the household's trips, travel included, outnumber its drivers, counted over all of the saved matches and seats. Each has its true start and end, every trip in it, and the drivers that its busiest moment needs. The count of next week's clashes is right too. This holds if no match lasts over 25 hours, which is checked (see below). Turning instants into Dutch days and times is only tested, and so are the other details of each match, such as its players.
+- **Suggested rides.** While one of the household's children could still take a seat to a match, the week suggests exactly the other households' cars to that very match that have room, each with its free seats. Otherwise it suggests none.
+- **Seats.** Offering seats, taking one, giving one back and asking for one are each accepted exactly when the rules in NOTES.md allow it, and a parent who offers, takes or asks has seen the match as it now is. The offer, the seat or the request is then saved, or the seat is freed. That an offer can be changed or withdrawn, or a request ended, is only tested.
+- **The last seat.** A seat is only given while the car has one left, and no mutation lets a family push out another's child, or gives a child two seats to one match. That two calls at once are made one after the other is the store's job, and is tested.
+- **Lost rides,** for every mutation. If someone else takes a child's car away before the match is over, the child's household has a notice about that child and match. That notice only goes when the child gets another seat or is removed, or in a change by one of its parents that removes just that notice and edits no other table, as dismissing does. Nothing rewrites it while the child has no seat, unless the first release deleted its match. This trusts that a child's id is never a household's, "match" or "offer". The notice's words are only tested.
+- **Notices.** The server lists no notice once its match has been over for 12 hours, and gives each the day that its match is now on. Until then, a household's saved notice about one of its children, such as a lost ride, is always listed. Only its own parents remove a notice, and dismissing removes none but the one that was seen. No mutation deletes a match without keeping its last times, which then count in the same way. Only tested are that the other notices are written and listed, which Dutch day a time falls on, and the notices of a match that the first release deleted.
 - **Who may change what,** for every mutation:
   - Only staff change teams. Only staff and a team's coaches change its matches, and not once they're over.
-  - Only its parents change a household or its children, or offer its seats. Coaches and staff can only end an offer.
+  - Only its parents change a household or its children, offer its seats or ask for some. Coaches and staff can only end an offer or a request.
   - Only a child's parents take or give back their seat. It's to a match of the child's team that's on, and is taken before it's time to leave.
-  - Apart from whoever starts it, nobody joins a household without using up an unexpired invitation from one of its parents. That they need its code is only tested.
+  - Apart from whoever starts it, nobody joins a household without using up an unexpired invitation from one of its parents. Accepting one takes its code.
 - **Children's names and phone numbers** can only be opened by three functions: for the household itself and its calendar links, for a family whose child it drives (the phone number), and for one that drives its child. That no copy gets further is only tested.
 
 ## What's checked as each change is saved
-No car has more passengers than seats, no child has two seats to one match, no car goes to a canceled match, a family has a notice whenever its child's car is taken away before the match is over, and only a household's own parents remove its notices.
+No car has more passengers than seats, no match lasts over 25 hours, every car has a household and a match that's on, every passenger plays in that match, no team is removed while it's in use, and only staff set someone else's name. Apart from the last, a release checks these on all of the saved rows before it starts, and also that no child has two seats to one match.
 
 ## What's only tested
-Everything else, including the page, Dutch time, the calendar feed, and that people who are waiting see nothing. `stet test` runs scenes with several people, races for the last seat, lost replies and crashes, and compares random weekends, and the notices about a match that's moved at random, with plain models. The feed hasn't been tried in a real calendar app.
+Everything else, including the page, Dutch time, the calendar feed, when a request for seats ends, and that people who are waiting see nothing. The feed finds its clashes by the same proved code as the week, but hasn't been tried in a real calendar app. `stet test` runs:
+- scenes with several people, races for seats, lost replies and crashes.
+- random weekends against a plain model, with brothers and sisters in one team, requests for seats, the turn of a week and both changes of the clocks. The notices about a match that's moved at random have a model too.
+- generated tests that no route lets one family at another's data. Posting a match has one of its own.
+- scenes that are played twice with a different email address, child's name, phone number or count of drivers, in which outsiders have to be sent the same.
 
 ## Finding your way
-- src/ is the server. Start with rows.stet and state.stet for the data, rules.stet and access.stet for who may do what, and clashes.stet, week.stet and rides.stet for the heart of it.
+- src/ is the server. Start with rows.stet and state.stet for the data, rules.stet and access.stet for who may do what, and clashes.stet, period.stet, week.stet and rides.stet for the heart of it. shortages.stet states the rule about clashes, for the proofs.
 - site/ is the page, which starts in site/src/app.stet. share/ has what both use.
 - The page uses Stet's own look, tables, dialogs, menus, toasts and pickers. It leaves widgets/tabs, since "Coming up" and "Played" only filter one table. The timeline is drawn by hand, as Stet has no part for it.
 
