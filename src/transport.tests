@@ -1,8 +1,11 @@
+import calls { Edit }
 import test_tabs { css }
 import server/scenarios { becomes_true, wait }
-import ./club { Family, away, sunday }
+import ./club { Family, away, saturday, sunday, wait_until }
+import ./households
 import ./main { play }
 import ./rides { Saturday, offering, taking }
+import ./rows
 import ./week { week_of }
 
 with scenarios
@@ -54,6 +57,31 @@ test "a parent takes the seat beside a clash, and both families see who to call"
     expect tab.is_visible("1 clash") and not tab.screen().contains("06 2222")
     expect becomes_true(5s, () => not driver.screen().contains("06 1111"))
   })
+}
+
+test "a ride in the past doesn't show either family the other's new number" with test_tabs {
+  play(() => {
+    day = Saturday()
+    day.seat_noor()
+    wait_until("2027-03-21", "10:00")
+    set_phone(day.vries, "06 8888")
+    set_phone(day.bakker, "06 9999")
+
+    tab = day.vries.parent.open_tab("/?day={saturday}")
+    expect tab.is_visible("Noor rides with the Bakker family")
+    expect not tab.screen().contains("06 9999")
+    driver = day.bakker.parent.open_tab("/?day={saturday}")
+    expect driver.texts(css(".own-car p"))
+      == ["You drive, with 1 of 1 seat taken", "From the clubhouse", "A child (Vries)"]
+  })
+}
+
+fn set_phone(family: Family, phone: rows.Phone) {
+  was = (family.parent.send(Server.households.mine()) else panic("they have one")).details
+  _ = family.parent.send(Server.households.change(Edit.of(was, households.Details {
+    ..was,
+    phone,
+  })))
 }
 
 test "of two parents who both see the last seat, the slower is told that it's gone" with test_tabs {
