@@ -135,7 +135,14 @@ pub fn Parent.own_car(self, db: State, match_id: Str) -> Car? {
 }
 
 // The phone number of a household that drives one of the caller's children to this match.
-pub fn driver_phone(db: State, caller: Parent, match_id: Str, driver_id: Str) -> Text? {
+pub fn driver_phone(
+  db: State,
+  caller: Parent,
+  match_id: Str,
+  driver_id: Str,
+  now: Moment,
+) -> Text? {
+  claim if result is not none { not is_long_over(db, match_id, now) }
   claim if result is not none {
     db.cars.row((match_id, driver_id)) is some(saved)
       and any passenger in saved.passengers { passenger.household_id == caller.household_id }
@@ -151,7 +158,9 @@ pub fn passenger_name_and_phone(
   caller: Parent,
   match_id: Str,
   passenger: Passenger,
+  now: Moment,
 ) -> (Text, Text)? {
+  claim if result is not none { not is_long_over(db, match_id, now) }
   claim if result is not none {
     db.cars.row((match_id, caller.household_id)) is some(saved) and saved.passengers.has(passenger)
   }
@@ -161,4 +170,8 @@ pub fn passenger_name_and_phone(
   household = try db.households.get(passenger.household_id)
   reader = private_rows.read_as(passenger.household_id)
   (try child.name.read(reader), try household.phone.read(reader))
+}
+
+spec fn is_long_over(db: State, match_id: Str, now: Moment) -> Bool {
+  db.matches.row(match_id) is not some(game) or now >= game.ends + 12h
 }

@@ -46,20 +46,20 @@ pub fn open_cars(db: State, parent: Parent, match_id: Str) -> List<OpenCar> {
   open
 }
 
-pub fn ride_of(db: State, parent: Parent, match_id: Str, child_id: Str) -> Ride? {
+pub fn ride_of(db: State, parent: Parent, match_id: Str, child_id: Str, now: Moment) -> Ride? {
   driver_id = try db.driver_of(match_id, child_id)
   Ride {
     driver_id,
     family: db.household_name(driver_id),
-    phone: try access.driver_phone(db, parent, match_id, driver_id),
+    phone: try access.driver_phone(db, parent, match_id, driver_id, now),
     note: (try db.cars.get((match_id, driver_id))).note,
   }
 }
 
-pub fn own_car(db: State, parent: Parent, match_id: Str) -> OwnCar? {
+pub fn own_car(db: State, parent: Parent, match_id: Str, now: Moment) -> OwnCar? {
   saved = try parent.own_car(db, match_id)
   riders = saved.passengers.map(passenger => {
-    (name, phone) = access.passenger_name_and_phone(db, parent, match_id, passenger)
+    (name, phone) = access.passenger_name_and_phone(db, parent, match_id, passenger, now)
       else panic("a driver may see their passengers")
     Rider {
       child_id: passenger.child_id,

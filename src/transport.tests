@@ -76,6 +76,23 @@ test "a ride in the past doesn't show either family the other's new number" with
   })
 }
 
+test "families that share a ride can reach each other until its match has been over for 12 hours" {
+  play(() => {
+    day = Saturday()
+    day.seat_noor()
+    for (time, driver_phone, rider) in [
+      ("11:15", "06 2222", "Noor 06 1111"),
+      ("23:14", "06 2222", "Noor 06 1111"),
+      ("23:15", "", "A child "),
+    ] {
+      wait_until(saturday, time)
+      expect week_of(day.vries).matches[0].players[0].ride?.phone == driver_phone
+      riders = week_of(day.bakker).matches[0].own_car?.riders else []
+      expect riders.map(it => "{it.name} {it.phone}") == [rider]
+    }
+  })
+}
+
 fn set_phone(family: Family, phone: rows.Phone) {
   was = (family.parent.send(Server.households.mine()) else panic("they have one")).details
   _ = family.parent.send(Server.households.change(Edit.of(was, households.Details {

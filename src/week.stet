@@ -177,17 +177,23 @@ fn shown_match(db: State, parent: Parent, now: Moment, outing: Outing) -> WeekMa
   WeekMatch {
     fixture: matches.fixture_of(db, match_id, game),
     phase: game.phase(now),
-    players: players.map(player => shown_player(db, parent, match_id, player)),
+    players: players.map(player => shown_player(db, parent, now, match_id, player)),
     needs_driver: outing.needs_driver(),
     open_cars: if could_use_seat { transport.open_cars(db, parent, match_id) } else { [] },
-    own_car: transport.own_car(db, parent, match_id),
+    own_car: transport.own_car(db, parent, match_id, now),
     may_offer: is_open and could_drive and not offers_seats,
     requests: asking.filter(request => request.household_id != parent.household_id),
     has_asked: asking.any(request => request.household_id == parent.household_id),
   }
 }
 
-fn shown_player(db: State, parent: Parent, match_id: Str, player: Player) -> WeekPlayer {
+fn shown_player(
+  db: State,
+  parent: Parent,
+  now: Moment,
+  match_id: Str,
+  player: Player,
+) -> WeekPlayer {
   children = parent.children(db)
   position =
     children.find_where(((id, _)) => id == player.child_id) else panic("a player is a child")
@@ -195,7 +201,7 @@ fn shown_player(db: State, parent: Parent, match_id: Str, player: Player) -> Wee
     id: player.child_id,
     name: parent.child_name(db, player.child_id),
     position,
-    ride: transport.ride_of(db, parent, match_id, player.child_id),
+    ride: transport.ride_of(db, parent, match_id, player.child_id, now),
   }
 }
 
