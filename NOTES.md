@@ -20,6 +20,7 @@ None.
 - Only a household's parents, and whoever they give a calendar link to, see its week. Only they change it or its children. Being staff makes no difference.
 - Another family learns my child's name only if it's driving my child.
 - Another family sees my phone number only if one of us is driving the other's child.
+- A ride shows neither of those once its match has been over for 12 hours.
 - Nobody gets into a household without an invitation from one of its parents.
 
 ### Clashes

@@ -27,7 +27,7 @@ Any admin can demote or disable the other admins. Notices appear in the app, and
   - Only its parents change a household or its children, offer its seats or ask for some. Coaches and staff can only end an offer or a request.
   - Only a child's parents take or give back their seat. It's to a match of the child's team that's on, and is taken before it's time to leave.
   - Apart from whoever starts it, nobody joins a household without using up an unexpired invitation from one of its parents. Accepting one takes its code.
-- **Children's names and phone numbers** can only be opened by three functions: for the household itself and its calendar links, for a family whose child it drives (the phone number), and for one that drives its child. That no copy gets further is only tested.
+- **Children's names and phone numbers** can only be opened by three functions: for the household itself and its calendar links, for a family whose child it drives (the phone number), and for one that drives its child. The last two stop once the match has been over for 12 hours. That no copy gets further is only tested.
 
 ## What's checked as each change is saved
 No car has more passengers than seats, no match lasts over 25 hours, every car has a household and a match that's on, every passenger plays in that match, no team is removed while it's in use, and only staff set someone else's name. Apart from the last, a release checks these on all of the saved rows before it starts, and also that no child has two seats to one match.

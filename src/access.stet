@@ -134,6 +134,11 @@ pub fn Parent.own_car(self, db: State, match_id: Str) -> Car? {
   db.cars.get((match_id, @household_id))
 }
 
+// Families who share a ride can reach each other until well after the longest trip home.
+fn is_current(db: State, match_id: Str, now: Moment) -> Bool {
+  db.matches.get(match_id) is some(game) and now < game.ends + 12h
+}
+
 // The phone number of a household that drives one of the caller's children to this match.
 pub fn driver_phone(
   db: State,
@@ -148,6 +153,7 @@ pub fn driver_phone(
       and any passenger in saved.passengers { passenger.household_id == caller.household_id }
   }
 
+  if not is_current(db, match_id, now) { return none }
   if not (try db.cars.get((match_id, driver_id))).carries(caller.household_id) { return none }
   (try db.households.get(driver_id)).phone.read(private_rows.read_as(driver_id))
 }
@@ -165,6 +171,7 @@ pub fn passenger_name_and_phone(
     db.cars.row((match_id, caller.household_id)) is some(saved) and saved.passengers.has(passenger)
   }
 
+  if not is_current(db, match_id, now) { return none }
   if not (try caller.own_car(db, match_id)).passengers.has(passenger) { return none }
   child = try db.children.get((passenger.household_id, passenger.child_id))
   household = try db.households.get(passenger.household_id)

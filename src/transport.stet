@@ -1,4 +1,5 @@
-// What a household is shown of the cars that go to one match.
+// What a household is shown of the cars that go to one match. A ride in the past keeps the other
+// family's name, but not its phone number or its child's name.
 import ./access { Parent }
 import ./rides { Offer }
 import ./state { State }
@@ -51,7 +52,7 @@ pub fn ride_of(db: State, parent: Parent, match_id: Str, child_id: Str, now: Mom
   Ride {
     driver_id,
     family: db.household_name(driver_id),
-    phone: try access.driver_phone(db, parent, match_id, driver_id, now),
+    phone: access.driver_phone(db, parent, match_id, driver_id, now) else "",
     note: (try db.cars.get((match_id, driver_id))).note,
   }
 }
@@ -59,8 +60,8 @@ pub fn ride_of(db: State, parent: Parent, match_id: Str, child_id: Str, now: Mom
 pub fn own_car(db: State, parent: Parent, match_id: Str, now: Moment) -> OwnCar? {
   saved = try parent.own_car(db, match_id)
   riders = saved.passengers.map(passenger => {
-    (name, phone) = access.passenger_name_and_phone(db, parent, match_id, passenger, now)
-      else panic("a driver may see their passengers")
+    (name, phone) =
+      access.passenger_name_and_phone(db, parent, match_id, passenger, now) else ("A child", "")
     Rider {
       child_id: passenger.child_id,
       name,
