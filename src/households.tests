@@ -91,3 +91,22 @@ test "a parent sets up a household, and lists a child who plays in two teams" wi
     expect tab.count(css(".children li")) == 0
   })
 }
+
+test "a parent who picks a fifth team is told the limit, and can swap one out" with test_tabs {
+  play(() => {
+    (club, family) = (Club(), Family("Vries"))
+    indoor = club.admin.send(Server.teams.add("Zaal 1"))
+    _ = club.admin.send(Server.teams.add("Zaal 2"))
+    _ = family.add_child("Noor", [club.girls, club.boys, club.juniors, indoor])
+    tab = family.parent.open_tab("/household")
+    tab.click("Edit Noor")
+    tab.type("Plays in", "zaal 2")
+    tab.click(css("[role=option]"))
+    tab.click("Save")
+    expect tab.is_visible("A child can be in up to 4 teams.")
+
+    tab.click("Remove: JO10-2")
+    tab.click("Save")
+    expect tab.texts(css(".children li > div")) == ["MO12-1, MO16-3, Zaal 1 and Zaal 2"]
+  })
+}

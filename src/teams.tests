@@ -50,6 +50,23 @@ test "staff rename a team and choose its coach, and then remove it" with test_ta
   })
 }
 
+test "staff who pick an eleventh coach are told the limit" with test_tabs {
+  play(() => {
+    admin = signed_in("admin")
+    office = admin.open_tab("/teams/{admin.send(Server.teams.add("MO12"))}")
+    emails = List.filled_by(11, i => "coach{i}@example.com")
+    for email in emails { admin.send(Server.people.invite("Coach", email, :member)) }
+    office.click("Team settings")
+    for email in emails {
+      office.type("Coaches", email)
+      office.click(css("[role=option]"))
+    }
+
+    office.click("Save")
+    expect office.is_visible("A team can have up to 10 coaches.")
+  })
+}
+
 test "only staff choose coaches, and only from those who have been let in" {
   play(() => {
     (admin, (kim, kim_id), _) = (signed_in("admin"), invited("kim"), joined("mal"))
