@@ -10,7 +10,7 @@ view AccountScreen() at "/account" in Shell {
 
   <title>"Your account"</title>
   <h1>"Your account"</h1>
-  <NameForm name={@name}/>
+  <NameForm name={account.UserName.of(@name) else panic("every account has a name")}/>
   <form
     class="card short-form"
     on.submit={

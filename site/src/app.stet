@@ -1,4 +1,6 @@
 // The page. Each screen is a view with an address, in one of the files that's imported here.
+must only panic explicitly
+
 import calls { CallError }
 import site
 import ./account_screen

@@ -7,19 +7,24 @@ const max_suggestions = 50
 // `chosen` and `on.change` have the options' values.
 pub view Picker(label: Str, options: [Option], chosen: [Text], on.change: List<Text>) {
   var search = ""
-  live matching = options.filter(option => text_search.contains(option.label, @search))
 
   <div class="picker">
     <span aria-hidden="true">{label}</span>
     <MultiSelect
       aria-label={label}
       placeholder="Type to search"
-      options={@matching[..min(@matching.size, max_suggestions)]}
+      options={suggestions(options, @search)}
       chosen={chosen.map(id => option_for(id, options))}
       on.search={@search = value}
       on.change={on.change(value.map(option => option.value))}
     />
   </div>
+}
+
+fn suggestions(options: [Option], search: Str) -> List<Option> {
+  var matching = options.filter(option => text_search.contains(option.label, search))
+  matching.truncate(max_suggestions)
+  matching
 }
 
 // A choice is kept even if its option hasn't loaded, or has gone.

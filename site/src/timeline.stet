@@ -8,7 +8,9 @@ import ./match_row
 const max_hour_labels = 7
 
 // The hours that are drawn, counted from the start of `day`.
-data Scale { day: Date, first_hour: Int, last_hour: Int }
+data Scale { day: Date, first_hour: i32, last_hour: i32 } where first_hour < last_hour
+
+fn Scale.hours(self) -> Int { Int(@last_hour) - @first_hour }
 
 fn minutes_into(day: Date, at: LocalTime) -> Int {
   (time.days_between(day, at.date) * 24 + at.time.hour) * 60 + at.time.minute
@@ -17,28 +19,32 @@ fn minutes_into(day: Date, at: LocalTime) -> Int {
 fn Scale.new(day: Date, games: [WeekMatch]) -> Scale {
   first = games.map(game => minutes_into(day, game.fixture.leaves)).min() else 0
   last = games.map(game => minutes_into(day, game.fixture.is_back)).max() else 0
-  first_hour = first.floor_div(60)
-  Scale { day, first_hour, last_hour: max(last.ceil_div(60), first_hour + 1) }
+  first_hour = i32(first.floor_div(60))
+  Scale { day, first_hour, last_hour: max(i32(last.ceil_div(60)), first_hour + 1) }
+}
+
+fn Scale.labeled_hours(self) -> List<Int> {
+  step = (@hours() + 1).ceil_div(max_hour_labels)
+  var labeled = List<Int>()
+  for hour in Int(@first_hour)..=Int(@last_hour) by step { labeled.push(hour) }
+  labeled
 }
 
 // How far along the scale a time is, in percent.
-fn Scale.place(self, at: LocalTime) -> F64 { @place_minute(minutes_into(@day, at)) }
+fn Scale.place(self, at: LocalTime) -> F64 { @place_hour(F64(minutes_into(@day, at)) / 60.0) }
 
-fn Scale.place_minute(self, minute: Int) -> F64 {
-  F64(minute - @first_hour * 60) * 100.0 / F64((@last_hour - @first_hour) * 60)
-}
+fn Scale.place_hour(self, hour: F64) -> F64 { (hour - F64(@first_hour)) * 100.0 / F64(@hours()) }
 
 pub view Timeline(games: [WeekMatch], day: Date, clash: read WeekClash? = none) {
   live scale = Scale(day, games)
-  live step = (@scale.last_hour - @scale.first_hour + 1).ceil_div(max_hour_labels)
 
   <div class="timeline" aria-hidden="true">
     <div class="names">
       for game in games key game.fixture.id { <span>{match_row.who(game)}</span> }
     </div>
     <div class="lanes">
-      for hour in @scale.first_hour..=@scale.last_hour if (hour - @scale.first_hour) % @step == 0 {
-        <div class="hour" style.left="{@scale.place_minute(hour * 60)}%">
+      for hour in @scale.labeled_hours() {
+        <div class="hour" style.left="{@scale.place_hour(F64(hour))}%">
           <span>"{hour.floor_mod(24).zero_pad(2)}:00"</span>
         </div>
       }
