@@ -114,8 +114,12 @@ view ChildFields(edit details: Draft<Details>, on.cancel) {
       value: it.team.id,
       label: it.team.settings.name,
     })}
-    chosen={@details.team_ids.value() else []}
-    on.change={@details.team_ids.set(value)}
+    form-part={edit @details.team_ids}
+    chosen={@details.team_ids.map(id => Text(id.text()))}
+    on.change={
+      @details.team_ids.clear()
+      for id in value { @details.team_ids.add().set(id) }
+    }
   />
   <footer>
     <button type="button" on.click={on.cancel()}>"Cancel"</button>

@@ -4,11 +4,12 @@ import widgets/combobox { MultiSelect, Option }
 
 const max_suggestions = 50
 
-// `chosen` and `on.change` have the options' values.
-pub view Picker(label: Str, options: [Option], chosen: [Text], on.change: List<Text>) {
+// `chosen` and `on.change` have the options' values. There may be more than a limit allows, so put
+// them in a draft one at a time. Its form then gives the limit when it's sent.
+pub view Picker(label: Str, options: [Option], chosen: [Text], on.change: List<Text>, ...div) {
   var search = ""
 
-  <div class="picker">
+  <div class="picker" ...>
     <span aria-hidden="true">{label}</span>
     <MultiSelect
       aria-label={label}

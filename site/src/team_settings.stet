@@ -31,8 +31,12 @@ pub view SettingsDialog(team: ShownTeam, on.close) {
       <Picker
         label="Coaches"
         options={@candidates}
-        chosen={@draft.coach_ids.value() else []}
-        on.change={@draft.coach_ids.set(value)}
+        form-part={edit @draft.coach_ids}
+        chosen={@draft.coach_ids.map(id => Text(id.text()))}
+        on.change={
+          @draft.coach_ids.clear()
+          for id in value { @draft.coach_ids.add().set(id) }
+        }
       />
       <footer>
         <button type="button" class="ghost danger start" on.click={await remove(team)}>
