@@ -1,5 +1,6 @@
 import test_tabs { css }
 import server/scenarios { becomes_true, wait }
+import ./account { signed_in }
 import ./children
 import ./club { Family, away, moment, on, saturday, sunday, wait_until }
 import ./households
@@ -84,6 +85,21 @@ test "a family is told however its child loses a seat" {
     }
 
     expect told(day.vries).has("Noor no longer has a ride to {laren}, because {reason}.")
+  })
+}
+
+test "a driver who was disabled by mistake is told that their offer has ended" {
+  play(() => {
+    day = Saturday()
+    day.seat_noor()
+    for is_disabled in [true, false] {
+      day.club.admin.send(Server.people.set_disabled(day.bakker.parent_id, is_disabled))
+    }
+
+    expect told(Family { ..day.bakker, parent: signed_in("Bakker") }) == [
+      "Your offer of seats to {laren} has ended, because nobody in your household could sign in.",
+      seat_taken,
+    ]
   })
 }
 
