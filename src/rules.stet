@@ -198,6 +198,19 @@ pub fn lost_seats_are_told(before: State, after: State, tx: Tx) -> Bool {
   })
 }
 
+// As with a seat, making an offer removes the notice about any earlier one.
+pub fn ended_offers_are_told(before: State, after: State, tx: Tx) -> Bool {
+  after.cars.all_changes(before.cars, (key, old_car, new_car) => {
+    (match_id, driver_id) = key
+    is_told = after.notices.has((driver_id, match_id, notices.about_own_offer))
+    if new_car is not none { return old_car is not none or not is_told }
+
+    is_told
+      or is_by_parent(before, tx, driver_id)
+      or (before.matches.get(match_id) is some(game) and game.ends <= tx.now)
+  })
+}
+
 // It goes when the child gets another seat or is removed, or when a parent dismisses it.
 pub fn lost_ride_notices_stay(before: State, after: State) -> Bool {
   after.notices.all_changes(before.notices, (key, old_notice, new_notice) => {

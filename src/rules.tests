@@ -208,6 +208,20 @@ test "a notice from an earlier ride can't pass for the news of a later one" {
   }) == "a family is told when its child loses a seat"
 }
 
+test "a driver is told when someone else ends their offer" {
+  rule = "a driver is told when someone else ends their offer"
+  expect broken_by("kim", db => carpool.remove_car(edit db, "coming", "ann's", :canceled, now))
+    == ""
+  expect broken_by("kim", db => carpool.remove_car(edit db, "coming", "ann's", :withdrawn, now))
+    == rule
+
+  // A notice from an earlier offer can't pass for the news of a later one.
+  expect broken_by("cy", db => {
+    db.cars.put(("coming", "cy's"), car_with([]))
+    db.notices.put(("cy's", "coming", notices.about_own_offer), notice_for_cy("Ended"))
+  }) == rule
+}
+
 const cys_lost_ride: (Text, Text, Text) = ("cy's", "coming", "cy's child")
 const cys_news: (Text, Text, Text) = ("cy's", "coming", "match")
 

@@ -266,6 +266,12 @@ pub State is saved_state.Stored {
     )
     proved require kept_told
 
+    kept_drivers_told = tx.keeps_rule(
+      "a driver is told when someone else ends their offer",
+      rules.ended_offers_are_told(before, after, tx),
+    )
+    proved require kept_drivers_told
+
     kept_lost_rides = tx.keeps_rule(
       "the notice of a lost ride stays until it's dismissed or out of date",
       rules.lost_ride_notices_stay(before, after),
