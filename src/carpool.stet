@@ -11,10 +11,15 @@ pub table Reason | text: Str {
   driver_left    | "the driver has left the club"
 }
 
+// A driver who has left only reads this if they're enabled again.
+fn Reason.text_for_driver(self) -> Str {
+  if self is :driver_left { "nobody in your household could sign in" } else { @text }
+}
+
 pub fn remove_car(edit db: State, match_id: Str, driver_id: Str, reason: Reason, now: Moment) {
   claim db.cars.row((match_id, driver_id)) is none
   claim db.cars.differs_only_at(old db.cars, (match_id, driver_id))
-  claim has_told_passengers(db, old db, (match_id, driver_id), now)
+  claim has_told_families(db, old db, (match_id, driver_id), reason, now)
   claim notices.are_kept(db, old db)
 
   removed = db.cars.get((match_id, driver_id)) else return
@@ -38,10 +43,9 @@ pub fn remove_car(edit db: State, match_id: Str, driver_id: Str, reason: Reason,
     notices.tell(edit db, passenger.household_id, match_id, passenger.child_id, lost_seat)
   }
 
-  if reason is :canceled | :moved {
-    ended =
-      notices.about(game, now, "Your offer of seats to {title} has ended, because {reason.text}.")
-    notices.tell(edit db, driver_id, match_id, notices.about_own_offer, ended)
+  if reason is not :withdrawn {
+    text = "Your offer of seats to {title} has ended, because {reason.text_for_driver()}."
+    notices.tell(edit db, driver_id, match_id, notices.about_own_offer, notices.about(game, now, text))
   }
 }
 
@@ -54,7 +58,7 @@ pub fn end_rides_to(edit db: State, match_id: Str, reason: Reason, now: Moment) 
       is_same_car(db, old db, key)
         or (key.0 == match_id
           and db.cars.row(key) is none
-          and has_told_passengers(db, old db, key, now))
+          and has_told_families(db, old db, key, reason, now))
     }
 
     invariant notices.are_kept(db, old db)
@@ -70,7 +74,7 @@ pub fn remove_cars_of(edit db: State, driver_id: Str, reason: Reason, now: Momen
       is_same_car(db, old db, key)
         or (key.1 == driver_id
           and db.cars.row(key) is none
-          and has_told_passengers(db, old db, key, now))
+          and has_told_families(db, old db, key, reason, now))
     }
 
     invariant notices.are_kept(db, old db)
@@ -137,12 +141,14 @@ spec fn is_same_car(after: State, before: State, key: (Text, Text)) -> Bool {
   identical(after.cars.row(key), before.cars.row(key))
 }
 
-// Unless the match is over, each child who was in this car has a notice.
-spec fn has_told_passengers(after: State, before: State, key: (Text, Text), now: Moment) -> Bool {
-  if before.cars.row(key) is some(was) {
-    (before.matches.row(key.0) is some(game) and game.ends <= now) or every it in was.passengers {
-      after.notices.row((it.household_id, key.0, it.child_id)) is not none
-    }
+// Unless the match is over, each child who was in this car has a notice. So has its driver, if they
+// didn't withdraw it themselves.
+spec fn has_told_families(after: State, before: State, key: (Text, Text), reason: Reason, now: Moment) -> Bool {
+  if before.cars.row(key) is some(was) and not (before.matches.row(key.0) is some(game) and game.ends <= now) {
+    (reason is :withdrawn or after.notices.row((key.1, key.0, notices.about_own_offer)) is not none)
+      and every it in was.passengers {
+        after.notices.row((it.household_id, key.0, it.child_id)) is not none
+      }
   }
 }
 

@@ -45,9 +45,9 @@ export mutation offer(
   }
 
   db.cars.insert((match_id, parent.household_id), Car { seats: offered.seats, note: offered.note })
-  db.notices.remove((parent.household_id, match_id, notices.about_own_offer))
   requests.drop_if_met(edit db, parent, match_id, game)
   requests.announce_offer(edit db, parent.household_id, match_id, game, tx.now)
+  db.notices.remove((parent.household_id, match_id, notices.about_own_offer))
 }
 
 export mutation change_offer(
