@@ -180,6 +180,33 @@ test "seats are offered once, by a family that's going and can drive" {
   })
 }
 
+test "a family that could no longer offer seats can't add any, but can still change its offer" {
+  play(() => {
+    day = Saturday(seats: 2)
+    driver = day.bakker.parent
+    reason = if each(true, false) {
+      was = households.Details { name: "Bakker", phone: "06 2222" }
+      _ = driver.send(Server.households.change(Edit.of(was, households.Details {
+        ..was,
+        drivers: 0,
+      })))
+
+      "Your household has no drivers."
+    } else {
+      driver.send(Server.children.remove(week_of(day.bakker).matches[0].players[0].id))
+      "You can only offer seats to your own children's matches."
+    }
+
+    var saved = Offer { seats: 2, note: "From the clubhouse" }
+    more = Edit.of(saved, Offer { seats: 3 })
+    expect refusal(driver, Server.rides.change_offer(day.laren.id, more)) == reason
+    for typed in [Offer { seats: 2, note: "From the station" }, Offer { seats: 1 }] {
+      saved = driver.send(Server.rides.change_offer(day.laren.id, Edit.of(saved, typed)))
+      expect saved == typed
+    }
+  })
+}
+
 test "seats close when it's time to leave, and stay as they were once the match is over" {
   play(() => {
     day = Saturday(seats: 2)
