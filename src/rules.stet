@@ -128,6 +128,19 @@ pub fn offers_are_by_drivers(before: State, after: State, tx: Tx) -> Bool {
   })
 }
 
+// Seats that are on offer already may stand, since others count on them.
+pub fn new_seats_are_from_team_drivers(before: State, after: State) -> Bool {
+  after.cars.all_changes(before.cars, (key, old_car, new_car) => {
+    (match_id, driver_id) = key
+    now_offered = new_car else return true
+    if old_car is some(was) and now_offered.seats <= was.seats { return true }
+
+    after.households.get(driver_id)?.drivers != 0
+      and after.matches.get(match_id) is some(game)
+      and after.children_of(driver_id).any(((_, child)) => child.team_ids.has(game.team_id))
+  })
+}
+
 // For as long as a car is on offer, each passenger gets in and out by their own parents.
 pub fn seats_are_by_parents(before: State, after: State, tx: Tx) -> Bool {
   after.cars.all_changes(before.cars, (_, old_car, new_car) => {

@@ -176,6 +176,22 @@ test "only a household offers its own seats" {
   expect broken_by("bo", db => db.cars.remove(anns_car)) == rule
 }
 
+test "seats are only added by a household with a driver, and a child in the team" {
+  rule = "seats are only added by a household with a driver, and a child in the team"
+  var before = sample_state()
+  parent = each("ann", "cy")
+  if each(true, false) {
+    before.households.put("{parent}'s", Household { ..household_of("{parent}'s"), drivers: 0 })
+  } else {
+    before.children.put(("{parent}'s", "{parent}'s child"), child_of("{parent}'s", "boys"))
+  }
+
+  key: (Text, Text) = ("coming", "{parent}'s")
+  bigger = Car { ..(before.cars.get(key) else car_with([])), seats: 3 }
+  expect broken_by(parent, db => db.cars.put(key, bigger)) == ""
+  expect broken_from(before, parent, :member, db => db.cars.put(key, bigger)) == rule
+}
+
 test "only a child's parents take or give back their seat" {
   rule = "only a child's parents take or give back their seat"
   expect broken_by("cy", db => db.cars.put(anns_car, car_with(["bo", "cy"]))) == ""

@@ -255,6 +255,12 @@ pub State is saved_state.Stored {
     )
     proved require kept_in_time
 
+    kept_new_seats = tx.keeps_rule(
+      "seats are only added by a household with a driver, and a child in the team",
+      rules.new_seats_are_from_team_drivers(before, after),
+    )
+    proved require kept_new_seats
+
     // The index of seats checks this too, on each change and at a start.
     if not tx.skips_proof {
       proved require if before.has_single_seats() { after.has_single_seats() }
