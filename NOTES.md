@@ -56,7 +56,7 @@ None.
 - A household lists up to 12 children, each in up to 4 teams, and from 0 to 9 drivers.
 - Parents are trusted to list their own children's teams. Nobody checks that a child really is in one.
 - A clash is shown in the week of each of its matches, so one that spans Sunday night is in both weeks. Each shows all of it, however many days it lasts.
-- A household can offer 1 to 8 seats to a match of one of its children's teams, if it has a driver. It can't both offer seats and take one to the same match.
+- A household can offer 1 to 8 seats to a match of one of its children's teams, if it has a driver. Adding seats to an offer takes the same. It can't both offer seats and take one to the same match.
 - A driver can't offer fewer seats than are taken, but can withdraw the whole offer until the match is over. A seat can be given back until then too.
 - Moving a match to another day ends its rides, and the families are told. A move within the day keeps them.
 - Canceling a match ends its rides, and putting it back on doesn't bring them back.

@@ -31,11 +31,7 @@ export mutation offer(
 
   (parent, match_id) = (access.parent(db, user), seen.value.id)
   game = open_match(db, user, seen, tx.now)
-  if not parent.has_player_in(db, game.team_id) {
-    fail calls.forbidden("You can only offer seats to your own children's matches.")
-  }
-
-  if parent.household(db).drivers == 0 { fail calls.invalid("Your household has no drivers.") }
+  check_can_offer(db, parent, game)
   if is_driving(db, parent, match_id) {
     fail calls.invalid("You've already offered seats to this match.")
   }
@@ -59,8 +55,10 @@ export mutation change_offer(
 ) -> Offer {
   parent = access.parent(db, user)
   saved = parent.own_car(db, match_id) else fail withdrawn()
-  check_is_open(access.one_match(db, access.member(user), match_id), tx.now)
+  game = access.one_match(db, access.member(user), match_id)
+  check_is_open(game, tx.now)
   typed = offered.over(Offer { seats: saved.seats, note: saved.note })
+  if typed.seats > saved.seats { check_can_offer(db, parent, game) }
   db.cars.put((match_id, parent.household_id), saved.with_offer(typed.seats, typed.note))
   typed
 }
@@ -165,6 +163,14 @@ pub fn open_match(db: State, user: User, seen: Seen<Fixture>, now: Moment) -> Ma
   )
 
   game
+}
+
+fn check_can_offer(db: State, parent: Parent, game: Match) {
+  if not parent.has_player_in(db, game.team_id) {
+    fail calls.forbidden("You can only offer seats to your own children's matches.")
+  }
+
+  if parent.household(db).drivers == 0 { fail calls.invalid("Your household has no drivers.") }
 }
 
 fn check_is_open(game: Match, now: Moment) {
