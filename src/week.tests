@@ -215,3 +215,16 @@ test "a clash of three trips may need just two drivers, and can run past midnigh
     expect tab.is_visible("You need 2 drivers and have 1.") and tab.count(css(".clash .match")) == 3
   })
 }
+
+test "a clash that lasts over a week says on which date it ends" with test_tabs {
+  play(() => {
+    (club, family) = (Club(), Family("Loper", drivers: 0))
+    _ = family.add_child("Pim", [club.girls])
+    for day in 3..=9 {
+      _ = club.post(club.girls, away("Camp", "2027-03-0{day}", "00:15-23:45"))
+    }
+
+    expect family.parent.open_tab("/").texts(css(".clash h2"))
+      == ["Tuesday 2 March, 23:45 to Wednesday 10 March, 00:15"]
+  })
+}
