@@ -33,5 +33,13 @@ fn when(clash: WeekClash) -> Text {
   (from, until) = (clash.from, clash.until)
   day = wording.long_date(from.date)
   if from.date == until.date { return "{day}, {wording.hours(from.time, until.time)}" }
-  "{day}, {wording.clock(from.time)} to {wording.weekday(until.date)} {wording.clock(until.time)}"
+
+  is_overnight = from.date.plus_days(1) == until.date
+  last_day = if is_overnight {
+    "{wording.weekday(until.date)}"
+  } else {
+    "{wording.long_date(until.date)},"
+  }
+
+  "{day}, {wording.clock(from.time)} to {last_day} {wording.clock(until.time)}"
 }
