@@ -93,6 +93,16 @@ test "families that share a ride can reach each other until its match has been o
   })
 }
 
+test "a number that's written as +31 (0)6 is dialed without the 0" with test_tabs {
+  play(() => {
+    day = Saturday()
+    set_phone(day.bakker, "+31 (0)6 1234 5678")
+    day.seat_noor()
+    expect day.vries.parent.open_tab("/").attribute("+31 (0)6 1234 5678", "href")
+      == "tel:+31612345678"
+  })
+}
+
 fn set_phone(family: Family, phone: rows.Phone) {
   was = (family.parent.send(Server.households.mine()) else panic("they have one")).details
   _ = family.parent.send(Server.households.change(Edit.of(was, households.Details {
