@@ -153,5 +153,7 @@ view OfferFields(edit offer: Draft<Offer>, on.cancel) {
 }
 
 pub view PhoneLink(phone: Str) {
-  if not phone.is_blank() { <a href="tel:{phone.replace(" ", "")}">{phone}</a> }
+  if not phone.is_blank() { <a href={link_to_call(phone)}>{phone}</a> }
 }
+
+fn link_to_call(phone: Str) -> Href { "tel:{phone.replace(" ", "")}" }
