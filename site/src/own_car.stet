@@ -156,4 +156,10 @@ pub view PhoneLink(phone: Str) {
   if not phone.is_blank() { <a href={link_to_call(phone)}>{phone}</a> }
 }
 
-fn link_to_call(phone: Str) -> Href { "tel:{phone.replace(" ", "")}" }
+// In "+31 (0)6 1234 5678", the 0 is only for those who leave out the country's code.
+fn link_to_call(phone: Str) -> Href {
+  compact = phone.replace(" ", "")
+  dialed = if compact.starts_with("(0)") { compact } else { compact.replace("(0)", "") }
+  digits = dialed.bytes.filter(c => c.is_digit()).utf8_lossy()
+  if dialed.has('+') { "tel:+{digits}" } else { "tel:{digits}" }
+}
