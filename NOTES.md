@@ -1,7 +1,15 @@
 # Notes
 
 ## Open questions
-None.
+Each says what the app does today, and then what it could do.
+1. **Should passengers be warned when their driver is short of drivers?** A household can set its drivers to 0 after offering seats, or offer seats to two matches at once with one driver. Only it sees the clash. Its seats are still suggested, and its passengers see "No clashes". The app could refuse both, or warn the passengers.
+2. **Should passengers be told of a new meeting place?** A driver can change "Where to meet" after seats are taken, and nobody gets a notice. It could send one.
+3. **Should a notice replace one that hasn't been read?** If a match is moved to 08:00, canceled and put back on, a family reads only that it's "back on". If a family takes two seats and gives one back, the driver reads only that it has "given back a seat". The week is right in both cases. Each notice could also say how things now stand.
+4. **Should a household that has left keep its seats and requests?** When none of its parents can sign in, only its offers end. Its child still fills a seat, which the driver can only free by withdrawing the whole offer. Those could end too, though a mistaken click on Disable would then cost the child their ride.
+5. **Is it all right that any member can get a driver's phone number?** Since parents are trusted, a member can list a made-up child in any team and take a seat. The driver gets a notice of that. Drivers could have to accept each passenger first.
+6. **Is 12 hours after the match the right time to hide phone numbers and children's names?** It's when notices go too. A few days would leave time to call about a stick that was left in the car.
+7. **Should a family be told if its driver deletes their household between the match's end and getting home?** The ride then goes with no notice, as do all of that household's past rides, so a past week may show a clash that never was. Deleting could be refused until they're back.
+8. **Do requests from an earlier release need cleaning up?** Releases before the rule about children who leave only hid such a request. It shows again if a brother or sister then loses their seat to that match, until the family stops asking. A start could remove those, but that needs an exception to the rule that only a household or a coach ends a request.
 
 ## Rules that must always hold
 
@@ -20,7 +28,7 @@ None.
 - Only a household's parents, and whoever they give a calendar link to, see its week. Only they change it or its children. Being staff makes no difference.
 - Another family learns my child's name only if it's driving my child.
 - Another family sees my phone number only if one of us is driving the other's child.
-- A ride shows neither of those once its match has been over for 12 hours.
+- A ride shows no phone number, and no other family's child's name, once its match has been over for 12 hours.
 - Nobody gets into a household without an invitation from one of its parents.
 
 ### Clashes
@@ -61,8 +69,9 @@ None.
 - Moving a match to another day ends its rides, and the families are told. A move within the day keeps them.
 - Canceling a match ends its rides, and putting it back on doesn't bring them back.
 - A child who leaves a team loses their seats to its matches. Their household's own offers stand until it withdraws them.
-- When none of a household's parents can sign in any more, its offers are withdrawn.
+- When none of a household's parents can sign in any more, its offers are withdrawn, and it gets a notice of each in case they're enabled again.
 - A household gets a notice when a match's time, place or travel time changes, when it's canceled or put back on, when a child or an offer loses a ride, and when a seat in its car is taken or given back. Notices are in the app only.
+- A notice replaces an earlier one about the same match and subject, even if that's unread. The subjects are the match itself, the household's offer, each of its children, and each other family.
 - Every notice goes 12 hours after its match ends as it's now scheduled, and links to the week that the match is now in. A move changes neither its words nor its place in the list, doesn't stop it from being dismissed, and brings no dismissed notice back.
 - For its notices, a deleted match counts with the times that it last had. The first release didn't keep those, so for a match that it deleted, they come from the household's notice of the cancellation. If that was dismissed before the upgrade, each notice keeps the times that it was written with.
 - A household can ask its team for a seat. Teammates see its name and how many seats it needs, until it has them, drives itself or stops asking. A request also ends when the last child who needed a seat leaves the team or is removed, and one that has ended never comes back. The household is told of each new offer.

@@ -15,19 +15,21 @@ It needs Stet, and Node 22.15 or later.
 Any admin can demote or disable the other admins. Notices appear in the app, and aren't mailed.
 
 ## What's proved
-`stet prove` shows these for every input, taking the store's library on trust. They're about the server's calls that return, so that none panics or hangs is only tested.
+`stet prove` shows these for every input, taking the store's library on trust. All but the last are about the server's calls that return, so that none panics or hangs is only tested.
 - **Clashes.** A parent's week lists exactly the household's matches that start in it, and shows exactly the clashes that those are in. A clash is a whole stretch of time in which the household's trips, travel included, outnumber its drivers, counted over all of the saved matches and seats. Each has its true start and end, every trip in it, and the drivers that its busiest moment needs. The count of next week's clashes is right too. This holds if no match lasts over 25 hours, which is checked (see below). Turning instants into Dutch days and times is only tested, and so are the other details of each match, such as its players.
-- **Suggested rides.** While one of the household's children could still take a seat to a match, the week suggests exactly the other households' cars to that very match that have room, each with its free seats. Otherwise it suggests none.
-- **Seats.** Offering seats, taking one, giving one back and asking for one are each accepted exactly when the rules in NOTES.md allow it, and a parent who offers, takes or asks has seen the match as it now is. The offer, the seat or the request is then saved, or the seat is freed. That an offer can be changed or withdrawn, or a request ended, is only tested.
+- **Suggested rides.** While one of the household's children has no seat to a match that's on, and it isn't yet time to leave, the week suggests exactly the other households' cars to that very match that have room, each with its free seats. Otherwise it suggests none.
+- **Seats.** Offering seats, taking one, giving one back and asking for one are each accepted exactly when the rules in NOTES.md allow it, and a parent who offers, takes or asks has seen the match as it now is. The offer, the seat or the request is then saved, or the seat is freed. No mutation adds seats for a household that has no driver, or no child in the team. That an offer can be changed or withdrawn, or a request ended, is only tested.
 - **The last seat.** A seat is only given while the car has one left, and no mutation lets a family push out another's child, or gives a child two seats to one match. That two calls at once are made one after the other is the store's job, and is tested.
 - **Lost rides,** for every mutation. If someone else takes a child's car away before the match is over, the child's household has a notice about that child and match. That notice only goes when the child gets another seat or is removed, or in a change by one of its parents that removes just that notice and edits no other table, as dismissing does. Nothing rewrites it while the child has no seat, unless the first release deleted its match. This trusts that a child's id is never a household's, "match" or "offer". The notice's words are only tested.
+- **Ended offers,** for every mutation. If someone else ends a household's offer before the match is over, a notice is saved for that household.
 - **Notices.** The server lists no notice once its match has been over for 12 hours, and gives each the day that its match is now on. Until then, a household's saved notice about one of its children, such as a lost ride, is always listed. Only its own parents remove a notice, and dismissing removes none but the one that was seen. No mutation deletes a match without keeping its last times, which then count in the same way. Only tested are that the other notices are written and listed, which Dutch day a time falls on, and the notices of a match that the first release deleted.
 - **Who may change what,** for every mutation:
   - Only staff change teams. Only staff and a team's coaches change its matches, and not once they're over.
   - Only its parents change a household or its children, offer its seats or ask for some. Coaches and staff can only end an offer or a request.
   - Only a child's parents take or give back their seat. It's to a match of the child's team that's on, and is taken before it's time to leave.
   - Apart from whoever starts it, nobody joins a household without using up an unexpired invitation from one of its parents. Accepting one takes its code.
-- **Children's names and phone numbers** can only be opened by three functions: for the household itself and its calendar links, for a family whose child it drives (the phone number), and for one that drives its child. The last two stop once the match has been over for 12 hours. That no copy gets further is only tested.
+- **Children's names and phone numbers** can only be opened by three functions: for the household itself and its calendar links, for a family whose child it drives (the phone number), and for one that drives its child. The last two stop once the match has been over for 12 hours. That they're given the right time, that a calendar link opens the right household, and that no copy gets further are only tested.
+- **The page's own code** can't panic over an index, a sum or a type's limit. That doesn't cover Stet's widgets, or say that what it shows is right.
 
 ## What's checked as each change is saved
 No car has more passengers than seats, no match lasts over 25 hours, every car has a household and a match that's on, every passenger plays in that match, no team is removed while it's in use, and only staff set someone else's name. Apart from the last, a release checks these on all of the saved rows before it starts, and also that no child has two seats to one match.
