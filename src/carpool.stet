@@ -45,7 +45,13 @@ pub fn remove_car(edit db: State, match_id: Str, driver_id: Str, reason: Reason,
 
   if reason is not :withdrawn {
     text = "Your offer of seats to {title} has ended, because {reason.text_for_driver()}."
-    notices.tell(edit db, driver_id, match_id, notices.about_own_offer, notices.about(game, now, text))
+    notices.tell(
+      edit db,
+      driver_id,
+      match_id,
+      notices.about_own_offer,
+      notices.about(game, now, text),
+    )
   }
 }
 
@@ -143,8 +149,15 @@ spec fn is_same_car(after: State, before: State, key: (Text, Text)) -> Bool {
 
 // Unless the match is over, each child who was in this car has a notice. So has its driver, if they
 // didn't withdraw it themselves.
-spec fn has_told_families(after: State, before: State, key: (Text, Text), reason: Reason, now: Moment) -> Bool {
-  if before.cars.row(key) is some(was) and not (before.matches.row(key.0) is some(game) and game.ends <= now) {
+spec fn has_told_families(
+  after: State,
+  before: State,
+  key: (Text, Text),
+  reason: Reason,
+  now: Moment,
+) -> Bool {
+  if before.cars.row(key) is some(was)
+      and not (before.matches.row(key.0) is some(game) and game.ends <= now) {
     (reason is :withdrawn or after.notices.row((key.1, key.0, notices.about_own_offer)) is not none)
       and every it in was.passengers {
         after.notices.row((it.household_id, key.0, it.child_id)) is not none
