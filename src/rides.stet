@@ -7,6 +7,7 @@ import ./carpool
 import ./matches { Fixture }
 import ./notices
 import ./outings
+import ./promises
 import ./requests
 import ./roles { Role }
 import ./rows { Match }
@@ -217,6 +218,7 @@ spec fn may_offer(db: State, user: User, now: Moment, seen: Fixture) -> Bool {
     and open_as_seen(db, now, seen) is some(game)
     and (any child_id: Text { outings.plays_in(db, household_id, child_id, game) })
     and db.households.row(household_id)?.drivers != 0
+    and not promises.lacks_driver(db, seen.id, household_id)
     and db.cars.row((seen.id, household_id)) is none
     and not rides_with_others(db, household_id, seen.id)
 }

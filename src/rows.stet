@@ -53,6 +53,7 @@ pub const longest_match = 25h
 
 pub fn Match.leaves_at(self) -> Moment { @starts - 1m * @travel_minutes }
 pub fn Match.is_back_at(self) -> Moment { @ends + 1m * @travel_minutes }
+pub fn Match.trip_includes(self, at: Moment) -> Bool { @leaves_at() <= at < @is_back_at() }
 
 // A match is under way from when it's time to leave for it.
 pub type Phase = upcoming | under_way | over

@@ -3,6 +3,7 @@
 import server/saved_state { Tx }
 import ./car { Passenger }
 import ./notices
+import ./overbooking
 import ./roles { Role }
 import ./state { State }
 
@@ -138,6 +139,22 @@ pub fn new_seats_are_from_team_drivers(before: State, after: State) -> Bool {
     after.households.get(driver_id)?.drivers != 0
       and after.matches.get(match_id) is some(game)
       and after.children_of(driver_id).any(((_, child)) => child.team_ids.has(game.team_id))
+  })
+}
+
+pub fn new_seats_have_drivers(before: State, after: State) -> Bool {
+  after.cars.all_changes(before.cars, (key, old_car, new_car) => {
+    now_offered = new_car else return true
+    if old_car is some(was) and now_offered.seats <= was.seats { return true }
+
+    after.matches.has(key.0) and not overbooking.is_overbooked(after, key.0, key.1)
+  })
+}
+
+pub fn promised_drivers_stay(before: State, after: State, tx: Tx) -> Bool {
+  after.households.all_changes(before.households, (id, old_household, new_household) => {
+    (some(was), some(household)) = (old_household, new_household) else return true
+    household.drivers >= was.drivers or overbooking.matches_at_risk(after, id, tx.now).is_empty()
   })
 }
 

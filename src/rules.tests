@@ -192,6 +192,36 @@ test "seats are only added by a household with a driver, and a child in the team
   expect broken_from(before, parent, :member, db => db.cars.put(key, bigger)) == rule
 }
 
+// Ann and Cy also drive to a second match, whose trip begins `gap` after the coming one's ends.
+fn with_second_match(gap: Duration) -> State {
+  var sample = sample_state()
+  sample.matches.insert("second", match_at("girls", now + 7h + gap))
+  for parent in ["ann", "cy"] { sample.cars.insert(("second", "{parent}'s"), car_with([])) }
+  sample
+}
+
+test "seats are only added to an offer that isn't overbooked" {
+  parent = each("ann", "cy")
+  key: (Text, Text) = ("coming", "{parent}'s")
+  bigger = Car { ..(sample_state().cars.get(key) else car_with([])), seats: 3 }
+  expect broken_from(with_second_match(0m), parent, :member, db => db.cars.put(key, bigger)) == ""
+  expect broken_from(with_second_match(-1m), parent, :member, db => db.cars.put(key, bigger))
+    == "seats are only added to an offer that isn't overbooked"
+}
+
+test "a household keeps the drivers that its offers need" {
+  var before = sample_state()
+  before.cars.insert(("played", "cy's"), car_with([]))
+  for (parent, rule) in [
+    ("cy", ""),
+    ("ann", "a household keeps the drivers that its offers need"),
+  ] {
+    on_foot = Household { ..household_of("{parent}'s"), drivers: 0 }
+    expect broken_from(before, parent, :member, db => db.households.put("{parent}'s", on_foot))
+      == rule
+  }
+}
+
 test "only a child's parents take or give back their seat" {
   rule = "only a child's parents take or give back their seat"
   expect broken_by("cy", db => db.cars.put(anns_car, car_with(["bo", "cy"]))) == ""

@@ -5,10 +5,12 @@ import server/private_rows { Private }
 import server/saved_state
 import server/store
 import ./car { Car }
+import ./promises
 import ./roles { Role }
 import ./rows {
-  CarIndexes, Child, ChildIndexes, FeedIndexes, Household, Invitation, InvitationIndexes, Match,
-  MatchIndexes, MatchTimes, Notice, ParentIndexes, RequestIndexes, Team, TeamIndexes, UserName,
+  CarIndexes, Child, ChildIndexes, DriverCount, FeedIndexes, Household, Invitation,
+  InvitationIndexes, Match, MatchIndexes, MatchTimes, Notice, ParentIndexes, RequestIndexes, Team,
+  TeamIndexes, UserName,
 }
 import ./rules
 
@@ -52,6 +54,10 @@ pub fn State.team_name(self, id: Str) -> Text {
 
 pub fn State.household_name(self, id: Str) -> Text {
   @households.get(id)?.name else panic("a household's rows are removed with it")
+}
+
+pub fn State.drivers_of(self, household_id: Str) -> DriverCount {
+  @households.get(household_id)?.drivers else panic("a household's rows are removed with it")
 }
 
 pub fn State.saved_match(self, id: Str) -> Match {
@@ -105,6 +111,7 @@ pub fn State.driver_of(self, match_id: Str, child_id: Str) -> Text? {
 }
 
 pub fn State.matches_driven_by(self, household_id: Str) -> List<Text> {
+  claim result.all_distinct(id => id)
   claim every id: Text {
     result.has(id) == (@cars.row((id, household_id)) is not none)
   }
@@ -260,6 +267,26 @@ pub State is saved_state.Stored {
       rules.new_seats_are_from_team_drivers(before, after),
     )
     proved require kept_new_seats
+
+    kept_spare_drivers = tx.keeps_rule(
+      "seats are only added to an offer that isn't overbooked",
+      rules.new_seats_have_drivers(before, after),
+    )
+    proved require kept_spare_drivers
+
+    kept_promised_drivers = tx.keeps_rule(
+      "a household keeps the drivers that its offers need",
+      rules.promised_drivers_stay(before, after, tx),
+    )
+    proved require kept_promised_drivers
+
+    // Those two are meant to leave only one way for an offer to become overbooked: a changed match.
+    proof promises.ways_to_add_risk(before, after, tx.now)
+    if not tx.skips_proof {
+      proved require if identical(after.matches, before.matches) {
+        not promises.adds_risk(before, after, tx.now)
+      }
+    }
 
     // The index of seats checks this too, on each change and at a start.
     if not tx.skips_proof {

@@ -11,7 +11,8 @@ import ./main { play }
 import ./matches { Fixture }
 import ./notices { told }
 import ./requests
-import ./rides { offering, taking }
+import ./rides { Offer, offering, taking }
+import ./transport { OwnCar }
 import ./week { WeekClash, WeekMatch, week_of }
 import ./rows
 
@@ -62,6 +63,7 @@ type Four = Int where 0 <= it <= 3
 // starts in the first two teams. In a step, child 0 is the team's own and child 1 is the sibling.
 type Step =
   | offer(family: Three, team: Three, extra_seats: Two)
+  | change_seats(family: Three, team: Three, extra_seats: Three)
   | withdraw(family: Three, team: Three)
   | take_seat(family: Three, team: Three, child: Two, driver: Three)
   | give_back(family: Three, team: Three, child: Two, driver: Three)
@@ -128,8 +130,18 @@ fn Model.apply(edit self, step: Step) -> Bool {
         return false
       }
 
-      if not @games[team].is_on or @drivers[family] == 0 { return false }
+      if not @games[team].is_on or @is_overbooked(family, team) { return false }
       @games[team].plans[family].seats = 1 + extra_seats
+    }
+    :change_seats(family, team, extra_seats) => {
+      was = @games[team].plans[family].seats
+      added = 1 + extra_seats - was
+      if was == 0 or @games[team].seats_left(family) + added < 0 { return false }
+      if added > 0 and (@games[team].plans[family].on_foot() == 0 or @is_overbooked(family, team)) {
+        return false
+      }
+
+      @games[team].plans[family].seats += added
     }
     :withdraw(family, team) => {
       if @games[team].plans[family].seats == 0 { return false }
@@ -155,7 +167,14 @@ fn Model.apply(edit self, step: Step) -> Bool {
       edit place = @games[team].plans[family].places[child]
       place = Place { plays: not place.plays, has_lost_ride: place.has_lost_ride }
     }
-    :set_drivers(family, drivers) => @drivers[family] = drivers
+    :set_drivers(family, drivers) => {
+      was = @drivers[family]
+      @drivers[family] = drivers
+      if drivers < was and @offers(family).any(team => @is_overbooked(family, team)) {
+        @drivers[family] = was
+        return false
+      }
+    }
     :move(team, slot, travel) => {
       slots = @occasion.slots()
       edit game = @games[team]
@@ -177,6 +196,31 @@ fn Model.apply(edit self, step: Step) -> Bool {
   }
 
   true
+}
+
+// When one leaves for a team's match, and when one is back.
+fn Model.trip(self, team: Int) -> (Moment, Moment) {
+  game = @games[team]
+  (day, hours) = @occasion.slots()[game.slot]
+  (starts, ends) = (@occasion.instant(day, hours[..5]), @occasion.instant(day, hours[6..]))
+  (starts - 1m * game.travel, ends + 1m * game.travel)
+}
+
+fn Model.offers(self, family: Int) -> List<Int> {
+  [0, 1, 2].filter(team => @games[team].plans[family].seats > 0)
+}
+
+// Whether the family's offer is overbooked, or would be. This tries each quarter of an hour.
+fn Model.is_overbooked(self, family: Int, team: Int) -> Bool {
+  others = @offers(family).filter(other => other != team).map(other => @trip(other))
+  (leaves, is_back) = @trip(team)
+  var at = leaves
+  while at < is_back {
+    if 1 + others.count(other => other.0 <= at < other.1) > @drivers[family] { return true }
+    at += 15m
+  }
+
+  false
 }
 
 // ## What a family should see
@@ -204,10 +248,8 @@ fn Model.week_of(self, team: Int) -> Int { @occasion.slots()[@games[team].slot].
 // The start and end of each trip that the family has to make, with its team.
 fn Model.trips(self, family: Int) -> List<(Int, Moment, Moment)> {
   [0, 1, 2].filter(team => @needs_driver(family, team)).map(team => {
-    game = @games[team]
-    (day, hours) = @occasion.slots()[game.slot]
-    (starts, ends) = (@occasion.instant(day, hours[..5]), @occasion.instant(day, hours[6..]))
-    (team, starts - 1m * game.travel, ends + 1m * game.travel)
+    (leaves, is_back) = @trip(team)
+    (team, leaves, is_back)
   })
 }
 
@@ -326,10 +368,13 @@ fn Real.child_id(self, family: Int, team: Int, child: Int) -> Text {
 fn Real.apply(edit self, step: Step, model: Model) {
   match step {
     :offer(family, team, extra_seats) => @send(family, offering(@games[team], 1 + extra_seats))
+    :change_seats(family, team, extra_seats) => {
+      was = @own_car(family, team)?.offer else Offer {}
+      change = Edit.of(was, Offer { ..was, seats: 1 + extra_seats })
+      _ = @families[family].parent.send(Server.rides.change_offer(@games[team].id, change))
+    }
     :withdraw(family, team) => {
-      shown = week_of(@families[family], "{@games[team].details.date}").matches
-        .first_where(it => it.fixture.id == @games[team].id)
-      riders = (shown?.own_car?.riders else []).map(rider => rider.child_id)
+      riders = (@own_car(family, team)?.riders else []).map(rider => rider.child_id)
       @send(family, Server.rides.withdraw(@games[team].id, Seen.of(riders)))
     }
     :take_seat(family, team, child, driver) =>
@@ -360,6 +405,11 @@ fn Real.apply(edit self, step: Step, model: Model) {
 }
 
 fn Real.send(self, family: Int, call: ExportCall<()>) { @families[family].parent.send(call) }
+
+fn Real.own_car(self, family: Int, team: Int) -> OwnCar? {
+  shown = week_of(@families[family], "{@games[team].details.date}").matches
+  shown.first_where(it => it.fixture.id == @games[team].id)?.own_car
+}
 
 fn Real.household(self, family: Int) -> households.ShownHousehold {
   @families[family].parent.send(Server.households.mine()) else panic("they have one")
@@ -399,6 +449,7 @@ fn Real.check(self, family: Int, model: Model) {
 // These let a short run reach the interesting cases.
 const opening: List<Step> = [
   :offer(0, 0, 0), :offer(1, 1, 1), :offer(2, 2, 0), :ask(0, 1), :ask(2, 0), :take_seat(0, 1, 0, 1),
+  :offer(1, 2, 1), :offer(2, 1, 0),
 ]
 
 fn play_weekend(occasion: Occasion, steps: [Step]) {
