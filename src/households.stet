@@ -6,6 +6,8 @@ import ./access { Parent }
 import ./account
 import ./carpool
 import ./children { ShownChild }
+import ./notices
+import ./overbooking
 import ./requests
 import ./rows { DriverCount, Household, Name, Phone }
 import ./state { State }
@@ -53,11 +55,23 @@ export mutation start(user: User, edit db: State, edit tx: Tx, details: Details)
   db.parents.insert(member.id, id)
 }
 
-export mutation change(user: User, edit db: State, details: Edit<Details>) -> Details {
+export mutation change(user: User, edit db: State, edit tx: Tx, details: Edit<Details>) -> Details {
   parent = access.parent(db, user)
-  typed = details.over(details_of(db, parent))
+  saved = details_of(db, parent)
+  typed = details.over(saved)
   db.households.put(parent.household_id, to_save(parent.household_id, typed))
+  if typed.drivers < saved.drivers { check_offers_have_drivers(db, parent, tx.now) }
   typed
+}
+
+fn check_offers_have_drivers(db: State, parent: Parent, now: Moment) {
+  at_risk = overbooking.matches_at_risk(db, parent.household_id, now)
+  if at_risk.is_empty() { return }
+  which = if at_risk.size == 1 { "your offer" } else { "the offers that you can't keep" }
+  fail calls.invalid(
+    "That leaves too few drivers for {notices.titles(db, at_risk)}. Withdraw {which} first.",
+    field: "drivers",
+  )
 }
 
 export mutation delete(user: User, edit db: State, edit tx: Tx) {

@@ -165,6 +165,11 @@ pub fn title(db: State, game: Match) -> Text {
   "{db.team_name(game.team_id)} against {game.opponent} on {day}"
 }
 
+// Earliest first.
+pub fn titles(db: State, games: [Match]) -> Text {
+  wording.listed(games.sorted_by(game => game.starts).map(game => title(db, game)))
+}
+
 // ## For the proofs of `State.rules`
 
 // No notice has gone, and one about a child is only replaced if they had a seat to lose.

@@ -1,5 +1,6 @@
 // Whether a household has promised more drivers than it has. Unlike a clash, this only counts the
 // trips that it has offered seats on.
+import ./access { Parent }
 import ./promises { is_at_risk, lacks_driver, needed_among, needed_at }
 import ./rows { DriverCount, Match }
 import ./shortages
@@ -11,6 +12,15 @@ pub fn is_overbooked(db: State, match_id: Str, household_id: Str) -> Bool {
 
   (offers, drivers) = (offers_of(db, household_id), db.drivers_of(household_id))
   not short_moments(offers, match_id, db.saved_match(match_id), drivers).is_empty()
+}
+
+// The matches of the household's other offers that compete with this one for too few drivers.
+pub fn rivals(db: State, parent: Parent, match_id: Str) -> List<Match> {
+  (offers, drivers) = (offers_of(db, parent.household_id), parent.household(db).drivers)
+  short = short_moments(offers, match_id, db.saved_match(match_id), drivers)
+  offers
+    .filter(((id, other)) => id != match_id and short.any(at => other.trip_includes(at)))
+    .map(((_, other)) => other)
 }
 
 // The matches of a household's overbooked offers, apart from those that are over.

@@ -1,11 +1,13 @@
 import calls { Edit, ExportCall }
+import tasks
+import test_tabs
 import server/scenarios
+import ./car { SeatCount }
 import ./club { Club, Family, away, refusal, saturday, wait_until }
 import ./households { Details }
 import ./main { play }
 import ./matches { Fixture }
-import ./rides { offering, taking }
-import ./rows
+import ./rides { Offer, offering, taking }
 import ./week { week_of }
 
 with scenarios
@@ -39,14 +41,20 @@ pub fn TwoMatches.new(gooi_hours: Str) -> TwoMatches {
 }
 
 const at_laren = "MO12-1 against Laren on Saturday 6 March"
+const at_gooi = "JO10-2 against Gooi on Saturday 6 March"
 
 fn details_of(family: Family) -> Details {
   (family.parent.send(Server.households.mine()) else panic("they have one")).details
 }
 
-fn setting_drivers(family: Family, drivers: rows.DriverCount) -> ExportCall<Details> {
+fn setting_drivers(family: Family, drivers: DriverCount) -> ExportCall<Details> {
   was = details_of(family)
   Server.households.change(Edit.of(was, Details { ..was, drivers }))
+}
+
+fn TwoMatches.setting_seats(self, seats: SeatCount) -> ExportCall<Offer> {
+  was = Offer { seats: 3, note: "Clubhouse" }
+  Server.rides.change_offer(@laren.id, Edit.of(was, Offer { ..was, seats }))
 }
 
 // Each is written as "Laren 2", with the seats that it has left.
@@ -89,5 +97,68 @@ test "a household keeps the driver that it has promised until the match is over"
     expect refusal(day.bakker.parent, setting_drivers(day.bakker, 0)) == refused
     wait_until(saturday, "11:15")
     expect refusal(day.bakker.parent, setting_drivers(day.bakker, 0)) == ""
+  })
+}
+
+// Laren's trip is from 09:30 to 11:45. Gooi's overlaps its start, and Hurley's its end.
+test "only trips that share a moment compete, and a refusal names just those" {
+  play(() => {
+    day = TwoMatches("08:30-09:30")
+    (club, driver) = (day.club, day.bakker.parent)
+    _ = day.bakker.add_child("Eva", [club.juniors])
+    _ = driver.send(setting_drivers(day.bakker, 2))
+    driver.send(offering(day.gooi, 1))
+    driver.send(offering(club.post(club.boys, away("Hurley", saturday, "12:00-13:00")), 1))
+    expect refusal(driver, day.setting_seats(4)) == ""
+
+    long = club.post(club.juniors, away("SCHC", saturday, "10:15-11:30"))
+    at_hurley = "JO10-2 against Hurley on Saturday 6 March"
+    expect refusal(driver, offering(long, 1)).ends_with("to {at_gooi}, {at_laren} and {at_hurley}.")
+
+    // Gooi's trip now ends as Laren's begins, so there are drivers enough while it lasts.
+    _ = club.change(day.gooi, away("Gooi", saturday, "08:00-09:00"))
+    longer = club.change(long, away("SCHC", saturday, "08:00-11:30"))
+    expect refusal(driver, offering(longer, 1)).ends_with("to {at_laren} and {at_hurley}.")
+  })
+}
+
+test "a driver is still needed on the way home from a match that's over" {
+  play(() => {
+    day = TwoMatches("12:14-13:15")
+    wait_until(saturday, "11:15")
+    expect refusal(day.bakker.parent, offering(day.gooi, 2)).contains(at_laren)
+    _ = day.bakker.parent.send(setting_drivers(day.bakker, 2))
+    day.bakker.parent.send(offering(day.gooi, 2))
+    expect refusal(day.bakker.parent, setting_drivers(day.bakker, 1))
+      == "That leaves too few drivers for {at_gooi}. Withdraw your offer first."
+  })
+}
+
+test "when a second driver is both promised and dropped at once, only one of those works" {
+  play(() => {
+    day = TwoMatches("11:00-12:00")
+    driver = day.bakker.parent
+    _ = driver.send(setting_drivers(day.bakker, 2))
+    sent = [driver.new_call(offering(day.gooi, 2)), driver.new_call(setting_drivers(day.bakker, 1))]
+    simulate(only: [], () => {
+      statuses = tasks.map_index(2, i => sent[i].send().status())
+      expect statuses.sorted() == [200, 400]
+      expect details_of(day.bakker).drivers == if statuses[0] == 200 { 2 } else { 1 }
+    })
+  })
+}
+
+test "each form says which match needs the driver" with test_tabs {
+  play(() => {
+    tab = TwoMatches("11:00-12:00").bakker.parent.open_tab("/")
+    tab.click("Offer seats to Gooi")
+    tab.click("Save offer")
+    expect tab.is_visible(
+      "You don't have enough drivers, since you've also offered seats to {at_laren}."
+    )
+    tab.visit("/household")
+    tab.type("Drivers", "0")
+    tab.click("Save household")
+    expect tab.is_visible("That leaves too few drivers for {at_laren}. Withdraw your offer first.")
   })
 }

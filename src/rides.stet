@@ -7,6 +7,7 @@ import ./carpool
 import ./matches { Fixture }
 import ./notices
 import ./outings
+import ./overbooking
 import ./promises
 import ./requests
 import ./roles { Role }
@@ -32,7 +33,7 @@ export mutation offer(
 
   (parent, match_id) = (access.parent(db, user), seen.value.id)
   game = open_match(db, user, seen, tx.now)
-  check_can_offer(db, parent, game)
+  check_can_offer(db, parent, match_id, game)
   if is_driving(db, parent, match_id) {
     fail calls.invalid("You've already offered seats to this match.")
   }
@@ -59,7 +60,7 @@ export mutation change_offer(
   game = access.one_match(db, access.member(user), match_id)
   check_is_open(game, tx.now)
   typed = offered.over(Offer { seats: saved.seats, note: saved.note })
-  if typed.seats > saved.seats { check_can_offer(db, parent, game) }
+  if typed.seats > saved.seats { check_can_offer(db, parent, match_id, game) }
   db.cars.put((match_id, parent.household_id), saved.with_offer(typed.seats, typed.note))
   typed
 }
@@ -166,12 +167,19 @@ pub fn open_match(db: State, user: User, seen: Seen<Fixture>, now: Moment) -> Ma
   game
 }
 
-fn check_can_offer(db: State, parent: Parent, game: Match) {
+fn check_can_offer(db: State, parent: Parent, match_id: Str, game: Match) {
   if not parent.has_player_in(db, game.team_id) {
     fail calls.forbidden("You can only offer seats to your own children's matches.")
   }
 
-  if parent.household(db).drivers == 0 { fail calls.invalid("Your household has no drivers.") }
+  if overbooking.is_overbooked(db, match_id, parent.household_id) {
+    rivals = overbooking.rivals(db, parent, match_id)
+    if rivals.is_empty() { fail calls.invalid("Your household has no drivers.") }
+    others = notices.titles(db, rivals)
+    fail calls.invalid(
+      "You don't have enough drivers, since you've also offered seats to {others}."
+    )
+  }
 }
 
 fn check_is_open(game: Match, now: Moment) {

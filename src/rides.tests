@@ -185,13 +185,11 @@ test "a family that could no longer offer seats can't add any, but can still cha
     day = Saturday(seats: 2)
     driver = day.bakker.parent
     reason = if each(true, false) {
-      was = households.Details { name: "Bakker", phone: "06 2222" }
-      _ = driver.send(Server.households.change(Edit.of(was, households.Details {
-        ..was,
-        drivers: 0,
-      })))
-
-      "Your household has no drivers."
+      _ = day.bakker.add_child("Eva", [day.club.juniors])
+      later = day.club.post(day.club.juniors, away("SCHC", saturday, "14:00-15:00"))
+      driver.send(offering(later, 1))
+      _ = day.club.change(later, away("SCHC", saturday, "10:00-11:00"))
+      "You don't have enough drivers, since you've also offered seats to MO16-3 against SCHC on Saturday 6 March."
     } else {
       driver.send(Server.children.remove(week_of(day.bakker).matches[0].players[0].id))
       "You can only offer seats to your own children's matches."
