@@ -1,12 +1,13 @@
-import calls { Edit, ExportCall }
+import calls { Edit, ExportCall, Seen }
 import tasks
-import test_tabs
-import server/scenarios
+import test_tabs { css }
+import server/scenarios { becomes_true }
 import ./car { SeatCount }
 import ./club { Club, Family, away, refusal, saturday, wait_until }
 import ./households { Details }
 import ./main { play }
 import ./matches { Fixture }
+import ./notices { told }
 import ./rides { Offer, offering, taking }
 import ./week { week_of }
 
@@ -160,5 +161,78 @@ test "each form says which match needs the driver" with test_tabs {
     tab.type("Drivers", "0")
     tab.click("Save household")
     expect tab.is_visible("That leaves too few drivers for {at_laren}. Withdraw your offer first.")
+  })
+}
+
+// ## When a coach overbooks an offer
+
+// The Bakkers also offer two seats to Gooi, at 13:00. This returns the Smits, whose Sam has one.
+fn with_two_offers() -> (TwoMatches, Family) {
+  (day, smit) = (TwoMatches("13:00-14:00"), Family("Smit"))
+  day.bakker.parent.send(offering(day.gooi, 2))
+  smit.parent.send(taking(day.gooi, day.bakker, smit.add_child("Sam", [day.club.boys])))
+  (day, smit)
+}
+
+fn TwoMatches.overbook(self) -> Fixture {
+  @club.change(@gooi, away("Gooi", saturday, "11:00-12:00"))
+}
+
+fn TwoMatches.withdraw_from_gooi(self) {
+  riders = (week_of(@bakker).matches[1].own_car?.riders else []).map(rider => rider.child_id)
+  @bakker.parent.send(Server.rides.withdraw(@gooi.id, Seen.of(riders)))
+}
+
+test "an overbooked car keeps its passengers, but isn't suggested and gets no more" with test_tabs {
+  play(() => {
+    (day, smit) = with_two_offers()
+    tab = day.jansen.parent.open_tab("/")
+    tab.set_network(:late_request(2s))
+    tab.click("Take a seat for Lot with the Bakker family")
+    _ = day.overbook()
+    expect suggested_to(day.jansen) == []
+    expect becomes_true(
+      5s,
+      () => tab.is_visible("That family may be unable to drive, so its seats can't be taken."),
+    )
+    expect tab.count(css(".ride")) == 0
+    for family in [day.vries, smit] {
+      game = copy week_of(family).matches[0]
+      expect game.players[0].ride?.family == "Bakker" and not game.needs_driver
+    }
+  })
+}
+
+test "an overbooked household can't add seats or drop a driver, but can make other changes" {
+  play(() => {
+    (day, _) = with_two_offers()
+    _ = day.overbook()
+    (driver, was) = (day.bakker.parent, details_of(day.bakker))
+    expect refusal(driver, day.setting_seats(4)).contains(at_gooi)
+    expect refusal(driver, setting_drivers(day.bakker, 0)).contains("{at_laren} and {at_gooi}")
+    expect refusal(driver, day.setting_seats(2)) == ""
+    new_phone = Edit.of(was, Details { ..was, phone: "06 2222" })
+    expect refusal(driver, Server.households.change(new_phone)) == ""
+  })
+}
+
+test "with a second driver, both cars are suggested again" {
+  play(() => {
+    (day, _) = with_two_offers()
+    _ = day.overbook()
+    _ = day.bakker.parent.send(setting_drivers(day.bakker, 2))
+    expect suggested_to(day.jansen) == ["Laren 2", "Gooi 1"]
+    expect refusal(day.bakker.parent, setting_drivers(day.bakker, 1))
+      == "That leaves too few drivers for {at_laren} and {at_gooi}. Withdraw the offers that you can't keep first."
+  })
+}
+
+test "once one offer is withdrawn, the other is suggested again" {
+  play(() => {
+    (day, smit) = with_two_offers()
+    _ = day.overbook()
+    day.withdraw_from_gooi()
+    expect told(smit).has("Sam no longer has a ride to {at_gooi}, because the offer was withdrawn.")
+    expect suggested_to(day.jansen) == ["Laren 2"]
   })
 }
