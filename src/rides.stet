@@ -253,6 +253,7 @@ spec fn may_take_seat(
     and db.cars.row((seen.id, household_id)) is none
     and db.cars.row((seen.id, driver_id)) is some(offered)
     and offered.passengers.size < offered.seats
+    and not promises.lacks_driver(db, seen.id, driver_id)
 }
 
 spec fn may_give_back(

@@ -142,10 +142,14 @@ pub fn new_seats_are_from_team_drivers(before: State, after: State) -> Bool {
   })
 }
 
-pub fn new_seats_have_drivers(before: State, after: State) -> Bool {
+pub fn overbooked_cars_take_no_more(before: State, after: State) -> Bool {
   after.cars.all_changes(before.cars, (key, old_car, new_car) => {
     now_offered = new_car else return true
-    if old_car is some(was) and now_offered.seats <= was.seats { return true }
+    if old_car is some(was)
+        and now_offered.seats <= was.seats
+        and now_offered.passengers.all(it => was.passengers.has(it)) {
+      return true
+    }
 
     after.matches.has(key.0) and not overbooking.is_overbooked(after, key.0, key.1)
   })

@@ -200,13 +200,17 @@ fn with_second_match(gap: Duration) -> State {
   sample
 }
 
-test "seats are only added to an offer that isn't overbooked" {
-  parent = each("ann", "cy")
-  key: (Text, Text) = ("coming", "{parent}'s")
-  bigger = Car { ..(sample_state().cars.get(key) else car_with([])), seats: 3 }
+test "an overbooked car gets no new seats or passengers" {
+  (parent, driver_id, bigger) = each(
+    ("cy", "cy's", car_with([])),
+    ("ann", "ann's", Car { ..car_with(["bo"]), seats: 3 }),
+    ("cy", "ann's", car_with(["bo", "cy"])),
+  )
+
+  key: (Text, Text) = ("coming", driver_id)
   expect broken_from(with_second_match(0m), parent, :member, db => db.cars.put(key, bigger)) == ""
   expect broken_from(with_second_match(-1m), parent, :member, db => db.cars.put(key, bigger))
-    == "seats are only added to an offer that isn't overbooked"
+    == "an overbooked car gets no new seats or passengers"
 }
 
 test "a household keeps the drivers that its offers need" {

@@ -268,11 +268,11 @@ pub State is saved_state.Stored {
     )
     proved require kept_new_seats
 
-    kept_spare_drivers = tx.keeps_rule(
-      "seats are only added to an offer that isn't overbooked",
-      rules.new_seats_have_drivers(before, after),
+    kept_overbooked_cars = tx.keeps_rule(
+      "an overbooked car gets no new seats or passengers",
+      rules.overbooked_cars_take_no_more(before, after),
     )
-    proved require kept_spare_drivers
+    proved require kept_overbooked_cars
 
     kept_promised_drivers = tx.keeps_rule(
       "a household keeps the drivers that its offers need",

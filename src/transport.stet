@@ -1,6 +1,7 @@
 // What a household is shown of the cars that go to one match. A ride in the past keeps the other
 // family's name, but not its phone number or its child's name.
 import ./access { Parent }
+import ./promises
 import ./rides { Offer }
 import ./state { State }
 
@@ -14,19 +15,21 @@ pub data Ride { driver_id: Text, family: Text, phone: Text, note: Text }
 pub data OwnCar { offer: Offer, riders: List<Rider> }
 pub data Rider { key child_id: Text, name: Text, family: Text, phone: Text }
 
-// Whether this is another household's car to that very match, and has the seats that it says.
+// Whether this is another household's car to that very match, with a driver and the seats that it says.
 pub spec fn OpenCar.goes_to(self, match_id: Str, db: State, household_id: Str) -> Bool {
   @driver_id != household_id
     and db.cars.row((match_id, @driver_id)) is some(saved)
     and 0 < @seats_left == saved.seats - saved.passengers.size
+    and not promises.lacks_driver(db, match_id, @driver_id)
 }
 
-// Whether every other household's car to the match is here, if it has a seat left.
+// Whether every other household's car to the match is here, if it has a driver and a seat left.
 pub spec fn leave_no_car_out(open: [OpenCar], match_id: Str, db: State, household_id: Str) -> Bool {
   every driver_id: Text {
     if driver_id != household_id
         and db.cars.row((match_id, driver_id)) is some(saved)
-        and saved.passengers.size < saved.seats {
+        and saved.passengers.size < saved.seats
+        and not promises.lacks_driver(db, match_id, driver_id) {
       any suggested in open { suggested.driver_id == driver_id }
     }
   }

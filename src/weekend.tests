@@ -151,6 +151,7 @@ fn Model.apply(edit self, step: Step) -> Bool {
       plan = copy @games[team].plans[family]
       if not plan.places[child].plays or plan.places[child].driver is not none { return false }
       if plan.seats > 0 or @games[team].seats_left(driver) == 0 { return false }
+      if @is_overbooked(driver, team) { return false }
       @games[team].plans[family].places[child] = Place { plays: true, driver }
     }
     :give_back(family, team, child, driver) => {
@@ -305,6 +306,7 @@ fn Model.matches(self, family: Int, week: Int) -> List<SeenMatch> {
       needs_driver: @needs_driver(family, team),
       open_cars: others
         .filter(other => plan.on_foot() > 0 and game.seats_left(other) > 0)
+        .filter(other => not @is_overbooked(other, team))
         .map(other => ("F{other}", game.seats_left(other))),
       own_car: if plan.seats > 0 {
         (plan.seats, plan.seats - game.seats_left(family))
@@ -472,6 +474,12 @@ fn play_weekend(occasion: Occasion, steps: [Step]) {
 test "whatever is done, each family's clashes and seats agree with the model" (steps: Steps) {
   set_time_limit(5m)
   play_weekend(:ordinary, steps)
+}
+
+test "they agree after a coach has overbooked two offers" (steps: Steps) {
+  set_time_limit(5m)
+  overbooking: List<Step> = [:move(2, 2, 0), :offer(1, 2, 1), :move(2, 1, 1)]
+  play_weekend(:ordinary, overbooking + steps)
 }
 
 test "they agree at the turn of a week" (steps: Steps) {
