@@ -46,6 +46,7 @@ Each says what the app does today, and then what it could do.
 - My child never loses a seat through someone else without my household being told.
 - An offer is overbooked if, at some moment of its trip, its household's offers need more drivers than it has. Only trips with an offer count.
 - Nothing that my household does makes one of its offers overbooked before that match is over. A change to a match is a coach's, even if the coach is one of its parents.
+- An overbooked car is never suggested, and gets no new passenger.
 
 ### Notices
 - When my child loses a seat through someone else, the notice is there until we dismiss it, get another seat, remove the child or the household, or the match has been over for 12 hours.
@@ -68,6 +69,7 @@ Each says what the app does today, and then what it could do.
 - A clash is shown in the week of each of its matches, so one that spans Sunday night is in both weeks. Each shows all of it, however many days it lasts.
 - A household can offer 1 to 8 seats to a match of one of its children's teams, unless that offer would be overbooked. Adding seats to an offer takes the same. The refusal names the other offers that are under way while drivers are short. It can't both offer seats and take one to the same match.
 - Lowering a household's drivers is refused if that would leave an offer overbooked whose match isn't over, even one that already was. The refusal names each such match, and says to withdraw first.
+- A coach's change can overbook an offer, and an earlier release may have saved one. Such an offer stands, and its passengers keep their seats and count as having a ride. Its seats are suggested again once it's no longer overbooked.
 - A driver can't offer fewer seats than are taken, but can withdraw the whole offer until the match is over. A seat can be given back until then too.
 - Moving a match to another day ends its rides, and the families are told. A move within the day keeps them.
 - Canceling a match ends its rides, and putting it back on doesn't bring them back.

@@ -123,6 +123,10 @@ export mutation take_seat(
   }
 
   saved = db.cars.get((match_id, driver_id)) else fail withdrawn()
+  if overbooking.is_overbooked(db, match_id, driver_id) {
+    fail calls.invalid("That family may be unable to drive, so its seats can't be taken.")
+  }
+
   passenger = Passenger { household_id: parent.household_id, child_id }
   db.cars.put((match_id, driver_id), saved.with_passenger(passenger))
   db.notices.remove((parent.household_id, match_id, child_id))

@@ -1,6 +1,7 @@
 // What a household is shown of the cars that go to one match. A ride in the past keeps the other
 // family's name, but not its phone number or its child's name.
 import ./access { Parent }
+import ./overbooking
 import ./promises
 import ./rides { Offer }
 import ./state { State }
@@ -15,7 +16,8 @@ pub data Ride { driver_id: Text, family: Text, phone: Text, note: Text }
 pub data OwnCar { offer: Offer, riders: List<Rider> }
 pub data Rider { key child_id: Text, name: Text, family: Text, phone: Text }
 
-// Whether this is another household's car to that very match, with a driver and the seats that it says.
+// Whether this is another household's car to that very match, with a driver and the seats that it
+// says.
 pub spec fn OpenCar.goes_to(self, match_id: Str, db: State, household_id: Str) -> Bool {
   @driver_id != household_id
     and db.cars.row((match_id, @driver_id)) is some(saved)
@@ -43,6 +45,7 @@ pub fn open_cars(db: State, parent: Parent, match_id: Str) -> List<OpenCar> {
   for (_, driver_id) in db.cars.keys_in(:under(match_id)) {
     offered = db.cars.get((match_id, driver_id)) else continue
     if driver_id == parent.household_id or offered.seats_left() == 0 { continue }
+    if overbooking.is_overbooked(db, match_id, driver_id) { continue }
     family = db.household_name(driver_id)
     open.push(OpenCar { driver_id, family, seats_left: offered.seats_left(), note: offered.note })
   }
