@@ -43,9 +43,13 @@ pub spec fn needed_among(offers: [(Text, Match)], match_id: Str, at: Moment) -> 
 
 pub spec fn are_the_offers(offers: [(Text, Match)], db: State, household_id: Str) -> Bool {
   offers.all_distinct(it => it.0)
-    and (every (id, game) in offers { db.matches.row(id) == game and has_offer(db, id, household_id) })
+    and (every (id, game) in offers {
+      db.matches.row(id) == game and has_offer(db, id, household_id)
+    })
     and every id: Text {
-      if has_offer(db, id, household_id) { any it in offers { it.0 == id } }
+      if has_offer(db, id, household_id) {
+        any it in offers { it.0 == id }
+      }
     }
 }
 
@@ -55,16 +59,25 @@ spec fn has_offer(db: State, match_id: Str, household_id: Str) -> Bool {
 
 // Whether the household has offered seats to this match, and is on that trip.
 spec fn is_driving(db: State, match_id: Str, household_id: Str, at: Moment) -> Bool {
-  has_offer(db, match_id, household_id) and db.matches.row(match_id) is some(game) and is_under_way(game, at)
+  has_offer(db, match_id, household_id)
+    and db.matches.row(match_id) is some(game)
+    and is_under_way(game, at)
 }
 
 spec fn offers_at(db: State, household_id: Str, at: Moment) -> Int {
-  db.matches.entries().count(((id, game)) => has_offer(db, id, household_id) and is_under_way(game, at))
+  db.matches.entries()
+    .count(((id, game)) => has_offer(db, id, household_id) and is_under_way(game, at))
 }
 
 // ## Lemmas
 
-pub proof fn counts_every_offer(offers: [(Text, Match)], db: State, match_id: Str, household_id: Str, at: Moment) {
+pub proof fn counts_every_offer(
+  offers: [(Text, Match)],
+  db: State,
+  match_id: Str,
+  household_id: Str,
+  at: Moment,
+) {
   require are_the_offers(offers, db, household_id)
   claim needed_among(offers, match_id, at) == needed_at(db, match_id, household_id, at)
 
@@ -75,10 +88,28 @@ pub proof fn counts_every_offer(offers: [(Text, Match)], db: State, match_id: St
 
   // Each list has every match of the other, and none twice, so they're of one size.
   prove db.matches.entries().all_distinct(it => it.0)
-  prove every (id, _) in saved { any it in gathered { it.0 == id } }
-  prove every (id, _) in gathered { any it in saved { it.0 == id } }
+  prove every (id, _) in saved {
+    any it in gathered { it.0 == id }
+  }
+
+  prove every (id, _) in gathered {
+    any it in saved { it.0 == id }
+  }
+
   pigeonhole(gathered, it => it.0, saved.map(it => it.0))
   pigeonhole(saved, it => it.0, gathered.map(it => it.0))
+}
+
+// Making or changing an offer doesn't alter whether that one is overbooked.
+pub proof fn ignores_own_car(before: State, after: State, match_id: Str, household_id: Str) {
+  require identical(after.matches, before.matches)
+    and identical(after.households, before.households)
+  require after.cars.differs_only_at(before.cars, (match_id, household_id))
+  claim lacks_driver(after, match_id, household_id) == lacks_driver(before, match_id, household_id)
+
+  prove every at: Moment {
+    needed_at(after, match_id, household_id, at) == needed_at(before, match_id, household_id, at)
+  }
 }
 
 // All the offers that share a moment need the same number of drivers then.
@@ -109,7 +140,8 @@ pub proof fn ways_to_add_risk(before: State, after: State, now: Moment) {
 
   prove every key: (Text, Text) {
     every at: Moment {
-      if identical(after.matches, before.matches) and becomes_short(before, after, key.0, key.1, at) {
+      if identical(after.matches, before.matches)
+          and becomes_short(before, after, key.0, key.1, at) {
         any id: Text { is_new_and_overbooked(before, after, id, key.1) }
       }
     }
@@ -118,7 +150,13 @@ pub proof fn ways_to_add_risk(before: State, after: State, now: Moment) {
   }
 }
 
-proof fn takes_a_new_offer(before: State, after: State, match_id: Str, household_id: Str, at: Moment) {
+proof fn takes_a_new_offer(
+  before: State,
+  after: State,
+  match_id: Str,
+  household_id: Str,
+  at: Moment,
+) {
   require identical(after.matches, before.matches)
   require becomes_short(before, after, match_id, household_id, at)
   claim any id: Text { is_new_and_overbooked(before, after, id, household_id) }
@@ -136,7 +174,12 @@ proof fn takes_a_new_offer(before: State, after: State, match_id: Str, household
   }
 }
 
-spec fn is_new_and_overbooked(before: State, after: State, match_id: Str, household_id: Str) -> Bool {
+spec fn is_new_and_overbooked(
+  before: State,
+  after: State,
+  match_id: Str,
+  household_id: Str,
+) -> Bool {
   not has_offer(before, match_id, household_id)
     and has_offer(after, match_id, household_id)
     and lacks_driver(after, match_id, household_id)
@@ -149,7 +192,13 @@ spec fn has_fewer_drivers(before: State, after: State, household_id: Str) -> Boo
 }
 
 // The drivers that the household now has were enough at this moment of the trip, and no longer are.
-spec fn becomes_short(before: State, after: State, match_id: Str, household_id: Str, at: Moment) -> Bool {
+spec fn becomes_short(
+  before: State,
+  after: State,
+  match_id: Str,
+  household_id: Str,
+  at: Moment,
+) -> Bool {
   is_driving(after, match_id, household_id, at)
     and after.households.row(household_id) is some(household)
     and needed_at(before, match_id, household_id, at) <= household.drivers

@@ -43,6 +43,7 @@ export mutation offer(
   }
 
   db.cars.insert((match_id, parent.household_id), Car { seats: offered.seats, note: offered.note })
+  proof promises.ignores_own_car(old db, db, match_id, parent.household_id)
   requests.drop_if_met(edit db, parent, match_id, game)
   requests.announce_offer(edit db, parent.household_id, match_id, game, tx.now)
   db.notices.remove((parent.household_id, match_id, notices.about_own_offer))
@@ -129,6 +130,7 @@ export mutation take_seat(
 
   passenger = Passenger { household_id: parent.household_id, child_id }
   db.cars.put((match_id, driver_id), saved.with_passenger(passenger))
+  proof promises.ignores_own_car(old db, db, match_id, driver_id)
   db.notices.remove((parent.household_id, match_id, child_id))
   requests.drop_if_met(edit db, parent, match_id, game)
   carpool.tell_driver(edit db, match_id, driver_id, passenger, "taken", tx.now)

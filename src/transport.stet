@@ -28,13 +28,17 @@ pub spec fn OpenCar.goes_to(self, match_id: Str, db: State, household_id: Str) -
 // Whether every other household's car to the match is here, if it has a driver and a seat left.
 pub spec fn leave_no_car_out(open: [OpenCar], match_id: Str, db: State, household_id: Str) -> Bool {
   every driver_id: Text {
-    if driver_id != household_id
-        and db.cars.row((match_id, driver_id)) is some(saved)
-        and saved.passengers.size < saved.seats
-        and not promises.lacks_driver(db, match_id, driver_id) {
+    if is_open_to(db, household_id, match_id, driver_id) {
       any suggested in open { suggested.driver_id == driver_id }
     }
   }
+}
+
+spec fn is_open_to(db: State, household_id: Str, match_id: Str, driver_id: Str) -> Bool {
+  driver_id != household_id
+    and db.cars.row((match_id, driver_id)) is some(saved)
+    and saved.passengers.size < saved.seats
+    and not promises.lacks_driver(db, match_id, driver_id)
 }
 
 pub fn open_cars(db: State, parent: Parent, match_id: Str) -> List<OpenCar> {
@@ -42,7 +46,14 @@ pub fn open_cars(db: State, parent: Parent, match_id: Str) -> List<OpenCar> {
   claim leave_no_car_out(result, match_id, db, parent.household_id)
 
   var open = List<OpenCar>()
-  for (_, driver_id) in db.cars.keys_in(:under(match_id)) {
+  keys = db.cars.keys_in(:under(match_id))
+  for done, (_, driver_id) in keys {
+    invariant every key in keys[..done] {
+      if is_open_to(db, parent.household_id, match_id, key.1) {
+        any suggested in open { suggested.driver_id == key.1 }
+      }
+    }
+
     offered = db.cars.get((match_id, driver_id)) else continue
     if driver_id == parent.household_id or offered.seats_left() == 0 { continue }
     if overbooking.is_overbooked(db, match_id, driver_id) { continue }
