@@ -236,3 +236,79 @@ test "once one offer is withdrawn, the other is suggested again" {
     expect suggested_to(day.jansen) == ["Laren 2"]
   })
 }
+
+// ## Warnings
+
+// What the page says at its top, and then beside each ride.
+fn warnings_for(family: Family) -> (List<Text>, List<Text>) {
+  tab = family.parent.open_tab("/")
+  found = (tab.texts(css("main > .overbooked")), tab.texts(css(".tile .overbooked")))
+  tab.close()
+  found
+}
+
+fn is_unwarned(family: Family) -> Bool {
+  (at_top, beside_rides) = warnings_for(family)
+  at_top.is_empty() and beside_rides.is_empty()
+}
+
+test "the driver and each passenger are warned, and only the driver is told why" with test_tabs {
+  play(() => {
+    (day, smit) = with_two_offers()
+    expect [day.bakker, day.vries, smit].all(family => is_unwarned(family))
+    _ = day.overbook()
+    for (family, title) in [(day.vries, at_laren), (smit, at_gooi)] {
+      warnings = warnings_for(family)
+      expect warnings.0 == ["The Bakker family may be unable to drive to {title}. Check with them."]
+      expect warnings.1 == ["They may be unable to drive. Check with them."]
+    }
+
+    (at_top, beside_rides) = warnings_for(day.bakker)
+    expect at_top == [
+      "Your offer of seats to {at_laren} is overbooked. Add a driver, or withdraw an offer.",
+      "Your offer of seats to {at_gooi} is overbooked. Add a driver, or withdraw an offer.",
+    ]
+    expect beside_rides == List.filled(2, Text("Overbooked: you have too few drivers for this."))
+    expect is_unwarned(day.jansen) and not day.vries.parent.open_tab("/").screen().contains("Gooi")
+  })
+}
+
+test "the warnings go with a second driver, or with the second offer" with test_tabs {
+  play(() => {
+    (day, smit) = with_two_offers()
+    _ = day.overbook()
+    if each(true, false) {
+      _ = day.bakker.parent.send(setting_drivers(day.bakker, 2))
+    } else {
+      day.withdraw_from_gooi()
+      expect week_of(day.bakker).clashes.size == 1
+    }
+
+    expect [day.bakker, day.vries, smit].all(family => is_unwarned(family))
+  })
+}
+
+test "a warning stays until its own match is over" with test_tabs {
+  play(() => {
+    (day, smit) = with_two_offers()
+    _ = day.overbook()
+    wait_until(saturday, "11:14")
+    expect not is_unwarned(day.vries)
+    wait_until(saturday, "11:15")
+    expect is_unwarned(day.vries) and not is_unwarned(smit) and warnings_for(day.bakker).0.size == 1
+    wait_until(saturday, "12:00")
+    expect is_unwarned(smit) and is_unwarned(day.bakker)
+  })
+}
+
+test "sisters in one overbooked car share a warning at the top" with test_tabs {
+  play(() => {
+    (day, _) = with_two_offers()
+    day.vries.parent.send(taking(day.laren, day.bakker, day.vries.add_child("Fien", [
+      day.club.girls,
+    ])))
+    _ = day.overbook()
+    (at_top, beside_rides) = warnings_for(day.vries)
+    expect at_top.size == 1 and beside_rides.size == 2
+  })
+}
