@@ -9,11 +9,12 @@ import ./state { State }
 // A teammate's car that has room.
 pub data OpenCar { key driver_id: Text, family: Text, seats_left: Int, note: Text }
 
-// The car that one of the household's children has a seat in.
-pub data Ride { driver_id: Text, family: Text, phone: Text, note: Text }
+// The car that one of the household's children has a seat in. A car is at risk while it's
+// overbooked and its match isn't over.
+pub data Ride { driver_id: Text, family: Text, phone: Text, note: Text, is_at_risk: Bool }
 
 // The household's own car, and the other families' children in it.
-pub data OwnCar { offer: Offer, riders: List<Rider> }
+pub data OwnCar { offer: Offer, riders: List<Rider>, is_at_risk: Bool }
 pub data Rider { key child_id: Text, name: Text, family: Text, phone: Text }
 
 // Whether this is another household's car to that very match, with a driver and the seats that it
@@ -64,17 +65,29 @@ pub fn open_cars(db: State, parent: Parent, match_id: Str) -> List<OpenCar> {
   open
 }
 
+// Whether this is the car that the child has a seat in, if any, and is marked just if it's at risk.
+pub spec fn is_their_ride(shown: Ride?, db: State, match_id: Str, child_id: Str, now: Moment) -> Bool {
+  ride = shown else return not db.has_seat(match_id, child_id)
+  db.rides_with(match_id, child_id, ride.driver_id)
+    and ride.is_at_risk == promises.is_at_risk(db, match_id, ride.driver_id, now)
+}
+
 pub fn ride_of(db: State, parent: Parent, match_id: Str, child_id: Str, now: Moment) -> Ride? {
+  claim is_their_ride(result, db, match_id, child_id, now)
+
   driver_id = try db.driver_of(match_id, child_id)
   Ride {
     driver_id,
     family: db.household_name(driver_id),
     phone: access.driver_phone(db, parent, match_id, driver_id, now) else "",
     note: (try db.cars.get((match_id, driver_id))).note,
+    is_at_risk: false,
   }
 }
 
 pub fn own_car(db: State, parent: Parent, match_id: Str, now: Moment) -> OwnCar? {
+  claim (result?.is_at_risk == true) == promises.is_at_risk(db, match_id, parent.household_id, now)
+
   saved = try parent.own_car(db, match_id)
   riders = saved.passengers.map(passenger => {
     (name, phone) =
@@ -87,5 +100,5 @@ pub fn own_car(db: State, parent: Parent, match_id: Str, now: Moment) -> OwnCar?
     }
   })
 
-  OwnCar { offer: Offer { seats: saved.seats, note: saved.note }, riders }
+  OwnCar { offer: Offer { seats: saved.seats, note: saved.note }, riders, is_at_risk: false }
 }

@@ -9,6 +9,7 @@ import ./club_time
 import ./matches { Fixture }
 import ./outings
 import ./period { Period }
+import ./promises
 import ./requests { Request }
 import ./roles { Role }
 import ./rows { Phase }
@@ -73,12 +74,13 @@ export query of(user: User, now: Now, db: State, day: Date?) -> Week? {
       }
   }
 
-  // The rides that are suggested with a match, in the list or in a clash, are its open cars.
+  // The rides that are suggested with a match, in the list or in a clash, are its open cars. The
+  // household's own car and its children's rides are marked exactly while they're at risk.
   claim if succeeds and result is some(shown) {
     db.parents.row(user.id) is some(household_id)
-      and suggest_the_right_cars(shown.matches, db, household_id, now)
+      and show_the_right_cars(shown.matches, db, household_id, now)
       and every clash in shown.clashes {
-        suggest_the_right_cars(clash.trips, db, household_id, now)
+        show_the_right_cars(clash.trips, db, household_id, now)
       }
   }
 
@@ -112,7 +114,7 @@ fn shown_clashes(db: State, parent: Parent, now: Moment, this_week: Period) -> L
   }
 
   claim every clash in result {
-    suggest_the_right_cars(clash.trips, db, parent.household_id, now)
+    show_the_right_cars(clash.trips, db, parent.household_id, now)
   }
 
   var shown = List<WeekClash>()
@@ -136,7 +138,7 @@ fn shown_clash(
     result.shows(clash, db, parent.household_id)
   }
 
-  claim suggest_the_right_cars(result.trips, db, parent.household_id, now)
+  claim show_the_right_cars(result.trips, db, parent.household_id, now)
 
   prove every outing in nearby {
     outing.is_part_of(clash)
@@ -157,7 +159,7 @@ fn shown_matches(db: State, parent: Parent, now: Moment, found: [Outing]) -> Lis
   proved require every outing in found { outings.is_as_saved(outing, db, parent.household_id) }
   claim result.size == found.size
     and every i in 0..found.size { result[i].fixture.id == found[i].match_id }
-  claim suggest_the_right_cars(result, db, parent.household_id, now)
+  claim show_the_right_cars(result, db, parent.household_id, now)
 
   var shown = List<WeekMatch>()
   for outing in found { shown.push(shown_match(db, parent, now, outing)) }
@@ -168,6 +170,7 @@ fn shown_match(db: State, parent: Parent, now: Moment, outing: Outing) -> WeekMa
   proved require outings.is_as_saved(outing, db, parent.household_id)
   claim result.fixture.id == outing.match_id
   claim result.suggests_the_right_cars(db, parent.household_id, now)
+  claim result.marks_the_right_cars(db, parent.household_id, now)
 
   Outing { match_id, game, players, offers_seats } = outing
   is_open = game.phase(now) is :upcoming and not game.is_canceled
@@ -194,6 +197,9 @@ fn shown_player(
   match_id: Str,
   player: Player,
 ) -> WeekPlayer {
+  claim result.id == player.child_id
+  claim transport.is_their_ride(result.ride, db, match_id, player.child_id, now)
+
   children = parent.children(db)
   position =
     children.find_where(((id, _)) => id == player.child_id) else panic("a player is a child")
@@ -207,13 +213,21 @@ fn shown_player(
 
 // ## What the claims mean
 
-spec fn suggest_the_right_cars(
+spec fn show_the_right_cars(
   games: [WeekMatch],
   db: State,
   household_id: Str,
   now: Moment,
 ) -> Bool {
-  every game in games { game.suggests_the_right_cars(db, household_id, now) }
+  every game in games {
+    game.suggests_the_right_cars(db, household_id, now) and game.marks_the_right_cars(db, household_id, now)
+  }
+}
+
+spec fn WeekMatch.marks_the_right_cars(self, db: State, household_id: Str, now: Moment) -> Bool {
+  id = @fixture.id
+  (@own_car?.is_at_risk == true) == promises.is_at_risk(db, id, household_id, now)
+    and every player in @players { transport.is_their_ride(player.ride, db, id, player.id, now) }
 }
 
 // It suggests only cars to this match. While a child could still take a seat, it suggests them all.

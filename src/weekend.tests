@@ -240,6 +240,8 @@ data SeenMatch {
   needs_driver: Bool,
   open_cars: List<(Text, Int)>,
   own_car: (Int, Int)?,  // its seats and its riders
+  is_own_car_at_risk: Bool,
+  rides_at_risk: List<Text>,  // the family that drives each
   requests: List<(Text, Int)>,
   has_asked: Bool,
 }
@@ -313,6 +315,11 @@ fn Model.matches(self, family: Int, week: Int) -> List<SeenMatch> {
       } else {
         none
       },
+      is_own_car_at_risk: plan.seats > 0 and @is_overbooked(family, team),
+      rides_at_risk: plan.places
+        .filter_map(it => it.driver)
+        .filter(it => @is_overbooked(it, team))
+        .map(it => "F{it}"),
       requests: others
         .filter(other => game.plans[other].is_asking)
         .map(other => ("F{other}", game.plans[other].seats_needed())),
@@ -429,6 +436,11 @@ fn SeenMatch.new(shown: WeekMatch) -> SeenMatch {
     needs_driver: shown.needs_driver,
     open_cars: shown.open_cars.map(it => (it.family, it.seats_left)),
     own_car: shown.own_car.map(it => (Int(it.offer.seats), Int(it.riders.size))),
+    is_own_car_at_risk: shown.own_car?.is_at_risk == true,
+    rides_at_risk: shown.players
+      .filter_map(it => it.ride)
+      .filter(it => it.is_at_risk)
+      .map(it => it.family),
     requests: shown.requests.map(it => (it.family, it.seats)),
     has_asked: shown.has_asked,
   }
