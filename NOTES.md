@@ -29,6 +29,7 @@ Each says what the app does today, and then what it could do.
 - Another family learns my child's name only if it's driving my child.
 - Another family sees my phone number only if one of us is driving the other's child.
 - A ride shows no phone number, and no other family's child's name, once its match has been over for 12 hours.
+- No other family is shown how many drivers I have, or which other match overbooks my offer.
 - Nobody gets into a household without an invitation from one of its parents.
 
 ### Clashes
@@ -70,6 +71,7 @@ Each says what the app does today, and then what it could do.
 - A household can offer 1 to 8 seats to a match of one of its children's teams, unless that offer would be overbooked. Adding seats to an offer takes the same. The refusal names the other offers that are under way while drivers are short. It can't both offer seats and take one to the same match.
 - Lowering a household's drivers is refused if that would leave an offer overbooked whose match isn't over, even one that already was. The refusal names each such match, and says to withdraw first.
 - A coach's change can overbook an offer, and an earlier release may have saved one. Such an offer stands, and its passengers keep their seats and count as having a ride. Its seats are suggested again once it's no longer overbooked.
+- While an offer is overbooked and its match isn't over, the driver and each passenger's household are warned in that match's week, at the top and beside the ride. Passengers read that the driver may be unable to drive, and to check with them. It sends no notice, and isn't in a passenger's calendar link.
 - A driver can't offer fewer seats than are taken, but can withdraw the whole offer until the match is over. A seat can be given back until then too.
 - Moving a match to another day ends its rides, and the families are told. A move within the day keeps them.
 - Canceling a match ends its rides, and putting it back on doesn't bring them back.

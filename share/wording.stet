@@ -16,6 +16,11 @@ pub fn short_date(date: Date) -> Text {
   "{weekday(date).first_bytes(3)} {date.day} {time.month_names[date.month - 1].first_bytes(3)}"
 }
 
+// As in "MO12-1 against Laren on Saturday 6 March".
+pub fn match_title(team: Str, opponent: Str, date: Date) -> Text {
+  "{team} against {opponent} on {long_date(date)}"
+}
+
 pub fn clock(at: TimeOfDay) -> Text { "{at.hour.zero_pad(2)}:{at.minute.zero_pad(2)}" }
 pub fn hours(from: TimeOfDay, until: TimeOfDay) -> Text { "{clock(from)}–{clock(until)}" }
 

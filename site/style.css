@@ -131,6 +131,8 @@ footer > .start { margin-inline-end: auto }
 .tile.ride > svg { color: var(--success) }
 .tile.open-car { background: var(--selected) }
 .tile.open-car > svg { color: var(--primary-text) }
+.tile.at-risk { background: var(--destructive-soft) }
+.tile.at-risk > svg, .tile .overbooked { color: var(--destructive) }
 
 @media (width < 52rem) {
   .match { grid-template-columns: minmax(0, 1fr); gap: 0.5rem; padding-inline: 1rem }

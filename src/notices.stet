@@ -159,10 +159,8 @@ pub fn tell_team(edit db: State, match_id: Str, team_id: Str, notice: Notice) {
   }
 }
 
-// As in "MO12-1 against Laren on Saturday 6 March".
 pub fn title(db: State, game: Match) -> Text {
-  day = wording.long_date(club_time.date_of(game.starts))
-  "{db.team_name(game.team_id)} against {game.opponent} on {day}"
+  wording.match_title(db.team_name(game.team_id), game.opponent, club_time.date_of(game.starts))
 }
 
 // Earliest first.

@@ -11,7 +11,7 @@ const now = Moment.epoch()
 
 // Kim coaches the girls, who have played one match and have another coming. Ann, Bo and Cy
 // each have a household, with a child in that team. Ann drives Bo's child to the coming match.
-fn sample_state() -> State {
+pub fn sample_state() -> State {
   var sample = State {}
   sample.teams.insert("girls", Team { name: "MO12-1", coach_ids: ["kim"] })
   sample.teams.insert("boys", Team { name: "JO10-2" })

@@ -10,6 +10,7 @@ import ./feed { link_for }
 import ./households
 import ./main { play }
 import ./matches { Fixture }
+import ./overbooking { TwoMatches }
 import ./parents
 import ./people
 import ./requests
@@ -122,6 +123,32 @@ test "families that share rides learn nothing of each other's other children, or
     day.bakker.parent.send(offering(day.laren, 3))
     visser.parent.send(taking(day.laren, day.bakker, rider))
     day.vries.parent.send(taking(day.kampong, visser, day.sem))
+  })
+}
+
+test "nobody else learns which match overbooks an offer, or how many drivers there are" {
+  set_time_limit(5m)
+  compare_worlds(worlds => {
+    day = TwoMatches("13:00-14:00")
+    (club, bakker) = (day.club, day.bakker)
+    eva = bakker.add_child("Eva", [club.juniors])
+    schc = club.post(club.juniors, away("SCHC", saturday, "16:00-17:00"))
+    for game in [day.gooi, schc] {
+      bakker.parent.send(offering(game, 2))
+      _ = club.change(game, away(game.details.opponent, saturday, "11:00-12:00"))
+    }
+
+    // Laren stays overbooked, by Gooi alone or by both of the others.
+    _ = worlds.secretly_either(
+      owner: bakker.parent,
+      outsiders: [day.vries.parent],
+      () => bakker.parent.post_call(Server.rides.withdraw(schc.id, Seen.of(List<Text>()))),
+      () => set_private_details(bakker, eva, "Eva", "", 2),
+    )
+
+    sister = day.vries.add_child("Fien", [club.girls])
+    expect day.vries.parent.post_call(taking(day.laren, bakker, sister)).contains("unable to drive")
+    _ = day.vries.parent.post_call(Server.week.of(none))
   })
 }
 

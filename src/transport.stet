@@ -81,7 +81,7 @@ pub fn ride_of(db: State, parent: Parent, match_id: Str, child_id: Str, now: Mom
     family: db.household_name(driver_id),
     phone: access.driver_phone(db, parent, match_id, driver_id, now) else "",
     note: (try db.cars.get((match_id, driver_id))).note,
-    is_at_risk: false,
+    is_at_risk: is_at_risk(db, match_id, driver_id, now),
   }
 }
 
@@ -100,5 +100,9 @@ pub fn own_car(db: State, parent: Parent, match_id: Str, now: Moment) -> OwnCar?
     }
   })
 
-  OwnCar { offer: Offer { seats: saved.seats, note: saved.note }, riders, is_at_risk: false }
+  OwnCar { offer: Offer { seats: saved.seats, note: saved.note }, riders, is_at_risk: is_at_risk(db, match_id, parent.household_id, now) }
+}
+
+fn is_at_risk(db: State, match_id: Str, driver_id: Str, now: Moment) -> Bool {
+  db.saved_match(match_id).phase(now) is not :over and overbooking.is_overbooked(db, match_id, driver_id)
 }

@@ -79,9 +79,7 @@ export query of(user: User, now: Now, db: State, day: Date?) -> Week? {
   claim if succeeds and result is some(shown) {
     db.parents.row(user.id) is some(household_id)
       and show_the_right_cars(shown.matches, db, household_id, now)
-      and every clash in shown.clashes {
-        show_the_right_cars(clash.trips, db, household_id, now)
-      }
+      and every clash in shown.clashes { show_the_right_cars(clash.trips, db, household_id, now) }
   }
 
   parent = try access.as_parent(db, access.member(user))
@@ -213,14 +211,10 @@ fn shown_player(
 
 // ## What the claims mean
 
-spec fn show_the_right_cars(
-  games: [WeekMatch],
-  db: State,
-  household_id: Str,
-  now: Moment,
-) -> Bool {
+spec fn show_the_right_cars(games: [WeekMatch], db: State, household_id: Str, now: Moment) -> Bool {
   every game in games {
-    game.suggests_the_right_cars(db, household_id, now) and game.marks_the_right_cars(db, household_id, now)
+    game.suggests_the_right_cars(db, household_id, now)
+      and game.marks_the_right_cars(db, household_id, now)
   }
 }
 

@@ -5,6 +5,7 @@ import ./club { Club, Family, away, on, saturday, sunday }
 import ./main { play }
 import ./matches
 import ./people { invited }
+import ./rules { sample_state }
 
 with scenarios
 
@@ -227,4 +228,23 @@ test "a clash that lasts over a week says on which date it ends" with test_tabs 
     expect family.parent.open_tab("/").texts(css(".clash h2"))
       == ["Tuesday 2 March, 23:45 to Wednesday 10 March, 00:15"]
   })
+}
+
+// No mutation saves such rows any more, so this makes them by hand. Ann drives Bo's child.
+test "an offer that an earlier release left with no driver is overbooked until it has one" {
+  var db = sample_state()
+  for name in ["ann", "bo", "cy"] { db.feeds.insert(name, name) }
+  for drivers in 0..=1 {
+    _ = db.households.update("ann's", household => { household.drivers = drivers })
+    (ann, bo, cy) = (coming_match(db, "ann"), coming_match(db, "bo"), coming_match(db, "cy"))
+    expect ann.own_car?.is_at_risk == (drivers == 0)
+    expect bo.players[0].ride?.is_at_risk == (drivers == 0) and not bo.needs_driver
+    expect cy.open_cars.is_empty() == (drivers == 0)
+  }
+}
+
+fn coming_match(db: State, feed_code: Str) -> WeekMatch {
+  parent = access.subscriber(db, feed_code) else panic("they have a link")
+  now = Moment.epoch()
+  copy shown_matches(db, parent, now, outings.between(db, parent, now, now + 24h))[0]
 }

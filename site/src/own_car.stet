@@ -66,14 +66,15 @@ pub view OwnCarTile(game: WeekMatch, offered: OwnCar) {
     }
   }
 
-  <div class="tile own-car">
-    <Icon name={icons.car_front}/>
+  <div class="tile own-car" class.at-risk={offered.is_at_risk}>
+    <Icon name={if offered.is_at_risk { icons.triangle_alert } else { icons.car_front }}/>
     <div>
       <p>
         <b>
           "You drive, with {offered.riders.size} of {offered.offer.seats.with_noun("seat", "seats")} taken"
         </b>
       </p>
+      if offered.is_at_risk { <p class="overbooked">"Overbooked: you have too few drivers for this."</p> }
       if not offered.offer.note.is_blank() { <p class="muted">{offered.offer.note}</p> }
       for rider in offered.riders {
         <p>"{rider.name} ({rider.family}) " <PhoneLink phone={rider.phone}/></p>

@@ -7,6 +7,7 @@ import ../../src/week { Week }
 import ./clash_card { ClashCard }
 import ./layout { Shell }
 import ./notice_list { NoticeList }
+import ./ride_warnings { RideWarnings }
 import ./week_days { Days }
 
 view WeekScreen(day: Date? = none) at "/" in Shell {
@@ -16,6 +17,7 @@ view WeekScreen(day: Date? = none) at "/" in Shell {
   <title>"Your week"</title>
   if @found is some(shown) {
     <WeekHeader shown={shown}/>
+    for game in shown.matches key game.fixture.id { <RideWarnings game={game}/> }
     for i, clash in shown.clashes key i { <ClashCard clash={clash} drivers={shown.drivers}/> }
     <NoticeList listed={@news}/>
     if not shown.matches.is_empty() {
