@@ -1,13 +1,14 @@
 import test_tabs { css }
 import server/scenarios { becomes_true, wait }
 import ./account { signed_in }
+import ./car { PickupNote, SeatCount }
 import ./children
 import ./club { Family, away, moment, on, saturday, sunday, wait_until }
 import ./households
 import ./main { play }
 import ./matches { Details, Fixture }
 import ./people
-import ./rides { Saturday, offering }
+import ./rides { Offer, Saturday, offering, taking }
 import ./week { week_of }
 
 with scenarios
@@ -133,6 +134,77 @@ test "a driver sees a notice arrive, and dismisses only the one that they've rea
     tab.reload()
     tab.click("Dismiss: The Vries family has given back a seat in your car to {laren}.")
     expect tab.count(css(".news")) == 0 and told(day.bakker) == []
+  })
+}
+
+// ## When a meeting place changes
+
+fn change_offer(day: Saturday, driver: Family, seats: SeatCount, note: PickupNote) {
+  was = week_of(driver).matches[0].own_car?.offer else panic("they drive")
+  change = calls.Edit.of(was, Offer { seats, note })
+  _ = driver.parent.send(Server.rides.change_offer(day.laren.id, change))
+}
+
+fn meet_at(place: Str, family: Str = "Bakker") -> Text {
+  "The {family} family has changed where to meet for {laren}: {place}"
+}
+
+// Returns the id of Noor's sister.
+fn seat_sister(day: Saturday, driver: Family) -> Text {
+  sister = day.vries.add_child("Fien", [day.club.girls])
+  day.vries.parent.send(taking(day.laren, driver, sister))
+  sister
+}
+
+test "each family in a car gets one notice of its latest meeting place" with test_tabs {
+  play(() => {
+    day = Saturday(seats: 3)
+    (jansen, _) = day.teammate("Jansen")
+    day.seat_noor()
+    _ = seat_sister(day, day.bakker)
+    change_offer(day, day.bakker, 3, "Station")
+    expect told(day.vries) == [meet_at("Station")] and told(jansen) == []
+    change_offer(day, day.bakker, 3, "School")
+    tab = day.vries.parent.open_tab("/")
+    expect tab.texts(css(".news a")) == [meet_at("School")]
+
+    tab.click("Dismiss: {meet_at("School")}")
+    change_offer(day, day.bakker, 4, "School")
+    expect told(day.vries) == []
+    change_offer(day, day.bakker, 4, each("", " "))
+    expect told(day.vries) == ["The Bakker family now gives no meeting place for {laren}."]
+  })
+}
+
+test "a new meeting place replaces neither another car's, nor the notice of a lost ride" {
+  play(() => {
+    day = with_noor_seated()
+    (visser, _) = day.teammate("Visser")
+    visser.parent.send(offering(day.laren, 1))
+    _ = seat_sister(day, visser)
+    change_offer(day, day.bakker, 2, "Station")
+    change_offer(day, visser, 1, "School")
+    expect told(day.vries).sorted() == [meet_at("Station"), meet_at("School", family: "Visser")]
+    withdraw(day)
+    change_offer(day, visser, 1, "Church")
+    expect told(day.vries).has(no_offer)
+      and told(day.vries).has(meet_at("Church", family: "Visser"))
+  })
+}
+
+test "a family that gets back into a car isn't left with the notice of an old meeting place" {
+  play(() => {
+    day = with_noor_seated()
+    change_offer(day, day.bakker, 2, "Station")
+    day.vries.parent.send(Server.rides.give_back(day.laren.id, day.bakker.id, day.noor))
+    change_offer(day, day.bakker, 2, "School")
+    day.seat_noor()
+    expect told(day.vries) == []
+
+    // While one child stays in the car, the notice is still true.
+    change_offer(day, day.bakker, 2, "Church")
+    _ = seat_sister(day, day.bakker)
+    expect told(day.vries) == [meet_at("Church")]
   })
 }
 
