@@ -1,5 +1,6 @@
 // What each of the rules in `State.rules` means. A rule compares the saved data before a change
 // with what it would be after.
+import server/private_rows { Private }
 import server/saved_state { Tx }
 import ./car { Passenger }
 import ./notices
@@ -242,6 +243,21 @@ pub fn ended_offers_are_told(before: State, after: State, tx: Tx) -> Bool {
     is_told
       or is_by_parent(before, tx, driver_id)
       or (before.matches.get(match_id) is some(game) and game.ends <= tx.now)
+  })
+}
+
+// The notice has to be about this very change, so an unread one of an earlier place won't do.
+pub fn meeting_places_are_told(before: State, after: State, tx: Tx) -> Bool {
+  after.cars.all_changes(before.cars, (key, old_car, new_car) => {
+    (match_id, driver_id) = key
+    (some(was), some(now_offered)) = (old_car, new_car) else return true
+    if now_offered.note == was.note { return true }
+
+    news = notices.new_meeting_place(after, match_id, driver_id, now_offered.note, tx.now)
+    now_offered.passengers.all(it => {
+      after.notices.get((it.household_id, match_id, notices.about_meeting(driver_id)))
+        == Private(it.household_id, news)
+    })
   })
 }
 

@@ -272,6 +272,19 @@ test "a driver is told when someone else ends their offer" {
   }) == rule
 }
 
+test "a family is told when its child's meeting place changes" {
+  rule = "a family is told when its child's meeting place changes"
+  expect broken_by("ann", db => meet_at_station(edit db, "Station")) == ""
+  expect broken_by("ann", db => meet_at_station(edit db, "School")) == rule
+  expect broken_by("ann", db => meet_at_station(edit db, none)) == rule
+}
+
+fn meet_at_station(edit db: State, announced: Str?) {
+  db.cars.put(anns_car, Car { ..car_with(["bo"]), note: "Station" })
+  news = notices.new_meeting_place(db, "coming", "ann's", announced else return, now)
+  notices.tell(edit db, "bo's", "coming", notices.about_meeting("ann's"), news)
+}
+
 const cys_lost_ride: (Text, Text, Text) = ("cy's", "coming", "cy's child")
 const cys_news: (Text, Text, Text) = ("cy's", "coming", "match")
 

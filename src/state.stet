@@ -305,6 +305,12 @@ pub State is saved_state.Stored {
     )
     proved require kept_drivers_told
 
+    kept_meeting_places = tx.keeps_rule(
+      "a family is told when its child's meeting place changes",
+      rules.meeting_places_are_told(before, after, tx),
+    )
+    proved require kept_meeting_places
+
     kept_lost_rides = tx.keeps_rule(
       "the notice of a lost ride stays until it's dismissed or out of date",
       rules.lost_ride_notices_stay(before, after),
