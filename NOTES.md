@@ -45,6 +45,7 @@ Each says what the app does today, and then what it could do.
 - Only a child's own parents take a seat for them.
 - Nobody offers or takes a seat to a match that's canceled, or once it's time to leave for it.
 - My child never loses a seat through someone else without my household being told.
+- My child's meeting place never changes without my household being told.
 - An offer is overbooked if, at some moment of its trip, its household's offers need more drivers than it has. Only trips with an offer count.
 - Nothing that my household does makes one of its offers overbooked before that match is over. A change to a match is a coach's, even if the coach is one of its parents.
 - An overbooked car is never suggested, and gets no new passenger.
@@ -78,7 +79,8 @@ Each says what the app does today, and then what it could do.
 - A child who leaves a team loses their seats to its matches. Their household's own offers stand until it withdraws them.
 - When none of a household's parents can sign in any more, its offers are withdrawn, and it gets a notice of each in case they're enabled again.
 - A household gets a notice when a match's time, place or travel time changes, when it's canceled or put back on, when a child or an offer loses a ride, and when a seat in its car is taken or given back. Notices are in the app only.
-- A notice replaces an earlier one about the same match and subject, even if that's unread. The subjects are the match itself, the household's offer, each of its children, and each other family.
+- A notice replaces an earlier one about the same match and subject, even if that's unread. The subjects are the match itself, the household's offer, each of its children, each other family, and each car's meeting place.
+- When a driver changes "Where to meet", each household with a child in that car gets one notice, with the driver's family name, the match, and the new text or that there's none. It's removed if the household takes a seat in that car after having none there, since the place may have changed again meanwhile.
 - Every notice goes 12 hours after its match ends as it's now scheduled, and links to the week that the match is now in. A move changes neither its words nor its place in the list, doesn't stop it from being dismissed, and brings no dismissed notice back.
 - For its notices, a deleted match counts with the times that it last had. The first release didn't keep those, so for a match that it deleted, they come from the household's notice of the cancellation. If that was dismissed before the upgrade, each notice keeps the times that it was written with.
 - A household can ask its team for a seat. Teammates see its name and how many seats it needs, until it has them, drives itself or stops asking. A request also ends when the last child who needed a seat leaves the team or is removed, and one that has ended never comes back. The household is told of each new offer.

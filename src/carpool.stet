@@ -1,6 +1,7 @@
 // Takes cars off the road and children out of cars, and tells the families that are affected.
 import server/backend { Tx }
-import ./car { Passenger }
+import server/private_rows { Private }
+import ./car { Car, Passenger }
 import ./notices
 import ./state { State }
 
@@ -139,6 +140,24 @@ pub fn tell_driver(
   if game.phase(now) is :over { return }
   text = "The {family} family has {verb} a seat in your car to {notices.title(db, game)}."
   notices.tell(edit db, driver_id, match_id, passenger.household_id, notices.about(game, now, text))
+}
+
+pub fn announce_meeting_place(
+  edit db: State,
+  match_id: Str,
+  driver_id: Str,
+  offered: Car,
+  now: Moment,
+) {
+  news = notices.new_meeting_place(db, match_id, driver_id, offered.note, now)
+  topic = notices.about_meeting(driver_id)
+  for done, passenger in offered.passengers {
+    invariant every it in offered.passengers[..done] {
+      db.notices.row((it.household_id, match_id, topic)) == Private(it.household_id, news)
+    }
+
+    notices.tell(edit db, passenger.household_id, match_id, topic, news)
+  }
 }
 
 // ## For the proofs of `State.rules`

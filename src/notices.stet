@@ -14,9 +14,9 @@ import ./state { State }
 // A topic is one of these, the id of the household's own child, or that of another household.
 pub const about_match = "match"
 pub const about_own_offer = "offer"
-pub fn about_meeting(driver_id: Str) -> Text { "{meeting_prefix}{driver_id}" }
-
 pub const meeting_prefix = "meeting "
+
+pub fn about_meeting(driver_id: Str) -> Text { "{meeting_prefix}{driver_id}" }
 
 // `day` is the match's, for a link to its week.
 pub data ShownNotice { match_id: Text, topic: Text, text: Text, day: Date }
@@ -147,7 +147,13 @@ pub fn about(game: Match, now: Moment, text: Text, follows_name: Bool = false) -
   Notice { text, follows_name, at: now, day, expires }
 }
 
-pub fn new_meeting_place(db: State, match_id: Str, driver_id: Str, place: Str, now: Moment) -> Notice {
+pub fn new_meeting_place(
+  db: State,
+  match_id: Str,
+  driver_id: Str,
+  place: Str,
+  now: Moment,
+) -> Notice {
   (game, family) = (db.saved_match(match_id), db.household_name(driver_id))
   text = if place.is_blank() {
     "The {family} family now gives no meeting place for {title(db, game)}."

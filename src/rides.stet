@@ -62,7 +62,13 @@ export mutation change_offer(
   check_is_open(game, tx.now)
   typed = offered.over(Offer { seats: saved.seats, note: saved.note })
   if typed.seats > saved.seats { check_can_offer(db, parent, match_id, game) }
-  db.cars.put((match_id, parent.household_id), saved.with_offer(typed.seats, typed.note))
+  changed = saved.with_offer(typed.seats, typed.note)
+  db.cars.put((match_id, parent.household_id), changed)
+  proof promises.ignores_own_car(old db, db, match_id, parent.household_id)
+  if changed.note != saved.note {
+    carpool.announce_meeting_place(edit db, match_id, parent.household_id, changed, tx.now)
+  }
+
   typed
 }
 
@@ -126,6 +132,11 @@ export mutation take_seat(
   saved = db.cars.get((match_id, driver_id)) else fail withdrawn()
   if overbooking.is_overbooked(db, match_id, driver_id) {
     fail calls.invalid("That family may be unable to drive, so its seats can't be taken.")
+  }
+
+  // They weren't told of new meeting places while they had no child in this car.
+  if not saved.carries(parent.household_id) {
+    db.notices.remove((parent.household_id, match_id, notices.about_meeting(driver_id)))
   }
 
   passenger = Passenger { household_id: parent.household_id, child_id }

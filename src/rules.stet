@@ -283,6 +283,7 @@ fn is_child(db: State, household_id: Str, topic: Str) -> Bool {
   db.children.has((household_id, topic))
     and topic != notices.about_match
     and topic != notices.about_own_offer
+    and not topic.starts_with(notices.meeting_prefix)
     and not db.households.has(topic)
 }
 

@@ -66,7 +66,13 @@ pub fn open_cars(db: State, parent: Parent, match_id: Str) -> List<OpenCar> {
 }
 
 // Whether this is the car that the child has a seat in, if any, and is marked just if it's at risk.
-pub spec fn is_their_ride(shown: Ride?, db: State, match_id: Str, child_id: Str, now: Moment) -> Bool {
+pub spec fn is_their_ride(
+  shown: Ride?,
+  db: State,
+  match_id: Str,
+  child_id: Str,
+  now: Moment,
+) -> Bool {
   ride = shown else return not db.has_seat(match_id, child_id)
   db.rides_with(match_id, child_id, ride.driver_id)
     and ride.is_at_risk == promises.is_at_risk(db, match_id, ride.driver_id, now)
@@ -100,9 +106,14 @@ pub fn own_car(db: State, parent: Parent, match_id: Str, now: Moment) -> OwnCar?
     }
   })
 
-  OwnCar { offer: Offer { seats: saved.seats, note: saved.note }, riders, is_at_risk: is_at_risk(db, match_id, parent.household_id, now) }
+  OwnCar {
+    offer: Offer { seats: saved.seats, note: saved.note },
+    riders,
+    is_at_risk: is_at_risk(db, match_id, parent.household_id, now),
+  }
 }
 
 fn is_at_risk(db: State, match_id: Str, driver_id: Str, now: Moment) -> Bool {
-  db.saved_match(match_id).phase(now) is not :over and overbooking.is_overbooked(db, match_id, driver_id)
+  db.saved_match(match_id).phase(now) is not :over
+    and overbooking.is_overbooked(db, match_id, driver_id)
 }

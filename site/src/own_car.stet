@@ -74,7 +74,9 @@ pub view OwnCarTile(game: WeekMatch, offered: OwnCar) {
           "You drive, with {offered.riders.size} of {offered.offer.seats.with_noun("seat", "seats")} taken"
         </b>
       </p>
-      if offered.is_at_risk { <p class="overbooked">"Overbooked: you have too few drivers for this."</p> }
+      if offered.is_at_risk {
+        <p class="overbooked">"Overbooked: you have too few drivers for this."</p>
+      }
       if not offered.offer.note.is_blank() { <p class="muted">{offered.offer.note}</p> }
       for rider in offered.riders {
         <p>"{rider.name} ({rider.family}) " <PhoneLink phone={rider.phone}/></p>

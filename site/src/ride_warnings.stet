@@ -14,7 +14,9 @@ pub view RideWarnings(game: WeekMatch) {
   )
 
   if game.own_car?.is_at_risk == true {
-    <Warning>"Your offer of seats to {@title} is overbooked. Add a driver, or withdraw an offer."</Warning>
+    <Warning>
+      "Your offer of seats to {@title} is overbooked. Add a driver, or withdraw an offer."
+    </Warning>
   }
   for driver_id, family in @families key driver_id {
     <Warning>"The {family} family may be unable to drive to {@title}. Check with them."</Warning>
@@ -22,5 +24,7 @@ pub view RideWarnings(game: WeekMatch) {
 }
 
 view Warning(children: view()) {
-  <p class="alert danger with-icon overbooked" role="alert"><Icon name={icons.triangle_alert}/>children()</p>
+  <p class="alert danger with-icon overbooked" role="alert">
+    <Icon name={icons.triangle_alert}/>children()
+  </p>
 }

@@ -88,7 +88,9 @@ view RideTile(game: WeekMatch, player: WeekPlayer, ride: Ride) {
     <Icon name={if ride.is_at_risk { icons.triangle_alert } else { icons.circle_check }}/>
     <div>
       <p><b>"{player.name} rides with the {ride.family} family"</b></p>
-      if ride.is_at_risk { <p class="overbooked">"They may be unable to drive. Check with them."</p> }
+      if ride.is_at_risk {
+        <p class="overbooked">"They may be unable to drive. Check with them."</p>
+      }
       if not ride.note.is_blank() { <p class="muted">{ride.note}</p> }
       <PhoneLink phone={ride.phone}/>
     </div>
