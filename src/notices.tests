@@ -40,7 +40,7 @@ test "a team's families are told of a new time or place, and nobody else is" {
     canceled = day.club.set_canceled(moved, true)
     expect told(day.vries) == ["{laren} has been canceled."]
     _ = day.club.set_canceled(canceled, false)
-    expect told(day.vries) == ["{laren} is back on."]
+    expect told(day.vries) == [back_on("12:00–13:15", travel: 40)]
     wait(24h * 6)
     expect told(day.vries) == []
   })
@@ -112,7 +112,7 @@ test "a notice that's no longer true goes" {
     day.bakker.parent.send(offering(day.laren, 1))
     expect not told(day.bakker).any(text => text.contains("has ended"))
     day.seat_noor()
-    expect told(day.vries) == ["{laren} is back on."]
+    expect told(day.vries) == [back_on("10:00–11:15")]
   })
 }
 
@@ -124,7 +124,7 @@ test "a driver sees a notice arrive, and dismisses only the one that they've rea
     expect becomes_true(
       5s,
       () => tab.texts(css(".news a"))
-        == ["The Vries family has taken a seat in your car to {laren}."],
+        == ["The Vries family has taken a seat in your car to {laren}. It now has 1 seat."],
     )
 
     stale = copy day.bakker.parent.send(Server.notices.mine())[0]
@@ -132,8 +132,42 @@ test "a driver sees a notice arrive, and dismisses only the one that they've rea
     expect day.bakker.parent.send(Server.notices.dismiss(Seen.of(stale))) fails e
       and e.code == "changed_elsewhere"
     tab.reload()
-    tab.click("Dismiss: The Vries family has given back a seat in your car to {laren}.")
+    tab.click(
+      "Dismiss: The Vries family has given back a seat in your car to {laren}. It now has none."
+    )
     expect tab.count(css(".news")) == 0 and told(day.bakker) == []
+  })
+}
+
+// ## When a notice replaces another
+
+fn back_on(hours: Str, travel: Int = 30) -> Text {
+  "{laren} is back on. It's on Saturday 6 March, {hours}, at Sportpark Laren, {travel} minutes away."
+}
+
+test "a match that's back on says when and where, since its move was never read" {
+  play(() => {
+    day = with_noor_seated()
+    moved = day.club.change(day.laren, away("Laren", saturday, "08:00-09:15"))
+    _ = day.club.set_canceled(day.club.set_canceled(moved, true), false)
+    expect told(day.vries) == [
+      back_on("08:00–09:15"),
+      "Noor no longer has a ride to {laren}, because the match was canceled.",
+    ]
+  })
+}
+
+test "a driver's one notice about a family says how many seats it has" {
+  play(() => {
+    day = with_noor_seated()
+    sister = seat_sister(day, day.bakker)
+    expect told(day.bakker)
+      == ["The Vries family has taken a seat in your car to {laren}. It now has 2 seats."]
+    for (child_id, left) in [(sister, "1 seat"), (day.noor, "none")] {
+      day.vries.parent.send(Server.rides.give_back(day.laren.id, day.bakker.id, child_id))
+      expect told(day.bakker)
+        == ["The Vries family has given back a seat in your car to {laren}. It now has {left}."]
+    }
   })
 }
 
@@ -216,7 +250,7 @@ const no_offer = "Noor no longer has a ride to {laren}, because the offer was wi
 const offer_ended =
   "Your offer of seats to {laren} has ended, because the match was moved to another day."
 
-const seat_taken = "The Vries family has taken a seat in your car to {laren}."
+const seat_taken = "The Vries family has taken a seat in your car to {laren}. It now has 1 seat."
 
 fn changed(when: Str, title: Str = laren) -> Text {
   "{title} has changed. It's now on {when}, at Sportpark Laren, 30 minutes away."
