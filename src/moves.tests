@@ -3,7 +3,8 @@
 // code.
 import calls { Seen }
 import server/scenarios { wait }
-import ./club { Family, away, moment, saturday, sunday, time_now, wait_until }
+import ../share/wording
+import ./club { Family, away, moment, on, saturday, sunday, time_now, wait_until }
 import ./main { play }
 import ./matches { Fixture }
 import ./rides { Saturday, offering, taking }
@@ -168,6 +169,14 @@ fn Real.check_notices(self, model: Model) {
     listed = @family(household).parent.send(Server.notices.mine())
     expect News.all.filter(news => listed.any(it => it.text.starts_with(news.words))) == expected
     expect listed.map(it => "{it.day.monday()}") == expected.map(_ => Text(model.slot.monday))
+
+    // Whatever it replaced, the notice about a match that's on says when and where that is.
+    slot = model.slot
+    when = "{wording.long_date(on(slot.date))}, {slot.starts}–{slot.ends}"
+    ending = if model.is_on { "{when}, at Sportpark Laren, 30 minutes away." } else { "canceled." }
+    for notice in listed {
+      if notice.text.starts_with(News.of_match.words) { expect notice.text.ends_with(ending) }
+    }
   }
 }
 

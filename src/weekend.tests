@@ -1,5 +1,5 @@
-// Three families and a coach do things in any order. After each step, every family's weeks and lost
-// rides are compared with a plain model, which knows nothing of the server's code.
+// Three families and a coach do things in any order. After each step, every family's weeks, and its
+// notices about seats, are compared with a plain model, which knows nothing of the server's code.
 import calls { Edit, ExportCall, Seen }
 import time
 import zone { LocalTime }
@@ -78,8 +78,14 @@ type Steps = List<Step> where it.size <= 40
 
 data Place { plays: Bool, driver: Int? = none, has_lost_ride: Bool = false }
 
-// What one family does about one team's match. `seats` is 0 if it offers none.
-data Plan { places: List<Place>, seats: Int = 0, is_asking: Bool = false }
+// What one family does about one team's match. `seats` is 0 if it offers none. `heard` has the
+// seats that each family had in its car, just after that family last got in or out.
+data Plan {
+  places: List<Place>,
+  seats: Int = 0,
+  is_asking: Bool = false,
+  heard: Map<Int, Int> = Map(),
+}
 
 fn Plan.on_foot(self) -> Int { @places.count(it => it.plays and it.driver is none) }
 
@@ -92,6 +98,11 @@ data Game { slot: Int, travel: Int = 0, is_on: Bool = true, plans: List<Plan> }
 
 fn Game.seats_left(self, driver: Int) -> Int {
   @plans[driver].seats - @plans.sum(plan => plan.places.count(it => it.driver == driver))
+}
+
+fn Game.tell_driver(edit self, driver: Int, family: Int) {
+  seats = @plans[family].places.count(it => it.driver == driver)
+  @plans[driver].heard[family] = seats
 }
 
 fn Game.end_offer(edit self, driver: Int) {
@@ -153,11 +164,13 @@ fn Model.apply(edit self, step: Step) -> Bool {
       if plan.seats > 0 or @games[team].seats_left(driver) == 0 { return false }
       if @is_overbooked(driver, team) { return false }
       @games[team].plans[family].places[child] = Place { plays: true, driver }
+      @games[team].tell_driver(driver, family)
     }
     :give_back(family, team, child, driver) => {
       edit place = @games[team].plans[family].places[child]
       if place.driver != driver { return false }
       place.driver = none
+      @games[team].tell_driver(driver, family)
     }
     :ask(family, team) => {
       if not @games[team].is_on or @games[team].plans[family].seats_needed() == 0 { return false }
@@ -166,7 +179,9 @@ fn Model.apply(edit self, step: Step) -> Bool {
     :stop_asking(family, team) => @games[team].plans[family].is_asking = false
     :switch_team(family, team, child) => {
       edit place = @games[team].plans[family].places[child]
+      rode_with = copy place.driver
       place = Place { plays: not place.plays, has_lost_ride: place.has_lost_ride }
+      if rode_with is some(driver) { @games[team].tell_driver(driver, family) }
     }
     :set_drivers(family, drivers) => {
       was = @drivers[family]
@@ -343,6 +358,19 @@ fn Model.lost_rides(self, family: Int) -> List<Text> {
   found.sorted()
 }
 
+// Each is the family, the team and how many seats the notice gives.
+fn Model.seat_notices(self, driver: Int) -> List<(Text, Text, Text)> {
+  counts: [Str; 3] = ["none", "1 seat", "2 seats"]
+  var found = List<(Text, Text, Text)>()
+  for team, game in @games {
+    for family, seats in game.plans[driver].heard {
+      found.push(("F{family}", Text(team_names[team]), Text(counts[seats])))
+    }
+  }
+
+  found
+}
+
 // ## The real club
 
 // `child_ids` are by family, and then by team, with the sibling last.
@@ -455,9 +483,19 @@ fn Real.check(self, family: Int, model: Model) {
       == model.matches(family, week)
   }
 
-  lost_rides = told(@families[family]).filter(text => text.contains("no longer has a ride"))
+  news = told(@families[family])
+  lost_rides = news.filter(text => text.contains("no longer has a ride"))
   expect lost_rides.map(text => Text(text.cut_text(" against").0)).sorted()
     == model.lost_rides(family)
+
+  expect news.count(text => text.contains("a seat in your car")) == model.seat_notices(family).size
+  for (rider, team, seats) in model.seat_notices(family) {
+    expect news.any(
+      text => text.starts_with("The {rider} ")
+        and text.contains(team)
+        and text.ends_with("has {seats}.")
+    )
+  }
 }
 
 // These let a short run reach the interesting cases.
