@@ -80,6 +80,7 @@ Each says what the app does today, and then what it could do.
 - When none of a household's parents can sign in any more, its offers are withdrawn, and it gets a notice of each in case they're enabled again.
 - A household gets a notice when a match's time, place or travel time changes, when it's canceled or put back on, when a child or an offer loses a ride, and when a seat in its car is taken or given back. Notices are in the app only.
 - A notice replaces an earlier one about the same match and subject, even if that's unread. The subjects are the match itself, the household's offer, each of its children, each other family, and each car's meeting place.
+- A notice that a match has changed or is back on gives its date, times, place and travel time. One of a seat that's taken or given back says how many seats that family then has in the car, or that it has none. Notices from an earlier release keep their words.
 - When a driver changes "Where to meet", each household with a child in that car gets one notice, with the driver's family name, the match, and the new text or that there's none. It's removed if the household takes a seat in that car after having none there, since the place may have changed again meanwhile.
 - Every notice goes 12 hours after its match ends as it's now scheduled, and links to the week that the match is now in. A move changes neither its words nor its place in the list, doesn't stop it from being dismissed, and brings no dismissed notice back.
 - For its notices, a deleted match counts with the times that it last had. The first release didn't keep those, so for a match that it deleted, they come from the household's notice of the cancellation. If that was dismissed before the upgrade, each notice keeps the times that it was written with.

@@ -138,7 +138,11 @@ pub fn tell_driver(
 ) {
   (game, family) = (db.saved_match(match_id), db.household_name(passenger.household_id))
   if game.phase(now) is :over { return }
-  text = "The {family} family has {verb} a seat in your car to {notices.title(db, game)}."
+  offered = db.cars.get((match_id, driver_id)) else panic("a child has just got in or out")
+  seats = offered.passengers.count(it => it.household_id == passenger.household_id)
+  held = if seats == 0 { "none" } else { seats.with_noun("seat", "seats") }
+  title = notices.title(db, game)
+  text = "The {family} family has {verb} a seat in your car to {title}. It now has {held}."
   notices.tell(edit db, driver_id, match_id, passenger.household_id, notices.about(game, now, text))
 }
 

@@ -130,7 +130,12 @@ export mutation set_canceled(
   if is_canceled == saved.is_canceled { return }
   if not is_canceled { check_team_is_free(db, id, saved) }
 
-  news = if is_canceled { "has been canceled" } else { "is back on" }
+  news = if is_canceled {
+    "has been canceled"
+  } else {
+    "is back on. It's on {when_and_where(saved)}"
+  }
+
   notice = notices.about(saved, tx.now, "{notices.title(db, saved)} {news}.")
   notices.tell_team(edit db, id, saved.team_id, notice)
   if is_canceled { carpool.end_rides_to(edit db, id, :canceled, tx.now) }
@@ -152,11 +157,15 @@ fn announce_change(edit db: State, id: Str, was: Match, game: Match, now: Moment
     return
   }
 
+  text = "{notices.title(db, was)} has changed. It's now on {when_and_where(game)}."
+  notices.tell_team(edit db, id, game.team_id, notices.about(game, now, text))
+}
+
+// A notice about a match that's on gives all of this, since it may replace one that wasn't read.
+fn when_and_where(game: Match) -> Text {
   Details { date, starts, ends, place, travel_minutes, .. } = Details(game)
   when = "{wording.long_date(date)}, {wording.hours(starts, ends)}"
-  where_to = "{place}, {travel_minutes.with_noun("minute", "minutes")} away"
-  text = "{notices.title(db, was)} has changed. It's now on {when}, at {where_to}."
-  notices.tell_team(edit db, id, game.team_id, notices.about(game, now, text))
+  "{when}, at {place}, {travel_minutes.with_noun("minute", "minutes")} away"
 }
 
 fn planned(team_id: Str, details: Details, now: Moment) -> Match {
