@@ -2,14 +2,9 @@
 
 ## Open questions
 Each says what the app does today, and then what it could do.
-1. **Should passengers be warned when their driver is short of drivers?** A household can set its drivers to 0 after offering seats, or offer seats to two matches at once with one driver. Only it sees the clash. Its seats are still suggested, and its passengers see "No clashes". The app could refuse both, or warn the passengers.
-2. **Should passengers be told of a new meeting place?** A driver can change "Where to meet" after seats are taken, and nobody gets a notice. It could send one.
-3. **Should a notice replace one that hasn't been read?** If a match is moved to 08:00, canceled and put back on, a family reads only that it's "back on". If a family takes two seats and gives one back, the driver reads only that it has "given back a seat". The week is right in both cases. Each notice could also say how things now stand.
-4. **Should a household that has left keep its seats and requests?** When none of its parents can sign in, only its offers end. Its child still fills a seat, which the driver can only free by withdrawing the whole offer. Those could end too, though a mistaken click on Disable would then cost the child their ride.
-5. **Is it all right that any member can get a driver's phone number?** Since parents are trusted, a member can list a made-up child in any team and take a seat. The driver gets a notice of that. Drivers could have to accept each passenger first.
-6. **Is 12 hours after the match the right time to hide phone numbers and children's names?** It's when notices go too. A few days would leave time to call about a stick that was left in the car.
-7. **Should a family be told if its driver deletes their household between the match's end and getting home?** The ride then goes with no notice, as do all of that household's past rides, so a past week may show a clash that never was. Deleting could be refused until they're back.
-8. **Do requests from an earlier release need cleaning up?** Releases before the rule about children who leave only hid such a request. It shows again if a brother or sister then loses their seat to that match, until the family stops asking. A start could remove those, but that needs an exception to the rule that only a household or a coach ends a request.
+1. **Should an overbooked ride also be warned of outside its own week?** A family only sees the warning when it opens the week that the match is in. It could also get a notice, a badge in the week before, or a line in its calendar link.
+2. **Should a cancellation give the date of a move that wasn't read?** If a match is moved from 6 to 20 March and then canceled, a family reads only that the match "on Saturday 20 March has been canceled". Its week is right. The notice could give the earlier date too.
+3. **Should taking a seat be refused if the meeting place has only just changed?** A parent whose page still shows the old place gets the seat, and sees the new place beside the ride, but gets no notice. They could be asked to look again, as they are when the match has changed.
 
 ## Rules that must always hold
 
@@ -44,7 +39,7 @@ Each says what the app does today, and then what it could do.
 - A child has at most one seat to a match, and only to a match of their own team.
 - Only a child's own parents take a seat for them.
 - Nobody offers or takes a seat to a match that's canceled, or once it's time to leave for it.
-- My child never loses a seat through someone else without my household being told.
+- Until the match is over, my child never loses a seat through someone else without my household being told.
 - My child's meeting place never changes without my household being told.
 - An offer is overbooked if, at some moment of its trip, its household's offers need more drivers than it has. Only trips with an offer count.
 - Nothing that my household does makes one of its offers overbooked before that match is over. A change to a match is a coach's, even if the coach is one of its parents.
@@ -67,7 +62,7 @@ Each says what the app does today, and then what it could do.
 - A person is in one household. Its invitation link works once, for a week, and ends when any of its parents is removed or disabled.
 - Any parent can remove another. The last one can't leave, but can delete the household with its children and rides.
 - A household lists up to 12 children, each in up to 4 teams, and from 0 to 9 drivers.
-- Parents are trusted to list their own children's teams. Nobody checks that a child really is in one.
+- Parents are trusted to list their own children's teams. Nobody checks that a child really is in one, so any member can get a driver's phone number by taking a seat.
 - A clash is shown in the week of each of its matches, so one that spans Sunday night is in both weeks. Each shows all of it, however many days it lasts.
 - A household can offer 1 to 8 seats to a match of one of its children's teams, unless that offer would be overbooked. Adding seats to an offer takes the same. The refusal names the other offers that are under way while drivers are short. It can't both offer seats and take one to the same match.
 - Lowering a household's drivers is refused if that would leave an offer overbooked whose match isn't over, even one that already was. The refusal names each such match, and says to withdraw first.
@@ -76,8 +71,9 @@ Each says what the app does today, and then what it could do.
 - A driver can't offer fewer seats than are taken, but can withdraw the whole offer until the match is over. A seat can be given back until then too.
 - Moving a match to another day ends its rides, and the families are told. A move within the day keeps them.
 - Canceling a match ends its rides, and putting it back on doesn't bring them back.
+- A lost seat is only told before the match is over. If a driver deletes their household after that, its rides go with no notice, so a past week may show a clash that never was.
 - A child who leaves a team loses their seats to its matches. Their household's own offers stand until it withdraws them.
-- When none of a household's parents can sign in any more, its offers are withdrawn, and it gets a notice of each in case they're enabled again.
+- When none of a household's parents can sign in any more, its offers are withdrawn, and it gets a notice of each in case they're enabled again. It keeps its seats and its requests.
 - A household gets a notice when a match's time, place or travel time changes, when it's canceled or put back on, when a child or an offer loses a ride, and when a seat in its car is taken or given back. Notices are in the app only.
 - A notice replaces an earlier one about the same match and subject, even if that's unread. The subjects are the match itself, the household's offer, each of its children, each other family, and each car's meeting place.
 - A notice that a match has changed or is back on gives its date, times, place and travel time. One of a seat that's taken or given back says how many seats that family then has in the car, or that it has none. Notices from an earlier release keep their words.
@@ -85,4 +81,5 @@ Each says what the app does today, and then what it could do.
 - Every notice goes 12 hours after its match ends as it's now scheduled, and links to the week that the match is now in. A move changes neither its words nor its place in the list, doesn't stop it from being dismissed, and brings no dismissed notice back.
 - For its notices, a deleted match counts with the times that it last had. The first release didn't keep those, so for a match that it deleted, they come from the household's notice of the cancellation. If that was dismissed before the upgrade, each notice keeps the times that it was written with.
 - A household can ask its team for a seat. Teammates see its name and how many seats it needs, until it has them, drives itself or stops asking. A request also ends when the last child who needed a seat leaves the team or is removed, and one that has ended never comes back. The household is told of each new offer.
+- A request that an earlier release only hid, when its child left, isn't cleaned up. It shows again if a brother or sister loses their seat to that match, until the family stops asking.
 - Each parent can have a calendar link, which shows the household's matches from four weeks ago on to anyone who has it. It has no phone numbers or other families' children. It ends when it's turned off, or its parent leaves the household or is disabled.
