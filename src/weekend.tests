@@ -143,6 +143,11 @@ fn Model.apply(edit self, step: Step) -> Bool {
 
       if not @games[team].is_on or @is_overbooked(family, team) { return false }
       @games[team].plans[family].seats = 1 + extra_seats
+
+      // For those who are asking, the news of this replaces any other notice about the family.
+      for edit other in @games[team].plans {
+        if other.is_asking { _ = other.heard.swap_remove(family) }
+      }
     }
     :change_seats(family, team, extra_seats) => {
       was = @games[team].plans[family].seats
@@ -530,6 +535,10 @@ test "they agree after a coach has overbooked two offers" (steps: Steps) {
   set_time_limit(5m)
   overbooking: List<Step> = [:move(2, 2, 0), :offer(1, 2, 1), :move(2, 1, 1)]
   play_weekend(:ordinary, overbooking + steps)
+}
+
+test "they agree when a driver asks for a seat, and their former passenger offers one" {
+  play_weekend(:ordinary, [:withdraw(1, 1), :ask(1, 1), :offer(0, 1, 0)])
 }
 
 test "they agree at the turn of a week" (steps: Steps) {
