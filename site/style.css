@@ -48,6 +48,7 @@ footer > .start { margin-inline-end: auto }
 .verdict { --gap: 0.375rem; margin-top: -0.75rem }
 .verdict .badge { font-size: 0.8125rem }
 .empty > .button { margin-top: 0.75rem }
+.alert.overbooked { max-width: none; overflow-wrap: anywhere }
 
 .card.clash, .card.day { display: block; overflow: hidden; padding: 0 }
 :is(.clash, .day) :is(h2, h3, p, .match, .timeline) { margin-block: 0 }
