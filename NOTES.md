@@ -2,9 +2,7 @@
 
 ## Open questions
 Each says what the app does today, and then what it could do.
-1. **Should an overbooked ride also be warned of outside its own week?** A family only sees the warning when it opens the week that the match is in. It could also get a notice, a badge in the week before, or a line in its calendar link.
-2. **Should a cancellation give the date of a move that wasn't read?** If a match is moved from 6 to 20 March and then canceled, a family reads only that the match "on Saturday 20 March has been canceled". Its week is right. The notice could give the earlier date too.
-3. **Should taking a seat be refused if the meeting place has only just changed?** A parent whose page still shows the old place gets the seat, and sees the new place beside the ride, but gets no notice. They could be asked to look again, as they are when the match has changed.
+1. **Should an overbooked offer on a set day stop a household from lowering its usual drivers?** It does, as any overbooked offer does, although the usual number makes no difference to that day. Only offers on days that go by the usual number could count.
 
 ## Rules that must always hold
 
@@ -14,23 +12,23 @@ Each says what the app does today, and then what it could do.
 | A visitor | Nothing | Sign in, or create an account |
 | Someone who is waiting | Their own name | Change their name and password |
 | A member | Teams, coaches and matches | Start a household, or accept an invitation to one |
-| A parent, who is a member with a household | Their household and its week, and who offers or asks for seats to its matches | Change their household, offer seats, and take or ask for seats for their own children |
+| A parent, who is a member with a household | Their household and its week, and who offers or asks for seats to its matches | Change their household, set its drivers for a day, offer seats, and make plans and take or ask for seats for their own children |
 | A team's coach | The same as any member | Post, change and cancel its matches |
 | Staff | Everyone's name and email address | Let people in, invite and disable them, manage teams and coaches, and act as any team's coach |
 | An admin | The same as staff | The same as staff, and give roles |
 
 - Nobody sees anything of the club until staff have let them in.
-- Only a household's parents, and whoever they give a calendar link to, see its week. Only they change it or its children. Being staff makes no difference.
+- Only a household's parents, and whoever they give a calendar link to, see its week. Only they change it, its children or its days, or make its plans. Being staff makes no difference.
 - Another family learns my child's name only if it's driving my child.
 - Another family sees my phone number only if one of us is driving the other's child.
 - A ride shows no phone number, and no other family's child's name, once its match has been over for 12 hours.
-- No other family is shown how many drivers I have, or which other match overbooks my offer.
+- No other family is shown my children's plans, how many drivers I have on any day, or which other match overbooks my offer.
 - Nobody gets into a household without an invitation from one of its parents.
 
 ### Clashes
-- A clash is shown exactly when my household's overlapping trips outnumber its drivers.
+- A clash is shown exactly when my household's overlapping trips outnumber that day's drivers.
 - A trip lasts from the match's start minus the travel time until its end plus the travel time.
-- A match is one trip, however many of my children play in it. It's no trip if it's canceled, or if all of them have a ride.
+- A match is one trip, however many of my children play in it. It's no trip if it's canceled, or if each of them has a ride or a plan.
 - A match that I've offered seats to is always a trip, since others count on it.
 
 ### Rides
@@ -41,9 +39,13 @@ Each says what the app does today, and then what it could do.
 - Nobody offers or takes a seat to a match that's canceled, or once it's time to leave for it.
 - Until the match is over, my child never loses a seat through someone else without my household being told.
 - My child's meeting place never changes without my household being told.
-- An offer is overbooked if, at some moment of its trip, its household's offers need more drivers than it has. Only trips with an offer count.
+- An offer is overbooked if, at some moment of its trip, its household's offers need more drivers than it has on that day. Only trips with an offer count.
 - Nothing that my household does makes one of its offers overbooked before that match is over. A change to a match is a coach's, even if the coach is one of its parents.
 - An overbooked car is never suggested, and gets no new passenger.
+
+### Plans
+- A child never has both a plan and a seat for one match.
+- Short of deleting the match, nobody else ends my child's plan without my household being told.
 
 ### Notices
 - When my child loses a seat through someone else, the notice is there until we dismiss it, get another seat, remove the child or the household, or the match has been over for 12 hours.
@@ -57,6 +59,14 @@ Each says what the app does today, and then what it could do.
 - All dates and times are Dutch ones, wherever the reader is. A week runs from Monday to Sunday.
 - A driver who gets home at 11:00 can leave again at 11:00.
 - Two matches at one place are two trips. A clash says so when all of its matches are at one place.
+- A shortage that goes on over midnight is one clash. It gives the drivers needed and available at the moment when most are missing, the earliest if several tie.
+- A parent can set 0 to 9 drivers for a date from today to the same date next year, or put such a date back to usual. The number holds from midnight to midnight, so a trip across midnight meets both days' numbers. A set day keeps its number when the usual one changes, and the week shows it even if it has no match.
+- A parent can mark a child "Not playing" or "Own way" for a match of their team, switch between those, or clear the plan. Each is refused if the match is canceled, is over, or has changed since they saw it.
+- A child with a plan needs no driver and no seat, so clashes, suggested rides and requests leave them out, and taking a seat for them is refused. The match stays in the week and the calendar link, and both give the plan. Their household can still offer seats to it.
+- Making a plan gives back the child's seat. The page says so first, so a plan is refused if the child has a seat that the page didn't show. The driver is told as usual, but not why. Clearing a plan brings back neither the seat nor an ended request.
+- Moving a match to another day ends both kinds of plan, and any change to the words of its place ends "Own way". Other changes keep plans, and so does canceling.
+- The notice of an ended plan gives the child, the match and the plan. It never replaces the notice of a lost ride, and goes if a new plan is made for that child and match.
+- A plan ends with no notice when the child leaves the team or is removed, or the match is deleted.
 - A match starts and ends on one day, at most a year ahead, and a team can't play two at once. A match has to be canceled before it can be deleted.
 - A team can't be removed while it has matches or players.
 - A person is in one household. Its invitation link works once, for a week, and ends when any of its parents is removed or disabled.
@@ -65,9 +75,9 @@ Each says what the app does today, and then what it could do.
 - Parents are trusted to list their own children's teams. Nobody checks that a child really is in one, so any member can get a driver's phone number by taking a seat.
 - A clash is shown in the week of each of its matches, so one that spans Sunday night is in both weeks. Each shows all of it, however many days it lasts.
 - A household can offer 1 to 8 seats to a match of one of its children's teams, unless that offer would be overbooked. Adding seats to an offer takes the same. The refusal names the other offers that are under way while drivers are short. It can't both offer seats and take one to the same match.
-- Lowering a household's drivers is refused if that would leave an offer overbooked whose match isn't over, even one that already was. The refusal names each such match, and says to withdraw first.
+- Lowering a household's usual drivers is refused if that would leave an offer overbooked whose match isn't over, even one that already was. So is giving a day fewer, also by putting it back to usual, if that offer's trip is partly or wholly on that day. The refusal names each such match, and says to withdraw first.
 - A coach's change can overbook an offer, and an earlier release may have saved one. Such an offer stands, and its passengers keep their seats and count as having a ride. Its seats are suggested again once it's no longer overbooked.
-- While an offer is overbooked and its match isn't over, the driver and each passenger's household are warned in that match's week, at the top and beside the ride. Passengers read that the driver may be unable to drive, and to check with them. It sends no notice, and isn't in a passenger's calendar link.
+- While an offer is overbooked and its match isn't over, the driver and each passenger's household are warned in that match's week, at the top and beside the ride. Passengers read that the driver may be unable to drive, and to check with them. It sends no notice, shows in no other week, and isn't in a passenger's calendar link.
 - A driver can't offer fewer seats than are taken, but can withdraw the whole offer until the match is over. A seat can be given back until then too.
 - Moving a match to another day ends its rides, and the families are told. A move within the day keeps them.
 - Canceling a match ends its rides, and putting it back on doesn't bring them back.
@@ -75,11 +85,13 @@ Each says what the app does today, and then what it could do.
 - A child who leaves a team loses their seats to its matches. Their household's own offers stand until it withdraws them.
 - When none of a household's parents can sign in any more, its offers are withdrawn, and it gets a notice of each in case they're enabled again. It keeps its seats and its requests.
 - A household gets a notice when a match's time, place or travel time changes, when it's canceled or put back on, when a child or an offer loses a ride, and when a seat in its car is taken or given back. Notices are in the app only.
-- A notice replaces an earlier one about the same match and subject, even if that's unread. The subjects are the match itself, the household's offer, each of its children, each other family, and each car's meeting place.
+- A notice replaces an earlier one about the same match and subject, even if that's unread. The subjects are the match itself, the household's offer, each child's ride, each child's plan, each other family, and each car's meeting place.
 - A notice that a match has changed or is back on gives its date, times, place and travel time. One of a seat that's taken or given back says how many seats that family then has in the car, or that it has none. Notices from an earlier release keep their words.
+- A notice that a match is canceled gives only the date that it then had, even if it replaces an unread notice of a move.
+- A seat can be taken from a page that still shows an earlier meeting place. The family then sees the new place beside the ride, and gets no notice of it.
 - When a driver changes "Where to meet", each household with a child in that car gets one notice, with the driver's family name, the match, and the new text or that there's none. It's removed if the household takes a seat in that car after having none there, since the place may have changed again meanwhile.
 - Every notice goes 12 hours after its match ends as it's now scheduled, and links to the week that the match is now in. A move changes neither its words nor its place in the list, doesn't stop it from being dismissed, and brings no dismissed notice back.
 - For its notices, a deleted match counts with the times that it last had. The first release didn't keep those, so for a match that it deleted, they come from the household's notice of the cancellation. If that was dismissed before the upgrade, each notice keeps the times that it was written with.
-- A household can ask its team for a seat. Teammates see its name and how many seats it needs, until it has them, drives itself or stops asking. A request also ends when the last child who needed a seat leaves the team or is removed, and one that has ended never comes back. The household is told of each new offer.
+- A household can ask its team for a seat. Teammates see its name and how many seats it needs, until it has them, drives itself or stops asking. A request also ends when the last child who needed a seat gets a plan, leaves the team or is removed, and one that has ended never comes back. The household is told of each new offer.
 - A request that an earlier release only hid, when its child left, isn't cleaned up. It shows again if a brother or sister loses their seat to that match, until the family stops asking.
 - Each parent can have a calendar link, which shows the household's matches from four weeks ago on to anyone who has it. It has no phone numbers or other families' children. It ends when it's turned off, or its parent leaves the household or is disabled.
