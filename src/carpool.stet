@@ -140,9 +140,9 @@ pub fn tell_driver(
   if game.phase(now) is :over { return }
   offered = db.cars.get((match_id, driver_id)) else panic("a child has just got in or out")
   seats = offered.passengers.count(it => it.household_id == passenger.household_id)
-  held = if seats == 0 { "none" } else { seats.with_noun("seat", "seats") }
-  title = notices.title(db, game)
-  text = "The {family} family has {verb} a seat in your car to {title}. It now has {held}."
+  held = if seats == 0 { "no seats" } else { seats.with_noun("seat", "seats") }
+  news = "The {family} family has {verb} a seat in your car to {notices.title(db, game)}."
+  text = "{news} The {family} family now has {held} in your car."
   notices.tell(edit db, driver_id, match_id, passenger.household_id, notices.about(game, now, text))
 }
 

@@ -123,8 +123,9 @@ test "a driver sees a notice arrive, and dismisses only the one that they've rea
     day.seat_noor()
     expect becomes_true(
       5s,
-      () => tab.texts(css(".news a"))
-        == ["The Vries family has taken a seat in your car to {laren}. It now has 1 seat."],
+      () => tab.texts(css(".news a")) == [
+        "The Vries family has taken a seat in your car to {laren}. The Vries family now has 1 seat in your car.",
+      ],
     )
 
     stale = copy day.bakker.parent.send(Server.notices.mine())[0]
@@ -133,7 +134,7 @@ test "a driver sees a notice arrive, and dismisses only the one that they've rea
       and e.code == "changed_elsewhere"
     tab.reload()
     tab.click(
-      "Dismiss: The Vries family has given back a seat in your car to {laren}. It now has none."
+      "Dismiss: The Vries family has given back a seat in your car to {laren}. The Vries family now has no seats in your car."
     )
     expect tab.count(css(".news")) == 0 and told(day.bakker) == []
   })
@@ -161,12 +162,14 @@ test "a driver's one notice about a family says how many seats it has" {
   play(() => {
     day = with_noor_seated()
     sister = seat_sister(day, day.bakker)
-    expect told(day.bakker)
-      == ["The Vries family has taken a seat in your car to {laren}. It now has 2 seats."]
-    for (child_id, left) in [(sister, "1 seat"), (day.noor, "none")] {
+    expect told(day.bakker) == [
+      "The Vries family has taken a seat in your car to {laren}. The Vries family now has 2 seats in your car.",
+    ]
+    for (child_id, left) in [(sister, "1 seat"), (day.noor, "no seats")] {
       day.vries.parent.send(Server.rides.give_back(day.laren.id, day.bakker.id, child_id))
-      expect told(day.bakker)
-        == ["The Vries family has given back a seat in your car to {laren}. It now has {left}."]
+      expect told(day.bakker) == [
+        "The Vries family has given back a seat in your car to {laren}. The Vries family now has {left} in your car.",
+      ]
     }
   })
 }
@@ -250,7 +253,7 @@ const no_offer = "Noor no longer has a ride to {laren}, because the offer was wi
 const offer_ended =
   "Your offer of seats to {laren} has ended, because the match was moved to another day."
 
-const seat_taken = "The Vries family has taken a seat in your car to {laren}. It now has 1 seat."
+const seat_taken = "The Vries family has taken a seat in your car to {laren}. The Vries family now has 1 seat in your car."
 
 fn changed(when: Str, title: Str = laren) -> Text {
   "{title} has changed. It's now on {when}, at Sportpark Laren, 30 minutes away."

@@ -365,7 +365,7 @@ fn Model.lost_rides(self, family: Int) -> List<Text> {
 
 // Each is the family, the team and how many seats the notice gives.
 fn Model.seat_notices(self, driver: Int) -> List<(Text, Text, Text)> {
-  counts: [Str; 3] = ["none", "1 seat", "2 seats"]
+  counts: [Str; 3] = ["no seats", "1 seat", "2 seats"]
   var found = List<(Text, Text, Text)>()
   for team, game in @games {
     for family, seats in game.plans[driver].heard {
@@ -498,7 +498,7 @@ fn Real.check(self, family: Int, model: Model) {
     expect news.any(
       text => text.starts_with("The {rider} ")
         and text.contains(team)
-        and text.ends_with("has {seats}.")
+        and text.ends_with("The {rider} family now has {seats} in your car.")
     )
   }
 }
