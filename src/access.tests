@@ -12,6 +12,7 @@ import ./main { play }
 import ./matches
 import ./parents { invitation_from }
 import ./people { invited }
+import ./plans { clearing, marking }
 import ./requests
 import ./rides { Offer, Saturday, offering, taking }
 import ./rows { CoachIds, Name }
@@ -113,6 +114,8 @@ fn send_forms(day: Saturday, outsider: Family) {
   _ = caller.post_call(Server.rides.withdraw(game.id, Seen.of<List<Text>>([day.noor])))
   _ = caller.post_call(taking(game, day.bakker, day.noor))
   _ = caller.post_call(Server.rides.give_back(game.id, day.bakker.id, day.noor))
+  _ = caller.post_call(marking(game, day.noor, :own_way, gives_back_seat: true))
+  _ = caller.post_call(clearing(game, day.noor))
 }
 
 // ## Setting up
@@ -185,6 +188,8 @@ fn set_up_rides(name: Name, admin: TestClient, family: Family, neighbors: Family
   first = own_club.post(team_id, away(name, saturday, "10:00-11:00"))
   family.parent.send(Server.requests.ask(Seen.of(first)))
   family.parent.send(Server.requests.stop_asking(first.id))
+  family.parent.send(marking(first, child_id, :own_way))
+  family.parent.send(clearing(first, child_id))
   neighbors.parent.send(offering(first, 1, name))
   family.parent.send(taking(first, neighbors, child_id))
   family.parent.send(Server.rides.give_back(first.id, neighbors.id, child_id))

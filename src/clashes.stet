@@ -1,7 +1,8 @@
 // When a household is short of drivers. This is plain arithmetic, and knows nothing of the store.
+import ../share/plan { Plan }
 import ./rows { DriverCount, Match }
 
-pub data Player { child_id: Text, has_ride: Bool }
+pub data Player { child_id: Text, has_ride: Bool, plan: Plan? }
 
 // A match, and what it asks of one household. `players` are the household's children in that team.
 pub data Outing { match_id: Text, game: Match, players: List<Player>, offers_seats: Bool }
@@ -14,7 +15,7 @@ pub spec fn trips_under_way(outings: [Outing], at: Moment) -> Int {
   outings.count(outing => {
     game = outing.game
     not game.is_canceled
-      and (outing.offers_seats or not outing.players.all(player => player.has_ride))
+      and (outing.offers_seats or not outing.players.all(it => it.has_ride or it.plan is not none))
       and game.starts - 1m * game.travel_minutes <= at < game.ends + 1m * game.travel_minutes
   })
 }
@@ -34,8 +35,10 @@ pub spec fn are_in_order(found: [Clash]) -> Bool {
   }
 }
 
+pub fn Player.needs_seat(self) -> Bool { not @has_ride and @plan is none }
+
 pub fn Outing.needs_driver(self) -> Bool {
-  not @game.is_canceled and (@offers_seats or @players.any(player => not player.has_ride))
+  not @game.is_canceled and (@offers_seats or @players.any(player => player.needs_seat()))
 }
 
 pub fn Outing.is_part_of(self, clash: Clash) -> Bool {

@@ -18,7 +18,7 @@ fn outing(
     note: "",
   }
 
-  players = rides.map(has_ride => Player { child_id: "", has_ride })
+  players = rides.map(has_ride => Player { child_id: "", has_ride, plan: none })
   Outing { match_id: "", game, players, offers_seats: false }
 }
 

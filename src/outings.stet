@@ -108,6 +108,7 @@ fn players_in(
   children.filter(((_, child)) => child.team_ids.has(game.team_id)).map(((child_id, _)) => Player {
     child_id,
     has_ride: db.driver_of(match_id, child_id) is not none,
+    plan: db.plans.get((parent.household_id, child_id, match_id)),
   })
 }
 
@@ -115,6 +116,15 @@ fn players_in(
 
 pub spec fn plays_in(db: State, household_id: Str, child_id: Str, game: Match) -> Bool {
   db.children.row((household_id, child_id)) is some(child) and child.team_ids.has(game.team_id)
+}
+
+// Whether one of the household's children plays in the match, and has neither a seat nor a plan.
+pub spec fn has_child_to_bring(db: State, household_id: Str, match_id: Str, game: Match) -> Bool {
+  any child_id: Text {
+    plays_in(db, household_id, child_id, game)
+      and not db.has_seat(match_id, child_id)
+      and not db.has_plan(household_id, child_id, match_id)
+  }
 }
 
 // Whether one of the household's children plays in the match, or it has offered seats to it.
@@ -133,6 +143,7 @@ spec fn are_the_players(
   (every player in players {
     plays_in(db, household_id, player.child_id, game)
       and player.has_ride == db.has_seat(match_id, player.child_id)
+      and player.plan == db.plans.row((household_id, player.child_id, match_id))
   })
     and every child_id: Text {
       if plays_in(db, household_id, child_id, game) {

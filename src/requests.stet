@@ -84,14 +84,15 @@ fn seats_needed(db: State, household_id: Str, match_id: Str, game: Match) -> Int
 
   if db.cars.has((match_id, household_id)) { return 0 }
   db.children_of(household_id).count(((child_id, child)) => {
-    child.team_ids.has(game.team_id) and db.driver_of(match_id, child_id) is none
+    child.team_ids.has(game.team_id)
+      and db.driver_of(match_id, child_id) is none
+      and not db.plans.has((household_id, child_id, match_id))
   })
 }
 
 spec fn needs_seat(db: State, household_id: Str, match_id: Str, game: Match) -> Bool {
-  db.cars.row((match_id, household_id)) is none and any child_id: Text {
-    outings.plays_in(db, household_id, child_id, game) and not db.has_seat(match_id, child_id)
-  }
+  db.cars.row((match_id, household_id)) is none
+    and outings.has_child_to_bring(db, household_id, match_id, game)
 }
 
 spec fn are_others_unchanged(after: State, before: State, household_id: Str) -> Bool {

@@ -11,7 +11,7 @@ import ./overbooking
 import ./promises
 import ./requests
 import ./roles { Role }
-import ./rows { Match }
+import ./rows { Child, Match }
 import ./state { State }
 
 // What a driver fills in.
@@ -116,9 +116,10 @@ export mutation take_seat(
   (parent, match_id) = (access.parent(db, user), seen.value.id)
   child = parent.child(db, child_id)
   game = open_match(db, user, seen, tx.now)
+  check_plays_in(parent, child, game)
   name = parent.open(child.name)
-  if not child.team_ids.has(game.team_id) {
-    fail calls.invalid("{name} doesn't play in that team.")
+  if db.plans.get((parent.household_id, child_id, match_id)) is some(made) {
+    fail calls.invalid("{name} is marked “{made.label}”. Clear that plan first.")
   }
 
   if db.driver_of(match_id, child_id) is not none {
@@ -176,12 +177,21 @@ export mutation give_back(
 pub fn open_match(db: State, user: User, seen: Seen<Fixture>, now: Moment) -> Match {
   game = access.one_match(db, access.member(user), seen.value.id)
   check_is_open(game, now)
+  check_is_as_seen(db, seen, game)
+  game
+}
+
+pub fn check_is_as_seen(db: State, seen: Seen<Fixture>, game: Match) {
   seen.check_unchanged(
     matches.fixture_of(db, seen.value.id, game),
     "The coach has just changed this match. Have a look, and try again.",
   )
+}
 
-  game
+pub fn check_plays_in(parent: Parent, child: Child, game: Match) {
+  if not child.team_ids.has(game.team_id) {
+    fail calls.invalid("{parent.open(child.name)} doesn't play in that team.")
+  }
 }
 
 fn check_can_offer(db: State, parent: Parent, match_id: Str, game: Match) {
@@ -199,14 +209,18 @@ fn check_can_offer(db: State, parent: Parent, match_id: Str, game: Match) {
   }
 }
 
-fn check_is_open(game: Match, now: Moment) {
+pub fn check_is_on(game: Match) {
   if game.is_canceled { fail calls.invalid("That match has been canceled.") }
+}
+
+fn check_is_open(game: Match, now: Moment) {
+  check_is_on(game)
   if game.phase(now) is not :upcoming {
     fail calls.invalid("It's past the time to leave for that match.")
   }
 }
 
-fn check_is_not_over(game: Match, now: Moment) {
+pub fn check_is_not_over(game: Match, now: Moment) {
   if game.phase(now) is :over { fail calls.invalid("That match is over.") }
 }
 
@@ -267,6 +281,7 @@ spec fn may_take_seat(
     and open_as_seen(db, now, seen) is some(game)
     and outings.plays_in(db, household_id, child_id, game)
     and not db.has_seat(seen.id, child_id)
+    and not db.has_plan(household_id, child_id, seen.id)
     and db.cars.row((seen.id, household_id)) is none
     and db.cars.row((seen.id, driver_id)) is some(offered)
     and offered.passengers.size < offered.seats

@@ -11,6 +11,7 @@ import ./matches
 import ./notices
 import ./parents
 import ./people
+import ./plans
 import ./requests
 import ./reset
 import ./rides
@@ -35,6 +36,7 @@ pub fn add(edit router: backend.Router) {
   notices.add_routes(edit router)
   parents.add_routes(edit router)
   people.add_routes(edit router)
+  plans.add_routes(edit router)
   requests.add_routes(edit router)
   reset.add_routes(edit router)
   rides.add_routes(edit router)

@@ -3,6 +3,7 @@ import time { Date }
 import unicode
 import server/private_rows { Private }
 import server/store
+import ../share/plan { Plan }
 import ./car { Car }
 
 // A form shows the message that follows each `where`.
@@ -157,6 +158,14 @@ pub data RequestIndexes { household: store.Index<Text> }
 
 pub RequestIndexes is store.Indexes<(Text, Text), Moment> {
   fn add_keys(edit self, key: (Text, Text), _asked: Moment) { @household.add(key.1) }
+}
+
+// ## Plans
+
+pub data PlanIndexes { game: store.Index<Text> }
+
+pub PlanIndexes is store.Indexes<(Text, Text, Text), Plan> {
+  fn add_keys(edit self, key: (Text, Text, Text), _plan: Plan) { @game.add(key.2) }
 }
 
 // ## Notices

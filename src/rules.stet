@@ -301,6 +301,7 @@ fn is_dismissal(before: State, after: State, dismissed: (Text, Text, Text)) -> B
     feeds,
     cars,
     requests,
+    plans,
     notices: saved_notices,
   } = after
 
@@ -319,6 +320,7 @@ fn is_dismissal(before: State, after: State, dismissed: (Text, Text, Text)) -> B
     and feeds.all_changes(before.feeds, (_, _, _) => false)
     and cars.all_changes(before.cars, (_, _, _) => false)
     and requests.all_changes(before.requests, (_, _, _) => false)
+    and plans.all_changes(before.plans, (_, _, _) => false)
 }
 
 // No family counts on a car to a match that's off, or on one from a household that has gone.
@@ -362,4 +364,28 @@ pub fn passengers_are_distinct(before: State, after: State) -> Bool {
     offered => offered.passengers.map(it => it.child_id),
     child_ids => Set.of(child_ids).size == child_ids.size,
   )
+}
+
+// ## Plans
+
+pub fn plans_are_by_parents(before: State, after: State, tx: Tx) -> Bool {
+  after.plans.all_changes(before.plans, (key, _, _) => is_by_parent(before, tx, key.0))
+}
+
+// This can be broken from either end, by a new plan or by a new passenger.
+pub fn plans_exclude_seats(before: State, after: State) -> Bool {
+  are_unseated = after.plans.all_changes(before.plans, (key, _, made) => {
+    (household_id, child_id, match_id) = key
+    made is none or after.cars.keys_in(:under(match_id)).all(car_key => {
+      after.cars.get(car_key)?.passengers.has(Passenger { household_id, child_id }) != true
+    })
+  })
+
+  are_unseated and after.cars.all_changes(before.cars, (key, old_car, new_car) => {
+    now_offered = new_car else return true
+    now_offered.passengers.all(
+      it => old_car?.passengers.has(it) == true
+        or not after.plans.has((it.household_id, it.child_id, key.0))
+    )
+  })
 }

@@ -336,6 +336,29 @@ test "a household only asks for itself" {
     == "a household only asks for itself"
 }
 
+const cys_plan: (Text, Text, Text) = ("cy's", "cy's child", "coming")
+
+// Like `broken_by`, once Cy's child has a plan for the coming match.
+fn broken_after_plan_by(user_id: Str, make_edit: fn(edit State)) -> Text {
+  var before = sample_state()
+  before.plans.put(cys_plan, :own_way)
+  broken_from(before, user_id, :member, make_edit)
+}
+
+test "only a child's parents make their plan" {
+  rule = "only a child's parents make their plan"
+  expect broken_by("cy", db => db.plans.put(cys_plan, :own_way)) == ""
+  expect broken_by(each("ann", "kim"), :admin, db => db.plans.put(cys_plan, :own_way)) == rule
+  expect broken_after_plan_by("kim", db => db.plans.put(cys_plan, :not_playing)) == rule
+  expect broken_after_plan_by("ann", db => db.plans.remove(cys_plan)) == rule
+}
+
+test "a child never has both a plan and a seat" {
+  rule = "a child never has both a plan and a seat"
+  expect broken_by("bo", db => db.plans.put(("bo's", "bo's child", "coming"), :own_way)) == rule
+  expect broken_after_plan_by("cy", db => db.cars.put(anns_car, car_with(["bo", "cy"]))) == rule
+}
+
 test "a child has one seat to a match" {
   cars = sample_state().cars
   expect cars.has_conflict(("coming", "cy's"), car_with(["bo"]))

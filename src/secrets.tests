@@ -27,8 +27,8 @@ const writes = """
   feed/stop households/start households/change households/delete matches/post matches/change
   matches/set_canceled matches/delete notices/dismiss parents/invite parents/withdraw_invitation
   parents/accept parents/remove people/let_in people/invite people/withdraw people/set_role
-  people/set_disabled requests/ask requests/stop_asking rides/offer rides/change_offer
-  rides/withdraw rides/take_seat rides/give_back teams/add teams/change teams/remove
+  people/set_disabled plans/make plans/clear requests/ask requests/stop_asking rides/offer
+  rides/change_offer rides/withdraw rides/take_seat rides/give_back teams/add teams/change teams/remove
   """
 
 fn compare_worlds(scene: concurrent fn(edit two_worlds.Worlds)) {

@@ -8,9 +8,8 @@ import ./state { State }
 // Whether the household has to drive to this match.
 pub spec fn is_trip(db: State, household_id: Str, match_id: Str, game: Match) -> Bool {
   not game.is_canceled
-    and (db.cars.row((match_id, household_id)) is not none or any child_id: Text {
-      outings.plays_in(db, household_id, child_id, game) and not db.has_seat(match_id, child_id)
-    })
+    and (db.cars.row((match_id, household_id)) is not none
+      or outings.has_child_to_bring(db, household_id, match_id, game))
 }
 
 pub spec fn is_under_way(game: Match, at: Moment) -> Bool {

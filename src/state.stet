@@ -4,13 +4,14 @@ import server/members
 import server/private_rows { Private }
 import server/saved_state
 import server/store
+import ../share/plan { Plan }
 import ./car { Car }
 import ./promises
 import ./roles { Role }
 import ./rows {
   CarIndexes, Child, ChildIndexes, DriverCount, FeedIndexes, Household, Invitation,
-  InvitationIndexes, Match, MatchIndexes, MatchTimes, Notice, ParentIndexes, RequestIndexes, Team,
-  TeamIndexes, UserName,
+  InvitationIndexes, Match, MatchIndexes, MatchTimes, Notice, ParentIndexes, PlanIndexes,
+  RequestIndexes, Team, TeamIndexes, UserName,
 }
 import ./rules
 
@@ -41,6 +42,9 @@ pub type State {
 
   // When a household asked for a seat, by match and household.
   pub requests: store.Table<(Text, Text), Moment, store.InMemory, RequestIndexes> = store.Table(),
+
+  // By household, child and match.
+  pub plans: store.Table<(Text, Text, Text), Plan, store.InMemory, PlanIndexes> = store.Table(),
 
   // By household, match and topic.
   pub notices: store.Table<(Text, Text, Text), Private<Notice>> = store.Table(),
@@ -99,6 +103,10 @@ pub spec fn State.has_single_seats(self) -> Bool {
         }
       }
     }
+}
+
+pub spec fn State.has_plan(self, household_id: Str, child_id: Str, match_id: Str) -> Bool {
+  @plans.row((household_id, child_id, match_id)) is not none
 }
 
 // The household that drives a child to a match, if they have a ride.
@@ -199,6 +207,7 @@ pub State is saved_state.Stored {
       feeds: _,
       cars: _,
       requests: _,
+      plans: _,
       notices: _,
     } = after
 
@@ -320,6 +329,18 @@ pub State is saved_state.Stored {
     kept_requests =
       tx.keeps_rule("a household only asks for itself", rules.requests_are_own(before, after, tx))
     proved require kept_requests
+
+    kept_plans = tx.keeps_rule(
+      "only a child's parents make their plan",
+      rules.plans_are_by_parents(before, after, tx),
+    )
+    proved require kept_plans
+
+    kept_plan_or_seat = tx.keeps_rule(
+      "a child never has both a plan and a seat",
+      rules.plans_exclude_seats(before, after),
+    )
+    proved require kept_plan_or_seat
   }
 
   // These are also tested on all the saved rows, when a new release starts.

@@ -3,6 +3,7 @@ import calls
 import time { Date }
 import zone { LocalTime }
 import server/backend { Now, User }
+import ../share/plan { Plan }
 import ./access { Parent }
 import ./clashes { Clash, Outing, Player }
 import ./club_time
@@ -18,7 +19,7 @@ import ./state { State }
 import ./transport { OpenCar, OwnCar, Ride }
 
 // `position` gives the child's color.
-pub data WeekPlayer { key id: Text, name: Text, position: Int, ride: Ride? }
+pub data WeekPlayer { key id: Text, name: Text, position: Int, ride: Ride?, plan: Plan? }
 
 pub data WeekMatch {
   fixture: Fixture,
@@ -75,7 +76,8 @@ export query of(user: User, now: Now, db: State, day: Date?) -> Week? {
   }
 
   // The rides that are suggested with a match, in the list or in a clash, are its open cars. The
-  // household's own car and its children's rides are marked exactly while they're at risk.
+  // household's own car and its children's rides are marked exactly while they're at risk, and each
+  // child has the plan that's saved.
   claim if succeeds and result is some(shown) {
     db.parents.row(user.id) is some(household_id)
       and show_the_right_cars(shown.matches, db, household_id, now)
@@ -172,7 +174,7 @@ fn shown_match(db: State, parent: Parent, now: Moment, outing: Outing) -> WeekMa
 
   Outing { match_id, game, players, offers_seats } = outing
   is_open = game.phase(now) is :upcoming and not game.is_canceled
-  could_use_seat = is_open and players.any(player => not player.has_ride)
+  could_use_seat = is_open and players.any(player => player.needs_seat())
   could_drive = parent.household(db).drivers > 0 and players.all(player => not player.has_ride)
   asking = if is_open { requests.open_for(db, match_id, game) } else { [] }
   WeekMatch {
@@ -195,7 +197,7 @@ fn shown_player(
   match_id: Str,
   player: Player,
 ) -> WeekPlayer {
-  claim result.id == player.child_id
+  claim result.id == player.child_id and result.plan == player.plan
   claim transport.is_their_ride(result.ride, db, match_id, player.child_id, now)
 
   children = parent.children(db)
@@ -206,6 +208,7 @@ fn shown_player(
     name: parent.child_name(db, player.child_id),
     position,
     ride: transport.ride_of(db, parent, match_id, player.child_id, now),
+    plan: player.plan,
   }
 }
 
@@ -221,7 +224,10 @@ spec fn show_the_right_cars(games: [WeekMatch], db: State, household_id: Str, no
 spec fn WeekMatch.marks_the_right_cars(self, db: State, household_id: Str, now: Moment) -> Bool {
   id = @fixture.id
   (@own_car?.is_at_risk == true) == promises.is_at_risk(db, id, household_id, now)
-    and every player in @players { transport.is_their_ride(player.ride, db, id, player.id, now) }
+    and every player in @players {
+      transport.is_their_ride(player.ride, db, id, player.id, now)
+        and player.plan == db.plans.row((household_id, player.id, id))
+    }
 }
 
 // It suggests only cars to this match. While a child could still take a seat, it suggests them all.
@@ -230,9 +236,7 @@ spec fn WeekMatch.suggests_the_right_cars(self, db: State, household_id: Str, no
   could_take_seat = db.matches.row(id) is some(game)
     and not game.is_canceled
     and now < game.starts - 1m * game.travel_minutes
-    and any child_id: Text {
-      outings.plays_in(db, household_id, child_id, game) and not db.has_seat(id, child_id)
-    }
+    and outings.has_child_to_bring(db, household_id, id, game)
 
   (every open in @open_cars { open.goes_to(id, db, household_id) })
     and if could_take_seat {

@@ -1,0 +1,97 @@
+// A child's plan for one match: they aren't playing, or they make their own way there.
+import calls { Seen }
+import server/backend { Tx, User }
+import ../share/plan { Plan }
+import ./access { Parent }
+import ./car { Passenger }
+import ./carpool
+import ./matches { Fixture }
+import ./outings
+import ./requests
+import ./rides
+import ./rows { Match }
+import ./state { State }
+
+// `gives_back_seat` is whether the page has said that the child loses their seat, so that a parent
+// can't give back one that the other has just taken without knowing it.
+export mutation make(
+  user: User,
+  edit db: State,
+  edit tx: Tx,
+  seen: Seen<Fixture>,
+  child_id: Text,
+  chosen: Plan,
+  gives_back_seat: Bool,
+) {
+  claim succeeds
+    == (may_plan(old db, user, old tx.now, seen.value, child_id)
+      and (gives_back_seat or not (old db).has_seat(seen.value.id, child_id)))
+  claim if succeeds and db.parents.row(user.id) is some(household_id) {
+    db.plans.row((household_id, child_id, seen.value.id)) == chosen
+      and db.plans.differs_only_at(old db.plans, (household_id, child_id, seen.value.id))
+  }
+
+  (parent, match_id) = (access.parent(db, user), seen.value.id)
+  game = match_to_plan(db, user, parent, seen, child_id, tx.now)
+  if db.driver_of(match_id, child_id) is some(driver_id) {
+    if not gives_back_seat {
+      name = parent.child_name(db, child_id)
+      fail calls.invalid("{name} has just been given a seat. Have a look, and try again.")
+    }
+
+    passenger = Passenger { household_id: parent.household_id, child_id }
+    carpool.unseat(edit db, match_id, driver_id, passenger, tx.now)
+  }
+
+  db.plans.put((parent.household_id, child_id, match_id), chosen)
+  requests.drop_if_met(edit db, parent, match_id, game)
+}
+
+export mutation clear(
+  user: User,
+  edit db: State,
+  edit tx: Tx,
+  seen: Seen<Fixture>,
+  child_id: Text,
+) {
+  claim succeeds == may_plan(old db, user, old tx.now, seen.value, child_id)
+  claim if succeeds and db.parents.row(user.id) is some(household_id) {
+    not db.has_plan(household_id, child_id, seen.value.id)
+      and db.plans.differs_only_at(old db.plans, (household_id, child_id, seen.value.id))
+  }
+
+  // It brings back neither a seat nor a request.
+  claim identical(db.cars, old db.cars) and identical(db.requests, old db.requests)
+
+  parent = access.parent(db, user)
+  _ = match_to_plan(db, user, parent, seen, child_id, tx.now)
+  db.plans.remove((parent.household_id, child_id, seen.value.id))
+}
+
+// Unlike a seat, a plan can still be made once it's time to leave.
+fn match_to_plan(
+  db: State,
+  user: User,
+  parent: Parent,
+  seen: Seen<Fixture>,
+  child_id: Str,
+  now: Moment,
+) -> Match {
+  child = parent.child(db, child_id)
+  game = access.one_match(db, access.member(user), seen.value.id)
+  rides.check_is_on(game)
+  rides.check_is_not_over(game, now)
+  rides.check_is_as_seen(db, seen, game)
+  rides.check_plays_in(parent, child, game)
+  game
+}
+
+// The child is the user's, and plays in this match. It's on, isn't over, and is as they saw it.
+spec fn may_plan(db: State, user: User, now: Moment, seen: Fixture, child_id: Str) -> Bool {
+  rides.household_of(db, user) is some(household_id)
+    and db.matches.row(seen.id) is some(game)
+    and not game.is_canceled
+    and now < game.ends
+    and seen == matches.fixture_of(db, seen.id, game)
+    and outings.plays_in(db, household_id, child_id, game)
+}

@@ -1,0 +1,204 @@
+import calls { ExportCall }
+import tasks
+import server/scenarios
+import ./club { Club, Family, away, refusal, saturday, wait_until }
+import ./main { play }
+import ./notices { told }
+import ./parents { invitation_from }
+import ./people { invited }
+import ./rides { offering, taking }
+import ./week { clashes_in, week_of }
+
+with scenarios
+
+// On Saturday, MO12-1 plays Laren at 10:00 and JO10-2 plays Gooi at 11:00. The Jansens have Eva in
+// one and Daan in the other. The Bakkers have Lot at Laren and offer three seats, and Noor Vries
+// has one. Each household has one driver.
+pub data MatchDay {
+  club: Club,
+  jansen: Family,
+  bakker: Family,
+  vries: Family,
+  eva: Text,
+  daan: Text,
+  lot: Text,
+  noor: Text,
+  laren: Fixture,
+  gooi: Fixture,
+}
+
+pub fn MatchDay.new() -> MatchDay {
+  club = Club()
+  (jansen, bakker, vries) = (Family("Jansen"), Family("Bakker"), Family("Vries"))
+  (eva, daan) = (jansen.add_child("Eva", [club.girls]), jansen.add_child("Daan", [club.boys]))
+  (lot, noor) = (bakker.add_child("Lot", [club.girls]), vries.add_child("Noor", [club.girls]))
+  laren = club.post(club.girls, away("Laren", saturday, "10:00-11:15"))
+  gooi = club.post(club.boys, away("Gooi", saturday, "11:00-12:00"))
+  bakker.parent.send(offering(laren, 3))
+  vries.parent.send(taking(laren, bakker, noor))
+  MatchDay { club, jansen, bakker, vries, eva, daan, lot, noor, laren, gooi }
+}
+
+pub fn marking(
+  game: Fixture,
+  child_id: Str,
+  chosen: Plan,
+  gives_back_seat: Bool = false,
+) -> ExportCall<()> {
+  Server.plans.make(Seen.of(game), child_id, chosen, gives_back_seat)
+}
+
+pub fn clearing(game: Fixture, child_id: Str) -> ExportCall<()> {
+  Server.plans.clear(Seen.of(game), child_id)
+}
+
+// Each is written as "Eva: Own way".
+pub fn plans_of(family: Family, day: Str = saturday) -> List<Text> {
+  week_of(family, day).matches
+    .flat_map(game => game.players.filter_map(it => it.plan.map(made => "{it.name}: {made.label}")))
+}
+
+// The free seats of each car that's suggested to the family.
+pub fn seats_open_to(family: Family) -> List<Int> {
+  week_of(family).matches.flat_map(game => game.open_cars.map(it => it.seats_left))
+}
+
+// The seats that each of their teammates asks for.
+fn seats_asked_of(family: Family) -> List<Int> {
+  week_of(family).matches.flat_map(game => game.requests.map(it => it.seats))
+}
+
+const clash: List<Text> = ["10:30–11:45 Laren Gooi"]
+const at_laren = "MO12-1 against Laren on Saturday 6 March"
+
+test "either plan ends a clash until it's cleared, and the week keeps the match" {
+  play(() => {
+    day = MatchDay()
+    expect clashes_in(week_of(day.jansen)) == clash and plans_of(day.jansen) == []
+    for (chosen, shown) in [(Plan.own_way, "Daan: Own way"), (:not_playing, "Daan: Not playing")] {
+      day.jansen.parent.send(marking(day.gooi, day.daan, chosen))
+      expect clashes_in(week_of(day.jansen)) == [] and week_of(day.jansen).matches.size == 2
+      expect plans_of(day.jansen) == [shown]
+    }
+
+    day.jansen.parent.send(clearing(day.gooi, day.daan))
+    expect clashes_in(week_of(day.jansen)) == clash and plans_of(day.jansen) == []
+  })
+}
+
+test "a plan can be made and cleared until the match is over" {
+  play(() => {
+    day = MatchDay()
+    wait_until(saturday, "11:59")
+    expect refusal(day.jansen.parent, clearing(day.gooi, day.daan)) == ""
+    expect refusal(day.jansen.parent, marking(day.gooi, day.daan, :own_way)) == ""
+    wait_until(saturday, "12:00")
+    for call in [marking(day.gooi, day.daan, :not_playing), clearing(day.gooi, day.daan)] {
+      expect refusal(day.jansen.parent, call) == "That match is over."
+    }
+
+    expect plans_of(day.jansen) == ["Daan: Own way"]
+  })
+}
+
+test "a plan is refused for a match that has changed, is canceled or is another team's" {
+  play(() => {
+    day = MatchDay()
+    day.jansen.parent.send(marking(day.gooi, day.daan, :own_way))
+    _ = day.club.change(day.gooi, away("Gooi", saturday, "11:30-12:30"))
+    canceled = day.club.set_canceled(day.laren, true)
+    other_team = day.club.post(day.club.juniors, away("SCHC", saturday, "15:00-16:00"))
+    for (game, child_id, reason) in [
+      (day.gooi, day.daan, "The coach has just changed this match. Have a look, and try again."),
+      (canceled, day.eva, "That match has been canceled."),
+      (other_team, day.daan, "Daan doesn't play in that team."),
+    ] {
+      expect refusal(day.jansen.parent, marking(game, child_id, :not_playing)) == reason
+      expect refusal(day.jansen.parent, clearing(game, child_id)) == reason
+    }
+
+    expect plans_of(day.jansen) == ["Daan: Own way"]
+  })
+}
+
+test "only a child's parents make or clear their plan" {
+  play(() => {
+    day = MatchDay()
+    for (outsider, reason) in [
+      (day.bakker.parent, "That child isn't in your household."),
+      (day.club.coach, "Set up your household first."),
+      (day.club.admin, "Set up your household first."),
+    ] {
+      expect refusal(outsider, marking(day.gooi, day.daan, :own_way)) == reason
+      expect refusal(outsider, clearing(day.gooi, day.daan)) == reason
+    }
+  })
+}
+
+test "a request leaves out children with a plan, and doesn't come back once it has ended" {
+  play(() => {
+    day = MatchDay()
+    (jansen, fleur) = (day.jansen.parent, day.jansen.add_child("Fleur", [day.club.girls]))
+    jansen.send(Server.requests.ask(Seen.of(day.laren)))
+    expect seats_asked_of(day.bakker) == [2]
+    jansen.send(marking(day.laren, day.eva, :not_playing))
+    expect seats_asked_of(day.bakker) == [1] and clashes_in(week_of(day.jansen)) == clash
+
+    jansen.send(marking(day.laren, fleur, :own_way))
+    expect seats_asked_of(day.bakker) == [] and clashes_in(week_of(day.jansen)) == []
+    expect seats_open_to(day.jansen) == []
+    expect refusal(jansen, Server.requests.ask(Seen.of(day.laren)))
+      == "None of your children needs a seat to that match."
+
+    for child_id in [day.eva, fleur] { jansen.send(clearing(day.laren, child_id)) }
+    expect clashes_in(week_of(day.jansen)) == clash and seats_open_to(day.jansen) == [2]
+    expect seats_asked_of(day.bakker) == [] and not week_of(day.jansen).matches[0].has_asked
+  })
+}
+
+test "a plan gives back the child's seat for good, and the driver isn't told why" {
+  play(() => {
+    day = MatchDay()
+    expect refusal(day.vries.parent, marking(day.laren, day.noor, :not_playing))
+      == "Noor has just been given a seat. Have a look, and try again."
+    day.vries.parent.send(marking(day.laren, day.noor, :not_playing, gives_back_seat: true))
+    expect told(day.bakker) == [
+      "The Vries family has given back a seat in your car to {at_laren}. The Vries family now has no seats in your car.",
+    ]
+    expect seats_open_to(day.jansen) == [3]
+    expect refusal(day.vries.parent, taking(day.laren, day.bakker, day.noor))
+      == "Noor is marked “Not playing”. Clear that plan first."
+
+    day.vries.parent.send(clearing(day.laren, day.noor))
+    expect seats_open_to(day.vries) == [3] and week_of(day.vries).matches[0].needs_driver
+  })
+}
+
+test "a match with an offer is still a trip when the driver's own child isn't playing" {
+  play(() => {
+    day = MatchDay()
+    day.bakker.parent.send(marking(day.laren, day.lot, :not_playing))
+    expect seats_open_to(day.jansen) == [2] and week_of(day.bakker).matches[0].needs_driver
+    _ = day.bakker.add_child("Tijn", [day.club.boys])
+    expect clashes_in(week_of(day.bakker)) == clash
+  })
+}
+
+test "when one parent takes a seat just as the other makes a plan, the child has one of those" {
+  play(() => {
+    (day, (partner, _)) = (MatchDay(), invited("Bo"))
+    partner.send(Server.parents.accept(invitation_from(day.jansen.parent)))
+    gives_back_seat = each(false, true)
+    sent = [
+      day.jansen.parent.new_call(taking(day.laren, day.bakker, day.eva)),
+      partner.new_call(marking(day.laren, day.eva, :own_way, gives_back_seat: gives_back_seat)),
+    ]
+    simulate(only: [], () => {
+      statuses = tasks.map_index(2, i => sent[i].send().status())
+      eva = copy week_of(day.jansen).matches[0].players[0]
+      expect (eva.plan is none) != (eva.ride is none)
+      expect (eva.plan is not none) == (statuses[1] == 200)
+      expect if gives_back_seat { statuses[1] == 200 } else { statuses.sorted() == [200, 400] }
+    })
+  })
+}
