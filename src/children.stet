@@ -5,6 +5,7 @@ import server/private_rows { Private }
 import ./access { Parent }
 import ./car { Passenger }
 import ./carpool
+import ./plans
 import ./requests
 import ./rows { Child, Name, TeamIds }
 import ./state { State }
@@ -58,6 +59,7 @@ export mutation change(
     typed.team_ids,
     tx.now,
   )
+  plans.drop_for_child(edit db, parent, id, typed.team_ids)
   requests.drop_all_met(edit db, parent)
   typed
 }
@@ -71,6 +73,7 @@ export mutation remove(user: User, edit db: State, edit tx: Tx, id: Text) {
     [],
     tx.now,
   )
+  plans.drop_for_child(edit db, parent, id, [])
   db.children.remove((parent.household_id, id))
   requests.drop_all_met(edit db, parent)
 }

@@ -83,6 +83,7 @@ export mutation delete(user: User, edit db: State, edit tx: Tx) {
 
   carpool.remove_cars_of(edit db, id, :withdrawn, tx.now)
   carpool.free_all_seats(edit db, id, tx.now)
+  _ = db.plans.remove_range(:under(id))
   _ = db.children.remove_range(:under(id))
   requests.drop_all(edit db, parent)
   _ = db.notices.remove_range(:under(id))

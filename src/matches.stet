@@ -8,6 +8,7 @@ import ./access
 import ./carpool
 import ./club_time
 import ./notices
+import ./plans
 import ./rows { Match, Name, Note, Phase, Place, Side, TravelMinutes }
 import ./state { State }
 
@@ -113,6 +114,7 @@ export mutation change(
     carpool.end_rides_to(edit db, id, :moved, tx.now)
   }
 
+  plans.end_outdated(edit db, id, saved, game, tx.now)
   db.matches.put(id, game)
   Details(game)
 }
@@ -146,6 +148,7 @@ export mutation set_canceled(
 export mutation delete(user: User, edit db: State, edit tx: Tx, id: Text) {
   saved = access.match_to_change(db, access.member(user), id, tx.now)
   if not saved.is_canceled { fail calls.invalid("Only a canceled match can be deleted.") }
+  plans.drop_for_match(edit db, id)
   db.matches.remove(id)
   db.deleted_matches.put(id, saved.times())
 }

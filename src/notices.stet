@@ -15,8 +15,10 @@ import ./state { State }
 pub const about_match = "match"
 pub const about_own_offer = "offer"
 pub const meeting_prefix = "meeting "
+pub const plan_prefix = "plan "
 
 pub fn about_meeting(driver_id: Str) -> Text { "{meeting_prefix}{driver_id}" }
+pub fn about_plan(child_id: Str) -> Text { "{plan_prefix}{child_id}" }
 
 // `day` is the match's, for a link to its week.
 pub data ShownNotice { match_id: Text, topic: Text, text: Text, day: Date }
@@ -49,6 +51,22 @@ export query mine(user: User, now: Now, db: State) -> List<ShownNotice> {
           and scheduled(db, key.1) is some(times)
           and now < times.ends + 12h {
         any listed in result { listed.match_id == key.1 and listed.topic == key.2 }
+      }
+    }
+  }
+
+  // Nor is the notice that one of their plans has ended.
+  claim if succeeds and db.parents.row(user.id) is some(household_id) {
+    every match_id: Text {
+      every child_id: Text {
+        if db.notices.row((household_id, match_id, about_plan(child_id))) is not none
+            and db.children.row((household_id, child_id)) is not none
+            and scheduled(db, match_id) is some(times)
+            and now < times.ends + 12h {
+          any listed in result {
+            listed.match_id == match_id and listed.topic == about_plan(child_id)
+          }
+        }
       }
     }
   }
@@ -128,7 +146,8 @@ fn Timing.new(times: MatchTimes) -> Timing {
 fn shown(db: State, parent: Parent, match_id: Str, topic: Str, notice: Notice) -> ShownNotice? {
   var text = notice.text
   if notice.follows_name {
-    child = try db.children.get((parent.household_id, topic))
+    child = db.children.get((parent.household_id, topic))
+      else try db.children.get((parent.household_id, try topic.strip_prefix(plan_prefix)))
     text = "{parent.open(child.name)} {text}"
   }
 
@@ -198,6 +217,7 @@ pub spec fn are_kept(after: State, before: State) -> Bool {
         and (identical(after.notices.row(key), before.notices.row(key))
           or key.2 == about_match
           or key.2 == about_own_offer
+          or key.2.starts_with(plan_prefix)
           or before.households.row(key.2) is not none
           or before.has_seat(key.1, key.2))
     }

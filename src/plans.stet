@@ -5,7 +5,9 @@ import ../share/plan { Plan }
 import ./access { Parent }
 import ./car { Passenger }
 import ./carpool
+import ./club_time
 import ./matches { Fixture }
+import ./notices
 import ./outings
 import ./requests
 import ./rides
@@ -44,6 +46,7 @@ export mutation make(
   }
 
   db.plans.put((parent.household_id, child_id, match_id), chosen)
+  db.notices.remove((parent.household_id, match_id, notices.about_plan(child_id)))
   requests.drop_if_met(edit db, parent, match_id, game)
 }
 
@@ -85,6 +88,40 @@ fn match_to_plan(
   rides.check_plays_in(parent, child, game)
   game
 }
+
+// ## When a plan ends by itself
+
+// Ends the plans that a coach's change has made out of date, and tells each household.
+pub fn end_outdated(edit db: State, match_id: Str, was: Match, game: Match, now: Moment) {
+  is_moved = club_time.date_of(game.starts) != club_time.date_of(was.starts)
+  if not is_moved and game.place == was.place { return }
+
+  reason = if is_moved { carpool.Reason.moved.text } else { "the match has a new place" }
+  title = notices.title(db, was)
+  for key in db.plans.all_with_key(it => it.game, match_id).keys() {
+    made = db.plans.get(key) else continue
+    if not is_moved and made is :not_playing { continue }
+
+    (household_id, child_id, _) = key
+    text = "is no longer marked “{made.label}” for {title}, because {reason}."
+    notice = notices.about(game, now, text, follows_name: true)
+    notices.tell(edit db, household_id, match_id, notices.about_plan(child_id), notice)
+    db.plans.remove(key)
+  }
+}
+
+pub fn drop_for_match(edit db: State, match_id: Str) {
+  for key in db.plans.all_with_key(it => it.game, match_id).keys() { db.plans.remove(key) }
+}
+
+// Drops a child's plans, but for those in the teams that they stay in.
+pub fn drop_for_child(edit db: State, parent: Parent, child_id: Str, staying_in: [Text]) {
+  for key in db.plans.keys_in(:under((parent.household_id, child_id))) {
+    if not staying_in.has(db.saved_match(key.2).team_id) { db.plans.remove(key) }
+  }
+}
+
+// ## What the claims mean
 
 // The child is the user's, and plays in this match. It's on, isn't over, and is as they saw it.
 spec fn may_plan(db: State, user: User, now: Moment, seen: Fixture, child_id: Str) -> Bool {

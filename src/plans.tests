@@ -1,13 +1,16 @@
-import calls { ExportCall }
+import calls { Edit, ExportCall }
 import tasks
 import server/scenarios
-import ./club { Club, Family, away, refusal, saturday, wait_until }
+import ./children
+import ./club { Club, Family, away, on, refusal, saturday, sunday, wait_until }
 import ./main { play }
+import ./matches { Details }
 import ./notices { told }
 import ./parents { invitation_from }
 import ./people { invited }
 import ./rides { offering, taking }
 import ./week { clashes_in, week_of }
+import ./households
 
 with scenarios
 
@@ -200,5 +203,95 @@ test "when one parent takes a seat just as the other makes a plan, the child has
       expect (eva.plan is not none) == (statuses[1] == 200)
       expect if gives_back_seat { statuses[1] == 200 } else { statuses.sorted() == [200, 400] }
     })
+  })
+}
+
+// ## When a plan ends
+
+fn notices_of_plans(family: Family) -> List<Text> {
+  told(family).filter(text => text.contains("marked"))
+}
+
+test "a new place ends Own way, another day ends either plan, and the household is told" {
+  play(() => {
+    day = MatchDay()
+    club = day.club
+    day.bakker.parent.send(Server.rides.withdraw(day.laren.id, Seen.of<List<Text>>([day.noor])))
+    day.vries.parent.send(marking(day.laren, day.noor, :own_way))
+    day.jansen.parent.send(marking(day.laren, day.eva, :not_playing))
+
+    var game = club.change(day.laren, away("Laren", saturday, "09:00-10:15"))
+    game =
+      club.change(game, Details { ..game.details, travel_minutes: 40, side: :home, note: "Hi" })
+    game = club.set_canceled(club.set_canceled(game, true), false)
+    expect plans_of(day.vries) == ["Noor: Own way"] and plans_of(day.jansen) == ["Eva: Not playing"]
+    expect notices_of_plans(day.vries) == []
+
+    game = club.change(game, Details { ..game.details, place: "Hilversum" })
+    expect plans_of(day.vries) == [] and plans_of(day.jansen) == ["Eva: Not playing"]
+    expect notices_of_plans(day.jansen) == []
+    expect notices_of_plans(day.vries)
+      == ["Noor is no longer marked “Own way” for {at_laren}, because the match has a new place."]
+    expect told(day.vries)
+      .has("Noor no longer has a ride to {at_laren}, because the offer was withdrawn.")
+
+    game = club.change(game, Details { ..game.details, date: on("2027-03-13") })
+    expect plans_of(day.jansen, "2027-03-13") == []
+    expect notices_of_plans(day.jansen) == [
+      "Eva is no longer marked “Not playing” for {at_laren}, because the match was moved to another day.",
+    ]
+
+    day.jansen.parent.send(marking(game, day.eva, :not_playing))
+    expect notices_of_plans(day.jansen) == [] and notices_of_plans(day.vries).size == 1
+  })
+}
+
+test "sisters each get a notice of their plan, which can be dismissed or goes with the child" {
+  play(() => {
+    day = MatchDay()
+    (jansen, fleur) = (day.jansen.parent, day.jansen.add_child("Fleur", [day.club.girls]))
+    for child_id in [day.eva, fleur] { jansen.send(marking(day.laren, child_id, :own_way)) }
+    jansen.send(marking(day.gooi, day.daan, :own_way))
+    _ = day.club.change(day.laren, away("Laren", sunday, "10:00-11:15"))
+    expect plans_of(day.jansen) == ["Daan: Own way"] and notices_of_plans(day.jansen).size == 2
+
+    jansen.send(Server.children.remove(fleur))
+    listed = jansen.send(Server.notices.mine()).filter(it => it.text.contains("marked"))
+    expect listed.size == 1 and listed[0].text.starts_with("Eva is no longer marked “Own way”")
+    jansen.send(Server.notices.dismiss(Seen.of(listed[0])))
+    expect notices_of_plans(day.jansen) == []
+  })
+}
+
+test "a plan ends with no notice when the child leaves that team, and others stay" {
+  play(() => {
+    day = MatchDay()
+    (girls, boys) = (day.club.girls, day.club.boys)
+    sam = day.jansen.add_child("Sam", [girls, boys])
+    day.jansen.parent.send(marking(day.laren, sam, :own_way))
+    day.jansen.parent.send(marking(day.gooi, sam, :not_playing))
+
+    in_both = children.Details { name: "Sam", team_ids: [girls, boys] }
+    in_one = children.Details { name: "Sam", team_ids: [boys] }
+    for change in [Edit.of(in_both, in_one), Edit.of(in_one, in_both)] {
+      _ = day.jansen.parent.send(Server.children.change(sam, change))
+    }
+
+    expect plans_of(day.jansen) == ["Sam: Not playing"] and told(day.jansen) == []
+  })
+}
+
+// One of the store's invariants would refuse each of these, if it left the plan behind.
+test "a plan goes with its child, its match or its household, and with no notice" {
+  play(() => {
+    day = MatchDay()
+    day.jansen.parent.send(marking(day.gooi, day.daan, :own_way))
+    match each(0..3) {
+      0 => day.jansen.parent.send(Server.children.remove(day.daan))
+      1 => day.club.coach.send(Server.matches.delete(day.club.set_canceled(day.gooi, true).id))
+      else => day.jansen.parent.send(Server.households.delete())
+    }
+
+    expect notices_of_plans(day.jansen) == []
   })
 }

@@ -284,6 +284,7 @@ fn is_child(db: State, household_id: Str, topic: Str) -> Bool {
     and topic != notices.about_match
     and topic != notices.about_own_offer
     and not topic.starts_with(notices.meeting_prefix)
+    and not topic.starts_with(notices.plan_prefix)
     and not db.households.has(topic)
 }
 
@@ -369,7 +370,23 @@ pub fn passengers_are_distinct(before: State, after: State) -> Bool {
 // ## Plans
 
 pub fn plans_are_by_parents(before: State, after: State, tx: Tx) -> Bool {
-  after.plans.all_changes(before.plans, (key, _, _) => is_by_parent(before, tx, key.0))
+  after.plans.all_changes(before.plans, (key, _, made) => {
+    is_by_parent(before, tx, key.0)
+      or (made is none
+        and before.matches.get(key.2) is some(game)
+        and is_by_coach(before, tx, game.team_id))
+  })
+}
+
+// As with a seat, making a plan removes the notice about any earlier one.
+pub fn ended_plans_are_told(before: State, after: State, tx: Tx) -> Bool {
+  after.plans.all_changes(before.plans, (key, _, made) => {
+    (household_id, child_id, match_id) = key
+    is_told = after.notices.has((household_id, match_id, notices.about_plan(child_id)))
+    if made is not none { return not is_told }
+
+    is_told or is_by_parent(before, tx, household_id) or not after.matches.has(match_id)
+  })
 }
 
 // This can be broken from either end, by a new plan or by a new passenger.
@@ -388,4 +405,23 @@ pub fn plans_exclude_seats(before: State, after: State) -> Bool {
         or not after.plans.has((it.household_id, it.child_id, key.0))
     )
   })
+}
+
+// No plan outlasts its match, its child or the child's place in that team.
+pub fn plans_are_for_players(before: State, after: State) -> Bool {
+  State { plans, children, matches, .. } = after
+  plans.all_changes(before.plans, (key, _, made) => made is none or is_for_player(after, key))
+    and children.all_changes(
+      before.children,
+      (key, _, _) => plans.keys_in(:under(key)).all(it => is_for_player(after, it)),
+    )
+    and matches.all_changes(
+      before.matches,
+      (id, _, _) => matches.has(id) or plans.count_by(it => it.game, id) == 0,
+    )
+}
+
+fn is_for_player(db: State, plan_key: (Text, Text, Text)) -> Bool {
+  (household_id, child_id, match_id) = plan_key
+  plays_in(db, Passenger { household_id, child_id }, match_id)
 }

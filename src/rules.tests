@@ -353,6 +353,33 @@ test "only a child's parents make their plan" {
   expect broken_after_plan_by("ann", db => db.plans.remove(cys_plan)) == rule
 }
 
+test "a family is told when someone else ends its child's plan" {
+  rule = "a family is told when someone else ends its child's plan"
+  ended: (Text, Text, Text) = ("cy's", "coming", notices.about_plan("cy's child"))
+  expect broken_after_plan_by("cy", db => db.plans.remove(cys_plan)) == ""
+  expect broken_after_plan_by("kim", db => db.plans.remove(cys_plan)) == rule
+  expect broken_after_plan_by("kim", db => {
+    db.plans.remove(cys_plan)
+    db.notices.put(ended, notice_for_cy("Ended"))
+  }) == ""
+
+  // A notice from an earlier plan can't pass for the news of a later one.
+  expect broken_by("cy", db => {
+    db.plans.put(cys_plan, :own_way)
+    db.notices.put(ended, notice_for_cy("Ended"))
+  }) == rule
+}
+
+test "a child with a plan plays in the match" {
+  rule = "a child with a plan plays in the match"
+  key: (Text, Text) = ("cy's", "cy's child")
+  times = match_at("girls", now + 5h).times()
+  expect broken_by("cy", db => db.plans.put(("cy's", "gone", "coming"), :own_way)) == rule
+  expect broken_after_plan_by("cy", db => db.children.remove(key)) == rule
+  expect broken_after_plan_by("cy", db => db.children.put(key, child_of("cy's", "boys"))) == rule
+  expect broken_after_plan_by("kim", db => delete_coming(edit db, times)) == rule
+}
+
 test "a child never has both a plan and a seat" {
   rule = "a child never has both a plan and a seat"
   expect broken_by("bo", db => db.plans.put(("bo's", "bo's child", "coming"), :own_way)) == rule

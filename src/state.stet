@@ -65,7 +65,7 @@ pub fn State.drivers_of(self, household_id: Str) -> DriverCount {
 }
 
 pub fn State.saved_match(self, id: Str) -> Match {
-  @matches.get(id) else panic("a match's cars and requests go when it's canceled")
+  @matches.get(id) else panic("a match's cars, requests and plans are gone once it's deleted")
 }
 
 // `State.invariants` makes sure of this.
@@ -341,6 +341,12 @@ pub State is saved_state.Stored {
       rules.plans_exclude_seats(before, after),
     )
     proved require kept_plan_or_seat
+
+    kept_plans_told = tx.keeps_rule(
+      "a family is told when someone else ends its child's plan",
+      rules.ended_plans_are_told(before, after, tx),
+    )
+    proved require kept_plans_told
   }
 
   // These are also tested on all the saved rows, when a new release starts.
@@ -363,6 +369,7 @@ pub State is saved_state.Stored {
     )
     checks.guard_rule("a passenger plays in the match", rules.passengers_are_players(before, after))
     checks.guard_rule("a child has one seat in a car", rules.passengers_are_distinct(before, after))
+    checks.guard_rule("a child with a plan plays in the match", rules.plans_are_for_players(before, after))
   }
 }
 
