@@ -49,7 +49,12 @@ fn event_for(db: State, parent: Parent, outing: Outing, all_clashes: [Clash]) ->
       lines.push("{name} rides with the {db.household_name(driver_id)} family.")
     }
 
-    names.push(name)
+    if player.plan is some(made) {
+      lines.push("{name} is marked “{made.label}”.")
+      names.push("{name} ({made.label})")
+    } else {
+      names.push(name)
+    }
   }
 
   if offers_seats { lines.push("You've offered seats.") }

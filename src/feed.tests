@@ -4,6 +4,7 @@ import ./club { Family, away, sunday, wait_until }
 import ./main { play }
 import ./parents { invitation_from }
 import ./people { invited }
+import ./plans { MatchDay, marking }
 import ./rides { Saturday }
 
 with scenarios
@@ -14,7 +15,7 @@ pub fn link_for(family: Family) -> Text {
 }
 
 // The values of the feed's lines that have this name.
-fn values(link: Str, name: Str) -> List<Text> {
+pub fn values(link: Str, name: Str) -> List<Text> {
   text = anonymous().get(link).body.replace("\r\n ", "")
   text.lines().filter_map(line => line.strip_prefix("{name}:").map(value => Text(value)))
 }
@@ -42,6 +43,17 @@ test "a feed has the family's matches, and follows their clashes and rides" {
     expect values(link, "SUMMARY")[0] == "Noor: MO12-1 against Laren"
     expect values(link, "DESCRIPTION")[0]
       == `Leave 09:30\, back 11:45.\nNoor rides with the Bakker family.`
+  })
+}
+
+test "a feed gives a child's plan, and drops the clash that it has solved" {
+  play(() => {
+    day = MatchDay()
+    link = link_for(day.jansen)
+    day.jansen.parent.send(marking(day.gooi, day.daan, :own_way))
+    expect values(link, "SUMMARY")
+      == ["Eva: MO12-1 against Laren", "Daan (Own way): JO10-2 against Gooi"]
+    expect values(link, "DESCRIPTION")[1] == `Leave 10:30\, back 12:30.\nDaan is marked “Own way”.`
   })
 }
 

@@ -1,6 +1,7 @@
 import calls { Edit, ExportCall }
 import tasks
-import server/scenarios
+import test_tabs { css }
+import server/scenarios { becomes_true }
 import ./children
 import ./club { Club, Family, away, on, refusal, saturday, sunday, wait_until }
 import ./main { play }
@@ -293,5 +294,71 @@ test "a plan goes with its child, its match or its household, and with no notice
     }
 
     expect notices_of_plans(day.jansen) == []
+  })
+}
+
+// ## Through the page
+
+test "a parent makes, switches and clears a plan from their week" with test_tabs {
+  play(() => {
+    tab = MatchDay().jansen.parent.open_tab("/")
+    for label in ["Own way", "Not playing"] {
+      tab.click("Plan for Daan against Gooi")
+      tab.click(label)
+      expect tab.texts(css(".plan b")) == ["Daan: {label}"] and tab.is_visible("No clashes")
+      expect tab.texts(css(".day h3")) == ["MO12-1 against Laren", "JO10-2 against Gooi"]
+      expect tab.has_text(css(".legend"), "Dashed needs none of your drivers.")
+      expect not tab.is_visible("Ask for a seat to Gooi")
+    }
+
+    tab.click("Clear Daan's plan against Gooi")
+    expect tab.count(css(".plan")) == 0 and tab.is_visible("1 clash")
+  })
+}
+
+test "the page says that a plan gives back a seat, before it does" with test_tabs {
+  play(() => {
+    day = MatchDay()
+    _ = day.vries.add_child("Fien", [day.club.girls])
+    tab = day.vries.parent.open_tab("/")
+    for (answer, seats) in [("Keep it", 2), ("Give it back", 3)] {
+      tab.click("Plan for Noor against Laren")
+      tab.click("Not playing")
+      expect tab.is_visible(
+        "That gives back Noor's seat with the Bakker family. Another family may take it."
+      )
+      tab.click(answer)
+      expect seats_open_to(day.jansen) == [seats]
+    }
+
+    expect tab.texts(css(".plan b")) == ["Noor: Not playing"] and tab.count(css(".ride")) == 0
+    expect tab.texts(css(".open-car button")) == ["Take for Fien"]
+  })
+}
+
+test "a seat that's taken from an earlier page is refused" with test_tabs {
+  play(() => {
+    day = MatchDay()
+    tab = day.jansen.parent.open_tab("/")
+    tab.set_network(:late_request(2s))
+    tab.click("Take a seat for Eva with the Bakker family")
+    day.jansen.parent.send(marking(day.laren, day.eva, :own_way))
+    expect becomes_true(5s, () => tab.is_visible("Eva is marked “Own way”. Clear that plan first."))
+  })
+}
+
+test "a plan shows, but can't be changed, once its match is canceled or over" with test_tabs {
+  play(() => {
+    day = MatchDay()
+    day.jansen.parent.send(marking(day.gooi, day.daan, :own_way))
+    if each(true, false) {
+      _ = day.club.set_canceled(day.gooi, true)
+    } else {
+      wait_until(saturday, "12:00")
+    }
+
+    tab = day.jansen.parent.open_tab("/")
+    expect tab.texts(css(".plan")) == ["Daan: Own way"]
+    expect not tab.is_visible("Plan for Daan against Gooi")
   })
 }

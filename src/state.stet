@@ -369,7 +369,10 @@ pub State is saved_state.Stored {
     )
     checks.guard_rule("a passenger plays in the match", rules.passengers_are_players(before, after))
     checks.guard_rule("a child has one seat in a car", rules.passengers_are_distinct(before, after))
-    checks.guard_rule("a child with a plan plays in the match", rules.plans_are_for_players(before, after))
+    checks.guard_rule(
+      "a child with a plan plays in the match",
+      rules.plans_are_for_players(before, after),
+    )
   }
 }
 

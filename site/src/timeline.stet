@@ -37,6 +37,7 @@ fn Scale.place_hour(self, hour: F64) -> F64 { (hour - F64(@first_hour)) * 100.0 
 
 pub view Timeline(games: [WeekMatch], day: Date, clash: read WeekClash? = none) {
   live scale = Scale(day, games)
+  live dashed = games.filter(game => not game.needs_driver)
 
   <div class="timeline" aria-hidden="true">
     <div class="names">
@@ -55,7 +56,11 @@ pub view Timeline(games: [WeekMatch], day: Date, clash: read WeekClash? = none) 
     </div>
     <p class="legend">
       "Solid is the match, and the rest is travel."
-      if games.any(game => not game.needs_driver) { " Dashed is a ride with another family." }
+      if @dashed.any(game => game.players.any(player => player.plan is not none)) {
+        " Dashed needs none of your drivers."
+      } else if not @dashed.is_empty() {
+        " Dashed is a ride with another family."
+      }
     </p>
   </div>
 }

@@ -1,4 +1,4 @@
-// How a family's children get to one match: the seats that they have, and those that are open.
+// How a family's children get to one match: their plans, their seats, and the seats that are open.
 import calls
 import icons { Icon }
 import widgets/dialog
@@ -7,18 +7,22 @@ import ../../src/requests
 import ../../src/rides
 import ../../src/transport { OpenCar, Ride }
 import ../../src/week { WeekMatch, WeekPlayer }
+import ./child_plan { PlanMenu, PlanTile }
 import ./own_car { OfferButton, OwnCarTile, PhoneLink }
+
+fn needs_seat(player: WeekPlayer) -> Bool { player.ride is none and player.plan is none }
 
 // In a clash, having no open seats is worth saying.
 pub view TransportPanel(game: WeekMatch, is_in_clash: Bool) {
   live lacks_seats = game.phase is :upcoming
     and not game.fixture.is_canceled
     and game.open_cars.is_empty()
-    and game.players.any(player => player.ride is none)
+    and game.players.any(player => needs_seat(player))
 
   <div class="transport">
     for player in game.players {
       if player.ride is some(ride) { <RideTile game={game} player={player} ride={ride}/> }
+      if player.plan is some(made) { <PlanTile game={game} player={player} made={made}/> }
     }
     if game.own_car is some(offered) { <OwnCarTile game={game} offered={offered}/> }
     for open in game.open_cars { <OpenCarTile game={game} open={open}/> }
@@ -38,6 +42,9 @@ pub view TransportPanel(game: WeekMatch, is_in_clash: Bool) {
         <AskButton fixture={game.fixture} is_urgent={is_in_clash}/>
       }
       if game.may_offer { <OfferButton fixture={game.fixture}/> }
+      for player in game.players if child_plan.may_plan(game) {
+        <PlanMenu game={game} player={player}/>
+      }
     </div>
   </div>
 }
@@ -117,7 +124,7 @@ view OpenCarTile(game: WeekMatch, open: OpenCar) {
       if game.own_car is not none { <p class="muted">"To take one, withdraw your own offer."</p> }
     </div>
     <div class="tile-buttons">
-      for player in game.players if player.ride is none and game.own_car is none {
+      for player in game.players if needs_seat(player) and game.own_car is none {
         <button
           class="primary small"
           aria-label="Take a seat for {player.name} with the {open.family} family"
