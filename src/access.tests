@@ -6,6 +6,7 @@ import server/two_worlds
 import ./account { joined, signed_in }
 import ./children
 import ./club { Club, Family, away, saturday, sunday }
+import ./days { set_day }
 import ./feed { link_for }
 import ./households
 import ./main { play }
@@ -104,6 +105,9 @@ fn send_forms(day: Saturday, outsider: Family) {
   (caller, game) = (outsider.parent, day.laren)
   details = (caller.send(Server.households.mine()) else panic("no household")).details
   _ = caller.post_call(Server.households.change(Edit.of(details, details)))
+  _ = caller.post_call(
+    Server.days.change(game.details.date, Edit.of(days.Details {}, days.Details {}))
+  )
   _ = caller.post_call(Server.parents.remove(day.vries.parent_id))
   _ = caller.post_call(Server.matches.post(day.club.girls, game.details))
   _ = caller.post_call(Server.matches.change(game.id, Edit.of(game.details, game.details)))
@@ -201,6 +205,7 @@ fn set_up_rides(name: Name, admin: TestClient, family: Family, neighbors: Family
     Server.rides.change_offer(second.id, Edit.of(Offer {}, Offer { seats: 1, note: name }))
   )
   neighbors.parent.send(taking(second, family, next_door))
+  set_day(family, sunday, 2)
   _ = own_club.post(team_id, away(name, saturday, "15:00-16:00"))
   _ = own_club.set_canceled(own_club.post(team_id, away(name, sunday, "10:00-11:00")), true)
 }

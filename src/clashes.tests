@@ -25,7 +25,8 @@ fn outing(
 fn minutes(at: Moment) -> Int { (at - midnight).ms() / 60_000 }
 
 fn found(outings: [Outing], drivers: DriverCount) -> List<(Int, Int, Int)> {
-  find(outings, drivers).map(clash => (minutes(clash.from), minutes(clash.until), clash.needed))
+  find(outings, _ => drivers)
+    .map(clash => (minutes(clash.from), minutes(clash.until), clash.needed))
 }
 
 test "travel makes a clash of matches that don't overlap" {
@@ -79,7 +80,7 @@ test "clashes agree with counting minute by minute" (drawn: List<Drawn>, drivers
         and it.starts - it.travel <= i - 5 <= it.starts + it.length + it.travel,
     )
   )
-  for clash in find(outings, drivers) {
+  for clash in find(outings, _ => drivers) {
     (from, until) = (minutes(clash.from) + 5, minutes(clash.until) + 5)
     expect clash.needed
       == List.filled_by(until - from, i => is_out.count(out => out[from + i])).max()

@@ -9,6 +9,20 @@ pub fn local(at: Moment) -> LocalTime { dutch_zone.to_local(at) }
 pub fn date_of(at: Moment) -> Date { local(at).date }
 pub fn start_of(date: Date) -> Moment { dutch_zone.start_of_day(date) }
 
+// How long the date is sure to stay as it is: until midnight, or until the clocks change before
+// that.
+pub fn same_date_until(at: Moment) -> Moment {
+  require time.min_millis <= at.ms() <= time.max_millis - 86_400_000
+  claim at < result
+  claim every later: Moment {
+    if at <= later < result { date_of(later) == date_of(at) }
+  }
+
+  offset = 1s * dutch_zone.offset_at(at).seconds
+  midnight = (at + offset).round_down(24h) + 24h - offset
+  min(midnight, dutch_zone.next_change(at) else midnight)
+}
+
 // The instant at which clocks show this time, to the minute. It's none in the hour that they skip
 // each March, and the earlier of the two in the hour that they repeat each October.
 pub fn moment(date: Date, shown: TimeOfDay) -> Moment? {

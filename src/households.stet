@@ -87,6 +87,7 @@ export mutation delete(user: User, edit db: State, edit tx: Tx) {
   _ = db.children.remove_range(:under(id))
   requests.drop_all(edit db, parent)
   _ = db.notices.remove_range(:under(id))
+  _ = db.driver_days.remove_range(:under(id))
   db.invitations.remove(id)
   db.feeds.remove(parent.id)
   db.parents.remove(parent.id)

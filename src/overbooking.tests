@@ -48,7 +48,7 @@ fn details_of(family: Family) -> Details {
   (family.parent.send(Server.households.mine()) else panic("they have one")).details
 }
 
-fn setting_drivers(family: Family, drivers: DriverCount) -> ExportCall<Details> {
+pub fn setting_drivers(family: Family, drivers: DriverCount) -> ExportCall<Details> {
   was = details_of(family)
   Server.households.change(Edit.of(was, Details { ..was, drivers }))
 }

@@ -20,7 +20,6 @@ pub fn of(db: State, parent: Parent, from: Moment, until: Moment) -> Period {
 
   claim result.has_all_trips(db, parent.household_id)
 
-  drivers = parent.household(db).drivers
   var margin = 48h
   loop {
     invariant margin >= 48h
@@ -34,7 +33,8 @@ pub fn of(db: State, parent: Parent, from: Moment, until: Moment) -> Period {
       latest + longest_travel,
     )
     inside = nearby.filter(outing => from <= outing.game.starts < until)
-    found = involving(inside, clashes.find(nearby, drivers))
+    found =
+      involving(inside, clashes.find(nearby, date => db.drivers_on(parent.household_id, date)))
     if found.all(clash => earliest < clash.from and clash.until < latest) {
       spec household_id = parent.household_id
       prove every outing in nearby {

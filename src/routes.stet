@@ -5,6 +5,7 @@ import server/verbs { Verbs }
 import ./account
 import ./account_mail
 import ./children
+import ./days
 import ./feed
 import ./households
 import ./matches
@@ -30,6 +31,7 @@ pub fn config() -> http.Config {
 pub fn add(edit router: backend.Router) {
   account.add_routes(edit router)
   children.add_routes(edit router)
+  days.add_routes(edit router)
   feed.add_routes(edit router)
   households.add_routes(edit router)
   matches.add_routes(edit router)

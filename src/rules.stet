@@ -80,6 +80,22 @@ pub fn households_are_by_parents(before: State, after: State, tx: Tx) -> Bool {
   own_households and own_children
 }
 
+pub fn days_are_by_parents(before: State, after: State, tx: Tx) -> Bool {
+  after.driver_days.all_changes(before.driver_days, (key, _, _) => is_by_parent(before, tx, key.0))
+}
+
+pub fn days_have_households(before: State, after: State) -> Bool {
+  State { households, driver_days, .. } = after
+  driver_days.all_changes(
+    before.driver_days,
+    (key, _, drivers) => drivers is none or households.has(key.0),
+  )
+    and households.all_changes(
+      before.households,
+      (id, _, _) => households.has(id) or driver_days.count_under(id) == 0,
+    )
+}
+
 pub fn parents_are_invited(before: State, after: State, tx: Tx) -> Bool {
   own_invitations = after.invitations.all_changes(before.invitations, (id, _, invitation) => {
     is_by_parent(before, tx, id)
@@ -296,6 +312,7 @@ fn is_dismissal(before: State, after: State, dismissed: (Text, Text, Text)) -> B
     matches,
     deleted_matches,
     households,
+    driver_days,
     parents,
     children,
     invitations,
@@ -315,6 +332,7 @@ fn is_dismissal(before: State, after: State, dismissed: (Text, Text, Text)) -> B
     and matches.all_changes(before.matches, (_, _, _) => false)
     and deleted_matches.all_changes(before.deleted_matches, (_, _, _) => false)
     and households.all_changes(before.households, (_, _, _) => false)
+    and driver_days.all_changes(before.driver_days, (_, _, _) => false)
     and parents.all_changes(before.parents, (_, _, _) => false)
     and children.all_changes(before.children, (_, _, _) => false)
     and invitations.all_changes(before.invitations, (_, _, _) => false)

@@ -1,5 +1,6 @@
 // These tests break each rule on purpose. The mutations never do, so nothing else would notice if a
 // rule were weakened or removed.
+import time
 import server/private_rows { Private }
 import server/saved_state
 import ./car { Car }
@@ -139,6 +140,21 @@ test "only its parents change a household or its children" {
   expect broken_by("ann", db => db.children.put(id, child)) == ""
   expect broken_by("bo", :admin, db => db.children.put(id, child)) == rule
   expect broken_by("ann", db => db.children.put(("cy's", "cy's child"), child)) == rule
+}
+
+const today = time.date(now)
+
+test "only its parents set a household's days" {
+  expect broken_by("cy", db => db.driver_days.put(("cy's", today), 0)) == ""
+  expect broken_by(each("bo", "kim"), :admin, db => db.driver_days.put(("cy's", today), 0))
+    == "only its parents set a household's days"
+}
+
+test "a set day's household exists" {
+  var before = sample_state()
+  before.driver_days.put(("cy's", today), 0)
+  expect broken_from(before, "cy", :member, db => db.households.remove("cy's"))
+    == "a set day's household exists"
 }
 
 test "nobody gets into a household uninvited" {

@@ -23,8 +23,8 @@ with scenarios
 // two_worlds would play the whole scene again for each write that it makes up, which is too slow
 // for scenes this long. access.tests has it do that.
 const writes = """
-  account/rename account/change_password children/add children/change children/remove feed/start
-  feed/stop households/start households/change households/delete matches/post matches/change
+  account/rename account/change_password children/add children/change children/remove days/change
+  feed/start feed/stop households/start households/change households/delete matches/post matches/change
   matches/set_canceled matches/delete notices/dismiss parents/invite parents/withdraw_invitation
   parents/accept parents/remove people/let_in people/invite people/withdraw people/set_role
   people/set_disabled plans/make plans/clear requests/ask requests/stop_asking rides/offer

@@ -1,6 +1,7 @@
 // What the rule about clashes says of the saved rows. Only claims use this, and it shares no helper
 // with the code that they check.
 import ./clashes { Clash, Outing }
+import ./club_time
 import ./outings
 import ./rows { Match }
 import ./state { State }
@@ -22,21 +23,39 @@ pub spec fn trips_at(db: State, household_id: Str, at: Moment) -> Int {
     .count(((id, game)) => is_trip(db, household_id, id, game) and is_under_way(game, at))
 }
 
-pub spec fn is_short(db: State, household_id: Str, at: Moment) -> Bool {
-  db.households.row(household_id) is some(household)
-    and trips_at(db, household_id, at) > household.drivers
+// The number that the household has set for that Dutch date, or else its usual one.
+pub spec fn drivers_at(db: State, household_id: Str, at: Moment) -> Int {
+  db.driver_days.row((household_id, club_time.date_of(at)))
+    else db.households.row(household_id)?.drivers
+    else 0
 }
 
-// Drivers are short from its start to its end, and not just before or after. It needs as many as
-// there are trips at its busiest moment.
+spec fn missing_at(db: State, household_id: Str, at: Moment) -> Int {
+  trips_at(db, household_id, at) - drivers_at(db, household_id, at)
+}
+
+pub spec fn is_short(db: State, household_id: Str, at: Moment) -> Bool {
+  db.households.row(household_id) is not none and missing_at(db, household_id, at) > 0
+}
+
+// Drivers are short from its start to its end, and not just before or after. It gives the trips
+// and the drivers at the first of the moments when most are missing.
 pub spec fn is_clash(clash: Clash, db: State, household_id: Str) -> Bool {
   (every at: Moment {
     if clash.from <= at < clash.until {
-      is_short(db, household_id, at) and trips_at(db, household_id, at) <= clash.needed
+      is_short(db, household_id, at)
+        and missing_at(db, household_id, at) <= clash.needed - clash.available
     }
   })
-    and (any at: Moment {
-      clash.from <= at < clash.until and trips_at(db, household_id, at) == clash.needed
+    and (any worst: Moment {
+      clash.from <= worst < clash.until
+        and trips_at(db, household_id, worst) == clash.needed
+        and drivers_at(db, household_id, worst) == clash.available
+        and every at: Moment {
+          if clash.from <= at < worst {
+            missing_at(db, household_id, at) < clash.needed - clash.available
+          }
+        }
     })
     and (every at: Moment {
       if at.micros() + 1 == clash.from.micros() or at == clash.until {

@@ -1,5 +1,6 @@
 // What the server saves. Rows are held in memory, and each change is synced to a log on disk before
 // the reply is sent. The rules that every change has to follow are listed at the end.
+import time { Date }
 import server/members
 import server/private_rows { Private }
 import server/saved_state
@@ -24,6 +25,9 @@ pub type State {
 
   // The times that each deleted match last had, since the notices about it outlast it.
   pub deleted_matches: store.Table<Text, MatchTimes> = store.Table(),
+
+  // A household's drivers on each date that it has set, by household and date.
+  pub driver_days: store.Table<(Text, Date), DriverCount> = store.Table(),
 
   // Each parent's household, by their user id.
   pub parents: store.Table<Text, Text, store.InMemory, ParentIndexes> = store.Table(),
@@ -62,6 +66,10 @@ pub fn State.household_name(self, id: Str) -> Text {
 
 pub fn State.drivers_of(self, household_id: Str) -> DriverCount {
   @households.get(household_id)?.drivers else panic("a household's rows are removed with it")
+}
+
+pub fn State.drivers_on(self, household_id: Str, date: Date) -> DriverCount {
+  @driver_days.get((household_id, date)) else @drivers_of(household_id)
 }
 
 pub fn State.saved_match(self, id: Str) -> Match {
@@ -201,6 +209,7 @@ pub State is saved_state.Stored {
       matches: _,
       deleted_matches: _,
       households: _,
+      driver_days: _,
       parents: _,
       children: _,
       invitations: _,
@@ -240,6 +249,12 @@ pub State is saved_state.Stored {
       rules.households_are_by_parents(before, after, tx),
     )
     proved require kept_households
+
+    kept_days = tx.keeps_rule(
+      "only its parents set a household's days",
+      rules.days_are_by_parents(before, after, tx),
+    )
+    proved require kept_days
 
     kept_parents = tx.keeps_rule(
       "nobody gets into a household uninvited",
@@ -362,6 +377,7 @@ pub State is saved_state.Stored {
     }
 
     checks.guard_rule("a match's team exists", rules.matches_have_teams(before, after))
+    checks.guard_rule("a set day's household exists", rules.days_have_households(before, after))
     checks.guard_rule("a child's teams exist", rules.children_have_teams(before, after))
     checks.guard_rule(
       "a car has a driver, and a match that's on",

@@ -7,6 +7,7 @@ import ../share/plan { Plan }
 import ./access { Parent }
 import ./clashes { Clash, Outing, Player }
 import ./club_time
+import ./days { ShownDay }
 import ./matches { Fixture }
 import ./outings
 import ./period { Period }
@@ -34,12 +35,19 @@ pub data WeekMatch {
 }
 
 // `trips` are the matches that compete for a driver.
-pub data WeekClash { from: LocalTime, until: LocalTime, needed: Int, trips: List<WeekMatch> }
+pub data WeekClash {
+  from: LocalTime,
+  until: LocalTime,
+  needed: Int,
+  available: Int,
+  trips: List<WeekMatch>,
+}
 
 pub data Week {
   monday: Date,
   today: Date,
-  drivers: Int,
+  drivers: Int,  // the usual number
+  days: List<ShownDay>,
   has_players: Bool,  // whether any child is in a team
   clashes: List<WeekClash>,
   matches: List<WeekMatch>,
@@ -90,11 +98,13 @@ export query of(user: User, now: Now, db: State, day: Date?) -> Week? {
   (start, end, next_end) =
     (start_of_week(monday, 0), start_of_week(monday, 1), start_of_week(monday, 2))
 
+  sunday = monday.plus_days(6) else panic("the next week has been found")
   this_week = period.of(db, parent, start, end)
   Week {
     monday,
     today,
     drivers: parent.household(db).drivers,
+    days: monday.through(sunday).map(date => days.shown(db, parent, date, now)),
     has_players: parent.children(db).any(((_, child)) => not child.team_ids.is_empty()),
     clashes: shown_clashes(db, parent, now, this_week),
     matches: shown_matches(db, parent, now, this_week.outings),
@@ -151,6 +161,7 @@ fn shown_clash(
     from: club_time.local(clash.from),
     until: club_time.local(clash.until),
     needed: clash.needed,
+    available: clash.available,
     trips: shown_matches(db, parent, now, nearby.filter(outing => outing.is_part_of(clash))),
   }
 }
@@ -277,11 +288,12 @@ spec fn show_clashes(shown: [WeekClash], found: [Clash], db: State, household_id
     and every i in 0..found.size { shown[i].shows(found[i], db, household_id) }
 }
 
-// Whether this has the clash's times and count of drivers, and each of its trips once.
+// Whether this has the clash's times and counts of drivers, and each of its trips once.
 spec fn WeekClash.shows(self, clash: Clash, db: State, household_id: Str) -> Bool {
   @from == club_time.local(clash.from)
     and @until == club_time.local(clash.until)
     and @needed == clash.needed
+    and @available == clash.available
     and @trips.all_distinct(trip => trip.fixture.id)
     and every id: Text {
       (any trip in @trips { trip.fixture.id == id })

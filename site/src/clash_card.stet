@@ -6,7 +6,7 @@ import ./match_row { MatchRow }
 import ./timeline { Timeline }
 import ./transport_panel { TransportPanel }
 
-pub view ClashCard(clash: WeekClash, drivers: Int) {
+pub view ClashCard(clash: WeekClash) {
   live places = Set.of(clash.trips.map(trip => trip.fixture.details.place.trim().lower_ascii()))
 
   <article class="card clash">
@@ -15,7 +15,7 @@ pub view ClashCard(clash: WeekClash, drivers: Int) {
       <div>
         <h2>{when(clash)}</h2>
         <p>
-          "You need {clash.needed.with_noun("driver", "drivers")} and have {drivers}."
+          "You need {clash.needed.with_noun("driver", "drivers")} and have {clash.available}."
           if clash.trips.size > 1 and @places.size == 1 {
             " These are at the same place, so one car may do."
           }

@@ -14,6 +14,7 @@ fn heading(first: Date, days: Int) -> Text {
     from: LocalTime { date: first, time: TimeOfDay { hour: 9, minute: 30, second: 0, ms: 0 } },
     until: LocalTime { date: last, time: TimeOfDay { hour: 11, minute: 0, second: 0, ms: 0 } },
     needed: 1,
+    available: 0,
     trips: [],
   })
 }

@@ -18,7 +18,7 @@ view WeekScreen(day: Date? = none) at "/" in Shell {
   if @found is some(shown) {
     <WeekHeader shown={shown}/>
     for game in shown.matches key game.fixture.id { <RideWarnings game={game}/> }
-    for i, clash in shown.clashes key i { <ClashCard clash={clash} drivers={shown.drivers}/> }
+    for i, clash in shown.clashes key i { <ClashCard clash={clash}/> }
     <NoticeList listed={@news}/>
     if not shown.matches.is_empty() {
       <Days shown={shown}/>

@@ -1,0 +1,54 @@
+// The days on which a household has more or fewer drivers than usual.
+import calls { Edit }
+import time { Date }
+import server/backend { Tx, User }
+import ./access { Parent }
+import ./club_time
+import ./rides
+import ./rows { DriverCount }
+import ./state { State }
+
+// What a parent fills in. With none, the day has the household's usual number.
+pub data Details { drivers: DriverCount? = none }
+
+pub data ShownDay { key date: Date, details: Details, may_set: Bool }
+
+pub fn shown(db: State, parent: Parent, date: Date, now: Moment) -> ShownDay {
+  details = Details { drivers: db.driver_days.get((parent.household_id, date)) }
+  ShownDay { date, details, may_set: is_in_reach(date, now) }
+}
+
+export mutation change(
+  user: User,
+  edit db: State,
+  edit tx: Tx,
+  date: Date,
+  details: Edit<Details>,
+) -> Details {
+  claim if succeeds {
+    rides.household_of(db, user) is some(household_id)
+      and db.driver_days.row((household_id, date)) == result.drivers
+      and db.driver_days.differs_only_at(old db.driver_days, (household_id, date))
+      and club_time.date_of(old tx.now) <= date
+  }
+
+  parent = access.parent(db, user)
+  saved = shown(db, parent, date, tx.now)
+  if not saved.may_set {
+    fail calls.invalid("You can only set the drivers for a day from today to a year ahead.")
+  }
+
+  typed = details.over(saved.details)
+  if typed.drivers is some(drivers) {
+    db.driver_days.put((parent.household_id, date), drivers)
+  } else {
+    db.driver_days.remove((parent.household_id, date))
+  }
+
+  typed
+}
+
+fn is_in_reach(date: Date, now: Moment) -> Bool {
+  today = club_time.date_of(now)
+  today <= date and (today.plus_months(12) is not some(last) or date <= last)
+}

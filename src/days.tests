@@ -1,0 +1,149 @@
+import calls { ExportCall }
+import zone
+import server/scenarios
+import ../share/wording
+import ./club { Family, away, on, refusal, saturday, sunday, wait_until }
+import ./feed { link_for, values }
+import ./main { play }
+import ./overbooking { setting_drivers }
+import ./plans { MatchDay }
+import ./week { week_of }
+import ./households
+
+with scenarios
+
+// The number that's set for a day, if any.
+fn set_for(family: Family, date: Str) -> DriverCount? {
+  week_of(family, date).days.first_where(it => it.date == on(date))?.details.drivers
+}
+
+pub fn setting_day(family: Family, date: Str, drivers: DriverCount?) -> ExportCall<Details> {
+  was = Details { drivers: set_for(family, date) }
+  Server.days.change(on(date), Edit.of(was, Details { drivers }))
+}
+
+pub fn set_day(family: Family, date: Str, drivers: DriverCount?) {
+  _ = family.parent.send(setting_day(family, date, drivers))
+}
+
+// Each is written as "Sat 09:30 to Sat 12:30 needs 2 has 0".
+fn shortages_of(family: Family) -> List<Text> {
+  week_of(family).clashes
+    .map(it => "{when(it.from)} to {when(it.until)} needs {it.needed} has {it.available}")
+}
+
+fn when(at: zone.LocalTime) -> Text {
+  "{wording.weekday(at.date).first_bytes(3)} {wording.clock(at.time)}"
+}
+
+test "a clash goes by that day's drivers, which stay when the usual number changes" {
+  play(() => {
+    jansen = MatchDay().jansen
+    expect shortages_of(jansen) == ["Sat 10:30 to Sat 11:45 needs 2 has 1"]
+    set_day(jansen, saturday, 2)
+    expect shortages_of(jansen) == []
+    set_day(jansen, saturday, 0)
+    expect shortages_of(jansen) == ["Sat 09:30 to Sat 12:30 needs 2 has 0"]
+    _ = jansen.parent.send(setting_drivers(jansen, 3))
+    expect shortages_of(jansen) == ["Sat 09:30 to Sat 12:30 needs 2 has 0"]
+    set_day(jansen, saturday, none)
+    expect shortages_of(jansen) == [] and set_for(jansen, saturday) is none
+  })
+}
+
+test "a day can be set from today to a year ahead, by the Dutch calendar" {
+  play(() => {
+    family = Family("Jansen")
+    refused = "You can only set the drivers for a day from today to a year ahead."
+    drivers: DriverCount? = each(some(9), none)
+    for (date, reason) in [
+      ("2027-02-28", refused),
+      ("2027-03-01", ""),
+      ("2028-03-01", ""),
+      ("2028-03-02", refused),
+    ] {
+      expect refusal(family.parent, setting_day(family, date, drivers)) == reason
+    }
+
+    wait_until("2027-03-02", "00:00")
+    expect refusal(family.parent, setting_day(family, "2027-03-01", drivers)) == refused
+    expect refusal(family.parent, setting_day(family, "2028-03-02", drivers)) == ""
+  })
+}
+
+test "ten drivers are refused" {
+  play(() => {
+    family = Family("Jansen")
+    for (drivers, status) in [(10, 400), (-1, 400), (9, 200)] {
+      edited = `{"was": {}, "now": {"drivers": N}}`.replace("N", "{drivers}")
+      body = "\{\"date\": \"{saturday}\", \"details\": {edited}}"
+      expect family.parent.post("/_calls/days/change", body).status() == status
+    }
+
+    expect set_for(family, saturday) == 9
+  })
+}
+
+test "a parent can't undo the other's number without having seen it" {
+  play(() => {
+    family = Family("Jansen")
+    from_earlier_page = setting_day(family, saturday, 2)
+    set_day(family, saturday, 0)
+    expect family.parent.send(from_earlier_page) fails e and e.code == "changed_elsewhere"
+    expect set_for(family, saturday) == 0
+  })
+}
+
+// The trips are from 22:00 to 00:15 and from 22:15 to 00:20.
+fn late_night() -> MatchDay {
+  day = MatchDay()
+  laren = day.club.change(day.laren, away("Laren", saturday, "22:30-23:45"))
+  gooi = day.club.change(day.gooi, away("Gooi", saturday, "22:45-23:50"))
+  MatchDay { ..day, laren, gooi }
+}
+
+test "a shortage over midnight is one clash, with the numbers of its worst moment" {
+  play(() => {
+    jansen = late_night().jansen
+    set_day(jansen, sunday, 0)
+    expect shortages_of(jansen) == ["Sat 22:15 to Sun 00:20 needs 2 has 0"]
+    set_day(jansen, sunday, 2)
+    expect shortages_of(jansen) == ["Sat 22:15 to Sun 00:00 needs 2 has 1"]
+    set_day(jansen, saturday, 2)
+    set_day(jansen, sunday, 1)
+    expect shortages_of(jansen) == ["Sun 00:00 to Sun 00:15 needs 2 has 1"]
+  })
+}
+
+test "of two moments that miss as many drivers, a clash gives the earlier" {
+  play(() => {
+    day = late_night()
+    _ = day.club.change(day.laren, away("Laren", saturday, "22:30-23:30"))
+    set_day(day.jansen, sunday, 0)
+    expect shortages_of(day.jansen) == ["Sat 22:15 to Sun 00:20 needs 2 has 1"]
+  })
+}
+
+test "next week's count of clashes and the calendar link go by that day's drivers" {
+  play(() => {
+    day = MatchDay()
+    _ = day.club.post(day.club.boys, away("SCHC", "2027-03-13", "10:00-11:00"))
+    set_day(day.jansen, saturday, 2)
+    set_day(day.jansen, "2027-03-13", 0)
+    expect week_of(day.jansen).clashes_next_week == 1
+    expect values(link_for(day.jansen), "SUMMARY") == [
+      "Eva: MO12-1 against Laren",
+      "Daan: JO10-2 against Gooi",
+      "Short of a driver! Daan: JO10-2 against SCHC",
+    ]
+  })
+}
+
+// One of the store's invariants would refuse this, if it left the day behind.
+test "a household that has set a day can be deleted" {
+  play(() => {
+    family = Family("Jansen")
+    set_day(family, saturday, 0)
+    expect refusal(family.parent, Server.households.delete()) == ""
+  })
+}
