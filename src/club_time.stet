@@ -23,6 +23,39 @@ pub fn same_date_until(at: Moment) -> Moment {
   min(midnight, dutch_zone.next_change(at) else midnight)
 }
 
+// `from`, and each time between that and `until` at which the date may change.
+pub fn date_starts(from: Moment, until: Moment) -> List<Moment> {
+  claim result.has(from)
+  claim every start in result { start == from or from < start < until }
+  claim every at: Moment {
+    if from <= at < until {
+      any start in result { is_one_date(start, at) }
+    }
+  }
+
+  var starts: List<Moment> = [from], next = same_date_until(from)
+  while next < until {
+    invariant from < next and starts.has(from)
+    invariant every start in starts { start == from or from < start < until }
+    invariant every at: Moment {
+      if from <= at < next {
+        any start in starts { is_one_date(start, at) }
+      }
+    }
+
+    starts.push(next)
+    next = same_date_until(next)
+  }
+
+  starts
+}
+
+pub spec fn is_one_date(first: Moment, last: Moment) -> Bool {
+  first <= last and every at: Moment {
+    if first <= at <= last { date_of(at) == date_of(first) }
+  }
+}
+
 // The instant at which clocks show this time, to the minute. It's none in the hour that they skip
 // each March, and the earlier of the two in the hour that they repeat each October.
 pub fn moment(date: Date, shown: TimeOfDay) -> Moment? {

@@ -4,6 +4,7 @@ import time { Date }
 import server/backend { Tx, User }
 import ./access { Parent }
 import ./club_time
+import ./households
 import ./rides
 import ./rows { DriverCount }
 import ./state { State }
@@ -39,10 +40,15 @@ export mutation change(
   }
 
   typed = details.over(saved.details)
+  had = db.drivers_on(parent.household_id, date)
   if typed.drivers is some(drivers) {
     db.driver_days.put((parent.household_id, date), drivers)
   } else {
     db.driver_days.remove((parent.household_id, date))
+  }
+
+  if db.drivers_on(parent.household_id, date) < had {
+    households.check_offers_have_drivers(db, parent, tx.now, on: date)
   }
 
   typed

@@ -1,12 +1,15 @@
 import calls { ExportCall }
+import tasks
+import test_tabs
 import zone
 import server/scenarios
 import ../share/wording
 import ./club { Family, away, on, refusal, saturday, sunday, wait_until }
 import ./feed { link_for, values }
 import ./main { play }
-import ./overbooking { setting_drivers }
-import ./plans { MatchDay }
+import ./overbooking { is_unwarned, setting_drivers }
+import ./plans { MatchDay, seats_open_to }
+import ./rides { offering }
 import ./week { week_of }
 import ./households
 
@@ -145,5 +148,92 @@ test "a household that has set a day can be deleted" {
     family = Family("Jansen")
     set_day(family, saturday, 0)
     expect refusal(family.parent, Server.households.delete()) == ""
+  })
+}
+
+// ## With an offer
+
+const laren_needs_it = "That leaves too few drivers for MO12-1 against Laren on Saturday 6 March. Withdraw your offer first."
+
+test "a day keeps the driver that an offer needs, whatever the usual number is" with test_tabs {
+  play(() => {
+    day = MatchDay()
+    bakker = day.bakker
+    expect refusal(bakker.parent, setting_day(bakker, saturday, 0)) == laren_needs_it
+    expect set_for(bakker, saturday) is none
+    set_day(bakker, sunday, 0)
+    set_day(bakker, saturday, 1)
+    _ = bakker.parent.send(setting_drivers(bakker, 0))
+    expect is_unwarned(bakker) and is_unwarned(day.vries) and seats_open_to(day.jansen) == [2]
+
+    wait_until(saturday, "11:14")
+    expect refusal(bakker.parent, setting_day(bakker, saturday, none)) == laren_needs_it
+    wait_until(saturday, "11:15")
+    expect refusal(bakker.parent, setting_day(bakker, saturday, none)) == ""
+  })
+}
+
+test "a trip needs a driver on each day that it's on, and not on one that it only touches" {
+  play(() => {
+    day = late_night()
+    bakker = day.bakker
+    expect refusal(bakker.parent, setting_day(bakker, sunday, 0)) == laren_needs_it
+    earlier = day.club.change(day.laren, away("Laren", saturday, "22:30-23:30"))
+    expect refusal(bakker.parent, setting_day(bakker, sunday, 0)) == ""
+
+    _ = day.club.change(earlier, away("Laren", saturday, each("00:29-01:30", "00:00-23:59")))
+    expect refusal(bakker.parent, setting_day(bakker, "2027-03-05", 0)) == laren_needs_it
+  })
+}
+
+test "an offer that's moved into a day with no driver is overbooked until it has one"
+    with test_tabs {
+  play(() => {
+    day = MatchDay()
+    bakker = day.bakker
+    set_day(bakker, sunday, 0)
+    _ = day.club.change(day.laren, away("Laren", saturday, "22:30-23:45"))
+    expect not is_unwarned(bakker) and not is_unwarned(day.vries)
+    expect seats_open_to(day.jansen) == []
+
+    // Meanwhile its other day can't be given fewer drivers either, but any other can.
+    set_day(bakker, saturday, 2)
+    expect refusal(bakker.parent, setting_day(bakker, saturday, 1)) == laren_needs_it
+    set_day(bakker, "2027-03-05", 0)
+
+    set_day(bakker, sunday, none)
+    expect is_unwarned(bakker) and is_unwarned(day.vries) and seats_open_to(day.jansen) == [2]
+  })
+}
+
+test "seats can be offered exactly if each day of the trip has a driver" {
+  play(() => {
+    day = late_night()
+    jansen = day.jansen
+    _ = jansen.parent.send(setting_drivers(jansen, 0))
+    expect refusal(jansen.parent, offering(day.gooi, 2)) == "Your household has no drivers."
+    set_day(jansen, saturday, 1)
+    expect not week_of(jansen).matches[1].may_offer
+    expect refusal(jansen.parent, offering(day.gooi, 2))
+      == "Your household has no drivers on Sunday 7 March."
+    set_day(jansen, sunday, 1)
+    expect week_of(jansen).matches[1].may_offer
+    expect refusal(jansen.parent, offering(day.gooi, 2)) == ""
+  })
+}
+
+test "when a day's driver is both promised and dropped at once, only one of those works" {
+  play(() => {
+    day = MatchDay()
+    jansen = day.jansen
+    sent = [
+      jansen.parent.new_call(offering(day.gooi, 2)),
+      jansen.parent.new_call(setting_day(jansen, saturday, 0)),
+    ]
+    simulate(only: [], () => {
+      statuses = tasks.map_index(2, i => sent[i].send().status())
+      expect statuses.sorted() == [200, 400]
+      expect (set_for(jansen, saturday) is none) == (statuses[0] == 200)
+    })
   })
 }

@@ -1,5 +1,6 @@
 // A household: its parents, how many of them drive, and its children.
 import calls { Edit }
+import time { Date }
 import server/backend { Tx, User }
 import server/private_rows { Private }
 import ./access { Parent }
@@ -64,8 +65,8 @@ export mutation change(user: User, edit db: State, edit tx: Tx, details: Edit<De
   typed
 }
 
-fn check_offers_have_drivers(db: State, parent: Parent, now: Moment) {
-  at_risk = overbooking.matches_at_risk(db, parent.household_id, now)
+pub fn check_offers_have_drivers(db: State, parent: Parent, now: Moment, on: Date? = none) {
+  at_risk = overbooking.matches_at_risk(db, parent.household_id, now, on: on)
   if at_risk.is_empty() { return }
   which = if at_risk.size == 1 { "your offer" } else { "the offers that you can't keep" }
   fail calls.invalid(

@@ -1,8 +1,10 @@
 // Whether a household has promised more drivers than it has. Unlike a clash, this only counts the
 // trips that it has offered seats on.
+import time { Date }
 import ./access { Parent }
+import ./club_time
 import ./promises { is_at_risk, lacks_driver, needed_among, needed_at }
-import ./rows { DriverCount, Match }
+import ./rows { Match }
 import ./shortages
 import ./state { State }
 
@@ -10,33 +12,47 @@ import ./state { State }
 pub fn is_overbooked(db: State, match_id: Str, household_id: Str) -> Bool {
   claim result == lacks_driver(db, match_id, household_id)
 
-  (offers, drivers) = (offers_of(db, household_id), db.drivers_of(household_id))
-  not short_moments(offers, match_id, db.saved_match(match_id), drivers).is_empty()
+  offers = offers_of(db, household_id)
+  not short_moments(db, household_id, offers, match_id, db.saved_match(match_id)).is_empty()
 }
 
 // The matches of the household's other offers that compete with this one for too few drivers.
 pub fn rivals(db: State, parent: Parent, match_id: Str) -> List<Match> {
-  (offers, drivers) = (offers_of(db, parent.household_id), parent.household(db).drivers)
-  short = short_moments(offers, match_id, db.saved_match(match_id), drivers)
+  offers = offers_of(db, parent.household_id)
+  short = short_moments(db, parent.household_id, offers, match_id, db.saved_match(match_id))
   offers
     .filter(((id, other)) => id != match_id and short.any(at => other.trip_includes(at)))
     .map(((_, other)) => other)
 }
 
-// The matches of a household's overbooked offers, apart from those that are over.
-pub fn matches_at_risk(db: State, household_id: Str, now: Moment) -> List<Match> {
-  claim result.is_empty() == every id: Text { not is_at_risk(db, id, household_id, now) }
+// The matches of a household's overbooked offers, apart from those that are over. With `on`, it's
+// only those whose trip is partly or wholly on that date.
+pub fn matches_at_risk(db: State, household_id: Str, now: Moment, on: Date? = none) -> List<Match> {
+  claim result.is_empty() == every id: Text {
+    not is_at_risk(db, id, household_id, now)
+      or (on is some(date) and not promises.has_trip_on(db, id, date))
+  }
 
-  (offers, drivers) = (offers_of(db, household_id), db.drivers_of(household_id))
+  offers = offers_of(db, household_id)
   offers
     .filter(((id, game)) => {
-      game.phase(now) is not :over and not short_moments(offers, id, game, drivers).is_empty()
+      game.phase(now) is not :over
+        and (on is not some(date) or trip_dates(game).has(date))
+        and not short_moments(db, household_id, offers, id, game).is_empty()
     })
     .map(((_, game)) => game)
 }
 
+// The dates that a match's trip is partly or wholly on, in order. One may come twice.
+pub fn trip_dates(game: Match) -> List<Date> {
+  claim every date: Date { result.has(date) == promises.is_trip_on(game, date) }
+
+  club_time.date_starts(game.leaves_at(), game.is_back_at()).map(club_time.date_of)
+}
+
 // The matches that a household has offered seats to, by id.
 fn offers_of(db: State, household_id: Str) -> List<(Text, Match)> {
+  require db.households.has(household_id)
   claim promises.are_the_offers(result, db, household_id)
   claim every id: Text {
     every at: Moment {
@@ -56,32 +72,38 @@ fn offers_of(db: State, household_id: Str) -> List<(Text, Match)> {
   offers
 }
 
-// The times in this match's trip at which a car leaves, and there are too few drivers.
+// The times in this match's trip at which a car leaves or a day begins, and there are too few
+// drivers.
 fn short_moments(
+  db: State,
+  household_id: Str,
   offers: [(Text, Match)],
   match_id: Str,
   game: Match,
-  drivers: DriverCount,
 ) -> List<Moment> {
   claim result.is_empty() == every at: Moment {
-    if shortages.is_under_way(game, at) { needed_among(offers, match_id, at) <= drivers }
+    if shortages.is_under_way(game, at) {
+      needed_among(offers, match_id, at) <= shortages.drivers_at(db, household_id, at)
+    }
   }
 
-  departures = ([game.leaves_at()] + offers.map(((_, other)) => other.leaves_at())).filter(
+  date_starts = club_time.date_starts(game.leaves_at(), game.is_back_at())
+  changes = (date_starts + offers.map(((_, other)) => other.leaves_at())).filter(
     at => game.trip_includes(at)
   )
 
-  // No moment needs more drivers than the last departure before it.
+  // A moment has the drivers of the last of those before it, and needs no more.
   prove every at: Moment {
     if shortages.is_under_way(game, at) {
-      any left in departures {
-        needed_among(offers, match_id, at) <= needed_among(offers, match_id, left)
+      any change in changes {
+        needed_among(offers, match_id, at) <= needed_among(offers, match_id, change)
+          and club_time.date_of(at) == club_time.date_of(change)
       }
     }
   } by {
-    prove departures.has(game.leaves_at())
-    last = departures.filter(left => left <= at).max() else at
-    prove departures.has(last) and game.leaves_at() <= last <= at
+    prove changes.has(game.leaves_at())
+    last = changes.filter(change => change <= at).max() else at
+    prove changes.has(last) and game.leaves_at() <= last <= at
     prove every (_, other) in offers {
       if shortages.is_under_way(other, at) { shortages.is_under_way(other, last) }
     }
@@ -89,7 +111,9 @@ fn short_moments(
     prove needed_among(offers, match_id, at) <= needed_among(offers, match_id, last)
   }
 
-  departures.filter(at => drivers_needed(offers, match_id, at) > drivers)
+  changes.filter(at => {
+    drivers_needed(offers, match_id, at) > db.drivers_on(household_id, club_time.date_of(at))
+  })
 }
 
 fn drivers_needed(offers: [(Text, Match)], match_id: Str, at: Moment) -> Int {

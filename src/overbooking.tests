@@ -48,7 +48,7 @@ fn details_of(family: Family) -> Details {
   (family.parent.send(Server.households.mine()) else panic("they have one")).details
 }
 
-pub fn setting_drivers(family: Family, drivers: DriverCount) -> ExportCall<Details> {
+pub fn setting_drivers(family: Family, drivers: rows.DriverCount) -> ExportCall<Details> {
   was = details_of(family)
   Server.households.change(Edit.of(was, Details { ..was, drivers }))
 }
@@ -247,7 +247,7 @@ fn warnings_for(family: Family) -> (List<Text>, List<Text>) {
   found
 }
 
-fn is_unwarned(family: Family) -> Bool {
+pub fn is_unwarned(family: Family) -> Bool {
   (at_top, beside_rides) = warnings_for(family)
   at_top.is_empty() and beside_rides.is_empty()
 }

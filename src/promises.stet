@@ -1,15 +1,18 @@
 // What the rule about overbooked offers says of the saved rows. Only claims use this, and it shares
 // no helper with the code that they check.
+import time { Date }
+import ./club_time
 import ./rows { Match }
-import ./shortages { is_under_way }
+import ./shortages { drivers_at, is_under_way }
 import ./state { State }
 
-// At some moment of this match's trip, it and the household's other offers outnumber its drivers.
+// At some moment of this match's trip, it and the household's other offers outnumber that day's drivers.
 pub spec fn lacks_driver(db: State, match_id: Str, household_id: Str) -> Bool {
   db.matches.row(match_id) is some(game)
-    and db.households.row(household_id) is some(household)
+    and db.households.row(household_id) is not none
     and any at: Moment {
-      is_under_way(game, at) and needed_at(db, match_id, household_id, at) > household.drivers
+      is_under_way(game, at)
+        and needed_at(db, match_id, household_id, at) > drivers_at(db, household_id, at)
     }
 }
 
@@ -19,6 +22,14 @@ pub spec fn is_at_risk(db: State, match_id: Str, household_id: Str, now: Moment)
     and db.matches.row(match_id) is some(game)
     and now < game.ends
     and lacks_driver(db, match_id, household_id)
+}
+
+pub spec fn is_trip_on(game: Match, date: Date) -> Bool {
+  any at: Moment { is_under_way(game, at) and club_time.date_of(at) == date }
+}
+
+pub spec fn has_trip_on(db: State, match_id: Str, date: Date) -> Bool {
+  db.matches.row(match_id) is some(game) and is_trip_on(game, date)
 }
 
 // Whether a change leaves a household with an offer at risk that wasn't before.
@@ -104,6 +115,7 @@ pub proof fn counts_every_offer(
 pub proof fn ignores_own_car(before: State, after: State, match_id: Str, household_id: Str) {
   require identical(after.matches, before.matches)
     and identical(after.households, before.households)
+    and identical(after.driver_days, before.driver_days)
   require after.cars.differs_only_at(before.cars, (match_id, household_id))
   claim lacks_driver(after, match_id, household_id) == lacks_driver(before, match_id, household_id)
 
@@ -134,7 +146,7 @@ pub proof fn ways_to_add_risk(before: State, after: State, now: Moment) {
   claim if identical(after.matches, before.matches) and adds_risk(before, after, now) {
     any key: (Text, Text) {
       is_new_and_overbooked(before, after, key.0, key.1)
-        or (has_fewer_drivers(before, after, key.1) and is_at_risk(after, key.0, key.1, now))
+        or (has_fewer_drivers(before, after, key.0, key.1) and is_at_risk(after, key.0, key.1, now))
     }
   }
 
@@ -185,10 +197,14 @@ spec fn is_new_and_overbooked(
     and lacks_driver(after, match_id, household_id)
 }
 
-spec fn has_fewer_drivers(before: State, after: State, household_id: Str) -> Bool {
-  before.households.row(household_id) is some(was)
-    and after.households.row(household_id) is some(household)
-    and household.drivers < was.drivers
+// At some moment of this match's trip, the household has fewer drivers than it had.
+spec fn has_fewer_drivers(before: State, after: State, match_id: Str, household_id: Str) -> Bool {
+  before.households.row(household_id) is not none
+    and after.matches.row(match_id) is some(game)
+    and any at: Moment {
+      is_under_way(game, at)
+        and drivers_at(after, household_id, at) < drivers_at(before, household_id, at)
+    }
 }
 
 // The drivers that the household now has were enough at this moment of the trip, and no longer are.
@@ -200,7 +216,7 @@ spec fn becomes_short(
   at: Moment,
 ) -> Bool {
   is_driving(after, match_id, household_id, at)
-    and after.households.row(household_id) is some(household)
-    and needed_at(before, match_id, household_id, at) <= household.drivers
-    and needed_at(after, match_id, household_id, at) > household.drivers
+    and after.households.row(household_id) is not none
+    and needed_at(before, match_id, household_id, at) <= drivers_at(after, household_id, at)
+    and needed_at(after, match_id, household_id, at) > drivers_at(after, household_id, at)
 }

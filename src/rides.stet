@@ -1,6 +1,7 @@
 // Offering spare seats to a match, and taking one for a child.
 import calls { Edit, Seen }
 import server/backend { Tx, User }
+import ../share/wording
 import ./access { Parent }
 import ./car { Car, Passenger, PickupNote, SeatCount }
 import ./carpool
@@ -12,6 +13,7 @@ import ./promises
 import ./requests
 import ./roles { Role }
 import ./rows { Child, Match }
+import ./shortages
 import ./state { State }
 
 // What a driver fills in.
@@ -201,12 +203,23 @@ fn check_can_offer(db: State, parent: Parent, match_id: Str, game: Match) {
 
   if overbooking.is_overbooked(db, match_id, parent.household_id) {
     rivals = overbooking.rivals(db, parent, match_id)
-    if rivals.is_empty() { fail calls.invalid("Your household has no drivers.") }
+    if rivals.is_empty() { fail calls.invalid(lack_of_drivers(db, parent, game)) }
     others = notices.titles(db, rivals)
     fail calls.invalid(
       "You don't have enough drivers, since you've also offered seats to {others}."
     )
   }
+}
+
+// It names the day if a set one has a part in this.
+fn lack_of_drivers(db: State, parent: Parent, game: Match) -> Text {
+  (id, dates) = (parent.household_id, overbooking.trip_dates(game))
+  if dates.any(date => db.driver_days.has((id, date)))
+      and dates.first_where(date => db.drivers_on(id, date) == 0) is some(without) {
+    return "Your household has no drivers on {wording.long_date(without)}."
+  }
+
+  "Your household has no drivers."
 }
 
 pub fn check_is_on(game: Match) {
@@ -256,7 +269,7 @@ spec fn may_offer(db: State, user: User, now: Moment, seen: Fixture) -> Bool {
   household_of(db, user) is some(household_id)
     and open_as_seen(db, now, seen) is some(game)
     and (any child_id: Text { outings.plays_in(db, household_id, child_id, game) })
-    and db.households.row(household_id)?.drivers != 0
+    and shortages.drivers_at(db, household_id, game.starts - 1m * game.travel_minutes) != 0
     and not promises.lacks_driver(db, seen.id, household_id)
     and db.cars.row((seen.id, household_id)) is none
     and not rides_with_others(db, household_id, seen.id)

@@ -3,6 +3,7 @@
 import server/private_rows { Private }
 import server/saved_state { Tx }
 import ./car { Passenger }
+import ./club_time
 import ./notices
 import ./overbooking
 import ./roles { Role }
@@ -153,8 +154,8 @@ pub fn new_seats_are_from_team_drivers(before: State, after: State) -> Bool {
     now_offered = new_car else return true
     if old_car is some(was) and now_offered.seats <= was.seats { return true }
 
-    after.households.get(driver_id)?.drivers != 0
-      and after.matches.get(match_id) is some(game)
+    after.matches.get(match_id) is some(game)
+      and after.drivers_on(driver_id, club_time.date_of(game.leaves_at())) != 0
       and after.children_of(driver_id).any(((_, child)) => child.team_ids.has(game.team_id))
   })
 }
@@ -173,9 +174,19 @@ pub fn overbooked_cars_take_no_more(before: State, after: State) -> Bool {
 }
 
 pub fn promised_drivers_stay(before: State, after: State, tx: Tx) -> Bool {
-  after.households.all_changes(before.households, (id, old_household, new_household) => {
-    (some(was), some(household)) = (old_household, new_household) else return true
-    household.drivers >= was.drivers or overbooking.matches_at_risk(after, id, tx.now).is_empty()
+  usual_stay = after.households.all_changes(
+    before.households,
+    (id, old_household, new_household) => {
+      (some(was), some(household)) = (old_household, new_household) else return true
+      household.drivers >= was.drivers or overbooking.matches_at_risk(after, id, tx.now).is_empty()
+    },
+  )
+
+  usual_stay and after.driver_days.all_changes(before.driver_days, (key, _, _) => {
+    (id, date) = key
+    if not before.households.has(id) or not after.households.has(id) { return true }
+    after.drivers_on(id, date) >= before.drivers_on(id, date)
+      or overbooking.matches_at_risk(after, id, tx.now, on: date).is_empty()
   })
 }
 

@@ -242,6 +242,17 @@ test "a household keeps the drivers that its offers need" {
   }
 }
 
+test "a household keeps the drivers that its offers need on each day" {
+  rule = "a household keeps the drivers that its offers need"
+  expect broken_by("ann", db => db.driver_days.put(("ann's", time.date(now + 24h)), 0)) == ""
+  expect broken_by("ann", db => db.driver_days.put(("ann's", today), 0)) == rule
+
+  var before = sample_state()
+  before.driver_days.put(("ann's", today), 1)
+  before.households.put("ann's", Household { ..household_of("ann's"), drivers: 0 })
+  expect broken_from(before, "ann", :member, db => db.driver_days.remove(("ann's", today))) == rule
+}
+
 test "only a child's parents take or give back their seat" {
   rule = "only a child's parents take or give back their seat"
   expect broken_by("cy", db => db.cars.put(anns_car, car_with(["bo", "cy"]))) == ""

@@ -10,6 +10,7 @@ import ./club_time
 import ./days { ShownDay }
 import ./matches { Fixture }
 import ./outings
+import ./overbooking
 import ./period { Period }
 import ./promises
 import ./requests { Request }
@@ -186,7 +187,9 @@ fn shown_match(db: State, parent: Parent, now: Moment, outing: Outing) -> WeekMa
   Outing { match_id, game, players, offers_seats } = outing
   is_open = game.phase(now) is :upcoming and not game.is_canceled
   could_use_seat = is_open and players.any(player => player.needs_seat())
-  could_drive = parent.household(db).drivers > 0 and players.all(player => not player.has_ride)
+  has_driver =
+    overbooking.trip_dates(game).all(date => db.drivers_on(parent.household_id, date) > 0)
+  could_drive = has_driver and players.all(player => not player.has_ride)
   asking = if is_open { requests.open_for(db, match_id, game) } else { [] }
   WeekMatch {
     fixture: matches.fixture_of(db, match_id, game),
