@@ -53,7 +53,7 @@ footer > .start { margin-inline-end: auto }
 .card.clash, .card.day { display: block; overflow: hidden; padding: 0 }
 :is(.clash, .day) :is(h2, h3, p, .match, .timeline) { margin-block: 0 }
 .clash > header, .day > header { display: flex; flex-wrap: nowrap; justify-content: start; gap: 0.75rem; margin: 0; padding: 0.875rem 1.25rem }
-.day > header { background: var(--muted) }
+.day > header { flex-wrap: wrap; align-items: center; background: var(--muted) }
 .card.clash { border-color: color-mix(in srgb, var(--destructive) 45%, transparent) }
 .clash > header { color: var(--destructive); background: var(--destructive-soft) }
 .clash > header > svg { flex: none; width: 1.5rem; height: 1.5rem }
@@ -84,9 +84,12 @@ footer > .start { margin-inline-end: auto }
   border-radius: var(--radius);
 }
 
-.week-strip p { margin: 0; color: var(--muted-foreground); font-size: 0.8125rem }
+.week-strip > li > p { margin: 0; color: var(--muted-foreground); font-size: 0.8125rem }
 .week-strip b { color: var(--foreground) }
 .week-strip .badge { display: block; overflow: hidden; text-overflow: ellipsis; white-space: nowrap }
+.week-strip .drivers { justify-content: start; gap: 0.25rem; min-width: 0; padding-inline: 0.5rem; color: var(--muted-foreground) }
+.week-strip .drivers.set { color: var(--primary-text); border-color: var(--ring); font-weight: 700 }
+.strip-hint { margin-top: -0.375rem; font-size: 0.8125rem }
 .week-strip > [aria-current] { border-color: var(--ring); background: var(--selected) }
 .week-strip > .short { border-color: var(--destructive); box-shadow: inset 0 0 0 1px var(--destructive) }
 
@@ -141,6 +144,8 @@ footer > .start { margin-inline-end: auto }
   .about h3 { order: 1; flex-basis: 100% }
   .week-strip { text-align: center }
   .week-strip b { display: block }
+  .week-strip .drivers { justify-content: center; padding-inline: 0 }
+  .week-strip dialog { text-align: start }
   .week-strip .badge { padding-inline: 0; font-size: 0.6875rem }
 }
 

@@ -1,6 +1,6 @@
 import calls { ExportCall }
 import tasks
-import test_tabs
+import test_tabs { css }
 import zone
 import server/scenarios
 import ../share/wording
@@ -235,5 +235,51 @@ test "when a day's driver is both promised and dropped at once, only one of thos
       expect statuses.sorted() == [200, 400]
       expect (set_for(jansen, saturday) is none) == (statuses[0] == 200)
     })
+  })
+}
+
+// ## Through the page
+
+test "a parent sets a day from their week, and puts it back to usual" with test_tabs {
+  play(() => {
+    tab = MatchDay().jansen.parent.open_tab("/")
+    tab.click("1 driver on Saturday 6 March")
+    tab.type("Drivers", "0")
+    tab.click("Save")
+    expect tab.texts(css(".clash h2")) == ["Saturday 6 March, 09:30–12:30"]
+    expect tab.is_visible("You need 2 drivers and have 0.")
+    expect tab.texts(css(".verdict > *")) == ["1 clash", "2 matches", "1 driver usually"]
+    expect tab.texts(css(".day > header > *")) == ["Saturday 6 March", "0 drivers on this day"]
+
+    tab.click("0 drivers on Saturday 6 March")
+    tab.type("Drivers", "As usual (1)")
+    tab.click("Save")
+    expect tab.is_visible("You need 2 drivers and have 1.") and tab.count(css(".set")) == 0
+    expect tab.texts(css(".day > header > *")) == ["Saturday 6 March"]
+  })
+}
+
+test "a week with no match shows a set day, even once that has passed" with test_tabs {
+  play(() => {
+    tab = Family("Jansen", drivers: 2).parent.open_tab("/")
+    tab.click("2 drivers on Tuesday 2 March")
+    tab.type("Drivers", "1")
+    tab.click("Save")
+    wait_until("2027-03-03", "08:00")
+    tab.reload()
+    expect tab.texts(css(".day > header > *")) == ["Tuesday 2 March", "1 driver on this day"]
+    expect tab.texts(css(".drivers"))[..3] == ["2 drivers", "1 driver", "2 drivers"]
+    expect tab.is_disabled("1 driver on Tuesday 2 March")
+    expect not tab.is_disabled("2 drivers on Wednesday 3 March")
+  })
+}
+
+test "the dialog says which match needs the driver" with test_tabs {
+  play(() => {
+    tab = MatchDay().bakker.parent.open_tab("/")
+    tab.click("1 driver on Saturday 6 March")
+    tab.type("Drivers", "0")
+    tab.click("Save")
+    expect tab.is_visible(laren_needs_it)
   })
 }

@@ -6,7 +6,8 @@ import ./rows { Match }
 import ./shortages { drivers_at, is_under_way }
 import ./state { State }
 
-// At some moment of this match's trip, it and the household's other offers outnumber that day's drivers.
+// At some moment of this match's trip, it and the household's other offers outnumber that day's
+// drivers.
 pub spec fn lacks_driver(db: State, match_id: Str, household_id: Str) -> Bool {
   db.matches.row(match_id) is some(game)
     and db.households.row(household_id) is not none

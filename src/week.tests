@@ -135,7 +135,8 @@ test "the week shows its clash first, draws it, and then lists each day" with te
     expect tab.texts(css(".clash h3")) == ["MO12-1 against Laren", "JO10-2 against Kampong"]
     expect tab.texts(css(".day .travel"))
       == ["Leave 09:00, back 11:00 (30 min each way)", "Leave 10:30, back 13:00 (60 min each way)"]
-    expect tab.texts(css(".week-strip .short > *")) == ["Sat 6", "09:30 Noor", "11:30 Sem"]
+    expect tab.texts(css(".week-strip .short > *"))
+      == ["Sat 6", "1 driver", "09:30 Noor", "11:30 Sem"]
     expect tab.count(css(".week-strip .badge")) == 2 and tab.count(css(".called-off")) == 1
 
     // The drawing spans four hours, so each is a quarter of it.

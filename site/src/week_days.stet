@@ -1,19 +1,25 @@
-// The week day by day: a strip of all seven, and then each day that has a match.
+// The week day by day: a strip of all seven, and then each day that has a match or is set.
 import time { Date }
 import ../../share/wording
+import ../../src/days { ShownDay }
 import ../../src/week { Week, WeekMatch }
+import ./day_drivers { DriversButton }
 import ./match_row { MatchRow }
 import ./timeline { Timeline }
 import ./transport_panel { TransportPanel }
 
 pub view Days(shown: Week) {
-  live dates = shown.monday.through(shown.monday.plus_days(6) else shown.monday)
-
   <ol class="week-strip" aria-label="The week at a glance">
-    for date in @dates key date { <StripDay shown={shown} date={date}/> }
+    for day in shown.days { <StripDay shown={shown} day={day}/> }
   </ol>
-  for date in @dates if not matches_on(shown, date).is_empty() key date {
-    <Day shown={shown} date={date}/>
+  if shown.days.any(day => day.may_set) {
+    <p class="muted strip-hint">
+      "Is a driver away, or do you have an extra one? Press that day's car."
+    </p>
+  }
+  for day in shown.days
+      if day.details.drivers is not none or not matches_on(shown, day.date).is_empty() {
+    <Day shown={shown} day={day}/>
   }
 }
 
@@ -25,14 +31,15 @@ fn is_clashing(shown: Week, game: WeekMatch) -> Bool {
   shown.clashes.any(clash => clash.trips.any(trip => trip.fixture.id == game.fixture.id))
 }
 
-view StripDay(shown: Week, date: Date) {
-  live games = matches_on(shown, date).filter(game => not game.fixture.is_canceled)
+view StripDay(shown: Week, day: ShownDay) {
+  live games = matches_on(shown, day.date).filter(game => not game.fixture.is_canceled)
 
   <li
     class.short={@games.any(game => is_clashing(shown, game))}
-    aria-current={if date == shown.today { "date" }}
+    aria-current={if day.date == shown.today { "date" }}
   >
-    <p>"{wording.weekday(date).first_bytes(3)} " <b>{date.day}</b></p>
+    <p>"{wording.weekday(day.date).first_bytes(3)} " <b>{day.date.day}</b></p>
+    <DriversButton day={day} usual={shown.drivers}/>
     for game in @games key game.fixture.id {
       <span class="badge hue-{match_row.hue(game)}">
         {wording.clock(game.fixture.details.starts)}
@@ -42,16 +49,21 @@ view StripDay(shown: Week, date: Date) {
   </li>
 }
 
-view Day(shown: Week, date: Date) {
-  live games = matches_on(shown, date)
+view Day(shown: Week, day: ShownDay) {
+  live games = matches_on(shown, day.date)
   live played = @games.filter(game => not game.fixture.is_canceled)
 
   <article class="card day">
-    <header><h2>{wording.long_date(date)}</h2></header>
+    <header>
+      <h2>{wording.long_date(day.date)}</h2>
+      if day.details.drivers is some(drivers) {
+        <span class="badge primary">"{drivers.with_noun("driver", "drivers")} on this day"</span>
+      }
+    </header>
 
     // A day with a clash has been drawn already, at the top.
     if @played.size > 1 and not @played.any(game => is_clashing(shown, game)) {
-      <Timeline games={@played} day={date}/>
+      <Timeline games={@played} day={day.date}/>
     }
     for game in @games key game.fixture.id {
       <MatchRow game={game}>

@@ -20,11 +20,10 @@ view WeekScreen(day: Date? = none) at "/" in Shell {
     for game in shown.matches key game.fixture.id { <RideWarnings game={game}/> }
     for i, clash in shown.clashes key i { <ClashCard clash={clash}/> }
     <NoticeList listed={@news}/>
-    if not shown.matches.is_empty() {
-      <Days shown={shown}/>
-    } else if shown.has_players {
+    <Days shown={shown}/>
+    if shown.matches.is_empty() and shown.has_players {
       <p class="empty">"Your children have no matches this week."</p>
-    } else {
+    } else if shown.matches.is_empty() {
       <div class="empty">
         <p>"Your week fills up once you've said which teams your children play in."</p>
         <a class="button primary" href="/household">"Add your children"</a>
@@ -80,7 +79,10 @@ view Verdict(shown: Week) {
     <span class="badge">
       {shown.matches.count(it => not it.fixture.is_canceled).with_noun("match", "matches")}
     </span>
-    <span class="badge">{shown.drivers.with_noun("driver", "drivers")}</span>
+    <span class="badge">
+      {shown.drivers.with_noun("driver", "drivers")}
+      if shown.days.any(day => day.details.drivers is not none) { " usually" }
+    </span>
     if shown.clashes_next_week > 0 and shown.monday.plus_days(7) is some(later) {
       <a class="badge warning" href="/?day={later}">
         "{shown.clashes_next_week.with_noun("clash", "clashes")} the week after"
