@@ -1,15 +1,19 @@
 // Three families and a coach do things in any order. After each step, every family's weeks, and its
-// notices about seats, are compared with a plain model, which knows nothing of the server's code.
+// notices about seats and plans, are compared with a plain model, which knows nothing of the
+// server's code.
 import calls { Edit, ExportCall, Seen }
 import time
 import zone { LocalTime }
 import server/scenarios
+import ../share/plan { Plan }
 import ./children
 import ./club { Club, Family, away }
+import ./days
 import ./households
 import ./main { play }
 import ./matches { Fixture }
 import ./notices { told }
+import ./plans { clearing, marking }
 import ./requests
 import ./rides { Offer, offering, taking }
 import ./transport { OwnCar }
@@ -71,45 +75,58 @@ type Step =
   | stop_asking(family: Three, team: Three)
   | switch_team(family: Three, team: Three, child: Two)  // The child leaves the team, or joins it.
   | set_drivers(family: Three, drivers: Three)
+  | mark(family: Three, team: Three, child: Two, plan: Plan?)
+  | set_day(family: Three, after_saturday: Three, drivers: Three?)
   | move(team: Three, slot: Four, travel: Four)
-  | switch_match(team: Three)  // The match is canceled, or put back on.
+  | switch_ground(team: Three)  // The match gets a new place.
+  | switch_match(team: Three)   // The match is canceled, or put back on.
 
 type Steps = List<Step> where it.size <= 40
 
-data Place { plays: Bool, driver: Int? = none, has_lost_ride: Bool = false }
+data Place {
+  plays: Bool,
+  driver: Int? = none,
+  has_lost_ride: Bool = false,
+  plan: Plan? = none,
+  ended_plan: Plan? = none,
+}
 
 // What one family does about one team's match. `seats` is 0 if it offers none. `heard` has the
 // seats that each family had in its car, just after that family last got in or out.
-data Plan {
+data Part {
   places: List<Place>,
   seats: Int = 0,
   is_asking: Bool = false,
   heard: Map<Int, Int> = Map(),
 }
 
-fn Plan.on_foot(self) -> Int { @places.count(it => it.plays and it.driver is none) }
+fn Part.has_player(self) -> Bool { @places.any(it => it.plays) }
 
-fn Plan.seats_needed(self) -> Int {
+fn Part.on_foot(self) -> Int {
+  @places.count(it => it.plays and it.driver is none and it.plan is none)
+}
+
+fn Part.seats_needed(self) -> Int {
   if @seats > 0 { 0 } else { @on_foot() }
 }
 
-// `plans` are by family.
-data Game { slot: Int, travel: Int = 0, is_on: Bool = true, plans: List<Plan> }
+// `parts` are by family.
+data Game { slot: Int, travel: Int = 0, is_on: Bool = true, parts: List<Part> }
 
 fn Game.seats_left(self, driver: Int) -> Int {
-  @plans[driver].seats - @plans.sum(plan => plan.places.count(it => it.driver == driver))
+  @parts[driver].seats - @parts.sum(part => part.places.count(it => it.driver == driver))
 }
 
 fn Game.tell_driver(edit self, driver: Int, family: Int) {
-  seats = @plans[family].places.count(it => it.driver == driver)
-  @plans[driver].heard[family] = seats
+  seats = @parts[family].places.count(it => it.driver == driver)
+  @parts[driver].heard[family] = seats
 }
 
 fn Game.end_offer(edit self, driver: Int) {
-  @plans[driver].seats = 0
-  for edit plan in @plans {
-    for edit place in plan.places {
-      if place.driver == driver { place = Place { plays: true, has_lost_ride: true } }
+  @parts[driver].seats = 0
+  for edit part in @parts {
+    for edit place in part.places {
+      if place.driver == driver { place = Place { ..place, driver: none, has_lost_ride: true } }
     }
   }
 }
@@ -117,16 +134,38 @@ fn Game.end_offer(edit self, driver: Int) {
 fn Game.end_rides(edit self) {
   for family in 0..3 {
     @end_offer(family)
-    @plans[family].is_asking = false
+    @parts[family].is_asking = false
   }
 }
 
-data Model { occasion: Occasion, games: List<Game>, drivers: List<rows.DriverCount> = [1, 1, 2] }
+fn Game.end_plans(edit self, kinds: [Plan]) {
+  for edit part in @parts {
+    for edit place in part.places {
+      if place.plan is some(made) and kinds.has(made) {
+        place = Place { ..place, plan: none, ended_plan: made }
+      }
+    }
+  }
+}
+
+// `set_days` are by family and date.
+data Model {
+  occasion: Occasion,
+  games: List<Game>,
+  drivers: List<rows.DriverCount> = [1, 1, 2],
+  set_days: Map<(Int, Text), Int> = Map(),
+}
+
+fn Model.drivers_on(self, family: Int, date: Text) -> Int {
+  @set_days.get((family, date)) else @drivers[family]
+}
+
+fn Model.date_at(self, at: Moment) -> Text { "{@occasion.local(at).date}" }
 
 fn Model.new(occasion: Occasion) -> Model {
   games = List.filled_by(3, team => {
-    plan = Plan { places: [Place { plays: true }, Place { plays: team < 2 }] }
-    Game { slot: if occasion is :ordinary { 0 } else { team + 1 }, plans: List.filled(3, plan) }
+    part = Part { places: [Place { plays: true }, Place { plays: team < 2 }] }
+    Game { slot: if occasion is :ordinary { 0 } else { team + 1 }, parts: List.filled(3, part) }
   })
 
   Model { occasion, games }
@@ -136,56 +175,63 @@ fn Model.new(occasion: Occasion) -> Model {
 fn Model.apply(edit self, step: Step) -> Bool {
   match step {
     :offer(family, team, extra_seats) => {
-      plan = copy @games[team].plans[family]
-      if plan.seats > 0 or plan.on_foot() == 0 or plan.places.any(it => it.driver is not none) {
+      part = copy @games[team].parts[family]
+      if part.seats > 0 or not part.has_player() or part.places.any(it => it.driver is not none) {
         return false
       }
 
       if not @games[team].is_on or @is_overbooked(family, team) { return false }
-      @games[team].plans[family].seats = 1 + extra_seats
+      @games[team].parts[family].seats = 1 + extra_seats
 
       // For those who are asking, the news of this replaces any other notice about the family.
-      for edit other in @games[team].plans {
+      for edit other in @games[team].parts {
         if other.is_asking { _ = other.heard.swap_remove(family) }
       }
     }
     :change_seats(family, team, extra_seats) => {
-      was = @games[team].plans[family].seats
+      was = @games[team].parts[family].seats
       added = 1 + extra_seats - was
       if was == 0 or @games[team].seats_left(family) + added < 0 { return false }
-      if added > 0 and (@games[team].plans[family].on_foot() == 0 or @is_overbooked(family, team)) {
+      if added > 0
+          and (not @games[team].parts[family].has_player() or @is_overbooked(family, team)) {
         return false
       }
 
-      @games[team].plans[family].seats += added
+      @games[team].parts[family].seats += added
     }
     :withdraw(family, team) => {
-      if @games[team].plans[family].seats == 0 { return false }
+      if @games[team].parts[family].seats == 0 { return false }
       @games[team].end_offer(family)
     }
     :take_seat(family, team, child, driver) => {
-      plan = copy @games[team].plans[family]
-      if not plan.places[child].plays or plan.places[child].driver is not none { return false }
-      if plan.seats > 0 or @games[team].seats_left(driver) == 0 { return false }
+      part = copy @games[team].parts[family]
+      if not part.places[child].plays or part.places[child].driver is not none { return false }
+      if part.places[child].plan is not none { return false }
+      if part.seats > 0 or @games[team].seats_left(driver) == 0 { return false }
       if @is_overbooked(driver, team) { return false }
-      @games[team].plans[family].places[child] = Place { plays: true, driver }
+      @games[team].parts[family].places[child] = Place {
+        ..part.places[child],
+        driver,
+        has_lost_ride: false,
+      }
+
       @games[team].tell_driver(driver, family)
     }
     :give_back(family, team, child, driver) => {
-      edit place = @games[team].plans[family].places[child]
+      edit place = @games[team].parts[family].places[child]
       if place.driver != driver { return false }
       place.driver = none
       @games[team].tell_driver(driver, family)
     }
     :ask(family, team) => {
-      if not @games[team].is_on or @games[team].plans[family].seats_needed() == 0 { return false }
-      @games[team].plans[family].is_asking = true
+      if not @games[team].is_on or @games[team].parts[family].seats_needed() == 0 { return false }
+      @games[team].parts[family].is_asking = true
     }
-    :stop_asking(family, team) => @games[team].plans[family].is_asking = false
+    :stop_asking(family, team) => @games[team].parts[family].is_asking = false
     :switch_team(family, team, child) => {
-      edit place = @games[team].plans[family].places[child]
+      edit place = @games[team].parts[family].places[child]
       rode_with = copy place.driver
-      place = Place { plays: not place.plays, has_lost_ride: place.has_lost_ride }
+      place = Place { ..place, plays: not place.plays, driver: none, plan: none }
       if rode_with is some(driver) { @games[team].tell_driver(driver, family) }
     }
     :set_drivers(family, drivers) => {
@@ -196,11 +242,44 @@ fn Model.apply(edit self, step: Step) -> Bool {
         return false
       }
     }
+    :mark(family, team, child, plan) => {
+      if not @games[team].is_on { return false }
+      edit place = @games[team].parts[family].places[child]
+      if not place.plays { return false }
+      place.plan = plan
+      if plan is not none {
+        place.ended_plan = none
+        if place.driver.take() is some(driver) { @games[team].tell_driver(driver, family) }
+      }
+    }
+    :set_day(family, after_saturday, drivers) => {
+      (date, was) = (@occasion.date(5 + after_saturday), copy @set_days)
+      had = @drivers_on(family, date)
+      if drivers is some(count) {
+        @set_days[(family, date)] = count
+      } else {
+        _ = @set_days.swap_remove((family, date))
+      }
+
+      on_that_day = @offers(family).filter(team => @quarters(team).any(at => @date_at(at) == date))
+      if @drivers_on(family, date) < had and on_that_day.any(team => @is_overbooked(family, team)) {
+        @set_days = was
+        return false
+      }
+    }
+    :switch_ground(team) => {
+      if not @games[team].is_on { return false }
+      @games[team].end_plans([:own_way])
+    }
     :move(team, slot, travel) => {
       slots = @occasion.slots()
       edit game = @games[team]
       if not game.is_on { return false }
-      if slots[slot].0 != slots[game.slot].0 { game.end_rides() }
+      if slots[slot].0 != slots[game.slot].0 {
+        game.end_rides()
+        game.end_plans([:not_playing, :own_way])
+      }
+
       game.slot = slot
       game.travel = travel_minutes[travel]
     }
@@ -211,8 +290,8 @@ fn Model.apply(edit self, step: Step) -> Bool {
   }
 
   for edit game in @games {
-    for edit plan in game.plans {
-      if plan.seats_needed() == 0 { plan.is_asking = false }
+    for edit part in game.parts {
+      if part.seats_needed() == 0 { part.is_asking = false }
     }
   }
 
@@ -228,20 +307,21 @@ fn Model.trip(self, team: Int) -> (Moment, Moment) {
 }
 
 fn Model.offers(self, family: Int) -> List<Int> {
-  [0, 1, 2].filter(team => @games[team].plans[family].seats > 0)
+  [0, 1, 2].filter(team => @games[team].parts[family].seats > 0)
 }
 
-// Whether the family's offer is overbooked, or would be. This tries each quarter of an hour.
+// The start of each quarter of an hour in the trip to a team's match.
+fn Model.quarters(self, team: Int) -> List<Moment> {
+  (leaves, is_back) = @trip(team)
+  List.filled_by((is_back - leaves).ms() / 900_000, i => leaves + 15m * i)
+}
+
+// Whether the family's offer is overbooked, or would be.
 fn Model.is_overbooked(self, family: Int, team: Int) -> Bool {
   others = @offers(family).filter(other => other != team).map(other => @trip(other))
-  (leaves, is_back) = @trip(team)
-  var at = leaves
-  while at < is_back {
-    if 1 + others.count(other => other.0 <= at < other.1) > @drivers[family] { return true }
-    at += 15m
-  }
-
-  false
+  @quarters(team).any(at => {
+    1 + others.count(other => other.0 <= at < other.1) > @drivers_on(family, @date_at(at))
+  })
 }
 
 // ## What a family should see
@@ -252,11 +332,12 @@ fn child_name(team: Int, child: Int) -> Text {
   if child == 0 { "Child{team}" } else { "Sibling" }
 }
 
-data SeenClash { from: LocalTime, until: LocalTime, needed: Int, teams: List<Text> }
+data SeenClash { from: LocalTime, until: LocalTime, needed: Int, available: Int, teams: List<Text> }
 
 data SeenMatch {
   team: Text,
   players: List<(Text, Text?)>,  // each with the family that drives them
+  plans: List<Plan?>,
   needs_driver: Bool,
   open_cars: List<(Text, Int)>,
   own_car: (Int, Int)?,  // its seats and its riders
@@ -277,19 +358,24 @@ fn Model.trips(self, family: Int) -> List<(Int, Moment, Moment)> {
 }
 
 fn Model.needs_driver(self, family: Int, team: Int) -> Bool {
-  plan = @games[team].plans[family]
-  @games[team].is_on and (plan.seats > 0 or plan.on_foot() > 0)
+  part = @games[team].parts[family]
+  @games[team].is_on and (part.seats > 0 or part.on_foot() > 0)
 }
 
 // This goes through the weekend a quarter of an hour at a time.
 fn Model.clashes(self, family: Int, week: Int) -> List<SeenClash> {
   (trips, saturday) = (@trips(family), @occasion.instant(5, "00:00"))
-  var found = List<SeenClash>(), from = saturday, needed = 0, teams = List<Int>()
+  var found = List<SeenClash>(), from = saturday, needed = 0, available = 0, teams = List<Int>()
   for quarter in 0..3 * 96 {
     at = saturday + 15m * quarter
     out = trips.filter(trip => trip.1 <= at < trip.2).map(trip => trip.0)
-    if out.size > @drivers[family] {
-      needed = max(needed, out.size)
+    drivers = @drivers_on(family, @date_at(at))
+    if out.size > drivers {
+      if out.size - drivers > needed - available {
+        needed = out.size
+        available = drivers
+      }
+
       teams.extend(out.filter(team => not teams.has(team)))
       continue
     }
@@ -299,12 +385,14 @@ fn Model.clashes(self, family: Int, week: Int) -> List<SeenClash> {
         from: @occasion.local(from),
         until: @occasion.local(at),
         needed,
+        available,
         teams: teams.map(team => Text(team_names[team])).sorted(),
       })
     }
 
     from = at + 15m
     needed = 0
+    available = 0
     teams.clear()
   }
 
@@ -314,8 +402,8 @@ fn Model.clashes(self, family: Int, week: Int) -> List<SeenClash> {
 fn Model.matches(self, family: Int, week: Int) -> List<SeenMatch> {
   var found = List<SeenMatch>()
   for team, game in @games {
-    plan = game.plans[family]
-    if @week_of(team) != week or not (plan.seats > 0 or plan.places.any(it => it.plays)) {
+    part = game.parts[family]
+    if @week_of(team) != week or not (part.seats > 0 or part.places.any(it => it.plays)) {
       continue
     }
 
@@ -323,39 +411,47 @@ fn Model.matches(self, family: Int, week: Int) -> List<SeenMatch> {
     found.push(SeenMatch {
       team: team_names[team],
       players: [0, 1]
-        .filter(child => plan.places[child].plays)
-        .map(child => (child_name(team, child), plan.places[child].driver.map(it => "F{it}"))),
+        .filter(child => part.places[child].plays)
+        .map(child => (child_name(team, child), part.places[child].driver.map(it => "F{it}"))),
+      plans: part.places.filter(it => it.plays).map(it => it.plan),
       needs_driver: @needs_driver(family, team),
       open_cars: others
-        .filter(other => plan.on_foot() > 0 and game.seats_left(other) > 0)
+        .filter(other => part.on_foot() > 0 and game.seats_left(other) > 0)
         .filter(other => not @is_overbooked(other, team))
         .map(other => ("F{other}", game.seats_left(other))),
-      own_car: if plan.seats > 0 {
-        (plan.seats, plan.seats - game.seats_left(family))
+      own_car: if part.seats > 0 {
+        (part.seats, part.seats - game.seats_left(family))
       } else {
         none
       },
-      is_own_car_at_risk: plan.seats > 0 and @is_overbooked(family, team),
-      rides_at_risk: plan.places
+      is_own_car_at_risk: part.seats > 0 and @is_overbooked(family, team),
+      rides_at_risk: part.places
         .filter_map(it => it.driver)
         .filter(it => @is_overbooked(it, team))
         .map(it => "F{it}"),
       requests: others
-        .filter(other => game.plans[other].is_asking)
-        .map(other => ("F{other}", game.plans[other].seats_needed())),
-      has_asked: plan.is_asking,
+        .filter(other => game.parts[other].is_asking)
+        .map(other => ("F{other}", game.parts[other].seats_needed())),
+      has_asked: part.is_asking,
     })
   }
 
   found.sorted_by(it => it.team[..])
 }
 
-fn Model.lost_rides(self, family: Int) -> List<Text> {
+// How each notice of a lost ride or an ended plan begins.
+fn Model.losses(self, family: Int) -> List<Text> {
   var found = List<Text>()
   for team, game in @games {
-    for child, place in game.plans[family].places {
+    for child, place in game.parts[family].places {
       if place.has_lost_ride {
         found.push("{child_name(team, child)} no longer has a ride to {team_names[team]}")
+      }
+
+      if place.ended_plan is some(ended) {
+        found.push(
+          "{child_name(team, child)} is no longer marked “{ended.label}” for {team_names[team]}"
+        )
       }
     }
   }
@@ -368,7 +464,7 @@ fn Model.seat_notices(self, driver: Int) -> List<(Text, Text, Text)> {
   counts: [Str; 3] = ["no seats", "1 seat", "2 seats"]
   var found = List<(Text, Text, Text)>()
   for team, game in @games {
-    for family, seats in game.plans[driver].heard {
+    for family, seats in game.parts[driver].heard {
       found.push(("F{family}", Text(team_names[team]), Text(counts[seats])))
     }
   }
@@ -440,8 +536,35 @@ fn Real.apply(edit self, step: Step, model: Model) {
       change = Edit.of(was, households.Details { ..was, drivers })
       _ = @families[family].parent.send(Server.households.change(change))
     }
-    :move(team, slot, travel) =>
-      @games[team] = @club.change(@games[team], details(model.occasion, slot, travel))
+    :mark(family, team, child, plan) => {
+      (game, id) = (@games[team], @child_id(family, team, child))
+      @send(
+        family,
+        if plan is some(chosen) {
+          marking(game, id, chosen, gives_back_seat: true)
+        } else {
+          clearing(game, id)
+        },
+      )
+    }
+    :set_day(family, after_saturday, drivers) => days.set_day(
+      @families[family],
+      model.occasion.date(5 + after_saturday),
+      drivers.map(it => rows.DriverCount(it)),
+    )
+    :switch_ground(team) => {
+      was = copy @games[team].details
+      place: rows.Place = if was.place == "Hilversum" { "Bussum" } else { "Hilversum" }
+      @games[team] = @club.change(@games[team], matches.Details { ..was, place })
+    }
+    :move(team, slot, travel) => {
+      moved = matches.Details {
+        ..details(model.occasion, slot, travel),
+        place: @games[team].details.place,
+      }
+
+      @games[team] = @club.change(@games[team], moved)
+    }
     :switch_match(team) => @games[team] = @club.set_canceled(@games[team], model.games[team].is_on)
   }
 }
@@ -459,13 +582,20 @@ fn Real.household(self, family: Int) -> households.ShownHousehold {
 
 fn SeenClash.new(shown: WeekClash) -> SeenClash {
   teams = shown.trips.map(trip => trip.fixture.team_name).sorted()
-  SeenClash { from: shown.from, until: shown.until, needed: shown.needed, teams }
+  SeenClash {
+    from: shown.from,
+    until: shown.until,
+    needed: shown.needed,
+    available: shown.available,
+    teams,
+  }
 }
 
 fn SeenMatch.new(shown: WeekMatch) -> SeenMatch {
   SeenMatch {
     team: shown.fixture.team_name,
     players: shown.players.map(it => (it.name, it.ride?.family)),
+    plans: shown.players.map(it => it.plan),
     needs_driver: shown.needs_driver,
     open_cars: shown.open_cars.map(it => (it.family, it.seats_left)),
     own_car: shown.own_car.map(it => (Int(it.offer.seats), Int(it.riders.size))),
@@ -489,9 +619,8 @@ fn Real.check(self, family: Int, model: Model) {
   }
 
   news = told(@families[family])
-  lost_rides = news.filter(text => text.contains("no longer has a ride"))
-  expect lost_rides.map(text => Text(text.cut_text(" against").0)).sorted()
-    == model.lost_rides(family)
+  losses = news.filter(text => text.contains("no longer"))
+  expect losses.map(text => Text(text.cut_text(" against").0)).sorted() == model.losses(family)
 
   expect news.count(text => text.contains("a seat in your car")) == model.seat_notices(family).size
   for (rider, team, seats) in model.seat_notices(family) {
@@ -539,6 +668,18 @@ test "they agree after a coach has overbooked two offers" (steps: Steps) {
 
 test "they agree when a driver asks for a seat, and their former passenger offers one" {
   play_weekend(:ordinary, [:withdraw(1, 1), :ask(1, 1), :offer(0, 1, 0)])
+}
+
+// These leave trips across midnight, plans, and days that differ from the next.
+const busy_night: List<Step> = [
+  :move(0, 0, 2), :move(1, 1, 3), :move(2, 1, 2), :set_day(2, 0, 1), :set_day(2, 1, 2),
+  :set_day(1, 1, 2), :set_day(0, 2, 0), :mark(2, 0, 0, :own_way), :mark(2, 0, 1, :not_playing),
+  :mark(0, 1, 0, :own_way),
+]
+
+test "they agree in a night with plans and set days" (steps: Steps) {
+  set_time_limit(5m)
+  play_weekend(each(:turn_of_week, :clocks_forward, :clocks_back), busy_night + steps)
 }
 
 test "they agree at the turn of a week" (steps: Steps) {
