@@ -3,9 +3,11 @@
 import calls { Edit, Seen }
 import server/scenarios { Reply, TestClient, anonymous }
 import server/two_worlds
+import ../share/plan { Plan }
 import ./account
 import ./children
 import ./club { Family, away, saturday }
+import ./days { set_day, setting_day }
 import ./feed { link_for }
 import ./households
 import ./main { play }
@@ -13,10 +15,11 @@ import ./matches { Fixture }
 import ./overbooking { TwoMatches }
 import ./parents
 import ./people
+import ./plans { MatchDay, clearing, marking }
 import ./requests
 import ./rides { Offer, Saturday, offering, taking }
 import ./rows { DriverCount, Name, Phone }
-import ./week
+import ./week { week_of }
 
 with scenarios
 
@@ -152,6 +155,46 @@ test "nobody else learns which match overbooks an offer, or how many drivers the
   })
 }
 
+test "nobody else learns which plan a child has, or a day's drivers" {
+  set_time_limit(5m)
+  compare_worlds(worlds => {
+    day = Saturday()
+    day.seat_noor()
+    (calendar, outsiders) = (link_for(day.bakker), [day.bakker.parent, day.club.admin])
+    _ = worlds.secretly_either(
+      owner: day.vries.parent,
+      outsiders: outsiders,
+      () => make_private_plans(day, :not_playing, 0),
+      () => make_private_plans(day, :own_way, 2),
+    )
+
+    // This ends one of the plans, and not the other.
+    laren = day.club.change(day.laren, matches.Details { ..day.laren.details, place: "Hilversum" })
+    for outsider in outsiders {
+      _ = outsider.post_call(Server.week.of(none))
+      pry(Saturday { ..day, laren }, outsider, [day.vries, day.bakker], [day.noor, day.sem])
+    }
+
+    worlds.also_get([calendar])
+  })
+}
+
+fn make_private_plans(day: Saturday, chosen: Plan, drivers: DriverCount) -> Reply {
+  day.vries.parent.send(marking(day.laren, day.noor, chosen, gives_back_seat: true))
+  day.vries.parent.post_call(setting_day(day.vries, saturday, drivers))
+}
+
+test "a teammate's week is the same after a family makes a plan and sets a day" {
+  play(() => {
+    day = MatchDay()
+    before = week_of(day.bakker)
+    day.jansen.parent.send(marking(day.gooi, day.daan, :own_way))
+    day.jansen.parent.send(marking(day.laren, day.eva, :not_playing))
+    set_day(day.jansen, saturday, 0)
+    expect week_of(day.bakker) == before
+  })
+}
+
 fn set_private_details(
   family: Family,
   child_id: Str,
@@ -180,6 +223,15 @@ fn pry(day: Saturday, caller: TestClient, families: [Family], child_ids: [Text])
     }
 
     try_offers(caller, game, child_ids)
+    for child_id in child_ids {
+      _ = caller.post_call(marking(game, child_id, :own_way))
+      _ = caller.post_call(clearing(game, child_id))
+    }
+  }
+
+  for drivers in [none, some(DriverCount(0)), some(2)] {
+    was = days.Details { drivers }
+    _ = caller.post_call(Server.days.change(day.laren.details.date, Edit.of(was, was)))
   }
 
   own = caller.send(Server.households.mine()) catch _ { none }
