@@ -102,6 +102,13 @@ export mutation change(
   id: Text,
   details: Edit<Details>,
 ) -> Details {
+  // It ends exactly the plans that a new day or a new place has made out of date.
+  claim if succeeds {
+    (old db).matches.row(id) is some(was)
+      and db.matches.row(id) is some(game)
+      and plans.has_ended_outdated(db, old db, id, was, game)
+  }
+
   saved = access.match_to_change(db, access.member(user), id, tx.now)
   if saved.is_canceled {
     fail calls.invalid("That match is canceled. Put it back on first.")
@@ -110,11 +117,11 @@ export mutation change(
   game = planned(saved.team_id, details.over(Details(saved)), tx.now)
   check_team_is_free(db, id, game)
   announce_change(edit db, id, saved, game, tx.now)
+  plans.end_outdated(edit db, id, saved, game, tx.now)
   if club_time.date_of(game.starts) != club_time.date_of(saved.starts) {
     carpool.end_rides_to(edit db, id, :moved, tx.now)
   }
 
-  plans.end_outdated(edit db, id, saved, game, tx.now)
   db.matches.put(id, game)
   Details(game)
 }
@@ -126,6 +133,8 @@ export mutation set_canceled(
   seen: Seen<Fixture>,
   is_canceled: Bool,
 ) {
+  claim identical(db.plans, old db.plans)
+
   id = seen.value.id
   saved = access.match_to_change(db, access.member(user), id, tx.now)
   seen.check_unchanged(fixture_of(db, id, saved))

@@ -8,7 +8,7 @@ import ../share/wording
 import ./access { Parent }
 import ./club_time
 import ./roles { Role }
-import ./rows { Match, MatchTimes, Notice }
+import ./rows { Child, Match, MatchTimes, Notice }
 import ./state { State }
 
 // A topic is one of these, the id of the household's own child, or that of another household.
@@ -146,12 +146,24 @@ fn Timing.new(times: MatchTimes) -> Timing {
 fn shown(db: State, parent: Parent, match_id: Str, topic: Str, notice: Notice) -> ShownNotice? {
   var text = notice.text
   if notice.follows_name {
-    child = db.children.get((parent.household_id, topic))
-      else try db.children.get((parent.household_id, try topic.strip_prefix(plan_prefix)))
+    child = try child_in(db, parent, topic)
     text = "{parent.open(child.name)} {text}"
   }
 
   ShownNotice { match_id, topic, text, day: timing(db, parent, match_id, notice).day }
+}
+
+// The child whose ride or plan a topic is about.
+fn child_in(db: State, parent: Parent, topic: Str) -> Child? {
+  claim every id: Text {
+    if db.children.row((parent.household_id, id)) is not none
+        and (topic == id or topic == about_plan(id)) {
+      result is not none
+    }
+  }
+
+  db.children.get((parent.household_id, topic))
+    else db.children.get((parent.household_id, try topic.strip_prefix(plan_prefix)))
 }
 
 spec fn scheduled(db: State, match_id: Str) -> MatchTimes? {

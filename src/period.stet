@@ -20,6 +20,7 @@ pub fn of(db: State, parent: Parent, from: Moment, until: Moment) -> Period {
 
   claim result.has_all_trips(db, parent.household_id)
 
+  usual = parent.household(db).drivers
   var margin = 48h
   loop {
     invariant margin >= 48h
@@ -33,8 +34,10 @@ pub fn of(db: State, parent: Parent, from: Moment, until: Moment) -> Period {
       latest + longest_travel,
     )
     inside = nearby.filter(outing => from <= outing.game.starts < until)
-    found =
-      involving(inside, clashes.find(nearby, date => db.drivers_on(parent.household_id, date)))
+    found = involving(
+      inside,
+      clashes.find(nearby, date => db.driver_days.get((parent.household_id, date)) else usual),
+    )
     if found.all(clash => earliest < clash.from and clash.until < latest) {
       spec household_id = parent.household_id
       prove every outing in nearby {

@@ -93,12 +93,26 @@ fn match_to_plan(
 
 // Ends the plans that a coach's change has made out of date, and tells each household.
 pub fn end_outdated(edit db: State, match_id: Str, was: Match, game: Match, now: Moment) {
+  claim has_ended_outdated(db, old db, match_id, was, game)
+  claim has_told_families(db, old db)
+  claim notices.are_kept(db, old db)
+
   is_moved = club_time.date_of(game.starts) != club_time.date_of(was.starts)
   if not is_moved and game.place == was.place { return }
 
   reason = if is_moved { carpool.Reason.moved.text } else { "the match has a new place" }
   title = notices.title(db, was)
-  for key in db.plans.all_with_key(it => it.game, match_id).keys() {
+  keys = db.plans.all_with_key(it => it.game, match_id).keys()
+  for done, key in keys {
+    invariant every other: (Text, Text, Text) {
+      saved = (old db).plans.row(other)
+      is_ended = keys[..done].has(other) and is_outdated(saved, was, game)
+      db.plans.row(other) == if is_ended { none } else { saved }
+    }
+
+    invariant has_told_families(db, old db)
+    invariant notices.are_kept(db, old db)
+
     made = db.plans.get(key) else continue
     if not is_moved and made is :not_playing { continue }
 
@@ -111,12 +125,24 @@ pub fn end_outdated(edit db: State, match_id: Str, was: Match, game: Match, now:
 }
 
 pub fn drop_for_match(edit db: State, match_id: Str) {
-  for key in db.plans.all_with_key(it => it.game, match_id).keys() { db.plans.remove(key) }
+  for key in db.plans.all_with_key(it => it.game, match_id).keys() {
+    invariant every other: (Text, Text, Text) {
+      db.plans.row(other) == (old db).plans.row(other)
+        or (other.2 == match_id and db.plans.row(other) is none)
+    }
+
+    db.plans.remove(key)
+  }
 }
 
 // Drops a child's plans, but for those in the teams that they stay in.
 pub fn drop_for_child(edit db: State, parent: Parent, child_id: Str, staying_in: [Text]) {
   for key in db.plans.keys_in(:under((parent.household_id, child_id))) {
+    invariant every other: (Text, Text, Text) {
+      db.plans.row(other) == (old db).plans.row(other)
+        or (other.0 == parent.household_id and db.plans.row(other) is none)
+    }
+
     if not staying_in.has(db.saved_match(key.2).team_id) { db.plans.remove(key) }
   }
 }
@@ -131,4 +157,33 @@ spec fn may_plan(db: State, user: User, now: Moment, seen: Fixture, child_id: St
     and now < game.ends
     and seen == matches.fixture_of(db, seen.id, game)
     and outings.plays_in(db, household_id, child_id, game)
+}
+
+// Another day ends both kinds of plan, and a new place ends only "Own way".
+spec fn is_outdated(made: Plan?, was: Match, game: Match) -> Bool {
+  club_time.date_of(game.starts) != club_time.date_of(was.starts)
+    or (game.place != was.place and made == Plan.own_way)
+}
+
+pub spec fn has_ended_outdated(
+  after: State,
+  before: State,
+  match_id: Str,
+  was: Match,
+  game: Match,
+) -> Bool {
+  every key: (Text, Text, Text) {
+    saved = before.plans.row(key)
+    after.plans.row(key)
+      == if key.2 == match_id and is_outdated(saved, was, game) { none } else { saved }
+  }
+}
+
+// Each plan that has gone has left a notice.
+spec fn has_told_families(after: State, before: State) -> Bool {
+  every key: (Text, Text, Text) {
+    if before.plans.row(key) is not none and after.plans.row(key) is none {
+      after.notices.row((key.0, key.2, notices.about_plan(key.1))) is not none
+    }
+  }
 }

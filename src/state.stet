@@ -120,7 +120,9 @@ pub spec fn State.has_plan(self, household_id: Str, child_id: Str, match_id: Str
 // The household that drives a child to a match, if they have a ride.
 pub fn State.driver_of(self, match_id: Str, child_id: Str) -> Text? {
   claim (result is not none) == @has_seat(match_id, child_id)
-  claim if result is some(driver_id) { @rides_with(match_id, child_id, driver_id) }
+  claim every driver_id: Text {
+    (result == driver_id) == @rides_with(match_id, child_id, driver_id)
+  }
 
   ((_, driver_id), _) = try @cars.find(it => it.seat, (match_id, child_id))
   driver_id
