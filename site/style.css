@@ -112,7 +112,9 @@ footer > .start { margin-inline-end: auto }
 .about h3 a:hover { text-decoration: underline }
 .called-off :is(h3, .kick-off b) { color: var(--muted-foreground); text-decoration: line-through }
 
-.transport { display: grid; gap: 0.5rem }
+.transport { display: grid; grid-template-columns: minmax(0, 1fr); gap: 0.5rem }
+.plan-menu { max-width: 100% }
+.plan-menu > span { overflow: hidden; text-overflow: ellipsis }
 .transport > :empty { display: none }
 .request { color: var(--warning); font-weight: 500 }
 
