@@ -1,6 +1,6 @@
 # Hockey Week
 
-A planner for a Dutch field hockey club. It merges the schedules of a family's teams into one week, shows first when the family is short of drivers, and puts teammates' spare seats beside each clash. Families offer, take and ask for seats, are told when a match or a ride changes, are warned when a driver is promised twice, and can subscribe to their matches in a calendar app. [NOTES.md](NOTES.md) has the rules, and who may see and do what.
+A planner for a Dutch field hockey club. It merges the schedules of a family's teams into one week, shows first when the family is short of drivers, and puts teammates' spare seats beside each clash. Families offer, take and ask for seats, say that a child isn't playing or makes their own way, and set their drivers for a single day. They're told when a match or a ride changes, are warned when a driver is promised twice, and can subscribe to their matches in a calendar app. [NOTES.md](NOTES.md) has the rules, and who may see and do what.
 
 ## Starting it
 It needs Stet, and Node 22.15 or later.
@@ -10,7 +10,7 @@ It needs Stet, and Node 22.15 or later.
 1. Open http://127.0.0.1:8081, and sign in as that admin. The server starts with no settings too, but then nobody can let people in.
 2. Add the club's teams under Teams, and give each its coaches in its settings.
 3. Invite people under People, or let in those who have created an account. `stet run` prints the mail that it would send.
-4. Coaches post matches, and parents list their children and drivers under Household.
+4. Coaches post matches, and parents list their children and usual drivers under Household. They make plans and set days in their week.
 
 Any admin can demote or disable the other admins. Notices appear in the app, and aren't mailed.
 
@@ -18,35 +18,36 @@ Any member can get a driver's phone number, by listing a child in that team and 
 
 ## What's proved
 `stet prove` shows these for every input, taking the store's library on trust. All but the last are about the server's calls that return, so that none panics or hangs is only tested.
-- **Clashes.** A parent's week lists exactly the household's matches that start in it, and shows exactly the clashes that those are in. A clash is a whole stretch of time in which the household's trips, travel included, outnumber its drivers, counted over all of the saved matches and seats. Each has its true start and end, every trip in it, and the drivers that its busiest moment needs. The count of next week's clashes is right too. This holds if no match lasts over 25 hours, which is checked (see below). Turning instants into Dutch days and times is only tested, and so are the other details of each match, such as its players.
-- **Suggested rides.** While one of the household's children has no seat to a match that's on, and it isn't yet time to leave, the week suggests exactly the other households' cars to that very match that have room and aren't overbooked, each with its free seats. Otherwise it suggests none.
-- **Seats.** Offering seats, taking one, giving one back and asking for one are each accepted exactly when the rules in NOTES.md allow it, and a parent who offers, takes or asks has seen the match as it now is. The offer, the seat or the request is then saved, or the seat is freed. No mutation adds seats for a household that has no driver, or no child in the team. That an offer can be changed or withdrawn, or a request ended, is only tested.
-- **Overbooked offers,** counted over all of the saved matches and offers. No mutation makes an offer overbooked before its match is over, unless it changes a match, and none gives an overbooked car more seats or a new passenger. The week marks the household's own car, and the ride of each player that it lists, exactly while that's overbooked and the match isn't over. Only tested are the warnings that the page makes of those marks, which matches a refusal names, that no other family learns why, and that a coach's changes and a household's other changes are still accepted.
+- **Clashes.** A parent's week lists exactly the household's matches that start in it, and shows exactly the clashes that those are in. A clash is a whole stretch of time in which the household's trips, travel included, outnumber that day's drivers, counted over all of the saved matches, seats, plans and set days. Each has its true start and end, every trip in it, and the drivers needed and available at the first moment when most are missing. The count of next week's clashes is right too. This holds if no match lasts over 25 hours, which is checked (see below). Turning instants into Dutch days and times is only tested, and so are the week's list of set days and the other details of each match, such as its players.
+- **Suggested rides.** While one of the household's children has neither a seat nor a plan for a match that's on, and it isn't yet time to leave, the week suggests exactly the other households' cars to that very match that have room and aren't overbooked, each with its free seats. Otherwise it suggests none.
+- **Seats.** Offering seats, taking one, giving one back and asking for one are each accepted exactly when the rules in NOTES.md allow it, and a parent who offers, takes or asks has seen the match as it now is. The offer, the seat or the request is then saved, or the seat is freed. No mutation adds seats for a household that has no driver on the day that it leaves, or no child in the team. That an offer can be changed or withdrawn, or a request ended, is only tested.
+- **Plans.** Making or clearing one is accepted exactly when the rules in NOTES.md allow it, and changes no other plan. Clearing one changes no seat or request, and the week gives each player that it lists their saved plan. No mutation leaves a child with both a plan and a seat for one match. Editing a match ends exactly the plans that its new day or place should, and canceling it ends none. If anyone else ends a plan without deleting its match, a notice is saved for the household. Only tested are that notice's words, that the driver is told of the seat, and that a request then ends.
+- **Overbooked offers,** counted over all of the saved matches and offers, against the drivers that each moment's day has. No mutation makes an offer overbooked before its match is over, unless it changes a match, and none gives an overbooked car more seats or a new passenger. The week marks the household's own car, and the ride of each player that it lists, exactly while that's overbooked and the match isn't over. Only tested are the warnings that the page makes of those marks, which matches a refusal names, which dates can be set, that no other family learns why, and that a coach's changes and a household's other changes are still accepted.
 - **The last seat.** A seat is only given while the car has one left, and no mutation lets a family push out another's child, or gives a child two seats to one match. That two calls at once are made one after the other is the store's job, and is tested.
-- **Lost rides,** for every mutation. If someone else takes a child's car away before the match is over, the child's household has a notice about that child and match. That notice only goes when the child gets another seat or is removed, or in a change by one of its parents that removes just that notice and edits no other table, as dismissing does. Nothing rewrites it while the child has no seat, unless the first release deleted its match. This trusts that a child's id is never a household's, "match" or "offer", and never begins with "meeting ". The notice's words are only tested.
+- **Lost rides,** for every mutation. If someone else takes a child's car away before the match is over, the child's household has a notice about that child and match. That notice only goes when the child gets another seat or is removed, or in a change by one of its parents that removes just that notice and edits no other table, as dismissing does. Nothing rewrites it while the child has no seat, unless the first release deleted its match. This trusts that a child's id is never a household's, "match" or "offer", and never begins with "meeting " or "plan ". The notice's words are only tested.
 - **Ended offers,** for every mutation. If someone else ends a household's offer before the match is over, a notice is saved for that household.
 - **Meeting places,** for every mutation. A change to a car's meeting place also saves a fresh notice for each household with a child in that car. Its words, and that it then stays and is listed, are only tested.
-- **Notices.** The server lists no notice once its match has been over for 12 hours, and gives each the day that its match is now on. Until then, a household's saved notice about one of its children, such as a lost ride, is always listed. Only its own parents remove a notice, and dismissing removes none but the one that was seen. No mutation deletes a match without keeping its last times, which then count in the same way. Only tested are that the other notices are written and listed, which Dutch day a time falls on, and the notices of a match that the first release deleted.
+- **Notices.** The server lists no notice once its match has been over for 12 hours, and gives each the day that its match is now on. Until then, a household's saved notice about one of its children, such as a lost ride or an ended plan, is always listed. Only its own parents remove a notice, and dismissing removes none but the one that was seen. No mutation deletes a match without keeping its last times, which then count in the same way. Only tested are that the other notices are written and listed, which Dutch day a time falls on, and the notices of a match that the first release deleted.
 - **Who may change what,** for every mutation:
   - Only staff change teams. Only staff and a team's coaches change its matches, and not once they're over.
-  - Only its parents change a household or its children, offer its seats or ask for some. Coaches and staff can only end an offer or a request.
+  - Only its parents change a household or its children, set its days, make its plans, offer its seats or ask for some. Coaches and staff can only end a plan, an offer or a request.
   - Only a child's parents take or give back their seat. It's to a match of the child's team that's on, and is taken before it's time to leave.
   - Apart from whoever starts it, nobody joins a household without using up an unexpired invitation from one of its parents. Accepting one takes its code.
 - **Children's names and phone numbers** can only be opened by three functions: for the household itself and its calendar links, for a family whose child it drives (the phone number), and for one that drives its child. The last two stop once the match has been over for 12 hours. That they're given the right time, that a calendar link opens the right household, and that no copy gets further are only tested.
 - **The page's own code** can't panic over an index, a sum or a type's limit. That doesn't cover Stet's widgets, or say that what it shows is right.
 
 ## What's checked as each change is saved
-No car has more passengers than seats, no match lasts over 25 hours, every car has a household and a match that's on, every passenger plays in that match, no team is removed while it's in use, and only staff set someone else's name. Apart from the last, a release checks these on all of the saved rows before it starts, and also that no child has two seats to one match.
+No car has more passengers than seats, no match lasts over 25 hours, every car has a household and a match that's on, every passenger and every child with a plan plays in that match, every set day has a household, no team is removed while it's in use, and only staff set someone else's name. Apart from the last, a release checks these on all of the saved rows before it starts, and also that no child has two seats to one match.
 
 ## What's only tested
-Everything else, including the page, Dutch time, the calendar feed, when a request for seats ends, and that people who are waiting see nothing. The feed finds its clashes by the same proved code as the week, but hasn't been tried in a real calendar app. `stet test` runs:
+Everything else, including the page, Dutch time, the calendar feed, when a request for seats ends, that no other family is shown a plan or a set day, and that people who are waiting see nothing. The feed finds its clashes by the same proved code as the week, but hasn't been tried in a real calendar app. `stet test` runs:
 - scenes with several people, races for seats, lost replies and crashes.
-- random weekends against a plain model, with brothers and sisters in one team, requests for seats, overbooked offers, the turn of a week and both changes of the clocks. The notices about a match that's moved at random have a model too.
+- random weekends against a plain model, with brothers and sisters in one team, requests for seats, plans, set days, overbooked offers, the turn of a week and both changes of the clocks. The notices about a match that's moved at random have a model too.
 - generated tests that no route lets one family at another's data. Posting a match has one of its own.
-- scenes that are played twice with a different email address, child's name, phone number, count of drivers or competing offer, in which outsiders have to be sent the same.
+- scenes that are played twice with a different email address, child's name, phone number, plan, count of drivers or competing offer, in which outsiders have to be sent the same.
 
 ## Finding your way
-- src/ is the server. Start with rows.stet and state.stet for the data, rules.stet and access.stet for who may do what, and clashes.stet, period.stet, week.stet and rides.stet for the heart of it. shortages.stet states the rule about clashes, for the proofs.
+- src/ is the server. Start with rows.stet and state.stet for the data, rules.stet and access.stet for who may do what, and clashes.stet, period.stet, week.stet, rides.stet, plans.stet and days.stet for the heart of it. shortages.stet states the rule about clashes, for the proofs.
 - site/ is the page, which starts in site/src/app.stet. share/ has what both use.
 - The page uses Stet's own look, tables, dialogs, menus, toasts and pickers. It leaves widgets/tabs, since "Coming up" and "Played" only filter one table. The timeline is drawn by hand, as Stet has no part for it.
 

@@ -1,5 +1,5 @@
 // What the rule about overbooked offers says of the saved rows. Only claims use this, and it shares
-// no helper with the code that they check.
+// no helper with the code that they check, apart from the Dutch date of a moment.
 import time { Date }
 import ./club_time
 import ./rows { Match }

@@ -1,5 +1,5 @@
 // What the rule about clashes says of the saved rows. Only claims use this, and it shares no helper
-// with the code that they check.
+// with the code that they check, apart from the Dutch date of a moment.
 import ./clashes { Clash, Outing }
 import ./club_time
 import ./outings

@@ -35,7 +35,9 @@ pub view PlanMenu(game: WeekMatch, player: WeekPlayer) {
     class="small plan-menu"
     aria-label="Plan for {player.name} against {game.fixture.details.opponent}"
   >
-    view label() { <span>"Plan for {player.name}"</span><Icon name={icons.chevron_down}/> }
+    view label() {
+      <span>"Plan for {player.name}"</span><Icon name={icons.chevron_down}/>
+    }
     for choice in Plan.all {
       <menus.RadioItem checked={player.plan == choice} on.click={choose(choice)}>
         {choice.label}
