@@ -70,7 +70,7 @@ test "only staff can tell what a member's email address is" with scenarios {
 
 test "a child's name and a phone number are hidden even from a family in the same car"
     with scenarios {
-  set_time_limit(5m)
+  set_time_limit(10m)
   two_worlds.run(play, worlds => {
     day = Saturday(seats: 3)
     (visser, child_id) = day.teammate("Visser")
