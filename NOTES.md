@@ -2,7 +2,7 @@
 
 ## Open questions
 Each says what the app does today, and then what it could do.
-1. **Should an overbooked offer on a set day stop a household from lowering its usual drivers?** It does, as any overbooked offer does, although the usual number makes no difference to that day. Only offers on days that go by the usual number could count.
+1. **Should "We're away" withdraw the household's own offers for that day?** It doesn't. It's refused until they're withdrawn, since a day with 0 drivers would overbook them. It could list them with their passengers, and withdraw them in the same change.
 
 ## Rules that must always hold
 
@@ -12,7 +12,7 @@ Each says what the app does today, and then what it could do.
 | A visitor | Nothing | Sign in, or create an account |
 | Someone who is waiting | Their own name | Change their name and password |
 | A member | Teams, coaches and matches | Start a household, or accept an invitation to one |
-| A parent, who is a member with a household | Their household and its week, and who offers or asks for seats to its matches | Change their household, set its drivers for a day, offer seats, and make plans and take or ask for seats for their own children |
+| A parent, who is a member with a household | Their household and its week, and who offers or asks for seats to its matches | Change their household, set its drivers for a day, say that it's away, offer seats, and make plans and take or ask for seats for their own children |
 | A team's coach | The same as any member | Post, change and cancel its matches |
 | Staff | Everyone's name and email address | Let people in, invite and disable them, manage teams and coaches, and act as any team's coach |
 | An admin | The same as staff | The same as staff, and give roles |
@@ -47,6 +47,11 @@ Each says what the app does today, and then what it could do.
 - A child never has both a plan and a seat for one match.
 - Short of deleting the match, nobody else ends my child's plan without my household being told.
 
+### Being away
+- Saying that we're away happens whole or not at all.
+- It changes no other day's drivers, and no plan for another day's match.
+- No other family is told that we're away.
+
 ### Notices
 - When my child loses a seat through someone else, the notice is there until we dismiss it, get another seat, remove the child or the household, or the match has been over for 12 hours.
 - No notice shows once its match has been over for 12 hours.
@@ -67,6 +72,11 @@ Each says what the app does today, and then what it could do.
 - Moving a match to another day ends both kinds of plan, and any change to the words of its place ends "Own way". Other changes keep plans, and so does canceling.
 - The notice of an ended plan gives the child, the match and the plan. It never replaces the notice of a lost ride, and goes if a new plan is made for that child and match.
 - A plan ends with no notice when the child leaves the team or is removed, or the match is deleted.
+- A parent can say "We're away" of any date whose drivers can be set, even one with no match, and can say it again. It gives that day 0 drivers, and marks each of the household's children "Not playing" for each of their matches on that date, in place of "Own way" too. Matches that are canceled or over are skipped, and keep any plan.
+- The page first lists those children and matches, even if they're marked already, and each seat that's given back. Confirming is refused if any of those has changed, which includes a match that has ended meanwhile, or a seat that's now in another car. A new plan, meeting place or number of drivers doesn't stop it.
+- Being away is refused whenever giving that day 0 drivers would be, so a household has to withdraw its offers first. A day that has 0 already is never refused for an offer.
+- Being away leaves only ordinary plans and an ordinary set day, and has no undo of its own. A match that's later posted, moved to that day or put back on gets no plan from it. Nor does another day's match whose trip reaches into that day.
+- The row of days and the timeline strike out each child who's "Not playing". They strike out the match too if none of its children plays and the household doesn't drive to it.
 - A match starts and ends on one day, at most a year ahead, and a team can't play two at once. A match has to be canceled before it can be deleted.
 - A team can't be removed while it has matches or players.
 - A person is in one household. Its invitation link works once, for a week, and ends when any of its parents is removed or disabled.
@@ -75,7 +85,7 @@ Each says what the app does today, and then what it could do.
 - Parents are trusted to list their own children's teams. Nobody checks that a child really is in one, so any member can get a driver's phone number by taking a seat.
 - A clash is shown in the week of each of its matches, so one that spans Sunday night is in both weeks. Each shows all of it, however many days it lasts.
 - A household can offer 1 to 8 seats to a match of one of its children's teams, unless that offer would be overbooked. Adding seats to an offer takes the same. The refusal names the other offers that are under way while drivers are short. It can't both offer seats and take one to the same match.
-- Lowering a household's usual drivers is refused if that would leave an offer overbooked whose match isn't over, even one that already was. So is giving a day fewer, also by putting it back to usual, if that offer's trip is partly or wholly on that day. The refusal names each such match, and says to withdraw first.
+- Lowering a household's usual drivers is refused if that would leave an offer overbooked whose match isn't over, even one that already was, or that's on a set day, where the usual number makes no difference. So is giving a day fewer, also by putting it back to usual, if that offer's trip is partly or wholly on that day. The refusal names each such match, and says to withdraw first.
 - A coach's change can overbook an offer, and an earlier release may have saved one. Such an offer stands, and its passengers keep their seats and count as having a ride. Its seats are suggested again once it's no longer overbooked.
 - While an offer is overbooked and its match isn't over, the driver and each passenger's household are warned in that match's week, at the top and beside the ride. Passengers read that the driver may be unable to drive, and to check with them. It sends no notice, shows in no other week, and isn't in a passenger's calendar link.
 - A driver can't offer fewer seats than are taken, but can withdraw the whole offer until the match is over. A seat can be given back until then too.
