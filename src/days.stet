@@ -34,24 +34,30 @@ export mutation change(
   }
 
   parent = access.parent(db, user)
-  saved = shown(db, parent, date, tx.now)
-  if not saved.may_set {
-    fail calls.invalid("You can only set the drivers for a day from today to a year ahead.")
-  }
+  check_is_in_reach(date, tx.now)
+  typed = details.over(shown(db, parent, date, tx.now).details)
+  save(edit db, parent, date, typed.drivers, tx.now)
+  typed
+}
 
-  typed = details.over(saved.details)
+// Fails if the day gets fewer drivers, and that leaves an offer short of one.
+pub fn save(edit db: State, parent: Parent, date: Date, drivers: DriverCount?, now: Moment) {
   had = db.drivers_on(parent.household_id, date)
-  if typed.drivers is some(drivers) {
-    db.driver_days.put((parent.household_id, date), drivers)
+  if drivers is some(count) {
+    db.driver_days.put((parent.household_id, date), count)
   } else {
     db.driver_days.remove((parent.household_id, date))
   }
 
   if db.drivers_on(parent.household_id, date) < had {
-    households.check_offers_have_drivers(db, parent, tx.now, on: date)
+    households.check_offers_have_drivers(db, parent, now, on: date)
   }
+}
 
-  typed
+pub fn check_is_in_reach(date: Date, now: Moment) {
+  if not is_in_reach(date, now) {
+    fail calls.invalid("You can only set the drivers for a day from today to a year ahead.")
+  }
 }
 
 fn is_in_reach(date: Date, now: Moment) -> Bool {
