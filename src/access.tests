@@ -3,6 +3,7 @@ import calls { Edit, Seen }
 import server/access_test { Customer }
 import server/scenarios { TestClient, anonymous }
 import server/two_worlds
+import ./absences { being_away, go_away }
 import ./account { joined, signed_in }
 import ./children
 import ./club { Club, Family, away, saturday, sunday }
@@ -120,6 +121,8 @@ fn send_forms(day: Saturday, outsider: Family) {
   _ = caller.post_call(Server.rides.give_back(game.id, day.bakker.id, day.noor))
   _ = caller.post_call(marking(game, day.noor, :own_way, gives_back_seat: true))
   _ = caller.post_call(clearing(game, day.noor))
+  _ = caller.post_call(Server.absences.preview(game.details.date))
+  _ = caller.post_call(being_away(outsider, sunday))
 }
 
 // ## Setting up
@@ -192,6 +195,8 @@ fn set_up_rides(name: Name, admin: TestClient, family: Family, neighbors: Family
   first = own_club.post(team_id, away(name, saturday, "10:00-11:00"))
   family.parent.send(Server.requests.ask(Seen.of(first)))
   family.parent.send(Server.requests.stop_asking(first.id))
+  go_away(family)
+  set_day(family, saturday, none)
   family.parent.send(marking(first, child_id, :own_way))
   family.parent.send(clearing(first, child_id))
   neighbors.parent.send(offering(first, 1, name))

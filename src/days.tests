@@ -16,7 +16,7 @@ import ./households
 with scenarios
 
 // The number that's set for a day, if any.
-fn set_for(family: Family, date: Str) -> DriverCount? {
+pub fn set_for(family: Family, date: Str) -> DriverCount? {
   week_of(family, date).days.first_where(it => it.date == on(date))?.details.drivers
 }
 
@@ -30,7 +30,7 @@ pub fn set_day(family: Family, date: Str, drivers: DriverCount?) {
 }
 
 // Each is written as "Sat 09:30 to Sat 12:30 needs 2 has 0".
-fn shortages_of(family: Family) -> List<Text> {
+pub fn shortages_of(family: Family) -> List<Text> {
   week_of(family).clashes
     .map(it => "{when(it.from)} to {when(it.until)} needs {it.needed} has {it.available}")
 }

@@ -2,6 +2,7 @@
 import server/backend
 import server/http
 import server/verbs { Verbs }
+import ./absences
 import ./account
 import ./account_mail
 import ./children
@@ -29,6 +30,7 @@ pub fn config() -> http.Config {
 
 // A file's add_routes serves its queries and mutations.
 pub fn add(edit router: backend.Router) {
+  absences.add_routes(edit router)
   account.add_routes(edit router)
   children.add_routes(edit router)
   days.add_routes(edit router)

@@ -4,6 +4,7 @@ import calls { Edit, Seen }
 import server/scenarios { Reply, TestClient, anonymous }
 import server/two_worlds
 import ../share/plan { Plan }
+import ./absences { being_away }
 import ./account
 import ./children
 import ./club { Family, away, saturday }
@@ -12,6 +13,7 @@ import ./feed { link_for }
 import ./households
 import ./main { play }
 import ./matches { Fixture }
+import ./notices
 import ./overbooking { TwoMatches }
 import ./parents
 import ./people
@@ -26,12 +28,13 @@ with scenarios
 // two_worlds would play the whole scene again for each write that it makes up, which is too slow
 // for scenes this long. access.tests has it do that.
 const writes = """
-  account/rename account/change_password children/add children/change children/remove days/change
-  feed/start feed/stop households/start households/change households/delete matches/post matches/change
-  matches/set_canceled matches/delete notices/dismiss parents/invite parents/withdraw_invitation
-  parents/accept parents/remove people/let_in people/invite people/withdraw people/set_role
-  people/set_disabled plans/make plans/clear requests/ask requests/stop_asking rides/offer
-  rides/change_offer rides/withdraw rides/take_seat rides/give_back teams/add teams/change teams/remove
+  absences/declare account/rename account/change_password children/add children/change children/remove
+  days/change feed/start feed/stop households/start households/change households/delete matches/post
+  matches/change matches/set_canceled matches/delete notices/dismiss parents/invite
+  parents/withdraw_invitation parents/accept parents/remove people/let_in people/invite people/withdraw
+  people/set_role people/set_disabled plans/make plans/clear requests/ask requests/stop_asking
+  rides/offer rides/change_offer rides/withdraw rides/take_seat rides/give_back teams/add
+  teams/change teams/remove
   """
 
 fn compare_worlds(scene: concurrent fn(edit two_worlds.Worlds)) {
@@ -184,6 +187,30 @@ fn make_private_plans(day: Saturday, chosen: Plan, drivers: DriverCount) -> Repl
   day.vries.parent.post_call(setting_day(day.vries, saturday, drivers))
 }
 
+test "nobody else can tell being away from a child who makes their own way" {
+  set_time_limit(5m)
+  compare_worlds(worlds => {
+    day = Saturday()
+    day.seat_noor()
+    (vries, calendar) = (day.vries.parent, link_for(day.bakker))
+    outsiders = [day.bakker.parent, day.club.coach, day.club.admin]
+    _ = worlds.secretly_either(
+      owner: vries,
+      outsiders: outsiders,
+      () => vries.post_call(being_away(day.vries)),
+      () => vries.post_call(marking(day.laren, day.noor, :own_way, gives_back_seat: true)),
+    )
+
+    for outsider in outsiders {
+      _ = outsider.post_call(Server.week.of(none))
+      _ = outsider.post_call(Server.notices.mine())
+      pry(day, outsider, [day.vries, day.bakker], [day.noor, day.sem])
+    }
+
+    worlds.also_get([calendar])
+  })
+}
+
 test "a teammate's week is the same after a family makes a plan and sets a day" {
   play(() => {
     day = MatchDay()
@@ -233,6 +260,11 @@ fn pry(day: Saturday, caller: TestClient, families: [Family], child_ids: [Text])
     was = days.Details { drivers }
     _ = caller.post_call(Server.days.change(day.laren.details.date, Edit.of(was, was)))
   }
+
+  // The list isn't the caller's, so they aren't away, and the scene keeps its rides.
+  _ = caller.post_call(Server.absences.preview(day.laren.details.date))
+  absent = absences.Absence { child_id: day.noor, name: "Noor", fixture: day.laren, seat: none }
+  _ = caller.post_call(Server.absences.declare(day.laren.details.date, Seen.of([absent].list())))
 
   own = caller.send(Server.households.mine()) catch _ { none }
   details = own?.details else households.Details { name: "None" }

@@ -1,0 +1,265 @@
+import calls { Edit, ExportCall }
+import tasks
+import server/scenarios { TestClient, kill, start }
+import ./children
+import ./club { Family, away, on, refusal, saturday, sunday, wait_until }
+import ./days { set_day, set_for, shortages_of }
+import ./feed { link_for, values }
+import ./households
+import ./main { play }
+import ./notices { told }
+import ./parents { invitation_from }
+import ./people { invited }
+import ./plans { MatchDay, clearing, marking, plans_of, seats_open_to }
+import ./requests
+import ./rides { Offer, offering, taking }
+import ./week { week_of }
+
+with scenarios
+
+// It confirms the list that the family would be shown now.
+pub fn being_away(family: Family, date: Str = saturday) -> ExportCall<()> {
+  Server.absences.declare(on(date), Seen.of(family.parent.send(Server.absences.preview(on(date)))))
+}
+
+pub fn go_away(family: Family, date: Str = saturday) {
+  family.parent.send(being_away(family, date))
+}
+
+// Each is written as "Eva at Laren", or with a seat as "Noor at Laren with Bakker".
+fn listed_for(family: Family, date: Str = saturday) -> List<Text> {
+  family.parent.send(Server.absences.preview(on(date))).map(it => {
+    car = it.seat.map(seat => " with {seat.family}") else ""
+    "{it.name} at {it.fixture.details.opponent}{car}"
+  })
+}
+
+fn partner_of(family: Family) -> TestClient {
+  (partner, _) = invited("Bo")
+  partner.send(Server.parents.accept(invitation_from(family.parent)))
+  partner
+}
+
+const both_marked: List<Text> = ["Eva: Not playing", "Daan: Not playing"]
+const daan_has_no_driver: List<Text> = ["Sat 10:30 to Sat 12:30 needs 1 has 0"]
+
+const has_changed =
+  "That day's children, matches or seats have just changed. Have a look, and try again."
+
+test "being away marks each child and leaves the day no drivers, and can be said again" {
+  play(() => {
+    jansen = MatchDay().jansen
+    expect listed_for(jansen) == ["Eva at Laren", "Daan at Gooi"]
+    call = being_away(jansen)
+    jansen.parent.send(call)
+    week = week_of(jansen)
+    expect set_for(jansen, saturday) == 0 and plans_of(jansen) == both_marked
+    expect week.clashes == [] and seats_open_to(jansen) == [] and week.drivers == 1
+    expect values(link_for(jansen), "SUMMARY")
+      == ["Eva (Not playing): MO12-1 against Laren", "Daan (Not playing): JO10-2 against Gooi"]
+
+    jansen.parent.send(call)
+    expect week_of(jansen) == week
+  })
+}
+
+test "being away replaces Own way and ends a request, and leaves the days beside it alone" {
+  play(() => {
+    day = MatchDay()
+    (jansen, club) = (day.jansen, day.club)
+    friday = club.post(club.boys, away("SCHC", "2027-03-05", "23:00-23:59"))
+    _ = club.post(club.boys, away("Kampong", sunday, "00:00-01:00", travel: 0))
+    for game in [friday, day.gooi] { jansen.parent.send(marking(game, day.daan, :own_way)) }
+    jansen.parent.send(Server.requests.ask(Seen.of(day.laren)))
+    set_day(jansen, "2027-03-05", 2)
+
+    go_away(jansen)
+    expect plans_of(jansen) == ["Daan: Own way", "Eva: Not playing", "Daan: Not playing"]
+    expect week_of(jansen).days.map(it => it.details.drivers else -1) == [-1, -1, -1, -1, 2, 0, -1]
+    expect shortages_of(jansen) == []
+
+    jansen.parent.send(clearing(day.laren, day.eva))
+    expect not week_of(jansen).matches.any(game => game.has_asked)
+  })
+}
+
+test "being away gives back each seat, and the driver isn't told why" {
+  play(() => {
+    day = MatchDay()
+    expect listed_for(day.vries) == ["Noor at Laren with Bakker"]
+    if each(false, true) {
+      day.vries.parent.send(taking(day.laren, day.bakker, day.vries.add_child("Fien", [
+        day.club.girls,
+      ])))
+    }
+
+    go_away(day.vries)
+    expect told(day.bakker) == [
+      "The Vries family has given back a seat in your car to MO12-1 against Laren on Saturday 6 March. The Vries family now has no seats in your car.",
+    ]
+    expect seats_open_to(day.jansen) == [3] and told(day.jansen) == []
+  })
+}
+
+test "a match that's later put back on, posted or moved to that day gets no plan" {
+  play(() => {
+    day = MatchDay()
+    (club, gooi) = (day.club, day.club.set_canceled(day.gooi, true))
+    on_sunday = club.post(club.boys, away("SCHC", sunday, "11:00-12:00"))
+    expect listed_for(day.jansen) == ["Eva at Laren"]
+    go_away(day.jansen)
+    _ = match each(0..3) {
+      0 => club.set_canceled(gooi, false)
+      1 => club.post(club.boys, gooi.details)
+      else => club.change(on_sunday, gooi.details)
+    }
+
+    expect plans_of(day.jansen) == ["Eva: Not playing"]
+    expect shortages_of(day.jansen) == daan_has_no_driver
+  })
+}
+
+test "confirming is refused once the children, matches or seats have changed" {
+  play(() => {
+    day = MatchDay()
+    (jansen, club, call) = (day.jansen, day.club, being_away(day.jansen))
+    match each(0..7) {
+      0 => _ = club.change(day.gooi, away("Gooi", saturday, "11:30-12:30"))
+      1 => _ = club.post(club.boys, away("SCHC", saturday, "15:00-16:00"))
+      2 => partner_of(jansen).send(taking(day.laren, day.bakker, day.eva))
+      3 => _ = club.set_canceled(day.gooi, true)
+      4 => _ = jansen.add_child("Fleur", [club.girls])
+      5 => jansen.parent.send(Server.children.remove(day.daan))
+      else => wait_until(saturday, "11:15")
+    }
+
+    before = week_of(jansen)
+    expect refusal(jansen.parent, call) == has_changed
+    expect week_of(jansen) == before and plans_of(jansen) == []
+    expect set_for(jansen, saturday) is none
+  })
+}
+
+test "confirming is refused if a listed seat has gone, or is now in another car" {
+  play(() => {
+    day = MatchDay()
+    call = being_away(day.vries)
+    day.vries.parent.send(Server.rides.give_back(day.laren.id, day.bakker.id, day.noor))
+    expect refusal(day.vries.parent, call) == has_changed
+
+    namesake = Family.started_by(invited("Bo"), households.Details { name: "Bakker" })
+    _ = namesake.add_child("Lot", [day.club.girls])
+    namesake.parent.send(offering(day.laren, 1))
+    day.vries.parent.send(taking(day.laren, namesake, day.noor))
+    expect refusal(day.vries.parent, call) == has_changed
+  })
+}
+
+test "a new plan, meeting place or number of drivers doesn't stop a parent from confirming" {
+  play(() => {
+    day = MatchDay()
+    day.jansen.parent.send(taking(day.laren, day.bakker, day.eva))
+    call = being_away(day.jansen)
+    day.jansen.parent.send(marking(day.gooi, day.daan, :own_way))
+    set_day(day.jansen, saturday, 2)
+    new_place = Edit.of(Offer { seats: 3 }, Offer { seats: 3, note: "Clubhouse" })
+    _ = day.bakker.parent.send(Server.rides.change_offer(day.laren.id, new_place))
+
+    day.jansen.parent.send(call)
+    expect set_for(day.jansen, saturday) == 0 and plans_of(day.jansen) == both_marked
+  })
+}
+
+test "it can be said of each date whose drivers can be set, and skips a match that's over" {
+  play(() => {
+    jansen = MatchDay().jansen
+    for date in ["2027-02-28", "2028-03-02"] {
+      expect refusal(jansen.parent, being_away(jansen, date))
+        == "You can only set the drivers for a day from today to a year ahead."
+    }
+
+    for date in ["2027-03-01", sunday, "2028-03-01"] {
+      go_away(jansen, date)
+      expect set_for(jansen, date) == 0 and plans_of(jansen) == []
+    }
+
+    wait_until(saturday, "11:30")
+    go_away(jansen)
+    expect plans_of(jansen) == ["Daan: Not playing"]
+  })
+}
+
+test "each plan and the day can be changed by itself afterwards" {
+  play(() => {
+    day = MatchDay()
+    go_away(day.jansen)
+    day.jansen.parent.send(clearing(day.gooi, day.daan))
+    expect shortages_of(day.jansen) == daan_has_no_driver
+    set_day(day.jansen, saturday, none)
+    expect shortages_of(day.jansen) == [] and plans_of(day.jansen) == ["Eva: Not playing"]
+  })
+}
+
+// ## Whole or not at all
+
+test "an offer that needs that day's driver stops all of it, until it's withdrawn" {
+  play(() => {
+    day = MatchDay()
+    jansen = day.jansen
+    jansen.parent.send(taking(day.laren, day.bakker, day.eva))
+    (date, hours) = each((saturday, "15:00-16:00"), (sunday, "00:15-01:15"))
+    offered = day.club.post(day.club.boys, away("SCHC", date, hours))
+    jansen.parent.send(offering(offered, 2))
+
+    before = (week_of(jansen), week_of(day.bakker), told(day.bakker))
+    reason = refusal(jansen.parent, being_away(jansen))
+    expect reason.starts_with("That leaves too few drivers for JO10-2 against SCHC on ")
+    expect reason.ends_with("Withdraw your offer first.")
+    expect (week_of(jansen), week_of(day.bakker), told(day.bakker)) == before
+
+    jansen.parent.send(Server.rides.withdraw(offered.id, Seen.of(List<Text>())))
+    expect refusal(jansen.parent, being_away(jansen)) == ""
+  })
+}
+
+test "it can be said again after a coach has moved an offer's trip into that day" {
+  play(() => {
+    day = MatchDay()
+    go_away(day.bakker, sunday)
+    _ = day.club.change(day.laren, away("Laren", saturday, "22:30-23:45"))
+    expect refusal(day.bakker.parent, being_away(day.bakker, sunday)) == ""
+    expect week_of(day.vries).matches[0].players[0].ride?.is_at_risk == true
+  })
+}
+
+test "a crash or a failing disk leaves all of it or none" {
+  play(() => {
+    day = MatchDay()
+    jansen = day.jansen
+    jansen.parent.send(taking(day.laren, day.bakker, day.eva))
+    call = being_away(jansen)
+    _ = simulate(() => jansen.parent.post_call(call))
+    kill()
+    start([])
+    if set_for(jansen, saturday) is none {
+      expect plans_of(jansen) == [] and week_of(day.bakker).matches[0].own_car?.riders.size == 2
+    } else {
+      expect plans_of(jansen) == both_marked
+      expect week_of(day.bakker).matches[0].own_car?.riders.size == 1
+    }
+  })
+}
+
+test "when one parent takes or offers a seat just as the other says they're away, one is refused" {
+  play(() => {
+    day = MatchDay()
+    jansen = day.jansen
+    rival = each(taking(day.laren, day.bakker, day.eva), offering(day.gooi, 2))
+    sent = [jansen.parent.new_call(being_away(jansen)), partner_of(jansen).new_call(rival)]
+    simulate(only: [], () => {
+      worked = tasks.map_index(2, i => sent[i].send().status() == 200)
+      expect worked[0] != worked[1] and (set_for(jansen, saturday) == 0) == worked[0]
+      expect plans_of(jansen) == if worked[0] { both_marked } else { [] }
+    })
+  })
+}
