@@ -6,6 +6,7 @@ import time
 import zone { LocalTime }
 import server/scenarios
 import ../share/plan { Plan }
+import ./absences { go_away }
 import ./children
 import ./club { Club, Family, away }
 import ./days
@@ -77,6 +78,7 @@ type Step =
   | set_drivers(family: Three, drivers: Three)
   | mark(family: Three, team: Three, child: Two, plan: Plan?)
   | set_day(family: Three, after_saturday: Three, drivers: Three?)
+  | go_away(family: Three, after_saturday: Three)
   | move(team: Three, slot: Four, travel: Four)
   | switch_ground(team: Three)  // The match gets a new place.
   | switch_match(team: Three)   // The match is canceled, or put back on.
@@ -265,6 +267,15 @@ fn Model.apply(edit self, step: Step) -> Bool {
       if @drivers_on(family, date) < had and on_that_day.any(team => @is_overbooked(family, team)) {
         @set_days = was
         return false
+      }
+    }
+    :go_away(family, after_saturday) => {
+      if not @apply(:set_day(family, after_saturday, 0)) { return false }
+      for team in 0..3 {
+        if @occasion.slots()[@games[team].slot].0 != 5 + after_saturday { continue }
+
+        // That's refused for a canceled match, and for a child who isn't in the team.
+        for child in 0..2 { _ = @apply(:mark(family, team, child, :not_playing)) }
       }
     }
     :switch_ground(team) => {
@@ -552,6 +563,8 @@ fn Real.apply(edit self, step: Step, model: Model) {
       model.occasion.date(5 + after_saturday),
       drivers.map(it => rows.DriverCount(it)),
     )
+    :go_away(family, after_saturday) =>
+      go_away(@families[family], model.occasion.date(5 + after_saturday))
     :switch_ground(team) => {
       was = copy @games[team].details
       place: rows.Place = if was.place == "Hilversum" { "Bussum" } else { "Hilversum" }
@@ -680,6 +693,15 @@ const busy_night: List<Step> = [
 test "they agree in a night with plans and set days" (steps: Steps) {
   set_time_limit(5m)
   play_weekend(each(:turn_of_week, :clocks_forward, :clocks_back), busy_night + steps)
+}
+
+test "they agree when a family is away on a day of that night, with its offers and without" {
+  set_time_limit(5m)
+  (family, after_saturday) = (Three(each(0..3)), Three(each(0..3)))
+  withdrawals: List<Step> = [:withdraw(family, 0), :withdraw(family, 1), :withdraw(family, 2)]
+  away_then: List<Step> = [:go_away(family, after_saturday)]
+  steps = busy_night + away_then + withdrawals + away_then
+  play_weekend(each(:turn_of_week, :clocks_forward, :clocks_back), steps)
 }
 
 test "they agree at the turn of a week" (steps: Steps) {
