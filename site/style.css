@@ -93,6 +93,9 @@ footer > .start { margin-inline-end: auto }
 .week-strip > [aria-current] { border-color: var(--ring); background: var(--selected) }
 .week-strip > .short { border-color: var(--destructive); box-shadow: inset 0 0 0 1px var(--destructive) }
 
+.away { overflow-wrap: anywhere }
+.away form :is(p, ul) { margin-block: 0 }
+
 .match {
   display: grid;
   grid-template-columns: 4rem minmax(0, 1fr) minmax(0, 28rem);

@@ -1,6 +1,7 @@
 import calls { Edit, ExportCall }
 import tasks
-import server/scenarios { TestClient, kill, start }
+import test_tabs { css }
+import server/scenarios { TestClient, becomes_true, kill, start, wait }
 import ./children
 import ./club { Family, away, on, refusal, saturday, sunday, wait_until }
 import ./days { set_day, set_for, shortages_of }
@@ -261,5 +262,136 @@ test "when one parent takes or offers a seat just as the other says they're away
       expect worked[0] != worked[1] and (set_for(jansen, saturday) == 0) == worked[0]
       expect plans_of(jansen) == if worked[0] { both_marked } else { [] }
     })
+  })
+}
+
+// ## Through the page
+
+const away_on_saturday = "We're away on Saturday 6 March"
+const eva_at_laren = "Eva: MO12-1 against Laren, 10:00–11:15"
+
+const page_saw_change =
+  "That wasn't saved, because this has changed since you opened it. Please check it and try again."
+
+test "the page lists the children and matches, and only confirming marks them" with test_tabs {
+  play(() => {
+    jansen = MatchDay().jansen
+    (tab, before) = (jansen.parent.open_tab("/"), week_of(jansen))
+    tab.click(away_on_saturday)
+    expect tab.texts(css(".away li")) == [eva_at_laren, "Daan: JO10-2 against Gooi, 11:00–12:00"]
+    tab.click("Cancel")
+    expect tab.count(css(".away")) == 0 and week_of(jansen) == before
+
+    for _ in 0..2 {
+      tab.click(away_on_saturday)
+      tab.click("Yes, we're away")
+      expect tab.count(css(".away")) == 0 and tab.texts(css(".plan b")) == both_marked
+      expect tab.is_visible("0 drivers on this day")
+      expect tab.texts(css(".verdict > *")) == ["No clashes", "2 matches", "1 driver usually"]
+    }
+  })
+}
+
+test "the page says which seat is given back, before it is" with test_tabs {
+  play(() => {
+    day = MatchDay()
+    tab = day.vries.parent.open_tab("/")
+    tab.click(away_on_saturday)
+    expect tab.texts(css(".away li p")) == [
+      "Noor: MO12-1 against Laren, 10:00–11:15",
+      "That gives back Noor's seat with the Bakker family. Another family may take it.",
+    ]
+    expect seats_open_to(day.jansen) == [2]
+    tab.click("Yes, we're away")
+    expect seats_open_to(day.jansen) == [3]
+  })
+}
+
+test "a day with no match has it behind its car, and a past day doesn't have it" with test_tabs {
+  play(() => {
+    tab = MatchDay().jansen.parent.open_tab("/")
+    tab.click("1 driver on Sunday 7 March")
+    tab.click("We're away on Sunday 7 March")
+    expect tab.is_visible("There's no match to mark.")
+    tab.click("Yes, we're away")
+    expect tab.is_visible("0 drivers on Sunday 7 March") and tab.count(css(".plan")) == 0
+
+    wait_until(sunday, "00:00")
+    tab.reload()
+    expect tab.is_visible("We're away on Sunday 7 March") and not tab.is_visible(away_on_saturday)
+  })
+}
+
+test "a list that changes while it's open is refused, until the parent confirms the new one"
+    with test_tabs {
+  play(() => {
+    day = MatchDay()
+    (jansen, club, partner) = (day.jansen, day.club, partner_of(day.jansen))
+    tab = jansen.parent.open_tab("/")
+    tab.click(away_on_saturday)
+    var news = "Daan: JO10-2 against Gooi, 11:30–12:30"
+    match each(0..3) {
+      0 => _ = club.change(day.gooi, away("Gooi", saturday, "11:30-12:30"))
+      1 => {
+        _ = club.post(club.boys, away("SCHC", saturday, "15:00-16:00"))
+        news = "Daan: JO10-2 against SCHC, 15:00–16:00"
+      }
+      else => {
+        partner.send(taking(day.laren, day.bakker, day.eva))
+        news = "That gives back Eva's seat with the Bakker family. Another family may take it."
+      }
+    }
+
+    wait(each(0s, 5s, 1h))
+    tab.click("Yes, we're away")
+    expect plans_of(jansen) == [] and set_for(jansen, saturday) is none
+    expect becomes_true(5s, () => tab.texts(css(".away li p")).has(news))
+    expect tab.has_text(css(".away"), "changed")
+
+    tab.click("Yes, we're away")
+    expect plans_of(jansen)[..2] == both_marked and set_for(jansen, saturday) == 0
+  })
+}
+
+test "a confirmation that arrives after a change is refused, and the new list shows"
+    with test_tabs {
+  play(() => {
+    day = MatchDay()
+    tab = day.jansen.parent.open_tab("/")
+    tab.click(away_on_saturday)
+    tab.set_network(:late_request(2s))
+    tab.click("Yes, we're away")
+    _ = day.club.set_canceled(day.gooi, true)
+    tab.set_network(:ok)
+    expect becomes_true(5s, () => tab.is_visible(has_changed))
+    expect tab.texts(css(".away li")) == [eva_at_laren] and plans_of(day.jansen) == []
+    tab.click("Yes, we're away")
+    expect plans_of(day.jansen) == ["Eva: Not playing"]
+  })
+}
+
+test "a match that ends while the list is open drops out of it" with test_tabs {
+  play(() => {
+    jansen = MatchDay().jansen
+    wait_until(saturday, "11:14")
+    tab = jansen.parent.open_tab("/")
+    tab.click(away_on_saturday)
+    wait(2m)
+    tab.click("Yes, we're away")
+    expect tab.is_visible(page_saw_change) and not tab.texts(css(".away li")).has(eva_at_laren)
+    tab.click("Yes, we're away")
+    expect plans_of(jansen) == ["Daan: Not playing"]
+  })
+}
+
+test "the page says which offer has to be withdrawn first" with test_tabs {
+  play(() => {
+    tab = MatchDay().bakker.parent.open_tab("/")
+    tab.click(away_on_saturday)
+    tab.click("Yes, we're away")
+    expect tab.has_text(
+      css(".away"),
+      "That leaves too few drivers for MO12-1 against Laren on Saturday 6 March. Withdraw your offer first.",
+    )
   })
 }

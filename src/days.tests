@@ -249,13 +249,14 @@ test "a parent sets a day from their week, and puts it back to usual" with test_
     expect tab.texts(css(".clash h2")) == ["Saturday 6 March, 09:30–12:30"]
     expect tab.is_visible("You need 2 drivers and have 0.")
     expect tab.texts(css(".verdict > *")) == ["1 clash", "2 matches", "1 driver usually"]
-    expect tab.texts(css(".day > header > *")) == ["Saturday 6 March", "0 drivers on this day"]
+    expect tab.texts(css(".day > header > *"))
+      == ["Saturday 6 March", "0 drivers on this day", "We're away"]
 
     tab.click("0 drivers on Saturday 6 March")
     tab.type("Drivers", "As usual (1)")
     tab.click("Save")
     expect tab.is_visible("You need 2 drivers and have 1.") and tab.count(css(".set")) == 0
-    expect tab.texts(css(".day > header > *")) == ["Saturday 6 March"]
+    expect tab.texts(css(".day > header > *")) == ["Saturday 6 March", "We're away"]
   })
 }
 

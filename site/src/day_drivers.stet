@@ -4,10 +4,13 @@ import icons { Icon }
 import widgets/dialog
 import ../../share/wording
 import ../../src/days { ShownDay }
+import ./away_day { AwayButton, AwayDialog }
+
+type Question = drivers | away
 
 pub view DriversButton(day: ShownDay, usual: Int) {
   live count = day.details.drivers else usual
-  var is_open = false
+  var asked: Question? = none
 
   <button
     class="small drivers"
@@ -15,7 +18,7 @@ pub view DriversButton(day: ShownDay, usual: Int) {
     class.set={day.details.drivers is not none}
     aria-label="{@count.with_noun("driver", "drivers")} on {wording.long_date(day.date)}"
     disabled={not day.may_set}
-    on.click={@is_open = true}
+    on.click={@asked = :drivers}
   >
     <Icon name={icons.car}/>
     <span>
@@ -25,12 +28,14 @@ pub view DriversButton(day: ShownDay, usual: Int) {
       </span>
     </span>
   </button>
-  if @is_open {
-    <DriversDialog day={day} usual={usual} on.close={@is_open = false}/>
+  if @asked is some(:drivers) {
+    <DriversDialog day={day} usual={usual} on.away={@asked = :away} on.close={@asked = none}/>
+  } else if @asked is some(:away) {
+    <AwayDialog date={day.date} on.close={@asked = none}/>
   }
 }
 
-view DriversDialog(day: ShownDay, usual: Int, on.close) {
+view DriversDialog(day: ShownDay, usual: Int, on.away, on.close) {
   var draft = Draft.of(day.details)
 
   <dialog.Dialog aria-label="Drivers on one day" on.close={on.close()}>
@@ -54,6 +59,7 @@ view DriversDialog(day: ShownDay, usual: Int, on.close) {
         </select>
       </label>
       <footer>
+        <AwayButton class="start" date={day.date} on.click={on.away()}/>
         <button type="button" on.click={on.close()}>"Cancel"</button>
         <button class="primary">"Save"</button>
       </footer>

@@ -3,6 +3,7 @@ import time { Date }
 import ../../share/wording
 import ../../src/days { ShownDay }
 import ../../src/week { Week, WeekMatch }
+import ./away_day { AwayButton, AwayDialog }
 import ./day_drivers { DriversButton }
 import ./match_row { MatchRow }
 import ./timeline { Timeline }
@@ -14,7 +15,7 @@ pub view Days(shown: Week) {
   </ol>
   if shown.days.any(day => day.may_set) {
     <p class="muted strip-hint">
-      "Is a driver away, or do you have an extra one? Press that day's car."
+      "Is a driver or the whole family away, or do you have an extra driver? Press that day's car."
     </p>
   }
   for day in shown.days
@@ -52,6 +53,7 @@ view StripDay(shown: Week, day: ShownDay) {
 view Day(shown: Week, day: ShownDay) {
   live games = matches_on(shown, day.date)
   live played = @games.filter(game => not game.fixture.is_canceled)
+  var is_asking = false
 
   <article class="card day">
     <header>
@@ -59,7 +61,11 @@ view Day(shown: Week, day: ShownDay) {
       if day.details.drivers is some(drivers) {
         <span class="badge primary">"{drivers.with_noun("driver", "drivers")} on this day"</span>
       }
+      if day.may_set {
+        <AwayButton class="small end" date={day.date} on.click={@is_asking = true}/>
+      }
     </header>
+    if @is_asking { <AwayDialog date={day.date} on.close={@is_asking = false}/> }
 
     // A day with a clash has been drawn already, at the top.
     if @played.size > 1 and not @played.any(game => is_clashing(shown, game)) {
