@@ -87,6 +87,10 @@ footer > .start { margin-inline-end: auto }
 .week-strip > li > p { margin: 0; color: var(--muted-foreground); font-size: 0.8125rem }
 .week-strip b { color: var(--foreground) }
 .week-strip .badge { display: block; overflow: hidden; text-overflow: ellipsis; white-space: nowrap }
+.week-strip .skipped { background: none; outline: 1px dashed; outline-offset: -1px }
+.week-strip .skipped .starts { text-decoration: line-through }
+.not-playing { display: flex; align-items: center; gap: 0.25rem; padding-bottom: 0.125rem; font-size: 0.75rem; white-space: normal; overflow-wrap: anywhere }
+.not-playing > svg { flex: none }
 .week-strip .drivers { justify-content: start; gap: 0.25rem; min-width: 0; padding-inline: 0.5rem; color: var(--muted-foreground) }
 .week-strip .drivers.set { color: var(--primary-text); border-color: var(--ring); font-weight: 700 }
 .strip-hint { margin-top: -0.375rem; font-size: 0.8125rem }
@@ -152,6 +156,8 @@ footer > .start { margin-inline-end: auto }
   .week-strip .drivers { justify-content: center; padding-inline: 0 }
   .week-strip dialog { text-align: start }
   .week-strip .badge { padding-inline: 0; font-size: 0.6875rem }
+  .not-playing { position: relative; justify-content: center }
+  .not-playing > span { position: absolute; clip-path: inset(50%) }  /* It's still read aloud. */
 }
 
 /* Teams */

@@ -384,6 +384,25 @@ test "a match that ends while the list is open drops out of it" with test_tabs {
   })
 }
 
+test "once the day is back to usual, the week still shows who isn't playing" with test_tabs {
+  play(() => {
+    day = MatchDay()
+    go_away(day.jansen)
+    tab = day.jansen.parent.open_tab("/")
+    tab.click("Clear Daan's plan against Gooi")
+    expect tab.texts(css(".clash h2")) == ["Saturday 6 March, 10:30–12:30"]
+    expect tab.is_visible("You need 1 driver and have 0.")
+
+    tab.click("0 drivers on Saturday 6 March")
+    tab.type("Drivers", "As usual (1)")
+    tab.click("Save")
+    expect tab.is_visible("No clashes") and tab.texts(css(".plan b")) == ["Eva: Not playing"]
+    expect tab.texts(css(".week-strip .badge")) == ["10:00 Eva not playing", "11:00 Daan"]
+    expect tab.texts(css(".week-strip s")) == ["Eva"] and tab.texts(css(".names s")) == ["Eva"]
+    expect tab.texts(css(".names > *")) == ["Eva", "Daan"]
+  })
+}
+
 test "the page says which offer has to be withdrawn first" with test_tabs {
   play(() => {
     tab = MatchDay().bakker.parent.open_tab("/")

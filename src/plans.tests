@@ -316,6 +316,35 @@ test "a parent makes, switches and clears a plan from their week" with test_tabs
   })
 }
 
+test "the row of days and the timeline strike out just who isn't playing, and a match that's skipped"
+    with test_tabs {
+  play(() => {
+    day = MatchDay()
+    (jansen, fleur) = (day.jansen.parent, day.jansen.add_child("Fleur", [day.club.girls]))
+    jansen.send(marking(day.gooi, day.daan, :own_way))
+    tab = jansen.open_tab("/")
+    expect tab.count(css("s, .skipped")) == 0 and not tab.has_text(css(".legend"), "struck out")
+
+    jansen.send(marking(day.laren, day.eva, :not_playing))
+    tab.reload()
+    expect tab.texts(css(".week-strip .badge")) == ["10:00 Fleur Eva not playing", "11:00 Daan"]
+    expect tab.texts(css(".names s")) == ["Eva"] and tab.count(css(".skipped")) == 0
+    expect tab.texts(css(".names span")) == ["Fleur", "Daan"]
+    expect tab.has_text(css(".legend"), "A child who's struck out isn't playing.")
+    expect tab.texts(css(".lane-3")) == ["Laren"]  // That's Fleur's color.
+
+    jansen.send(marking(day.laren, fleur, :not_playing))
+    tab.reload()
+    expect tab.texts(css(".skipped")) == ["10:00 Eva and Fleur not playing", "Laren"]
+
+    // A family that drives others still goes.
+    jansen.send(offering(day.laren, 2))
+    tab.reload()
+    expect tab.texts(css("s")) == ["Eva and Fleur", "Eva and Fleur"]
+    expect tab.count(css(".skipped")) == 0
+  })
+}
+
 test "the page says that a plan gives back a seat, before it does" with test_tabs {
   play(() => {
     day = MatchDay()

@@ -7,14 +7,10 @@
   font-size: 0.8125rem;
 }
 
-.names span {
-  display: block;
-  overflow: hidden;
-  font-weight: 600;
-  line-height: var(--lane);
-  text-overflow: ellipsis;
-  white-space: nowrap;
-}
+.names > div { display: grid; align-content: center; height: var(--lane); line-height: 1.15 }
+.names :is(span, s) { overflow: hidden; text-overflow: ellipsis; white-space: nowrap }
+.names span { font-weight: 600 }
+.names s { color: var(--muted-foreground) }
 
 .legend { grid-column: 2; color: var(--muted-foreground); font-size: 0.75rem }
 .lanes, .lane { position: relative }
@@ -51,6 +47,8 @@
 
 .driven-by-others .trip { border-style: dashed; background: none }
 .driven-by-others .play { color: var(--ink); background: var(--tint); border: 1px dashed var(--ink) }
+.skipped .trip { display: none }
+.skipped .play { background: none; text-decoration: line-through }
 
 .shortage {
   position: absolute;

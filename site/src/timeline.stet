@@ -41,7 +41,12 @@ pub view Timeline(games: [WeekMatch], day: Date, clash: read WeekClash? = none) 
 
   <div class="timeline" aria-hidden="true">
     <div class="names">
-      for game in games key game.fixture.id { <span>{match_row.who(game)}</span> }
+      for game in games key game.fixture.id {
+        <div>
+          <span>{match_row.who(game)}</span>
+          if match_row.not_playing(game) is some(names) { <s>{names}</s> }
+        </div>
+      }
     </div>
     <div class="lanes">
       for hour in @scale.labeled_hours() {
@@ -61,6 +66,9 @@ pub view Timeline(games: [WeekMatch], day: Date, clash: read WeekClash? = none) 
       } else if not @dashed.is_empty() {
         " Dashed is a ride with another family."
       }
+      if games.any(game => match_row.not_playing(game) is not none) {
+        " A child who's struck out isn't playing."
+      }
     </p>
   </div>
 }
@@ -68,7 +76,7 @@ pub view Timeline(games: [WeekMatch], day: Date, clash: read WeekClash? = none) 
 view Lane(scale: Scale, game: WeekMatch) {
   live details = game.fixture.details
 
-  <div class="lane lane-{match_row.hue(game)}" class.driven-by-others={not game.needs_driver}>
+  <div class="lane lane-{match_row.hue(game)}" class.driven-by-others={not game.needs_driver} class.skipped={match_row.is_skipped(game)}>
     <Bar class="trip" scale={scale} from={game.fixture.leaves} until={game.fixture.is_back}/>
     <Bar
       class="play"

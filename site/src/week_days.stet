@@ -1,4 +1,5 @@
 // The week day by day: a strip of all seven, and then each day that has a match or is set.
+import icons { Icon }
 import time { Date }
 import ../../share/wording
 import ../../src/days { ShownDay }
@@ -41,13 +42,22 @@ view StripDay(shown: Week, day: ShownDay) {
   >
     <p>"{wording.weekday(day.date).first_bytes(3)} " <b>{day.date.day}</b></p>
     <DriversButton day={day} usual={shown.drivers}/>
-    for game in @games key game.fixture.id {
-      <span class="badge hue-{match_row.hue(game)}">
-        {wording.clock(game.fixture.details.starts)}
-        <span class="wide-only">" {match_row.who(game)}"</span>
+    for game in @games key game.fixture.id { <StripMatch game={game}/> }
+  </li>
+}
+
+// A phone has no room for names, so there the icon shows that a child isn't playing.
+view StripMatch(game: WeekMatch) {
+  <span class="badge hue-{match_row.hue(game)}" class.skipped={match_row.is_skipped(game)}>
+    <span class="starts">{wording.clock(game.fixture.details.starts)}</span>
+    <span class="wide-only">" {match_row.who(game)}"</span>
+    if match_row.not_playing(game) is some(names) {
+      <span class="not-playing">
+        <Icon name={icons.user_x}/>
+        <span><s>{names}</s>" not playing"</span>
       </span>
     }
-  </li>
+  </span>
 }
 
 view Day(shown: Week, day: ShownDay) {
