@@ -27,7 +27,9 @@ pub fn not_playing(game: WeekMatch) -> Text? {
 }
 
 // Whether nobody from the household goes, to play or to drive.
-pub fn is_skipped(game: WeekMatch) -> Bool { not game.needs_driver and not game.players.any(is_playing) }
+pub fn is_skipped(game: WeekMatch) -> Bool {
+  not game.needs_driver and not game.players.any(is_playing)
+}
 
 // `children` say how the family gets there.
 pub view MatchRow(game: WeekMatch, children: view()) {

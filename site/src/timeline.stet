@@ -76,7 +76,11 @@ pub view Timeline(games: [WeekMatch], day: Date, clash: read WeekClash? = none) 
 view Lane(scale: Scale, game: WeekMatch) {
   live details = game.fixture.details
 
-  <div class="lane lane-{match_row.hue(game)}" class.driven-by-others={not game.needs_driver} class.skipped={match_row.is_skipped(game)}>
+  <div
+    class="lane lane-{match_row.hue(game)}"
+    class.driven-by-others={not game.needs_driver}
+    class.skipped={match_row.is_skipped(game)}
+  >
     <Bar class="trip" scale={scale} from={game.fixture.leaves} until={game.fixture.is_back}/>
     <Bar
       class="play"

@@ -75,7 +75,9 @@ view Day(shown: Week, day: ShownDay) {
         <AwayButton class="small end" date={day.date} on.click={@is_asking = true}/>
       }
     </header>
-    if @is_asking { <AwayDialog date={day.date} on.close={@is_asking = false}/> }
+    if @is_asking {
+      <AwayDialog date={day.date} on.close={@is_asking = false}/>
+    }
 
     // A day with a clash has been drawn already, at the top.
     if @played.size > 1 and not @played.any(game => is_clashing(shown, game)) {
