@@ -189,7 +189,7 @@ spec fn has_told_families(
 }
 
 // Every car is as it was, except that this household's children may have got out.
-spec fn has_only_unseated(after: State, before: State, household_id: Str) -> Bool {
+pub spec fn has_only_unseated(after: State, before: State, household_id: Str) -> Bool {
   every key: (Text, Text) {
     match (before.cars.row(key), after.cars.row(key)) {
       (some(was), some(left)) => (was.seats, was.note) == (left.seats, left.note)

@@ -60,7 +60,7 @@ pub fn check_is_in_reach(date: Date, now: Moment) {
   }
 }
 
-fn is_in_reach(date: Date, now: Moment) -> Bool {
+pub fn is_in_reach(date: Date, now: Moment) -> Bool {
   today = club_time.date_of(now)
   today <= date and (today.plus_months(12) is not some(last) or date <= last)
 }

@@ -35,15 +35,20 @@ export mutation make(
 
   (parent, match_id) = (access.parent(db, user), seen.value.id)
   game = match_to_plan(db, user, parent, seen, child_id, tx.now)
-  if db.driver_of(match_id, child_id) is not none and not gives_back_seat {
-    name = parent.child_name(db, child_id)
-    fail calls.invalid("{name} has just been given a seat. Have a look, and try again.")
+  if db.driver_of(match_id, child_id) is some(driver_id) {
+    if not gives_back_seat {
+      name = parent.child_name(db, child_id)
+      fail calls.invalid("{name} has just been given a seat. Have a look, and try again.")
+    }
+
+    passenger = Passenger { household_id: parent.household_id, child_id }
+    carpool.unseat(edit db, match_id, driver_id, passenger, tx.now)
   }
 
-  save(edit db, parent, match_id, game, child_id, chosen, tx.now)
+  save(edit db, parent, match_id, game, child_id, chosen)
 }
 
-// Saves a plan that has been checked, gives back the child's seat, and ends a request that's met.
+// Saves the plan of a child who has no seat, and ends a request that's now met.
 pub fn save(
   edit db: State,
   parent: Parent,
@@ -51,13 +56,7 @@ pub fn save(
   game: Match,
   child_id: Str,
   chosen: Plan,
-  now: Moment,
 ) {
-  if db.driver_of(match_id, child_id) is some(driver_id) {
-    passenger = Passenger { household_id: parent.household_id, child_id }
-    carpool.unseat(edit db, match_id, driver_id, passenger, now)
-  }
-
   db.plans.put((parent.household_id, child_id, match_id), chosen)
   db.notices.remove((parent.household_id, match_id, notices.about_plan(child_id)))
   requests.drop_if_met(edit db, parent, match_id, game)

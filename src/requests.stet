@@ -95,7 +95,7 @@ spec fn needs_seat(db: State, household_id: Str, match_id: Str, game: Match) -> 
     and outings.has_child_to_bring(db, household_id, match_id, game)
 }
 
-spec fn are_others_unchanged(after: State, before: State, household_id: Str) -> Bool {
+pub spec fn are_others_unchanged(after: State, before: State, household_id: Str) -> Bool {
   every key: (Text, Text) {
     key.1 == household_id or after.requests.row(key) == before.requests.row(key)
   }
