@@ -206,6 +206,16 @@ test "an offer that's moved into a day with no driver is overbooked until it has
   })
 }
 
+test "an offer that's overbooked on a set day stops the usual number from being lowered" {
+  play(() => {
+    day = MatchDay()
+    set_day(day.bakker, saturday, 1)
+    set_day(day.bakker, sunday, 0)
+    _ = day.club.change(day.laren, away("Laren", saturday, "22:30-23:45"))
+    expect refusal(day.bakker.parent, setting_drivers(day.bakker, 0)) == laren_needs_it
+  })
+}
+
 test "seats can be offered exactly if each day of the trip has a driver" {
   play(() => {
     day = late_night()
