@@ -76,7 +76,7 @@ Each says what the app does today, and then what it could do.
 - The page first lists those children and matches, even if they're marked already, and each seat that's given back. Confirming is refused if any of those has changed, which includes a match that has ended meanwhile, or a seat that's now in another car. A new plan, meeting place or number of drivers doesn't stop it.
 - Being away is refused whenever giving that day 0 drivers would be, so a household has to withdraw its offers first. A day that has 0 already is never refused for an offer.
 - Being away leaves only ordinary plans and an ordinary set day, and has no undo of its own. A match that's later posted, moved to that day or put back on gets no plan from it. Nor does another day's match whose trip reaches into that day.
-- The row of days and the timeline strike out each child who's "Not playing". They strike out the match too if none of its children plays and the household doesn't drive to it.
+- The row of days and the timeline strike out each child who's "Not playing". They strike out the match too if none of its children plays and the household doesn't drive to it. A match has the color of its first child who does play. On a phone the row of days has no names, so an icon marks a match that a child misses.
 - A match starts and ends on one day, at most a year ahead, and a team can't play two at once. A match has to be canceled before it can be deleted.
 - A team can't be removed while it has matches or players.
 - A person is in one household. Its invitation link works once, for a week, and ends when any of its parents is removed or disabled.

@@ -1,6 +1,6 @@
 # Hockey Week
 
-A planner for a Dutch field hockey club. It merges the schedules of a family's teams into one week, shows first when the family is short of drivers, and puts teammates' spare seats beside each clash. Families offer, take and ask for seats, say that a child isn't playing or makes their own way, and set their drivers for a single day. They're told when a match or a ride changes, are warned when a driver is promised twice, and can subscribe to their matches in a calendar app. [NOTES.md](NOTES.md) has the rules, and who may see and do what.
+A planner for a Dutch field hockey club. It merges the schedules of a family's teams into one week, shows first when the family is short of drivers, and puts teammates' spare seats beside each clash. Families offer, take and ask for seats, say that a child isn't playing or makes their own way, set their drivers for a single day, and say at once that they're all away. They're told when a match or a ride changes, are warned when a driver is promised twice, and can subscribe to their matches in a calendar app. [NOTES.md](NOTES.md) has the rules, and who may see and do what.
 
 ## Starting it
 It needs Stet, and Node 22.15 or later.
@@ -10,7 +10,7 @@ It needs Stet, and Node 22.15 or later.
 1. Open http://127.0.0.1:8081, and sign in as that admin. The server starts with no settings too, but then nobody can let people in.
 2. Add the club's teams under Teams, and give each its coaches in its settings.
 3. Invite people under People, or let in those who have created an account. `stet run` prints the mail that it would send.
-4. Coaches post matches, and parents list their children and usual drivers under Household. They make plans and set days in their week.
+4. Coaches post matches, and parents list their children and usual drivers under Household. They make plans, set days and say "We're away" in their week.
 
 Any admin can demote or disable the other admins. Notices appear in the app, and aren't mailed.
 
@@ -22,6 +22,7 @@ Any member can get a driver's phone number, by listing a child in that team and 
 - **Suggested rides.** While one of the household's children has neither a seat nor a plan for a match that's on, and it isn't yet time to leave, the week suggests exactly the other households' cars to that very match that have room and aren't overbooked, each with its free seats. Otherwise it suggests none.
 - **Seats.** Offering seats, taking one, giving one back and asking for one are each accepted exactly when the rules in NOTES.md allow it, and a parent who offers, takes or asks has seen the match as it now is. The offer, the seat or the request is then saved, or the seat is freed. No mutation adds seats for a household that has no driver on the day that it leaves, or no child in the team. That an offer can be changed or withdrawn, or a request ended, is only tested.
 - **Plans.** Making or clearing one is accepted exactly when the rules in NOTES.md allow it, and changes no other plan. Clearing one changes no seat or request, and the week gives each player that it lists their saved plan. No mutation leaves a child with both a plan and a seat for one match. Editing a match ends exactly the plans that its new day or place should, and canceling it ends none. If anyone else ends a plan without deleting its match, a notice is saved for the household. Only tested are that notice's words, that the driver is told of the seat, and that a request then ends.
+- **Being away.** The list to confirm has exactly the household's children and their matches of that day that are on and aren't over, each with its seat. "We're away" is only accepted if the parent saw that list as it now is. The day then has 0 drivers, all of those children are "Not playing", and no other day or plan has changed. Only a car in which a seat was listed changes, and no other family gets a notice but its driver. Only tested are that it's accepted whenever it should be, which dates it can be said of, when a Dutch day begins, that a request ends, and that the driver's notice doesn't say why. That a refusal or a crash leaves none of it half done is the store's job, and is tested.
 - **Overbooked offers,** counted over all of the saved matches and offers, against the drivers that each moment's day has. No mutation makes an offer overbooked before its match is over, unless it changes a match, and none gives an overbooked car more seats or a new passenger. The week marks the household's own car, and the ride of each player that it lists, exactly while that's overbooked and the match isn't over. Only tested are the warnings that the page makes of those marks, which matches a refusal names, which dates can be set, that no other family learns why, and that a coach's changes and a household's other changes are still accepted.
 - **The last seat.** A seat is only given while the car has one left, and no mutation lets a family push out another's child, or gives a child two seats to one match. That two calls at once are made one after the other is the store's job, and is tested.
 - **Lost rides,** for every mutation. If someone else takes a child's car away before the match is over, the child's household has a notice about that child and match. That notice only goes when the child gets another seat or is removed, or in a change by one of its parents that removes just that notice and edits no other table, as dismissing does. Nothing rewrites it while the child has no seat, unless the first release deleted its match. This trusts that a child's id is never a household's, "match" or "offer", and never begins with "meeting " or "plan ". The notice's words are only tested.
@@ -40,14 +41,14 @@ Any member can get a driver's phone number, by listing a child in that team and 
 No car has more passengers than seats, no match lasts over 25 hours, every car has a household and a match that's on, every passenger and every child with a plan plays in that match, every set day has a household, no team is removed while it's in use, and only staff set someone else's name. Apart from the last, a release checks these on all of the saved rows before it starts, and also that no child has two seats to one match.
 
 ## What's only tested
-Everything else, including the page, Dutch time, the calendar feed, when a request for seats ends, that no other family is shown a plan or a set day, and that people who are waiting see nothing. The feed finds its clashes by the same proved code as the week, but hasn't been tried in a real calendar app. `stet test` runs:
+Everything else, including the page, Dutch time, the calendar feed, when a request for seats ends, that no other family is shown a plan or a set day or can tell that a family is away, and that people who are waiting see nothing. The feed finds its clashes by the same proved code as the week, but hasn't been tried in a real calendar app. `stet test` runs:
 - scenes with several people, races for seats, lost replies and crashes.
-- random weekends against a plain model, with brothers and sisters in one team, requests for seats, plans, set days, overbooked offers, the turn of a week and both changes of the clocks. The notices about a match that's moved at random have a model too.
+- random weekends against a plain model, with brothers and sisters in one team, requests for seats, plans, set days, days away, overbooked offers, the turn of a week and both changes of the clocks. The notices about a match that's moved at random have a model too.
 - generated tests that no route lets one family at another's data. Posting a match has one of its own.
-- scenes that are played twice with a different email address, child's name, phone number, plan, count of drivers or competing offer, in which outsiders have to be sent the same.
+- scenes that are played twice with a different email address, child's name, phone number, plan, count of drivers, day away or competing offer, in which outsiders have to be sent the same.
 
 ## Finding your way
-- src/ is the server. Start with rows.stet and state.stet for the data, rules.stet and access.stet for who may do what, and clashes.stet, period.stet, week.stet, rides.stet, plans.stet and days.stet for the heart of it. shortages.stet states the rule about clashes, for the proofs.
+- src/ is the server. Start with rows.stet and state.stet for the data, rules.stet and access.stet for who may do what, and clashes.stet, period.stet, week.stet, rides.stet, plans.stet, days.stet and absences.stet for the heart of it. shortages.stet states the rule about clashes, for the proofs.
 - site/ is the page, which starts in site/src/app.stet. share/ has what both use.
 - The page uses Stet's own look, tables, dialogs, menus, toasts and pickers. It leaves widgets/tabs, since "Coming up" and "Played" only filter one table. The timeline is drawn by hand, as Stet has no part for it.
 
