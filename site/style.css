@@ -89,8 +89,10 @@ footer > .start { margin-inline-end: auto }
 .week-strip .badge { display: block; overflow: hidden; text-overflow: ellipsis; white-space: nowrap }
 .week-strip .skipped { background: none; outline: 1px dashed; outline-offset: -1px }
 .week-strip .skipped .starts { text-decoration: line-through }
-.not-playing { display: flex; align-items: center; gap: 0.25rem; padding-bottom: 0.125rem; font-size: 0.75rem; white-space: normal; overflow-wrap: anywhere }
+.not-playing { display: flex; align-items: center; gap: 0.25rem; padding-bottom: 0.125rem; font-size: 0.75rem; white-space: normal }
 .not-playing > svg { flex: none }
+.not-playing > span { min-width: 0 }
+.not-playing s { display: inline-block; overflow: hidden; max-width: 100%; text-overflow: ellipsis; vertical-align: bottom; white-space: nowrap }
 .week-strip .drivers { justify-content: start; gap: 0.25rem; min-width: 0; padding-inline: 0.5rem; color: var(--muted-foreground) }
 .week-strip .drivers.set { color: var(--primary-text); border-color: var(--ring); font-weight: 700 }
 .strip-hint { margin-top: -0.375rem; font-size: 0.8125rem }
