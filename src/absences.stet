@@ -87,7 +87,9 @@ export mutation declare(
   }
 
   mark_not_playing(edit db, parent, absences)
-  days.save(edit db, parent, date, 0, tx.now)
+
+  // That refusal names a form's field, and a parent who confirms has none.
+  days.save(edit db, parent, date, 0, tx.now) catch refused { fail calls.invalid(refused.message) }
 }
 
 fn give_back_seats(edit db: State, parent: Parent, absences: [Absence], now: Moment) {

@@ -403,14 +403,26 @@ test "once the day is back to usual, the week still shows who isn't playing" wit
   })
 }
 
+test "there's nothing to confirm until the list has come" with test_tabs {
+  play(() => {
+    tab = MatchDay().jansen.parent.open_tab("/")
+    tab.set_network(:offline)
+    tab.click(away_on_saturday)
+    expect tab.texts(css(".away button")) == ["Cancel"]
+    tab.set_network(:ok)
+    expect becomes_true(1m, () => tab.count(css(".away li")) == 2)
+    tab.click("Yes, we're away")
+    expect tab.texts(css(".plan b")) == both_marked
+  })
+}
+
 test "the page says which offer has to be withdrawn first" with test_tabs {
   play(() => {
     tab = MatchDay().bakker.parent.open_tab("/")
     tab.click(away_on_saturday)
     tab.click("Yes, we're away")
-    expect tab.has_text(
-      css(".away"),
-      "That leaves too few drivers for MO12-1 against Laren on Saturday 6 March. Withdraw your offer first.",
+    expect tab.is_visible(
+      "That leaves too few drivers for MO12-1 against Laren on Saturday 6 March. Withdraw your offer first."
     )
   })
 }

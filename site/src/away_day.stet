@@ -22,6 +22,9 @@ pub view AwayDialog(date: Date, on.close) {
     </hgroup>
     if @found is some(listed) {
       <Confirmation date={date} listed={listed} on.close={on.close()}/>
+    } else {
+      <p class="muted">"Looking up that day's matches…"</p>
+      <footer><button type="button" on.click={on.close()}>"Cancel"</button></footer>
     }
   </dialog.Dialog>
 }
