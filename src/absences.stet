@@ -87,6 +87,16 @@ export mutation declare(
   }
 
   mark_not_playing(edit db, parent, absences)
+  prove every key: (Text, Text, Text) {
+    if key.0 == parent.household_id and lists(absences, key.1, key.2) {
+      would_play(old db, key, date, tx.now)
+    }
+  }
+
+  prove every key: (Text, Text, Text) {
+    is_marked = key.0 == parent.household_id and would_play(old db, key, date, tx.now)
+    db.plans.row(key) == if is_marked { some(Plan.not_playing) } else { (old db).plans.row(key) }
+  }
 
   // That refusal names a form's field, and a parent who confirms has none.
   days.save(edit db, parent, date, 0, tx.now) catch refused { fail calls.invalid(refused.message) }
