@@ -17,24 +17,37 @@ Any admin can demote or disable the other admins. Notices appear in the app, and
 Any member can get a driver's phone number, by listing a child in that team and taking a seat. The driver gets a notice of the seat, but isn't asked first.
 
 ## What's proved
-`stet prove` shows these for every input, taking the store's library on trust. All but the last are about the server's calls that return, so that none panics or hangs is only tested.
-- **Clashes.** A parent's week lists exactly the household's matches that start in it, and shows exactly the clashes that those are in. A clash is a whole stretch of time in which the household's trips, travel included, outnumber that day's drivers, counted over all of the saved matches, seats, plans and set days. Each has its true start and end, every trip in it, and the drivers needed and available at the first moment when most are missing. The count of next week's clashes is right too. This holds if no match lasts over 25 hours, which is checked (see below). Turning instants into Dutch days and times is only tested, and so are the week's list of set days and the other details of each match, such as its players.
-- **Suggested rides.** While one of the household's children has neither a seat nor a plan for a match that's on, and it isn't yet time to leave, the week suggests exactly the other households' cars to that very match that have room and aren't overbooked, each with its free seats. Otherwise it suggests none.
-- **Seats.** Offering seats, taking one, giving one back and asking for one are each accepted exactly when the rules in NOTES.md allow it, and a parent who offers, takes or asks has seen the match as it now is. The offer, the seat or the request is then saved, or the seat is freed. No mutation adds seats for a household that has no driver on the day that it leaves, or no child in the team. That an offer can be changed or withdrawn, or a request ended, is only tested.
-- **Plans.** Making or clearing one is accepted exactly when the rules in NOTES.md allow it, and changes no other plan. Clearing one changes no seat or request, and the week gives each player that it lists their saved plan. No mutation leaves a child with both a plan and a seat for one match. Editing a match ends exactly the plans that its new day or place should, and canceling it ends none. If anyone else ends a plan without deleting its match, a notice is saved for the household. Only tested are that notice's words, that the driver is told of the seat, and that a request then ends.
-- **Being away.** The list to confirm has exactly the household's children and their matches of that day that are on and aren't over, each with its seat. "We're away" is only accepted if the parent saw that list as it now is. The day then has 0 drivers, all of those children are "Not playing", and no other day or plan has changed. Only a car in which a seat was listed changes, and no other family gets a notice but its driver. Only tested are that it's accepted whenever it should be, which dates it can be said of, when a Dutch day begins, that a request ends, and that the driver's notice doesn't say why. That a refusal or a crash leaves none of it half done is the store's job, and is tested.
-- **Overbooked offers,** counted over all of the saved matches and offers, against the drivers that each moment's day has. No mutation makes an offer overbooked before its match is over, unless it changes a match, and none gives an overbooked car more seats or a new passenger. The week marks the household's own car, and the ride of each player that it lists, exactly while that's overbooked and the match isn't over. Only tested are the warnings that the page makes of those marks, which matches a refusal names, which dates can be set, that no other family learns why, and that a coach's changes and a household's other changes are still accepted.
-- **The last seat.** A seat is only given while the car has one left, and no mutation lets a family push out another's child, or gives a child two seats to one match. That two calls at once are made one after the other is the store's job, and is tested.
-- **Lost rides,** for every mutation. If someone else takes a child's car away before the match is over, the child's household has a notice about that child and match. That notice only goes when the child gets another seat or is removed, or in a change by one of its parents that removes just that notice and edits no other table, as dismissing does. Nothing rewrites it while the child has no seat, unless the first release deleted its match. This trusts that a child's id is never a household's, "match" or "offer", and never begins with "meeting " or "plan ". The notice's words are only tested.
-- **Ended offers,** for every mutation. If someone else ends a household's offer before the match is over, a notice is saved for that household.
-- **Meeting places,** for every mutation. A change to a car's meeting place also saves a fresh notice for each household with a child in that car. Its words, and that it then stays and is listed, are only tested.
-- **Notices.** The server lists no notice once its match has been over for 12 hours, and gives each the day that its match is now on. Until then, a household's saved notice about one of its children, such as a lost ride or an ended plan, is always listed. Only its own parents remove a notice, and dismissing removes none but the one that was seen. No mutation deletes a match without keeping its last times, which then count in the same way. Only tested are that the other notices are written and listed, which Dutch day a time falls on, and the notices of a match that the first release deleted.
-- **Who may change what,** for every mutation:
+`stet prove` shows the rules below for every input, taking the store's library on trust. All but the last are about what the server answers and saves.
+
+Several of them rest on the same things, which are only tested:
+- That a call finishes, with no panic or hang, and then passes the checks in the next section.
+- Dutch time: which day a moment falls on, when a day begins, and what the clock shows.
+- That a match's times, place and other details are shown as they're saved. So where a parent has to have seen a match "as it now is", it's proved that they saw what the server would show now.
+- The words of every notice and refusal.
+- That calls are made one after the other, and that a refusal or a crash leaves nothing half done. That's the store's job.
+
+The rules:
+- **Clashes.** A parent's week lists exactly the household's matches that start in it, and exactly the clashes that those are in. A clash is a whole stretch of time in which the household's trips, travel included, outnumber that day's drivers. Each has its true start and end, every trip in it, and the drivers needed and available at the first moment when most are missing. The count of next week's clashes is right too. This relies on no match lasting over 25 hours, which is checked. The week's lists of set days and of each match's players are only tested.
+- **Suggested rides.** The week suggests exactly the other households' cars to that very match that have room and aren't overbooked, each with its free seats. It does so while the match is on, it isn't yet time to leave, and one of the household's players has neither a seat nor a plan. Otherwise it suggests none.
+- **Seats.** Offering seats, taking one, giving one back and asking for one are each accepted exactly when the rules in NOTES.md allow it, and then take effect. A parent who offers, takes or asks has seen the match as it now is. A household never adds seats if it has no driver on the day that it leaves, or no child in the team. That an offer can be changed or withdrawn is only tested, and so is when a request ends.
+- **The last seat.** A seat is only given while the car has one left, and no child gets two seats to one match. While a car is on offer, only a child's own parents can take them out of it.
+- **Plans.** Making or clearing one is accepted exactly when the rules in NOTES.md allow it, and changes no other plan. Clearing one changes no seat or request. The week shows each listed player's saved plan, and no change leaves a child with both a plan and a seat for one match. Editing a match ends exactly the plans that its new day or place should, and canceling it ends none. That the driver is told when a plan frees a seat is only tested.
+- **Being away.** The list to confirm has exactly the household's children and their matches of that day that are on and aren't over, each with its seat. "We're away" is only accepted if the parent saw that list as it now is. The day then has 0 drivers, all of those children are "Not playing", and no other day or plan has changed. Only the cars with a listed seat change, and no other family gets a notice but their drivers. That it's accepted whenever it should be, and for which dates, is only tested.
+- **Overbooked offers.** Until its match is over, an offer can only become overbooked because a match is changed. An overbooked car never gets more seats or a new passenger. The week marks the household's own car, and each listed player's ride, exactly while that's overbooked and the match isn't over. Only tested are the page's warnings, which dates can be set, that no other family learns why, and that a coach's changes and a household's other changes are still accepted.
+- **Being told.** A notice is always saved for a household when someone outside it:
+  - takes its child's car away, or ends its offer, before the match is over.
+  - ends its child's plan, other than by deleting the match.
+  - changes the meeting place of a car that its child is in.
+
+  That any other notice is saved is only tested.
+- **Keeping notices.** Only a household's own parents remove its notices, and dismissing removes none but the one that was seen. The notice of a lost ride stays saved, unchanged, until they dismiss it, the child gets another seat, or the child is removed. This trusts that a child's id is never the same as another subject of a notice, such as a household's id.
+- **Showing notices.** No notice is listed once its match has been over for 12 hours, and each links to the day that its match is now on. A deleted match counts with the times that it last had. Until then, a saved notice of a lost ride or an ended plan is always listed. That the other notices are listed is only tested. So is all that happens to the notices of a match that the first release deleted, since it didn't keep those times.
+- **Who may change what.** These hold for every change. Who may let people in, disable them or give them a role is only tested.
   - Only staff change teams. Only staff and a team's coaches change its matches, and not once they're over.
   - Only its parents change a household or its children, set its days, make its plans, offer its seats or ask for some. Coaches and staff can only end a plan, an offer or a request.
   - Only a child's parents take or give back their seat. It's to a match of the child's team that's on, and is taken before it's time to leave.
   - Apart from whoever starts it, nobody joins a household without using up an unexpired invitation from one of its parents. Accepting one takes its code.
-- **Children's names and phone numbers** can only be opened by three functions: for the household itself and its calendar links, for a family whose child it drives (the phone number), and for one that drives its child. The last two stop once the match has been over for 12 hours. That they're given the right time, that a calendar link opens the right household, and that no copy gets further are only tested.
+- **Children's names and phone numbers** can only be read through three functions. One is for the household itself and its calendar links. The other two are for a driver and a passenger's family, and only answer while they share a ride, until its match has been over for 12 hours. That those two give the right child's name and the right family's number is only tested. So is that they're told the right time, that a calendar link opens the right household, and that no copy gets further.
 - **The page's own code** can't panic over an index, a sum or a type's limit. That doesn't cover Stet's widgets, or say that what it shows is right.
 
 ## What's checked as each change is saved
