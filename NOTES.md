@@ -1,8 +1,7 @@
 # Notes
 
 ## Open questions
-Each says what the app does today, and then what it could do.
-1. **Should "We're away" withdraw the household's own offers for that day?** It doesn't. It's refused until they're withdrawn, since a day with 0 drivers would overbook them. It could list them with their passengers, and withdraw them in the same change.
+None.
 
 ## Rules that must always hold
 
@@ -74,7 +73,7 @@ Each says what the app does today, and then what it could do.
 - A plan ends with no notice when the child leaves the team or is removed, or the match is deleted.
 - A parent can say "We're away" of any date whose drivers can be set, even one with no match, and can say it again. It gives that day 0 drivers, and marks each of the household's children "Not playing" for each of their matches on that date, in place of "Own way" too. Matches that are canceled or over are skipped, and keep any plan.
 - The page first lists those children and matches, even if they're marked already, and each seat that's given back. Confirming is refused if any of those has changed, which includes a match that has ended meanwhile, or a seat that's now in another car. A new plan, meeting place or number of drivers doesn't stop it.
-- Being away is refused whenever giving that day 0 drivers would be, so a household has to withdraw its offers first. A day that has 0 already is never refused for an offer.
+- Being away is refused whenever giving that day 0 drivers would be, so a household has to withdraw its offers first. It never withdraws one itself. A day that has 0 already is never refused for an offer.
 - Being away leaves only ordinary plans and an ordinary set day, and has no undo of its own. A match that's later posted, moved to that day or put back on gets no plan from it. Nor does another day's match whose trip reaches into that day.
 - The row of days and the timeline strike out each child who's "Not playing". They strike out the match too if none of its children plays and the household doesn't drive to it. A match has the color of its first child who does play. On a phone the row of days has no names, so an icon marks a match that a child misses.
 - A match starts and ends on one day, at most a year ahead, and a team can't play two at once. A match has to be canceled before it can be deleted.
