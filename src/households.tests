@@ -4,7 +4,9 @@ import ./children
 import ./club { Club, Family, refusal }
 import ./main { play }
 import ./people { invited }
+import ./plans { MatchDay }
 import ./teams
+import ./week { week_of }
 
 with scenarios
 
@@ -108,5 +110,38 @@ test "a parent who picks a fifth team is told the limit, and can swap one out" w
     tab.click("Remove: JO10-2")
     tab.click("Save")
     expect tab.texts(css(".children li > div")) == ["MO12-1, MO16-3, Zaal 1 and Zaal 2"]
+  })
+}
+
+pub const pick_or_clear = "Pick from the list, or clear this field."
+
+test "a team that's typed but not picked stops the save, until it's picked or erased"
+    with test_tabs {
+  play(() => {
+    day = MatchDay()
+    tab = day.vries.parent.open_tab("/household")
+    tab.click("Add a child")
+    tab.type("First name", "Tess")
+    tab.type("Plays in", "MO12-1")
+    tab.click("Save")
+    expect tab.count(css(".children li")) == 1 and tab.is_visible(pick_or_clear)
+    expect tab.value("First name") == "Tess" and tab.value("Plays in") == "MO12-1"
+    tab.click("Plays in")
+    tab.click(css("[role=option]"))
+    expect not tab.is_visible(pick_or_clear)
+    tab.click("Save")
+    expect week_of(day.vries).matches[0].players.map(it => it.name) == ["Noor", "Tess"]
+
+    tab.click("Edit Noor")
+    tab.type("Plays in", "JO10-2")
+    tab.click("Save")
+    expect tab.is_visible(pick_or_clear)
+    tab.type("Plays in", "")
+    tab.click("Save")
+
+    tab.click("Add a child")
+    tab.type("First name", "Bas")
+    tab.click("Save")
+    expect tab.texts(css(".children li > div")) == ["MO12-1", "MO12-1", "No team yet"]
   })
 }

@@ -2,6 +2,7 @@ import test_tabs { css }
 import server/scenarios { anonymous }
 import ./account { joined, signed_in }
 import ./club { Club, away, saturday, sunday }
+import ./households { pick_or_clear }
 import ./main { play }
 import ./people { id_of, invited }
 
@@ -47,6 +48,23 @@ test "staff rename a team and choose its coach, and then remove it" with test_ta
     office.click("Remove team")
     office.click("Remove")
     expect office.is_visible("The club has no teams yet.")
+  })
+}
+
+test "a coach who is typed but not picked stops the save" with test_tabs {
+  play(() => {
+    (admin, _) = (signed_in("admin"), invited("Marit"))
+    office = admin.open_tab("/teams/{admin.send(Server.teams.add("MO12"))}")
+    office.click("Team settings")
+    office.type("Name", "MO12-1")
+    office.type("Coaches", "Marit")
+    office.click("Save")
+    expect office.texts(css("h1")) == ["MO12"] and office.is_visible(pick_or_clear)
+    expect office.value("Name") == "MO12-1" and office.value("Coaches") == "Marit"
+    office.click("Coaches")
+    office.click(css("[role=option]"))
+    office.click("Save")
+    expect office.texts(css("h1")) == ["MO12-1"] and office.is_visible("Coached by Marit")
   })
 }
 
