@@ -81,6 +81,7 @@ None.
 - A person is in one household. Its invitation link works once, for a week, and ends when any of its parents is removed or disabled.
 - Any parent can remove another. The last one can't leave, but can delete the household with its children and rides.
 - A household lists up to 12 children, each in up to 4 teams, and from 0 to 9 drivers.
+- Text in "Plays in" or "Coaches" that's neither picked from the list nor erased stops the Save, even if it's a whole name. The dialog keeps what was entered, and says to pick or clear it. Spaces alone don't count as text.
 - Parents are trusted to list their own children's teams. Nobody checks that a child really is in one, so any member can get a driver's phone number by taking a seat.
 - A clash is shown in the week of each of its matches, so one that spans Sunday night is in both weeks. Each shows all of it, however many days it lasts.
 - A household can offer 1 to 8 seats to a match of one of its children's teams, unless that offer would be overbooked. Adding seats to an offer takes the same. The refusal names the other offers that are under way while drivers are short. It can't both offer seats and take one to the same match.

@@ -38,6 +38,7 @@ nav .badge.warning { color: var(--warning); background: var(--warning-soft) }
 .short-form { max-width: 26rem }
 .picker { display: grid; gap: 0.375rem }
 .picker > span { font-weight: 500 }
+.picker .field-error { flex-basis: 100%; padding-inline: 0.375rem; color: var(--destructive) }
 footer > .start { margin-inline-end: auto }
 
 /* The week */

@@ -6,18 +6,23 @@ const max_suggestions = 50
 
 // `chosen` and `on.change` have the options' values. There may be more than a limit allows, so put
 // them in a draft one at a time. Its form then gives the limit when it's sent.
-pub view Picker(label: Str, options: [Option], chosen: [Text], on.change: List<Text>, ...div) {
+//
+// Give it the draft's list as its `form-part`. Words that are typed but not picked then stop the
+// form, since saving would drop them.
+pub view Picker(label: Str, options: [Option], chosen: [Text], on.change: List<Text>, ...MultiSelect) {
   var search = ""
 
-  <div class="picker" ...>
+  <div class="picker">
     <span aria-hidden="true">{label}</span>
     <MultiSelect
       aria-label={label}
       placeholder="Type to search"
+      form-problem={if not @search.is_blank() { "Pick from the list, or clear this field." }}
       options={suggestions(options, @search)}
       chosen={chosen.map(id => option_for(id, options))}
       on.search={@search = value}
       on.change={on.change(value.map(option => option.value))}
+      ...
     />
   </div>
 }
