@@ -1,7 +1,7 @@
 import calls { Edit, ExportCall }
 import tasks
-import test_tabs { css }
-import server/scenarios { becomes_true }
+import test_tabs { BrowserTab, css }
+import server/scenarios { becomes_true, wait }
 import ./children
 import ./club { Club, Family, away, on, refusal, saturday, sunday, wait_until }
 import ./main { play }
@@ -362,6 +362,64 @@ test "the page says that a plan gives back a seat, before it does" with test_tab
 
     expect tab.texts(css(".plan b")) == ["Noor: Not playing"] and tab.count(css(".ride")) == 0
     expect tab.texts(css(".open-car button")) == ["Take for Fien"]
+  })
+}
+
+// A Vries parent has chosen "Own way" for Noor, and hasn't yet answered about the Bakkers' seat.
+fn asked_about_seat(day: MatchDay) -> BrowserTab {
+  tab = day.vries.parent.open_tab("/")
+  tab.click("Plan for Noor against Laren")
+  tab.click("Own way")
+  expect tab.is_visible(
+    "That gives back Noor's seat with the Bakker family. Another family may take it."
+  )
+  tab
+}
+
+pub fn MatchDay.withdraw_with_noor(self) {
+  @bakker.parent.send(Server.rides.withdraw(@laren.id, Seen.of<List<Text>>([@noor])))
+}
+
+test "a plan is refused if the child is now in another car than the one that was asked about"
+    with test_tabs {
+  play(() => {
+    (day, (partner, _)) = (MatchDay(), invited("Bo"))
+    partner.send(Server.parents.accept(invitation_from(day.vries.parent)))
+    (driver_name, is_offline) = each(("Jansen", false), ("Jansen", true), ("Bakker", false))
+    was = households.Details { name: "Jansen" }
+    renamed = households.Details { name: driver_name }
+    _ = day.jansen.parent.send(Server.households.change(Edit.of(was, renamed)))
+    day.jansen.parent.send(offering(day.laren, 1))
+
+    tab = asked_about_seat(day)
+    if is_offline { tab.set_network(:offline) }
+    day.withdraw_with_noor()
+    partner.send(taking(day.laren, day.jansen, day.noor))
+    wait(2s)
+    heard = told(day.jansen)
+    tab.click("Give it back")
+    tab.set_network(:ok)
+    expect becomes_true(
+      20s,
+      () => tab.is_visible("Noor has just been given another seat. Have a look, and try again."),
+    )
+    noor = copy week_of(day.vries).matches[0].players[0]
+    expect noor.ride?.driver_id == day.jansen.id and noor.plan is none and told(day.jansen) == heard
+  })
+}
+
+test "a plan is accepted if the seat that was asked about has gone, and there's no other"
+    with test_tabs {
+  play(() => {
+    day = MatchDay()
+
+    // With a brother at Gooi, the lost ride moves her match up the page, into a clash.
+    if each(false, true) { _ = day.vries.add_child("Sem", [day.club.boys]) }
+    tab = asked_about_seat(day)
+    day.withdraw_with_noor()
+    wait(2s)
+    tab.click("Give it back")
+    expect plans_of(day.vries) == ["Noor: Own way"]
   })
 }
 
