@@ -9,7 +9,13 @@ const max_suggestions = 50
 //
 // Give it the draft's list as its `form-part`. Words that are typed but not picked then stop the
 // form, since saving would drop them.
-pub view Picker(label: Str, options: [Option], chosen: [Text], on.change: List<Text>, ...MultiSelect) {
+pub view Picker(
+  label: Str,
+  options: [Option],
+  chosen: [Text],
+  on.change: List<Text>,
+  ...MultiSelect,
+) {
   var search = ""
 
   <div class="picker">
