@@ -119,7 +119,7 @@ fn send_forms(day: Saturday, outsider: Family) {
   _ = caller.post_call(Server.rides.withdraw(game.id, Seen.of<List<Text>>([day.noor])))
   _ = caller.post_call(taking(game, day.bakker, day.noor))
   _ = caller.post_call(Server.rides.give_back(game.id, day.bakker.id, day.noor))
-  _ = caller.post_call(marking(game, day.noor, :own_way, gives_back_seat: true))
+  _ = caller.post_call(marking(game, day.noor, :own_way, asked_about: day.bakker.id))
   _ = caller.post_call(clearing(game, day.noor))
   _ = caller.post_call(Server.absences.preview(game.details.date))
   _ = caller.post_call(being_away(outsider, sunday))

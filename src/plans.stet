@@ -14,8 +14,8 @@ import ./rides
 import ./rows { Match }
 import ./state { State }
 
-// `gives_back_seat` is whether the page has said that the child loses their seat, so that a parent
-// can't give back one that the other has just taken without knowing it.
+// `asked_about` is the household in whose car the page has said that the child loses a seat, so
+// that a parent can't give back one that the other has just taken without knowing it.
 export mutation make(
   user: User,
   edit db: State,
@@ -23,20 +23,36 @@ export mutation make(
   seen: Seen<Fixture>,
   child_id: Text,
   chosen: Plan,
-  gives_back_seat: Bool,
+  asked_about: Text?,
 ) {
   claim succeeds
-    == (may_plan(old db, user, old tx.now, seen.value, child_id)
-      and (gives_back_seat or not (old db).has_seat(seen.value.id, child_id)))
+    == (may_plan(old db, user, old tx.now, seen.value, child_id) and every driver_id: Text {
+      if (old db).rides_with(seen.value.id, child_id, driver_id) { asked_about == driver_id }
+    })
+
   claim if succeeds and db.parents.row(user.id) is some(household_id) {
     db.plans.row((household_id, child_id, seen.value.id)) == chosen
       and db.plans.differs_only_at(old db.plans, (household_id, child_id, seen.value.id))
   }
 
+  // No car changes but the one that was asked about, and nobody else gets out of that.
+  claim every key: (Text, Text) {
+    identical(db.cars.row(key), (old db).cars.row(key))
+      or (key.0 == seen.value.id and asked_about == key.1)
+  }
+
+  claim every driver_id: Text {
+    every other_id: Text {
+      if other_id != child_id and (old db).rides_with(seen.value.id, other_id, driver_id) {
+        db.rides_with(seen.value.id, other_id, driver_id)
+      }
+    }
+  }
+
   (parent, match_id) = (access.parent(db, user), seen.value.id)
   game = match_to_plan(db, user, parent, seen, child_id, tx.now)
   if db.driver_of(match_id, child_id) is some(driver_id) {
-    if not gives_back_seat {
+    if asked_about is none {
       name = parent.child_name(db, child_id)
       fail calls.invalid("{name} has just been given a seat. Have a look, and try again.")
     }

@@ -47,9 +47,9 @@ pub fn marking(
   game: Fixture,
   child_id: Str,
   chosen: Plan,
-  gives_back_seat: Bool = false,
+  asked_about: Text? = none,
 ) -> ExportCall<()> {
-  Server.plans.make(Seen.of(game), child_id, chosen, gives_back_seat)
+  Server.plans.make(Seen.of(game), child_id, chosen, asked_about)
 }
 
 pub fn clearing(game: Fixture, child_id: Str) -> ExportCall<()> {
@@ -165,7 +165,7 @@ test "a plan gives back the child's seat for good, and the driver isn't told why
     day = MatchDay()
     expect refusal(day.vries.parent, marking(day.laren, day.noor, :not_playing))
       == "Noor has just been given a seat. Have a look, and try again."
-    day.vries.parent.send(marking(day.laren, day.noor, :not_playing, gives_back_seat: true))
+    day.vries.parent.send(marking(day.laren, day.noor, :not_playing, asked_about: day.bakker.id))
     expect told(day.bakker) == [
       "The Vries family has given back a seat in your car to {at_laren}. The Vries family now has no seats in your car.",
     ]
@@ -192,17 +192,21 @@ test "when one parent takes a seat just as the other makes a plan, the child has
   play(() => {
     (day, (partner, _)) = (MatchDay(), invited("Bo"))
     partner.send(Server.parents.accept(invitation_from(day.jansen.parent)))
-    gives_back_seat = each(false, true)
+    asked_about = each(none, some(day.bakker.id))
     sent = [
       day.jansen.parent.new_call(taking(day.laren, day.bakker, day.eva)),
-      partner.new_call(marking(day.laren, day.eva, :own_way, gives_back_seat: gives_back_seat)),
+      partner.new_call(marking(day.laren, day.eva, :own_way, asked_about: asked_about)),
     ]
     simulate(only: [], () => {
       statuses = tasks.map_index(2, i => sent[i].send().status())
       eva = copy week_of(day.jansen).matches[0].players[0]
       expect (eva.plan is none) != (eva.ride is none)
       expect (eva.plan is not none) == (statuses[1] == 200)
-      expect if gives_back_seat { statuses[1] == 200 } else { statuses.sorted() == [200, 400] }
+      expect if asked_about is not none {
+        statuses[1] == 200
+      } else {
+        statuses.sorted() == [200, 400]
+      }
     })
   })
 }

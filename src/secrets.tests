@@ -183,7 +183,7 @@ test "nobody else learns which plan a child has, or a day's drivers" {
 }
 
 fn make_private_plans(day: Saturday, chosen: Plan, drivers: DriverCount) -> Reply {
-  day.vries.parent.send(marking(day.laren, day.noor, chosen, gives_back_seat: true))
+  day.vries.parent.send(marking(day.laren, day.noor, chosen, asked_about: day.bakker.id))
   day.vries.parent.post_call(setting_day(day.vries, saturday, drivers))
 }
 
@@ -198,7 +198,7 @@ test "nobody else can tell being away from a child who makes their own way" {
       owner: vries,
       outsiders: outsiders,
       () => vries.post_call(being_away(day.vries)),
-      () => vries.post_call(marking(day.laren, day.noor, :own_way, gives_back_seat: true)),
+      () => vries.post_call(marking(day.laren, day.noor, :own_way, asked_about: day.bakker.id)),
     )
 
     for outsider in outsiders {

@@ -549,10 +549,11 @@ fn Real.apply(edit self, step: Step, model: Model) {
     }
     :mark(family, team, child, plan) => {
       (game, id) = (@games[team], @child_id(family, team, child))
+      driver = model.games[team].parts[family].places[child].driver
       @send(
         family,
         if plan is some(chosen) {
-          marking(game, id, chosen, gives_back_seat: true)
+          marking(game, id, chosen, asked_about: driver.map(it => @families[it].id))
         } else {
           clearing(game, id)
         },

@@ -17,18 +17,19 @@ pub view PlanMenu(game: WeekMatch, player: WeekPlayer) {
   action choose(chosen: Plan) {
     skip if running
 
-    family = player.ride?.family
-    if family is some(name)
+    // The child may be in another car by the time that the question is answered.
+    asked_about = copy player.ride
+    if asked_about is some(ride)
         and not await dialog.confirm(
           "Mark {player.name} “{chosen.label}”?",
-          detail: "That gives back {player.name}'s seat with the {name} family. Another family may take it.",
+          detail: "That gives back {player.name}'s seat with the {ride.family} family. Another family may take it.",
           accept: "Give it back",
           decline: "Keep it",
         ) {
       return
     }
 
-    await Server.plans.make(@decision.seen, player.id, chosen, family is not none)
+    await Server.plans.make(@decision.seen, player.id, chosen, asked_about?.driver_id)
   }
 
   <menus.Menu
