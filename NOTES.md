@@ -44,6 +44,7 @@ None.
 
 ### Plans
 - A child never has both a plan and a seat for one match.
+- A plan only gives back the seat that I was asked about.
 - Short of deleting the match, nobody else ends my child's plan without my household being told.
 
 ### Being away
@@ -67,7 +68,7 @@ None.
 - A parent can set 0 to 9 drivers for a date from today to the same date next year, or put such a date back to usual. The number holds from midnight to midnight, so a trip across midnight meets both days' numbers. A set day keeps its number when the usual one changes, and the week shows it even if it has no match.
 - A parent can mark a child "Not playing" or "Own way" for a match of their team, switch between those, or clear the plan. Each is refused if the match is canceled, is over, or has changed since they saw it.
 - A child with a plan needs no driver and no seat, so clashes, suggested rides and requests leave them out, and taking a seat for them is refused. The match stays in the week and the calendar link, and both give the plan. Their household can still offer seats to it.
-- Making a plan gives back the child's seat. The page says so first, so a plan is refused if the child has a seat that the page didn't show. The driver is told as usual, but not why. Clearing a plan brings back neither the seat nor an ended request.
+- Making a plan gives back the child's seat. The page asks first, so a plan is refused if the child has a seat with any household but the one that it asked about. It's accepted if the child has no seat by then, or is back with that household after a new offer. The driver is told as usual, but not why. Clearing a plan brings back neither the seat nor an ended request.
 - Moving a match to another day ends both kinds of plan, and any change to the words of its place ends "Own way". Other changes keep plans, and so does canceling.
 - The notice of an ended plan gives the child, the match and the plan. It never replaces the notice of a lost ride, and goes if a new plan is made for that child and match.
 - A plan ends with no notice when the child leaves the team or is removed, or the match is deleted.

@@ -31,7 +31,7 @@ The rules:
 - **Suggested rides.** The week suggests exactly the other households' cars to that very match that have room and aren't overbooked, each with its free seats. It does so while the match is on, it isn't yet time to leave, and one of the household's players has neither a seat nor a plan. Otherwise it suggests none.
 - **Seats.** Offering seats, taking one, giving one back and asking for one are each accepted exactly when the rules in NOTES.md allow it, and then take effect. A parent who offers, takes or asks has seen the match as it now is. A household never adds seats if it has no driver on the day that it leaves, or no child in the team. That an offer can be changed or withdrawn is only tested, and so is when a request ends.
 - **The last seat.** A seat is only given while the car has one left, and no child gets two seats to one match. While a car is on offer, only a child's own parents can take them out of it.
-- **Plans.** Making or clearing one is accepted exactly when the rules in NOTES.md allow it, and changes no other plan. Clearing one changes no seat or request. The week shows each listed player's saved plan, and no change leaves a child with both a plan and a seat for one match. Editing a match ends exactly the plans that its new day or place should, and canceling it ends none. That the driver is told when a plan frees a seat is only tested.
+- **Plans.** Making or clearing one is accepted exactly when the rules in NOTES.md allow it, and changes no other plan. Making one gives back no seat but that child's, in the car that the page says it asked about. That the page names that same car in its question is only tested. Clearing one changes no seat or request. The week shows each listed player's saved plan, and no change leaves a child with both a plan and a seat for one match. Editing a match ends exactly the plans that its new day or place should, and canceling it ends none. That the driver is told when a plan frees a seat is only tested.
 - **Being away.** The list to confirm has exactly the household's children and their matches of that day that are on and aren't over, each with its seat. "We're away" is only accepted if the parent saw that list as it now is. The day then has 0 drivers, all of those children are "Not playing", and no other day or plan has changed. Only the cars with a listed seat change, and no other family gets a notice but their drivers. That it's accepted whenever it should be, and for which dates, is only tested.
 - **Overbooked offers.** Until its match is over, an offer can only become overbooked because a match is changed. An overbooked car never gets more seats or a new passenger. The week marks the household's own car, and each listed player's ride, exactly while that's overbooked and the match isn't over. Only tested are the page's warnings, which dates can be set, that no other family learns why, and that a coach's changes and a household's other changes are still accepted.
 - **Being told.** A notice is always saved for a household when someone outside it:

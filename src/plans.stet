@@ -52,9 +52,10 @@ export mutation make(
   (parent, match_id) = (access.parent(db, user), seen.value.id)
   game = match_to_plan(db, user, parent, seen, child_id, tx.now)
   if db.driver_of(match_id, child_id) is some(driver_id) {
-    if asked_about is none {
+    if asked_about != driver_id {
       name = parent.child_name(db, child_id)
-      fail calls.invalid("{name} has just been given a seat. Have a look, and try again.")
+      seat = if asked_about is none { "a seat" } else { "another seat" }
+      fail calls.invalid("{name} has just been given {seat}. Have a look, and try again.")
     }
 
     passenger = Passenger { household_id: parent.household_id, child_id }
