@@ -398,6 +398,75 @@ test "on an open page, a notice that a move has replaced takes a second press" w
   })
 }
 
+// ## When a match is called off, and the car may have left
+
+const may_be_with_them =
+  "Your child may already be with the Bakker family, so contact them to agree on the way home."
+
+const bring_them_home = "Any children that you took still need to get home."
+
+// The coach cancels Laren, or moves it to 20 March. Returns the reason that families are given.
+fn call_off(day: Saturday) -> Str {
+  if each(true, false) {
+    _ = day.club.set_canceled(day.laren, true)
+    return "the match was canceled"
+  }
+
+  _ = postpone(day, "2027-03-20")
+  "the match was moved to another day"
+}
+
+test "once it's time to leave, a ride that's called off says who may have the child" {
+  play(() => {
+    day = with_noor_seated()
+    (time, is_late) = each(("09:29", false), ("09:30", true), ("10:20", true))
+    wait_until(saturday, time)
+    reason = call_off(day)
+    var for_vries = "Noor no longer has a ride to {laren}, because {reason}."
+    var for_bakker = "Your offer of seats to {laren} has ended, because {reason}."
+    if is_late {
+      for_vries += " {may_be_with_them}"
+      for_bakker += " The Vries family had a seat in your car. {bring_them_home}"
+    }
+
+    expect told(day.vries).has(for_vries) and told(day.bakker).has(for_bakker)
+    expect not told(day.vries).any(text => text.contains("06 2222") or text.contains("Lot"))
+    expect not told(day.bakker).any(text => text.contains("06 1111") or text.contains("Noor"))
+  })
+}
+
+test "that driver reads of each family once, and of none if their car was empty" {
+  play(() => {
+    day = Saturday(seats: 3)
+    ((jansen, eva), (visser, _)) = (day.teammate("Jansen"), day.teammate("Visser"))
+    day.seat_noor()
+    jansen.parent.send(taking(day.laren, day.bakker, eva))
+    _ = seat_sister(day, day.bakker)
+    visser.parent.send(offering(day.laren, 1))
+    wait_until(saturday, "10:20")
+    ended = "Your offer of seats to {laren} has ended, because {call_off(day)}."
+    expect told(day.bakker)
+      .has("{ended} The Vries and Jansen families had seats in your car. {bring_them_home}")
+    expect told(visser).has(ended)
+    expect told(day.vries).count(text => text.ends_with(may_be_with_them)) == 2
+  })
+}
+
+test "a ride that ends as late for another reason keeps its usual words" {
+  play(() => {
+    day = with_noor_seated()
+    wait_until(saturday, "10:20")
+    if each(true, false) {
+      withdraw(day)
+      expect told(day.vries) == [no_offer]
+    } else {
+      day.club.admin.send(Server.people.set_disabled(day.bakker.parent_id, true))
+      expect told(day.vries)
+        == ["Noor no longer has a ride to {laren}, because the driver has left the club."]
+    }
+  })
+}
+
 // ## Old data
 
 // The first release kept nothing of a deleted match. This one was moved from 6 to 20 March, and
