@@ -19,6 +19,7 @@ table Slot       | date: Str    | starts: Str | ends: Str | monday: Str {
   late_monday    | "2027-03-08" | "18:00"     | "19:15"   | "2027-03-08"
 }
 
+fn Slot.leaves_at(self) -> Moment { moment(@date, @starts) - 30m }
 fn Slot.notices_go_at(self) -> Moment { moment(@date, @ends) + 12h }
 
 // What a notice is about, and the words that it's known by.
@@ -39,9 +40,12 @@ type Step =
   | call_off_and_delete
   | dismiss(Household, News)
   | wait_five_hours
+  | wait_to_leave(is_a_minute_early: Bool)
 
 type Steps = List<Step> where it.size <= 20
 
+// `of_way_home` has the news whose latest words should say that Noor may have left with the
+// Bakkers.
 data Model {
   slot: Slot = :early_saturday,
   is_on: Bool = true,
@@ -49,9 +53,11 @@ data Model {
   has_offer: Bool = true,
   has_seat: Bool = true,
   unread: List<(Household, News)> = [(:bakker, :of_seat)],
+  of_way_home: List<News> = [],
 }
 
 fn Model.tell(edit self, household: Household, news: News) {
+  @of_way_home.retain(it => it != news)
   if not @unread.has((household, news)) { @unread.push((household, news)) }
 }
 
@@ -65,11 +71,13 @@ fn Model.end_offer(edit self) {
   @has_seat = false
 }
 
-fn Model.announce(edit self, ends_rides: Bool) {
+fn Model.announce(edit self, ends_rides: Bool, now: Moment) {
   for household in Household.all { @tell(household, :of_match) }
   if ends_rides and @has_offer {
+    may_have_left = @has_seat and now >= @slot.leaves_at()
     @tell(:bakker, :of_offer)
     @end_offer()
+    if may_have_left { @of_way_home = [:of_ride, :of_offer] }
   }
 }
 
@@ -81,7 +89,7 @@ fn Model.shown(self, household: Household, now: Moment) -> List<News> {
 // Whether the step can be taken. That others are refused is tested elsewhere.
 fn Model.allows(self, step: Step, now: Moment) -> Bool {
   can_change = not @is_deleted and now < moment(@slot.date, @slot.ends)
-  is_open = @is_on and now < moment(@slot.date, @slot.starts) - 30m
+  is_open = @is_on and now < @slot.leaves_at()
   match step {
     :move(to) => can_change and @is_on and to != @slot and now < moment(to.date, to.ends)
     :switch_offer => if @has_offer { can_change } else { is_open }
@@ -89,13 +97,14 @@ fn Model.allows(self, step: Step, now: Moment) -> Bool {
     :switch_match | :call_off_and_delete => can_change
     :dismiss(household, news) => @shown(household, now).has(news)
     :wait_five_hours => true
+    :wait_to_leave(_) => now < @slot.leaves_at() - 1m
   }
 }
 
-fn Model.apply(edit self, step: Step) {
+fn Model.apply(edit self, step: Step, now: Moment) {
   match step {
     :move(to) => {
-      @announce(to.date != @slot.date)
+      @announce(to.date != @slot.date, now)
       @slot = to
     }
     :switch_offer => if @has_offer {
@@ -110,15 +119,15 @@ fn Model.apply(edit self, step: Step) {
       if @has_seat { @clear(:vries, :of_ride) }
     }
     :switch_match => {
-      @announce(true)
+      @announce(true, now)
       @is_on = not @is_on
     }
     :call_off_and_delete => {
-      if @is_on { @apply(:switch_match) }
+      if @is_on { @apply(:switch_match, now) }
       @is_deleted = true
     }
     :dismiss(household, news) => @clear(household, news)
-    :wait_five_hours => {}
+    :wait_five_hours | :wait_to_leave(_) => {}
   }
 }
 
@@ -160,6 +169,10 @@ fn Real.apply(edit self, step: Step, model: Model) {
       }
     }
     :wait_five_hours => wait(5h, jumps: 1)
+    :wait_to_leave(is_a_minute_early) => wait(
+      model.slot.leaves_at() - time_now() - (if is_a_minute_early { 1m } else { 0m }),
+      jumps: 1,
+    )
   }
 }
 
@@ -177,6 +190,14 @@ fn Real.check_notices(self, model: Model) {
     for notice in listed {
       if notice.text.starts_with(News.of_match.words) { expect notice.text.ends_with(ending) }
     }
+
+    // The other family and the way home come up exactly if Noor may have been in their car.
+    other = if household is :vries { "Bakker family" } else { "Vries family" }
+    for news in [News.of_ride, News.of_offer] {
+      text = listed.first_where(it => it.text.starts_with(news.words))?.text else continue
+      expect text.contains(other) == model.of_way_home.has(news)
+      expect text.ends_with(" home.") == model.of_way_home.has(news)
+    }
   }
 }
 
@@ -189,9 +210,10 @@ test "however a match is moved, its notices show for as long as the model says" 
     wait_until(saturday, "01:00")
     var real = Real { day, game: day.laren }, model = Model {}
     for step in steps {
-      if not model.allows(step, time_now()) { continue }
+      now = time_now()
+      if not model.allows(step, now) { continue }
       real.apply(step, model)
-      model.apply(step)
+      model.apply(step, now)
       real.check_notices(model)
     }
 
