@@ -92,6 +92,8 @@ None.
 - A driver can't offer fewer seats than are taken, but can withdraw the whole offer until the match is over. A seat can be given back until then too.
 - Moving a match to another day ends its rides, and the families are told. A move within the day keeps them.
 - Canceling a match ends its rides, and putting it back on doesn't bring them back.
+- If a match is canceled or moved to another day once it's time to leave, by its times before that change, each passenger's notice names the driver's family. It says that the child may already be with them, and to agree on the way home. A driver with passengers reads which families had seats, and that any children they took still need to get home. A ride that ends so late for any other reason gets the usual words.
+- The app puts no phone number in a notice, and no other family's child's name.
 - A lost seat is only told before the match is over. If a driver deletes their household after that, its rides go with no notice, so a past week may show a clash that never was.
 - A child who leaves a team loses their seats to its matches. Their household's own offers stand until it withdraws them.
 - When none of a household's parents can sign in any more, its offers are withdrawn, and it gets a notice of each in case they're enabled again. It keeps its seats and its requests.

@@ -16,6 +16,8 @@ Any admin can demote or disable the other admins. Notices appear in the app, and
 
 Any member can get a driver's phone number, by listing a child in that team and taking a seat. The driver gets a notice of the seat, but isn't asked first.
 
+Phone numbers go with the ride: once it ends, neither family sees the other's. That's so even if a match is called off after it's time to leave. The notices then name the other family, so that they can agree on the way home, but give no number.
+
 ## What's proved
 `stet prove` shows the rules below for every input, taking the store's library on trust. All but the last are about what the server answers and saves.
 

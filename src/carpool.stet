@@ -1,6 +1,7 @@
 // Takes cars off the road and children out of cars, and tells the families that are affected.
 import server/backend { Tx }
 import server/private_rows { Private }
+import ../share/wording
 import ./car { Car, Passenger }
 import ./notices
 import ./state { State }
@@ -29,12 +30,19 @@ pub fn remove_car(edit db: State, match_id: Str, driver_id: Str, reason: Reason,
   if game.phase(now) is :over { return }
 
   title = notices.title(db, game)
-  lost_seat = notices.about(
-    game,
-    now,
-    "no longer has a ride to {title}, because {reason.text}.",
-    follows_name: true,
-  )
+  var for_passengers = "no longer has a ride to {title}, because {reason.text}."
+  var for_driver = "Your offer of seats to {title} has ended, because {reason.text_for_driver()}."
+
+  // Nobody tells the app who has left, so it goes by the clock.
+  may_have_left = game.phase(now) is :under_way and not removed.passengers.is_empty()
+  if may_have_left and reason is :canceled | :moved {
+    family = db.household_name(driver_id)
+    for_passengers +=
+      " Your child may already be with the {family} family, so contact them to agree on the way home."
+    for_driver += " {who_had_seats(db, removed)} Any children that you took still need to get home."
+  }
+
+  lost_seat = notices.about(game, now, for_passengers, follows_name: true)
   for done, passenger in removed.passengers {
     invariant notices.are_kept(db, old db)
     invariant every it in removed.passengers[..done] {
@@ -45,15 +53,21 @@ pub fn remove_car(edit db: State, match_id: Str, driver_id: Str, reason: Reason,
   }
 
   if reason is not :withdrawn {
-    text = "Your offer of seats to {title} has ended, because {reason.text_for_driver()}."
-    notices.tell(
-      edit db,
-      driver_id,
-      match_id,
-      notices.about_own_offer,
-      notices.about(game, now, text),
-    )
+    ended = notices.about(game, now, for_driver)
+    notices.tell(edit db, driver_id, match_id, notices.about_own_offer, ended)
   }
+}
+
+// This names the families and not the children, since the notice outlasts the ride.
+fn who_had_seats(db: State, offered: Car) -> Text {
+  var families = List<Text>()
+  for id in Set.of(offered.passengers.map(it => it.household_id)) {
+    families.push(db.household_name(id))
+  }
+
+  noun = if families.size == 1 { "family" } else { "families" }
+  seats = if offered.passengers.size == 1 { "a seat" } else { "seats" }
+  "The {wording.listed(families)} {noun} had {seats} in your car."
 }
 
 pub fn end_rides_to(edit db: State, match_id: Str, reason: Reason, now: Moment) {
