@@ -2,9 +2,11 @@ import calls { Edit }
 import test_tabs { css }
 import server/scenarios { becomes_true, wait }
 import ./children
-import ./club { Family, refusal }
+import ./club { Family, away, refusal, saturday, sunday }
 import ./households
 import ./main { play }
+import ./notices { told }
+import ./plans { MatchDay }
 import ./rides { Saturday, offering }
 import ./week { week_of }
 
@@ -82,5 +84,53 @@ test "only a family that needs a seat can ask for one" {
       expect refusal(day.bakker.parent, Server.requests.ask(Seen.of(game)))
         == "None of your children needs a seat to that match."
     }
+  })
+}
+
+// ## When a coach ends one
+
+const gooi = "JO10-2 against Gooi on Saturday 6 March"
+
+fn request_ended(reason: Str) -> Text {
+  "Your request for a seat to {gooi} has ended, because the match was {reason}."
+}
+
+test "a family is told when a new day ends its request, until it asks again" with test_tabs {
+  play(() => {
+    day = MatchDay()
+    tab = day.jansen.parent.open_tab("/")
+    tab.click("Ask for a seat to Gooi")
+    later = day.club.change(day.gooi, away("Gooi", saturday, "11:30-12:30"))
+    expect week_of(day.jansen).matches[1].has_asked
+    expect told(day.jansen).size == 1 and told(day.jansen)[0].starts_with("{gooi} has changed.")
+
+    _ = day.club.change(later, away("Gooi", sunday, "11:30-12:30"))
+    moved = "{gooi} has changed. It's now on Sunday 7 March, 11:30–12:30, at Sportpark Gooi, 30 minutes away."
+    tab.reload()
+    expect tab.texts(css(".news a")) == [request_ended("moved to another day"), moved]
+    tab.click("Ask for a seat to Gooi")
+    expect tab.texts(css(".news a")) == [moved] and week_of(day.jansen).matches[1].has_asked
+  })
+}
+
+test "only a family that was asking is told that a cancellation ended its request" {
+  play(() => {
+    (day, smit, visser) = (MatchDay(), Family("Smit"), Family("Visser"))
+    for family in [smit, visser] { _ = family.add_child("Sam", [day.club.boys]) }
+    for family in [day.jansen, visser] {
+      family.parent.send(Server.requests.ask(Seen.of(day.gooi)))
+    }
+
+    visser.parent.send(Server.requests.stop_asking(day.gooi.id))
+    _ = day.club.set_canceled(day.club.set_canceled(day.gooi, true), false)
+
+    back_on = "{gooi} is back on. It's on Saturday 6 March, 11:00–12:00, at Sportpark Gooi, 30 minutes away."
+    expect told(day.jansen) == [back_on, request_ended("canceled")]
+    expect told(smit) == [back_on] and told(visser) == [back_on]
+
+    day.jansen.parent.send(
+      Server.notices.dismiss(Seen.of(day.jansen.parent.send(Server.notices.mine())[1]))
+    )
+    expect told(day.jansen) == [back_on]
   })
 }
