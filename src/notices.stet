@@ -14,6 +14,7 @@ import ./state { State }
 // A topic is one of these, the id of the household's own child, or that of another household.
 pub const about_match = "match"
 pub const about_own_offer = "offer"
+pub const about_request = "request"
 pub const meeting_prefix = "meeting "
 pub const plan_prefix = "plan "
 

@@ -233,6 +233,17 @@ pub fn requests_are_own(before: State, after: State, tx: Tx) -> Bool {
   })
 }
 
+// As with a seat, asking removes the notice about any earlier request.
+pub fn ended_requests_are_told(before: State, after: State, tx: Tx) -> Bool {
+  after.requests.all_changes(before.requests, (key, _, asked) => {
+    (match_id, household_id) = key
+    is_told = after.notices.has((household_id, match_id, notices.about_request))
+    if asked is not none { return not is_told }
+
+    is_told or is_by_parent(before, tx, household_id)
+  })
+}
+
 // A coach ends rides by canceling or moving the match, and staff by disabling the driver.
 fn may_end_rides(db: State, tx: Tx, match_id: Str) -> Bool {
   is_by_staff(tx) or (db.matches.get(match_id) is some(game) and is_by_coach(db, tx, game.team_id))
@@ -310,6 +321,7 @@ fn is_child(db: State, household_id: Str, topic: Str) -> Bool {
   db.children.has((household_id, topic))
     and topic != notices.about_match
     and topic != notices.about_own_offer
+    and topic != notices.about_request
     and not topic.starts_with(notices.meeting_prefix)
     and not topic.starts_with(notices.plan_prefix)
     and not db.households.has(topic)

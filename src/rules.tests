@@ -363,6 +363,26 @@ test "a household only asks for itself" {
     == "a household only asks for itself"
 }
 
+test "a family is told when someone else ends its request" {
+  rule = "a family is told when someone else ends its request"
+  request: (Text, Text) = ("coming", "cy's")
+  ended: (Text, Text, Text) = ("cy's", "coming", notices.about_request)
+  var before = sample_state()
+  before.requests.put(request, now)
+  expect broken_from(before, "cy", :member, db => db.requests.remove(request)) == ""
+  expect broken_from(before, each("kim", "bo"), :staff, db => db.requests.remove(request)) == rule
+  expect broken_from(before, "kim", :member, db => {
+    db.requests.remove(request)
+    db.notices.put(ended, notice_for_cy("Ended"))
+  }) == ""
+
+  // A notice from an earlier request can't pass for the news of a later one.
+  expect broken_by("cy", db => {
+    db.requests.put(request, now)
+    db.notices.put(ended, notice_for_cy("Ended"))
+  }) == rule
+}
+
 const cys_plan: (Text, Text, Text) = ("cy's", "cy's child", "coming")
 
 // Like `broken_by`, once Cy's child has a plan for the coming match.

@@ -347,6 +347,12 @@ pub State is saved_state.Stored {
       tx.keeps_rule("a household only asks for itself", rules.requests_are_own(before, after, tx))
     proved require kept_requests
 
+    kept_requests_told = tx.keeps_rule(
+      "a family is told when someone else ends its request",
+      rules.ended_requests_are_told(before, after, tx),
+    )
+    proved require kept_requests_told
+
     kept_plans = tx.keeps_rule(
       "only a child's parents make their plan",
       rules.plans_are_by_parents(before, after, tx),

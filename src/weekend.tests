@@ -1,5 +1,5 @@
 // Three families and a coach do things in any order. After each step, every family's weeks, and its
-// notices about seats and plans, are compared with a plain model, which knows nothing of the
+// notices about seats, plans and requests, are compared with a plain model, which knows nothing of the
 // server's code.
 import calls { Edit, ExportCall, Seen }
 import time
@@ -99,6 +99,7 @@ data Part {
   places: List<Place>,
   seats: Int = 0,
   is_asking: Bool = false,
+  has_lost_request: Bool = false,
   heard: Map<Int, Int> = Map(),
 }
 
@@ -136,6 +137,7 @@ fn Game.end_offer(edit self, driver: Int) {
 fn Game.end_rides(edit self) {
   for family in 0..3 {
     @end_offer(family)
+    if @parts[family].is_asking { @parts[family].has_lost_request = true }
     @parts[family].is_asking = false
   }
 }
@@ -228,6 +230,7 @@ fn Model.apply(edit self, step: Step) -> Bool {
     :ask(family, team) => {
       if not @games[team].is_on or @games[team].parts[family].seats_needed() == 0 { return false }
       @games[team].parts[family].is_asking = true
+      @games[team].parts[family].has_lost_request = false
     }
     :stop_asking(family, team) => @games[team].parts[family].is_asking = false
     :switch_team(family, team, child) => {
@@ -450,10 +453,14 @@ fn Model.matches(self, family: Int, week: Int) -> List<SeenMatch> {
   found.sorted_by(it => it.team[..])
 }
 
-// How each notice of a lost ride or an ended plan begins.
+// How each notice of a lost ride, or of an ended plan or request, begins.
 fn Model.losses(self, family: Int) -> List<Text> {
   var found = List<Text>()
   for team, game in @games {
+    if game.parts[family].has_lost_request {
+      found.push("Your request for a seat to {team_names[team]}")
+    }
+
     for child, place in game.parts[family].places {
       if place.has_lost_ride {
         found.push("{child_name(team, child)} no longer has a ride to {team_names[team]}")
@@ -633,7 +640,7 @@ fn Real.check(self, family: Int, model: Model) {
   }
 
   news = told(@families[family])
-  losses = news.filter(text => text.contains("no longer"))
+  losses = news.filter(text => text.contains("no longer") or text.starts_with("Your request"))
   expect losses.map(text => Text(text.cut_text(" against").0)).sorted() == model.losses(family)
 
   expect news.count(text => text.contains("a seat in your car")) == model.seat_notices(family).size
