@@ -37,6 +37,7 @@ None.
 - Only a child's own parents take a seat for them.
 - Nobody offers or takes a seat to a match that's canceled, or once it's time to leave for it.
 - Until the match is over, my child never loses a seat through someone else without my household being told.
+- Nobody outside our household ends our request for a seat without our being told.
 - My child's meeting place never changes without my household being told.
 - An offer is overbooked if, at some moment of its trip, its household's offers need more drivers than it has on that day. Only trips with an offer count.
 - Nothing that my household does makes one of its offers overbooked before that match is over. A change to a match is a coach's, even if the coach is one of its parents.
@@ -98,7 +99,7 @@ None.
 - A child who leaves a team loses their seats to its matches. Their household's own offers stand until it withdraws them.
 - When none of a household's parents can sign in any more, its offers are withdrawn, and it gets a notice of each in case they're enabled again. It keeps its seats and its requests.
 - A household gets a notice when a match's time, place or travel time changes, when it's canceled or put back on, when a child or an offer loses a ride, and when a seat in its car is taken or given back. Notices are in the app only.
-- A notice replaces an earlier one about the same match and subject, even if that's unread. The subjects are the match itself, the household's offer, each child's ride, each child's plan, each other family, and each car's meeting place.
+- A notice replaces an earlier one about the same match and subject, even if that's unread. The subjects are the match itself, the household's offer, its request, each child's ride, each child's plan, each other family, and each car's meeting place.
 - A notice that a match has changed or is back on gives its date, times, place and travel time. One of a seat that's taken or given back says how many seats that family then has in the car, or that it has none. Notices from an earlier release keep their words.
 - A notice that a match is canceled gives only the date that it then had, even if it replaces an unread notice of a move.
 - A seat can be taken from a page that still shows an earlier meeting place. The family then sees the new place beside the ride, and gets no notice of it.
@@ -106,5 +107,6 @@ None.
 - Every notice goes 12 hours after its match ends as it's now scheduled, and links to the week that the match is now in. A move changes neither its words nor its place in the list, doesn't stop it from being dismissed, and brings no dismissed notice back.
 - For its notices, a deleted match counts with the times that it last had. The first release didn't keep those, so for a match that it deleted, they come from the household's notice of the cancellation. If that was dismissed before the upgrade, each notice keeps the times that it was written with.
 - A household can ask its team for a seat. Teammates see its name and how many seats it needs, until it has them, drives itself or stops asking. A request also ends when the last child who needed a seat gets a plan, leaves the team or is removed, and one that has ended never comes back. The household is told of each new offer.
-- A request that an earlier release only hid, when its child left, isn't cleaned up. It shows again if a brother or sister loses their seat to that match, until the family stops asking.
+- Canceling a match or moving it to another day ends its requests, even after it's time to leave. Each household that had one gets a notice that says so, and why, beside its other notices. That also goes if it asks again for that match.
+- A request that an earlier release only hid, when its child left, isn't cleaned up. It shows again if a brother or sister loses their seat to that match, until the family stops asking. If a coach ends it, the family is told as of any other.
 - Each parent can have a calendar link, which shows the household's matches from four weeks ago on to anyone who has it. It has no phone numbers or other families' children. It ends when it's turned off, or its parent leaves the household or is disabled.

@@ -39,6 +39,7 @@ The rules:
 - **Being told.** A notice is always saved for a household when someone outside it:
   - takes its child's car away, or ends its offer, before the match is over.
   - ends its child's plan, other than by deleting the match.
+  - ends its request for a seat.
   - changes the meeting place of a car that its child is in.
 
   That any other notice is saved is only tested.

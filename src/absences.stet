@@ -123,7 +123,7 @@ fn give_back_seats(edit db: State, parent: Parent, absences: [Absence], now: Mom
 fn mark_not_playing(edit db: State, parent: Parent, absences: [Absence]) {
   household_id = parent.household_id
   for done, absence in absences {
-    invariant requests.are_others_unchanged(db, old db, household_id)
+    invariant requests.has_only_ended_own(db, old db, household_id)
     invariant every key: (Text, Text, Text) {
       if key.0 == household_id and lists(absences[..done], key.1, key.2) {
         db.plans.row(key) == Plan.not_playing

@@ -4,6 +4,7 @@ import server/private_rows { Private }
 import ../share/wording
 import ./car { Car, Passenger }
 import ./notices
+import ./requests
 import ./state { State }
 
 pub table Reason | text: Str {
@@ -73,7 +74,7 @@ fn who_had_seats(db: State, offered: Car) -> Text {
 pub fn end_rides_to(edit db: State, match_id: Str, reason: Reason, now: Moment) {
   claim notices.are_kept(db, old db)
 
-  _ = db.requests.remove_range(:under(match_id))
+  requests.end_all(edit db, match_id, reason, now)
   for (_, driver_id) in db.cars.keys_in(:under(match_id)) {
     invariant every key: (Text, Text) {
       is_same_car(db, old db, key)

@@ -230,6 +230,7 @@ pub spec fn are_kept(after: State, before: State) -> Bool {
         and (identical(after.notices.row(key), before.notices.row(key))
           or key.2 == about_match
           or key.2 == about_own_offer
+          or key.2 == about_request
           or key.2.starts_with(plan_prefix)
           or before.households.row(key.2) is not none
           or before.has_seat(key.1, key.2))

@@ -2,6 +2,7 @@
 import calls { Seen }
 import server/backend { Tx, User }
 import ./access { Parent }
+import ./carpool { Reason }
 import ./matches { Fixture }
 import ./notices
 import ./outings
@@ -29,6 +30,7 @@ export mutation ask(user: User, edit db: State, edit tx: Tx, seen: Seen<Fixture>
   }
 
   db.requests.put((match_id, parent.household_id), tx.now)
+  db.notices.remove((parent.household_id, match_id, notices.about_request))
 }
 
 export mutation stop_asking(user: User, edit db: State, match_id: Text) {
@@ -56,7 +58,7 @@ pub fn drop_if_met(edit db: State, parent: Parent, match_id: Str, game: Match) {
 // A request is also met when the children who still needed a seat leave the team.
 pub fn drop_all_met(edit db: State, parent: Parent) {
   for (match_id, _) in db.requests.all_with_key(it => it.household, parent.household_id).keys() {
-    invariant are_others_unchanged(db, old db, parent.household_id)
+    invariant has_only_ended_own(db, old db, parent.household_id)
 
     drop_if_met(edit db, parent, match_id, db.saved_match(match_id))
   }
@@ -64,9 +66,26 @@ pub fn drop_all_met(edit db: State, parent: Parent) {
 
 pub fn drop_all(edit db: State, parent: Parent) {
   for (match_id, _) in db.requests.all_with_key(it => it.household, parent.household_id).keys() {
-    invariant are_others_unchanged(db, old db, parent.household_id)
+    invariant has_only_ended_own(db, old db, parent.household_id)
 
     db.requests.remove((match_id, parent.household_id))
+  }
+}
+
+// Ends every request for a match that a coach has called off, and tells each household.
+pub fn end_all(edit db: State, match_id: Str, reason: Reason, now: Moment) {
+  claim has_told_families(db, old db, match_id)
+  claim notices.are_kept(db, old db)
+
+  game = db.saved_match(match_id)
+  text = "Your request for a seat to {notices.title(db, game)} has ended, because {reason.text}."
+  ended = notices.about(game, now, text)
+  for (_, household_id) in db.requests.keys_in(:under(match_id)) {
+    invariant has_told_families(db, old db, match_id)
+    invariant notices.are_kept(db, old db)
+
+    db.requests.remove((match_id, household_id))
+    notices.tell(edit db, household_id, match_id, notices.about_request, ended)
   }
 }
 
@@ -95,8 +114,19 @@ spec fn needs_seat(db: State, household_id: Str, match_id: Str, game: Match) -> 
     and outings.has_child_to_bring(db, household_id, match_id, game)
 }
 
-pub spec fn are_others_unchanged(after: State, before: State, household_id: Str) -> Bool {
+pub spec fn has_only_ended_own(after: State, before: State, household_id: Str) -> Bool {
   every key: (Text, Text) {
-    key.1 == household_id or after.requests.row(key) == before.requests.row(key)
+    after.requests.row(key) == before.requests.row(key)
+      or (key.1 == household_id and after.requests.row(key) is none)
+  }
+}
+
+// Every request is as it was, but for some to this match that have ended with a notice.
+spec fn has_told_families(after: State, before: State, match_id: Str) -> Bool {
+  every key: (Text, Text) {
+    after.requests.row(key) == before.requests.row(key)
+      or (key.0 == match_id
+        and after.requests.row(key) is none
+        and after.notices.row((key.1, match_id, notices.about_request)) is not none)
   }
 }

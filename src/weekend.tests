@@ -1,6 +1,6 @@
 // Three families and a coach do things in any order. After each step, every family's weeks, and its
-// notices about seats, plans and requests, are compared with a plain model, which knows nothing of the
-// server's code.
+// notices about seats, plans and requests, are compared with a plain model, which knows nothing of
+// the server's code.
 import calls { Edit, ExportCall, Seen }
 import time
 import zone { LocalTime }
