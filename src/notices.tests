@@ -1,5 +1,6 @@
 import test_tabs { css }
 import server/scenarios { becomes_true, wait }
+import ./absences { go_away }
 import ./account { signed_in }
 import ./car { PickupNote, SeatCount }
 import ./children
@@ -8,6 +9,8 @@ import ./households
 import ./main { play }
 import ./matches { Details, Fixture }
 import ./people
+import ./plans { MatchDay, marking }
+import ./requests
 import ./rides { Offer, Saturday, offering, taking }
 import ./week { week_of }
 
@@ -242,6 +245,128 @@ test "a family that gets back into a car isn't left with the notice of an old me
     change_offer(day, day.bakker, 2, "Church")
     _ = seat_sister(day, day.bakker)
     expect told(day.vries) == [meet_at("Church")]
+  })
+}
+
+// ## When the car that a notice is about has gone
+
+test "a family that moves to another car isn't left with the first one's meeting place"
+    with test_tabs {
+  play(() => {
+    day = with_noor_seated()
+    (jansen, _) = day.teammate("Jansen")
+    jansen.parent.send(offering(day.laren, 1, "Church"))
+    change_offer(day, day.bakker, 2, "Station")
+    withdraw(day)
+    tab = day.vries.parent.open_tab("/")
+    expect tab.texts(css(".news a")) == [no_offer]
+    tab.click("Take a seat for Noor with the Jansen family")
+    expect tab.count(css(".news")) == 0 and tab.is_visible("Church")
+  })
+}
+
+test "a meeting place's notice goes however the child leaves that car" {
+  play(() => {
+    day = with_noor_seated()
+    (vries, bakker) = (day.vries.parent, day.bakker.parent)
+    change_offer(day, day.bakker, 2, "Station")
+    match each(0..9) {
+      0 => vries.send(Server.rides.give_back(day.laren.id, day.bakker.id, day.noor))
+      1 => vries.send(marking(day.laren, day.noor, :own_way, asked_about: day.bakker.id))
+      2 => go_away(day.vries)
+      3 => vries.send(Server.children.remove(day.noor))
+      4 => _ = call_off(day)
+      5 => day.club.admin.send(Server.people.set_disabled(day.bakker.parent_id, true))
+      6 => bakker.send(Server.households.delete())
+      7 => {
+        wait_until(saturday, "12:00")
+        expect told(day.vries) == [meet_at("Station")]
+        bakker.send(Server.households.delete())
+      }
+      else => {
+        was = children.Details { name: "Noor", team_ids: [day.club.girls] }
+        in_no_team = children.Details { name: "Noor" }
+        _ = vries.send(Server.children.change(day.noor, calls.Edit.of(was, in_no_team)))
+      }
+    }
+
+    expect not told(day.vries).has(meet_at("Station"))
+  })
+}
+
+test "a meeting place's notice stays until both sisters have left the car" {
+  play(() => {
+    day = with_noor_seated()
+    sister = seat_sister(day, day.bakker)
+    change_offer(day, day.bakker, 2, "Station")
+    for child_id in [day.noor, sister] {
+      expect told(day.vries) == [meet_at("Station")]
+      day.vries.parent.send(Server.rides.give_back(day.laren.id, day.bakker.id, child_id))
+    }
+
+    expect told(day.vries) == []
+  })
+}
+
+test "a new offer has no notice of a seat in the last one, and the lost ride's notice stays" {
+  play(() => {
+    day = with_noor_seated()
+    _ = day.club.set_canceled(day.club.set_canceled(day.laren, true), false)
+    day.bakker.parent.send(offering(day.laren, 2))
+    expect told(day.bakker) == [back_on("10:00–11:15")]
+    expect told(day.vries)
+      .has("Noor no longer has a ride to {laren}, because the match was canceled.")
+  })
+}
+
+test "the notice of a seat goes with the offer, even if that family has been deleted" {
+  play(() => {
+    day = with_noor_seated()
+    day.vries.parent.send(Server.households.delete())
+    expect told(day.bakker) == [seat_given_back]
+    withdraw_empty(day.bakker, day.laren)
+    expect told(day.bakker) == []
+  })
+}
+
+const bakkers_offered = "The Bakker family has offered seats to {laren}."
+
+const seat_given_back = "The Vries family has given back a seat in your car to {laren}. The Vries family now has no seats in your car."
+
+fn withdraw_empty(driver: Family, game: Fixture) {
+  driver.parent.send(Server.rides.withdraw(game.id, Seen.of(List<Text>())))
+}
+
+test "the notice of an offer goes when that's withdrawn, and the request stands" {
+  play(() => {
+    day = MatchDay()
+    day.jansen.parent.send(Server.requests.ask(Seen.of(day.laren)))
+    day.withdraw_with_noor()
+    day.bakker.parent.send(offering(day.laren, 3))
+    expect told(day.jansen) == [bakkers_offered]
+    withdraw_empty(day.bakker, day.laren)
+    expect told(day.jansen) == [] and week_of(day.jansen).matches[0].has_asked
+    day.bakker.parent.send(offering(day.laren, 3))
+    expect told(day.jansen) == [bakkers_offered]
+  })
+}
+
+test "when two families both drive, a notice about the other goes with its own offer only" {
+  play(() => {
+    day = Saturday()
+    withdraw_empty(day.bakker, day.laren)
+    day.vries.parent.send(Server.requests.ask(Seen.of(day.laren)))
+    day.bakker.parent.send(offering(day.laren, 1))
+    day.seat_noor()
+    day.vries.parent.send(Server.rides.give_back(day.laren.id, day.bakker.id, day.noor))
+    day.vries.parent.send(offering(day.laren, 1))
+
+    // Both notices are about the Bakkers' car.
+    withdraw_empty(day.vries, day.laren)
+    expect told(day.vries) == [bakkers_offered] and told(day.bakker) == [seat_given_back]
+    day.vries.parent.send(offering(day.laren, 1))
+    withdraw_empty(day.bakker, day.laren)
+    expect told(day.vries) == [] and told(day.bakker) == []
   })
 }
 
