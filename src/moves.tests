@@ -67,6 +67,7 @@ fn Model.clear(edit self, household: Household, news: News) {
 
 fn Model.end_offer(edit self) {
   if @has_seat { @tell(:vries, :of_ride) }
+  @clear(:bakker, :of_seat)
   @has_offer = false
   @has_seat = false
 }

@@ -299,6 +299,23 @@ pub fn meeting_places_are_told(before: State, after: State, tx: Tx) -> Bool {
   })
 }
 
+// This can be broken from either end, by a child who leaves a car or by a new notice.
+pub fn meeting_places_go_with_rides(before: State, after: State) -> Bool {
+  have_gone = after.cars.all_changes(before.cars, (key, old_car, new_car) => {
+    was = old_car else return true
+    was.passengers.all(
+      it => new_car?.carries(it.household_id) == true
+        or not after.notices.has((it.household_id, key.0, notices.about_meeting(key.1)))
+    )
+  })
+
+  have_gone and after.notices.all_changes(before.notices, (key, old_notice, _) => {
+    (household_id, match_id, topic) = key
+    driver_id = topic.strip_prefix(notices.meeting_prefix) else return true
+    old_notice is not none or after.cars.get((match_id, driver_id))?.carries(household_id) == true
+  })
+}
+
 // It goes when the child gets another seat or is removed, or when a parent dismisses it.
 pub fn lost_ride_notices_stay(before: State, after: State) -> Bool {
   after.notices.all_changes(before.notices, (key, old_notice, new_notice) => {

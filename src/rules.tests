@@ -312,6 +312,22 @@ fn meet_at_station(edit db: State, announced: Str?) {
   notices.tell(edit db, "bo's", "coming", notices.about_meeting("ann's"), news)
 }
 
+test "no notice stays to say where to meet a car that a family has left" {
+  rule = "no notice stays to say where to meet a car that a family has left"
+  topic = notices.about_meeting("ann's")
+  var before = sample_state()
+  meet_at_station(edit before, "Station")
+  emptied = Car { ..car_with([]), note: "Station" }
+  expect broken_from(before, "bo", :member, db => db.cars.put(anns_car, emptied)) == rule
+  expect broken_from(before, "bo", :member, db => {
+    db.cars.put(anns_car, emptied)
+    db.notices.remove(("bo's", "coming", topic))
+  }) == ""
+
+  expect broken_by("ann", db => db.notices.put(("cy's", "coming", topic), notice_for_cy("Station")))
+    == rule
+}
+
 const cys_lost_ride: (Text, Text, Text) = ("cy's", "coming", "cy's child")
 const cys_news: (Text, Text, Text) = ("cy's", "coming", "match")
 

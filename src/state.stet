@@ -337,6 +337,12 @@ pub State is saved_state.Stored {
     )
     proved require kept_meeting_places
 
+    kept_own_meeting_places = tx.keeps_rule(
+      "no notice stays to say where to meet a car that a family has left",
+      rules.meeting_places_go_with_rides(before, after),
+    )
+    proved require kept_own_meeting_places
+
     kept_lost_rides = tx.keeps_rule(
       "the notice of a lost ride stays until it's dismissed or out of date",
       rules.lost_ride_notices_stay(before, after),

@@ -1,5 +1,5 @@
 // Three families and a coach do things in any order. After each step, every family's weeks, and its
-// notices about seats, plans and requests, are compared with a plain model, which knows nothing of
+// notices about cars, plans and requests, are compared with a plain model, which knows nothing of
 // the server's code.
 import calls { Edit, ExportCall, Seen }
 import time
@@ -7,6 +7,7 @@ import zone { LocalTime }
 import server/scenarios
 import ../share/plan { Plan }
 import ./absences { go_away }
+import ./car { PickupNote }
 import ./children
 import ./club { Club, Family, away }
 import ./days
@@ -69,6 +70,7 @@ type Four = Int where 0 <= it <= 3
 type Step =
   | offer(family: Three, team: Three, extra_seats: Two)
   | change_seats(family: Three, team: Three, extra_seats: Three)
+  | change_meeting_place(family: Three, team: Three)
   | withdraw(family: Three, team: Three)
   | take_seat(family: Three, team: Three, child: Two, driver: Three)
   | give_back(family: Three, team: Three, child: Two, driver: Three)
@@ -94,16 +96,21 @@ data Place {
 }
 
 // What one family does about one team's match. `seats` is 0 if it offers none. `heard` has the
-// seats that each family had in its car, just after that family last got in or out.
+// seats that each family had in its car, just after that family last got in or out. `offers_heard`
+// and `places_heard` have the drivers whose offer, or new meeting place, it has a notice of.
 data Part {
   places: List<Place>,
   seats: Int = 0,
   is_asking: Bool = false,
   has_lost_request: Bool = false,
   heard: Map<Int, Int> = Map(),
+  offers_heard: Set<Int> = Set(),
+  places_heard: Set<Int> = Set(),
 }
 
 fn Part.has_player(self) -> Bool { @places.any(it => it.plays) }
+
+fn Part.rides_with(self, driver: Int) -> Bool { @places.any(it => it.driver == driver) }
 
 fn Part.on_foot(self) -> Int {
   @places.count(it => it.plays and it.driver is none and it.plan is none)
@@ -127,7 +134,9 @@ fn Game.tell_driver(edit self, driver: Int, family: Int) {
 
 fn Game.end_offer(edit self, driver: Int) {
   @parts[driver].seats = 0
+  @parts[driver].heard = Map()
   for edit part in @parts {
+    _ = part.offers_heard.swap_remove(driver)
     for edit place in part.places {
       if place.driver == driver { place = Place { ..place, driver: none, has_lost_ride: true } }
     }
@@ -186,10 +195,8 @@ fn Model.apply(edit self, step: Step) -> Bool {
 
       if not @games[team].is_on or @is_overbooked(family, team) { return false }
       @games[team].parts[family].seats = 1 + extra_seats
-
-      // For those who are asking, the news of this replaces any other notice about the family.
       for edit other in @games[team].parts {
-        if other.is_asking { _ = other.heard.swap_remove(family) }
+        if other.is_asking and other.seats == 0 { _ = other.offers_heard.add(family) }
       }
     }
     :change_seats(family, team, extra_seats) => {
@@ -202,6 +209,12 @@ fn Model.apply(edit self, step: Step) -> Bool {
       }
 
       @games[team].parts[family].seats += added
+    }
+    :change_meeting_place(family, team) => {
+      if @games[team].parts[family].seats == 0 { return false }
+      for edit other in @games[team].parts {
+        if other.rides_with(family) { _ = other.places_heard.add(family) }
+      }
     }
     :withdraw(family, team) => {
       if @games[team].parts[family].seats == 0 { return false }
@@ -306,6 +319,9 @@ fn Model.apply(edit self, step: Step) -> Bool {
   for edit game in @games {
     for edit part in game.parts {
       if part.seats_needed() == 0 { part.is_asking = false }
+      for driver in 0..3 {
+        if not part.rides_with(driver) { _ = part.places_heard.swap_remove(driver) }
+      }
     }
   }
 
@@ -477,6 +493,22 @@ fn Model.losses(self, family: Int) -> List<Text> {
   found.sorted()
 }
 
+// How each notice of another family's offer or meeting place begins.
+fn Model.car_notices(self, family: Int) -> List<Text> {
+  var found = List<Text>()
+  for team, game in @games {
+    for driver in game.parts[family].offers_heard {
+      found.push("The F{driver} family has offered seats to {team_names[team]}")
+    }
+
+    for driver in game.parts[family].places_heard {
+      found.push("The F{driver} family has changed where to meet for {team_names[team]}")
+    }
+  }
+
+  found.sorted()
+}
+
 // Each is the family, the team and how many seats the notice gives.
 fn Model.seat_notices(self, driver: Int) -> List<(Text, Text, Text)> {
   counts: [Str; 3] = ["no seats", "1 seat", "2 seats"]
@@ -527,6 +559,12 @@ fn Real.apply(edit self, step: Step, model: Model) {
     :change_seats(family, team, extra_seats) => {
       was = @own_car(family, team)?.offer else Offer {}
       change = Edit.of(was, Offer { ..was, seats: 1 + extra_seats })
+      _ = @families[family].parent.send(Server.rides.change_offer(@games[team].id, change))
+    }
+    :change_meeting_place(family, team) => {
+      was = @own_car(family, team)?.offer else Offer {}
+      note: PickupNote = if was.note == "Station" { "Church" } else { "Station" }
+      change = Edit.of(was, Offer { ..was, note })
       _ = @families[family].parent.send(Server.rides.change_offer(@games[team].id, change))
     }
     :withdraw(family, team) => {
@@ -641,7 +679,9 @@ fn Real.check(self, family: Int, model: Model) {
 
   news = told(@families[family])
   losses = news.filter(text => text.contains("no longer") or text.starts_with("Your request"))
-  expect losses.map(text => Text(text.cut_text(" against").0)).sorted() == model.losses(family)
+  expect beginnings(losses) == model.losses(family)
+  of_cars = news.filter(text => text.contains("has offered") or text.contains("where to meet"))
+  expect beginnings(of_cars) == model.car_notices(family)
 
   expect news.count(text => text.contains("a seat in your car")) == model.seat_notices(family).size
   for (rider, team, seats) in model.seat_notices(family) {
@@ -653,10 +693,14 @@ fn Real.check(self, family: Int, model: Model) {
   }
 }
 
+fn beginnings(news: [Text]) -> List<Text> {
+  news.map(text => Text(text.cut_text(" against").0)).sorted()
+}
+
 // These let a short run reach the interesting cases.
 const opening: List<Step> = [
   :offer(0, 0, 0), :offer(1, 1, 1), :offer(2, 2, 0), :ask(0, 1), :ask(2, 0), :take_seat(0, 1, 0, 1),
-  :offer(1, 2, 1), :offer(2, 1, 0),
+  :offer(1, 2, 1), :offer(2, 1, 0), :change_meeting_place(1, 1),
 ]
 
 fn play_weekend(occasion: Occasion, steps: [Step]) {
@@ -689,6 +733,17 @@ test "they agree after a coach has overbooked two offers" (steps: Steps) {
 
 test "they agree when a driver asks for a seat, and their former passenger offers one" {
   play_weekend(:ordinary, [:withdraw(1, 1), :ask(1, 1), :offer(0, 1, 0)])
+}
+
+test "they agree when a former passenger and their driver have both offered, and one withdraws" {
+  first = Three(each(0, 1))
+  play_weekend(:ordinary, [
+    :withdraw(0, 0),
+    :give_back(0, 1, 0, 1),
+    :offer(0, 1, 0),
+    :withdraw(first, 1),
+    :withdraw(1 - first, 1),
+  ])
 }
 
 // These leave trips across midnight, plans, and days that differ from the next.
