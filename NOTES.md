@@ -55,6 +55,7 @@ None.
 
 ### Notices
 - When my child loses a seat through someone else, the notice is there until we dismiss it, get another seat, remove the child or the household, or the match has been over for 12 hours.
+- No notice stays to say where to meet a car that we've left, unless it was already out of date when this rule came in.
 - No notice shows once its match has been over for 12 hours.
 
 ### Matches
@@ -103,7 +104,9 @@ None.
 - A notice that a match has changed or is back on gives its date, times, place and travel time. One of a seat that's taken or given back says how many seats that family then has in the car, or that it has none. Notices from an earlier release keep their words.
 - A notice that a match is canceled gives only the date that it then had, even if it replaces an unread notice of a move.
 - A seat can be taken from a page that still shows an earlier meeting place. The family then sees the new place beside the ride, and gets no notice of it.
-- When a driver changes "Where to meet", each household with a child in that car gets one notice, with the driver's family name, the match, and the new text or that there's none. It's removed if the household takes a seat in that car after having none there, since the place may have changed again meanwhile.
+- When a driver changes "Where to meet", each household with a child in that car gets one notice, with the driver's family name, the match, and the new text or that there's none. It goes for good once the household has no child in that car, for whatever reason.
+- The notices that an offer was made, or that a seat in it was taken or given back, go for good once that offer ends, for whatever reason. A match that's merely over ends no offer, so they then stay for the usual 12 hours.
+- A notice that an earlier release saved goes by the same rules, unless it was already out of date at the upgrade. Such a meeting place's notice still goes if the household takes a seat in that car again.
 - Every notice goes 12 hours after its match ends as it's now scheduled, and links to the week that the match is now in. A move changes neither its words nor its place in the list, doesn't stop it from being dismissed, and brings no dismissed notice back.
 - For its notices, a deleted match counts with the times that it last had. The first release didn't keep those, so for a match that it deleted, they come from the household's notice of the cancellation. If that was dismissed before the upgrade, each notice keeps the times that it was written with.
 - A household can ask its team for a seat. Teammates see its name and how many seats it needs, until it has them, drives itself or stops asking. A request also ends when the last child who needed a seat gets a plan, leaves the team or is removed, and one that has ended never comes back. The household is told of each new offer.

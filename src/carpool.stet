@@ -28,6 +28,7 @@ pub fn remove_car(edit db: State, match_id: Str, driver_id: Str, reason: Reason,
   removed = db.cars.get((match_id, driver_id)) else return
   game = db.saved_match(match_id)
   db.cars.remove((match_id, driver_id))
+  notices.drop_for_car(edit db, match_id, driver_id, removed)
   if game.phase(now) is :over { return }
 
   title = notices.title(db, game)
@@ -38,8 +39,7 @@ pub fn remove_car(edit db: State, match_id: Str, driver_id: Str, reason: Reason,
   may_have_left = game.phase(now) is :under_way and not removed.passengers.is_empty()
   if may_have_left and reason is :canceled | :moved {
     family = db.household_name(driver_id)
-    for_passengers +=
-      " Your child may already be with the {family} family, so contact them to agree on the way home."
+    for_passengers += " Your child may already be with the {family} family, so contact them to agree on the way home."
     for_driver += " {who_had_seats(db, removed)} Any children that you took still need to get home."
   }
 
@@ -50,7 +50,7 @@ pub fn remove_car(edit db: State, match_id: Str, driver_id: Str, reason: Reason,
       db.notices.row((it.household_id, match_id, it.child_id)) is not none
     }
 
-    notices.tell(edit db, passenger.household_id, match_id, passenger.child_id, lost_seat)
+    notices.tell_of_ride(edit db, passenger, match_id, lost_seat)
   }
 
   if reason is not :withdrawn {
@@ -115,7 +115,12 @@ pub fn withdraw_if_unattended(edit db: State, tx: Tx, household_id: Str) {
 
 pub fn unseat(edit db: State, match_id: Str, driver_id: Str, passenger: Passenger, now: Moment) {
   saved = db.cars.get((match_id, driver_id)) else return
-  db.cars.put((match_id, driver_id), saved.without(passenger))
+  left = saved.without(passenger)
+  db.cars.put((match_id, driver_id), left)
+  if not left.carries(passenger.household_id) {
+    db.notices.remove((passenger.household_id, match_id, notices.about_meeting(driver_id)))
+  }
+
   tell_driver(edit db, match_id, driver_id, passenger, "given back", now)
 }
 
@@ -158,7 +163,8 @@ pub fn tell_driver(
   held = if seats == 0 { "no seats" } else { seats.with_noun("seat", "seats") }
   news = "The {family} family has {verb} a seat in your car to {notices.title(db, game)}."
   text = "{news} The {family} family now has {held} in your car."
-  notices.tell(edit db, driver_id, match_id, passenger.household_id, notices.about(game, now, text))
+  notice = notices.about(game, now, text, tie: :our_offer)
+  notices.tell_of_family(edit db, driver_id, match_id, passenger.household_id, notice)
 }
 
 pub fn announce_meeting_place(

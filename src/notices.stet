@@ -1,14 +1,16 @@
 // Tells a household what others have done to its plans. A notice replaces any earlier one on the
-// same topic, and shows until it's dismissed or its match has been over for 12 hours.
+// same topic, and shows until it's dismissed or out of date, or its match has been over for 12
+// hours.
 import calls { Seen }
 import time { Date }
 import server/backend { Now, User }
 import server/private_rows { Private }
 import ../share/wording
 import ./access { Parent }
+import ./car { Car, Passenger }
 import ./club_time
 import ./roles { Role }
-import ./rows { Child, Match, MatchTimes, Notice }
+import ./rows { Child, Match, MatchTimes, Notice, Tie }
 import ./state { State }
 
 // A topic is one of these, the id of the household's own child, or that of another household.
@@ -20,6 +22,15 @@ pub const plan_prefix = "plan "
 
 pub fn about_meeting(driver_id: Str) -> Text { "{meeting_prefix}{driver_id}" }
 pub fn about_plan(child_id: Str) -> Text { "{plan_prefix}{child_id}" }
+
+// Whether a topic is a child or another household.
+pub fn is_id(topic: Str) -> Bool {
+  topic != about_match
+    and topic != about_own_offer
+    and topic != about_request
+    and not topic.starts_with(meeting_prefix)
+    and not topic.starts_with(plan_prefix)
+}
 
 // `day` is the match's, for a link to its week.
 pub data ShownNotice { match_id: Text, topic: Text, text: Text, day: Date }
@@ -174,9 +185,15 @@ spec fn scheduled(db: State, match_id: Str) -> MatchTimes? {
 
 // ## Writing them
 
-pub fn about(game: Match, now: Moment, text: Text, follows_name: Bool = false) -> Notice {
+pub fn about(
+  game: Match,
+  now: Moment,
+  text: Text,
+  follows_name: Bool = false,
+  tie: Tie = :no_offer,
+) -> Notice {
   Timing { day, expires } = Timing(game.times())
-  Notice { text, follows_name, at: now, day, expires }
+  Notice { text, follows_name, at: now, day, expires, tie }
 }
 
 pub fn new_meeting_place(
@@ -200,6 +217,25 @@ pub fn tell(edit db: State, household_id: Str, match_id: Str, topic: Str, notice
   db.notices.put((household_id, match_id, topic), Private(household_id, notice))
 }
 
+pub fn tell_of_family(
+  edit db: State,
+  household_id: Str,
+  match_id: Str,
+  other_id: Str,
+  notice: Notice,
+) {
+  require is_id(other_id)
+
+  tell(edit db, household_id, match_id, other_id, notice)
+}
+
+pub fn tell_of_ride(edit db: State, passenger: Passenger, match_id: Str, notice: Notice) {
+  require is_id(passenger.child_id)
+    and db.children.has((passenger.household_id, passenger.child_id))
+
+  tell(edit db, passenger.household_id, match_id, passenger.child_id, notice)
+}
+
 // Tells each household that has a child in the match, or drives to it.
 pub fn tell_team(edit db: State, match_id: Str, team_id: Str, notice: Notice) {
   claim are_kept(db, old db)
@@ -208,6 +244,18 @@ pub fn tell_team(edit db: State, match_id: Str, team_id: Str, notice: Notice) {
   driving = db.cars.keys_in(:under(match_id)).map(key => key.1)
   for household_id in playing + driving {
     tell(edit db, household_id, match_id, about_match, notice)
+  }
+}
+
+// Removes the notices that an offer was made, and those of its seats and its meeting place.
+pub fn drop_for_car(edit db: State, match_id: Str, driver_id: Str, ended: Car) {
+  for key in db.notices.all_with_key(it => it.car, (match_id, driver_id)).keys() {
+    if db.children.has((key.0, key.2)) { panic("a child's id is no household's") }
+    db.notices.remove(key)
+  }
+
+  for passenger in ended.passengers {
+    db.notices.remove((passenger.household_id, match_id, about_meeting(driver_id)))
   }
 }
 

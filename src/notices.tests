@@ -102,7 +102,6 @@ test "a driver who was disabled by mistake is told that their offer has ended" {
 
     expect told(Family { ..day.bakker, parent: signed_in("Bakker") }) == [
       "Your offer of seats to {laren} has ended, because nobody in your household could sign in.",
-      seat_taken,
     ]
   })
 }
@@ -378,8 +377,6 @@ const no_offer = "Noor no longer has a ride to {laren}, because the offer was wi
 const offer_ended =
   "Your offer of seats to {laren} has ended, because the match was moved to another day."
 
-const seat_taken = "The Vries family has taken a seat in your car to {laren}. The Vries family now has 1 seat in your car."
-
 fn changed(when: Str, title: Str = laren) -> Text {
   "{title} has changed. It's now on {when}, at Sportpark Laren, 30 minutes away."
 }
@@ -413,7 +410,7 @@ test "notices outlast the old date of a match that's postponed on the day" {
     for (date, time) in [(sunday, "06:00"), ("2027-03-20", "23:14")] {
       wait_until(date, time)
       expect told(day.vries) == [news, no_ride]
-      expect told(day.bakker) == [offer_ended, news, seat_taken]
+      expect told(day.bakker) == [offer_ended, news]
       expect (linked_weeks(day.vries) + linked_weeks(day.bakker)).all(it => it == "2027-03-15")
     }
 
@@ -489,22 +486,24 @@ test "a deleted match counts with the times that it last had" {
 test "a notice that was read before a move can still be dismissed" {
   play(() => {
     day = with_noor_seated()
-    read_earlier = notice_saying(day.bakker, seat_taken)
+    withdraw(day)
+    read_earlier = notice_saying(day.vries, no_offer)
     _ = postpone(day, "2027-03-20")
-    day.bakker.parent.send(Server.notices.dismiss(Seen.of(read_earlier)))
-    expect told(day.bakker) == [offer_ended, changed("Saturday 20 March, 10:00–11:15")]
+    day.vries.parent.send(Server.notices.dismiss(Seen.of(read_earlier)))
+    expect told(day.vries) == [changed("Saturday 20 March, 10:00–11:15")]
   })
 }
 
 test "on an open page, a notice's link follows a move, and one press dismisses it" with test_tabs {
   play(() => {
     day = with_noor_seated()
-    tab = day.bakker.parent.open_tab("/")
+    withdraw(day)
+    tab = day.vries.parent.open_tab("/")
     _ = postpone(day, "2027-03-20")
     wait(5s)
-    expect tab.attribute(css(".news a", text: seat_taken), "href") == "/?day=2027-03-20"
-    tab.click("Dismiss: {seat_taken}")
-    expect tab.texts(css(".news a")) == [offer_ended, changed("Saturday 20 March, 10:00–11:15")]
+    expect tab.attribute(css(".news a", text: no_offer), "href") == "/?day=2027-03-20"
+    tab.click("Dismiss: {no_offer}")
+    expect tab.texts(css(".news a")) == [changed("Saturday 20 March, 10:00–11:15")]
   })
 }
 

@@ -93,8 +93,9 @@ pub fn announce_offer(edit db: State, driver_id: Str, match_id: Str, game: Match
   claim notices.are_kept(db, old db)
 
   text = "The {db.household_name(driver_id)} family has offered seats to {notices.title(db, game)}."
+  offered = notices.about(game, now, text, tie: :their_offer)
   for request in open_for(db, match_id, game) {
-    notices.tell(edit db, request.household_id, match_id, driver_id, notices.about(game, now, text))
+    notices.tell_of_family(edit db, request.household_id, match_id, driver_id, offered)
   }
 }
 

@@ -137,7 +137,7 @@ export mutation take_seat(
     fail calls.invalid("That family may be unable to drive, so its seats can't be taken.")
   }
 
-  // They weren't told of new meeting places while they had no child in this car.
+  // An earlier release kept this notice when a family left the car, so it may be out of date.
   if not saved.carries(parent.household_id) {
     db.notices.remove((parent.household_id, match_id, notices.about_meeting(driver_id)))
   }

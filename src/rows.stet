@@ -5,6 +5,7 @@ import server/private_rows { Private }
 import server/store
 import ../share/plan { Plan }
 import ./car { Car }
+import ./notices
 
 // A form shows the message that follows each `where`.
 pub type UserName = Text
@@ -170,9 +171,63 @@ pub PlanIndexes is store.Indexes<(Text, Text, Text), Plan> {
 
 // ## Notices
 
+// The offer whose end takes a notice along. A notice about another family is either of an offer
+// that they've made, or of their seats in ours.
+pub type Tie = no_offer | their_offer | our_offer
+
 // With `follows_name`, the text is about one of the household's children, and their name is put
 // before it as it's shown. Whoever caused the notice may not be allowed to read that.
 //
 // `day` and `expires` are from the match's times when this was written, and a move leaves them
 // behind. They only count for a match that was deleted before `deleted_matches` existed.
-pub data Notice { text: Text, follows_name: Bool, at: Moment, day: Date, expires: Moment }
+pub data Notice {
+  text: Text,
+  follows_name: Bool,
+  at: Moment,
+  day: Date,
+  expires: Moment,
+  tie: Tie = :no_offer,
+}
+
+pub Notice is store.Row {
+  version = 2
+
+  // Earlier releases saved no tie, so only their words tell which it is.
+  fn upgrade(take old: NoticeV1) -> Notice {
+    news = old.text.cut_text(" family has ").1 else ""
+    tie: Tie = if news.starts_with("offered seats to ") {
+      :their_offer
+    } else if news.starts_with("taken a seat in ") or news.starts_with("given back a seat in ") {
+      :our_offer
+    } else {
+      :no_offer
+    }
+
+    Notice {
+      text: old.text,
+      follows_name: old.follows_name,
+      at: old.at,
+      day: old.day,
+      expires: old.expires,
+      tie: if old.follows_name { :no_offer } else { tie },
+    }
+  }
+}
+
+data NoticeV1 { text: Text, follows_name: Bool, at: Moment, day: Date, expires: Moment }
+pub NoticeV1 is store.Row
+
+// `car` is the key of the car that a notice is tied to.
+pub data NoticeIndexes { car: store.Index<(Text, Text)> }
+
+pub NoticeIndexes is store.Indexes<(Text, Text, Text), Private<Notice>> {
+  fn add_keys(edit self, key: (Text, Text, Text), saved: Private<Notice>) {
+    (household_id, match_id, topic) = key
+    if not notices.is_id(topic) { return }
+    match saved.read_for_index(@car).tie {
+      :their_offer => @car.add((match_id, topic))
+      :our_offer => @car.add((match_id, household_id))
+      :no_offer => {}
+    }
+  }
+}

@@ -251,11 +251,7 @@ fn may_end_rides(db: State, tx: Tx, match_id: Str) -> Bool {
 
 // That the notice is there is enough, since taking a seat removes any earlier one.
 pub fn lost_seats_are_told(before: State, after: State, tx: Tx) -> Bool {
-  stay_until_seen = after.notices.all_changes(before.notices, (key, _, notice) => {
-    notice is not none or is_by_parent(before, tx, key.0)
-  })
-
-  stay_until_seen and after.cars.all_changes(before.cars, (key, old_car, new_car) => {
+  after.cars.all_changes(before.cars, (key, old_car, new_car) => {
     was = old_car else return true
     if new_car is some(now_offered) {
       return now_offered.passengers.all(
@@ -316,6 +312,37 @@ pub fn meeting_places_go_with_rides(before: State, after: State) -> Bool {
   })
 }
 
+pub fn offers_take_their_notices(before: State, after: State) -> Bool {
+  after.cars.all_changes(before.cars, (key, _, offered) => {
+    offered is not none or after.notices.count_by(it => it.car, key) == 0
+  })
+}
+
+pub fn notices_are_removed_by_parents(before: State, after: State, tx: Tx) -> Bool {
+  after.notices.all_changes(before.notices, (key, _, notice) => {
+    notice is not none
+      or is_by_parent(before, tx, key.0)
+      or is_about_ended_offer(before, after, key)
+  })
+}
+
+// It's of that car's meeting place, or of the other family when either one's offer has ended.
+fn is_about_ended_offer(before: State, after: State, key: (Text, Text, Text)) -> Bool {
+  (household_id, match_id, topic) = key
+  if topic.strip_prefix(notices.meeting_prefix) is some(driver_id) {
+    return has_ended(before, after, (match_id, driver_id))
+  }
+
+  notices.is_id(topic)
+    and not before.children.has((household_id, topic))
+    and (has_ended(before, after, (match_id, topic))
+      or has_ended(before, after, (match_id, household_id)))
+}
+
+fn has_ended(before: State, after: State, car_key: (Text, Text)) -> Bool {
+  before.cars.has(car_key) and not after.cars.has(car_key)
+}
+
 // It goes when the child gets another seat or is removed, or when a parent dismisses it.
 pub fn lost_ride_notices_stay(before: State, after: State) -> Bool {
   after.notices.all_changes(before.notices, (key, old_notice, new_notice) => {
@@ -335,13 +362,7 @@ pub fn lost_ride_notices_stay(before: State, after: State) -> Bool {
 
 // A child's id is never one of the other topics, but a proof can't know that of a new id.
 fn is_child(db: State, household_id: Str, topic: Str) -> Bool {
-  db.children.has((household_id, topic))
-    and topic != notices.about_match
-    and topic != notices.about_own_offer
-    and topic != notices.about_request
-    and not topic.starts_with(notices.meeting_prefix)
-    and not topic.starts_with(notices.plan_prefix)
-    and not db.households.has(topic)
+  db.children.has((household_id, topic)) and notices.is_id(topic) and not db.households.has(topic)
 }
 
 // A dismissal removes one notice, and edits no other table.

@@ -344,7 +344,34 @@ fn broken_after_loss_by(user_id: Str, make_edit: fn(edit State)) -> Text {
 
 test "only a household's own parents remove its notices" {
   expect broken_after_loss_by(each("ann", "kim"), db => db.notices.remove(cys_news))
-    == "a family is told when its child loses a seat"
+    == "others only remove the notices about an offer that has ended"
+}
+
+test "an offer that ends takes its notices along, and no others" {
+  var before = sample_state()
+  of_offer: (Text, Text, Text) = ("cy's", "coming", "ann's")
+  offered = notices.about(match_at("girls", now + 5h), now, "Offered", tie: :their_offer)
+  before.notices.put(of_offer, Private("cy's", offered))
+  other: (Text, Text, Text) =
+    ("cy's", "coming", each("bo's", "cy's child", "match", notices.about_meeting("bo's")))
+  before.notices.put(other, notice_for_cy("Other"))
+
+  expect broken_from(before, "ann", :member, db => withdraw_anns_car(edit db)) == ""
+  expect broken_from(before, "ann", :member, db => {
+    withdraw_anns_car(edit db)
+    db.notices.put(of_offer, Private("cy's", offered))
+  }) == "the notices of an offer and its seats go when it ends"
+
+  rule = "others only remove the notices about an offer that has ended"
+  expect broken_from(before, "ann", :member, db => db.notices.remove(of_offer)) == rule
+  expect broken_from(before, "ann", :member, db => {
+    withdraw_anns_car(edit db)
+    db.notices.remove(other)
+  }) == rule
+}
+
+fn withdraw_anns_car(edit db: State) {
+  carpool.remove_car(edit db, "coming", "ann's", :withdrawn, now)
 }
 
 test "the notice of a lost ride goes with a dismissal, another seat or the child" {

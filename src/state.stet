@@ -11,8 +11,8 @@ import ./promises
 import ./roles { Role }
 import ./rows {
   CarIndexes, Child, ChildIndexes, DriverCount, FeedIndexes, Household, Invitation,
-  InvitationIndexes, Match, MatchIndexes, MatchTimes, Notice, ParentIndexes, PlanIndexes,
-  RequestIndexes, Team, TeamIndexes, UserName,
+  InvitationIndexes, Match, MatchIndexes, MatchTimes, Notice, NoticeIndexes, ParentIndexes,
+  PlanIndexes, RequestIndexes, Team, TeamIndexes, UserName,
 }
 import ./rules
 
@@ -51,7 +51,8 @@ pub type State {
   pub plans: store.Table<(Text, Text, Text), Plan, store.InMemory, PlanIndexes> = store.Table(),
 
   // By household, match and topic.
-  pub notices: store.Table<(Text, Text, Text), Private<Notice>> = store.Table(),
+  pub notices: store.Table<(Text, Text, Text), Private<Notice>, store.InMemory, NoticeIndexes> =
+    store.Table(),
 }
 
 pub State is store.Tables
@@ -342,6 +343,17 @@ pub State is saved_state.Stored {
       rules.meeting_places_go_with_rides(before, after),
     )
     proved require kept_own_meeting_places
+
+    tx.guard_rule(
+      "the notices of an offer and its seats go when it ends",
+      rules.offers_take_their_notices(before, after),
+    )
+
+    kept_notices = tx.keeps_rule(
+      "others only remove the notices about an offer that has ended",
+      rules.notices_are_removed_by_parents(before, after, tx),
+    )
+    proved require kept_notices
 
     kept_lost_rides = tx.keeps_rule(
       "the notice of a lost ride stays until it's dismissed or out of date",
