@@ -103,16 +103,15 @@ export mutation declare(
 }
 
 fn give_back_seats(edit db: State, parent: Parent, absences: [Absence], now: Moment) {
+  claim carpool.has_only_unseated(db, old db, parent.household_id)
+  claim touches_only_listed_cars(db, old db, parent.household_id, absences)
+  claim have_left_seats(absences, db, parent.household_id)
+
   household_id = parent.household_id
   for done, absence in absences {
     invariant carpool.has_only_unseated(db, old db, household_id)
-    invariant notices.are_kept(db, old db)
     invariant touches_only_listed_cars(db, old db, household_id, absences)
-    invariant every it in absences[..done] {
-      if it.seat is some(seat) and db.cars.row((it.fixture.id, seat.driver_id)) is some(left) {
-        not left.passengers.has(Passenger { household_id, child_id: it.child_id })
-      }
-    }
+    invariant have_left_seats(absences[..done], db, household_id)
 
     seat = absence.seat else continue
     passenger = Passenger { household_id, child_id: absence.child_id }
@@ -135,7 +134,9 @@ fn mark_not_playing(edit db: State, parent: Parent, absences: [Absence]) {
 
     invariant every key: (Text, Text, Text) {
       identical(db.notices.row(key), (old db).notices.row(key))
-        or (key.0 == household_id and key.2.starts_with(notices.plan_prefix))
+        or (key.0 == household_id
+          and key.2.starts_with(notices.plan_prefix)
+          and db.notices.row(key) is none)
     }
 
     match_id = absence.fixture.id
@@ -234,6 +235,14 @@ spec fn are_the_absences(
 spec fn lists_seat(listed: [Absence], match_id: Str, driver_id: Str) -> Bool {
   any it in listed {
     it.fixture.id == match_id and it.seat?.driver_id == driver_id
+  }
+}
+
+spec fn have_left_seats(listed: [Absence], db: State, household_id: Str) -> Bool {
+  every it in listed {
+    if it.seat is some(seat) and db.cars.row((it.fixture.id, seat.driver_id)) is some(left) {
+      not left.passengers.has(Passenger { household_id, child_id: it.child_id })
+    }
   }
 }
 

@@ -118,6 +118,10 @@ pub fn Parent.notices(self, db: State) -> List<(Text, Text, Notice)> {
     }
   }
 
+  claim every listed in result {
+    db.notices.row((@household_id, listed.0, listed.1)) is not none
+  }
+
   saved = db.notices.all().under(@household_id).to_list()
   saved.map(((key, notice)) => (key.1, key.2, @open(notice)))
 }

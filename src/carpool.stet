@@ -23,12 +23,21 @@ pub fn remove_car(edit db: State, match_id: Str, driver_id: Str, reason: Reason,
   claim db.cars.row((match_id, driver_id)) is none
   claim db.cars.differs_only_at(old db.cars, (match_id, driver_id))
   claim has_told_families(db, old db, (match_id, driver_id), reason, now)
-  claim notices.are_kept(db, old db)
+  claim notices.have_left_with_riders(db, old db)
+  claim notices.are_kept_but_ended_offers(db, old db)
 
   removed = db.cars.get((match_id, driver_id)) else return
-  game = db.saved_match(match_id)
+  announce_end(edit db, match_id, driver_id, reason, now)
   db.cars.remove((match_id, driver_id))
   notices.drop_for_car(edit db, match_id, driver_id, removed)
+}
+
+fn announce_end(edit db: State, match_id: Str, driver_id: Str, reason: Reason, now: Moment) {
+  claim has_told_families(db, old db, (match_id, driver_id), reason, now)
+  claim notices.are_kept(db, old db)
+
+  ending = db.cars.get((match_id, driver_id)) else panic("the car is still there")
+  game = db.saved_match(match_id)
   if game.phase(now) is :over { return }
 
   title = notices.title(db, game)
@@ -36,19 +45,18 @@ pub fn remove_car(edit db: State, match_id: Str, driver_id: Str, reason: Reason,
   var for_driver = "Your offer of seats to {title} has ended, because {reason.text_for_driver()}."
 
   // Nobody tells the app who has left, so it goes by the clock.
-  may_have_left = game.phase(now) is :under_way and not removed.passengers.is_empty()
+  may_have_left = game.phase(now) is :under_way and not ending.passengers.is_empty()
   if may_have_left and reason is :canceled | :moved {
     family = db.household_name(driver_id)
-    for_passengers += " Your child may already be with the {family} family, so contact them to agree on the way home."
-    for_driver += " {who_had_seats(db, removed)} Any children that you took still need to get home."
+    for_passengers += " Your child may already be with the {family} family,"
+    for_passengers += " so contact them to agree on the way home."
+    for_driver += " {who_had_seats(db, ending)} Any children that you took still need to get home."
   }
 
   lost_seat = notices.about(game, now, for_passengers, follows_name: true)
-  for done, passenger in removed.passengers {
+  for done, passenger in ending.passengers {
     invariant notices.are_kept(db, old db)
-    invariant every it in removed.passengers[..done] {
-      db.notices.row((it.household_id, match_id, it.child_id)) is not none
-    }
+    invariant every it in ending.passengers[..done] { is_told(db, it, match_id) }
 
     notices.tell_of_ride(edit db, passenger, match_id, lost_seat)
   }
@@ -72,18 +80,17 @@ fn who_had_seats(db: State, offered: Car) -> Text {
 }
 
 pub fn end_rides_to(edit db: State, match_id: Str, reason: Reason, now: Moment) {
-  claim notices.are_kept(db, old db)
+  claim has_only_ended_rides_to(db, old db, match_id, reason, now)
+  claim notices.are_kept_but_ended_offers(db, old db)
+  claim notices.have_left_with_riders(db, old db)
+  claim requests.has_told_families(db, old db, match_id)
 
   requests.end_all(edit db, match_id, reason, now)
   for (_, driver_id) in db.cars.keys_in(:under(match_id)) {
-    invariant every key: (Text, Text) {
-      is_same_car(db, old db, key)
-        or (key.0 == match_id
-          and db.cars.row(key) is none
-          and has_told_families(db, old db, key, reason, now))
-    }
-
-    invariant notices.are_kept(db, old db)
+    invariant has_only_ended_rides_to(db, old db, match_id, reason, now)
+    invariant notices.are_kept_but_ended_offers(db, old db)
+    invariant notices.have_left_with_riders(db, old db)
+    invariant requests.has_told_families(db, old db, match_id)
 
     remove_car(edit db, match_id, driver_id, reason, now)
   }
@@ -99,7 +106,8 @@ pub fn remove_cars_of(edit db: State, driver_id: Str, reason: Reason, now: Momen
           and has_told_families(db, old db, key, reason, now))
     }
 
-    invariant notices.are_kept(db, old db)
+    invariant notices.are_kept_but_ended_offers(db, old db)
+    invariant notices.have_left_with_riders(db, old db)
 
     if reason is :driver_left and db.saved_match(match_id).phase(now) is :over { continue }
     remove_car(edit db, match_id, driver_id, reason, now)
@@ -127,11 +135,9 @@ pub fn unseat(edit db: State, match_id: Str, driver_id: Str, passenger: Passenge
 // Frees a child's seats, but for those to the teams that they stay in.
 pub fn free_seats(edit db: State, passenger: Passenger, staying_in: [Text], now: Moment) {
   claim has_only_unseated(db, old db, passenger.household_id)
-  claim notices.are_kept(db, old db)
 
   for (match_id, driver_id) in db.cars.all_with_key(it => it.passenger, passenger.child_id).keys() {
     invariant has_only_unseated(db, old db, passenger.household_id)
-    invariant notices.are_kept(db, old db)
 
     if staying_in.has(db.saved_match(match_id).team_id) { continue }
     unseat(edit db, match_id, driver_id, passenger, now)
@@ -141,7 +147,6 @@ pub fn free_seats(edit db: State, passenger: Passenger, staying_in: [Text], now:
 pub fn free_all_seats(edit db: State, household_id: Str, now: Moment) {
   for (_, child_id) in db.children.keys_in(:under(household_id)) {
     invariant has_only_unseated(db, old db, household_id)
-    invariant notices.are_kept(db, old db)
 
     free_seats(edit db, Passenger { household_id, child_id }, [], now)
   }
@@ -181,6 +186,14 @@ pub fn announce_meeting_place(
       db.notices.row((it.household_id, match_id, topic)) == Private(it.household_id, news)
     }
 
+    invariant every key: (Text, Text, Text) {
+      identical(db.notices.row(key), (old db).notices.row(key))
+        or (db.notices.row(key) is not none
+          and key.1 == match_id
+          and key.2 == topic
+          and offered.carries(key.0))
+    }
+
     notices.tell(edit db, passenger.household_id, match_id, topic, news)
   }
 }
@@ -189,6 +202,21 @@ pub fn announce_meeting_place(
 
 spec fn is_same_car(after: State, before: State, key: (Text, Text)) -> Bool {
   identical(after.cars.row(key), before.cars.row(key))
+}
+
+pub spec fn has_only_ended_rides_to(
+  after: State,
+  before: State,
+  match_id: Str,
+  reason: Reason,
+  now: Moment,
+) -> Bool {
+  every key: (Text, Text) {
+    is_same_car(after, before, key)
+      or (key.0 == match_id
+        and after.cars.row(key) is none
+        and has_told_families(after, before, key, reason, now))
+  }
 }
 
 // Unless the match is over, each child who was in this car has a notice. So has its driver, if they
@@ -203,23 +231,33 @@ spec fn has_told_families(
   if before.cars.row(key) is some(was)
       and not (before.matches.row(key.0) is some(game) and game.ends <= now) {
     (reason is :withdrawn or after.notices.row((key.1, key.0, notices.about_own_offer)) is not none)
-      and every it in was.passengers {
-        after.notices.row((it.household_id, key.0, it.child_id)) is not none
-      }
+      and every it in was.passengers { is_told(after, it, key.0) }
   }
 }
 
-// Every car is as it was, except that this household's children may have got out.
+// The child has a notice of their ride, which can't be taken for one about another car.
+spec fn is_told(db: State, passenger: Passenger, match_id: Str) -> Bool {
+  Passenger { household_id, child_id } = passenger
+  db.notices.row((household_id, match_id, child_id)) is not none
+    and notices.is_id(child_id)
+    and db.children.row((household_id, child_id)) is not none
+}
+
+// Every car is as it was, except that this household's children may have got out. So is every
+// notice, except that a driver's may be new, and the meeting place of a car that they've left is
+// gone.
 pub spec fn has_only_unseated(after: State, before: State, household_id: Str) -> Bool {
-  every key: (Text, Text) {
-    match (before.cars.row(key), after.cars.row(key)) {
-      (some(was), some(left)) => (was.seats, was.note) == (left.seats, left.note)
-        and (if was.has_no_child_twice() { left.has_no_child_twice() })
-        and (every it in left.passengers { was.passengers.has(it) })
-        and (every it in was.passengers {
-          left.passengers.has(it) or it.household_id == household_id
-        })
-      (was, left) => was is none and left is none
+  notices.are_kept_but_meetings_of(after, before, household_id)
+    and notices.have_left_with_riders(after, before)
+    and every key: (Text, Text) {
+      match (before.cars.row(key), after.cars.row(key)) {
+        (some(was), some(left)) => (was.seats, was.note) == (left.seats, left.note)
+          and (if was.has_no_child_twice() { left.has_no_child_twice() })
+          and (every it in left.passengers { was.passengers.has(it) })
+          and (every it in was.passengers {
+            left.passengers.has(it) or it.household_id == household_id
+          })
+        (was, left) => was is none and left is none
+      }
     }
-  }
 }

@@ -109,6 +109,11 @@ export mutation change(
       and plans.has_ended_outdated(db, old db, id, was, game)
   }
 
+  // Each ride or plan that it ends leaves a notice, and only those about an ended offer go.
+  claim carpool.has_only_ended_rides_to(db, old db, id, :moved, old tx.now)
+  claim plans.has_told_families(db, old db)
+  claim notices.are_kept_but_ended_offers(db, old db)
+
   saved = access.match_to_change(db, access.member(user), id, tx.now)
   if saved.is_canceled {
     fail calls.invalid("That match is canceled. Put it back on first.")
@@ -118,6 +123,7 @@ export mutation change(
   check_team_is_free(db, id, game)
   announce_change(edit db, id, saved, game, tx.now)
   plans.end_outdated(edit db, id, saved, game, tx.now)
+  prove notices.are_kept(db, old db)
   if club_time.date_of(game.starts) != club_time.date_of(saved.starts) {
     carpool.end_rides_to(edit db, id, :moved, tx.now)
   }

@@ -11,6 +11,7 @@ import ./car { Car, Passenger }
 import ./club_time
 import ./roles { Role }
 import ./rows { Child, Match, MatchTimes, Notice, Tie }
+import ./rules
 import ./state { State }
 
 // A topic is one of these, the id of the household's own child, or that of another household.
@@ -20,8 +21,21 @@ pub const about_request = "request"
 pub const meeting_prefix = "meeting "
 pub const plan_prefix = "plan "
 
-pub fn about_meeting(driver_id: Str) -> Text { "{meeting_prefix}{driver_id}" }
-pub fn about_plan(child_id: Str) -> Text { "{plan_prefix}{child_id}" }
+pub fn about_meeting(driver_id: Str) -> Text {
+  claim every topic: Text {
+    (topic.strip_prefix(meeting_prefix) == driver_id) == (topic == result)
+  }
+
+  "{meeting_prefix}{driver_id}"
+}
+
+pub fn about_plan(child_id: Str) -> Text {
+  claim every topic: Text {
+    (topic.strip_prefix(plan_prefix) == child_id) == (topic == result)
+  }
+
+  "{plan_prefix}{child_id}"
+}
 
 // Whether a topic is a child or another household.
 pub fn is_id(topic: Str) -> Bool {
@@ -121,7 +135,9 @@ fn remove(edit db: State, parent: Parent, match_id: Str, topic: Str) {
       db.notices.row(key) is none
     } else {
       identical(db.notices.row(key), (old db).notices.row(key))
-        or (db.notices.row(key) is not none and scheduled(db, key.1) is none)
+        or (db.notices.row(key) is not none
+          and (old db).notices.row(key) is not none
+          and scheduled(db, key.1) is none)
     }
   }
 
@@ -130,7 +146,9 @@ fn remove(edit db: State, parent: Parent, match_id: Str, topic: Str) {
     for (_, other_topic, other) in parent.notices(db).filter(((id, _, _)) => id == match_id) {
       invariant every key: (Text, Text, Text) {
         identical(db.notices.row(key), (old db).notices.row(key))
-          or (db.notices.row(key) is not none and key.1 == match_id)
+          or (db.notices.row(key) is not none
+            and (old db).notices.row(key) is not none
+            and key.1 == match_id)
       }
 
       Timing { day, expires } = timing(db, parent, match_id, other)
@@ -249,12 +267,20 @@ pub fn tell_team(edit db: State, match_id: Str, team_id: Str, notice: Notice) {
 
 // Removes the notices that an offer was made, and those of its seats and its meeting place.
 pub fn drop_for_car(edit db: State, match_id: Str, driver_id: Str, ended: Car) {
+  claim has_only_dropped(db, old db, match_id, driver_id)
+  claim has_no_meeting_place(db, ended.passengers, match_id, driver_id)
+
   for key in db.notices.all_with_key(it => it.car, (match_id, driver_id)).keys() {
+    invariant has_only_dropped(db, old db, match_id, driver_id)
+
     if db.children.has((key.0, key.2)) { panic("a child's id is no household's") }
     db.notices.remove(key)
   }
 
-  for passenger in ended.passengers {
+  for done, passenger in ended.passengers {
+    invariant has_only_dropped(db, old db, match_id, driver_id)
+    invariant has_no_meeting_place(db, ended.passengers[..done], match_id, driver_id)
+
     db.notices.remove((passenger.household_id, match_id, about_meeting(driver_id)))
   }
 }
@@ -270,18 +296,82 @@ pub fn titles(db: State, games: [Match]) -> Text {
 
 // ## For the proofs of `State.rules`
 
-// No notice has gone, and one about a child is only replaced if they had a seat to lose.
+// No notice has gone, none of a meeting place is new, and one about a child is only replaced if
+// they had a seat to lose.
 pub spec fn are_kept(after: State, before: State) -> Bool {
+  every key: (Text, Text, Text) { is_kept(after, before, key) }
+}
+
+// The same, except that this household's notices of meeting places may have gone.
+pub spec fn are_kept_but_meetings_of(after: State, before: State, household_id: Str) -> Bool {
   every key: (Text, Text, Text) {
-    if before.notices.row(key) is not none {
-      after.notices.row(key) is not none
-        and (identical(after.notices.row(key), before.notices.row(key))
-          or key.2 == about_match
-          or key.2 == about_own_offer
-          or key.2 == about_request
-          or key.2.starts_with(plan_prefix)
-          or before.households.row(key.2) is not none
-          or before.has_seat(key.1, key.2))
+    is_kept(after, before, key)
+      or (key.0 == household_id
+        and key.2.starts_with(meeting_prefix)
+        and after.notices.row(key) is none)
+  }
+}
+
+// The same, except that those about an offer that has ended may have gone.
+pub spec fn are_kept_but_ended_offers(after: State, before: State) -> Bool {
+  every key: (Text, Text, Text) {
+    is_kept(after, before, key)
+      or (rules.is_about_ended_offer(before, after, key)
+        and (after.notices.row(key) is none or is_id(key.2)))
+  }
+}
+
+// No family that has left a car still has the notice of where to meet it.
+pub spec fn have_left_with_riders(after: State, before: State) -> Bool {
+  every key: (Text, Text, Text) {
+    if after.notices.row(key) is not none
+        and key.2.strip_prefix(meeting_prefix) is some(driver_id)
+        and before.drives_for(key.1, driver_id, key.0) {
+      after.drives_for(key.1, driver_id, key.0)
+    }
+  }
+}
+
+spec fn is_kept(after: State, before: State, key: (Text, Text, Text)) -> Bool {
+  if before.notices.row(key) is none {
+    after.notices.row(key) is none or not key.2.starts_with(meeting_prefix)
+  } else {
+    after.notices.row(key) is not none
+      and (identical(after.notices.row(key), before.notices.row(key))
+        or key.2 == about_match
+        or key.2 == about_own_offer
+        or key.2 == about_request
+        or key.2.starts_with(plan_prefix)
+        or before.households.row(key.2) is not none
+        or before.has_seat(key.1, key.2))
+  }
+}
+
+// Every notice is as it was, but for some that could be about this car, which have gone.
+spec fn has_only_dropped(after: State, before: State, match_id: Str, driver_id: Str) -> Bool {
+  every key: (Text, Text, Text) {
+    (household_id, _, topic) = key
+    is_of_car = topic.strip_prefix(meeting_prefix) == driver_id
+      or (is_id(topic)
+        and before.children.row((household_id, topic)) is none
+        and (topic == driver_id or household_id == driver_id))
+
+    identical(after.notices.row(key), before.notices.row(key))
+      or (after.notices.row(key) is none and key.1 == match_id and is_of_car)
+  }
+}
+
+spec fn has_no_meeting_place(
+  db: State,
+  riders: [Passenger],
+  match_id: Str,
+  driver_id: Str,
+) -> Bool {
+  every key: (Text, Text, Text) {
+    if key.1 == match_id
+        and key.2.strip_prefix(meeting_prefix) == driver_id
+        and (any it in riders { it.household_id == key.0 }) {
+      db.notices.row(key) is none
     }
   }
 }

@@ -209,10 +209,13 @@ pub spec fn has_ended_outdated(
 }
 
 // Each plan that has gone has left a notice.
-spec fn has_told_families(after: State, before: State) -> Bool {
+pub spec fn has_told_families(after: State, before: State) -> Bool {
   every key: (Text, Text, Text) {
-    if before.plans.row(key) is not none and after.plans.row(key) is none {
-      after.notices.row((key.0, key.2, notices.about_plan(key.1))) is not none
+    (household_id, match_id, topic) = key
+    if topic.strip_prefix(notices.plan_prefix) is some(child_id)
+        and before.has_plan(household_id, child_id, match_id)
+        and not after.has_plan(household_id, child_id, match_id) {
+      after.notices.row(key) is not none
     }
   }
 }

@@ -123,7 +123,7 @@ pub spec fn has_only_ended_own(after: State, before: State, household_id: Str) -
 }
 
 // Every request is as it was, but for some to this match that have ended with a notice.
-spec fn has_told_families(after: State, before: State, match_id: Str) -> Bool {
+pub spec fn has_told_families(after: State, before: State, match_id: Str) -> Bool {
   every key: (Text, Text) {
     after.requests.row(key) == before.requests.row(key)
       or (key.0 == match_id

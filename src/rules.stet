@@ -327,7 +327,7 @@ pub fn notices_are_removed_by_parents(before: State, after: State, tx: Tx) -> Bo
 }
 
 // It's of that car's meeting place, or of the other family when either one's offer has ended.
-fn is_about_ended_offer(before: State, after: State, key: (Text, Text, Text)) -> Bool {
+pub fn is_about_ended_offer(before: State, after: State, key: (Text, Text, Text)) -> Bool {
   (household_id, match_id, topic) = key
   if topic.strip_prefix(notices.meeting_prefix) is some(driver_id) {
     return has_ended(before, after, (match_id, driver_id))

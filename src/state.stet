@@ -93,6 +93,11 @@ pub spec fn State.rides_with(self, match_id: Str, child_id: Str, driver_id: Str)
   @cars.row((match_id, driver_id)) is some(saved) and saved.seats_child(child_id)
 }
 
+pub spec fn State.drives_for(self, match_id: Str, driver_id: Str, household_id: Str) -> Bool {
+  @cars.row((match_id, driver_id)) is some(saved)
+    and any it in saved.passengers { it.household_id == household_id }
+}
+
 pub spec fn State.has_seat(self, match_id: Str, child_id: Str) -> Bool {
   any driver_id: Text { @rides_with(match_id, child_id, driver_id) }
 }
