@@ -43,7 +43,8 @@ The rules:
   - changes the meeting place of a car that its child is in.
 
   That any other notice is saved is only tested.
-- **Keeping notices.** Only a household's own parents remove its notices, and dismissing removes none but the one that was seen. The notice of a lost ride stays saved, unchanged, until they dismiss it, the child gets another seat, or the child is removed. This trusts that a child's id is never the same as another subject of a notice, such as a household's id.
+- **Keeping notices.** Only a household's own parents remove its notices, except as an offer ends. Then the notice of that car's meeting place can go, and so can one that its driver has about another family, or that another family has about its driver. That just the right ones of those go is only tested. Dismissing removes none but the one that was seen. The notice of a lost ride stays saved, unchanged, until they dismiss it, the child gets another seat, or the child is removed. This trusts that a child's id is never the same as another subject of a notice, such as a household's id.
+- **Meeting places.** A household only gets the notice of a car's meeting place while it has a child in that car, and loses it in the very change in which its last child leaves. A notice that was already out of date at the upgrade isn't covered. That it stays while a brother or sister is still in the car is only tested.
 - **Showing notices.** No notice is listed once its match has been over for 12 hours, and each links to the day that its match is now on. A deleted match counts with the times that it last had. Until then, a saved notice of a lost ride or an ended plan is always listed. That the other notices are listed is only tested. So is all that happens to the notices of a match that the first release deleted, since it didn't keep those times.
 - **Who may change what.** These hold for every change. Who may let people in, disable them or give them a role is only tested.
   - Only staff change teams. Only staff and a team's coaches change its matches, and not once they're over.
@@ -54,12 +55,13 @@ The rules:
 - **The page's own code** can't panic over an index, a sum or a type's limit. That doesn't cover Stet's widgets, or say that what it shows is right.
 
 ## What's checked as each change is saved
-No car has more passengers than seats, no match lasts over 25 hours, every car has a household and a match that's on, every passenger and every child with a plan plays in that match, every set day has a household, no team is removed while it's in use, and only staff set someone else's name. Apart from the last, a release checks these on all of the saved rows before it starts, and also that no child has two seats to one match.
+No car has more passengers than seats, no match lasts over 25 hours, every car has a household and a match that's on, every passenger and every child with a plan plays in that match, every set day has a household, no team is removed while it's in use, an offer that ends leaves no notice that's tied to it, and only staff set someone else's name. Apart from the last two, a release checks these on all of the saved rows before it starts, and also that no child has two seats to one match.
 
 ## What's only tested
-Everything else, including the page, Dutch time, the calendar feed, when a request for seats ends, that no other family is shown a plan or a set day or can tell that a family is away, and that people who are waiting see nothing. The feed finds its clashes by the same proved code as the week, but hasn't been tried in a real calendar app. `stet test` runs:
+Everything else, including the page, Dutch time, the calendar feed, when a request for seats ends, which offer a notice is tied to, who is named when a match is called off late, that no other family is shown a plan or a set day or can tell that a family is away, and that people who are waiting see nothing. The feed finds its clashes by the same proved code as the week, but hasn't been tried in a real calendar app. `stet test` runs:
 - scenes with several people, races for seats, lost replies and crashes.
-- random weekends against a plain model, with brothers and sisters in one team, requests for seats, plans, set days, days away, overbooked offers, the turn of a week and both changes of the clocks. The notices about a match that's moved at random have a model too.
+- random weekends against a plain model, with brothers and sisters in one team, requests for seats, plans, set days, days away, overbooked offers, the notices about cars and requests, the turn of a week and both changes of the clocks. The notices about a match that's moved at random have a model too.
+- each kind of text in "Plays in" and "Coaches", followed by each way to go on, and a save.
 - generated tests that no route lets one family at another's data. Posting a match has one of its own.
 - scenes that are played twice with a different email address, child's name, phone number, plan, count of drivers, day away or competing offer, in which outsiders have to be sent the same.
 
@@ -79,3 +81,5 @@ For a hosting service, run `stet release --verify --target x86_64-linux-gnu` and
 - DATA is the folder that it saves in, which has to be on a disk that lasts. After the first start, set DATA_THERE=1, so that it won't start empty if that disk is missing. Back it up with `out/backup --from FOLDER --to NEW_FOLDER`, and never with cp.
 - ADMIN_EMAIL and ADMIN_PASSWORD add an admin. Use an address that's yours, since its mail can reset the password. If no admin can sign in, a new address adds another.
 - SMTP is the mail relay's HOST:PORT, and SMTP_LOGIN is user:password@HOST if it needs a login. MAIL_FROM is the sender's address, and SITE_URL is where a mail's links lead.
+
+This release upgrades the notices that earlier ones saved, and those then refuse the data. So take a backup first, if you may want to go back.
