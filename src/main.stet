@@ -15,6 +15,7 @@ import server/saved_state
 import ./access
 import ./people
 import ./routes
+import ./rows
 import ./state { database }
 
 // Only these can look inside a child's name or a phone number. Each claims whom it does that for.
@@ -23,6 +24,9 @@ claim never uses private_rows.read_as except [
   access.driver_phone,
   access.passenger_name_and_phone,
 ]
+
+// An index may look inside too, but only that of notices does, for the offer that each is tied to.
+claim never uses private_rows.Private.read_for_index except [rows.NoticeIndexes.add_keys]
 
 fn main() {
   system.private_file_modes()  // so that this machine's other users can't read what it saves
