@@ -84,6 +84,11 @@ test "a child's name and a phone number are hidden even from a family in the sam
       () => set_private_details(day, "Nora", "06 4444"),
     )
     send_forms(day, visser)
+
+    // Only a parent can make a plan, so this one is for their own child, who then gets back in.
+    _ = visser.parent.post_call(marking(day.laren, child_id, :own_way, asked_about: day.bakker.id))
+    visser.parent.send(clearing(day.laren, child_id))
+    visser.parent.send(taking(day.laren, day.bakker, child_id))
   })
 }
 
