@@ -64,6 +64,16 @@ export mutation declare(
     touches_only_listed_cars(db, old db, household_id, seen.value)
   }
 
+  // The proofs of `State.rules` rest on the rest, since this is too long for them to look inside.
+  claim if succeeds and db.parents.row(user.id) is some(household_id) {
+    carpool.has_only_left_cars(db, old db, household_id)
+      and notices.have_left_with_riders(db, old db)
+      and requests.has_only_ended_own(db, old db, household_id)
+      and has_only_dropped_own_notices(db, old db, household_id)
+  }
+
+  claim if succeeds { are_new_plans_clear(db, old db) }
+
   parent = access.parent(db, user)
   days.check_is_in_reach(date, tx.now)
   absences = absences_on(db, parent, date, tx.now)
@@ -242,6 +252,31 @@ spec fn have_left_seats(listed: [Absence], db: State, household_id: Str) -> Bool
   every it in listed {
     if it.seat is some(seat) and db.cars.row((it.fixture.id, seat.driver_id)) is some(left) {
       not left.passengers.has(Passenger { household_id, child_id: it.child_id })
+    }
+  }
+}
+
+// No notice has gone but this household's, of a meeting place or a plan.
+spec fn has_only_dropped_own_notices(after: State, before: State, household_id: Str) -> Bool {
+  every key: (Text, Text, Text) {
+    notices.is_kept(after, before, key)
+      or (key.0 == household_id
+        and (key.2.starts_with(notices.meeting_prefix) or key.2.starts_with(notices.plan_prefix))
+        and after.notices.row(key) is none)
+  }
+}
+
+// A child with a new plan is in no car to that match, and has no notice of an earlier plan.
+spec fn are_new_plans_clear(after: State, before: State) -> Bool {
+  every key: (Text, Text, Text) {
+    (household_id, child_id, match_id) = key
+    if after.plans.row(key) != before.plans.row(key) {
+      after.notices.row((household_id, match_id, notices.about_plan(child_id))) is none
+        and every driver_id: Text {
+          after.cars.row((match_id, driver_id))?.passengers
+              .has(Passenger { household_id, child_id })
+            != true
+        }
     }
   }
 }

@@ -243,21 +243,25 @@ spec fn is_told(db: State, passenger: Passenger, match_id: Str) -> Bool {
     and db.children.row((household_id, child_id)) is not none
 }
 
-// Every car is as it was, except that this household's children may have got out. So is every
-// notice, except that a driver's may be new, and the meeting place of a car that they've left is
-// gone.
+// This household's children may have got out of cars, and taken its notices of their meeting places
+// along.
 pub spec fn has_only_unseated(after: State, before: State, household_id: Str) -> Bool {
-  notices.are_kept_but_meetings_of(after, before, household_id)
+  has_only_left_cars(after, before, household_id)
+    and notices.are_kept_but_meetings_of(after, before, household_id)
     and notices.have_left_with_riders(after, before)
-    and every key: (Text, Text) {
-      match (before.cars.row(key), after.cars.row(key)) {
-        (some(was), some(left)) => (was.seats, was.note) == (left.seats, left.note)
-          and (if was.has_no_child_twice() { left.has_no_child_twice() })
-          and (every it in left.passengers { was.passengers.has(it) })
-          and (every it in was.passengers {
-            left.passengers.has(it) or it.household_id == household_id
-          })
-        (was, left) => was is none and left is none
-      }
+}
+
+// Every car is as it was, except that this household's children may have got out.
+pub spec fn has_only_left_cars(after: State, before: State, household_id: Str) -> Bool {
+  every key: (Text, Text) {
+    match (before.cars.row(key), after.cars.row(key)) {
+      (some(was), some(left)) => (was.seats, was.note) == (left.seats, left.note)
+        and (if was.has_no_child_twice() { left.has_no_child_twice() })
+        and (every it in left.passengers { was.passengers.has(it) })
+        and (every it in was.passengers {
+          left.passengers.has(it) or it.household_id == household_id
+        })
+      (was, left) => was is none and left is none
     }
+  }
 }

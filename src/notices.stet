@@ -235,6 +235,8 @@ pub fn tell(edit db: State, household_id: Str, match_id: Str, topic: Str, notice
   db.notices.put((household_id, match_id, topic), Private(household_id, notice))
 }
 
+// These two check that an id can't pass for another topic, so that a car takes only its own notices
+// along when it goes.
 pub fn tell_of_family(
   edit db: State,
   household_id: Str,
@@ -332,7 +334,7 @@ pub spec fn have_left_with_riders(after: State, before: State) -> Bool {
   }
 }
 
-spec fn is_kept(after: State, before: State, key: (Text, Text, Text)) -> Bool {
+pub spec fn is_kept(after: State, before: State, key: (Text, Text, Text)) -> Bool {
   if before.notices.row(key) is none {
     after.notices.row(key) is none or not key.2.starts_with(meeting_prefix)
   } else {
