@@ -12,11 +12,36 @@ It needs Stet, and Node 22.15 or later.
 3. Invite people under People, or let in those who have created an account. `stet run` prints the mail that it would send.
 4. Coaches post matches, and parents list their children and usual drivers under Household. They make plans, set days and say "We're away" in their week.
 
-Any admin can demote or disable the other admins. Notices appear in the app, and aren't mailed.
+## Limits
+A club should know these before it relies on the app.
 
-Any member can get a driver's phone number, by listing a child in that team and taking a seat. The driver gets a notice of the seat, but isn't asked first.
+**Trust and privacy**
+- Nobody checks that a child really is in a team. So any member can list one, and get a driver's phone number by taking a seat. The driver gets a notice of the seat, but isn't asked first. By offering seats, such a member gets the name and phone number of any child who takes one.
+- A calendar link survives a new password, and the removal of the other parent. Whoever has copied it can see where the children play until it's turned off.
+- Any admin can demote or disable the other admins.
 
-Phone numbers go with the ride: once it ends, neither family sees the other's. That's so even if a match is called off after it's time to leave. The notices then name the other family, so that they can agree on the way home, but give no number.
+**Rides**
+- A child in two teams can have seats to two matches that overlap. A clash only counts drivers, so nothing warns that a child is expected in two places.
+- "Phone" is for one number. Two numbers in it are dialed as one.
+- Phone numbers go with the ride: once it ends, neither family sees the other's. That's so even if a match is called off after it's time to leave.
+- Taking a child out of a team gives back their seats to its matches, and the page doesn't ask first.
+- Disabling a household's last parent ends its offers at once, with no question, and enabling them doesn't bring those back. The household keeps its requests and its seats, which nobody can then give back, and its drivers aren't told.
+- A move within the day keeps each car's "Where to meet", even if that names a time, and the driver isn't asked to check it.
+
+**News that sends no notice**
+
+Notices appear in the app, and aren't mailed. None is sent for:
+- a new match, even if it's tomorrow, or a match's new opponent or note.
+- a seat that's given back or added to a car, even to a family that has asked for one. Only a new offer is announced.
+- a ride that becomes overbooked. Only that match's week warns of it.
+- a meeting place that changed just before a family took its seat, even if its page still showed the earlier one.
+
+**Past weeks**
+- Past weeks follow a child's present teams. Once a child changes teams, those weeks show the new team's matches, with clashes that never were, and lose the child's rides. A team that has played a match can never be removed.
+- A match that's over can also turn into a clash that never was. That happens if the family says "We're away" later that day, or if its driver deletes their household, which ends the ride with no notice.
+
+**The page**
+- A child's name of 60 letters runs off a phone's screen.
 
 ## What's proved
 `stet prove` shows the rules below for every input, taking the store's library on trust. All but the last are about what the server answers and saves.
