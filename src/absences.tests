@@ -3,29 +3,19 @@ import tasks
 import test_tabs { css }
 import server/scenarios { TestClient, becomes_true, kill, start, wait }
 import ./children
-import ./club { Family, away, on, refusal, saturday, sunday, wait_until }
-import ./days { set_day, set_for, shortages_of }
-import ./feed { link_for, values }
+import ./club { away, on, refusal, saturday, sunday, wait_until }
+import ./families {
+  Family, being_away, clearing, feed_values, go_away, link_for, marking, offering, partner_of,
+  plans_of, seats_open_to, set_day, set_for, shortages_of, taking, told, week_of,
+}
 import ./households
 import ./main { play }
-import ./notices { told }
-import ./parents { invitation_from }
 import ./people { invited }
-import ./plans { MatchDay, clearing, marking, plans_of, seats_open_to }
+import ./plans { MatchDay }
 import ./requests
-import ./rides { Offer, offering, taking }
-import ./week { week_of }
+import ./rides { Offer }
 
 with scenarios
-
-// It confirms the list that the family would be shown now.
-pub fn being_away(family: Family, date: Str = saturday) -> ExportCall<()> {
-  Server.absences.declare(on(date), Seen.of(family.parent.send(Server.absences.preview(on(date)))))
-}
-
-pub fn go_away(family: Family, date: Str = saturday) {
-  family.parent.send(being_away(family, date))
-}
 
 // Each is written as "Eva at Laren", or with a seat as "Noor at Laren with Bakker".
 fn listed_for(family: Family, date: Str = saturday) -> List<Text> {
@@ -33,12 +23,6 @@ fn listed_for(family: Family, date: Str = saturday) -> List<Text> {
     car = it.seat.map(seat => " with {seat.family}") else ""
     "{it.name} at {it.fixture.details.opponent}{car}"
   })
-}
-
-fn partner_of(family: Family) -> TestClient {
-  (partner, _) = invited("Bo")
-  partner.send(Server.parents.accept(invitation_from(family.parent)))
-  partner
 }
 
 const both_marked: List<Text> = ["Eva: Not playing", "Daan: Not playing"]
@@ -56,7 +40,7 @@ test "being away marks each child and leaves the day no drivers, and can be said
     week = week_of(jansen)
     expect set_for(jansen, saturday) == 0 and plans_of(jansen) == both_marked
     expect week.clashes == [] and seats_open_to(jansen) == [] and week.drivers == 1
-    expect values(link_for(jansen), "SUMMARY")
+    expect feed_values(link_for(jansen), "SUMMARY")
       == ["Eva (Not playing): MO12-1 against Laren", "Daan (Not playing): JO10-2 against Gooi"]
 
     jansen.parent.send(call)

@@ -3,20 +3,22 @@ import calls { Edit, Seen }
 import server/access_test { Customer }
 import server/scenarios { TestClient, anonymous }
 import server/two_worlds
-import ./absences { being_away, go_away }
+import ./absences
 import ./account { joined, signed_in }
 import ./children
-import ./club { Club, Family, away, saturday, sunday }
-import ./days { set_day }
-import ./feed { link_for }
+import ./club { Club, away, saturday, sunday }
+import ./days
+import ./families {
+  Family, being_away, clearing, go_away, invitation_from, link_for, marking, offering, set_day,
+  taking,
+}
 import ./households
 import ./main { play }
 import ./matches
-import ./parents { invitation_from }
+import ./parents
 import ./people { invited }
-import ./plans { clearing, marking }
 import ./requests
-import ./rides { Offer, Saturday, offering, taking }
+import ./rides { Offer, Saturday }
 import ./rows { CoachIds, Name }
 import ./teams
 

@@ -1,13 +1,11 @@
-// A small club for scenes to start from. A scene begins on Monday 1 March 2027, at 10:00 Dutch
-// time.
+// A small club for scenes to start from, and families.tests has its families. A scene begins on
+// Monday 1 March 2027, at 10:00 Dutch time.
 import calls { Edit, ExportCall, Seen }
 import json
 import time { Date, TimeOfDay }
 import server/scenarios { TestClient, checkpoint, wait }
 import ./account { signed_in }
-import ./children
 import ./club_time
-import ./households
 import ./matches { Details, Fixture }
 import ./people { invited }
 import ./rows { DriverCount, Name, Phone, TeamIds, TravelMinutes }
@@ -75,24 +73,6 @@ pub fn Club.set_canceled(self, game: Fixture, is_canceled: Bool) -> Fixture {
 fn Club.fixture(self, team_id: Str, id: Str) -> Fixture {
   schedule = @coach.send(Server.matches.schedule(team_id))
   copy (schedule.first_where(row => row.fixture.id == id) else panic("not listed")).fixture
-}
-
-// A household with one parent, who has its name.
-pub data Family { id: Text, parent: TestClient, parent_id: Text }
-
-pub fn Family.new(name: Name, drivers: DriverCount = 1, phone: Phone = "") -> Family {
-  Family.started_by(invited(name), households.Details { name, drivers, phone })
-}
-
-pub fn Family.started_by(invitee: (TestClient, Text), details: households.Details) -> Family {
-  (parent, parent_id) = invitee
-  parent.send(Server.households.start(details))
-  id = (parent.send(Server.households.mine()) else panic("it was just started")).id
-  Family { id, parent, parent_id }
-}
-
-pub fn Family.add_child(self, name: Name, team_ids: TeamIds) -> Text {
-  @parent.send(Server.children.add(children.Details { name, team_ids }))
 }
 
 // The message that a call is refused with, or "" if it works.

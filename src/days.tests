@@ -1,43 +1,18 @@
 import calls { ExportCall }
 import tasks
 import test_tabs { css }
-import zone
 import server/scenarios
-import ../share/wording
-import ./club { Family, away, on, refusal, saturday, sunday, wait_until }
-import ./feed { link_for, values }
+import ./club { away, refusal, saturday, sunday, wait_until }
+import ./families {
+  Family, feed_values, is_unwarned, link_for, offering, seats_open_to, set_day, set_for,
+  setting_day, shortages_of, week_of,
+}
 import ./main { play }
-import ./overbooking { is_unwarned, setting_drivers }
-import ./plans { MatchDay, seats_open_to }
-import ./rides { offering }
-import ./week { week_of }
+import ./overbooking { setting_drivers }
+import ./plans { MatchDay }
 import ./households
 
 with scenarios
-
-// The number that's set for a day, if any.
-pub fn set_for(family: Family, date: Str) -> DriverCount? {
-  week_of(family, date).days.first_where(it => it.date == on(date))?.details.drivers
-}
-
-pub fn setting_day(family: Family, date: Str, drivers: DriverCount?) -> ExportCall<Details> {
-  was = Details { drivers: set_for(family, date) }
-  Server.days.change(on(date), Edit.of(was, Details { drivers }))
-}
-
-pub fn set_day(family: Family, date: Str, drivers: DriverCount?) {
-  _ = family.parent.send(setting_day(family, date, drivers))
-}
-
-// Each is written as "Sat 09:30 to Sat 12:30 needs 2 has 0".
-pub fn shortages_of(family: Family) -> List<Text> {
-  week_of(family).clashes
-    .map(it => "{when(it.from)} to {when(it.until)} needs {it.needed} has {it.available}")
-}
-
-fn when(at: zone.LocalTime) -> Text {
-  "{wording.weekday(at.date).first_bytes(3)} {wording.clock(at.time)}"
-}
 
 test "a clash goes by that day's drivers, which stay when the usual number changes" {
   play(() => {
@@ -134,7 +109,7 @@ test "next week's count of clashes and the calendar link go by that day's driver
     set_day(day.jansen, saturday, 2)
     set_day(day.jansen, "2027-03-13", 0)
     expect week_of(day.jansen).clashes_next_week == 1
-    expect values(link_for(day.jansen), "SUMMARY") == [
+    expect feed_values(link_for(day.jansen), "SUMMARY") == [
       "Eva: MO12-1 against Laren",
       "Daan: JO10-2 against Gooi",
       "Short of a driver! Daan: JO10-2 against SCHC",

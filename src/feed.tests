@@ -1,24 +1,14 @@
 import test_tabs
 import server/scenarios { anonymous }
-import ./club { Family, away, sunday, wait_until }
+import ./club { away, sunday, wait_until }
+import ./families { Family, feed_values, invitation_from, link_for, marking }
 import ./main { play }
-import ./parents { invitation_from }
+import ./parents
 import ./people { invited }
-import ./plans { MatchDay, marking }
+import ./plans { MatchDay }
 import ./rides { Saturday }
 
 with scenarios
-
-pub fn link_for(family: Family) -> Text {
-  family.parent.send(Server.feed.start())
-  "/calendar/{family.parent.send(Server.feed.code()) else panic("it was just made")}"
-}
-
-// The values of the feed's lines that have this name.
-pub fn values(link: Str, name: Str) -> List<Text> {
-  text = anonymous().get(link).body.replace("\r\n ", "")
-  text.lines().filter_map(line => line.strip_prefix("{name}:").map(value => Text(value)))
-}
 
 test "a feed has the family's matches, and follows their clashes and rides" {
   play(() => {
@@ -30,18 +20,19 @@ test "a feed has the family's matches, and follows their clashes and rides" {
     )
     link = link_for(day.vries)
     expect anonymous().get(link).header("content-type") == "text/calendar; charset=utf-8"
-    expect values(link, "SUMMARY") == [
+    expect feed_values(link, "SUMMARY") == [
       "Short of a driver! Noor: MO12-1 against Laren",
       "Short of a driver! Sem: JO10-2 against Kampong",
       "Canceled: Sem: JO10-2 against SCHC",
     ]
-    expect values(link, "DTSTART") == ["20270306T090000Z", "20270306T100000Z", "20270605T080000Z"]
-    expect values(link, "DTEND")[0] == "20270306T101500Z"
-    expect values(link, "STATUS") == ["CONFIRMED", "CONFIRMED", "CANCELLED"]
+    expect feed_values(link, "DTSTART")
+      == ["20270306T090000Z", "20270306T100000Z", "20270605T080000Z"]
+    expect feed_values(link, "DTEND")[0] == "20270306T101500Z"
+    expect feed_values(link, "STATUS") == ["CONFIRMED", "CONFIRMED", "CANCELLED"]
 
     day.seat_noor()
-    expect values(link, "SUMMARY")[0] == "Noor: MO12-1 against Laren"
-    expect values(link, "DESCRIPTION")[0]
+    expect feed_values(link, "SUMMARY")[0] == "Noor: MO12-1 against Laren"
+    expect feed_values(link, "DESCRIPTION")[0]
       == `Leave 09:30\, back 11:45.\nNoor rides with the Bakker family.`
   })
 }
@@ -51,9 +42,10 @@ test "a feed gives a child's plan, and drops the clash that it has solved" {
     day = MatchDay()
     link = link_for(day.jansen)
     day.jansen.parent.send(marking(day.gooi, day.daan, :own_way))
-    expect values(link, "SUMMARY")
+    expect feed_values(link, "SUMMARY")
       == ["Eva: MO12-1 against Laren", "Daan (Own way): JO10-2 against Gooi"]
-    expect values(link, "DESCRIPTION")[1] == `Leave 10:30\, back 12:30.\nDaan is marked “Own way”.`
+    expect feed_values(link, "DESCRIPTION")[1]
+      == `Leave 10:30\, back 12:30.\nDaan is marked “Own way”.`
   })
 }
 
@@ -61,7 +53,7 @@ test "a feed's oldest match keeps its clash with one that has just dropped out" 
   play(() => {
     link = link_for(Saturday().vries)
     wait_until("2027-04-03", "11:30")
-    expect values(link, "SUMMARY") == ["Short of a driver! Sem: JO10-2 against Kampong"]
+    expect feed_values(link, "SUMMARY") == ["Short of a driver! Sem: JO10-2 against Kampong"]
   })
 }
 

@@ -1,12 +1,12 @@
 import test_tabs { css }
 import server/scenarios
 import ./children
-import ./club { Club, Family, refusal }
+import ./club { Club, refusal }
+import ./families { Family, week_of }
 import ./main { play }
 import ./people { invited }
 import ./plans { MatchDay }
 import ./teams
-import ./week { week_of }
 
 with scenarios
 

@@ -4,10 +4,11 @@
 import calls { Seen }
 import server/scenarios { wait }
 import ../share/wording
-import ./club { Family, away, moment, on, saturday, sunday, time_now, wait_until }
+import ./club { away, moment, on, saturday, sunday, time_now, wait_until }
+import ./families { Family, offering, taking }
 import ./main { play }
 import ./matches { Fixture }
-import ./rides { Saturday, offering, taking }
+import ./rides { Saturday }
 import ./notices
 
 // When the match may be played, earliest first. `monday` is that of its week.

@@ -1,26 +1,21 @@
 import test_tabs { css }
 import server/scenarios { becomes_true, wait }
-import ./absences { go_away }
 import ./account { signed_in }
 import ./car { PickupNote, SeatCount }
 import ./children
-import ./club { Family, away, moment, on, saturday, sunday, wait_until }
+import ./club { away, moment, on, saturday, sunday, wait_until }
+import ./families { Family, go_away, marking, offering, taking, told, week_of }
 import ./households
 import ./main { play }
 import ./matches { Details, Fixture }
 import ./people
-import ./plans { MatchDay, marking }
+import ./plans { MatchDay }
 import ./requests
-import ./rides { Offer, Saturday, offering, taking }
-import ./week { week_of }
+import ./rides { Offer, Saturday }
 
 with scenarios
 
 const laren = "MO12-1 against Laren on Saturday 6 March"
-
-pub fn told(family: Family) -> List<Text> {
-  family.parent.send(Server.notices.mine()).map(notice => notice.text)
-}
 
 fn withdraw(day: Saturday) {
   day.bakker.parent.send(Server.rides.withdraw(day.laren.id, Seen.of<List<Text>>([day.noor])))

@@ -3,13 +3,12 @@ import tasks
 import test_tabs { css }
 import server/scenarios { becomes_true }
 import ./car { SeatCount }
-import ./club { Club, Family, away, refusal, saturday, wait_until }
+import ./club { Club, away, refusal, saturday, wait_until }
+import ./families { Family, is_unwarned, offering, taking, told, warnings_for, week_of }
 import ./households { Details }
 import ./main { play }
 import ./matches { Fixture }
-import ./notices { told }
-import ./rides { Offer, offering, taking }
-import ./week { week_of }
+import ./rides { Offer }
 
 with scenarios
 
@@ -238,19 +237,6 @@ test "once one offer is withdrawn, the other is suggested again" {
 }
 
 // ## Warnings
-
-// What the page says at its top, and then beside each ride.
-fn warnings_for(family: Family) -> (List<Text>, List<Text>) {
-  tab = family.parent.open_tab("/")
-  found = (tab.texts(css("main > .overbooked")), tab.texts(css(".tile .overbooked")))
-  tab.close()
-  found
-}
-
-pub fn is_unwarned(family: Family) -> Bool {
-  (at_top, beside_rides) = warnings_for(family)
-  at_top.is_empty() and beside_rides.is_empty()
-}
 
 test "the driver and each passenger are warned, and only the driver is told why" with test_tabs {
   play(() => {

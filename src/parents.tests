@@ -2,7 +2,8 @@ import tasks
 import test_tabs { css }
 import server/scenarios { TestClient, wait }
 import ./account { joined, signed_in }
-import ./club { Family, refusal }
+import ./club { refusal }
+import ./families { Family, invitation_from }
 import ./households
 import ./main { play }
 import ./people { invited }
@@ -10,11 +11,6 @@ import ./people { invited }
 with scenarios
 
 const dead_link = "That invitation no longer works. Ask for a new one."
-
-pub fn invitation_from(parent: TestClient) -> Text {
-  parent.send(Server.parents.invite())
-  parent.send(Server.parents.invitation_code()) else panic("it was just made")
-}
 
 test "a second parent joins by a link, and can be removed again" with test_tabs {
   play(() => {

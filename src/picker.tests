@@ -3,7 +3,7 @@
 import test_tabs { BrowserTab, css }
 import server/scenarios
 import ./account { signed_in }
-import ./club { Family }
+import ./families { Family }
 import ./households { pick_or_clear }
 import ./main { play }
 import ./people { invited }

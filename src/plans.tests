@@ -3,14 +3,17 @@ import tasks
 import test_tabs { BrowserTab, css }
 import server/scenarios { becomes_true, wait }
 import ./children
-import ./club { Club, Family, away, on, refusal, saturday, sunday, wait_until }
+import ./club { Club, away, on, refusal, saturday, sunday, wait_until }
+import ./families {
+  Family, clashes_in, clearing, invitation_from, marking, offering, plans_of, seats_open_to, taking,
+  told, week_of,
+}
 import ./main { play }
 import ./matches { Details }
-import ./notices { told }
-import ./parents { invitation_from }
+import ./notices
+import ./parents
 import ./people { invited }
-import ./rides { offering, taking }
-import ./week { clashes_in, week_of }
+import ./rides
 import ./households
 
 with scenarios
@@ -41,30 +44,6 @@ pub fn MatchDay.new() -> MatchDay {
   bakker.parent.send(offering(laren, 3))
   vries.parent.send(taking(laren, bakker, noor))
   MatchDay { club, jansen, bakker, vries, eva, daan, lot, noor, laren, gooi }
-}
-
-pub fn marking(
-  game: Fixture,
-  child_id: Str,
-  chosen: Plan,
-  asked_about: Text? = none,
-) -> ExportCall<()> {
-  Server.plans.make(Seen.of(game), child_id, chosen, asked_about)
-}
-
-pub fn clearing(game: Fixture, child_id: Str) -> ExportCall<()> {
-  Server.plans.clear(Seen.of(game), child_id)
-}
-
-// Each is written as "Eva: Own way".
-pub fn plans_of(family: Family, day: Str = saturday) -> List<Text> {
-  week_of(family, day).matches
-    .flat_map(game => game.players.filter_map(it => it.plan.map(made => "{it.name}: {made.label}")))
-}
-
-// The free seats of each car that's suggested to the family.
-pub fn seats_open_to(family: Family) -> List<Int> {
-  week_of(family).matches.flat_map(game => game.open_cars.map(it => it.seats_left))
 }
 
 // The seats that each of their teammates asks for.

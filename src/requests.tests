@@ -2,13 +2,13 @@ import calls { Edit }
 import test_tabs { css }
 import server/scenarios { becomes_true, wait }
 import ./children
-import ./club { Family, away, refusal, saturday, sunday }
+import ./club { away, refusal, saturday, sunday }
+import ./families { Family, offering, told, week_of }
 import ./households
 import ./main { play }
-import ./notices { told }
+import ./notices
 import ./plans { MatchDay }
-import ./rides { Saturday, offering }
-import ./week { week_of }
+import ./rides { Saturday }
 
 with scenarios
 

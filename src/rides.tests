@@ -1,12 +1,13 @@
 import tasks
 import server/scenarios { kill, start, wait }
 import ./children
-import ./club { Club, Family, away, refusal, saturday, sunday }
+import ./club { Club, away, refusal, saturday, sunday }
+import ./families { Family, clashes_in, invitation_from, offering, taking, week_of }
 import ./households
 import ./main { play }
-import ./parents { invitation_from }
+import ./parents
 import ./people { invited }
-import ./week { clashes_in, two_children, week_of }
+import ./week { two_children }
 
 with scenarios
 
@@ -31,14 +32,6 @@ pub fn Saturday.new(seats: SeatCount = 1) -> Saturday {
   bakker.parent.send(offering(laren, seats, "From the clubhouse"))
   listed = (vries.parent.send(Server.households.mine()) else panic("they have one")).children
   Saturday { club, vries, bakker, noor: listed[0].id, sem: listed[1].id, laren, kampong }
-}
-
-pub fn offering(game: Fixture, seats: SeatCount, note: PickupNote = "") -> calls.ExportCall<()> {
-  Server.rides.offer(Seen.of(game), Offer { seats, note })
-}
-
-pub fn taking(game: Fixture, driver: Family, child_id: Str) -> calls.ExportCall<()> {
-  Server.rides.take_seat(Seen.of(game), driver.id, child_id)
 }
 
 pub fn Saturday.seat_noor(self) { @vries.parent.send(taking(@laren, @bakker, @noor)) }

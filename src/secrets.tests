@@ -4,12 +4,14 @@ import calls { Edit, Seen }
 import server/scenarios { Reply, TestClient, anonymous }
 import server/two_worlds
 import ../share/plan { Plan }
-import ./absences { being_away }
+import ./absences
 import ./account
 import ./children
-import ./club { Family, away, saturday }
-import ./days { set_day, setting_day }
-import ./feed { link_for }
+import ./club { away, saturday }
+import ./days
+import ./families {
+  Family, being_away, clearing, link_for, marking, offering, set_day, setting_day, taking, week_of,
+}
 import ./households
 import ./main { play }
 import ./matches { Fixture }
@@ -17,11 +19,11 @@ import ./notices
 import ./overbooking { TwoMatches }
 import ./parents
 import ./people
-import ./plans { MatchDay, clearing, marking }
+import ./plans { MatchDay }
 import ./requests
-import ./rides { Offer, Saturday, offering, taking }
+import ./rides { Offer, Saturday }
 import ./rows { DriverCount, Name, Phone }
-import ./week { week_of }
+import ./week
 
 with scenarios
 

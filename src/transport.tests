@@ -1,12 +1,12 @@
 import calls { Edit }
 import test_tabs { css }
 import server/scenarios { becomes_true, wait }
-import ./club { Family, away, saturday, sunday, wait_until }
+import ./club { away, saturday, sunday, wait_until }
+import ./families { Family, offering, taking, week_of }
 import ./households
 import ./main { play }
-import ./rides { Saturday, offering, taking }
+import ./rides { Saturday }
 import ./rows
-import ./week { week_of }
 
 with scenarios
 

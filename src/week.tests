@@ -1,24 +1,13 @@
 import test_tabs { css }
 import server/scenarios { becomes_true, wait }
-import ../share/wording
-import ./club { Club, Family, away, on, saturday, sunday }
+import ./club { Club, away, on, saturday, sunday }
+import ./families { Family, clashes_in, week_of }
 import ./main { play }
 import ./matches
 import ./people { invited }
 import ./rules { sample_state }
 
 with scenarios
-
-pub fn week_of(family: Family, day: Str? = none) -> Week {
-  family.parent.send(Server.week.of(day.map(it => on(it)))) else panic("a family has a week")
-}
-
-// Each is written as "10:40–11:45 Laren Kampong".
-pub fn clashes_in(shown: Week) -> List<Text> {
-  shown.clashes.map(clash => {
-    "{wording.hours(clash.from.time, clash.until.time)} {opponents(clash.trips).join(" ")}"
-  })
-}
 
 fn opponents(games: [WeekMatch]) -> List<Text> { games.map(game => game.fixture.details.opponent) }
 

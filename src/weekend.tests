@@ -6,20 +6,19 @@ import time
 import zone { LocalTime }
 import server/scenarios
 import ../share/plan { Plan }
-import ./absences { go_away }
 import ./car { PickupNote }
 import ./children
-import ./club { Club, Family, away }
-import ./days
+import ./club { Club, away }
+import ./families {
+  Family, clearing, go_away, marking, offering, set_day, set_day, taking, told, week_of,
+}
 import ./households
 import ./main { play }
 import ./matches { Fixture }
-import ./notices { told }
-import ./plans { clearing, marking }
 import ./requests
-import ./rides { Offer, offering, taking }
+import ./rides { Offer }
 import ./transport { OwnCar }
-import ./week { WeekClash, WeekMatch, week_of }
+import ./week { WeekClash, WeekMatch }
 import ./rows
 
 with scenarios
@@ -604,7 +603,7 @@ fn Real.apply(edit self, step: Step, model: Model) {
         },
       )
     }
-    :set_day(family, after_saturday, drivers) => days.set_day(
+    :set_day(family, after_saturday, drivers) => set_day(
       @families[family],
       model.occasion.date(5 + after_saturday),
       drivers.map(it => rows.DriverCount(it)),
