@@ -6,7 +6,7 @@ import ./children
 import ./club { away, on, refusal, saturday, sunday, wait_until }
 import ./families {
   Family, being_away, clearing, feed_values, go_away, link_for, marking, offering, partner_of,
-  plans_of, seats_open_to, set_day, set_for, shortages_of, taking, told, week_of,
+  plans_of, seats_open_to, set_day, set_for, shortages_of, taking, told, week_of, withdrawing,
 }
 import ./households
 import ./main { play }
@@ -202,7 +202,7 @@ test "an offer that needs that day's driver stops all of it, until it's withdraw
     expect reason.ends_with("Withdraw your offer first.")
     expect (week_of(jansen), week_of(day.bakker), told(day.bakker)) == before
 
-    jansen.parent.send(Server.rides.withdraw(offered.id, Seen.of(List<Text>())))
+    jansen.parent.send(withdrawing(offered))
     expect refusal(jansen.parent, being_away(jansen)) == ""
   })
 }

@@ -9,8 +9,8 @@ import ./children
 import ./club { Club, away, saturday, sunday }
 import ./days
 import ./families {
-  Family, being_away, clearing, go_away, invitation_from, link_for, marking, offering, set_day,
-  taking,
+  Family, being_away, clearing, go_away, invitation_from, link_for, marking, offering,
+  own_household, set_day, set_private_details, taking, withdrawing,
 }
 import ./households
 import ./main { play }
@@ -82,8 +82,8 @@ test "a child's name and a phone number are hidden even from a family in the sam
     _ = worlds.secretly_either(
       owner: day.vries.parent,
       outsiders: [visser.parent, day.club.admin, anonymous()],
-      () => set_private_details(day, "Noortje", "06 3333"),
-      () => set_private_details(day, "Nora", "06 4444"),
+      () => set_private_details(day.vries, day.noor, "Noortje", "06 3333"),
+      () => set_private_details(day.vries, day.noor, "Nora", "06 4444"),
     )
     send_forms(day, visser)
 
@@ -94,24 +94,10 @@ test "a child's name and a phone number are hidden even from a family in the sam
   })
 }
 
-fn set_private_details(day: Saturday, name: Name, phone: rows.Phone) -> scenarios.Reply {
-  child = children.Details { name: "Noor", team_ids: [day.club.girls] }
-  household = households.Details { name: "Vries", phone: "06 1111" }
-  _ = day.vries.parent.send(Server.children.change(day.noor, Edit.of(child, children.Details {
-    ..child,
-    name,
-  })))
-
-  day.vries.parent.post_call(Server.households.change(Edit.of(household, households.Details {
-    ..household,
-    phone,
-  })))
-}
-
 // two_worlds makes up the other calls by itself, but can't find arguments that fit these.
 fn send_forms(day: Saturday, outsider: Family) {
   (caller, game) = (outsider.parent, day.laren)
-  details = (caller.send(Server.households.mine()) else panic("no household")).details
+  details = own_household(outsider).details
   _ = caller.post_call(Server.households.change(Edit.of(details, details)))
   _ = caller.post_call(
     Server.days.change(game.details.date, Edit.of(days.Details {}, days.Details {}))
@@ -123,7 +109,7 @@ fn send_forms(day: Saturday, outsider: Family) {
   _ = caller.post_call(Server.requests.ask(Seen.of(game)))
   _ = caller.post_call(offering(game, 1))
   _ = caller.post_call(Server.rides.change_offer(game.id, Edit.of(Offer {}, Offer {})))
-  _ = caller.post_call(Server.rides.withdraw(game.id, Seen.of<List<Text>>([day.noor])))
+  _ = caller.post_call(withdrawing(game, [day.noor]))
   _ = caller.post_call(taking(game, day.bakker, day.noor))
   _ = caller.post_call(Server.rides.give_back(game.id, day.bakker.id, day.noor))
   _ = caller.post_call(marking(game, day.noor, :own_way, asked_about: day.bakker.id))
@@ -209,7 +195,7 @@ fn set_up_rides(name: Name, admin: TestClient, family: Family, neighbors: Family
   neighbors.parent.send(offering(first, 1, name))
   family.parent.send(taking(first, neighbors, child_id))
   family.parent.send(Server.rides.give_back(first.id, neighbors.id, child_id))
-  neighbors.parent.send(Server.rides.withdraw(first.id, Seen.of(List<Text>())))
+  neighbors.parent.send(withdrawing(first))
 
   second = own_club.change(first, away(name, saturday, "11:00-12:00"))
   family.parent.send(offering(second, 2))

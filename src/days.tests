@@ -4,11 +4,10 @@ import test_tabs { css }
 import server/scenarios
 import ./club { away, refusal, saturday, sunday, wait_until }
 import ./families {
-  Family, feed_values, is_unwarned, link_for, offering, seats_open_to, set_day, set_for,
-  setting_day, shortages_of, week_of,
+  Family, changing_household, feed_values, is_unwarned, link_for, offering, seats_open_to, set_day,
+  set_for, setting_day, shortages_of, week_of,
 }
 import ./main { play }
-import ./overbooking { setting_drivers }
 import ./plans { MatchDay }
 import ./households
 
@@ -22,7 +21,7 @@ test "a clash goes by that day's drivers, which stay when the usual number chang
     expect shortages_of(jansen) == []
     set_day(jansen, saturday, 0)
     expect shortages_of(jansen) == ["Sat 09:30 to Sat 12:30 needs 2 has 0"]
-    _ = jansen.parent.send(setting_drivers(jansen, 3))
+    _ = jansen.parent.send(changing_household(jansen, drivers: 3))
     expect shortages_of(jansen) == ["Sat 09:30 to Sat 12:30 needs 2 has 0"]
     set_day(jansen, saturday, none)
     expect shortages_of(jansen) == [] and set_for(jansen, saturday) is none
@@ -138,7 +137,7 @@ test "a day keeps the driver that an offer needs, whatever the usual number is" 
     expect set_for(bakker, saturday) is none
     set_day(bakker, sunday, 0)
     set_day(bakker, saturday, 1)
-    _ = bakker.parent.send(setting_drivers(bakker, 0))
+    _ = bakker.parent.send(changing_household(bakker, drivers: 0))
     expect is_unwarned(bakker) and is_unwarned(day.vries) and seats_open_to(day.jansen) == [2]
 
     wait_until(saturday, "11:14")
@@ -187,7 +186,7 @@ test "an offer that's overbooked on a set day stops the usual number from being 
     set_day(day.bakker, saturday, 1)
     set_day(day.bakker, sunday, 0)
     _ = day.club.change(day.laren, away("Laren", saturday, "22:30-23:45"))
-    expect refusal(day.bakker.parent, setting_drivers(day.bakker, 0)) == laren_needs_it
+    expect refusal(day.bakker.parent, changing_household(day.bakker, drivers: 0)) == laren_needs_it
   })
 }
 
@@ -195,7 +194,7 @@ test "seats can be offered exactly if each day of the trip has a driver" {
   play(() => {
     day = late_night()
     jansen = day.jansen
-    _ = jansen.parent.send(setting_drivers(jansen, 0))
+    _ = jansen.parent.send(changing_household(jansen, drivers: 0))
     expect refusal(jansen.parent, offering(day.gooi, 2)) == "Your household has no drivers."
     set_day(jansen, saturday, 1)
     expect not week_of(jansen).matches[1].may_offer

@@ -3,7 +3,7 @@
 import calls { Edit, ExportCall, Seen }
 import test_tabs { css }
 import zone
-import server/scenarios { TestClient, anonymous }
+import server/scenarios { Reply, TestClient, anonymous }
 import ../share/plan { Plan }
 import ../share/wording
 import ./absences
@@ -12,7 +12,7 @@ import ./children
 import ./club { on, saturday }
 import ./days
 import ./feed
-import ./households
+import ./households { ShownHousehold }
 import ./matches { Fixture }
 import ./notices
 import ./parents
@@ -42,6 +42,42 @@ pub fn Family.add_child(self, name: Name, team_ids: TeamIds) -> Text {
 
 // ## The household
 
+pub fn own_household(family: Family) -> ShownHousehold {
+  family.parent.send(Server.households.mine()) else panic("they have one")
+}
+
+// Whatever is left out stays as it is.
+pub fn changing_household(
+  family: Family,
+  name: Name? = none,
+  drivers: DriverCount? = none,
+  phone: Phone? = none,
+) -> ExportCall<households.Details> {
+  was = own_household(family).details
+  typed = households.Details {
+    name: name else was.name,
+    drivers: drivers else was.drivers,
+    phone: phone else was.phone,
+  }
+
+  Server.households.change(Edit.of(was, typed))
+}
+
+// Returns the reply to its last call, for a scene that's played with two different secrets.
+pub fn set_private_details(
+  family: Family,
+  child_id: Str,
+  name: Name,
+  phone: Phone,
+  drivers: DriverCount? = none,
+) -> Reply {
+  listed = own_household(family).children
+  was = listed.first_where(it => it.id == child_id)?.details else panic("it's theirs")
+  renamed = children.Details { ..was, name }
+  _ = family.parent.send(Server.children.change(child_id, Edit.of(was, renamed)))
+  family.parent.post_call(changing_household(family, drivers: drivers, phone: phone))
+}
+
 pub fn invitation_from(parent: TestClient) -> Text {
   parent.send(Server.parents.invite())
   parent.send(Server.parents.invitation_code()) else panic("it was just made")
@@ -55,11 +91,16 @@ pub fn partner_of(family: Family) -> TestClient {
 
 // ## Rides and plans
 
-pub fn offering(game: Fixture, seats: SeatCount, note: PickupNote = "") -> calls.ExportCall<()> {
+pub fn offering(game: Fixture, seats: SeatCount, note: PickupNote = "") -> ExportCall<()> {
   Server.rides.offer(Seen.of(game), Offer { seats, note })
 }
 
-pub fn taking(game: Fixture, driver: Family, child_id: Str) -> calls.ExportCall<()> {
+// `riders` are the ids of the children that the driver saw in their car.
+pub fn withdrawing(game: Fixture, riders: List<Text> = []) -> ExportCall<()> {
+  Server.rides.withdraw(game.id, Seen.of(riders))
+}
+
+pub fn taking(game: Fixture, driver: Family, child_id: Str) -> ExportCall<()> {
   Server.rides.take_seat(Seen.of(game), driver.id, child_id)
 }
 

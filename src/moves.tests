@@ -5,7 +5,7 @@ import calls { Seen }
 import server/scenarios { wait }
 import ../share/wording
 import ./club { away, moment, on, saturday, sunday, time_now, wait_until }
-import ./families { Family, offering, taking }
+import ./families { Family, offering, taking, withdrawing }
 import ./main { play }
 import ./matches { Fixture }
 import ./rides { Saturday }
@@ -148,7 +148,7 @@ fn Real.apply(edit self, step: Step, model: Model) {
     :move(to) => @game = club.change(@game, away("Laren", to.date, "{to.starts}-{to.ends}"))
     :switch_offer => if model.has_offer {
       riders: List<Text> = if model.has_seat { [noor] } else { [] }
-      bakker.parent.send(Server.rides.withdraw(@game.id, Seen.of(riders)))
+      bakker.parent.send(withdrawing(@game, riders))
     } else {
       bakker.parent.send(offering(@game, 2))
     }

@@ -4,7 +4,7 @@ import ./account { signed_in }
 import ./car { PickupNote, SeatCount }
 import ./children
 import ./club { away, moment, on, saturday, sunday, wait_until }
-import ./families { Family, go_away, marking, offering, taking, told, week_of }
+import ./families { Family, go_away, marking, offering, taking, told, week_of, withdrawing }
 import ./households
 import ./main { play }
 import ./matches { Details, Fixture }
@@ -16,10 +16,6 @@ import ./rides { Offer, Saturday }
 with scenarios
 
 const laren = "MO12-1 against Laren on Saturday 6 March"
-
-fn withdraw(day: Saturday) {
-  day.bakker.parent.send(Server.rides.withdraw(day.laren.id, Seen.of<List<Text>>([day.noor])))
-}
 
 test "a team's families are told of a new time or place, and nobody else is" {
   play(() => {
@@ -59,7 +55,7 @@ test "a family is told however its child loses a seat" {
     day.seat_noor()
     reason = match each(0..5) {
       0 => {
-        withdraw(day)
+        day.bakker.parent.send(withdrawing(day.laren, [day.noor]))
         "the offer was withdrawn"
       }
       1 => {
@@ -219,7 +215,7 @@ test "a new meeting place replaces neither another car's, nor the notice of a lo
     change_offer(day, day.bakker, 2, "Station")
     change_offer(day, visser, 1, "School")
     expect told(day.vries).sorted() == [meet_at("Station"), meet_at("School", family: "Visser")]
-    withdraw(day)
+    day.bakker.parent.send(withdrawing(day.laren, [day.noor]))
     change_offer(day, visser, 1, "Church")
     expect told(day.vries).has(no_offer)
       and told(day.vries).has(meet_at("Church", family: "Visser"))
@@ -251,7 +247,7 @@ test "a family that moves to another car isn't left with the first one's meeting
     (jansen, _) = day.teammate("Jansen")
     jansen.parent.send(offering(day.laren, 1, "Church"))
     change_offer(day, day.bakker, 2, "Station")
-    withdraw(day)
+    day.bakker.parent.send(withdrawing(day.laren, [day.noor]))
     tab = day.vries.parent.open_tab("/")
     expect tab.texts(css(".news a")) == [no_offer]
     tab.click("Take a seat for Noor with the Jansen family")
@@ -318,7 +314,7 @@ test "the notice of a seat goes with the offer, even if that family has been del
     day = with_noor_seated()
     day.vries.parent.send(Server.households.delete())
     expect told(day.bakker) == [seat_given_back]
-    withdraw_empty(day.bakker, day.laren)
+    day.bakker.parent.send(withdrawing(day.laren))
     expect told(day.bakker) == []
   })
 }
@@ -327,18 +323,14 @@ const bakkers_offered = "The Bakker family has offered seats to {laren}."
 
 const seat_given_back = "The Vries family has given back a seat in your car to {laren}. The Vries family now has no seats in your car."
 
-fn withdraw_empty(driver: Family, game: Fixture) {
-  driver.parent.send(Server.rides.withdraw(game.id, Seen.of(List<Text>())))
-}
-
 test "the notice of an offer goes when that's withdrawn, and the request stands" {
   play(() => {
     day = MatchDay()
     day.jansen.parent.send(Server.requests.ask(Seen.of(day.laren)))
-    day.withdraw_with_noor()
+    day.bakker.parent.send(withdrawing(day.laren, [day.noor]))
     day.bakker.parent.send(offering(day.laren, 3))
     expect told(day.jansen) == [bakkers_offered]
-    withdraw_empty(day.bakker, day.laren)
+    day.bakker.parent.send(withdrawing(day.laren))
     expect told(day.jansen) == [] and week_of(day.jansen).matches[0].has_asked
     day.bakker.parent.send(offering(day.laren, 3))
     expect told(day.jansen) == [bakkers_offered]
@@ -348,7 +340,7 @@ test "the notice of an offer goes when that's withdrawn, and the request stands"
 test "when two families both drive, a notice about the other goes with its own offer only" {
   play(() => {
     day = Saturday()
-    withdraw_empty(day.bakker, day.laren)
+    day.bakker.parent.send(withdrawing(day.laren))
     day.vries.parent.send(Server.requests.ask(Seen.of(day.laren)))
     day.bakker.parent.send(offering(day.laren, 1))
     day.seat_noor()
@@ -356,10 +348,10 @@ test "when two families both drive, a notice about the other goes with its own o
     day.vries.parent.send(offering(day.laren, 1))
 
     // Both notices are about the Bakkers' car.
-    withdraw_empty(day.vries, day.laren)
+    day.vries.parent.send(withdrawing(day.laren))
     expect told(day.vries) == [bakkers_offered] and told(day.bakker) == [seat_given_back]
     day.vries.parent.send(offering(day.laren, 1))
-    withdraw_empty(day.bakker, day.laren)
+    day.bakker.parent.send(withdrawing(day.laren))
     expect told(day.vries) == [] and told(day.bakker) == []
   })
 }
@@ -417,7 +409,7 @@ test "notices outlast the old date of a match that's postponed on the day" {
 test "a notice from before a move follows the match" with test_tabs {
   play(() => {
     day = with_noor_seated()
-    withdraw(day)
+    day.bakker.parent.send(withdrawing(day.laren, [day.noor]))
     _ = postpone(day, "2027-03-20")
     wait_until(sunday, "06:00")
     tab = day.vries.parent.open_tab("/")
@@ -441,7 +433,7 @@ test "notices go sooner when their match is brought forward" {
 test "a notice follows a move within one day" {
   play(() => {
     day = with_noor_seated()
-    withdraw(day)
+    day.bakker.parent.send(withdrawing(day.laren, [day.noor]))
     _ = day.club.change(day.laren, away("Laren", saturday, "16:00-17:15"))
     wait_until(sunday, "05:14")
     expect told(day.vries).has(no_offer)
@@ -481,7 +473,7 @@ test "a deleted match counts with the times that it last had" {
 test "a notice that was read before a move can still be dismissed" {
   play(() => {
     day = with_noor_seated()
-    withdraw(day)
+    day.bakker.parent.send(withdrawing(day.laren, [day.noor]))
     read_earlier = notice_saying(day.vries, no_offer)
     _ = postpone(day, "2027-03-20")
     day.vries.parent.send(Server.notices.dismiss(Seen.of(read_earlier)))
@@ -492,7 +484,7 @@ test "a notice that was read before a move can still be dismissed" {
 test "on an open page, a notice's link follows a move, and one press dismisses it" with test_tabs {
   play(() => {
     day = with_noor_seated()
-    withdraw(day)
+    day.bakker.parent.send(withdrawing(day.laren, [day.noor]))
     tab = day.vries.parent.open_tab("/")
     _ = postpone(day, "2027-03-20")
     wait(5s)
@@ -576,7 +568,7 @@ test "a ride that ends as late for another reason keeps its usual words" {
     day = with_noor_seated()
     wait_until(saturday, "10:20")
     if each(true, false) {
-      withdraw(day)
+      day.bakker.parent.send(withdrawing(day.laren, [day.noor]))
       expect told(day.vries) == [no_offer]
     } else {
       day.club.admin.send(Server.people.set_disabled(day.bakker.parent_id, true))

@@ -4,8 +4,10 @@ import test_tabs { css }
 import server/scenarios { becomes_true }
 import ./car { SeatCount }
 import ./club { Club, away, refusal, saturday, wait_until }
-import ./families { Family, is_unwarned, offering, taking, told, warnings_for, week_of }
-import ./households { Details }
+import ./families {
+  Family, changing_household, is_unwarned, offering, own_household, taking, told, warnings_for,
+  week_of, withdrawing,
+}
 import ./main { play }
 import ./matches { Fixture }
 import ./rides { Offer }
@@ -43,15 +45,6 @@ pub fn TwoMatches.new(gooi_hours: Str) -> TwoMatches {
 const at_laren = "MO12-1 against Laren on Saturday 6 March"
 const at_gooi = "JO10-2 against Gooi on Saturday 6 March"
 
-fn details_of(family: Family) -> Details {
-  (family.parent.send(Server.households.mine()) else panic("they have one")).details
-}
-
-pub fn setting_drivers(family: Family, drivers: rows.DriverCount) -> ExportCall<Details> {
-  was = details_of(family)
-  Server.households.change(Edit.of(was, Details { ..was, drivers }))
-}
-
 fn TwoMatches.setting_seats(self, seats: SeatCount) -> ExportCall<Offer> {
   was = Offer { seats: 3, note: "Clubhouse" }
   Server.rides.change_offer(@laren.id, Edit.of(was, Offer { ..was, seats }))
@@ -68,7 +61,7 @@ test "an offer whose trip overlaps another's takes a second driver" {
     day = TwoMatches("12:14-13:15")
     expect refusal(day.bakker.parent, offering(day.gooi, 2))
       == "You don't have enough drivers, since you've also offered seats to {at_laren}."
-    _ = day.bakker.parent.send(setting_drivers(day.bakker, 2))
+    _ = day.bakker.parent.send(changing_household(day.bakker, drivers: 2))
     expect refusal(day.bakker.parent, offering(day.gooi, 2)) == ""
   })
 }
@@ -91,12 +84,13 @@ test "a household keeps the driver that it has promised until the match is over"
   play(() => {
     day = TwoMatches("11:00-12:00")
     refused = "That leaves too few drivers for {at_laren}. Withdraw your offer first."
-    expect refusal(day.bakker.parent, setting_drivers(day.bakker, 0)) == refused
-    expect details_of(day.bakker).drivers == 1 and suggested_to(day.jansen) == ["Laren 2"]
+    expect refusal(day.bakker.parent, changing_household(day.bakker, drivers: 0)) == refused
+    expect own_household(day.bakker).details.drivers == 1
+      and suggested_to(day.jansen) == ["Laren 2"]
     wait_until(saturday, "11:14")
-    expect refusal(day.bakker.parent, setting_drivers(day.bakker, 0)) == refused
+    expect refusal(day.bakker.parent, changing_household(day.bakker, drivers: 0)) == refused
     wait_until(saturday, "11:15")
-    expect refusal(day.bakker.parent, setting_drivers(day.bakker, 0)) == ""
+    expect refusal(day.bakker.parent, changing_household(day.bakker, drivers: 0)) == ""
   })
 }
 
@@ -106,7 +100,7 @@ test "only trips that share a moment compete, and a refusal names just those" {
     day = TwoMatches("08:30-09:30")
     (club, driver) = (day.club, day.bakker.parent)
     _ = day.bakker.add_child("Eva", [club.juniors])
-    _ = driver.send(setting_drivers(day.bakker, 2))
+    _ = driver.send(changing_household(day.bakker, drivers: 2))
     driver.send(offering(day.gooi, 1))
     driver.send(offering(club.post(club.boys, away("Hurley", saturday, "12:00-13:00")), 1))
     expect refusal(driver, day.setting_seats(4)) == ""
@@ -127,9 +121,9 @@ test "a driver is still needed on the way home from a match that's over" {
     day = TwoMatches("12:14-13:15")
     wait_until(saturday, "11:15")
     expect refusal(day.bakker.parent, offering(day.gooi, 2)).contains(at_laren)
-    _ = day.bakker.parent.send(setting_drivers(day.bakker, 2))
+    _ = day.bakker.parent.send(changing_household(day.bakker, drivers: 2))
     day.bakker.parent.send(offering(day.gooi, 2))
-    expect refusal(day.bakker.parent, setting_drivers(day.bakker, 1))
+    expect refusal(day.bakker.parent, changing_household(day.bakker, drivers: 1))
       == "That leaves too few drivers for {at_gooi}. Withdraw your offer first."
   })
 }
@@ -138,12 +132,15 @@ test "when a second driver is both promised and dropped at once, only one of tho
   play(() => {
     day = TwoMatches("11:00-12:00")
     driver = day.bakker.parent
-    _ = driver.send(setting_drivers(day.bakker, 2))
-    sent = [driver.new_call(offering(day.gooi, 2)), driver.new_call(setting_drivers(day.bakker, 1))]
+    _ = driver.send(changing_household(day.bakker, drivers: 2))
+    sent = [
+      driver.new_call(offering(day.gooi, 2)),
+      driver.new_call(changing_household(day.bakker, drivers: 1)),
+    ]
     simulate(only: [], () => {
       statuses = tasks.map_index(2, i => sent[i].send().status())
       expect statuses.sorted() == [200, 400]
-      expect details_of(day.bakker).drivers == if statuses[0] == 200 { 2 } else { 1 }
+      expect own_household(day.bakker).details.drivers == if statuses[0] == 200 { 2 } else { 1 }
     })
   })
 }
@@ -177,11 +174,6 @@ fn TwoMatches.overbook(self) -> Fixture {
   @club.change(@gooi, away("Gooi", saturday, "11:00-12:00"))
 }
 
-fn TwoMatches.withdraw_from_gooi(self) {
-  riders = (week_of(@bakker).matches[1].own_car?.riders else []).map(rider => rider.child_id)
-  @bakker.parent.send(Server.rides.withdraw(@gooi.id, Seen.of(riders)))
-}
-
 test "an overbooked car keeps its passengers, but isn't suggested and gets no more" with test_tabs {
   play(() => {
     (day, smit) = with_two_offers()
@@ -206,12 +198,12 @@ test "an overbooked household can't add seats or drop a driver, but can make oth
   play(() => {
     (day, _) = with_two_offers()
     _ = day.overbook()
-    (driver, was) = (day.bakker.parent, details_of(day.bakker))
+    driver = day.bakker.parent
     expect refusal(driver, day.setting_seats(4)).contains(at_gooi)
-    expect refusal(driver, setting_drivers(day.bakker, 0)).contains("{at_laren} and {at_gooi}")
+    expect refusal(driver, changing_household(day.bakker, drivers: 0))
+      .contains("{at_laren} and {at_gooi}")
     expect refusal(driver, day.setting_seats(2)) == ""
-    new_phone = Edit.of(was, Details { ..was, phone: "06 2222" })
-    expect refusal(driver, Server.households.change(new_phone)) == ""
+    expect refusal(driver, changing_household(day.bakker, phone: "06 9999")) == ""
   })
 }
 
@@ -219,9 +211,9 @@ test "with a second driver, both cars are suggested again" {
   play(() => {
     (day, _) = with_two_offers()
     _ = day.overbook()
-    _ = day.bakker.parent.send(setting_drivers(day.bakker, 2))
+    _ = day.bakker.parent.send(changing_household(day.bakker, drivers: 2))
     expect suggested_to(day.jansen) == ["Laren 2", "Gooi 1"]
-    expect refusal(day.bakker.parent, setting_drivers(day.bakker, 1))
+    expect refusal(day.bakker.parent, changing_household(day.bakker, drivers: 1))
       == "That leaves too few drivers for {at_laren} and {at_gooi}. Withdraw the offers that you can't keep first."
   })
 }
@@ -230,7 +222,7 @@ test "once one offer is withdrawn, the other is suggested again" {
   play(() => {
     (day, smit) = with_two_offers()
     _ = day.overbook()
-    day.withdraw_from_gooi()
+    day.bakker.parent.send(withdrawing(day.gooi, [own_household(smit).children[0].id]))
     expect told(smit).has("Sam no longer has a ride to {at_gooi}, because the offer was withdrawn.")
     expect suggested_to(day.jansen) == ["Laren 2"]
   })
@@ -264,9 +256,9 @@ test "the warnings go with a second driver, or with the second offer" with test_
     (day, smit) = with_two_offers()
     _ = day.overbook()
     if each(true, false) {
-      _ = day.bakker.parent.send(setting_drivers(day.bakker, 2))
+      _ = day.bakker.parent.send(changing_household(day.bakker, drivers: 2))
     } else {
-      day.withdraw_from_gooi()
+      day.bakker.parent.send(withdrawing(day.gooi, [own_household(smit).children[0].id]))
       expect week_of(day.bakker).clashes.size == 1
     }
 

@@ -5,15 +5,12 @@ import server/scenarios { becomes_true, wait }
 import ./children
 import ./club { Club, away, on, refusal, saturday, sunday, wait_until }
 import ./families {
-  Family, clashes_in, clearing, invitation_from, marking, offering, plans_of, seats_open_to, taking,
-  told, week_of,
+  Family, changing_household, clashes_in, clearing, marking, offering, partner_of, plans_of,
+  seats_open_to, taking, told, week_of, withdrawing,
 }
 import ./main { play }
 import ./matches { Details }
 import ./notices
-import ./parents
-import ./people { invited }
-import ./rides
 import ./households
 
 with scenarios
@@ -169,8 +166,8 @@ test "a match with an offer is still a trip when the driver's own child isn't pl
 
 test "when one parent takes a seat just as the other makes a plan, the child has one of those" {
   play(() => {
-    (day, (partner, _)) = (MatchDay(), invited("Bo"))
-    partner.send(Server.parents.accept(invitation_from(day.jansen.parent)))
+    day = MatchDay()
+    partner = partner_of(day.jansen)
     asked_about = each(none, some(day.bakker.id))
     sent = [
       day.jansen.parent.new_call(taking(day.laren, day.bakker, day.eva)),
@@ -200,7 +197,7 @@ test "a new place ends Own way, another day ends either plan, and the household 
   play(() => {
     day = MatchDay()
     club = day.club
-    day.bakker.parent.send(Server.rides.withdraw(day.laren.id, Seen.of<List<Text>>([day.noor])))
+    day.bakker.parent.send(withdrawing(day.laren, [day.noor]))
     day.vries.parent.send(marking(day.laren, day.noor, :own_way))
     day.jansen.parent.send(marking(day.laren, day.eva, :not_playing))
 
@@ -359,24 +356,18 @@ fn asked_about_seat(day: MatchDay) -> BrowserTab {
   tab
 }
 
-pub fn MatchDay.withdraw_with_noor(self) {
-  @bakker.parent.send(Server.rides.withdraw(@laren.id, Seen.of<List<Text>>([@noor])))
-}
-
 test "a plan is refused if the child is now in another car than the one that was asked about"
     with test_tabs {
   play(() => {
-    (day, (partner, _)) = (MatchDay(), invited("Bo"))
-    partner.send(Server.parents.accept(invitation_from(day.vries.parent)))
+    day = MatchDay()
+    partner = partner_of(day.vries)
     (driver_name, is_offline) = each(("Jansen", false), ("Jansen", true), ("Bakker", false))
-    was = households.Details { name: "Jansen" }
-    renamed = households.Details { name: driver_name }
-    _ = day.jansen.parent.send(Server.households.change(Edit.of(was, renamed)))
+    _ = day.jansen.parent.send(changing_household(day.jansen, name: driver_name))
     day.jansen.parent.send(offering(day.laren, 1))
 
     tab = asked_about_seat(day)
     if is_offline { tab.set_network(:offline) }
-    day.withdraw_with_noor()
+    day.bakker.parent.send(withdrawing(day.laren, [day.noor]))
     partner.send(taking(day.laren, day.jansen, day.noor))
     wait(2s)
     heard = told(day.jansen)
@@ -399,7 +390,7 @@ test "a plan is accepted if the seat that was asked about has gone, and there's 
     // With a brother at Gooi, the lost ride moves her match up the page, into a clash.
     if each(false, true) { _ = day.vries.add_child("Sem", [day.club.boys]) }
     tab = asked_about_seat(day)
-    day.withdraw_with_noor()
+    day.bakker.parent.send(withdrawing(day.laren, [day.noor]))
     wait(2s)
     tab.click("Give it back")
     expect plans_of(day.vries) == ["Noor: Own way"]

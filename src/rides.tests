@@ -2,7 +2,9 @@ import tasks
 import server/scenarios { kill, start, wait }
 import ./children
 import ./club { Club, away, refusal, saturday, sunday }
-import ./families { Family, clashes_in, invitation_from, offering, taking, week_of }
+import ./families {
+  Family, clashes_in, invitation_from, offering, own_household, taking, week_of, withdrawing,
+}
 import ./households
 import ./main { play }
 import ./parents
@@ -30,7 +32,7 @@ pub fn Saturday.new(seats: SeatCount = 1) -> Saturday {
   laren = club.post(club.girls, away("Laren", saturday, "10:00-11:15"))
   kampong = club.post(club.boys, away("Kampong", saturday, "11:00-12:00"))
   bakker.parent.send(offering(laren, seats, "From the clubhouse"))
-  listed = (vries.parent.send(Server.households.mine()) else panic("they have one")).children
+  listed = own_household(vries).children
   Saturday { club, vries, bakker, noor: listed[0].id, sem: listed[1].id, laren, kampong }
 }
 
@@ -55,9 +57,9 @@ test "a seat ends a clash, until it's given back or the offer is withdrawn" {
     expect day.has_clash()
 
     day.seat_noor()
-    expect refusal(day.bakker.parent, Server.rides.withdraw(day.laren.id, Seen.of(List<Text>())))
+    expect refusal(day.bakker.parent, withdrawing(day.laren))
       == "Your passengers have changed. Have a look before you withdraw."
-    day.bakker.parent.send(Server.rides.withdraw(day.laren.id, Seen.of<List<Text>>([day.noor])))
+    day.bakker.parent.send(withdrawing(day.laren, [day.noor]))
     expect day.has_clash()
   })
 }
@@ -103,10 +105,7 @@ test "a seat that's taken as its offer is withdrawn is either refused or kept" {
   play(() => {
     day = Saturday()
     senders = [day.vries.parent, day.bakker.parent]
-    sent = [
-      taking(day.laren, day.bakker, day.noor),
-      Server.rides.withdraw(day.laren.id, Seen.of(List<Text>())),
-    ]
+    sent = [taking(day.laren, day.bakker, day.noor), withdrawing(day.laren)]
 
     simulate(only: [], () => {
       worked = tasks.map_index(2, i => senders[i].post_call(sent[i]).status() == 200)
@@ -212,9 +211,7 @@ test "seats close when it's time to leave, and stay as they were once the match 
     wait(2h)
     expect refusal(day.vries.parent, Server.rides.give_back(day.laren.id, day.bakker.id, day.noor))
       == "That match is over."
-    expect refusal(day.bakker.parent, Server.rides.withdraw(day.laren.id, Seen.of<List<Text>>([
-      day.noor,
-    ]))) == "That match is over."
+    expect refusal(day.bakker.parent, withdrawing(day.laren, [day.noor])) == "That match is over."
   })
 }
 

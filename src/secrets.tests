@@ -6,11 +6,11 @@ import server/two_worlds
 import ../share/plan { Plan }
 import ./absences
 import ./account
-import ./children
 import ./club { away, saturday }
 import ./days
 import ./families {
-  Family, being_away, clearing, link_for, marking, offering, set_day, setting_day, taking, week_of,
+  Family, being_away, clearing, link_for, marking, offering, set_day, set_private_details,
+  setting_day, taking, week_of, withdrawing,
 }
 import ./households
 import ./main { play }
@@ -71,7 +71,7 @@ test "a family's secrets are kept from an earlier driver, fellow passengers and 
     // The Vissers have driven Noor before, and anyone may have been sent the Bakkers' calendar.
     visser.parent.send(offering(day.laren, 1))
     vries.send(taking(day.laren, visser, day.noor))
-    visser.parent.send(Server.rides.withdraw(day.laren.id, Seen.of<List<Text>>([day.noor])))
+    visser.parent.send(withdrawing(day.laren, [day.noor]))
     visser.parent.send(taking(day.laren, day.bakker, child_id))
     visser.parent.send(Server.requests.ask(Seen.of(day.kampong)))
     calendar = link_for(day.bakker)
@@ -80,8 +80,8 @@ test "a family's secrets are kept from an earlier driver, fellow passengers and 
     _ = worlds.secretly_either(
       owner: vries,
       outsiders: outsiders,
-      () => set_private_details(day.vries, day.noor, "Noortje", "06 3333", 1),
-      () => set_private_details(day.vries, day.noor, "Nora", "06 4444", 1),
+      () => set_private_details(day.vries, day.noor, "Noortje", "06 3333", drivers: 1),
+      () => set_private_details(day.vries, day.noor, "Nora", "06 4444", drivers: 1),
     )
 
     // Each of these writes something that others read, and might copy a secret into it.
@@ -95,7 +95,7 @@ test "a family's secrets are kept from an earlier driver, fellow passengers and 
     }
 
     // Whoever took this seat would rightly see the phone number.
-    vries.send(Server.rides.withdraw(day.kampong.id, Seen.of(List<Text>())))
+    vries.send(withdrawing(day.kampong))
     visser.parent.send(taking(day.laren, day.bakker, child_id))
     worlds.also_get([calendar])
   })
@@ -117,8 +117,8 @@ test "families that share rides learn nothing of each other's other children, or
     _ = worlds.secretly_either(
       owner: visser.parent,
       outsiders: outsiders,
-      () => set_private_details(visser, hidden, "Thijs", "06 5555", 1),
-      () => set_private_details(visser, hidden, "Teun", "06 5555", 2),
+      () => set_private_details(visser, hidden, "Thijs", "06 5555", drivers: 1),
+      () => set_private_details(visser, hidden, "Teun", "06 5555", drivers: 2),
     )
 
     visser.parent.send(Server.requests.ask(Seen.of(day.laren)))
@@ -150,8 +150,8 @@ test "nobody else learns which match overbooks an offer, or how many drivers the
     _ = worlds.secretly_either(
       owner: bakker.parent,
       outsiders: [day.vries.parent],
-      () => bakker.parent.post_call(Server.rides.withdraw(schc.id, Seen.of(List<Text>()))),
-      () => set_private_details(bakker, eva, "Eva", "", 2),
+      () => bakker.parent.post_call(withdrawing(schc)),
+      () => set_private_details(bakker, eva, "Eva", "", drivers: 2),
     )
 
     sister = day.vries.add_child("Fien", [club.girls])
@@ -224,21 +224,6 @@ test "a teammate's week is the same after a family makes a plan and sets a day" 
   })
 }
 
-fn set_private_details(
-  family: Family,
-  child_id: Str,
-  name: Name,
-  phone: Phone,
-  drivers: DriverCount,
-) -> Reply {
-  shown = family.parent.send(Server.households.mine()) else panic("they have one")
-  child = shown.children.first_where(it => it.id == child_id)?.details else panic("it's theirs")
-  renamed = children.Details { ..child, name }
-  _ = family.parent.send(Server.children.change(child_id, Edit.of(child, renamed)))
-  details = households.Details { ..shown.details, phone, drivers }
-  family.parent.post_call(Server.households.change(Edit.of(shown.details, details)))
-}
-
 // A call that works is undone by a later one, so that each refusal gets its turn.
 fn pry(day: Saturday, caller: TestClient, families: [Family], child_ids: [Text]) {
   out_of_date = Fixture { ..day.laren, details: away("Laren", saturday, "08:00-09:00") }
@@ -293,6 +278,6 @@ fn try_offers(caller: TestClient, game: Fixture, child_ids: [Text]) {
   }
 
   for riders in child_ids.map(id => [id].list()) + [List<Text>()] {
-    _ = caller.post_call(Server.rides.withdraw(game.id, Seen.of(riders)))
+    _ = caller.post_call(withdrawing(game, riders))
   }
 }

@@ -1,12 +1,9 @@
-import calls { Edit }
 import test_tabs { css }
 import server/scenarios { becomes_true, wait }
 import ./club { away, saturday, sunday, wait_until }
-import ./families { Family, offering, taking, week_of }
-import ./households
+import ./families { Family, changing_household, offering, taking, week_of }
 import ./main { play }
 import ./rides { Saturday }
-import ./rows
 
 with scenarios
 
@@ -64,8 +61,8 @@ test "a ride in the past doesn't show either family the other's new number" with
     day = Saturday()
     day.seat_noor()
     wait_until("2027-03-21", "10:00")
-    set_phone(day.vries, "06 8888")
-    set_phone(day.bakker, "06 9999")
+    _ = day.vries.parent.send(changing_household(day.vries, phone: "06 8888"))
+    _ = day.bakker.parent.send(changing_household(day.bakker, phone: "06 9999"))
 
     tab = day.vries.parent.open_tab("/?day={saturday}")
     expect tab.is_visible("Noor rides with the Bakker family")
@@ -96,19 +93,11 @@ test "families that share a ride can reach each other until its match has been o
 test "a number that's written as +31 (0)6 is dialed without the 0" with test_tabs {
   play(() => {
     day = Saturday()
-    set_phone(day.bakker, "+31 (0)6 1234 5678")
+    _ = day.bakker.parent.send(changing_household(day.bakker, phone: "+31 (0)6 1234 5678"))
     day.seat_noor()
     expect day.vries.parent.open_tab("/").attribute("+31 (0)6 1234 5678", "href")
       == "tel:+31612345678"
   })
-}
-
-fn set_phone(family: Family, phone: rows.Phone) {
-  was = (family.parent.send(Server.households.mine()) else panic("they have one")).details
-  _ = family.parent.send(Server.households.change(Edit.of(was, households.Details {
-    ..was,
-    phone,
-  })))
 }
 
 test "of two parents who both see the last seat, the slower is told that it's gone" with test_tabs {

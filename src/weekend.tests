@@ -10,9 +10,9 @@ import ./car { PickupNote }
 import ./children
 import ./club { Club, away }
 import ./families {
-  Family, clearing, go_away, marking, offering, set_day, set_day, taking, told, week_of,
+  Family, changing_household, clearing, go_away, marking, offering, own_household, set_day, taking,
+  told, week_of, withdrawing,
 }
-import ./households
 import ./main { play }
 import ./matches { Fixture }
 import ./requests
@@ -568,7 +568,7 @@ fn Real.apply(edit self, step: Step, model: Model) {
     }
     :withdraw(family, team) => {
       riders = (@own_car(family, team)?.riders else []).map(rider => rider.child_id)
-      @send(family, Server.rides.withdraw(@games[team].id, Seen.of(riders)))
+      @send(family, withdrawing(@games[team], riders))
     }
     :take_seat(family, team, child, driver) =>
       @send(family, taking(@games[team], @families[driver], @child_id(family, team, child)))
@@ -580,17 +580,15 @@ fn Real.apply(edit self, step: Step, model: Model) {
     :stop_asking(family, team) => @send(family, Server.requests.stop_asking(@games[team].id))
     :switch_team(family, team, child) => {
       (id, team_id) = (@child_id(family, team, child), @games[team].team_id)
-      was = @household(family).children.first_where(it => it.id == id)?.details else panic("listed")
+      listed = own_household(@families[family]).children
+      was = listed.first_where(it => it.id == id)?.details else panic("listed")
       others = was.team_ids.filter(it => it != team_id)
       team_ids = if was.team_ids.has(team_id) { others } else { others + [team_id] }
       change = Edit.of(was, children.Details { ..was, team_ids })
       _ = @families[family].parent.send(Server.children.change(id, change))
     }
-    :set_drivers(family, drivers) => {
-      was = @household(family).details
-      change = Edit.of(was, households.Details { ..was, drivers })
-      _ = @families[family].parent.send(Server.households.change(change))
-    }
+    :set_drivers(family, drivers) =>
+      _ = @families[family].parent.send(changing_household(@families[family], drivers: drivers))
     :mark(family, team, child, plan) => {
       (game, id) = (@games[team], @child_id(family, team, child))
       driver = model.games[team].parts[family].places[child].driver
@@ -632,10 +630,6 @@ fn Real.send(self, family: Int, call: ExportCall<()>) { @families[family].parent
 fn Real.own_car(self, family: Int, team: Int) -> OwnCar? {
   shown = week_of(@families[family], "{@games[team].details.date}").matches
   shown.first_where(it => it.fixture.id == @games[team].id)?.own_car
-}
-
-fn Real.household(self, family: Int) -> households.ShownHousehold {
-  @families[family].parent.send(Server.households.mine()) else panic("they have one")
 }
 
 fn SeenClash.new(shown: WeekClash) -> SeenClash {
