@@ -10,8 +10,8 @@ import ./families {
 }
 import ./households
 import ./main { play }
+import ./match_day { MatchDay, laren_title, meeting_place }
 import ./people { invited }
-import ./plans { MatchDay }
 import ./requests
 import ./rides { Offer }
 
@@ -80,7 +80,7 @@ test "being away gives back each seat, and the driver isn't told why" {
 
     go_away(day.vries)
     expect told(day.bakker) == [
-      "The Vries family has given back a seat in your car to MO12-1 against Laren on Saturday 6 March. The Vries family now has no seats in your car.",
+      "The Vries family has given back a seat in your car to {laren_title}. The Vries family now has no seats in your car.",
     ]
     expect seats_open_to(day.jansen) == [3] and told(day.jansen) == []
   })
@@ -143,11 +143,12 @@ test "confirming is refused if a listed seat has gone, or is now in another car"
 test "a new plan, meeting place or number of drivers doesn't stop a parent from confirming" {
   play(() => {
     day = MatchDay()
-    day.jansen.parent.send(taking(day.laren, day.bakker, day.eva))
+    day.seat_eva()
     call = being_away(day.jansen)
     day.jansen.parent.send(marking(day.gooi, day.daan, :own_way))
     set_day(day.jansen, saturday, 2)
-    new_place = Edit.of(Offer { seats: 3 }, Offer { seats: 3, note: "Clubhouse" })
+    new_place =
+      Edit.of(Offer { seats: 3, note: meeting_place }, Offer { seats: 3, note: "Station" })
     _ = day.bakker.parent.send(Server.rides.change_offer(day.laren.id, new_place))
 
     day.jansen.parent.send(call)
@@ -191,7 +192,7 @@ test "an offer that needs that day's driver stops all of it, until it's withdraw
   play(() => {
     day = MatchDay()
     jansen = day.jansen
-    jansen.parent.send(taking(day.laren, day.bakker, day.eva))
+    day.seat_eva()
     (date, hours) = each((saturday, "15:00-16:00"), (sunday, "00:15-01:15"))
     offered = day.club.post(day.club.boys, away("SCHC", date, hours))
     jansen.parent.send(offering(offered, 2))
@@ -221,7 +222,7 @@ test "a crash or a failing disk leaves all of it or none" {
   play(() => {
     day = MatchDay()
     jansen = day.jansen
-    jansen.parent.send(taking(day.laren, day.bakker, day.eva))
+    day.seat_eva()
     call = being_away(jansen)
     _ = simulate(() => jansen.parent.post_call(call))
     kill()
@@ -406,7 +407,7 @@ test "the page says which offer has to be withdrawn first" with test_tabs {
     tab.click(away_on_saturday)
     tab.click("Yes, we're away")
     expect tab.is_visible(
-      "That leaves too few drivers for MO12-1 against Laren on Saturday 6 March. Withdraw your offer first."
+      "That leaves too few drivers for {laren_title}. Withdraw your offer first."
     )
   })
 }

@@ -14,11 +14,12 @@ import ./families {
 }
 import ./households
 import ./main { play }
+import ./match_day { MatchDay }
 import ./matches
 import ./parents
 import ./people { invited }
 import ./requests
-import ./rides { Offer, Saturday }
+import ./rides { Offer }
 import ./rows { CoachIds, Name }
 import ./teams
 
@@ -59,7 +60,7 @@ test "only a team's own coaches and staff can post its matches" with scenarios {
 test "only staff can tell what a member's email address is" with scenarios {
   set_time_limit(5m)
   two_worlds.run(play, worlds => {
-    day = Saturday()
+    day = MatchDay.with_empty_car()
     admin = day.club.admin
     _ = worlds.secretly_either(
       owner: admin,
@@ -75,15 +76,15 @@ test "a child's name and a phone number are hidden even from a family in the sam
     with scenarios {
   set_time_limit(10m)
   two_worlds.run(play, worlds => {
-    day = Saturday(seats: 3)
+    day = MatchDay.with_empty_car(seats: 3)
     (visser, child_id) = day.teammate("Visser")
-    day.seat_noor()
+    day.seat_eva()
     visser.parent.send(taking(day.laren, day.bakker, child_id))
     _ = worlds.secretly_either(
-      owner: day.vries.parent,
+      owner: day.jansen.parent,
       outsiders: [visser.parent, day.club.admin, anonymous()],
-      () => set_private_details(day.vries, day.noor, "Noortje", "06 3333"),
-      () => set_private_details(day.vries, day.noor, "Nora", "06 4444"),
+      () => set_private_details(day.jansen, day.eva, "Evie", "06 6666"),
+      () => set_private_details(day.jansen, day.eva, "Eefje", "06 4444"),
     )
     send_forms(day, visser)
 
@@ -95,25 +96,25 @@ test "a child's name and a phone number are hidden even from a family in the sam
 }
 
 // two_worlds makes up the other calls by itself, but can't find arguments that fit these.
-fn send_forms(day: Saturday, outsider: Family) {
+fn send_forms(day: MatchDay, outsider: Family) {
   (caller, game) = (outsider.parent, day.laren)
   details = own_household(outsider).details
   _ = caller.post_call(Server.households.change(Edit.of(details, details)))
   _ = caller.post_call(
     Server.days.change(game.details.date, Edit.of(days.Details {}, days.Details {}))
   )
-  _ = caller.post_call(Server.parents.remove(day.vries.parent_id))
+  _ = caller.post_call(Server.parents.remove(day.jansen.parent_id))
   _ = caller.post_call(Server.matches.post(day.club.girls, game.details))
   _ = caller.post_call(Server.matches.change(game.id, Edit.of(game.details, game.details)))
   _ = caller.post_call(Server.matches.set_canceled(Seen.of(game), true))
   _ = caller.post_call(Server.requests.ask(Seen.of(game)))
   _ = caller.post_call(offering(game, 1))
   _ = caller.post_call(Server.rides.change_offer(game.id, Edit.of(Offer {}, Offer {})))
-  _ = caller.post_call(withdrawing(game, [day.noor]))
-  _ = caller.post_call(taking(game, day.bakker, day.noor))
-  _ = caller.post_call(Server.rides.give_back(game.id, day.bakker.id, day.noor))
-  _ = caller.post_call(marking(game, day.noor, :own_way, asked_about: day.bakker.id))
-  _ = caller.post_call(clearing(game, day.noor))
+  _ = caller.post_call(withdrawing(game, [day.eva]))
+  _ = caller.post_call(taking(game, day.bakker, day.eva))
+  _ = caller.post_call(Server.rides.give_back(game.id, day.bakker.id, day.eva))
+  _ = caller.post_call(marking(game, day.eva, :own_way, asked_about: day.bakker.id))
+  _ = caller.post_call(clearing(game, day.eva))
   _ = caller.post_call(Server.absences.preview(game.details.date))
   _ = caller.post_call(being_away(outsider, sunday))
 }

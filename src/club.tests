@@ -1,5 +1,5 @@
-// A small club for scenes to start from, and families.tests has its families. A scene begins on
-// Monday 1 March 2027, at 10:00 Dutch time.
+// A small club for scenes to start from. families.tests has its families, and match_day.tests sets
+// up a Saturday. A scene begins on Monday 1 March 2027, at 10:00 Dutch time.
 import calls { Edit, ExportCall, Seen }
 import json
 import time { Date, TimeOfDay }

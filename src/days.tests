@@ -8,7 +8,7 @@ import ./families {
   set_for, setting_day, shortages_of, week_of,
 }
 import ./main { play }
-import ./plans { MatchDay }
+import ./match_day { MatchDay, laren_title }
 import ./households
 
 with scenarios
@@ -127,7 +127,7 @@ test "a household that has set a day can be deleted" {
 
 // ## With an offer
 
-const laren_needs_it = "That leaves too few drivers for MO12-1 against Laren on Saturday 6 March. Withdraw your offer first."
+const laren_needs_it = "That leaves too few drivers for {laren_title}. Withdraw your offer first."
 
 test "a day keeps the driver that an offer needs, whatever the usual number is" with test_tabs {
   play(() => {

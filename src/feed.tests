@@ -3,37 +3,36 @@ import server/scenarios { anonymous }
 import ./club { away, sunday, wait_until }
 import ./families { Family, feed_values, invitation_from, link_for, marking }
 import ./main { play }
+import ./match_day { MatchDay }
 import ./parents
 import ./people { invited }
-import ./plans { MatchDay }
-import ./rides { Saturday }
 
 with scenarios
 
 test "a feed has the family's matches, and follows their clashes and rides" {
   play(() => {
-    day = Saturday()
+    day = MatchDay.with_empty_car()
     _ = day.club.post(day.club.juniors, away("Others", sunday, "10:00-11:00"))
     _ = day.club.set_canceled(
       day.club.post(day.club.boys, away("SCHC", "2027-06-05", "10:00-11:00")),
       true,
     )
-    link = link_for(day.vries)
+    link = link_for(day.jansen)
     expect anonymous().get(link).header("content-type") == "text/calendar; charset=utf-8"
     expect feed_values(link, "SUMMARY") == [
-      "Short of a driver! Noor: MO12-1 against Laren",
-      "Short of a driver! Sem: JO10-2 against Kampong",
-      "Canceled: Sem: JO10-2 against SCHC",
+      "Short of a driver! Eva: MO12-1 against Laren",
+      "Short of a driver! Daan: JO10-2 against Gooi",
+      "Canceled: Daan: JO10-2 against SCHC",
     ]
     expect feed_values(link, "DTSTART")
       == ["20270306T090000Z", "20270306T100000Z", "20270605T080000Z"]
     expect feed_values(link, "DTEND")[0] == "20270306T101500Z"
     expect feed_values(link, "STATUS") == ["CONFIRMED", "CONFIRMED", "CANCELLED"]
 
-    day.seat_noor()
-    expect feed_values(link, "SUMMARY")[0] == "Noor: MO12-1 against Laren"
+    day.seat_eva()
+    expect feed_values(link, "SUMMARY")[0] == "Eva: MO12-1 against Laren"
     expect feed_values(link, "DESCRIPTION")[0]
-      == `Leave 09:30\, back 11:45.\nNoor rides with the Bakker family.`
+      == `Leave 09:30\, back 11:45.\nEva rides with the Bakker family.`
   })
 }
 
@@ -51,22 +50,22 @@ test "a feed gives a child's plan, and drops the clash that it has solved" {
 
 test "a feed's oldest match keeps its clash with one that has just dropped out" {
   play(() => {
-    link = link_for(Saturday().vries)
+    link = link_for(MatchDay.with_empty_car().jansen)
     wait_until("2027-04-03", "11:30")
-    expect feed_values(link, "SUMMARY") == ["Short of a driver! Sem: JO10-2 against Kampong"]
+    expect feed_values(link, "SUMMARY") == ["Short of a driver! Daan: JO10-2 against Gooi"]
   })
 }
 
 test "a link stops working when it's turned off, or its parent is removed or disabled" {
   play(() => {
-    (day, (bo, bo_id)) = (Saturday(), invited("Bo"))
-    bo.send(Server.parents.accept(invitation_from(day.vries.parent)))
-    link = link_for(Family { id: day.vries.id, parent: bo, parent_id: bo_id })
+    (day, (bo, bo_id)) = (MatchDay.with_empty_car(), invited("Bo"))
+    bo.send(Server.parents.accept(invitation_from(day.jansen.parent)))
+    link = link_for(Family { id: day.jansen.id, parent: bo, parent_id: bo_id })
     expect anonymous().get(link).status() == 200
     match each(0..3) {
       0 => bo.send(Server.feed.stop())
       1 => {
-        day.vries.parent.send(Server.parents.remove(bo_id))
+        day.jansen.parent.send(Server.parents.remove(bo_id))
         bo.send(Server.parents.accept(invitation_from(day.bakker.parent)))
       }
       else => day.club.admin.send(Server.people.set_disabled(bo_id, true))

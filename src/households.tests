@@ -4,8 +4,8 @@ import ./children
 import ./club { Club, refusal }
 import ./families { Family, week_of }
 import ./main { play }
+import ./match_day { MatchDay }
 import ./people { invited }
-import ./plans { MatchDay }
 import ./teams
 
 with scenarios

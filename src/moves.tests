@@ -7,8 +7,9 @@ import ../share/wording
 import ./club { away, moment, on, saturday, sunday, time_now, wait_until }
 import ./families { Family, offering, taking, withdrawing }
 import ./main { play }
+import ./match_day { MatchDay }
 import ./matches { Fixture }
-import ./rides { Saturday }
+import ./rides
 import ./notices
 
 // When the match may be played, earliest first. `monday` is that of its week.
@@ -135,7 +136,7 @@ fn Model.apply(edit self, step: Step, now: Moment) {
 
 // ## The real club
 
-data Real { day: Saturday, game: Fixture }
+data Real { day: MatchDay, game: Fixture }
 
 fn Real.family(self, household: Household) -> Family {
   if household is :vries { @day.vries } else { @day.bakker }
@@ -143,7 +144,7 @@ fn Real.family(self, household: Household) -> Family {
 
 // `model` is as it was before the step.
 fn Real.apply(edit self, step: Step, model: Model) {
-  Saturday { club, vries, bakker, noor, .. } = copy @day
+  MatchDay { club, vries, bakker, noor, .. } = copy @day
   match step {
     :move(to) => @game = club.change(@game, away("Laren", to.date, "{to.starts}-{to.ends}"))
     :switch_offer => if model.has_offer {
@@ -207,8 +208,7 @@ test "however a match is moved, its notices show for as long as the model says" 
     with scenarios {
   set_time_limit(5m)
   play(() => {
-    day = Saturday(seats: 2)
-    day.seat_noor()
+    day = MatchDay(seats: 2)
     wait_until(saturday, "01:00")
     var real = Real { day, game: day.laren }, model = Model {}
     for step in steps {

@@ -7,19 +7,17 @@ import ./club { away, moment, on, saturday, sunday, wait_until }
 import ./families { Family, go_away, marking, offering, taking, told, week_of, withdrawing }
 import ./households
 import ./main { play }
+import ./match_day { MatchDay, laren_title }
 import ./matches { Details, Fixture }
 import ./people
-import ./plans { MatchDay }
 import ./requests
-import ./rides { Offer, Saturday }
+import ./rides { Offer }
 
 with scenarios
 
-const laren = "MO12-1 against Laren on Saturday 6 March"
-
 test "a team's families are told of a new time or place, and nobody else is" {
   play(() => {
-    day = Saturday()
+    day = MatchDay.with_empty_car()
     others = Family("Ander")
     _ = others.add_child("Bas", [day.club.boys])
     game = day.club.change(day.laren, Details { ..day.laren.details, note: "White shirts" })
@@ -27,12 +25,12 @@ test "a team's families are told of a new time or place, and nobody else is" {
 
     moved = day.club.change(game, away("Laren", saturday, "12:00-13:15", travel: 40))
     expect told(day.vries) == [
-      "{laren} has changed. It's now on Saturday 6 March, 12:00–13:15, at Sportpark Laren, 40 minutes away.",
+      "{laren_title} has changed. It's now on Saturday 6 March, 12:00–13:15, at Sportpark Laren, 40 minutes away.",
     ]
     expect told(day.bakker) == told(day.vries) and told(others) == []
 
     canceled = day.club.set_canceled(moved, true)
-    expect told(day.vries) == ["{laren} has been canceled."]
+    expect told(day.vries) == ["{laren_title} has been canceled."]
     _ = day.club.set_canceled(canceled, false)
     expect told(day.vries) == [back_on("12:00–13:15", travel: 40)]
     wait(24h * 6)
@@ -42,7 +40,7 @@ test "a team's families are told of a new time or place, and nobody else is" {
 
 test "a driver is told of a change even after their own child has left the team" {
   play(() => {
-    day = Saturday()
+    day = MatchDay.with_empty_car()
     day.bakker.parent.send(Server.children.remove(week_of(day.bakker).matches[0].players[0].id))
     _ = day.club.change(day.laren, away("Laren", saturday, "12:00-13:15"))
     expect told(day.bakker).size == 1 and told(day.bakker) == told(day.vries)
@@ -51,8 +49,7 @@ test "a driver is told of a change even after their own child has left the team"
 
 test "a family is told however its child loses a seat" {
   play(() => {
-    day = Saturday()
-    day.seat_noor()
+    day = MatchDay(seats: 1)
     reason = match each(0..5) {
       0 => {
         day.bakker.parent.send(withdrawing(day.laren, [day.noor]))
@@ -65,7 +62,7 @@ test "a family is told however its child loses a seat" {
       2 => {
         _ = day.club.change(day.laren, away("Laren", sunday, "10:00-11:15"))
         expect told(day.bakker).has(
-          "Your offer of seats to {laren} has ended, because the match was moved to another day."
+          "Your offer of seats to {laren_title} has ended, because the match was moved to another day."
         )
         "the match was moved to another day"
       }
@@ -79,28 +76,26 @@ test "a family is told however its child loses a seat" {
       }
     }
 
-    expect told(day.vries).has("Noor no longer has a ride to {laren}, because {reason}.")
+    expect told(day.vries).has("Noor no longer has a ride to {laren_title}, because {reason}.")
   })
 }
 
 test "a driver who was disabled by mistake is told that their offer has ended" {
   play(() => {
-    day = Saturday()
-    day.seat_noor()
+    day = MatchDay(seats: 1)
     for is_disabled in [true, false] {
       day.club.admin.send(Server.people.set_disabled(day.bakker.parent_id, is_disabled))
     }
 
     expect told(Family { ..day.bakker, parent: signed_in("Bakker") }) == [
-      "Your offer of seats to {laren} has ended, because nobody in your household could sign in.",
+      "Your offer of seats to {laren_title} has ended, because nobody in your household could sign in.",
     ]
   })
 }
 
 test "a notice that's no longer true goes" {
   play(() => {
-    day = Saturday()
-    day.seat_noor()
+    day = MatchDay(seats: 1)
     _ = day.club.set_canceled(day.club.set_canceled(day.laren, true), false)
     day.bakker.parent.send(offering(day.laren, 1))
     expect not told(day.bakker).any(text => text.contains("has ended"))
@@ -111,13 +106,13 @@ test "a notice that's no longer true goes" {
 
 test "a driver sees a notice arrive, and dismisses only the one that they've read" with test_tabs {
   play(() => {
-    day = Saturday()
+    day = MatchDay.with_empty_car()
     tab = day.bakker.parent.open_tab("/")
     day.seat_noor()
     expect becomes_true(
       5s,
       () => tab.texts(css(".news a")) == [
-        "The Vries family has taken a seat in your car to {laren}. The Vries family now has 1 seat in your car.",
+        "The Vries family has taken a seat in your car to {laren_title}. The Vries family now has 1 seat in your car.",
       ],
     )
 
@@ -127,7 +122,7 @@ test "a driver sees a notice arrive, and dismisses only the one that they've rea
       and e.code == "changed_elsewhere"
     tab.reload()
     tab.click(
-      "Dismiss: The Vries family has given back a seat in your car to {laren}. The Vries family now has no seats in your car."
+      "Dismiss: The Vries family has given back a seat in your car to {laren_title}. The Vries family now has no seats in your car."
     )
     expect tab.count(css(".news")) == 0 and told(day.bakker) == []
   })
@@ -136,32 +131,32 @@ test "a driver sees a notice arrive, and dismisses only the one that they've rea
 // ## When a notice replaces another
 
 fn back_on(hours: Str, travel: Int = 30) -> Text {
-  "{laren} is back on. It's on Saturday 6 March, {hours}, at Sportpark Laren, {travel} minutes away."
+  "{laren_title} is back on. It's on Saturday 6 March, {hours}, at Sportpark Laren, {travel} minutes away."
 }
 
 test "a match that's back on says when and where, since its move was never read" {
   play(() => {
-    day = with_noor_seated()
+    day = MatchDay(seats: 2)
     moved = day.club.change(day.laren, away("Laren", saturday, "08:00-09:15"))
     _ = day.club.set_canceled(day.club.set_canceled(moved, true), false)
     expect told(day.vries) == [
       back_on("08:00–09:15"),
-      "Noor no longer has a ride to {laren}, because the match was canceled.",
+      "Noor no longer has a ride to {laren_title}, because the match was canceled.",
     ]
   })
 }
 
 test "a driver's one notice about a family says how many seats it has" {
   play(() => {
-    day = with_noor_seated()
+    day = MatchDay(seats: 2)
     sister = seat_sister(day, day.bakker)
     expect told(day.bakker) == [
-      "The Vries family has taken a seat in your car to {laren}. The Vries family now has 2 seats in your car.",
+      "The Vries family has taken a seat in your car to {laren_title}. The Vries family now has 2 seats in your car.",
     ]
     for (child_id, left) in [(sister, "1 seat"), (day.noor, "no seats")] {
       day.vries.parent.send(Server.rides.give_back(day.laren.id, day.bakker.id, child_id))
       expect told(day.bakker) == [
-        "The Vries family has given back a seat in your car to {laren}. The Vries family now has {left} in your car.",
+        "The Vries family has given back a seat in your car to {laren_title}. The Vries family now has {left} in your car.",
       ]
     }
   })
@@ -169,18 +164,18 @@ test "a driver's one notice about a family says how many seats it has" {
 
 // ## When a meeting place changes
 
-fn change_offer(day: Saturday, driver: Family, seats: SeatCount, note: PickupNote) {
+fn change_offer(day: MatchDay, driver: Family, seats: SeatCount, note: PickupNote) {
   was = week_of(driver).matches[0].own_car?.offer else panic("they drive")
   change = calls.Edit.of(was, Offer { seats, note })
   _ = driver.parent.send(Server.rides.change_offer(day.laren.id, change))
 }
 
 fn meet_at(place: Str, family: Str = "Bakker") -> Text {
-  "The {family} family has changed where to meet for {laren}: {place}"
+  "The {family} family has changed where to meet for {laren_title}: {place}"
 }
 
 // Returns the id of Noor's sister.
-fn seat_sister(day: Saturday, driver: Family) -> Text {
+fn seat_sister(day: MatchDay, driver: Family) -> Text {
   sister = day.vries.add_child("Fien", [day.club.girls])
   day.vries.parent.send(taking(day.laren, driver, sister))
   sister
@@ -188,12 +183,10 @@ fn seat_sister(day: Saturday, driver: Family) -> Text {
 
 test "each family in a car gets one notice of its latest meeting place" with test_tabs {
   play(() => {
-    day = Saturday(seats: 3)
-    (jansen, _) = day.teammate("Jansen")
-    day.seat_noor()
+    day = MatchDay()
     _ = seat_sister(day, day.bakker)
     change_offer(day, day.bakker, 3, "Station")
-    expect told(day.vries) == [meet_at("Station")] and told(jansen) == []
+    expect told(day.vries) == [meet_at("Station")] and told(day.jansen) == []
     change_offer(day, day.bakker, 3, "School")
     tab = day.vries.parent.open_tab("/")
     expect tab.texts(css(".news a")) == [meet_at("School")]
@@ -202,13 +195,13 @@ test "each family in a car gets one notice of its latest meeting place" with tes
     change_offer(day, day.bakker, 4, "School")
     expect told(day.vries) == []
     change_offer(day, day.bakker, 4, each("", " "))
-    expect told(day.vries) == ["The Bakker family now gives no meeting place for {laren}."]
+    expect told(day.vries) == ["The Bakker family now gives no meeting place for {laren_title}."]
   })
 }
 
 test "a new meeting place replaces neither another car's, nor the notice of a lost ride" {
   play(() => {
-    day = with_noor_seated()
+    day = MatchDay(seats: 2)
     (visser, _) = day.teammate("Visser")
     visser.parent.send(offering(day.laren, 1))
     _ = seat_sister(day, visser)
@@ -224,7 +217,7 @@ test "a new meeting place replaces neither another car's, nor the notice of a lo
 
 test "a family that gets back into a car isn't left with the notice of an old meeting place" {
   play(() => {
-    day = with_noor_seated()
+    day = MatchDay(seats: 2)
     change_offer(day, day.bakker, 2, "Station")
     day.vries.parent.send(Server.rides.give_back(day.laren.id, day.bakker.id, day.noor))
     change_offer(day, day.bakker, 2, "School")
@@ -243,9 +236,8 @@ test "a family that gets back into a car isn't left with the notice of an old me
 test "a family that moves to another car isn't left with the first one's meeting place"
     with test_tabs {
   play(() => {
-    day = with_noor_seated()
-    (jansen, _) = day.teammate("Jansen")
-    jansen.parent.send(offering(day.laren, 1, "Church"))
+    day = MatchDay(seats: 2)
+    day.jansen.parent.send(offering(day.laren, 1, "Church"))
     change_offer(day, day.bakker, 2, "Station")
     day.bakker.parent.send(withdrawing(day.laren, [day.noor]))
     tab = day.vries.parent.open_tab("/")
@@ -257,7 +249,7 @@ test "a family that moves to another car isn't left with the first one's meeting
 
 test "a meeting place's notice goes however the child leaves that car" {
   play(() => {
-    day = with_noor_seated()
+    day = MatchDay(seats: 2)
     (vries, bakker) = (day.vries.parent, day.bakker.parent)
     change_offer(day, day.bakker, 2, "Station")
     match each(0..9) {
@@ -286,7 +278,7 @@ test "a meeting place's notice goes however the child leaves that car" {
 
 test "a meeting place's notice stays until both sisters have left the car" {
   play(() => {
-    day = with_noor_seated()
+    day = MatchDay(seats: 2)
     sister = seat_sister(day, day.bakker)
     change_offer(day, day.bakker, 2, "Station")
     for child_id in [day.noor, sister] {
@@ -300,18 +292,18 @@ test "a meeting place's notice stays until both sisters have left the car" {
 
 test "a new offer has no notice of a seat in the last one, and the lost ride's notice stays" {
   play(() => {
-    day = with_noor_seated()
+    day = MatchDay(seats: 2)
     _ = day.club.set_canceled(day.club.set_canceled(day.laren, true), false)
     day.bakker.parent.send(offering(day.laren, 2))
     expect told(day.bakker) == [back_on("10:00–11:15")]
     expect told(day.vries)
-      .has("Noor no longer has a ride to {laren}, because the match was canceled.")
+      .has("Noor no longer has a ride to {laren_title}, because the match was canceled.")
   })
 }
 
 test "the notice of a seat goes with the offer, even if that family has been deleted" {
   play(() => {
-    day = with_noor_seated()
+    day = MatchDay(seats: 2)
     day.vries.parent.send(Server.households.delete())
     expect told(day.bakker) == [seat_given_back]
     day.bakker.parent.send(withdrawing(day.laren))
@@ -319,9 +311,9 @@ test "the notice of a seat goes with the offer, even if that family has been del
   })
 }
 
-const bakkers_offered = "The Bakker family has offered seats to {laren}."
+const bakkers_offered = "The Bakker family has offered seats to {laren_title}."
 
-const seat_given_back = "The Vries family has given back a seat in your car to {laren}. The Vries family now has no seats in your car."
+const seat_given_back = "The Vries family has given back a seat in your car to {laren_title}. The Vries family now has no seats in your car."
 
 test "the notice of an offer goes when that's withdrawn, and the request stands" {
   play(() => {
@@ -339,7 +331,7 @@ test "the notice of an offer goes when that's withdrawn, and the request stands"
 
 test "when two families both drive, a notice about the other goes with its own offer only" {
   play(() => {
-    day = Saturday()
+    day = MatchDay.with_empty_car()
     day.bakker.parent.send(withdrawing(day.laren))
     day.vries.parent.send(Server.requests.ask(Seen.of(day.laren)))
     day.bakker.parent.send(offering(day.laren, 1))
@@ -358,23 +350,19 @@ test "when two families both drive, a notice about the other goes with its own o
 
 // ## When a match is moved
 
-const no_ride = "Noor no longer has a ride to {laren}, because the match was moved to another day."
-const no_offer = "Noor no longer has a ride to {laren}, because the offer was withdrawn."
+const no_ride =
+  "Noor no longer has a ride to {laren_title}, because the match was moved to another day."
+
+const no_offer = "Noor no longer has a ride to {laren_title}, because the offer was withdrawn."
 
 const offer_ended =
-  "Your offer of seats to {laren} has ended, because the match was moved to another day."
+  "Your offer of seats to {laren_title} has ended, because the match was moved to another day."
 
-fn changed(when: Str, title: Str = laren) -> Text {
+fn changed(when: Str, title: Str = laren_title) -> Text {
   "{title} has changed. It's now on {when}, at Sportpark Laren, 30 minutes away."
 }
 
-fn with_noor_seated() -> Saturday {
-  day = Saturday(seats: 2)
-  day.seat_noor()
-  day
-}
-
-fn postpone(day: Saturday, date: Str) -> Fixture {
+fn postpone(day: MatchDay, date: Str) -> Fixture {
   day.club.change(day.laren, away("Laren", date, "10:00-11:15"))
 }
 
@@ -390,7 +378,7 @@ fn notice_saying(family: Family, text: Str) -> ShownNotice {
 
 test "notices outlast the old date of a match that's postponed on the day" {
   play(() => {
-    day = with_noor_seated()
+    day = MatchDay(seats: 2)
     wait_until(saturday, "06:00")
     _ = postpone(day, "2027-03-20")
     news = changed("Saturday 20 March, 10:00–11:15")
@@ -408,7 +396,7 @@ test "notices outlast the old date of a match that's postponed on the day" {
 
 test "a notice from before a move follows the match" with test_tabs {
   play(() => {
-    day = with_noor_seated()
+    day = MatchDay(seats: 2)
     day.bakker.parent.send(withdrawing(day.laren, [day.noor]))
     _ = postpone(day, "2027-03-20")
     wait_until(sunday, "06:00")
@@ -421,7 +409,7 @@ test "a notice from before a move follows the match" with test_tabs {
 
 test "notices go sooner when their match is brought forward" {
   play(() => {
-    day = with_noor_seated()
+    day = MatchDay(seats: 2)
     _ = day.club.change(day.laren, away("Laren", "2027-03-03", "18:00-19:15"))
     wait_until("2027-03-04", "07:14")
     expect told(day.vries).has(no_ride)
@@ -432,7 +420,7 @@ test "notices go sooner when their match is brought forward" {
 
 test "a notice follows a move within one day" {
   play(() => {
-    day = with_noor_seated()
+    day = MatchDay(seats: 2)
     day.bakker.parent.send(withdrawing(day.laren, [day.noor]))
     _ = day.club.change(day.laren, away("Laren", saturday, "16:00-17:15"))
     wait_until(sunday, "05:14")
@@ -444,7 +432,7 @@ test "a notice follows a move within one day" {
 
 test "a second move takes notices along, and brings no dismissed one back" {
   play(() => {
-    day = with_noor_seated()
+    day = MatchDay(seats: 2)
     moved = postpone(day, "2027-03-13")
     day.vries.parent.send(Server.notices.dismiss(Seen.of(notice_saying(day.vries, no_ride))))
     _ = day.club.change(moved, away("Laren", "2027-03-20", "10:00-11:15"))
@@ -458,7 +446,7 @@ test "a second move takes notices along, and brings no dismissed one back" {
 
 test "a deleted match counts with the times that it last had" {
   play(() => {
-    day = with_noor_seated()
+    day = MatchDay(seats: 2)
     _ = day.club.set_canceled(postpone(day, "2027-03-20"), true)
     day.club.coach.send(Server.matches.delete(day.laren.id))
     wait_until("2027-03-20", "23:14")
@@ -472,7 +460,7 @@ test "a deleted match counts with the times that it last had" {
 
 test "a notice that was read before a move can still be dismissed" {
   play(() => {
-    day = with_noor_seated()
+    day = MatchDay(seats: 2)
     day.bakker.parent.send(withdrawing(day.laren, [day.noor]))
     read_earlier = notice_saying(day.vries, no_offer)
     _ = postpone(day, "2027-03-20")
@@ -483,7 +471,7 @@ test "a notice that was read before a move can still be dismissed" {
 
 test "on an open page, a notice's link follows a move, and one press dismisses it" with test_tabs {
   play(() => {
-    day = with_noor_seated()
+    day = MatchDay(seats: 2)
     day.bakker.parent.send(withdrawing(day.laren, [day.noor]))
     tab = day.vries.parent.open_tab("/")
     _ = postpone(day, "2027-03-20")
@@ -496,7 +484,7 @@ test "on an open page, a notice's link follows a move, and one press dismisses i
 
 test "on an open page, a notice that a move has replaced takes a second press" with test_tabs {
   play(() => {
-    day = Saturday()
+    day = MatchDay.with_empty_car()
     moved = day.club.change(day.laren, away("Laren", saturday, "16:00-17:15"))
     tab = day.vries.parent.open_tab("/")
     _ = day.club.change(moved, away("Laren", "2027-03-20", "10:00-11:15"))
@@ -517,7 +505,7 @@ const may_be_with_them =
 const bring_them_home = "Any children that you took still need to get home."
 
 // The coach cancels Laren, or moves it to 20 March. Returns the reason that families are given.
-fn call_off(day: Saturday) -> Str {
+fn call_off(day: MatchDay) -> Str {
   if each(true, false) {
     _ = day.club.set_canceled(day.laren, true)
     return "the match was canceled"
@@ -529,12 +517,12 @@ fn call_off(day: Saturday) -> Str {
 
 test "once it's time to leave, a ride that's called off says who may have the child" {
   play(() => {
-    day = with_noor_seated()
+    day = MatchDay(seats: 2)
     (time, is_late) = each(("09:29", false), ("09:30", true), ("10:20", true))
     wait_until(saturday, time)
     reason = call_off(day)
-    var for_vries = "Noor no longer has a ride to {laren}, because {reason}."
-    var for_bakker = "Your offer of seats to {laren} has ended, because {reason}."
+    var for_vries = "Noor no longer has a ride to {laren_title}, because {reason}."
+    var for_bakker = "Your offer of seats to {laren_title} has ended, because {reason}."
     if is_late {
       for_vries += " {may_be_with_them}"
       for_bakker += " The Vries family had a seat in your car. {bring_them_home}"
@@ -548,14 +536,13 @@ test "once it's time to leave, a ride that's called off says who may have the ch
 
 test "that driver reads of each family once, and of none if their car was empty" {
   play(() => {
-    day = Saturday(seats: 3)
-    ((jansen, eva), (visser, _)) = (day.teammate("Jansen"), day.teammate("Visser"))
-    day.seat_noor()
-    jansen.parent.send(taking(day.laren, day.bakker, eva))
+    day = MatchDay()
+    (visser, _) = day.teammate("Visser")
+    day.seat_eva()
     _ = seat_sister(day, day.bakker)
     visser.parent.send(offering(day.laren, 1))
     wait_until(saturday, "10:20")
-    ended = "Your offer of seats to {laren} has ended, because {call_off(day)}."
+    ended = "Your offer of seats to {laren_title} has ended, because {call_off(day)}."
     expect told(day.bakker)
       .has("{ended} The Vries and Jansen families had seats in your car. {bring_them_home}")
     expect told(visser).has(ended)
@@ -565,7 +552,7 @@ test "that driver reads of each family once, and of none if their car was empty"
 
 test "a ride that ends as late for another reason keeps its usual words" {
   play(() => {
-    day = with_noor_seated()
+    day = MatchDay(seats: 2)
     wait_until(saturday, "10:20")
     if each(true, false) {
       day.bakker.parent.send(withdrawing(day.laren, [day.noor]))
@@ -573,7 +560,7 @@ test "a ride that ends as late for another reason keeps its usual words" {
     } else {
       day.club.admin.send(Server.people.set_disabled(day.bakker.parent_id, true))
       expect told(day.vries)
-        == ["Noor no longer has a ride to {laren}, because the driver has left the club."]
+        == ["Noor no longer has a ride to {laren_title}, because the driver has left the club."]
     }
   })
 }

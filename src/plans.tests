@@ -3,45 +3,18 @@ import tasks
 import test_tabs { BrowserTab, css }
 import server/scenarios { becomes_true, wait }
 import ./children
-import ./club { Club, away, on, refusal, saturday, sunday, wait_until }
+import ./club { away, on, refusal, saturday, sunday, wait_until }
 import ./families {
   Family, changing_household, clashes_in, clearing, marking, offering, partner_of, plans_of,
   seats_open_to, taking, told, week_of, withdrawing,
 }
 import ./main { play }
+import ./match_day { MatchDay, laren_title }
 import ./matches { Details }
 import ./notices
 import ./households
 
 with scenarios
-
-// On Saturday, MO12-1 plays Laren at 10:00 and JO10-2 plays Gooi at 11:00. The Jansens have Eva in
-// one and Daan in the other. The Bakkers have Lot at Laren and offer three seats, and Noor Vries
-// has one. Each household has one driver.
-pub data MatchDay {
-  club: Club,
-  jansen: Family,
-  bakker: Family,
-  vries: Family,
-  eva: Text,
-  daan: Text,
-  lot: Text,
-  noor: Text,
-  laren: Fixture,
-  gooi: Fixture,
-}
-
-pub fn MatchDay.new() -> MatchDay {
-  club = Club()
-  (jansen, bakker, vries) = (Family("Jansen"), Family("Bakker"), Family("Vries"))
-  (eva, daan) = (jansen.add_child("Eva", [club.girls]), jansen.add_child("Daan", [club.boys]))
-  (lot, noor) = (bakker.add_child("Lot", [club.girls]), vries.add_child("Noor", [club.girls]))
-  laren = club.post(club.girls, away("Laren", saturday, "10:00-11:15"))
-  gooi = club.post(club.boys, away("Gooi", saturday, "11:00-12:00"))
-  bakker.parent.send(offering(laren, 3))
-  vries.parent.send(taking(laren, bakker, noor))
-  MatchDay { club, jansen, bakker, vries, eva, daan, lot, noor, laren, gooi }
-}
 
 // The seats that each of their teammates asks for.
 fn seats_asked_of(family: Family) -> List<Int> {
@@ -49,7 +22,6 @@ fn seats_asked_of(family: Family) -> List<Int> {
 }
 
 const clash: List<Text> = ["10:30–11:45 Laren Gooi"]
-const at_laren = "MO12-1 against Laren on Saturday 6 March"
 
 test "either plan ends a clash until it's cleared, and the week keeps the match" {
   play(() => {
@@ -143,7 +115,7 @@ test "a plan gives back the child's seat for good, and the driver isn't told why
       == "Noor has just been given a seat. Have a look, and try again."
     day.vries.parent.send(marking(day.laren, day.noor, :not_playing, asked_about: day.bakker.id))
     expect told(day.bakker) == [
-      "The Vries family has given back a seat in your car to {at_laren}. The Vries family now has no seats in your car.",
+      "The Vries family has given back a seat in your car to {laren_title}. The Vries family now has no seats in your car.",
     ]
     expect seats_open_to(day.jansen) == [3]
     expect refusal(day.vries.parent, taking(day.laren, day.bakker, day.noor))
@@ -211,15 +183,16 @@ test "a new place ends Own way, another day ends either plan, and the household 
     game = club.change(game, Details { ..game.details, place: "Hilversum" })
     expect plans_of(day.vries) == [] and plans_of(day.jansen) == ["Eva: Not playing"]
     expect notices_of_plans(day.jansen) == []
-    expect notices_of_plans(day.vries)
-      == ["Noor is no longer marked “Own way” for {at_laren}, because the match has a new place."]
+    expect notices_of_plans(day.vries) == [
+      "Noor is no longer marked “Own way” for {laren_title}, because the match has a new place.",
+    ]
     expect told(day.vries)
-      .has("Noor no longer has a ride to {at_laren}, because the offer was withdrawn.")
+      .has("Noor no longer has a ride to {laren_title}, because the offer was withdrawn.")
 
     game = club.change(game, Details { ..game.details, date: on("2027-03-13") })
     expect plans_of(day.jansen, "2027-03-13") == []
     expect notices_of_plans(day.jansen) == [
-      "Eva is no longer marked “Not playing” for {at_laren}, because the match was moved to another day.",
+      "Eva is no longer marked “Not playing” for {laren_title}, because the match was moved to another day.",
     ]
 
     day.jansen.parent.send(marking(game, day.eva, :not_playing))

@@ -6,9 +6,9 @@ import ./club { away, refusal, saturday, sunday }
 import ./families { Family, offering, told, week_of }
 import ./households
 import ./main { play }
+import ./match_day { MatchDay, gooi_title }
 import ./notices
-import ./plans { MatchDay }
-import ./rides { Saturday }
+import ./rides
 
 with scenarios
 
@@ -19,21 +19,20 @@ fn asking(family: Family) -> List<Text> {
 
 test "a family asks for a seat, a teammate offers one, and the family is told" with test_tabs {
   play(() => {
-    (day, smit) = (Saturday(), Family("Smit"))
-    _ = smit.add_child("Daan", [day.club.boys])
-    (tab, teammate) = (day.vries.parent.open_tab("/"), smit.parent.open_tab("/"))
+    (day, smit) = (MatchDay.with_empty_car(), Family("Smit"))
+    _ = smit.add_child("Sam", [day.club.boys])
+    (tab, teammate) = (day.jansen.parent.open_tab("/"), smit.parent.open_tab("/"))
     expect not tab.is_visible("Ask for a seat to Laren")
-    tab.click("Ask for a seat to Kampong")
+    tab.click("Ask for a seat to Gooi")
     expect tab.is_visible("You've asked the team for a seat")
-    expect becomes_true(5s, () => teammate.is_visible("The Vries family is looking for 1 seat"))
+    expect becomes_true(5s, () => teammate.is_visible("The Jansen family is looking for 1 seat"))
     expect asking(day.bakker) == []
 
-    smit.parent.send(offering(day.kampong, 2))
+    smit.parent.send(offering(day.gooi, 2))
     wait(2s)
-    expect tab.texts(css(".news a"))
-      == ["The Smit family has offered seats to JO10-2 against Kampong on Saturday 6 March."]
-    tab.click("Take a seat for Sem with the Smit family")
-    tab.click("Give back Sem's seat")
+    expect tab.texts(css(".news a")) == ["The Smit family has offered seats to {gooi_title}."]
+    tab.click("Take a seat for Daan with the Smit family")
+    tab.click("Give back Daan's seat")
     tab.click("Give it back")
     expect asking(smit) == []
   })
@@ -41,18 +40,18 @@ test "a family asks for a seat, a teammate offers one, and the family is told" w
 
 test "a request counts the children who still need a seat, and ends with its reason" {
   play(() => {
-    day = Saturday()
-    _ = day.vries.add_child("Fien", [day.club.girls])
-    day.vries.parent.send(Server.requests.ask(Seen.of(day.laren)))
-    expect asking(day.bakker) == ["Vries 2"] and asking(day.vries) == []
-    day.seat_noor()
-    expect asking(day.bakker) == ["Vries 1"]
+    day = MatchDay.with_empty_car()
+    _ = day.jansen.add_child("Fien", [day.club.girls])
+    day.jansen.parent.send(Server.requests.ask(Seen.of(day.laren)))
+    expect asking(day.bakker) == ["Jansen 2"] and asking(day.jansen) == []
+    day.seat_eva()
+    expect asking(day.bakker) == ["Jansen 1"]
 
     match each(0..4) {
-      0 => day.vries.parent.send(Server.requests.stop_asking(day.laren.id))
+      0 => day.jansen.parent.send(Server.requests.stop_asking(day.laren.id))
       1 => _ = day.club.set_canceled(day.club.set_canceled(day.laren, true), false)
       2 => wait(24h * 5)
-      else => day.vries.parent.send(Server.households.delete())
+      else => day.jansen.parent.send(Server.households.delete())
     }
 
     expect asking(day.bakker) == []
@@ -61,10 +60,10 @@ test "a request counts the children who still need a seat, and ends with its rea
 
 test "a request ends for good when the last child who needed a seat leaves" {
   play(() => {
-    day = Saturday()
-    (parent, fien) = (day.vries.parent, day.vries.add_child("Fien", [day.club.girls]))
+    day = MatchDay.with_empty_car()
+    (parent, fien) = (day.jansen.parent, day.jansen.add_child("Fien", [day.club.girls]))
     parent.send(Server.requests.ask(Seen.of(day.laren)))
-    day.seat_noor()
+    day.seat_eva()
     if each(true, false) {
       parent.send(Server.children.remove(fien))
     } else {
@@ -72,15 +71,15 @@ test "a request ends for good when the last child who needed a seat leaves" {
       _ = parent.send(Server.children.change(fien, Edit.of(was, children.Details { name: "Fien" })))
     }
 
-    parent.send(Server.rides.give_back(day.laren.id, day.bakker.id, day.noor))
-    expect asking(day.bakker) == [] and not week_of(day.vries).matches[0].has_asked
+    parent.send(Server.rides.give_back(day.laren.id, day.bakker.id, day.eva))
+    expect asking(day.bakker) == [] and not week_of(day.jansen).matches[0].has_asked
   })
 }
 
 test "only a family that needs a seat can ask for one" {
   play(() => {
-    day = Saturday()
-    for game in [day.laren, day.kampong] {
+    day = MatchDay.with_empty_car()
+    for game in [day.laren, day.gooi] {
       expect refusal(day.bakker.parent, Server.requests.ask(Seen.of(game)))
         == "None of your children needs a seat to that match."
     }
@@ -89,10 +88,8 @@ test "only a family that needs a seat can ask for one" {
 
 // ## When a coach ends one
 
-const gooi = "JO10-2 against Gooi on Saturday 6 March"
-
 fn request_ended(reason: Str) -> Text {
-  "Your request for a seat to {gooi} has ended, because the match was {reason}."
+  "Your request for a seat to {gooi_title} has ended, because the match was {reason}."
 }
 
 test "a family is told when a new day ends its request, until it asks again" with test_tabs {
@@ -102,10 +99,11 @@ test "a family is told when a new day ends its request, until it asks again" wit
     tab.click("Ask for a seat to Gooi")
     later = day.club.change(day.gooi, away("Gooi", saturday, "11:30-12:30"))
     expect week_of(day.jansen).matches[1].has_asked
-    expect told(day.jansen).size == 1 and told(day.jansen)[0].starts_with("{gooi} has changed.")
+    expect told(day.jansen).size == 1
+      and told(day.jansen)[0].starts_with("{gooi_title} has changed.")
 
     _ = day.club.change(later, away("Gooi", sunday, "11:30-12:30"))
-    moved = "{gooi} has changed. It's now on Sunday 7 March, 11:30–12:30, at Sportpark Gooi, 30 minutes away."
+    moved = "{gooi_title} has changed. It's now on Sunday 7 March, 11:30–12:30, at Sportpark Gooi, 30 minutes away."
     tab.reload()
     expect tab.texts(css(".news a")) == [request_ended("moved to another day"), moved]
     tab.click("Ask for a seat to Gooi")
@@ -124,7 +122,7 @@ test "only a family that was asking is told that a cancellation ended its reques
     visser.parent.send(Server.requests.stop_asking(day.gooi.id))
     _ = day.club.set_canceled(day.club.set_canceled(day.gooi, true), false)
 
-    back_on = "{gooi} is back on. It's on Saturday 6 March, 11:00–12:00, at Sportpark Gooi, 30 minutes away."
+    back_on = "{gooi_title} is back on. It's on Saturday 6 March, 11:00–12:00, at Sportpark Gooi, 30 minutes away."
     expect told(day.jansen) == [back_on, request_ended("canceled")]
     expect told(smit) == [back_on] and told(visser) == [back_on]
 

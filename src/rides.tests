@@ -1,73 +1,39 @@
 import tasks
 import server/scenarios { kill, start, wait }
 import ./children
-import ./club { Club, away, refusal, saturday, sunday }
-import ./families {
-  Family, clashes_in, invitation_from, offering, own_household, taking, week_of, withdrawing,
-}
+import ./club { away, refusal, saturday, sunday }
+import ./families { Family, clashes_in, invitation_from, offering, taking, week_of, withdrawing }
 import ./households
 import ./main { play }
+import ./match_day { MatchDay, meeting_place }
 import ./parents
 import ./people { invited }
-import ./week { two_children }
 
 with scenarios
 
-// The Vries family has a clash on Saturday, between Noor's match at Laren and Sem's at Kampong. The
-// Bakkers' daughter Lot plays at Laren too, and they offer seats to that.
-pub data Saturday {
-  club: Club,
-  vries: Family,
-  bakker: Family,
-  noor: Text,
-  sem: Text,
-  laren: Fixture,
-  kampong: Fixture,
-}
-
-pub fn Saturday.new(seats: SeatCount = 1) -> Saturday {
-  club = Club()
-  (vries, bakker) = (two_children(club), Family("Bakker", phone: "06 2222"))
-  _ = bakker.add_child("Lot", [club.girls])
-  laren = club.post(club.girls, away("Laren", saturday, "10:00-11:15"))
-  kampong = club.post(club.boys, away("Kampong", saturday, "11:00-12:00"))
-  bakker.parent.send(offering(laren, seats, "From the clubhouse"))
-  listed = own_household(vries).children
-  Saturday { club, vries, bakker, noor: listed[0].id, sem: listed[1].id, laren, kampong }
-}
-
-pub fn Saturday.seat_noor(self) { @vries.parent.send(taking(@laren, @bakker, @noor)) }
-
-fn Saturday.has_clash(self) -> Bool { not clashes_in(week_of(@vries)).is_empty() }
-
-// Another family with a child in Noor's team, and that child's id.
-pub fn Saturday.teammate(self, name: rows.Name) -> (Family, Text) {
-  family = Family(name)
-  child_id = family.add_child("Little {name}", [@club.girls])
-  (family, child_id)
-}
+fn has_clash(day: MatchDay) -> Bool { not clashes_in(week_of(day.jansen)).is_empty() }
 
 test "a seat ends a clash, until it's given back or the offer is withdrawn" {
   play(() => {
-    day = Saturday()
-    expect clashes_in(week_of(day.vries)) == ["10:30–11:45 Laren Kampong"]
-    day.seat_noor()
-    expect not day.has_clash()
-    day.vries.parent.send(Server.rides.give_back(day.laren.id, day.bakker.id, day.noor))
-    expect day.has_clash()
+    day = MatchDay.with_empty_car()
+    expect clashes_in(week_of(day.jansen)) == ["10:30–11:45 Laren Gooi"]
+    day.seat_eva()
+    expect not has_clash(day)
+    day.jansen.parent.send(Server.rides.give_back(day.laren.id, day.bakker.id, day.eva))
+    expect has_clash(day)
 
-    day.seat_noor()
+    day.seat_eva()
     expect refusal(day.bakker.parent, withdrawing(day.laren))
       == "Your passengers have changed. Have a look before you withdraw."
-    day.bakker.parent.send(withdrawing(day.laren, [day.noor]))
-    expect day.has_clash()
+    day.bakker.parent.send(withdrawing(day.laren, [day.eva]))
+    expect has_clash(day)
   })
 }
 
 test "when four families go for the last seats at once, each seat goes to just one" {
   play(() => {
     seats = each(1, 2)
-    day = Saturday(seats: seats)
+    day = MatchDay.with_empty_car(seats: seats)
     rivals = ["Aal", "Bos", "Cox", "Dam"].map(name => day.teammate(name))
     simulate(only: [], () => {
       replies = tasks.map_index(
@@ -86,13 +52,13 @@ test "when four families go for the last seats at once, each seat goes to just o
 
 test "a child who is put in two cars at once gets one seat" {
   play(() => {
-    day = Saturday()
+    day = MatchDay.with_empty_car()
     (visser, _) = day.teammate("Visser")
     visser.parent.send(offering(day.laren, 1))
     drivers = [day.bakker, visser]
     simulate(only: [], () => {
       replies =
-        tasks.map_index(2, i => day.vries.parent.post_call(taking(day.laren, drivers[i], day.noor)))
+        tasks.map_index(2, i => day.jansen.parent.post_call(taking(day.laren, drivers[i], day.eva)))
       expect replies.count(reply => reply.status() == 200) == 1
       for i, driver in drivers {
         expect week_of(driver).matches[0].own_car?.riders.size == Int(replies[i].status() == 200)
@@ -103,65 +69,65 @@ test "a child who is put in two cars at once gets one seat" {
 
 test "a seat that's taken as its offer is withdrawn is either refused or kept" {
   play(() => {
-    day = Saturday()
-    senders = [day.vries.parent, day.bakker.parent]
-    sent = [taking(day.laren, day.bakker, day.noor), withdrawing(day.laren)]
+    day = MatchDay.with_empty_car()
+    senders = [day.jansen.parent, day.bakker.parent]
+    sent = [taking(day.laren, day.bakker, day.eva), withdrawing(day.laren)]
 
     simulate(only: [], () => {
       worked = tasks.map_index(2, i => senders[i].post_call(sent[i]).status() == 200)
-      expect worked[0] != worked[1] and day.has_clash() == worked[1]
+      expect worked[0] != worked[1] and has_clash(day) == worked[1]
     })
   })
 }
 
 test "a seat is taken once, even if the server crashes or its disk fails" {
   play(() => {
-    day = Saturday(seats: 2)
+    day = MatchDay.with_empty_car(seats: 2)
     (visser, child_id) = day.teammate("Visser")
-    same_call = day.vries.parent.with_header("idempotency-key", "first-seat")
-    _ = simulate(() => same_call.post_call(taking(day.laren, day.bakker, day.noor)))
-    same_call.send(taking(day.laren, day.bakker, day.noor))
+    same_call = day.jansen.parent.with_header("idempotency-key", "first-seat")
+    _ = simulate(() => same_call.post_call(taking(day.laren, day.bakker, day.eva)))
+    same_call.send(taking(day.laren, day.bakker, day.eva))
     kill()
     start([])
-    expect not day.has_clash()
+    expect not has_clash(day)
     visser.parent.send(taking(day.laren, day.bakker, child_id))
   })
 }
 
 test "a seat is only for one's own child, in that team, who has no other way there" {
   play(() => {
-    day = Saturday(seats: 3)
-    (parent, (visser, child_id)) = (day.vries.parent, day.teammate("Visser"))
+    day = MatchDay.with_empty_car(seats: 3)
+    (parent, (visser, child_id)) = (day.jansen.parent, day.teammate("Visser"))
     expect refusal(parent, taking(day.laren, day.bakker, child_id))
       == "That child isn't in your household."
-    expect refusal(parent, taking(day.laren, day.bakker, day.sem))
-      == "Sem doesn't play in that team."
-    expect refusal(parent, taking(day.kampong, day.bakker, day.sem))
+    expect refusal(parent, taking(day.laren, day.bakker, day.daan))
+      == "Daan doesn't play in that team."
+    expect refusal(parent, taking(day.gooi, day.bakker, day.daan))
       == "That offer has been withdrawn."
 
     visser.parent.send(offering(day.laren, 1))
     expect refusal(visser.parent, taking(day.laren, day.bakker, child_id))
       .contains("driving to this match yourself")
-    day.seat_noor()
-    expect refusal(parent, taking(day.laren, visser, day.noor)) == "Noor already has a seat."
-    expect refusal(visser.parent, Server.rides.give_back(day.laren.id, day.bakker.id, day.noor))
+    day.seat_eva()
+    expect refusal(parent, taking(day.laren, visser, day.eva)) == "Eva already has a seat."
+    expect refusal(visser.parent, Server.rides.give_back(day.laren.id, day.bakker.id, day.eva))
       == "Your child no longer has that seat."
   })
 }
 
 test "seats are offered once, by a family that's going and can drive" {
   play(() => {
-    day = Saturday(seats: 3)
+    day = MatchDay.with_empty_car(seats: 3)
     (driver, walkers) = (day.bakker.parent, Family("Loper", drivers: 0))
     child_id = walkers.add_child("Pim", [day.club.girls])
-    day.seat_noor()
+    day.seat_eva()
     expect refusal(driver, offering(day.laren, 2)) == "You've already offered seats to this match."
-    expect refusal(driver, offering(day.kampong, 2)).contains("your own children's matches")
+    expect refusal(driver, offering(day.gooi, 2)).contains("your own children's matches")
     expect refusal(walkers.parent, offering(day.laren, 2)) == "Your household has no drivers."
-    expect refusal(day.vries.parent, offering(day.laren, 2)).contains("Give that back first.")
+    expect refusal(day.jansen.parent, offering(day.laren, 2)).contains("Give that back first.")
 
     walkers.parent.send(taking(day.laren, day.bakker, child_id))
-    was = Offer { seats: 3, note: "From the clubhouse" }
+    was = Offer { seats: 3, note: meeting_place }
     expect refusal(driver, Server.rides.change_offer(day.laren.id, Edit.of(was, Offer {
       seats: 1,
     }))) == "2 seats have been taken already."
@@ -174,10 +140,10 @@ test "seats are offered once, by a family that's going and can drive" {
 
 test "a family that could no longer offer seats can't add any, but can still change its offer" {
   play(() => {
-    day = Saturday(seats: 2)
+    day = MatchDay.with_empty_car(seats: 2)
     driver = day.bakker.parent
     reason = if each(true, false) {
-      _ = day.bakker.add_child("Eva", [day.club.juniors])
+      _ = day.bakker.add_child("Tess", [day.club.juniors])
       later = day.club.post(day.club.juniors, away("SCHC", saturday, "14:00-15:00"))
       driver.send(offering(later, 1))
       _ = day.club.change(later, away("SCHC", saturday, "10:00-11:00"))
@@ -187,7 +153,7 @@ test "a family that could no longer offer seats can't add any, but can still cha
       "You can only offer seats to your own children's matches."
     }
 
-    var saved = Offer { seats: 2, note: "From the clubhouse" }
+    var saved = Offer { seats: 2, note: meeting_place }
     more = Edit.of(saved, Offer { seats: 3 })
     expect refusal(driver, Server.rides.change_offer(day.laren.id, more)) == reason
     for typed in [Offer { seats: 2, note: "From the station" }, Offer { seats: 1 }] {
@@ -199,29 +165,29 @@ test "a family that could no longer offer seats can't add any, but can still cha
 
 test "seats close when it's time to leave, and stay as they were once the match is over" {
   play(() => {
-    day = Saturday(seats: 2)
+    day = MatchDay.with_empty_car(seats: 2)
     (visser, child_id) = day.teammate("Visser")
     wait(24h * 5 - 31m)
-    day.seat_noor()
+    day.seat_eva()
     wait(1m)
     for late in [taking(day.laren, day.bakker, child_id), offering(day.laren, 1)] {
       expect refusal(visser.parent, late) == "It's past the time to leave for that match."
     }
 
     wait(2h)
-    expect refusal(day.vries.parent, Server.rides.give_back(day.laren.id, day.bakker.id, day.noor))
+    expect refusal(day.jansen.parent, Server.rides.give_back(day.laren.id, day.bakker.id, day.eva))
       == "That match is over."
-    expect refusal(day.bakker.parent, withdrawing(day.laren, [day.noor])) == "That match is over."
+    expect refusal(day.bakker.parent, withdrawing(day.laren, [day.eva])) == "That match is over."
   })
 }
 
 test "rides survive a new time, but not a new day or a cancellation" {
   play(() => {
-    day = Saturday(seats: 2)
+    day = MatchDay.with_empty_car(seats: 2)
     (visser, child_id) = day.teammate("Visser")
-    day.seat_noor()
+    day.seat_eva()
     later = day.club.change(day.laren, away("Laren", saturday, "10:30-11:45"))
-    expect not day.has_clash()
+    expect not has_clash(day)
     expect refusal(visser.parent, taking(day.laren, day.bakker, child_id))
       .contains("has just changed")
 
@@ -236,7 +202,7 @@ test "rides survive a new time, but not a new day or a cancellation" {
       _ = day.club.set_canceled(canceled, false)
     }
 
-    expect day.has_clash()
+    expect has_clash(day)
     expect refusal(visser.parent, taking(later, day.bakker, child_id))
       == "That offer has been withdrawn."
   })
@@ -244,19 +210,19 @@ test "rides survive a new time, but not a new day or a cancellation" {
 
 test "a child who leaves the team, or the app, frees their seat" {
   play(() => {
-    day = Saturday()
-    (parent, (visser, child_id)) = (day.vries.parent, day.teammate("Visser"))
-    day.seat_noor()
-    was = children.Details { name: "Noor", team_ids: [day.club.girls] }
-    renamed = children.Details { ..was, name: "Noortje" }
-    _ = parent.send(Server.children.change(day.noor, Edit.of(was, renamed)))
-    expect not day.has_clash()
+    day = MatchDay.with_empty_car()
+    (parent, (visser, child_id)) = (day.jansen.parent, day.teammate("Visser"))
+    day.seat_eva()
+    was = children.Details { name: "Eva", team_ids: [day.club.girls] }
+    renamed = children.Details { ..was, name: "Evie" }
+    _ = parent.send(Server.children.change(day.eva, Edit.of(was, renamed)))
+    expect not has_clash(day)
 
     match each(0..3) {
-      0 => _ = parent.send(Server.children.change(day.noor, Edit.of(renamed, children.Details {
-        name: "Noor",
+      0 => _ = parent.send(Server.children.change(day.eva, Edit.of(renamed, children.Details {
+        name: "Eva",
       })))
-      1 => parent.send(Server.children.remove(day.noor))
+      1 => parent.send(Server.children.remove(day.eva))
       else => parent.send(Server.households.delete())
     }
 
@@ -266,12 +232,12 @@ test "a child who leaves the team, or the app, frees their seat" {
 
 test "an offer stays a trip without the driver's own child, and ends if they leave the club" {
   play(() => {
-    day = Saturday()
-    day.seat_noor()
+    day = MatchDay.with_empty_car()
+    day.seat_eva()
     lot = week_of(day.bakker).matches[0].players[0].id
     day.bakker.parent.send(Server.children.remove(lot))
     expect week_of(day.bakker).matches.map(game => game.needs_driver) == [true]
-      and not day.has_clash()
+      and not has_clash(day)
 
     if each(true, false) {
       day.bakker.parent.send(Server.households.delete())
@@ -279,18 +245,18 @@ test "an offer stays a trip without the driver's own child, and ends if they lea
       day.club.admin.send(Server.people.set_disabled(day.bakker.parent_id, true))
     }
 
-    expect day.has_clash()
+    expect has_clash(day)
   })
 }
 
 test "an offer stands for as long as one of its parents can sign in" {
   play(() => {
-    (day, (bo, bo_id)) = (Saturday(), invited("Bo"))
+    (day, (bo, bo_id)) = (MatchDay.with_empty_car(), invited("Bo"))
     bo.send(Server.parents.accept(invitation_from(day.bakker.parent)))
-    day.seat_noor()
+    day.seat_eva()
     day.club.admin.send(Server.people.set_disabled(day.bakker.parent_id, true))
-    expect not day.has_clash()
+    expect not has_clash(day)
     bo.send(Server.parents.remove(bo_id))
-    expect day.has_clash()
+    expect has_clash(day)
   })
 }

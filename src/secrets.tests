@@ -14,14 +14,13 @@ import ./families {
 }
 import ./households
 import ./main { play }
+import ./match_day { MatchDay, meeting_place }
 import ./matches { Fixture }
 import ./notices
-import ./overbooking { TwoMatches }
 import ./parents
 import ./people
-import ./plans { MatchDay }
 import ./requests
-import ./rides { Offer, Saturday }
+import ./rides { Offer }
 import ./rows { DriverCount, Name, Phone }
 import ./week
 
@@ -47,7 +46,7 @@ fn compare_worlds(scene: concurrent fn(edit two_worlds.Worlds)) {
 test "no call about rides gives away a member's email address" {
   set_time_limit(5m)
   compare_worlds(worlds => {
-    day = Saturday()
+    day = MatchDay.with_empty_car()
     (admin, outsiders) = (day.club.admin, [day.bakker.parent, anonymous()])
     _ = worlds.secretly_either(
       owner: admin,
@@ -56,7 +55,7 @@ test "no call about rides gives away a member's email address" {
       () => admin.post_call(Server.people.invite("Ann", "amy@example.com", :member)),
     )
     for outsider in outsiders {
-      pry(day, outsider, [day.vries, day.bakker], [day.noor, day.sem])
+      pry(day, outsider, [day.jansen, day.bakker], [day.eva, day.daan])
     }
   })
 }
@@ -64,38 +63,38 @@ test "no call about rides gives away a member's email address" {
 test "a family's secrets are kept from an earlier driver, fellow passengers and staff" {
   set_time_limit(5m)
   compare_worlds(worlds => {
-    day = Saturday(seats: 3)
-    (vries, visser) = (day.vries.parent, Family("Visser"))
-    child_id = visser.add_child("Eva", [day.club.girls, day.club.boys])
+    day = MatchDay.with_empty_car(seats: 3)
+    (jansen, visser) = (day.jansen.parent, Family("Visser"))
+    child_id = visser.add_child("Tess", [day.club.girls, day.club.boys])
 
-    // The Vissers have driven Noor before, and anyone may have been sent the Bakkers' calendar.
+    // The Vissers have driven Eva before, and anyone may have been sent the Bakkers' calendar.
     visser.parent.send(offering(day.laren, 1))
-    vries.send(taking(day.laren, visser, day.noor))
-    visser.parent.send(withdrawing(day.laren, [day.noor]))
+    jansen.send(taking(day.laren, visser, day.eva))
+    visser.parent.send(withdrawing(day.laren, [day.eva]))
     visser.parent.send(taking(day.laren, day.bakker, child_id))
-    visser.parent.send(Server.requests.ask(Seen.of(day.kampong)))
+    visser.parent.send(Server.requests.ask(Seen.of(day.gooi)))
     calendar = link_for(day.bakker)
 
     outsiders = [visser.parent, day.club.admin, anonymous()]
     _ = worlds.secretly_either(
-      owner: vries,
+      owner: jansen,
       outsiders: outsiders,
-      () => set_private_details(day.vries, day.noor, "Noortje", "06 3333", drivers: 1),
-      () => set_private_details(day.vries, day.noor, "Nora", "06 4444", drivers: 1),
+      () => set_private_details(day.jansen, day.eva, "Evie", "06 6666", drivers: 1),
+      () => set_private_details(day.jansen, day.eva, "Eefje", "06 4444", drivers: 1),
     )
 
     // Each of these writes something that others read, and might copy a secret into it.
-    vries.send(Server.requests.ask(Seen.of(day.laren)))
+    jansen.send(Server.requests.ask(Seen.of(day.laren)))
     _ = visser.parent.post_call(Server.week.of(none))
-    day.seat_noor()
-    vries.send(offering(day.kampong, 1))
+    day.seat_eva()
+    jansen.send(offering(day.gooi, 1))
 
     for outsider in outsiders {
-      pry(day, outsider, [day.vries, day.bakker, visser], [day.noor, day.sem, child_id])
+      pry(day, outsider, [day.jansen, day.bakker, visser], [day.eva, day.daan, child_id])
     }
 
     // Whoever took this seat would rightly see the phone number.
-    vries.send(withdrawing(day.kampong))
+    jansen.send(withdrawing(day.gooi))
     visser.parent.send(taking(day.laren, day.bakker, child_id))
     worlds.also_get([calendar])
   })
@@ -104,16 +103,16 @@ test "a family's secrets are kept from an earlier driver, fellow passengers and 
 test "families that share rides learn nothing of each other's other children, or drivers" {
   set_time_limit(5m)
   compare_worlds(worlds => {
-    (day, visser) = (Saturday(seats: 3), Family("Visser"))
-    rider = visser.add_child("Eva", [day.club.girls])
+    (day, visser) = (MatchDay.with_empty_car(seats: 3), Family("Visser"))
+    rider = visser.add_child("Tess", [day.club.girls])
     hidden = visser.add_child("Tijn", [day.club.girls, day.club.boys])
 
-    // The Bakkers drive Tijn's sister, and Tijn's own parents drive Sem.
+    // The Bakkers drive Tijn's sister, and Tijn's own parents drive Daan.
     visser.parent.send(taking(day.laren, day.bakker, rider))
-    visser.parent.send(offering(day.kampong, 2))
-    day.vries.parent.send(taking(day.kampong, visser, day.sem))
+    visser.parent.send(offering(day.gooi, 2))
+    day.jansen.parent.send(taking(day.gooi, visser, day.daan))
 
-    outsiders = [day.bakker.parent, day.vries.parent]
+    outsiders = [day.bakker.parent, day.jansen.parent]
     _ = worlds.secretly_either(
       owner: visser.parent,
       outsiders: outsiders,
@@ -124,22 +123,23 @@ test "families that share rides learn nothing of each other's other children, or
     visser.parent.send(Server.requests.ask(Seen.of(day.laren)))
     for outsider in outsiders {
       _ = outsider.post_call(Server.week.of(none))
-      pry(day, outsider, [day.vries, day.bakker, visser], [day.noor, day.sem, rider, hidden])
+      pry(day, outsider, [day.jansen, day.bakker, visser], [day.eva, day.daan, rider, hidden])
     }
 
     // That has ended both rides, and two_worlds has its reads still to try.
     day.bakker.parent.send(offering(day.laren, 3))
     visser.parent.send(taking(day.laren, day.bakker, rider))
-    day.vries.parent.send(taking(day.kampong, visser, day.sem))
+    day.jansen.parent.send(taking(day.gooi, visser, day.daan))
   })
 }
 
 test "nobody else learns which match overbooks an offer, or how many drivers there are" {
   set_time_limit(5m)
   compare_worlds(worlds => {
-    day = TwoMatches("13:00-14:00")
+    day = MatchDay(gooi_hours: "13:00-14:00")
     (club, bakker) = (day.club, day.bakker)
-    eva = bakker.add_child("Eva", [club.juniors])
+    _ = bakker.add_child("Tijn", [club.boys])
+    tess = bakker.add_child("Tess", [club.juniors])
     schc = club.post(club.juniors, away("SCHC", saturday, "16:00-17:00"))
     for game in [day.gooi, schc] {
       bakker.parent.send(offering(game, 2))
@@ -151,7 +151,7 @@ test "nobody else learns which match overbooks an offer, or how many drivers the
       owner: bakker.parent,
       outsiders: [day.vries.parent],
       () => bakker.parent.post_call(withdrawing(schc)),
-      () => set_private_details(bakker, eva, "Eva", "", drivers: 2),
+      () => set_private_details(bakker, tess, "Tess", "06 2222", drivers: 2),
     )
 
     sister = day.vries.add_child("Fien", [club.girls])
@@ -163,11 +163,11 @@ test "nobody else learns which match overbooks an offer, or how many drivers the
 test "nobody else learns which plan a child has, or a day's drivers" {
   set_time_limit(5m)
   compare_worlds(worlds => {
-    day = Saturday()
-    day.seat_noor()
+    day = MatchDay.with_empty_car()
+    day.seat_eva()
     (calendar, outsiders) = (link_for(day.bakker), [day.bakker.parent, day.club.admin])
     _ = worlds.secretly_either(
-      owner: day.vries.parent,
+      owner: day.jansen.parent,
       outsiders: outsiders,
       () => make_private_plans(day, :not_playing, 0),
       () => make_private_plans(day, :own_way, 2),
@@ -177,36 +177,36 @@ test "nobody else learns which plan a child has, or a day's drivers" {
     laren = day.club.change(day.laren, matches.Details { ..day.laren.details, place: "Hilversum" })
     for outsider in outsiders {
       _ = outsider.post_call(Server.week.of(none))
-      pry(Saturday { ..day, laren }, outsider, [day.vries, day.bakker], [day.noor, day.sem])
+      pry(MatchDay { ..day, laren }, outsider, [day.jansen, day.bakker], [day.eva, day.daan])
     }
 
     worlds.also_get([calendar])
   })
 }
 
-fn make_private_plans(day: Saturday, chosen: Plan, drivers: DriverCount) -> Reply {
-  day.vries.parent.send(marking(day.laren, day.noor, chosen, asked_about: day.bakker.id))
-  day.vries.parent.post_call(setting_day(day.vries, saturday, drivers))
+fn make_private_plans(day: MatchDay, chosen: Plan, drivers: DriverCount) -> Reply {
+  day.jansen.parent.send(marking(day.laren, day.eva, chosen, asked_about: day.bakker.id))
+  day.jansen.parent.post_call(setting_day(day.jansen, saturday, drivers))
 }
 
 test "nobody else can tell being away from a child who makes their own way" {
   set_time_limit(5m)
   compare_worlds(worlds => {
-    day = Saturday()
-    day.seat_noor()
-    (vries, calendar) = (day.vries.parent, link_for(day.bakker))
+    day = MatchDay.with_empty_car()
+    day.seat_eva()
+    (jansen, calendar) = (day.jansen.parent, link_for(day.bakker))
     outsiders = [day.bakker.parent, day.club.coach, day.club.admin]
     _ = worlds.secretly_either(
-      owner: vries,
+      owner: jansen,
       outsiders: outsiders,
-      () => vries.post_call(being_away(day.vries)),
-      () => vries.post_call(marking(day.laren, day.noor, :own_way, asked_about: day.bakker.id)),
+      () => jansen.post_call(being_away(day.jansen)),
+      () => jansen.post_call(marking(day.laren, day.eva, :own_way, asked_about: day.bakker.id)),
     )
 
     for outsider in outsiders {
       _ = outsider.post_call(Server.week.of(none))
       _ = outsider.post_call(Server.notices.mine())
-      pry(day, outsider, [day.vries, day.bakker], [day.noor, day.sem])
+      pry(day, outsider, [day.jansen, day.bakker], [day.eva, day.daan])
     }
 
     worlds.also_get([calendar])
@@ -225,9 +225,9 @@ test "a teammate's week is the same after a family makes a plan and sets a day" 
 }
 
 // A call that works is undone by a later one, so that each refusal gets its turn.
-fn pry(day: Saturday, caller: TestClient, families: [Family], child_ids: [Text]) {
+fn pry(day: MatchDay, caller: TestClient, families: [Family], child_ids: [Text]) {
   out_of_date = Fixture { ..day.laren, details: away("Laren", saturday, "08:00-09:00") }
-  for game in [day.laren, day.kampong, out_of_date] {
+  for game in [day.laren, day.gooi, out_of_date] {
     try_offers(caller, game, child_ids)
     for driver in families {
       for child_id in child_ids {
@@ -250,7 +250,7 @@ fn pry(day: Saturday, caller: TestClient, families: [Family], child_ids: [Text])
 
   // The list isn't the caller's, so they aren't away, and the scene keeps its rides.
   _ = caller.post_call(Server.absences.preview(day.laren.details.date))
-  absent = absences.Absence { child_id: day.noor, name: "Noor", fixture: day.laren, seat: none }
+  absent = absences.Absence { child_id: day.eva, name: "Eva", fixture: day.laren, seat: none }
   _ = caller.post_call(Server.absences.declare(day.laren.details.date, Seen.of([absent].list())))
 
   own = caller.send(Server.households.mine()) catch _ { none }
@@ -273,7 +273,7 @@ fn try_offers(caller: TestClient, game: Fixture, child_ids: [Text]) {
   _ = caller.post_call(Server.requests.ask(Seen.of(game)))
   _ = caller.post_call(Server.requests.stop_asking(game.id))
   for seats in [2, 8] { _ = caller.post_call(offering(game, seats)) }
-  for was in [Offer {}, Offer { seats: 3, note: "From the clubhouse" }] {
+  for was in [Offer {}, Offer { seats: 3, note: meeting_place }] {
     _ = caller.post_call(Server.rides.change_offer(game.id, Edit.of(was, Offer { seats: 1 })))
   }
 

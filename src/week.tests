@@ -12,7 +12,7 @@ with scenarios
 fn opponents(games: [WeekMatch]) -> List<Text> { games.map(game => game.fixture.details.opponent) }
 
 // Noor is in MO12-1 and Sem is in JO10-2. They have one driver.
-pub fn two_children(club: Club) -> Family {
+fn two_children(club: Club) -> Family {
   family = Family("Vries", phone: "06 1111")
   _ = family.add_child("Noor", [club.girls])
   _ = family.add_child("Sem", [club.boys])
