@@ -5,8 +5,9 @@ import server/scenarios { TestClient, becomes_true, kill, start, wait }
 import ./children
 import ./club { away, on, refusal, saturday, sunday, wait_until }
 import ./families {
-  Family, being_away, clearing, feed_values, go_away, link_for, marking, offering, partner_of,
-  plans_of, seats_open_to, set_day, set_for, shortages_of, taking, told, week_of, withdrawing,
+  Family, being_away, changing_household, clearing, feed_values, go_away, link_for, marking,
+  offering, partner_of, plans_of, seats_open_to, set_day, set_for, setting_day, shortages_of,
+  taking, told, week_of, withdrawing,
 }
 import ./households
 import ./main { play }
@@ -205,6 +206,16 @@ test "an offer that needs that day's driver stops all of it, until it's withdraw
 
     jansen.parent.send(withdrawing(offered))
     expect refusal(jansen.parent, being_away(jansen)) == ""
+  })
+}
+
+test "that refusal names no field, as it does when the drivers come from a form" {
+  play(() => {
+    bakker = MatchDay().bakker
+    expect bakker.parent.send(being_away(bakker)) fails e and e.kind is :invalid and e.field is none
+    expect bakker.parent.send(setting_day(bakker, saturday, 0)) fails e and e.field == "drivers"
+    expect bakker.parent.send(changing_household(bakker, drivers: 0)) fails e
+      and e.field == "drivers"
   })
 }
 

@@ -1,9 +1,12 @@
 import test_tabs
 import server/scenarios { anonymous }
+import ./account
+import ./children
 import ./club { away, sunday, wait_until }
 import ./families { Family, feed_values, invitation_from, link_for, marking }
 import ./main { play }
 import ./match_day { MatchDay }
+import ./matches
 import ./parents
 import ./people { invited }
 
@@ -48,6 +51,18 @@ test "a feed gives a child's plan, and drops the clash that it has solved" {
   })
 }
 
+test "a feed keeps a match that the family only drives to, with the coach's note" {
+  play(() => {
+    day = MatchDay()
+    _ = day.club.change(day.laren, matches.Details { ..day.laren.details, note: "White shirts" })
+    day.bakker.parent.send(Server.children.remove(day.lot))
+    link = link_for(day.bakker)
+    expect feed_values(link, "SUMMARY") == ["MO12-1 against Laren"]
+    expect feed_values(link, "DESCRIPTION")
+      == [`Leave 09:30\, back 11:45.\nYou've offered seats.\nWhite shirts`]
+  })
+}
+
 test "a feed's oldest match keeps its clash with one that has just dropped out" {
   play(() => {
     link = link_for(MatchDay.with_empty_car().jansen)
@@ -72,6 +87,15 @@ test "a link stops working when it's turned off, or its parent is removed or dis
     }
 
     expect anonymous().get(link).status() == 404
+  })
+}
+
+test "a link still works after its parent has changed their password" {
+  play(() => {
+    vries = MatchDay().vries
+    link = link_for(vries)
+    vries.parent.send(Server.account.change_password("a-password", "another-password"))
+    expect feed_values(link, "SUMMARY") == ["Noor: MO12-1 against Laren"]
   })
 }
 

@@ -38,6 +38,17 @@ test "a team's families are told of a new time or place, and nobody else is" {
   })
 }
 
+test "a new opponent or a new match sends no notice" {
+  play(() => {
+    day = MatchDay()
+    _ = day.club.change(day.laren, Details { ..day.laren.details, opponent: "Huizen" })
+    _ = day.club.post(day.club.girls, away("Weesp", sunday, "10:00-11:00"))
+    shown = week_of(day.vries).matches
+    expect shown.map(game => game.fixture.details.opponent) == ["Huizen", "Weesp"]
+    expect shown[0].players[0].ride?.family == "Bakker" and told(day.vries) == []
+  })
+}
+
 test "a driver is told of a change even after their own child has left the team" {
   play(() => {
     day = MatchDay.with_empty_car()

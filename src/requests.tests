@@ -3,12 +3,12 @@ import test_tabs { css }
 import server/scenarios { becomes_true, wait }
 import ./children
 import ./club { away, refusal, saturday, sunday }
-import ./families { Family, offering, told, week_of }
+import ./families { Family, offering, seats_open_to, told, week_of }
 import ./households
 import ./main { play }
-import ./match_day { MatchDay, gooi_title }
+import ./match_day { MatchDay, gooi_title, meeting_place }
 import ./notices
-import ./rides
+import ./rides { Offer }
 
 with scenarios
 
@@ -83,6 +83,22 @@ test "only a family that needs a seat can ask for one" {
       expect refusal(day.bakker.parent, Server.requests.ask(Seen.of(game)))
         == "None of your children needs a seat to that match."
     }
+  })
+}
+
+test "a seat that's given back or added is suggested, with no notice to a family that has asked" {
+  play(() => {
+    day = MatchDay()
+    three = Offer { seats: 3, note: meeting_place }
+    (one, two) = (Offer { ..three, seats: 1 }, Offer { ..three, seats: 2 })
+    _ = day.bakker.parent.send(Server.rides.change_offer(day.laren.id, Edit.of(three, one)))
+    day.jansen.parent.send(Server.requests.ask(Seen.of(day.laren)))
+    expect seats_open_to(day.jansen) == []
+    day.vries.parent.send(Server.rides.give_back(day.laren.id, day.bakker.id, day.noor))
+    expect seats_open_to(day.jansen) == [1]
+    _ = day.bakker.parent.send(Server.rides.change_offer(day.laren.id, Edit.of(one, two)))
+    expect seats_open_to(day.jansen) == [2]
+    expect week_of(day.jansen).matches[0].has_asked and told(day.jansen) == []
   })
 }
 

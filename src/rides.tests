@@ -2,7 +2,9 @@ import tasks
 import server/scenarios { kill, start, wait }
 import ./children
 import ./club { away, refusal, saturday, sunday }
-import ./families { Family, clashes_in, invitation_from, offering, taking, week_of, withdrawing }
+import ./families {
+  Family, clashes_in, invitation_from, offering, seats_open_to, taking, told, week_of, withdrawing,
+}
 import ./households
 import ./main { play }
 import ./match_day { MatchDay, meeting_place }
@@ -258,5 +260,30 @@ test "an offer stands for as long as one of its parents can sign in" {
     expect not has_clash(day)
     bo.send(Server.parents.remove(bo_id))
     expect has_clash(day)
+  })
+}
+
+test "a child in two teams can have seats to two matches that overlap" {
+  play(() => {
+    day = MatchDay()
+    was = children.Details { name: "Noor", team_ids: [day.club.girls] }
+    in_both = children.Details { ..was, team_ids: [day.club.girls, day.club.boys] }
+    _ = day.vries.parent.send(Server.children.change(day.noor, Edit.of(was, in_both)))
+    day.jansen.parent.send(offering(day.gooi, 1))
+    day.vries.parent.send(taking(day.gooi, day.jansen, day.noor))
+    shown = week_of(day.vries)
+    expect shown.matches.map(game => game.players[0].ride?.family else "") == ["Bakker", "Jansen"]
+    expect shown.clashes == []
+  })
+}
+
+test "a family whose only parent is disabled keeps its seat, and the driver isn't told" {
+  play(() => {
+    day = MatchDay()
+    heard = told(day.bakker)
+    day.club.admin.send(Server.people.set_disabled(day.vries.parent_id, true))
+    riders = week_of(day.bakker).matches[0].own_car?.riders else []
+    expect riders.map(it => it.name) == ["Noor"] and told(day.bakker) == heard
+    expect seats_open_to(day.jansen) == [2]
   })
 }

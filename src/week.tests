@@ -1,8 +1,10 @@
 import test_tabs { css }
 import server/scenarios { becomes_true, wait }
+import ./children
 import ./club { Club, away, on, saturday, sunday }
 import ./families { Family, clashes_in, week_of }
 import ./main { play }
+import ./match_day { MatchDay }
 import ./matches
 import ./people { invited }
 import ./rules { sample_state }
@@ -164,6 +166,43 @@ test "an open week follows the coach, and a second driver ends the clash" with t
     expect tab.texts(css(".verdict > *")) == ["No clashes", "2 matches", "2 drivers"]
     tab.click("Today")
     expect tab.is_visible("This week")
+  })
+}
+
+test "a clash says that its matches are at one place, whatever the capitals and spaces"
+    with test_tabs {
+  play(() => {
+    day = MatchDay()
+    _ = day.club.change(day.gooi, matches.Details { ..day.gooi.details, place: "sportpark laren " })
+    tab = day.jansen.parent.open_tab("/")
+    expect tab.texts(css(".clash h2")) == ["Saturday 6 March, 10:30–11:45"]
+    expect tab.is_visible(
+      "You need 2 drivers and have 1. These are at the same place, so one car may do."
+    )
+  })
+}
+
+test "the seventh child has the first one's color on every screen" with test_tabs {
+  play(() => {
+    day = MatchDay()
+    for number in 2..=6 { _ = day.vries.add_child("Child {number}", []) }
+    _ = day.vries.add_child("Gijs", [day.club.boys])
+    tab = day.vries.parent.open_tab("/household")
+    expect tab.texts(css(".child.hue-1")) == ["Noor", "Gijs"]
+    expect tab.texts(css(".child.hue-6")) == ["Child 6"]
+    tab.visit("/")
+    expect tab.texts(css(".match .hue-1")) == ["Noor", "Gijs"]
+    expect tab.texts(css(".week-strip .hue-1")) == ["10:00 Noor", "11:00 Gijs"]
+    expect tab.texts(css(".lane-1")) == ["Laren", "Gooi"]
+  })
+}
+
+test "a match that the family only drives to has the last color, and the team's name"
+    with test_tabs {
+  play(() => {
+    day = MatchDay()
+    day.bakker.parent.send(Server.children.remove(day.lot))
+    expect day.bakker.parent.open_tab("/").texts(css(".week-strip .hue-6")) == ["10:00 MO12-1"]
   })
 }
 
