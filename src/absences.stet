@@ -3,7 +3,7 @@ import calls { Seen }
 import time { Date }
 import server/backend { Now, Tx, User }
 import ../share/plan { Plan }
-import ./access { Parent }
+import ./access { Parent, household_of }
 import ./car { Passenger }
 import ./carpool
 import ./clashes { Outing }
@@ -14,7 +14,6 @@ import ./notices
 import ./outings
 import ./plans
 import ./requests
-import ./rides
 import ./state { State }
 
 // A child and a match that they'll miss. It leaves out the plan that they have now, so that a
@@ -26,7 +25,7 @@ pub data Seat { driver_id: Text, family: Text }
 
 // What being away on this date would mark, earliest first.
 export query preview(user: User, now: Now, db: State, date: Date) -> List<Absence> {
-  claim succeeds == (rides.household_of(db, user) is not none and date.plus_days(1) is not none)
+  claim succeeds == (household_of(db, user) is not none and date.plus_days(1) is not none)
   claim if succeeds and db.parents.row(user.id) is some(household_id) {
     are_the_absences(result, db, household_id, date, now)
   }
@@ -43,7 +42,7 @@ export mutation declare(
 ) {
   // It's only accepted if the parent saw each child, match and seat as it now is.
   claim if succeeds {
-    rides.household_of(old db, user) is some(household_id)
+    household_of(old db, user) is some(household_id)
       and days.is_in_reach(date, old tx.now)
       and are_the_absences(seen.value, old db, household_id, date, old tx.now)
   }
@@ -108,8 +107,7 @@ export mutation declare(
     db.plans.row(key) == if is_marked { some(Plan.not_playing) } else { (old db).plans.row(key) }
   }
 
-  // That refusal names a form's field, and a parent who confirms has none.
-  days.save(edit db, parent, date, 0, tx.now) catch refused { fail calls.invalid(refused.message) }
+  days.save(edit db, parent, date, 0, tx.now)
 }
 
 fn give_back_seats(edit db: State, parent: Parent, absences: [Absence], now: Moment) {

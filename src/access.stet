@@ -4,6 +4,7 @@ import calls
 import server/backend { User }
 import server/private_rows { Private, Reader }
 import ./car { Car, Passenger }
+import ./checks { check_is_not_over }
 import ./roles { Role }
 import ./rows { Child, Household, Invitation, Match, Notice, Team }
 import ./state { State }
@@ -53,7 +54,7 @@ pub fn one_match(db: State, _: Member, id: Str) -> Match {
 pub fn match_to_change(db: State, caller: Member, id: Str, now: Moment) -> Match {
   game = one_match(db, caller, id)
   check_coaches(db, caller, game.team_id)
-  if game.phase(now) is :over { fail calls.invalid("That match is over.") }
+  check_is_not_over(game, now)
   game
 }
 
@@ -181,6 +182,13 @@ pub fn passenger_name_and_phone(
   household = try db.households.get(passenger.household_id)
   reader = private_rows.read_as(passenger.household_id)
   (try child.name.read(reader), try household.phone.read(reader))
+}
+
+// ## What the claims mean
+
+// The user's household, if they're a parent whom the club has let in.
+pub spec fn household_of(db: State, user: User) -> Text? {
+  if user.role >= Role.member.rank() { db.parents.row(user.id) } else { none }
 }
 
 spec fn is_long_over(db: State, match_id: Str, now: Moment) -> Bool {

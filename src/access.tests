@@ -8,7 +8,10 @@ import ./account { joined, signed_in }
 import ./children
 import ./club { Club, away, saturday, sunday }
 import ./days
-import ./families { Family, being_away, clearing, go_away, invitation_from, link_for, marking, offering, own_household, set_day, set_private_details, taking, withdrawing }
+import ./families {
+  Family, being_away, clearing, go_away, invitation_from, link_for, marking, offering,
+  own_household, set_day, set_private_details, taking, withdrawing,
+}
 import ./households
 import ./main { play }
 import ./match_day { MatchDay }

@@ -2,10 +2,9 @@
 import calls { Edit }
 import time { Date }
 import server/backend { Tx, User }
-import ./access { Parent }
+import ./access { Parent, household_of }
+import ./checks { check_offers_have_drivers }
 import ./club_time
-import ./households
-import ./rides
 import ./rows { DriverCount }
 import ./state { State }
 
@@ -27,7 +26,7 @@ export mutation change(
   details: Edit<Details>,
 ) -> Details {
   claim if succeeds {
-    rides.household_of(db, user) is some(household_id)
+    household_of(db, user) is some(household_id)
       and db.driver_days.row((household_id, date)) == result.drivers
       and db.driver_days.differs_only_at(old db.driver_days, (household_id, date))
       and club_time.date_of(old tx.now) <= date
@@ -36,12 +35,20 @@ export mutation change(
   parent = access.parent(db, user)
   check_is_in_reach(date, tx.now)
   typed = details.over(shown(db, parent, date, tx.now).details)
-  save(edit db, parent, date, typed.drivers, tx.now)
+  save(edit db, parent, date, typed.drivers, tx.now, field: "drivers")
   typed
 }
 
-// Fails if the day gets fewer drivers, and that leaves an offer short of one.
-pub fn save(edit db: State, parent: Parent, date: Date, drivers: DriverCount?, now: Moment) {
+// Fails if the day gets fewer drivers, and that leaves an offer short of one. The refusal is
+// shown at `field`, if the number came from a form.
+pub fn save(
+  edit db: State,
+  parent: Parent,
+  date: Date,
+  drivers: DriverCount?,
+  now: Moment,
+  field: Str? = none,
+) {
   had = db.drivers_on(parent.household_id, date)
   if drivers is some(count) {
     db.driver_days.put((parent.household_id, date), count)
@@ -50,7 +57,7 @@ pub fn save(edit db: State, parent: Parent, date: Date, drivers: DriverCount?, n
   }
 
   if db.drivers_on(parent.household_id, date) < had {
-    households.check_offers_have_drivers(db, parent, now, on: date)
+    check_offers_have_drivers(db, parent, now, on: date, field: field)
   }
 }
 

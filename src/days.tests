@@ -3,7 +3,10 @@ import tasks
 import test_tabs { css }
 import server/scenarios
 import ./club { away, refusal, saturday, sunday, wait_until }
-import ./families { Family, changing_household, feed_values, is_unwarned, link_for, offering, seats_open_to, set_day, set_for, setting_day, shortages_of, week_of }
+import ./families {
+  Family, changing_household, feed_values, is_unwarned, link_for, offering, seats_open_to, set_day,
+  set_for, setting_day, shortages_of, week_of,
+}
 import ./main { play }
 import ./households
 import ./match_day { MatchDay, laren_title }

@@ -1,11 +1,11 @@
 // A household: its parents, how many of them drive, and its children.
 import calls { Edit }
-import time { Date }
 import server/backend { Tx, User }
 import server/private_rows { Private }
 import ./access { Parent }
 import ./account
 import ./carpool
+import ./checks { check_offers_have_drivers }
 import ./children { ShownChild }
 import ./notices
 import ./overbooking
@@ -61,18 +61,11 @@ export mutation change(user: User, edit db: State, edit tx: Tx, details: Edit<De
   saved = details_of(db, parent)
   typed = details.over(saved)
   db.households.put(parent.household_id, to_save(parent.household_id, typed))
-  if typed.drivers < saved.drivers { check_offers_have_drivers(db, parent, tx.now) }
-  typed
-}
+  if typed.drivers < saved.drivers {
+    check_offers_have_drivers(db, parent, tx.now, field: "drivers")
+  }
 
-pub fn check_offers_have_drivers(db: State, parent: Parent, now: Moment, on: Date? = none) {
-  at_risk = overbooking.matches_at_risk(db, parent.household_id, now, on: on)
-  if at_risk.is_empty() { return }
-  which = if at_risk.size == 1 { "your offer" } else { "the offers that you can't keep" }
-  fail calls.invalid(
-    "That leaves too few drivers for {notices.titles(db, at_risk)}. Withdraw {which} first.",
-    field: "drivers",
-  )
+  typed
 }
 
 export mutation delete(user: User, edit db: State, edit tx: Tx) {

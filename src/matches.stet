@@ -211,7 +211,8 @@ fn skipped_time(field: Str) -> calls.CallError {
 
 // If two coaches both posted a match, every family in the team would get a false clash.
 fn check_team_is_free(db: State, id: Str, game: Match) {
-  for (other_id, other) in db.matches_between(game.team_id, game.starts - 25h, game.ends) {
+  earliest = game.starts - rows.longest_match
+  for (other_id, other) in db.matches_between(game.team_id, earliest, game.ends) {
     if other_id != id and not other.is_canceled and game.starts < other.ends {
       fail calls.invalid("The team already plays {other.opponent} at that time.")
     }

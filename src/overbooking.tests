@@ -4,7 +4,10 @@ import test_tabs { css }
 import server/scenarios { becomes_true }
 import ./car { SeatCount }
 import ./club { away, refusal, saturday, wait_until }
-import ./families { Family, changing_household, is_unwarned, offering, own_household, taking, told, warnings_for, week_of, withdrawing }
+import ./families {
+  Family, changing_household, is_unwarned, offering, own_household, taking, told, warnings_for,
+  week_of, withdrawing,
+}
 import ./main { play }
 import ./match_day { MatchDay, gooi_title, laren_title, meeting_place }
 import ./matches { Fixture }

@@ -9,8 +9,6 @@ import ./state { State }
 // A clash may run on outside the period, so `nearby` also has the outings on either side.
 pub data Period { outings: List<Outing>, clashes: List<Clash>, nearby: List<Outing> }
 
-const longest_travel = 5h
-
 // The matches that start from `from` up to `until`, and each clash that one of them is in.
 pub fn of(db: State, parent: Parent, from: Moment, until: Moment) -> Period {
   claim outings.are_all_between(result.outings, db, parent.household_id, from, until)
@@ -30,8 +28,8 @@ pub fn of(db: State, parent: Parent, from: Moment, until: Moment) -> Period {
     nearby = outings.between(
       db,
       parent,
-      earliest - rows.longest_match - longest_travel,
-      latest + longest_travel,
+      earliest - rows.longest_match - rows.longest_travel,
+      latest + rows.longest_travel,
     )
     inside = nearby.filter(outing => from <= outing.game.starts < until)
     found = involving(

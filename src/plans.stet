@@ -2,15 +2,15 @@
 import calls { Seen }
 import server/backend { Tx, User }
 import ../share/plan { Plan }
-import ./access { Parent }
+import ./access { Parent, household_of }
 import ./car { Passenger }
 import ./carpool
+import ./checks { check_is_as_seen, check_is_not_over, check_is_on, check_plays_in }
 import ./club_time
 import ./matches { Fixture }
 import ./notices
 import ./outings
 import ./requests
-import ./rides
 import ./rows { Match }
 import ./state { State }
 
@@ -111,10 +111,10 @@ fn match_to_plan(
 ) -> Match {
   child = parent.child(db, child_id)
   game = access.one_match(db, access.member(user), seen.value.id)
-  rides.check_is_on(game)
-  rides.check_is_not_over(game, now)
-  rides.check_is_as_seen(db, seen, game)
-  rides.check_plays_in(parent, child, game)
+  check_is_on(game)
+  check_is_not_over(game, now)
+  check_is_as_seen(db, seen, game)
+  check_plays_in(parent, child, game)
   game
 }
 
@@ -180,7 +180,7 @@ pub fn drop_for_child(edit db: State, parent: Parent, child_id: Str, staying_in:
 
 // The child is the user's, and plays in this match. It's on, isn't over, and is as they saw it.
 spec fn may_plan(db: State, user: User, now: Moment, seen: Fixture, child_id: Str) -> Bool {
-  rides.household_of(db, user) is some(household_id)
+  household_of(db, user) is some(household_id)
     and db.matches.row(seen.id) is some(game)
     and not game.is_canceled
     and now < game.ends

@@ -4,7 +4,10 @@ import test_tabs { BrowserTab, css }
 import server/scenarios { becomes_true, wait }
 import ./children
 import ./club { away, on, refusal, saturday, sunday, wait_until }
-import ./families { Family, changing_household, clashes_in, clearing, marking, offering, partner_of, plans_of, seats_open_to, taking, told, week_of, withdrawing }
+import ./families {
+  Family, changing_household, clashes_in, clearing, marking, offering, partner_of, plans_of,
+  seats_open_to, taking, told, week_of, withdrawing,
+}
 import ./main { play }
 import ./match_day { MatchDay, laren_title }
 import ./matches { Details }

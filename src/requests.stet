@@ -1,12 +1,12 @@
 // Asking the team for a seat, when nobody has offered one.
 import calls { Seen }
 import server/backend { Tx, User }
-import ./access { Parent }
+import ./access { Parent, household_of }
 import ./carpool { Reason }
+import ./checks { open_as_seen, open_match }
 import ./matches { Fixture }
 import ./notices
 import ./outings
-import ./rides
 import ./rows { Match }
 import ./state { State }
 
@@ -16,15 +16,15 @@ pub data Request { key household_id: Text, family: Text, seats: Int }
 export mutation ask(user: User, edit db: State, edit tx: Tx, seen: Seen<Fixture>) {
   // It's accepted exactly when the match is open and one of the household's children needs a seat.
   claim succeeds
-    == (rides.household_of(old db, user) is some(household_id)
-      and rides.open_as_seen(old db, old tx.now, seen.value) is some(game)
+    == (household_of(old db, user) is some(household_id)
+      and open_as_seen(old db, old tx.now, seen.value) is some(game)
       and needs_seat(old db, household_id, seen.value.id, game))
   claim if succeeds and db.parents.row(user.id) is some(household_id) {
     db.requests.row((seen.value.id, household_id)) is not none
   }
 
   (parent, match_id) = (access.parent(db, user), seen.value.id)
-  game = rides.open_match(db, user, seen, tx.now)
+  game = open_match(db, user, seen, tx.now)
   if seats_needed(db, parent.household_id, match_id, game) == 0 {
     fail calls.invalid("None of your children needs a seat to that match.")
   }

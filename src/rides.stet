@@ -2,17 +2,17 @@
 import calls { Edit, Seen }
 import server/backend { Tx, User }
 import ../share/wording
-import ./access { Parent }
+import ./access { Parent, household_of }
 import ./car { Car, Passenger, PickupNote, SeatCount }
 import ./carpool
+import ./checks { check_is_not_over, check_is_open, check_plays_in, open_as_seen, open_match }
 import ./matches { Fixture }
 import ./notices
 import ./outings
 import ./overbooking
 import ./promises
 import ./requests
-import ./roles { Role }
-import ./rows { Child, Match }
+import ./rows { Match }
 import ./shortages
 import ./state { State }
 
@@ -175,27 +175,6 @@ export mutation give_back(
 
 // ## Checks
 
-// The match that the person saw, if seats to it can still be offered and taken.
-pub fn open_match(db: State, user: User, seen: Seen<Fixture>, now: Moment) -> Match {
-  game = access.one_match(db, access.member(user), seen.value.id)
-  check_is_open(game, now)
-  check_is_as_seen(db, seen, game)
-  game
-}
-
-pub fn check_is_as_seen(db: State, seen: Seen<Fixture>, game: Match) {
-  seen.check_unchanged(
-    matches.fixture_of(db, seen.value.id, game),
-    "The coach has just changed this match. Have a look, and try again.",
-  )
-}
-
-pub fn check_plays_in(parent: Parent, child: Child, game: Match) {
-  if not child.team_ids.has(game.team_id) {
-    fail calls.invalid("{parent.open(child.name)} doesn't play in that team.")
-  }
-}
-
 fn check_can_offer(db: State, parent: Parent, match_id: Str, game: Match) {
   if not parent.has_player_in(db, game.team_id) {
     fail calls.forbidden("You can only offer seats to your own children's matches.")
@@ -222,21 +201,6 @@ fn lack_of_drivers(db: State, parent: Parent, game: Match) -> Text {
   "Your household has no drivers."
 }
 
-pub fn check_is_on(game: Match) {
-  if game.is_canceled { fail calls.invalid("That match has been canceled.") }
-}
-
-fn check_is_open(game: Match, now: Moment) {
-  check_is_on(game)
-  if game.phase(now) is not :upcoming {
-    fail calls.invalid("It's past the time to leave for that match.")
-  }
-}
-
-pub fn check_is_not_over(game: Match, now: Moment) {
-  if game.phase(now) is :over { fail calls.invalid("That match is over.") }
-}
-
 fn is_driving(db: State, parent: Parent, match_id: Str) -> Bool {
   parent.own_car(db, match_id) is not none
 }
@@ -252,18 +216,6 @@ fn is_riding(db: State, parent: Parent, match_id: Str) -> Bool {
 fn withdrawn() -> calls.CallError { calls.not_found("That offer has been withdrawn.") }
 
 // ## What the claims mean
-
-// The user's household, if they're a parent whom the club has let in.
-pub spec fn household_of(db: State, user: User) -> Text? {
-  if user.role >= Role.member.rank() { db.parents.row(user.id) } else { none }
-}
-
-// The match, if it's on, it isn't yet time to leave, and it's still as the person saw it.
-pub spec fn open_as_seen(db: State, now: Moment, seen: Fixture) -> Match? {
-  game = db.matches.row(seen.id) else return none
-  is_open = not game.is_canceled and now < game.starts - 1m * game.travel_minutes
-  if is_open and seen == matches.fixture_of(db, seen.id, game) { game } else { none }
-}
 
 spec fn may_offer(db: State, user: User, now: Moment, seen: Fixture) -> Bool {
   household_of(db, user) is some(household_id)

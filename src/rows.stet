@@ -37,6 +37,10 @@ pub type Place = Text
 
 pub type TravelMinutes = Int where 0 <= it <= 300, "Enter from 0 to 300 minutes."
 
+// The search for clashes counts on this, so the claim keeps it in step with that type.
+pub const longest_travel = 1m * TravelMinutes(300)
+claim every minutes: TravelMinutes { 1m * minutes <= longest_travel }
+
 // `match` is one of Stet's own words, so a variable that holds one of these is called `game`.
 pub data Match {
   team_id: Text,

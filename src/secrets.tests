@@ -8,7 +8,10 @@ import ./absences
 import ./account
 import ./club { away, saturday }
 import ./days
-import ./families { Family, being_away, clearing, link_for, marking, offering, set_day, set_private_details, setting_day, taking, week_of, withdrawing }
+import ./families {
+  Family, being_away, clearing, link_for, marking, offering, set_day, set_private_details,
+  setting_day, taking, week_of, withdrawing,
+}
 import ./households
 import ./main { play }
 import ./match_day { MatchDay, meeting_place }

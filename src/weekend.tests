@@ -9,7 +9,10 @@ import ../share/plan { Plan }
 import ./car { PickupNote }
 import ./children
 import ./club { Club, away }
-import ./families { Family, changing_household, clearing, go_away, marking, offering, own_household, set_day, taking, told, week_of, withdrawing }
+import ./families {
+  Family, changing_household, clearing, go_away, marking, offering, own_household, set_day, taking,
+  told, week_of, withdrawing,
+}
 import ./main { play }
 import ./matches { Fixture }
 import ./requests
