@@ -11,6 +11,7 @@ import ./club_time
 import ./days
 import ./matches { Fixture }
 import ./notices
+import ./notices/specs
 import ./outings
 import ./plans
 import ./requests
@@ -66,7 +67,7 @@ export mutation declare(
   // The proofs of `State.rules` rest on the rest, since this is too long for them to look inside.
   claim if succeeds and db.parents.row(user.id) is some(household_id) {
     carpool.has_only_left_cars(db, old db, household_id)
-      and notices.have_left_with_riders(db, old db)
+      and specs.have_left_with_riders(db, old db)
       and requests.has_only_ended_own(db, old db, household_id)
       and has_only_dropped_own_notices(db, old db, household_id)
   }
@@ -257,7 +258,7 @@ spec fn have_left_seats(listed: [Absence], db: State, household_id: Str) -> Bool
 // No notice has gone but this household's, of a meeting place or a plan.
 spec fn has_only_dropped_own_notices(after: State, before: State, household_id: Str) -> Bool {
   every key: (Text, Text, Text) {
-    notices.is_kept(after, before, key)
+    specs.is_kept(after, before, key)
       or (key.0 == household_id
         and (key.2.starts_with(notices.meeting_prefix) or key.2.starts_with(notices.plan_prefix))
         and after.notices.row(key) is none)

@@ -3,7 +3,11 @@ import server/backend { Tx }
 import server/private_rows { Private }
 import ../share/wording
 import ./car { Car, Passenger }
+import ./matches
 import ./notices
+import ./notices/endings
+import ./notices/specs
+import ./notices/telling
 import ./requests
 import ./state { State }
 
@@ -23,24 +27,24 @@ pub fn remove_car(edit db: State, match_id: Str, driver_id: Str, reason: Reason,
   claim db.cars.row((match_id, driver_id)) is none
   claim db.cars.differs_only_at(old db.cars, (match_id, driver_id))
   claim has_told_families(db, old db, (match_id, driver_id), reason, now)
-  claim notices.have_left_with_riders(db, old db)
-  claim notices.are_kept_but_ended_offers(db, old db)
+  claim specs.have_left_with_riders(db, old db)
+  claim specs.are_kept_but_ended_offers(db, old db)
 
   removed = db.cars.get((match_id, driver_id)) else return
   announce_end(edit db, match_id, driver_id, reason, now)
   db.cars.remove((match_id, driver_id))
-  notices.drop_for_car(edit db, match_id, driver_id, removed)
+  endings.drop_for_car(edit db, match_id, driver_id, removed)
 }
 
 fn announce_end(edit db: State, match_id: Str, driver_id: Str, reason: Reason, now: Moment) {
   claim has_told_families(db, old db, (match_id, driver_id), reason, now)
-  claim notices.are_kept(db, old db)
+  claim specs.are_kept(db, old db)
 
   ending = db.cars.get((match_id, driver_id)) else panic("the car is still there")
   game = db.saved_match(match_id)
   if game.phase(now) is :over { return }
 
-  title = notices.title(db, game)
+  title = matches.title(db, game)
   var for_passengers = "no longer has a ride to {title}, because {reason.text}."
   var for_driver = "Your offer of seats to {title} has ended, because {reason.text_for_driver()}."
 
@@ -53,17 +57,17 @@ fn announce_end(edit db: State, match_id: Str, driver_id: Str, reason: Reason, n
     for_driver += " {who_had_seats(db, ending)} Any children that you took still need to get home."
   }
 
-  lost_seat = notices.about(game, now, for_passengers, follows_name: true)
+  lost_seat = telling.about(game, now, for_passengers, follows_name: true)
   for done, passenger in ending.passengers {
-    invariant notices.are_kept(db, old db)
+    invariant specs.are_kept(db, old db)
     invariant every it in ending.passengers[..done] { is_told(db, it, match_id) }
 
-    notices.tell_of_ride(edit db, passenger, match_id, lost_seat)
+    telling.tell_of_ride(edit db, passenger, match_id, lost_seat)
   }
 
   if reason is not :withdrawn {
-    ended = notices.about(game, now, for_driver)
-    notices.tell(edit db, driver_id, match_id, notices.about_own_offer, ended)
+    ended = telling.about(game, now, for_driver)
+    telling.tell(edit db, driver_id, match_id, notices.about_own_offer, ended)
   }
 }
 
@@ -81,15 +85,15 @@ fn who_had_seats(db: State, offered: Car) -> Text {
 
 pub fn end_rides_to(edit db: State, match_id: Str, reason: Reason, now: Moment) {
   claim has_only_ended_rides_to(db, old db, match_id, reason, now)
-  claim notices.are_kept_but_ended_offers(db, old db)
-  claim notices.have_left_with_riders(db, old db)
+  claim specs.are_kept_but_ended_offers(db, old db)
+  claim specs.have_left_with_riders(db, old db)
   claim requests.has_told_families(db, old db, match_id)
 
   requests.end_all(edit db, match_id, reason, now)
   for (_, driver_id) in db.cars.keys_in(:under(match_id)) {
     invariant has_only_ended_rides_to(db, old db, match_id, reason, now)
-    invariant notices.are_kept_but_ended_offers(db, old db)
-    invariant notices.have_left_with_riders(db, old db)
+    invariant specs.are_kept_but_ended_offers(db, old db)
+    invariant specs.have_left_with_riders(db, old db)
     invariant requests.has_told_families(db, old db, match_id)
 
     remove_car(edit db, match_id, driver_id, reason, now)
@@ -106,8 +110,8 @@ pub fn remove_cars_of(edit db: State, driver_id: Str, reason: Reason, now: Momen
           and has_told_families(db, old db, key, reason, now))
     }
 
-    invariant notices.are_kept_but_ended_offers(db, old db)
-    invariant notices.have_left_with_riders(db, old db)
+    invariant specs.are_kept_but_ended_offers(db, old db)
+    invariant specs.have_left_with_riders(db, old db)
 
     if reason is :driver_left and db.saved_match(match_id).phase(now) is :over { continue }
     remove_car(edit db, match_id, driver_id, reason, now)
@@ -166,10 +170,10 @@ pub fn tell_driver(
   offered = db.cars.get((match_id, driver_id)) else panic("a child has just got in or out")
   seats = offered.passengers.count(it => it.household_id == passenger.household_id)
   held = if seats == 0 { "no seats" } else { seats.with_noun("seat", "seats") }
-  news = "The {family} family has {verb} a seat in your car to {notices.title(db, game)}."
+  news = "The {family} family has {verb} a seat in your car to {matches.title(db, game)}."
   text = "{news} The {family} family now has {held} in your car."
-  notice = notices.about(game, now, text, tie: :our_offer)
-  notices.tell_of_family(edit db, driver_id, match_id, passenger.household_id, notice)
+  notice = telling.about(game, now, text, tie: :our_offer)
+  telling.tell_of_family(edit db, driver_id, match_id, passenger.household_id, notice)
 }
 
 pub fn announce_meeting_place(
@@ -179,7 +183,7 @@ pub fn announce_meeting_place(
   offered: Car,
   now: Moment,
 ) {
-  news = notices.new_meeting_place(db, match_id, driver_id, offered.note, now)
+  news = telling.new_meeting_place(db, match_id, driver_id, offered.note, now)
   topic = notices.about_meeting(driver_id)
   for done, passenger in offered.passengers {
     invariant every it in offered.passengers[..done] {
@@ -194,7 +198,7 @@ pub fn announce_meeting_place(
           and offered.carries(key.0))
     }
 
-    notices.tell(edit db, passenger.household_id, match_id, topic, news)
+    telling.tell(edit db, passenger.household_id, match_id, topic, news)
   }
 }
 
@@ -247,8 +251,8 @@ spec fn is_told(db: State, passenger: Passenger, match_id: Str) -> Bool {
 // along.
 pub spec fn has_only_unseated(after: State, before: State, household_id: Str) -> Bool {
   has_only_left_cars(after, before, household_id)
-    and notices.are_kept_but_meetings_of(after, before, household_id)
-    and notices.have_left_with_riders(after, before)
+    and specs.are_kept_but_meetings_of(after, before, household_id)
+    and specs.have_left_with_riders(after, before)
 }
 
 // Every car is as it was, except that this household's children may have got out.

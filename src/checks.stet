@@ -62,7 +62,7 @@ pub fn check_offers_have_drivers(
   if at_risk.is_empty() { return }
   which = if at_risk.size == 1 { "your offer" } else { "the offers that you can't keep" }
   fail calls.invalid(
-    "That leaves too few drivers for {notices.titles(db, at_risk)}. Withdraw {which} first.",
+    "That leaves too few drivers for {matches.titles(db, at_risk)}. Withdraw {which} first.",
     field: field,
   )
 }

@@ -8,6 +8,8 @@ import ./access
 import ./carpool
 import ./club_time
 import ./notices
+import ./notices/specs
+import ./notices/telling
 import ./plans
 import ./rows { Match, Name, Note, Phase, Place, Side, TravelMinutes }
 import ./state { State }
@@ -69,6 +71,16 @@ pub fn fixture_of(db: State, id: Str, game: Match) -> Fixture {
   }
 }
 
+// How a notice or a refusal names a match.
+pub fn title(db: State, game: Match) -> Text {
+  wording.match_title(db.team_name(game.team_id), game.opponent, club_time.date_of(game.starts))
+}
+
+// Earliest first.
+pub fn titles(db: State, games: [Match]) -> Text {
+  wording.listed(games.sorted_by(game => game.starts).map(game => title(db, game)))
+}
+
 pub fn next_of(db: State, team_id: Str, now: Moment) -> Fixture? {
   coming = db.matches_between(team_id, now, now + max_notice)
   (id, game) = try coming.first_where(((_, it)) => not it.is_canceled)
@@ -112,7 +124,7 @@ export mutation change(
   // Each ride or plan that it ends leaves a notice, and only those about an ended offer go.
   claim carpool.has_only_ended_rides_to(db, old db, id, :moved, old tx.now)
   claim plans.has_told_families(db, old db)
-  claim notices.are_kept_but_ended_offers(db, old db)
+  claim specs.are_kept_but_ended_offers(db, old db)
 
   saved = access.match_to_change(db, access.member(user), id, tx.now)
   if saved.is_canceled {
@@ -123,7 +135,7 @@ export mutation change(
   check_team_is_free(db, id, game)
   announce_change(edit db, id, saved, game, tx.now)
   plans.end_outdated(edit db, id, saved, game, tx.now)
-  prove notices.are_kept(db, old db)
+  prove specs.are_kept(db, old db)
   if club_time.date_of(game.starts) != club_time.date_of(saved.starts) {
     carpool.end_rides_to(edit db, id, :moved, tx.now)
   }
@@ -153,8 +165,8 @@ export mutation set_canceled(
     "is back on. It's on {when_and_where(saved)}"
   }
 
-  notice = notices.about(saved, tx.now, "{notices.title(db, saved)} {news}.")
-  notices.tell_team(edit db, id, saved.team_id, notice)
+  notice = telling.about(saved, tx.now, "{title(db, saved)} {news}.")
+  telling.tell_team(edit db, id, saved.team_id, notice)
   if is_canceled { carpool.end_rides_to(edit db, id, :canceled, tx.now) }
   db.matches.put(id, Match { ..saved, is_canceled })
 }
@@ -175,8 +187,8 @@ fn announce_change(edit db: State, id: Str, was: Match, game: Match, now: Moment
     return
   }
 
-  text = "{notices.title(db, was)} has changed. It's now on {when_and_where(game)}."
-  notices.tell_team(edit db, id, game.team_id, notices.about(game, now, text))
+  text = "{title(db, was)} has changed. It's now on {when_and_where(game)}."
+  telling.tell_team(edit db, id, game.team_id, telling.about(game, now, text))
 }
 
 // A notice about a match that's on gives all of this, since it may replace one that wasn't read.

@@ -9,6 +9,8 @@ import ./checks { check_is_as_seen, check_is_not_over, check_is_on, check_plays_
 import ./club_time
 import ./matches { Fixture }
 import ./notices
+import ./notices/specs
+import ./notices/telling
 import ./outings
 import ./requests
 import ./rows { Match }
@@ -124,13 +126,13 @@ fn match_to_plan(
 pub fn end_outdated(edit db: State, match_id: Str, was: Match, game: Match, now: Moment) {
   claim has_ended_outdated(db, old db, match_id, was, game)
   claim has_told_families(db, old db)
-  claim notices.are_kept(db, old db)
+  claim specs.are_kept(db, old db)
 
   is_moved = club_time.date_of(game.starts) != club_time.date_of(was.starts)
   if not is_moved and game.place == was.place { return }
 
   reason = if is_moved { carpool.Reason.moved.text } else { "the match has a new place" }
-  title = notices.title(db, was)
+  title = matches.title(db, was)
   keys = db.plans.all_with_key(it => it.game, match_id).keys()
   for done, key in keys {
     invariant every other: (Text, Text, Text) {
@@ -140,15 +142,15 @@ pub fn end_outdated(edit db: State, match_id: Str, was: Match, game: Match, now:
     }
 
     invariant has_told_families(db, old db)
-    invariant notices.are_kept(db, old db)
+    invariant specs.are_kept(db, old db)
 
     made = db.plans.get(key) else continue
     if not is_moved and made is :not_playing { continue }
 
     (household_id, child_id, _) = key
     text = "is no longer marked “{made.label}” for {title}, because {reason}."
-    notice = notices.about(game, now, text, follows_name: true)
-    notices.tell(edit db, household_id, match_id, notices.about_plan(child_id), notice)
+    notice = telling.about(game, now, text, follows_name: true)
+    telling.tell(edit db, household_id, match_id, notices.about_plan(child_id), notice)
     db.plans.remove(key)
   }
 }

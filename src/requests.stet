@@ -6,6 +6,8 @@ import ./carpool { Reason }
 import ./checks { open_as_seen, open_match }
 import ./matches { Fixture }
 import ./notices
+import ./notices/specs
+import ./notices/telling
 import ./outings
 import ./rows { Match }
 import ./state { State }
@@ -75,27 +77,27 @@ pub fn drop_all(edit db: State, parent: Parent) {
 // Ends every request for a match that a coach has called off, and tells each household.
 pub fn end_all(edit db: State, match_id: Str, reason: Reason, now: Moment) {
   claim has_told_families(db, old db, match_id)
-  claim notices.are_kept(db, old db)
+  claim specs.are_kept(db, old db)
 
   game = db.saved_match(match_id)
-  text = "Your request for a seat to {notices.title(db, game)} has ended, because {reason.text}."
-  ended = notices.about(game, now, text)
+  text = "Your request for a seat to {matches.title(db, game)} has ended, because {reason.text}."
+  ended = telling.about(game, now, text)
   for (_, household_id) in db.requests.keys_in(:under(match_id)) {
     invariant has_told_families(db, old db, match_id)
-    invariant notices.are_kept(db, old db)
+    invariant specs.are_kept(db, old db)
 
     db.requests.remove((match_id, household_id))
-    notices.tell(edit db, household_id, match_id, notices.about_request, ended)
+    telling.tell(edit db, household_id, match_id, notices.about_request, ended)
   }
 }
 
 pub fn announce_offer(edit db: State, driver_id: Str, match_id: Str, game: Match, now: Moment) {
-  claim notices.are_kept(db, old db)
+  claim specs.are_kept(db, old db)
 
-  text = "The {db.household_name(driver_id)} family has offered seats to {notices.title(db, game)}."
-  offered = notices.about(game, now, text, tie: :their_offer)
+  text = "The {db.household_name(driver_id)} family has offered seats to {matches.title(db, game)}."
+  offered = telling.about(game, now, text, tie: :their_offer)
   for request in open_for(db, match_id, game) {
-    notices.tell_of_family(edit db, request.household_id, match_id, driver_id, offered)
+    telling.tell_of_family(edit db, request.household_id, match_id, driver_id, offered)
   }
 }
 

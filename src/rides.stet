@@ -183,7 +183,7 @@ fn check_can_offer(db: State, parent: Parent, match_id: Str, game: Match) {
   if overbooking.is_overbooked(db, match_id, parent.household_id) {
     rivals = overbooking.rivals(db, parent, match_id)
     if rivals.is_empty() { fail calls.invalid(lack_of_drivers(db, parent, game)) }
-    others = notices.titles(db, rivals)
+    others = matches.titles(db, rivals)
     fail calls.invalid(
       "You don't have enough drivers, since you've also offered seats to {others}."
     )

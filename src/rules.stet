@@ -5,6 +5,7 @@ import server/saved_state { Tx }
 import ./car { Passenger }
 import ./club_time
 import ./notices
+import ./notices/telling
 import ./overbooking
 import ./roles { Role }
 import ./state { State }
@@ -287,7 +288,7 @@ pub fn meeting_places_are_told(before: State, after: State, tx: Tx) -> Bool {
     (some(was), some(now_offered)) = (old_car, new_car) else return true
     if now_offered.note == was.note { return true }
 
-    news = notices.new_meeting_place(after, match_id, driver_id, now_offered.note, tx.now)
+    news = telling.new_meeting_place(after, match_id, driver_id, now_offered.note, tx.now)
     now_offered.passengers.all(it => {
       after.notices.get((it.household_id, match_id, notices.about_meeting(driver_id)))
         == Private(it.household_id, news)

@@ -6,6 +6,7 @@ import server/saved_state
 import ./car { Car }
 import ./carpool
 import ./notices
+import ./notices/telling
 import ./rows { Child, Household, Invitation, Match, MatchTimes, Team }
 
 const now = Moment.epoch()
@@ -308,8 +309,8 @@ test "a family is told when its child's meeting place changes" {
 
 fn meet_at_station(edit db: State, announced: Str?) {
   db.cars.put(anns_car, Car { ..car_with(["bo"]), note: "Station" })
-  news = notices.new_meeting_place(db, "coming", "ann's", announced else return, now)
-  notices.tell(edit db, "bo's", "coming", notices.about_meeting("ann's"), news)
+  news = telling.new_meeting_place(db, "coming", "ann's", announced else return, now)
+  telling.tell(edit db, "bo's", "coming", notices.about_meeting("ann's"), news)
 }
 
 test "no notice stays to say where to meet a car that a family has left" {
@@ -332,7 +333,7 @@ const cys_lost_ride: (Text, Text, Text) = ("cy's", "coming", "cy's child")
 const cys_news: (Text, Text, Text) = ("cy's", "coming", "match")
 
 fn notice_for_cy(text: Text) -> Private<rows.Notice> {
-  Private("cy's", notices.about(match_at("girls", now + 5h), now, text))
+  Private("cy's", telling.about(match_at("girls", now + 5h), now, text))
 }
 
 // Like `broken_by`, once Cy has been told of a lost ride and of a change to the match.
@@ -350,7 +351,7 @@ test "only a household's own parents remove its notices" {
 test "an offer that ends takes its notices along, and no others" {
   var before = sample_state()
   of_offer: (Text, Text, Text) = ("cy's", "coming", "ann's")
-  offered = notices.about(match_at("girls", now + 5h), now, "Offered", tie: :their_offer)
+  offered = telling.about(match_at("girls", now + 5h), now, "Offered", tie: :their_offer)
   before.notices.put(of_offer, Private("cy's", offered))
   other: (Text, Text, Text) =
     ("cy's", "coming", each("bo's", "cy's child", "match", notices.about_meeting("bo's")))
