@@ -10,11 +10,12 @@ import ./clashes { Outing }
 import ./club_time
 import ./days
 import ./matches { Fixture }
-import ./notices
 import ./notices/specs
+import ./notices/topics { NoticeKey, notice_key, topic_of }
 import ./outings
 import ./plans
 import ./requests
+import ./rows { PlanKey }
 import ./state { State }
 
 // A child and a match that they'll miss. It leaves out the plan that they have now, so that a
@@ -52,8 +53,9 @@ export mutation declare(
   claim if succeeds and db.parents.row(user.id) is some(household_id) {
     db.driver_days.row((household_id, date)) == 0
       and db.driver_days.differs_only_at(old db.driver_days, (household_id, date))
-      and every key: (Text, Text, Text) {
-        is_marked = key.0 == household_id and would_play(old db, key, date, old tx.now)
+      and every key: PlanKey {
+        (whose, _, _) = key
+        is_marked = whose == household_id and would_play(old db, key, date, old tx.now)
         db.plans.row(key)
           == if is_marked { some(Plan.not_playing) } else { (old db).plans.row(key) }
       }
@@ -97,14 +99,16 @@ export mutation declare(
   }
 
   mark_not_playing(edit db, parent, absences)
-  prove every key: (Text, Text, Text) {
-    if key.0 == parent.household_id and lists(absences, key.1, key.2) {
+  prove every key: PlanKey {
+    (whose, child_id, match_id) = key
+    if whose == parent.household_id and lists(absences, child_id, match_id) {
       would_play(old db, key, date, tx.now)
     }
   }
 
-  prove every key: (Text, Text, Text) {
-    is_marked = key.0 == parent.household_id and would_play(old db, key, date, tx.now)
+  prove every key: PlanKey {
+    (whose, _, _) = key
+    is_marked = whose == parent.household_id and would_play(old db, key, date, tx.now)
     db.plans.row(key) == if is_marked { some(Plan.not_playing) } else { (old db).plans.row(key) }
   }
 
@@ -132,20 +136,20 @@ fn mark_not_playing(edit db: State, parent: Parent, absences: [Absence]) {
   household_id = parent.household_id
   for done, absence in absences {
     invariant requests.has_only_ended_own(db, old db, household_id)
-    invariant every key: (Text, Text, Text) {
-      if key.0 == household_id and lists(absences[..done], key.1, key.2) {
+    invariant every key: PlanKey {
+      (whose, child_id, of_match) = key
+      if whose == household_id and lists(absences[..done], child_id, of_match) {
         db.plans.row(key) == Plan.not_playing
-          and db.notices.row((key.0, key.2, notices.about_plan(key.1))) is none
+          and db.notices.row(notice_key(whose, of_match, :plan(child_id))) is none
       } else {
         db.plans.row(key) == (old db).plans.row(key)
       }
     }
 
-    invariant every key: (Text, Text, Text) {
+    invariant every key: NoticeKey {
+      (whose, _, _) = key
       identical(db.notices.row(key), (old db).notices.row(key))
-        or (key.0 == household_id
-          and key.2.starts_with(notices.plan_prefix)
-          and db.notices.row(key) is none)
+        or (whose == household_id and topic_of(db, key) is :plan(_) and db.notices.row(key) is none)
     }
 
     match_id = absence.fixture.id
@@ -201,9 +205,8 @@ fn absences_from(db: State, parent: Parent, outing: Outing) -> List<Absence> {
 
 // ## What the claims mean
 
-// The child plays in this match, which starts on that date, is on and isn't over. `key` is a
-// plan's.
-spec fn would_play(db: State, key: (Text, Text, Text), date: Date, now: Moment) -> Bool {
+// The child plays in this match, which starts on that date, is on and isn't over.
+spec fn would_play(db: State, key: PlanKey, date: Date, now: Moment) -> Bool {
   (household_id, child_id, match_id) = key
   db.matches.row(match_id) is some(game)
     and date.plus_days(1) is some(next_day)
@@ -236,8 +239,11 @@ spec fn are_the_absences(
   (every it in listed {
     would_play(db, (household_id, it.child_id, it.fixture.id), date, now) and it.is_as_saved(db)
   })
-    and every key: (Text, Text, Text) {
-      if key.0 == household_id and would_play(db, key, date, now) { lists(listed, key.1, key.2) }
+    and every key: PlanKey {
+      (whose, child_id, match_id) = key
+      if whose == household_id and would_play(db, key, date, now) {
+        lists(listed, child_id, match_id)
+      }
     }
 }
 
@@ -257,20 +263,20 @@ spec fn have_left_seats(listed: [Absence], db: State, household_id: Str) -> Bool
 
 // No notice has gone but this household's, of a meeting place or a plan.
 spec fn has_only_dropped_own_notices(after: State, before: State, household_id: Str) -> Bool {
-  every key: (Text, Text, Text) {
+  every key: NoticeKey {
     specs.is_kept(after, before, key)
       or (key.0 == household_id
-        and (key.2.starts_with(notices.meeting_prefix) or key.2.starts_with(notices.plan_prefix))
+        and topic_of(before, key) is :meeting_place(_) | :plan(_)
         and after.notices.row(key) is none)
   }
 }
 
 // A child with a new plan is in no car to that match, and has no notice of an earlier plan.
 spec fn are_new_plans_clear(after: State, before: State) -> Bool {
-  every key: (Text, Text, Text) {
+  every key: PlanKey {
     (household_id, child_id, match_id) = key
     if after.plans.row(key) != before.plans.row(key) {
-      after.notices.row((household_id, match_id, notices.about_plan(child_id))) is none
+      after.notices.row(notice_key(household_id, match_id, :plan(child_id))) is none
         and every driver_id: Text {
           after.cars.row((match_id, driver_id))?.passengers
               .has(Passenger { household_id, child_id })
@@ -287,11 +293,13 @@ spec fn touches_only_listed_cars(
   listed: [Absence],
 ) -> Bool {
   (every key: (Text, Text) {
-    identical(after.cars.row(key), before.cars.row(key)) or lists_seat(listed, key.0, key.1)
+    (match_id, driver_id) = key
+    identical(after.cars.row(key), before.cars.row(key)) or lists_seat(listed, match_id, driver_id)
   })
-    and every key: (Text, Text, Text) {
+    and every key: NoticeKey {
+      (whose, match_id, _) = key
       identical(after.notices.row(key), before.notices.row(key))
-        or key.0 == household_id
-        or lists_seat(listed, key.1, key.0)
+        or whose == household_id
+        or lists_seat(listed, match_id, whose)
     }
 }

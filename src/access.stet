@@ -5,6 +5,7 @@ import server/backend { User }
 import server/private_rows { Private, Reader }
 import ./car { Car, Passenger }
 import ./checks { check_is_not_over }
+import ./notices/topics { NoticeKey }
 import ./roles { Role }
 import ./rows { Child, Household, Invitation, Match, Notice, Team }
 import ./state { State }
@@ -111,20 +112,14 @@ pub fn Parent.has_player_in(self, db: State, team_id: Str) -> Bool {
   @children(db).any(((_, child)) => child.team_ids.has(team_id))
 }
 
-// Each with its match's id and its topic.
-pub fn Parent.notices(self, db: State) -> List<(Text, Text, Notice)> {
-  claim every key: (Text, Text, Text) {
-    if key.0 == @household_id and db.notices.row(key) is not none {
-      any listed in result { listed.0 == key.1 and listed.1 == key.2 }
-    }
+pub fn Parent.notices(self, db: State) -> List<(NoticeKey, Notice)> {
+  claim every key: NoticeKey {
+    (household_id, _, _) = key
+    (any (listed, _) in result { listed == key })
+      == (household_id == @household_id and db.notices.row(key) is not none)
   }
 
-  claim every listed in result {
-    db.notices.row((@household_id, listed.0, listed.1)) is not none
-  }
-
-  saved = db.notices.all().under(@household_id).to_list()
-  saved.map(((key, notice)) => (key.1, key.2, @open(notice)))
+  db.notices.all().under(@household_id).to_list().map(((key, notice)) => (key, @open(notice)))
 }
 
 // The parent whose calendar link has this code. A link is removed when its parent is disabled.

@@ -4,10 +4,10 @@ import server/private_rows { Private }
 import ../share/wording
 import ./car { Car, Passenger }
 import ./matches
-import ./notices
 import ./notices/endings
 import ./notices/specs
 import ./notices/telling
+import ./notices/topics { NoticeKey, Topic, notice_key, topic_of }
 import ./requests
 import ./state { State }
 
@@ -33,7 +33,7 @@ pub fn remove_car(edit db: State, match_id: Str, driver_id: Str, reason: Reason,
   removed = db.cars.get((match_id, driver_id)) else return
   announce_end(edit db, match_id, driver_id, reason, now)
   db.cars.remove((match_id, driver_id))
-  endings.drop_for_car(edit db, match_id, driver_id, removed)
+  endings.after_end_of_offer(edit db, match_id, driver_id, removed)
 }
 
 fn announce_end(edit db: State, match_id: Str, driver_id: Str, reason: Reason, now: Moment) {
@@ -62,12 +62,12 @@ fn announce_end(edit db: State, match_id: Str, driver_id: Str, reason: Reason, n
     invariant specs.are_kept(db, old db)
     invariant every it in ending.passengers[..done] { is_told(db, it, match_id) }
 
-    telling.tell_of_ride(edit db, passenger, match_id, lost_seat)
+    telling.tell(edit db, passenger.household_id, match_id, :ride(passenger.child_id), lost_seat)
   }
 
   if reason is not :withdrawn {
     ended = telling.about(game, now, for_driver)
-    telling.tell(edit db, driver_id, match_id, notices.about_own_offer, ended)
+    telling.tell(edit db, driver_id, match_id, :own_offer, ended)
   }
 }
 
@@ -129,10 +129,7 @@ pub fn unseat(edit db: State, match_id: Str, driver_id: Str, passenger: Passenge
   saved = db.cars.get((match_id, driver_id)) else return
   left = saved.without(passenger)
   db.cars.put((match_id, driver_id), left)
-  if not left.carries(passenger.household_id) {
-    db.notices.remove((passenger.household_id, match_id, notices.about_meeting(driver_id)))
-  }
-
+  endings.after_getting_out(edit db, match_id, driver_id, left, passenger)
   tell_driver(edit db, match_id, driver_id, passenger, "given back", now)
 }
 
@@ -173,7 +170,7 @@ pub fn tell_driver(
   news = "The {family} family has {verb} a seat in your car to {matches.title(db, game)}."
   text = "{news} The {family} family now has {held} in your car."
   notice = telling.about(game, now, text, tie: :our_offer)
-  telling.tell_of_family(edit db, driver_id, match_id, passenger.household_id, notice)
+  telling.tell(edit db, driver_id, match_id, :family(passenger.household_id), notice)
 }
 
 pub fn announce_meeting_place(
@@ -184,18 +181,18 @@ pub fn announce_meeting_place(
   now: Moment,
 ) {
   news = telling.new_meeting_place(db, match_id, driver_id, offered.note, now)
-  topic = notices.about_meeting(driver_id)
+  topic = Topic.meeting_place(driver_id)
   for done, passenger in offered.passengers {
     invariant every it in offered.passengers[..done] {
-      db.notices.row((it.household_id, match_id, topic)) == Private(it.household_id, news)
+      db.notices.row(notice_key(it.household_id, match_id, topic)) == Private(it.household_id, news)
     }
 
-    invariant every key: (Text, Text, Text) {
+    invariant every key: NoticeKey {
+      (household_id, _, _) = key
       identical(db.notices.row(key), (old db).notices.row(key))
         or (db.notices.row(key) is not none
-          and key.1 == match_id
-          and key.2 == topic
-          and offered.carries(key.0))
+          and key == notice_key(household_id, match_id, topic)
+          and offered.carries(household_id))
     }
 
     telling.tell(edit db, passenger.household_id, match_id, topic, news)
@@ -232,19 +229,19 @@ spec fn has_told_families(
   reason: Reason,
   now: Moment,
 ) -> Bool {
+  (match_id, driver_id) = key
   if before.cars.row(key) is some(was)
-      and not (before.matches.row(key.0) is some(game) and game.ends <= now) {
-    (reason is :withdrawn or after.notices.row((key.1, key.0, notices.about_own_offer)) is not none)
-      and every it in was.passengers { is_told(after, it, key.0) }
+      and not (before.matches.row(match_id) is some(game) and game.ends <= now) {
+    (reason is :withdrawn
+        or after.notices.row(notice_key(driver_id, match_id, :own_offer)) is not none)
+      and every it in was.passengers { is_told(after, it, match_id) }
   }
 }
 
 // The child has a notice of their ride, which can't be taken for one about another car.
 spec fn is_told(db: State, passenger: Passenger, match_id: Str) -> Bool {
-  Passenger { household_id, child_id } = passenger
-  db.notices.row((household_id, match_id, child_id)) is not none
-    and notices.is_id(child_id)
-    and db.children.row((household_id, child_id)) is not none
+  key = notice_key(passenger.household_id, match_id, :ride(passenger.child_id))
+  db.notices.row(key) is not none and topic_of(db, key) == :ride(passenger.child_id)
 }
 
 // This household's children may have got out of cars, and taken its notices of their meeting places

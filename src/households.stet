@@ -8,6 +8,7 @@ import ./carpool
 import ./checks { check_offers_have_drivers }
 import ./children { ShownChild }
 import ./notices
+import ./notices/endings
 import ./overbooking
 import ./requests
 import ./rows { DriverCount, Household, Name, Phone }
@@ -80,7 +81,7 @@ export mutation delete(user: User, edit db: State, edit tx: Tx) {
   _ = db.plans.remove_range(:under(id))
   _ = db.children.remove_range(:under(id))
   requests.drop_all(edit db, parent)
-  _ = db.notices.remove_range(:under(id))
+  endings.after_deleting_household(edit db, id)
   _ = db.driver_days.remove_range(:under(id))
   db.invitations.remove(id)
   db.feeds.remove(parent.id)

@@ -8,12 +8,13 @@ import ./carpool
 import ./checks { check_is_as_seen, check_is_not_over, check_is_on, check_plays_in }
 import ./club_time
 import ./matches { Fixture }
-import ./notices
+import ./notices/endings
 import ./notices/specs
 import ./notices/telling
+import ./notices/topics { NoticeKey, topic_of }
 import ./outings
 import ./requests
-import ./rows { Match }
+import ./rows { Match, PlanKey }
 import ./state { State }
 
 // `asked_about` is the household in whose car the page has said that the child loses a seat, so
@@ -77,7 +78,7 @@ pub fn save(
   chosen: Plan,
 ) {
   db.plans.put((parent.household_id, child_id, match_id), chosen)
-  db.notices.remove((parent.household_id, match_id, notices.about_plan(child_id)))
+  endings.after_plan(edit db, match_id, parent.household_id, child_id)
   requests.drop_if_met(edit db, parent, match_id, game)
 }
 
@@ -135,7 +136,7 @@ pub fn end_outdated(edit db: State, match_id: Str, was: Match, game: Match, now:
   title = matches.title(db, was)
   keys = db.plans.all_with_key(it => it.game, match_id).keys()
   for done, key in keys {
-    invariant every other: (Text, Text, Text) {
+    invariant every other: PlanKey {
       saved = (old db).plans.row(other)
       is_ended = keys[..done].has(other) and is_outdated(saved, was, game)
       db.plans.row(other) == if is_ended { none } else { saved }
@@ -150,16 +151,17 @@ pub fn end_outdated(edit db: State, match_id: Str, was: Match, game: Match, now:
     (household_id, child_id, _) = key
     text = "is no longer marked “{made.label}” for {title}, because {reason}."
     notice = telling.about(game, now, text, follows_name: true)
-    telling.tell(edit db, household_id, match_id, notices.about_plan(child_id), notice)
+    telling.tell(edit db, household_id, match_id, :plan(child_id), notice)
     db.plans.remove(key)
   }
 }
 
 pub fn drop_for_match(edit db: State, match_id: Str) {
   for key in db.plans.all_with_key(it => it.game, match_id).keys() {
-    invariant every other: (Text, Text, Text) {
+    invariant every other: PlanKey {
+      (_, _, of_match) = other
       db.plans.row(other) == (old db).plans.row(other)
-        or (other.2 == match_id and db.plans.row(other) is none)
+        or (of_match == match_id and db.plans.row(other) is none)
     }
 
     db.plans.remove(key)
@@ -169,12 +171,14 @@ pub fn drop_for_match(edit db: State, match_id: Str) {
 // Drops a child's plans, but for those in the teams that they stay in.
 pub fn drop_for_child(edit db: State, parent: Parent, child_id: Str, staying_in: [Text]) {
   for key in db.plans.keys_in(:under((parent.household_id, child_id))) {
-    invariant every other: (Text, Text, Text) {
+    invariant every other: PlanKey {
+      (household_id, _, _) = other
       db.plans.row(other) == (old db).plans.row(other)
-        or (other.0 == parent.household_id and db.plans.row(other) is none)
+        or (household_id == parent.household_id and db.plans.row(other) is none)
     }
 
-    if not staying_in.has(db.saved_match(key.2).team_id) { db.plans.remove(key) }
+    (_, _, match_id) = key
+    if not staying_in.has(db.saved_match(match_id).team_id) { db.plans.remove(key) }
   }
 }
 
@@ -203,18 +207,18 @@ pub spec fn has_ended_outdated(
   was: Match,
   game: Match,
 ) -> Bool {
-  every key: (Text, Text, Text) {
-    saved = before.plans.row(key)
+  every key: PlanKey {
+    ((_, _, of_match), saved) = (key, before.plans.row(key))
     after.plans.row(key)
-      == if key.2 == match_id and is_outdated(saved, was, game) { none } else { saved }
+      == if of_match == match_id and is_outdated(saved, was, game) { none } else { saved }
   }
 }
 
 // Each plan that has gone has left a notice.
 pub spec fn has_told_families(after: State, before: State) -> Bool {
-  every key: (Text, Text, Text) {
-    (household_id, match_id, topic) = key
-    if topic.strip_prefix(notices.plan_prefix) is some(child_id)
+  every key: NoticeKey {
+    (household_id, match_id, _) = key
+    if topic_of(before, key) is :plan(child_id)
         and before.has_plan(household_id, child_id, match_id)
         and not after.has_plan(household_id, child_id, match_id) {
       after.notices.row(key) is not none

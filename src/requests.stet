@@ -5,9 +5,10 @@ import ./access { Parent, household_of }
 import ./carpool { Reason }
 import ./checks { open_as_seen, open_match }
 import ./matches { Fixture }
-import ./notices
+import ./notices/endings
 import ./notices/specs
 import ./notices/telling
+import ./notices/topics { notice_key }
 import ./outings
 import ./rows { Match }
 import ./state { State }
@@ -32,7 +33,7 @@ export mutation ask(user: User, edit db: State, edit tx: Tx, seen: Seen<Fixture>
   }
 
   db.requests.put((match_id, parent.household_id), tx.now)
-  db.notices.remove((parent.household_id, match_id, notices.about_request))
+  endings.after_request(edit db, match_id, parent.household_id)
 }
 
 export mutation stop_asking(user: User, edit db: State, match_id: Text) {
@@ -87,7 +88,7 @@ pub fn end_all(edit db: State, match_id: Str, reason: Reason, now: Moment) {
     invariant specs.are_kept(db, old db)
 
     db.requests.remove((match_id, household_id))
-    telling.tell(edit db, household_id, match_id, notices.about_request, ended)
+    telling.tell(edit db, household_id, match_id, :own_request, ended)
   }
 }
 
@@ -97,7 +98,7 @@ pub fn announce_offer(edit db: State, driver_id: Str, match_id: Str, game: Match
   text = "The {db.household_name(driver_id)} family has offered seats to {matches.title(db, game)}."
   offered = telling.about(game, now, text, tie: :their_offer)
   for request in open_for(db, match_id, game) {
-    telling.tell_of_family(edit db, request.household_id, match_id, driver_id, offered)
+    telling.tell(edit db, request.household_id, match_id, :family(driver_id), offered)
   }
 }
 
@@ -127,9 +128,10 @@ pub spec fn has_only_ended_own(after: State, before: State, household_id: Str) -
 // Every request is as it was, but for some to this match that have ended with a notice.
 pub spec fn has_told_families(after: State, before: State, match_id: Str) -> Bool {
   every key: (Text, Text) {
+    (of_match, household_id) = key
     after.requests.row(key) == before.requests.row(key)
-      or (key.0 == match_id
+      or (of_match == match_id
         and after.requests.row(key) is none
-        and after.notices.row((key.1, match_id, notices.about_request)) is not none)
+        and after.notices.row(notice_key(household_id, match_id, :own_request)) is not none)
   }
 }

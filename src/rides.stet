@@ -7,7 +7,7 @@ import ./car { Car, Passenger, PickupNote, SeatCount }
 import ./carpool
 import ./checks { check_is_not_over, check_is_open, check_plays_in, open_as_seen, open_match }
 import ./matches { Fixture }
-import ./notices
+import ./notices/endings
 import ./outings
 import ./overbooking
 import ./promises
@@ -48,7 +48,7 @@ export mutation offer(
   proof promises.ignores_own_car(old db, db, match_id, parent.household_id)
   requests.drop_if_met(edit db, parent, match_id, game)
   requests.announce_offer(edit db, parent.household_id, match_id, game, tx.now)
-  db.notices.remove((parent.household_id, match_id, notices.about_own_offer))
+  endings.after_offer(edit db, match_id, parent.household_id)
 }
 
 export mutation change_offer(
@@ -137,15 +137,10 @@ export mutation take_seat(
     fail calls.invalid("That family may be unable to drive, so its seats can't be taken.")
   }
 
-  // An earlier release kept this notice when a family left the car, so it may be out of date.
-  if not saved.carries(parent.household_id) {
-    db.notices.remove((parent.household_id, match_id, notices.about_meeting(driver_id)))
-  }
-
   passenger = Passenger { household_id: parent.household_id, child_id }
   db.cars.put((match_id, driver_id), saved.with_passenger(passenger))
   proof promises.ignores_own_car(old db, db, match_id, driver_id)
-  db.notices.remove((parent.household_id, match_id, child_id))
+  endings.after_getting_in(edit db, match_id, driver_id, saved, passenger)
   requests.drop_if_met(edit db, parent, match_id, game)
   carpool.tell_driver(edit db, match_id, driver_id, passenger, "taken", tx.now)
 }

@@ -5,7 +5,7 @@ import server/private_rows { Private }
 import server/store
 import ../share/plan { Plan }
 import ./car { Car }
-import ./notices
+import ./notices/topics { NoticeKey, Topic }
 
 // A form shows the message that follows each `where`.
 pub type UserName = Text
@@ -167,10 +167,16 @@ pub RequestIndexes is store.Indexes<(Text, Text), Moment> {
 
 // ## Plans
 
+// The household, the child and the match.
+pub type PlanKey = (Text, Text, Text)
+
 pub data PlanIndexes { game: store.Index<Text> }
 
-pub PlanIndexes is store.Indexes<(Text, Text, Text), Plan> {
-  fn add_keys(edit self, key: (Text, Text, Text), _plan: Plan) { @game.add(key.2) }
+pub PlanIndexes is store.Indexes<PlanKey, Plan> {
+  fn add_keys(edit self, key: PlanKey, _plan: Plan) {
+    (_, _, match_id) = key
+    @game.add(match_id)
+  }
 }
 
 // ## Notices
@@ -183,7 +189,7 @@ pub type Tie = no_offer | their_offer | our_offer
 // before it as it's shown. Whoever caused the notice may not be allowed to read that.
 //
 // `day` and `expires` are from the match's times when this was written, and a move leaves them
-// behind. They only count for a match that was deleted before `deleted_matches` existed.
+// behind. They only count for a match that the first release deleted.
 pub data Notice {
   text: Text,
   follows_name: Bool,
@@ -196,7 +202,7 @@ pub data Notice {
 pub Notice is store.Row {
   version = 2
 
-  // Earlier releases saved no tie, so only their words tell which it is.
+  // Version 1 had no tie, so only its words tell which it is.
   fn upgrade(take old: NoticeV1) -> Notice {
     news = old.text.cut_text(" family has ").1 else ""
     tie: Tie = if news.starts_with("offered seats to ") {
@@ -224,12 +230,12 @@ pub NoticeV1 is store.Row
 // `car` is the key of the car that a notice is tied to.
 pub data NoticeIndexes { car: store.Index<(Text, Text)> }
 
-pub NoticeIndexes is store.Indexes<(Text, Text, Text), Private<Notice>> {
-  fn add_keys(edit self, key: (Text, Text, Text), saved: Private<Notice>) {
+pub NoticeIndexes is store.Indexes<NoticeKey, Private<Notice>> {
+  fn add_keys(edit self, key: NoticeKey, saved: Private<Notice>) {
     (household_id, match_id, topic) = key
-    if not notices.is_id(topic) { return }
+    :family(other_id) = Topic.read(Str(topic)) else return
     match saved.read_for_index(@car).tie {
-      :their_offer => @car.add((match_id, topic))
+      :their_offer => @car.add((match_id, other_id))
       :our_offer => @car.add((match_id, household_id))
       :no_offer => {}
     }

@@ -4,16 +4,21 @@ import server/private_rows { Private }
 import server/saved_state { Tx }
 import ./car { Passenger }
 import ./club_time
-import ./notices
 import ./notices/telling
+import ./notices/topics { NoticeKey, Topic, notice_key, topic_of }
 import ./overbooking
 import ./roles { Role }
+import ./rows { PlanKey }
 import ./state { State }
 
 fn is_by_staff(tx: Tx) -> Bool { tx.role >= Role.staff.rank() }
 
 fn is_by_coach(db: State, tx: Tx, team_id: Str) -> Bool {
   is_by_staff(tx) or (db.teams.get(team_id) is some(team) and team.coach_ids.has(tx.user_id))
+}
+
+fn has_notice(db: State, household_id: Str, match_id: Str, topic: Topic) -> Bool {
+  db.notices.has(notice_key(household_id, match_id, topic))
 }
 
 // ## The club
@@ -238,7 +243,7 @@ pub fn requests_are_own(before: State, after: State, tx: Tx) -> Bool {
 pub fn ended_requests_are_told(before: State, after: State, tx: Tx) -> Bool {
   after.requests.all_changes(before.requests, (key, _, asked) => {
     (match_id, household_id) = key
-    is_told = after.notices.has((household_id, match_id, notices.about_request))
+    is_told = has_notice(after, household_id, match_id, :own_request)
     if asked is not none { return not is_told }
 
     is_told or is_by_parent(before, tx, household_id)
@@ -253,17 +258,19 @@ fn may_end_rides(db: State, tx: Tx, match_id: Str) -> Bool {
 // That the notice is there is enough, since taking a seat removes any earlier one.
 pub fn lost_seats_are_told(before: State, after: State, tx: Tx) -> Bool {
   after.cars.all_changes(before.cars, (key, old_car, new_car) => {
+    (match_id, _) = key
     was = old_car else return true
     if new_car is some(now_offered) {
       return now_offered.passengers.all(
-        it => was.passengers.has(it) or not after.notices.has((it.household_id, key.0, it.child_id))
+        it => was.passengers.has(it)
+          or not has_notice(after, it.household_id, match_id, :ride(it.child_id))
       )
     }
 
-    (before.matches.get(key.0) is some(game) and game.ends <= tx.now)
+    (before.matches.get(match_id) is some(game) and game.ends <= tx.now)
       or was.passengers.all(
         it => is_by_parent(before, tx, it.household_id)
-          or after.notices.has((it.household_id, key.0, it.child_id))
+          or has_notice(after, it.household_id, match_id, :ride(it.child_id))
       )
   })
 }
@@ -272,7 +279,7 @@ pub fn lost_seats_are_told(before: State, after: State, tx: Tx) -> Bool {
 pub fn ended_offers_are_told(before: State, after: State, tx: Tx) -> Bool {
   after.cars.all_changes(before.cars, (key, old_car, new_car) => {
     (match_id, driver_id) = key
-    is_told = after.notices.has((driver_id, match_id, notices.about_own_offer))
+    is_told = has_notice(after, driver_id, match_id, :own_offer)
     if new_car is not none { return old_car is not none or not is_told }
 
     is_told
@@ -290,7 +297,7 @@ pub fn meeting_places_are_told(before: State, after: State, tx: Tx) -> Bool {
 
     news = telling.new_meeting_place(after, match_id, driver_id, now_offered.note, tx.now)
     now_offered.passengers.all(it => {
-      after.notices.get((it.household_id, match_id, notices.about_meeting(driver_id)))
+      after.notices.get(notice_key(it.household_id, match_id, :meeting_place(driver_id)))
         == Private(it.household_id, news)
     })
   })
@@ -299,16 +306,17 @@ pub fn meeting_places_are_told(before: State, after: State, tx: Tx) -> Bool {
 // This can be broken from either end, by a child who leaves a car or by a new notice.
 pub fn meeting_places_go_with_rides(before: State, after: State) -> Bool {
   have_gone = after.cars.all_changes(before.cars, (key, old_car, new_car) => {
+    (match_id, driver_id) = key
     was = old_car else return true
     was.passengers.all(
       it => new_car?.carries(it.household_id) == true
-        or not after.notices.has((it.household_id, key.0, notices.about_meeting(key.1)))
+        or not has_notice(after, it.household_id, match_id, :meeting_place(driver_id))
     )
   })
 
   have_gone and after.notices.all_changes(before.notices, (key, old_notice, _) => {
-    (household_id, match_id, topic) = key
-    driver_id = topic.strip_prefix(notices.meeting_prefix) else return true
+    (household_id, match_id, _) = key
+    :meeting_place(driver_id) = topic_of(before, key) else return true
     old_notice is not none or after.cars.get((match_id, driver_id))?.carries(household_id) == true
   })
 }
@@ -321,23 +329,22 @@ pub fn offers_take_their_notices(before: State, after: State) -> Bool {
 
 pub fn notices_are_removed_by_parents(before: State, after: State, tx: Tx) -> Bool {
   after.notices.all_changes(before.notices, (key, _, notice) => {
+    (household_id, _, _) = key
     notice is not none
-      or is_by_parent(before, tx, key.0)
+      or is_by_parent(before, tx, household_id)
       or is_about_ended_offer(before, after, key)
   })
 }
 
 // It's of that car's meeting place, or of the other family when either one's offer has ended.
-pub fn is_about_ended_offer(before: State, after: State, key: (Text, Text, Text)) -> Bool {
-  (household_id, match_id, topic) = key
-  if topic.strip_prefix(notices.meeting_prefix) is some(driver_id) {
-    return has_ended(before, after, (match_id, driver_id))
+pub fn is_about_ended_offer(before: State, after: State, key: NoticeKey) -> Bool {
+  (household_id, match_id, _) = key
+  match topic_of(before, key) {
+    :meeting_place(driver_id) => has_ended(before, after, (match_id, driver_id))
+    :family(other_id) => has_ended(before, after, (match_id, other_id))
+      or has_ended(before, after, (match_id, household_id))
+    else => false
   }
-
-  notices.is_id(topic)
-    and not before.children.has((household_id, topic))
-    and (has_ended(before, after, (match_id, topic))
-      or has_ended(before, after, (match_id, household_id)))
 }
 
 fn has_ended(before: State, after: State, car_key: (Text, Text)) -> Bool {
@@ -347,8 +354,9 @@ fn has_ended(before: State, after: State, car_key: (Text, Text)) -> Bool {
 // It goes when the child gets another seat or is removed, or when a parent dismisses it.
 pub fn lost_ride_notices_stay(before: State, after: State) -> Bool {
   after.notices.all_changes(before.notices, (key, old_notice, new_notice) => {
-    (household_id, match_id, child_id) = key
-    if old_notice is none or not is_child(before, household_id, child_id) { return true }
+    (household_id, match_id, _) = key
+    if old_notice is none { return true }
+    :ride(child_id) = topic_of(before, key) else return true
 
     // It's only rewritten for a newer loss, or to time a match that the first release deleted.
     if new_notice is not none {
@@ -361,13 +369,8 @@ pub fn lost_ride_notices_stay(before: State, after: State) -> Bool {
   })
 }
 
-// A child's id is never one of the other topics, but a proof can't know that of a new id.
-fn is_child(db: State, household_id: Str, topic: Str) -> Bool {
-  db.children.has((household_id, topic)) and notices.is_id(topic) and not db.households.has(topic)
-}
-
 // A dismissal removes one notice, and edits no other table.
-fn is_dismissal(before: State, after: State, dismissed: (Text, Text, Text)) -> Bool {
+fn is_dismissal(before: State, after: State, dismissed: NoticeKey) -> Bool {
   State {
     names,
     teams,
@@ -451,9 +454,10 @@ pub fn passengers_are_distinct(before: State, after: State) -> Bool {
 
 pub fn plans_are_by_parents(before: State, after: State, tx: Tx) -> Bool {
   after.plans.all_changes(before.plans, (key, _, made) => {
-    is_by_parent(before, tx, key.0)
+    (household_id, _, match_id) = key
+    is_by_parent(before, tx, household_id)
       or (made is none
-        and before.matches.get(key.2) is some(game)
+        and before.matches.get(match_id) is some(game)
         and is_by_coach(before, tx, game.team_id))
   })
 }
@@ -462,7 +466,7 @@ pub fn plans_are_by_parents(before: State, after: State, tx: Tx) -> Bool {
 pub fn ended_plans_are_told(before: State, after: State, tx: Tx) -> Bool {
   after.plans.all_changes(before.plans, (key, _, made) => {
     (household_id, child_id, match_id) = key
-    is_told = after.notices.has((household_id, match_id, notices.about_plan(child_id)))
+    is_told = has_notice(after, household_id, match_id, :plan(child_id))
     if made is not none { return not is_told }
 
     is_told or is_by_parent(before, tx, household_id) or not after.matches.has(match_id)
@@ -501,7 +505,7 @@ pub fn plans_are_for_players(before: State, after: State) -> Bool {
     )
 }
 
-fn is_for_player(db: State, plan_key: (Text, Text, Text)) -> Bool {
+fn is_for_player(db: State, plan_key: PlanKey) -> Bool {
   (household_id, child_id, match_id) = plan_key
   plays_in(db, Passenger { household_id, child_id }, match_id)
 }

@@ -5,7 +5,6 @@ import server/private_rows { Private }
 import server/saved_state
 import ./car { Car }
 import ./carpool
-import ./notices
 import ./notices/telling
 import ./rows { Child, Household, Invitation, Match, MatchTimes, Team }
 
@@ -296,7 +295,7 @@ test "a driver is told when someone else ends their offer" {
   // A notice from an earlier offer can't pass for the news of a later one.
   expect broken_by("cy", db => {
     db.cars.put(("coming", "cy's"), car_with([]))
-    db.notices.put(("cy's", "coming", notices.about_own_offer), notice_for_cy("Ended"))
+    db.notices.put(key_for_cy(:own_offer), notice_for_cy("Ended"))
   }) == rule
 }
 
@@ -310,27 +309,28 @@ test "a family is told when its child's meeting place changes" {
 fn meet_at_station(edit db: State, announced: Str?) {
   db.cars.put(anns_car, Car { ..car_with(["bo"]), note: "Station" })
   news = telling.new_meeting_place(db, "coming", "ann's", announced else return, now)
-  telling.tell(edit db, "bo's", "coming", notices.about_meeting("ann's"), news)
+  telling.tell(edit db, "bo's", "coming", :meeting_place("ann's"), news)
 }
 
 test "no notice stays to say where to meet a car that a family has left" {
   rule = "no notice stays to say where to meet a car that a family has left"
-  topic = notices.about_meeting("ann's")
+  topic = Topic.meeting_place("ann's")
   var before = sample_state()
   meet_at_station(edit before, "Station")
   emptied = Car { ..car_with([]), note: "Station" }
   expect broken_from(before, "bo", :member, db => db.cars.put(anns_car, emptied)) == rule
   expect broken_from(before, "bo", :member, db => {
     db.cars.put(anns_car, emptied)
-    db.notices.remove(("bo's", "coming", topic))
+    db.notices.remove(notice_key("bo's", "coming", topic))
   }) == ""
 
-  expect broken_by("ann", db => db.notices.put(("cy's", "coming", topic), notice_for_cy("Station")))
-    == rule
+  expect broken_by("ann", db => db.notices.put(key_for_cy(topic), notice_for_cy("Station"))) == rule
 }
 
-const cys_lost_ride: (Text, Text, Text) = ("cy's", "coming", "cy's child")
-const cys_news: (Text, Text, Text) = ("cy's", "coming", "match")
+fn key_for_cy(topic: Topic) -> NoticeKey { notice_key("cy's", "coming", topic) }
+
+const cys_lost_ride = key_for_cy(:ride("cy's child"))
+const cys_news = key_for_cy(:the_match)
 
 fn notice_for_cy(text: Text) -> Private<rows.Notice> {
   Private("cy's", telling.about(match_at("girls", now + 5h), now, text))
@@ -350,11 +350,11 @@ test "only a household's own parents remove its notices" {
 
 test "an offer that ends takes its notices along, and no others" {
   var before = sample_state()
-  of_offer: (Text, Text, Text) = ("cy's", "coming", "ann's")
+  of_offer = key_for_cy(:family("ann's"))
   offered = telling.about(match_at("girls", now + 5h), now, "Offered", tie: :their_offer)
   before.notices.put(of_offer, Private("cy's", offered))
-  other: (Text, Text, Text) =
-    ("cy's", "coming", each("bo's", "cy's child", "match", notices.about_meeting("bo's")))
+  other =
+    key_for_cy(each(Topic.family("bo's"), :ride("cy's child"), :the_match, :meeting_place("bo's")))
   before.notices.put(other, notice_for_cy("Other"))
 
   expect broken_from(before, "ann", :member, db => withdraw_anns_car(edit db)) == ""
@@ -410,7 +410,7 @@ test "a household only asks for itself" {
 test "a family is told when someone else ends its request" {
   rule = "a family is told when someone else ends its request"
   request: (Text, Text) = ("coming", "cy's")
-  ended: (Text, Text, Text) = ("cy's", "coming", notices.about_request)
+  ended = key_for_cy(:own_request)
   var before = sample_state()
   before.requests.put(request, now)
   expect broken_from(before, "cy", :member, db => db.requests.remove(request)) == ""
@@ -427,7 +427,7 @@ test "a family is told when someone else ends its request" {
   }) == rule
 }
 
-const cys_plan: (Text, Text, Text) = ("cy's", "cy's child", "coming")
+const cys_plan: PlanKey = ("cy's", "cy's child", "coming")
 
 // Like `broken_by`, once Cy's child has a plan for the coming match.
 fn broken_after_plan_by(user_id: Str, make_edit: fn(edit State)) -> Text {
@@ -446,7 +446,7 @@ test "only a child's parents make their plan" {
 
 test "a family is told when someone else ends its child's plan" {
   rule = "a family is told when someone else ends its child's plan"
-  ended: (Text, Text, Text) = ("cy's", "coming", notices.about_plan("cy's child"))
+  ended = key_for_cy(:plan("cy's child"))
   expect broken_after_plan_by("cy", db => db.plans.remove(cys_plan)) == ""
   expect broken_after_plan_by("kim", db => db.plans.remove(cys_plan)) == rule
   expect broken_after_plan_by("kim", db => {

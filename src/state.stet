@@ -7,12 +7,13 @@ import server/saved_state
 import server/store
 import ../share/plan { Plan }
 import ./car { Car }
+import ./notices/topics { NoticeKey }
 import ./promises
 import ./roles { Role }
 import ./rows {
   CarIndexes, Child, ChildIndexes, DriverCount, FeedIndexes, Household, Invitation,
   InvitationIndexes, Match, MatchIndexes, MatchTimes, Notice, NoticeIndexes, ParentIndexes,
-  PlanIndexes, RequestIndexes, Team, TeamIndexes, UserName,
+  PlanIndexes, PlanKey, RequestIndexes, Team, TeamIndexes, UserName,
 }
 import ./rules
 
@@ -47,11 +48,8 @@ pub type State {
   // When a household asked for a seat, by match and household.
   pub requests: store.Table<(Text, Text), Moment, store.InMemory, RequestIndexes> = store.Table(),
 
-  // By household, child and match.
-  pub plans: store.Table<(Text, Text, Text), Plan, store.InMemory, PlanIndexes> = store.Table(),
-
-  // By household, match and topic.
-  pub notices: store.Table<(Text, Text, Text), Private<Notice>, store.InMemory, NoticeIndexes> =
+  pub plans: store.Table<PlanKey, Plan, store.InMemory, PlanIndexes> = store.Table(),
+  pub notices: store.Table<NoticeKey, Private<Notice>, store.InMemory, NoticeIndexes> =
     store.Table(),
 }
 
