@@ -10,7 +10,7 @@ import ./clashes { Outing }
 import ./club_time
 import ./days
 import ./matches { Fixture }
-import ./notices/specs
+import ./notices/specs { keeps_notices, leaves_no_stale_meeting_place }
 import ./notices/topics { NoticeKey, notice_key, topic_of }
 import ./outings
 import ./plans
@@ -69,9 +69,9 @@ export mutation declare(
   // The proofs of `State.rules` rest on the rest, since this is too long for them to look inside.
   claim if succeeds and db.parents.row(user.id) is some(household_id) {
     carpool.has_only_left_cars(db, old db, household_id)
-      and specs.have_left_with_riders(db, old db)
+      and leaves_no_stale_meeting_place(db, old db)
       and requests.has_only_ended_own(db, old db, household_id)
-      and has_only_dropped_own_notices(db, old db, household_id)
+      and keeps_notices(db, old db, :all_but_meeting_places_and_plans(household_id))
   }
 
   claim if succeeds { are_new_plans_clear(db, old db) }
@@ -258,16 +258,6 @@ spec fn have_left_seats(listed: [Absence], db: State, household_id: Str) -> Bool
     if it.seat is some(seat) and db.cars.row((it.fixture.id, seat.driver_id)) is some(left) {
       not left.passengers.has(Passenger { household_id, child_id: it.child_id })
     }
-  }
-}
-
-// No notice has gone but this household's, of a meeting place or a plan.
-spec fn has_only_dropped_own_notices(after: State, before: State, household_id: Str) -> Bool {
-  every key: NoticeKey {
-    specs.is_kept(after, before, key)
-      or (key.0 == household_id
-        and topic_of(before, key) is :meeting_place(_) | :plan(_)
-        and after.notices.row(key) is none)
   }
 }
 

@@ -5,7 +5,7 @@ import ../share/wording
 import ./car { Car, Passenger }
 import ./matches
 import ./notices/endings
-import ./notices/specs
+import ./notices/specs { keeps_notices, leaves_no_stale_meeting_place }
 import ./notices/telling
 import ./notices/topics { NoticeKey, Topic, notice_key, topic_of }
 import ./requests
@@ -26,9 +26,9 @@ fn Reason.text_for_driver(self) -> Str {
 pub fn remove_car(edit db: State, match_id: Str, driver_id: Str, reason: Reason, now: Moment) {
   claim db.cars.row((match_id, driver_id)) is none
   claim db.cars.differs_only_at(old db.cars, (match_id, driver_id))
-  claim has_told_families(db, old db, (match_id, driver_id), reason, now)
-  claim specs.have_left_with_riders(db, old db)
-  claim specs.are_kept_but_ended_offers(db, old db)
+  claim has_told_of_ended_offer(db, old db, (match_id, driver_id), reason, now)
+  claim leaves_no_stale_meeting_place(db, old db)
+  claim keeps_notices(db, old db, :all_but_ended_offers)
 
   removed = db.cars.get((match_id, driver_id)) else return
   announce_end(edit db, match_id, driver_id, reason, now)
@@ -37,8 +37,8 @@ pub fn remove_car(edit db: State, match_id: Str, driver_id: Str, reason: Reason,
 }
 
 fn announce_end(edit db: State, match_id: Str, driver_id: Str, reason: Reason, now: Moment) {
-  claim has_told_families(db, old db, (match_id, driver_id), reason, now)
-  claim specs.are_kept(db, old db)
+  claim has_told_of_ended_offer(db, old db, (match_id, driver_id), reason, now)
+  claim keeps_notices(db, old db, :all)
 
   ending = db.cars.get((match_id, driver_id)) else panic("the car is still there")
   game = db.saved_match(match_id)
@@ -59,7 +59,7 @@ fn announce_end(edit db: State, match_id: Str, driver_id: Str, reason: Reason, n
 
   lost_seat = telling.about(game, now, for_passengers, follows_name: true)
   for done, passenger in ending.passengers {
-    invariant specs.are_kept(db, old db)
+    invariant keeps_notices(db, old db, :all)
     invariant every it in ending.passengers[..done] { is_told(db, it, match_id) }
 
     telling.tell(edit db, passenger.household_id, match_id, :ride(passenger.child_id), lost_seat)
@@ -85,16 +85,16 @@ fn who_had_seats(db: State, offered: Car) -> Text {
 
 pub fn end_rides_to(edit db: State, match_id: Str, reason: Reason, now: Moment) {
   claim has_only_ended_rides_to(db, old db, match_id, reason, now)
-  claim specs.are_kept_but_ended_offers(db, old db)
-  claim specs.have_left_with_riders(db, old db)
-  claim requests.has_told_families(db, old db, match_id)
+  claim keeps_notices(db, old db, :all_but_ended_offers)
+  claim leaves_no_stale_meeting_place(db, old db)
+  claim requests.has_told_of_ended_requests(db, old db, match_id)
 
   requests.end_all(edit db, match_id, reason, now)
   for (_, driver_id) in db.cars.keys_in(:under(match_id)) {
     invariant has_only_ended_rides_to(db, old db, match_id, reason, now)
-    invariant specs.are_kept_but_ended_offers(db, old db)
-    invariant specs.have_left_with_riders(db, old db)
-    invariant requests.has_told_families(db, old db, match_id)
+    invariant keeps_notices(db, old db, :all_but_ended_offers)
+    invariant leaves_no_stale_meeting_place(db, old db)
+    invariant requests.has_told_of_ended_requests(db, old db, match_id)
 
     remove_car(edit db, match_id, driver_id, reason, now)
   }
@@ -107,11 +107,11 @@ pub fn remove_cars_of(edit db: State, driver_id: Str, reason: Reason, now: Momen
       is_same_car(db, old db, key)
         or (key.1 == driver_id
           and db.cars.row(key) is none
-          and has_told_families(db, old db, key, reason, now))
+          and has_told_of_ended_offer(db, old db, key, reason, now))
     }
 
-    invariant specs.are_kept_but_ended_offers(db, old db)
-    invariant specs.have_left_with_riders(db, old db)
+    invariant keeps_notices(db, old db, :all_but_ended_offers)
+    invariant leaves_no_stale_meeting_place(db, old db)
 
     if reason is :driver_left and db.saved_match(match_id).phase(now) is :over { continue }
     remove_car(edit db, match_id, driver_id, reason, now)
@@ -216,13 +216,13 @@ pub spec fn has_only_ended_rides_to(
     is_same_car(after, before, key)
       or (key.0 == match_id
         and after.cars.row(key) is none
-        and has_told_families(after, before, key, reason, now))
+        and has_told_of_ended_offer(after, before, key, reason, now))
   }
 }
 
 // Unless the match is over, each child who was in this car has a notice. So has its driver, if they
 // didn't withdraw it themselves.
-spec fn has_told_families(
+spec fn has_told_of_ended_offer(
   after: State,
   before: State,
   key: (Text, Text),
@@ -248,8 +248,8 @@ spec fn is_told(db: State, passenger: Passenger, match_id: Str) -> Bool {
 // along.
 pub spec fn has_only_unseated(after: State, before: State, household_id: Str) -> Bool {
   has_only_left_cars(after, before, household_id)
-    and specs.are_kept_but_meetings_of(after, before, household_id)
-    and specs.have_left_with_riders(after, before)
+    and keeps_notices(after, before, :all_but_meeting_places(household_id))
+    and leaves_no_stale_meeting_place(after, before)
 }
 
 // Every car is as it was, except that this household's children may have got out.

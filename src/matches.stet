@@ -8,7 +8,7 @@ import ./access
 import ./carpool
 import ./club_time
 import ./notices
-import ./notices/specs
+import ./notices/specs { keeps_notices }
 import ./notices/telling
 import ./plans
 import ./rows { Match, Name, Note, Phase, Place, Side, TravelMinutes }
@@ -123,8 +123,8 @@ export mutation change(
 
   // Each ride or plan that it ends leaves a notice, and only those about an ended offer go.
   claim carpool.has_only_ended_rides_to(db, old db, id, :moved, old tx.now)
-  claim plans.has_told_families(db, old db)
-  claim specs.are_kept_but_ended_offers(db, old db)
+  claim plans.has_told_of_ended_plans(db, old db)
+  claim keeps_notices(db, old db, :all_but_ended_offers)
 
   saved = access.match_to_change(db, access.member(user), id, tx.now)
   if saved.is_canceled {
@@ -135,7 +135,7 @@ export mutation change(
   check_team_is_free(db, id, game)
   announce_change(edit db, id, saved, game, tx.now)
   plans.end_outdated(edit db, id, saved, game, tx.now)
-  prove specs.are_kept(db, old db)
+  prove keeps_notices(db, old db, :all)
   if club_time.date_of(game.starts) != club_time.date_of(saved.starts) {
     carpool.end_rides_to(edit db, id, :moved, tx.now)
   }

@@ -9,7 +9,7 @@ import ./checks { check_is_as_seen, check_is_not_over, check_is_on, check_plays_
 import ./club_time
 import ./matches { Fixture }
 import ./notices/endings
-import ./notices/specs
+import ./notices/specs { keeps_notices }
 import ./notices/telling
 import ./notices/topics { NoticeKey, topic_of }
 import ./outings
@@ -126,8 +126,8 @@ fn match_to_plan(
 // Ends the plans that a coach's change has made out of date, and tells each household.
 pub fn end_outdated(edit db: State, match_id: Str, was: Match, game: Match, now: Moment) {
   claim has_ended_outdated(db, old db, match_id, was, game)
-  claim has_told_families(db, old db)
-  claim specs.are_kept(db, old db)
+  claim has_told_of_ended_plans(db, old db)
+  claim keeps_notices(db, old db, :all)
 
   is_moved = club_time.date_of(game.starts) != club_time.date_of(was.starts)
   if not is_moved and game.place == was.place { return }
@@ -142,8 +142,8 @@ pub fn end_outdated(edit db: State, match_id: Str, was: Match, game: Match, now:
       db.plans.row(other) == if is_ended { none } else { saved }
     }
 
-    invariant has_told_families(db, old db)
-    invariant specs.are_kept(db, old db)
+    invariant has_told_of_ended_plans(db, old db)
+    invariant keeps_notices(db, old db, :all)
 
     made = db.plans.get(key) else continue
     if not is_moved and made is :not_playing { continue }
@@ -215,7 +215,7 @@ pub spec fn has_ended_outdated(
 }
 
 // Each plan that has gone has left a notice.
-pub spec fn has_told_families(after: State, before: State) -> Bool {
+pub spec fn has_told_of_ended_plans(after: State, before: State) -> Bool {
   every key: NoticeKey {
     (household_id, match_id, _) = key
     if topic_of(before, key) is :plan(child_id)

@@ -6,7 +6,7 @@ import ./carpool { Reason }
 import ./checks { open_as_seen, open_match }
 import ./matches { Fixture }
 import ./notices/endings
-import ./notices/specs
+import ./notices/specs { keeps_notices }
 import ./notices/telling
 import ./notices/topics { notice_key }
 import ./outings
@@ -77,15 +77,15 @@ pub fn drop_all(edit db: State, parent: Parent) {
 
 // Ends every request for a match that a coach has called off, and tells each household.
 pub fn end_all(edit db: State, match_id: Str, reason: Reason, now: Moment) {
-  claim has_told_families(db, old db, match_id)
-  claim specs.are_kept(db, old db)
+  claim has_told_of_ended_requests(db, old db, match_id)
+  claim keeps_notices(db, old db, :all)
 
   game = db.saved_match(match_id)
   text = "Your request for a seat to {matches.title(db, game)} has ended, because {reason.text}."
   ended = telling.about(game, now, text)
   for (_, household_id) in db.requests.keys_in(:under(match_id)) {
-    invariant has_told_families(db, old db, match_id)
-    invariant specs.are_kept(db, old db)
+    invariant has_told_of_ended_requests(db, old db, match_id)
+    invariant keeps_notices(db, old db, :all)
 
     db.requests.remove((match_id, household_id))
     telling.tell(edit db, household_id, match_id, :own_request, ended)
@@ -93,7 +93,7 @@ pub fn end_all(edit db: State, match_id: Str, reason: Reason, now: Moment) {
 }
 
 pub fn announce_offer(edit db: State, driver_id: Str, match_id: Str, game: Match, now: Moment) {
-  claim specs.are_kept(db, old db)
+  claim keeps_notices(db, old db, :all)
 
   text = "The {db.household_name(driver_id)} family has offered seats to {matches.title(db, game)}."
   offered = telling.about(game, now, text, tie: :their_offer)
@@ -126,7 +126,7 @@ pub spec fn has_only_ended_own(after: State, before: State, household_id: Str) -
 }
 
 // Every request is as it was, but for some to this match that have ended with a notice.
-pub spec fn has_told_families(after: State, before: State, match_id: Str) -> Bool {
+pub spec fn has_told_of_ended_requests(after: State, before: State, match_id: Str) -> Bool {
   every key: (Text, Text) {
     (of_match, household_id) = key
     after.requests.row(key) == before.requests.row(key)

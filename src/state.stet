@@ -226,175 +226,20 @@ pub State is saved_state.Stored {
       notices: _,
     } = after
 
-    tx.guard_rule("only staff can set someone else's name", rules.names_are_own(before, after, tx))
-
-    kept_teams =
-      tx.keeps_rule("only staff can change a team", rules.teams_are_by_staff(before, after, tx))
-    proved require kept_teams
-
-    kept_coaches = tx.keeps_rule(
-      "only a team's coaches and staff change its matches",
-      rules.matches_are_by_coaches(before, after, tx),
-    )
-    proved require kept_coaches
-
-    kept_played = tx.keeps_rule(
-      "a match that's over isn't changed",
-      rules.played_matches_stay(before, after, tx),
-    )
-    proved require kept_played
-
-    kept_times = tx.keeps_rule(
-      "a deleted match keeps the times that it last had",
-      rules.deleted_matches_keep_times(before, after),
-    )
-    proved require kept_times
-
-    kept_households = tx.keeps_rule(
-      "only its parents change a household or its children",
-      rules.households_are_by_parents(before, after, tx),
-    )
-    proved require kept_households
-
-    kept_days = tx.keeps_rule(
-      "only its parents set a household's days",
-      rules.days_are_by_parents(before, after, tx),
-    )
-    proved require kept_days
-
-    kept_parents = tx.keeps_rule(
-      "nobody gets into a household uninvited",
-      rules.parents_are_invited(before, after, tx),
-    )
-    proved require kept_parents
-
-    kept_feeds = tx.keeps_rule(
-      "a parent only makes their own calendar link",
-      rules.feeds_are_own(before, after, tx),
-    )
-    proved require kept_feeds
-
-    kept_offers = tx.keeps_rule(
-      "only a household offers its own seats",
-      rules.offers_are_by_drivers(before, after, tx),
-    )
-    proved require kept_offers
-
-    kept_seats = tx.keeps_rule(
-      "only a child's parents take or give back their seat",
-      rules.seats_are_by_parents(before, after, tx),
-    )
-    proved require kept_seats
-
-    kept_in_time = tx.keeps_rule(
-      "a ride is arranged in time, to a match of the child's team",
-      rules.seats_are_to_own_matches_in_time(before, after, tx),
-    )
-    proved require kept_in_time
-
-    kept_new_seats = tx.keeps_rule(
-      "seats are only added by a household with a driver, and a child in the team",
-      rules.new_seats_are_from_team_drivers(before, after),
-    )
-    proved require kept_new_seats
-
-    kept_overbooked_cars = tx.keeps_rule(
-      "an overbooked car gets no new seats or passengers",
-      rules.overbooked_cars_take_no_more(before, after),
-    )
-    proved require kept_overbooked_cars
-
-    kept_promised_drivers = tx.keeps_rule(
-      "a household keeps the drivers that its offers need",
-      rules.promised_drivers_stay(before, after, tx),
-    )
-    proved require kept_promised_drivers
-
-    // Those two are meant to leave only one way for an offer to become overbooked: a changed match.
-    proof promises.ways_to_add_risk(before, after, tx.now)
-    if not tx.skips_proof {
-      proved require if identical(after.matches, before.matches) {
-        not promises.adds_risk(before, after, tx.now)
-      }
-    }
-
-    // The index of seats checks this too, on each change and at a start.
-    if not tx.skips_proof {
-      proved require if before.has_single_seats() { after.has_single_seats() }
-    }
-
-    kept_told = tx.keeps_rule(
-      "a family is told when its child loses a seat",
-      rules.lost_seats_are_told(before, after, tx),
-    )
-    proved require kept_told
-
-    kept_drivers_told = tx.keeps_rule(
-      "a driver is told when someone else ends their offer",
-      rules.ended_offers_are_told(before, after, tx),
-    )
-    proved require kept_drivers_told
-
-    kept_meeting_places = tx.keeps_rule(
-      "a family is told when its child's meeting place changes",
-      rules.meeting_places_are_told(before, after, tx),
-    )
-    proved require kept_meeting_places
-
-    kept_own_meeting_places = tx.keeps_rule(
-      "no notice stays to say where to meet a car that a family has left",
-      rules.meeting_places_go_with_rides(before, after),
-    )
-    proved require kept_own_meeting_places
-
-    tx.guard_rule(
-      "the notices of an offer and its seats go when it ends",
-      rules.offers_take_their_notices(before, after),
-    )
-
-    kept_notices = tx.keeps_rule(
-      "others only remove the notices about an offer that has ended",
-      rules.notices_are_removed_by_parents(before, after, tx),
-    )
-    proved require kept_notices
-
-    kept_lost_rides = tx.keeps_rule(
-      "the notice of a lost ride stays until it's dismissed or out of date",
-      rules.lost_ride_notices_stay(before, after),
-    )
-    proved require kept_lost_rides
-
-    kept_requests =
-      tx.keeps_rule("a household only asks for itself", rules.requests_are_own(before, after, tx))
-    proved require kept_requests
-
-    kept_requests_told = tx.keeps_rule(
-      "a family is told when someone else ends its request",
-      rules.ended_requests_are_told(before, after, tx),
-    )
-    proved require kept_requests_told
-
-    kept_plans = tx.keeps_rule(
-      "only a child's parents make their plan",
-      rules.plans_are_by_parents(before, after, tx),
-    )
-    proved require kept_plans
-
-    kept_plan_or_seat = tx.keeps_rule(
-      "a child never has both a plan and a seat",
-      rules.plans_exclude_seats(before, after),
-    )
-    proved require kept_plan_or_seat
-
-    kept_plans_told = tx.keeps_rule(
-      "a family is told when someone else ends its child's plan",
-      rules.ended_plans_are_told(before, after, tx),
-    )
-    proved require kept_plans_told
+    rules_on_club(before, after, edit tx)
+    rules_on_matches(before, after, edit tx)
+    rules_on_households(before, after, edit tx)
+    rules_on_offers_and_seats(before, after, edit tx)
+    rules_on_overbooking(before, after, edit tx)
+    rules_on_requests(before, after, edit tx)
+    rules_on_plans(before, after, edit tx)
+    rules_on_being_told(before, after, edit tx)
+    rules_on_ending_notices(before, after, edit tx)
   }
 
   // These are also tested on all the saved rows, when a new release starts.
   fn invariants(before: State, after: State, edit checks: saved_state.Checks) {
+    // Matches
     // The search for clashes counts on this, to know how far back a trip may have begun.
     are_short = after.matches.all_changes(before.matches, (_, _, saved) => {
       saved is not some(game) or game.ends <= game.starts + rows.longest_match
@@ -406,14 +251,20 @@ pub State is saved_state.Stored {
     }
 
     checks.guard_rule("a match's team exists", rules.matches_have_teams(before, after))
+
+    // Households
     checks.guard_rule("a set day's household exists", rules.days_have_households(before, after))
     checks.guard_rule("a child's teams exist", rules.children_have_teams(before, after))
+
+    // Offers and seats
     checks.guard_rule(
       "a car has a driver, and a match that's on",
       rules.cars_are_real(before, after),
     )
     checks.guard_rule("a passenger plays in the match", rules.passengers_are_players(before, after))
     checks.guard_rule("a child has one seat in a car", rules.passengers_are_distinct(before, after))
+
+    // Plans
     checks.guard_rule(
       "a child with a plan plays in the match",
       rules.plans_are_for_players(before, after),
@@ -423,4 +274,189 @@ pub State is saved_state.Stored {
 
 pub proof fn starts_out_valid() {
   claim State {}.has_short_matches() and State {}.has_single_seats()
+}
+
+// ## The rules, by subject
+// rules.stet says what each means, in the same order.
+
+fn rules_on_club(before: State, after: State, edit tx: saved_state.Tx) {
+  tx.guard_rule("only staff can set someone else's name", rules.names_are_own(before, after, tx))
+
+  kept_teams =
+    tx.keeps_rule("only staff can change a team", rules.teams_are_by_staff(before, after, tx))
+  proved require kept_teams
+}
+
+fn rules_on_matches(before: State, after: State, edit tx: saved_state.Tx) {
+  kept_coaches = tx.keeps_rule(
+    "only a team's coaches and staff change its matches",
+    rules.matches_are_by_coaches(before, after, tx),
+  )
+  proved require kept_coaches
+
+  kept_played =
+    tx.keeps_rule("a match that's over isn't changed", rules.played_matches_stay(before, after, tx))
+  proved require kept_played
+
+  kept_times = tx.keeps_rule(
+    "a deleted match keeps the times that it last had",
+    rules.deleted_matches_keep_times(before, after),
+  )
+  proved require kept_times
+}
+
+fn rules_on_households(before: State, after: State, edit tx: saved_state.Tx) {
+  kept_households = tx.keeps_rule(
+    "only its parents change a household or its children",
+    rules.households_are_by_parents(before, after, tx),
+  )
+  proved require kept_households
+
+  kept_days = tx.keeps_rule(
+    "only its parents set a household's days",
+    rules.days_are_by_parents(before, after, tx),
+  )
+  proved require kept_days
+
+  kept_parents = tx.keeps_rule(
+    "nobody gets into a household uninvited",
+    rules.parents_are_invited(before, after, tx),
+  )
+  proved require kept_parents
+
+  kept_feeds = tx.keeps_rule(
+    "a parent only makes their own calendar link",
+    rules.feeds_are_own(before, after, tx),
+  )
+  proved require kept_feeds
+}
+
+fn rules_on_offers_and_seats(before: State, after: State, edit tx: saved_state.Tx) {
+  kept_offers = tx.keeps_rule(
+    "only a household offers its own seats",
+    rules.offers_are_by_drivers(before, after, tx),
+  )
+  proved require kept_offers
+
+  kept_seats = tx.keeps_rule(
+    "only a child's parents take or give back their seat",
+    rules.seats_are_by_parents(before, after, tx),
+  )
+  proved require kept_seats
+
+  kept_in_time = tx.keeps_rule(
+    "a ride is arranged in time, to a match of the child's team",
+    rules.seats_are_to_own_matches_in_time(before, after, tx),
+  )
+  proved require kept_in_time
+
+  kept_new_seats = tx.keeps_rule(
+    "seats are only added by a household with a driver, and a child in the team",
+    rules.new_seats_are_from_team_drivers(before, after),
+  )
+  proved require kept_new_seats
+
+  // The index of seats checks this too, on each change and at a start.
+  if not tx.skips_proof {
+    proved require if before.has_single_seats() { after.has_single_seats() }
+  }
+}
+
+fn rules_on_overbooking(before: State, after: State, edit tx: saved_state.Tx) {
+  kept_overbooked_cars = tx.keeps_rule(
+    "an overbooked car gets no new seats or passengers",
+    rules.overbooked_cars_take_no_more(before, after),
+  )
+  proved require kept_overbooked_cars
+
+  kept_promised_drivers = tx.keeps_rule(
+    "a household keeps the drivers that its offers need",
+    rules.promised_drivers_stay(before, after, tx),
+  )
+  proved require kept_promised_drivers
+
+  // Those two are meant to leave only one way for an offer to become overbooked: a changed match.
+  proof promises.ways_to_add_risk(before, after, tx.now)
+  if not tx.skips_proof {
+    proved require if identical(after.matches, before.matches) {
+      not promises.adds_risk(before, after, tx.now)
+    }
+  }
+}
+
+fn rules_on_requests(before: State, after: State, edit tx: saved_state.Tx) {
+  kept_requests =
+    tx.keeps_rule("a household only asks for itself", rules.requests_are_own(before, after, tx))
+  proved require kept_requests
+}
+
+fn rules_on_plans(before: State, after: State, edit tx: saved_state.Tx) {
+  kept_plans = tx.keeps_rule(
+    "only a child's parents make their plan",
+    rules.plans_are_by_parents(before, after, tx),
+  )
+  proved require kept_plans
+
+  kept_plan_or_seat = tx.keeps_rule(
+    "a child never has both a plan and a seat",
+    rules.plans_exclude_seats(before, after),
+  )
+  proved require kept_plan_or_seat
+}
+
+fn rules_on_being_told(before: State, after: State, edit tx: saved_state.Tx) {
+  kept_told = tx.keeps_rule(
+    "a family is told when its child loses a seat",
+    rules.lost_seats_are_told(before, after, tx),
+  )
+  proved require kept_told
+
+  kept_drivers_told = tx.keeps_rule(
+    "a driver is told when someone else ends their offer",
+    rules.ended_offers_are_told(before, after, tx),
+  )
+  proved require kept_drivers_told
+
+  kept_meeting_places = tx.keeps_rule(
+    "a family is told when its child's meeting place changes",
+    rules.meeting_places_are_told(before, after, tx),
+  )
+  proved require kept_meeting_places
+
+  kept_requests_told = tx.keeps_rule(
+    "a family is told when someone else ends its request",
+    rules.ended_requests_are_told(before, after, tx),
+  )
+  proved require kept_requests_told
+
+  kept_plans_told = tx.keeps_rule(
+    "a family is told when someone else ends its child's plan",
+    rules.ended_plans_are_told(before, after, tx),
+  )
+  proved require kept_plans_told
+}
+
+fn rules_on_ending_notices(before: State, after: State, edit tx: saved_state.Tx) {
+  kept_own_meeting_places = tx.keeps_rule(
+    "no notice stays to say where to meet a car that a family has left",
+    rules.meeting_places_go_with_rides(before, after),
+  )
+  proved require kept_own_meeting_places
+
+  tx.guard_rule(
+    "the notices of an offer and its seats go when it ends",
+    rules.offers_take_their_notices(before, after),
+  )
+
+  kept_notices = tx.keeps_rule(
+    "others only remove the notices about an offer that has ended",
+    rules.notices_are_removed_by_parents(before, after, tx),
+  )
+  proved require kept_notices
+
+  kept_lost_rides = tx.keeps_rule(
+    "the notice of a lost ride stays until it's dismissed or out of date",
+    rules.lost_ride_notices_stay(before, after),
+  )
+  proved require kept_lost_rides
 }

@@ -4,7 +4,7 @@ import ../matches { title }
 import ../rows { Match, Notice, Tie }
 import ../state { State }
 import ./endings { Timing }
-import ./specs { are_kept }
+import ./specs { keeps_notices }
 import ./topics { Topic, checked_key }
 
 pub fn about(
@@ -42,7 +42,7 @@ pub fn tell(edit db: State, household_id: Str, match_id: Str, topic: Topic, noti
 
 // Tells each household that has a child in the match, or drives to it.
 pub fn tell_team(edit db: State, match_id: Str, team_id: Str, notice: Notice) {
-  claim are_kept(db, old db)
+  claim keeps_notices(db, old db, :all)
 
   playing = db.children.all_with_key(it => it.team, team_id).keys().map(((id, _)) => id)
   driving = db.cars.keys_in(:under(match_id)).map(((_, id)) => id)
