@@ -44,7 +44,7 @@ test "a parent takes the seat beside a clash, and both families see who to call"
     tab.click(take_for_eva)
     expect tab.is_visible("No clashes") and tab.is_visible("Eva rides with the Bakker family")
     expect tab.attribute("06 2222", "href") == "tel:062222"
-    expect tab.count(css(".driven-by-others.lane-1")) == 1
+    expect tab.count(css(".needs-no-driver.lane-1")) == 1
       and not tab.is_visible("Offer seats to Laren")
     expect becomes_true(5s, () => driver.is_visible("Eva (Jansen) 06 3333"))
     expect driver.is_visible("You drive, with 1 of 2 seats taken")

@@ -6,6 +6,7 @@ import widgets/dialog
 import ../../share/wording
 import ../../src/children { Details, ShownChild }
 import ../../src/teams
+import ./colors { child_hue }
 import ./layout { Field }
 import ./picker { Picker }
 
@@ -30,9 +31,8 @@ pub view ChildrenList(listed: [ShownChild]) {
   if @is_adding { <NewChildDialog on.close={@is_adding = false}/> }
 }
 
-// A child has the same color on every screen, which goes by their place in the household's list.
 pub view ChildBadge(name: Str, position: Int) {
-  <span class="badge child hue-{position % 6 + 1}">{name}</span>
+  <span class="badge child hue-{child_hue(position)}">{name}</span>
 }
 
 view ChildRow(child: ShownChild) {

@@ -45,8 +45,8 @@
   white-space: nowrap;
 }
 
-.driven-by-others .trip { border-style: dashed; background: none }
-.driven-by-others .play { color: var(--ink); background: var(--tint); border: 1px dashed var(--ink) }
+.needs-no-driver .trip { border-style: dashed; background: none }
+.needs-no-driver .play { color: var(--ink); background: var(--tint); border: 1px dashed var(--ink) }
 .skipped .trip { display: none }
 .skipped .play { background: none; text-decoration: line-through }
 

@@ -3,7 +3,7 @@
 import time { Date }
 import zone { LocalTime }
 import ../../src/week { WeekClash, WeekMatch }
-import ./match_row
+import ./glance
 
 const max_hour_labels = 7
 
@@ -43,8 +43,8 @@ pub view Timeline(games: [WeekMatch], day: Date, clash: read WeekClash? = none) 
     <div class="names">
       for game in games key game.fixture.id {
         <div>
-          <span>{match_row.who(game)}</span>
-          if match_row.not_playing(game) is some(names) { <s>{names}</s> }
+          <span>{glance.who(game)}</span>
+          if glance.not_playing(game) is some(names) { <s>{names}</s> }
         </div>
       }
     </div>
@@ -66,7 +66,7 @@ pub view Timeline(games: [WeekMatch], day: Date, clash: read WeekClash? = none) 
       } else if not @dashed.is_empty() {
         " Dashed is a ride with another family."
       }
-      if games.any(game => match_row.not_playing(game) is not none) {
+      if games.any(game => glance.not_playing(game) is not none) {
         " A child who's struck out isn't playing."
       }
     </p>
@@ -77,9 +77,9 @@ view Lane(scale: Scale, game: WeekMatch) {
   live details = game.fixture.details
 
   <div
-    class="lane lane-{match_row.hue(game)}"
-    class.driven-by-others={not game.needs_driver}
-    class.skipped={match_row.is_skipped(game)}
+    class="lane lane-{glance.hue(game)}"
+    class.needs-no-driver={not game.needs_driver}
+    class.skipped={glance.is_skipped(game)}
   >
     <Bar class="trip" scale={scale} from={game.fixture.leaves} until={game.fixture.is_back}/>
     <Bar

@@ -6,6 +6,7 @@ import ../../src/days { ShownDay }
 import ../../src/week { Week, WeekMatch }
 import ./away_day { AwayButton, AwayDialog }
 import ./day_drivers { DriversButton }
+import ./glance
 import ./match_row { MatchRow }
 import ./timeline { Timeline }
 import ./transport_panel { TransportPanel }
@@ -48,10 +49,10 @@ view StripDay(shown: Week, day: ShownDay) {
 
 // A phone has no room for names, so there the icon shows that a child isn't playing.
 view StripMatch(game: WeekMatch) {
-  <span class="badge hue-{match_row.hue(game)}" class.skipped={match_row.is_skipped(game)}>
+  <span class="badge hue-{glance.hue(game)}" class.skipped={glance.is_skipped(game)}>
     <span class="starts">{wording.clock(game.fixture.details.starts)}</span>
-    <span class="wide-only">" {match_row.who(game)}"</span>
-    if match_row.not_playing(game) is some(names) {
+    <span class="wide-only">" {glance.who(game)}"</span>
+    if glance.not_playing(game) is some(names) {
       <span class="not-playing">
         <Icon name={icons.user_x}/>
         <span><s>{names}</s>" not playing"</span>
@@ -62,7 +63,7 @@ view StripMatch(game: WeekMatch) {
 
 view Day(shown: Week, day: ShownDay) {
   live games = matches_on(shown, day.date)
-  live played = @games.filter(game => not game.fixture.is_canceled)
+  live not_canceled = @games.filter(game => not game.fixture.is_canceled)
   var is_asking = false
 
   <article class="card day">
@@ -80,8 +81,8 @@ view Day(shown: Week, day: ShownDay) {
     }
 
     // A day with a clash has been drawn already, at the top.
-    if @played.size > 1 and not @played.any(game => is_clashing(shown, game)) {
-      <Timeline games={@played} day={day.date}/>
+    if @not_canceled.size > 1 and not @not_canceled.any(game => is_clashing(shown, game)) {
+      <Timeline games={@not_canceled} day={day.date}/>
     }
     for game in @games key game.fixture.id {
       <MatchRow game={game}>
