@@ -8,7 +8,7 @@ import ../../src/children { Details, ShownChild }
 import ../../src/teams
 import ./colors { child_hue }
 import ./layout { Field }
-import ./picker { Picker }
+import ./picker { Picker, Refill }
 
 pub view ChildrenList(listed: [ShownChild]) {
   var is_adding = false
@@ -115,11 +115,8 @@ view ChildFields(edit details: Draft<Details>, on.cancel) {
       label: it.team.settings.name,
     })}
     form-part={edit @details.team_ids}
-    chosen={@details.team_ids.map(id => Text(id.text()))}
-    on.change={
-      @details.team_ids.clear()
-      for id in value { @details.team_ids.add().set(id) }
-    }
+    chosen={@details.team_ids[..]}
+    on.change={@details.team_ids.refill(value)}
   />
   <footer>
     <button type="button" on.click={on.cancel()}>"Cancel"</button>

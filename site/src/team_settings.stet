@@ -6,7 +6,7 @@ import widgets/dialog
 import ../../src/people
 import ../../src/teams { ShownTeam }
 import ./layout { Field }
-import ./picker { Picker }
+import ./picker { Picker, Refill }
 
 pub view SettingsDialog(team: ShownTeam, on.close) {
   live everyone = Server.people.list()
@@ -32,11 +32,8 @@ pub view SettingsDialog(team: ShownTeam, on.close) {
         label="Coaches"
         options={@candidates}
         form-part={edit @draft.coach_ids}
-        chosen={@draft.coach_ids.map(id => Text(id.text()))}
-        on.change={
-          @draft.coach_ids.clear()
-          for id in value { @draft.coach_ids.add().set(id) }
-        }
+        chosen={@draft.coach_ids[..]}
+        on.change={@draft.coach_ids.refill(value)}
       />
       <footer>
         <button type="button" class="ghost danger start" on.click={await remove(team)}>
