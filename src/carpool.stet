@@ -188,10 +188,11 @@ pub fn announce_meeting_place(
     }
 
     invariant every key: NoticeKey {
-      (household_id, _, _) = key
+      (household_id, of_match, _) = key
       identical(db.notices.row(key), (old db).notices.row(key))
         or (db.notices.row(key) is not none
-          and key == notice_key(household_id, match_id, topic)
+          and of_match == match_id
+          and topic_of(db, key) == topic
           and offered.carries(household_id))
     }
 

@@ -7,8 +7,8 @@ import server/backend { Now, User }
 import ./access { Parent }
 import ./club_time
 import ./notices/endings
-import ./notices/specs { scheduled }
-import ./notices/topics { NoticeKey, SavedTopic, child_of, notice_key }
+import ./notices/specs { is_about_child, scheduled }
+import ./notices/topics { NoticeKey, SavedTopic, child_of }
 import ./roles { Role }
 import ./rows { Notice }
 import ./state { State }
@@ -31,14 +31,14 @@ export query mine(user: User, now: Now, db: State) -> List<ShownNotice> {
 
   // Until then, a saved notice of a child's lost ride or ended plan is never hidden.
   claim if succeeds and db.parents.row(user.id) is some(household_id) {
-    every match_id: Text {
-      every child_id: Text {
-        if db.children.row((household_id, child_id)) is not none
-            and scheduled(db, match_id) is some(times)
-            and now < times.ends + 12h {
-          lists_if_saved(result, db, notice_key(household_id, match_id, :ride(child_id)))
-            and lists_if_saved(result, db, notice_key(household_id, match_id, :plan(child_id)))
-        }
+    every key: NoticeKey {
+      (whose, match_id, _) = key
+      if whose == household_id
+          and db.notices.row(key) is not none
+          and is_about_child(db, key)
+          and scheduled(db, match_id) is some(times)
+          and now < times.ends + 12h {
+        any listed in result { listed.shows(key) }
       }
     }
   }
@@ -78,6 +78,8 @@ export mutation dismiss(user: User, edit db: State, seen: Seen<ShownNotice>) {
 
 // It's none if it's about a child who has since been removed.
 fn shown(db: State, parent: Parent, key: NoticeKey, notice: Notice) -> ShownNotice? {
+  claim if result is some(it) { it.shows(key) } else { not is_about_child(db, key) }
+
   (_, match_id, topic) = key
   var text = notice.text
   if notice.follows_name {
@@ -94,8 +96,4 @@ fn shown(db: State, parent: Parent, key: NoticeKey, notice: Notice) -> ShownNoti
 spec fn ShownNotice.shows(self, key: NoticeKey) -> Bool {
   (_, match_id, topic) = key
   @match_id == match_id and @topic == Str(topic)
-}
-
-spec fn lists_if_saved(listed: [ShownNotice], db: State, key: NoticeKey) -> Bool {
-  db.notices.row(key) is none or any it in listed { it.shows(key) }
 }

@@ -8,6 +8,7 @@ import ./carpool
 import ./checks { check_is_not_over, check_is_open, check_plays_in, open_as_seen, open_match }
 import ./matches { Fixture }
 import ./notices/endings
+import ./notices/topics { notice_key }
 import ./outings
 import ./overbooking
 import ./promises
@@ -111,8 +112,15 @@ export mutation take_seat(
     (old db).cars.row((seen.value.id, driver_id)) is some(was)
       and db.cars.row((seen.value.id, driver_id)) is some(saved)
       and saved.seats == was.seats
+      and saved.note == was.note
       and saved.passengers == was.passengers + [Passenger { household_id, child_id }]
       and db.cars.differs_only_at(old db.cars, (seen.value.id, driver_id))
+  }
+
+  // The proofs of `State.rules` rest on this too, since they can't always look inside.
+  claim if succeeds and db.parents.row(user.id) is some(household_id) {
+    not promises.lacks_driver(db, seen.value.id, driver_id)
+      and db.notices.row(notice_key(household_id, seen.value.id, :ride(child_id))) is none
   }
 
   (parent, match_id) = (access.parent(db, user), seen.value.id)

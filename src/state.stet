@@ -235,6 +235,12 @@ pub State is saved_state.Stored {
     rules_on_plans(before, after, edit tx)
     rules_on_being_told(before, after, edit tx)
     rules_on_ending_notices(before, after, edit tx)
+
+    // The index of seats checks this too, on each change and at a start. It's here since a function
+    // only passes on its helpers' `proved require` lines if it has one of its own.
+    if not tx.skips_proof {
+      proved require if before.has_single_seats() { after.has_single_seats() }
+    }
   }
 
   // These are also tested on all the saved rows, when a new release starts.
@@ -355,11 +361,6 @@ fn rules_on_offers_and_seats(before: State, after: State, edit tx: saved_state.T
     rules.new_seats_are_from_team_drivers(before, after),
   )
   proved require kept_new_seats
-
-  // The index of seats checks this too, on each change and at a start.
-  if not tx.skips_proof {
-    proved require if before.has_single_seats() { after.has_single_seats() }
-  }
 }
 
 fn rules_on_overbooking(before: State, after: State, edit tx: saved_state.Tx) {

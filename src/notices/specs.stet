@@ -10,8 +10,16 @@ pub spec fn scheduled(db: State, match_id: Str) -> MatchTimes? {
   MatchTimes { starts: game.starts, ends: game.ends }
 }
 
+// It's about the ride or the plan of a child who is still in the household.
+pub spec fn is_about_child(db: State, key: NoticeKey) -> Bool {
+  (household_id, _, saved) = key
+  db.children.row((household_id, Str(saved))) is not none
+    or (topic_of(db, key) is :plan(child_id)
+      and db.children.row((household_id, child_id)) is not none)
+}
+
 // Which notices a step of a mutation has to keep.
-pub type Kept =
+pub spec type Kept =
   | all
   | all_but_meeting_places(household_id: Str)
   | all_but_meeting_places_and_plans(household_id: Str)

@@ -20,6 +20,9 @@ pub type NoticeKey = (Text, Text, SavedTopic)
 
 // Saved notices have these spellings, so changing one takes a migration.
 fn Topic.saved(self) -> Text {
+  claim self is :ride(_) | :family(_)
+    or every text: Text { (Topic.read(text) == self) == (text == result) }
+
   match self {
     :the_match => "match"
     :own_offer => "offer"
@@ -33,8 +36,6 @@ fn Topic.saved(self) -> Text {
 // A ride and a family are both saved as a bare id. This takes that for a family's, so use
 // `topic_of` wherever there's a State to ask.
 pub fn Topic.read(saved: Str) -> Topic {
-  claim result.saved() == saved
-
   if saved == "match" { return :the_match }
   if saved == "offer" { return :own_offer }
   if saved == "request" { return :own_request }
