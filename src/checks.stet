@@ -4,7 +4,6 @@ import time { Date }
 import server/backend { User }
 import ./access { Parent }
 import ./matches { Fixture }
-import ./notices
 import ./overbooking
 import ./rows { Child, Match }
 import ./state { State }

@@ -7,9 +7,7 @@ import ./account
 import ./carpool
 import ./checks { check_offers_have_drivers }
 import ./children { ShownChild }
-import ./notices
 import ./notices/endings
-import ./overbooking
 import ./requests
 import ./rows { DriverCount, Household, Name, Phone }
 import ./state { State }

@@ -7,7 +7,6 @@ import ../share/wording
 import ./access
 import ./carpool
 import ./club_time
-import ./notices
 import ./notices/specs { keeps_notices }
 import ./notices/telling
 import ./plans
