@@ -7,11 +7,11 @@ Families can also ask for a seat, say that a child isn't playing or makes their 
 ## Trying it
 You need Stet, and Node 22.15 or later. Run this in the project's folder. Its address and password are only for trying the app on your own machine.
 
-    ADMIN_EMAIL=admin@example.com ADMIN_PASSWORD=orange-shirt-1898 stet run --watch
+    ADMIN_EMAIL=admin@example.com ADMIN_PASSWORD=orange-shirt-1898 stet run
 
 These steps go from an empty club to a clash, and to the seat that ends it. You'll be the coach and the Jansen family in one window, and the Bakker family in another.
 
-1. Open http://127.0.0.1:8081, and sign in with that address and password.
+1. Once it says "ready", open http://127.0.0.1:8080, and sign in with that address and password.
 2. Under Teams, add the teams MO12-1 and JO10-2.
 3. Open each team, press "Post a match", and fill in tomorrow's date and these details.
 
@@ -121,6 +121,8 @@ Whatever else isn't listed above is only tested too. These are the nearest to wh
 - site/ is the page, which starts in site/src/app.stet. share/ has what both use.
 - The page uses Stet's own look, tables, dialogs, menus, toasts and pickers. It leaves widgets/tabs, since "Coming up" and "Played" only filter one table. The timeline is drawn by hand, as Stet has no part for it.
 
+While you edit, `stet run --watch` keeps the page up to date at http://127.0.0.1:8081. Use that port in the links that it prints for mail, too.
+
 Before a release, run `stet prove --thorough` and `stet test --thorough --scripts`, and `stet accept` if a saved type has changed.
 
 ## Putting it online
@@ -133,4 +135,4 @@ For a hosting service, run `stet release --verify --target x86_64-linux-gnu` and
 - ADMIN_EMAIL and ADMIN_PASSWORD add an admin. The server starts without them too, but then nobody can let people in. Use an address that's yours, since its mail can reset the password. If no admin can sign in, a new address adds another.
 - SMTP is the mail relay's HOST:PORT, and SMTP_LOGIN is user:password@HOST if it needs a login. MAIL_FROM is the sender's address, and SITE_URL is where a mail's links lead.
 
-Take a backup before each upgrade, if you may want to go back. A release may upgrade the saved data as it starts, and older ones then refuse it. This one does that to the notices of any release from before they went with their car.
+Take a backup before each upgrade, if you may want to go back. A release may upgrade the saved data as it starts, and older ones then refuse it. This one upgrades notices that were saved before notices began to go with their car.
