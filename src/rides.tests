@@ -36,7 +36,7 @@ test "when four families go for the last seats at once, each seat goes to just o
   play(() => {
     seats = each(1, 2)
     day = MatchDay.with_empty_car(seats: seats)
-    rivals = ["Aal", "Bos", "Cox", "Dam"].map(name => day.teammate(name))
+    rivals = [(day.vries, day.noor), day.teammate("Aal"), day.teammate("Bos"), day.teammate("Cox")]
     simulate(only: [], () => {
       replies = tasks.map_index(
         4,
@@ -55,9 +55,8 @@ test "when four families go for the last seats at once, each seat goes to just o
 test "a child who is put in two cars at once gets one seat" {
   play(() => {
     day = MatchDay.with_empty_car()
-    (visser, _) = day.teammate("Visser")
-    visser.parent.send(offering(day.laren, 1))
-    drivers = [day.bakker, visser]
+    day.vries.parent.send(offering(day.laren, 1))
+    drivers = [day.bakker, day.vries]
     simulate(only: [], () => {
       replies =
         tasks.map_index(2, i => day.jansen.parent.post_call(taking(day.laren, drivers[i], day.eva)))
